@@ -1,0 +1,26 @@
+fn escaped_text(name: [u8]) -> Text { escape(name).into_text() else panic("it isn't UTF-8") }
+
+test escaped_text {
+  "Budget 2026.xlsx" => "Budget 2026.xlsx"
+  "résumé 報告 🙂"   => "résumé 報告 🙂"
+  "a\nb\tc"          => `a\x0ab\x09c`
+  "\u{1b}[2J\u{7f}"  => `\x1b[2J\x7f`
+  `a\x0a`            => `a\\x0a`
+  "\u{9b}"           => `\xc2\x9b`
+  "a\u{202e}fdp.exe" => `a\xe2\x80\xaefdp.exe`
+  "a\u{a0}b\u{200b}" => `a\xc2\xa0b\xe2\x80\x8b`
+  ['c', 0xe9, 0xff]  => `c\xe9\xff`
+  [0xe5, 0xa0, 'a']  => `\xe5\xa0a`
+  [0xc3, 0xa9, 0xa9] => `é\xa9`
+  [0xed, 0xa0, 0x80] => `\xed\xa0\x80`
+}
+
+test "any name is shown as text that's safe to print" (
+  front: List<u8>,
+  text: Text,
+  back: List<u8>,
+) {
+  for char in escaped_text(concat([front, text, back])).chars {
+    expect not char.is_unsafe_to_print()
+  }
+}
