@@ -1,0 +1,39 @@
+// The names in a folder, packed into one list so that millions of them fit in memory.
+
+pub data Entry { name: [u8], is_folder: Bool }
+
+// A folder's name ends with a slash and any other with a zero byte. Linux allows neither in a name.
+pub data Names { packed: List<u8> = [] }
+
+const endings = ascii_set("/\0")
+
+pub fn Names.add(edit self, entry: Entry) {
+  require entry.name.find_in(endings) is none
+
+  @packed.extend(entry.name)
+  @packed.push(if entry.is_folder { '/' } else { 0 })
+}
+
+pub fn Names.entries(self) -> List<Entry> {
+  var entries = List<Entry>(), rest = @packed[..]
+  while rest.find_in(endings) is some(end) {
+    entries.push(Entry { name: rest[..end], is_folder: rest[end] == '/' })
+    rest = rest[end + 1..]
+  }
+
+  entries
+}
+
+pub fn Names.subfolders(self) -> List<List<u8>> {
+  @entries().filter(entry => entry.is_folder).map(entry => copy entry.name)
+}
+
+pub fn Names.count(self) -> Int { @packed.count(byte => endings.has(byte)) }
+
+test "names are read back as they were added" {
+  added = [Entry { name: "a", is_folder: true }, Entry { name: [0xff, '\n'], is_folder: false }]
+  var names = Names {}
+  for entry in added { names.add(entry) }
+  expect names.entries() == added
+  expect names.count() == 2
+}
