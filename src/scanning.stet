@@ -18,41 +18,80 @@ pub type Obstacle = failed(FsError) | contains_itself
 pub data Skipped { path: List<u8>, obstacle: Obstacle }
 
 // The folders are in order of depth, and then of their paths' names. Search breaks ties by that.
-pub data Scan { folders: List<Folder> = [], skipped: List<Skipped> = [] }
+pub data Scan { folders: List<Folder> = [], skipped: List<Skipped> = [], reused: Int = 0 }
 
-// Fails with an Obstacle only if the top can't be read.
-pub fn scan() -> Scan {
-  var found = Scan { folders: [visit([], none, [], [])] }, parent = 0
+// The last scan's folders. They're looked up by stamp and never by path, so a listing is found
+// again wherever its folder has moved.
+type Previous { folders: [Folder], by_stamp: Map<Stamp, Size> }
+
+fn Previous.new(folders: [Folder]) -> Previous {
+  var by_stamp = Map<Stamp, Size>()
+  for number, folder in folders { by_stamp[folder.basis.stamp] = number }
+  Previous { folders, by_stamp }
+}
+
+fn Previous.find(self, stamp: Stamp) -> read Folder? { @folders[try @by_stamp.get(stamp)] }
+
+// Checks every folder, and lists those whose listings from the last scan can't be reused. Fails
+// with an Obstacle only if the top can't be read.
+pub fn scan(last_folders: [Folder]) -> Scan {
+  previous = Previous(last_folders)
+  var found = Scan {}, parent = 0
+  found.visit(previous, none, [], [])
   while parent < found.folders.size {
-    found.visit_subfolders(parent)
+    found.visit_subfolders(previous, parent)
     parent += 1
   }
 
   found
 }
 
-fn Scan.visit_subfolders(edit self, parent: Size) {
+// A change in a subfolder leaves its parent's times alone, so it makes no difference here whether
+// the parent was listed or reused.
+fn Scan.visit_subfolders(edit self, previous: Previous, parent: Size) {
   parent_path = path_of(@folders, parent)
   for name in @folders[parent].names.subfolders() {
     path = concat([parent_path, name, "/"])
-    folder = visit(@folders, parent, name, path) catch obstacle {
+    @visit(previous, parent, name, path) catch obstacle {
       @skipped.push(Skipped { path, obstacle })
-      continue
     }
-
-    @folders.push(folder)
   }
 }
 
-fn visit(folders: [Folder], parent: Size?, name: [u8], path: [u8]) -> Folder {
+fn Scan.visit(edit self, previous: Previous, parent: Size?, name: [u8], path: [u8]) {
+  // The rules of ./reuse depend on when the clock is read, and so does "confirmed".
+  claim before Clock.now() { Drive.open called and not Drive.list called }
+
+  // A folder is either listed now, or gets the names of an old listing that may be reused.
+  claim if succeeds and @folders.last() is some(added) {
+    any Drive.open(_) returned answer {
+      answer is :ok(stamp, timekeeper)
+        and any Clock.now() returned at {
+          added.confirmed_at == at
+            and (any Drive.list() returned listed { listed == :ok(added.names) }
+              or any folder in previous.folders {
+                folder.names == added.names
+                  and folder.basis.allows_reuse(Check { stamp, timekeeper, at })
+              })
+        }
+    }
+  }
+
   check = match Drive.open(path) {
     :ok(stamp, timekeeper) => Check { stamp, timekeeper, at: Clock.now() }
     :failed(reason) => fail Obstacle.failed(reason)
   }
 
-  if is_ancestor(folders, parent, check.stamp) { fail Obstacle.contains_itself }
+  if is_ancestor(@folders, parent, check.stamp) { fail Obstacle.contains_itself }
 
-  Folder { parent, name, names: list(), basis: Basis(check, none), confirmed_at: check.at }
+  earlier = previous.find(check.stamp)
+  if earlier is some(folder) and folder.basis.allows_reuse(check) {
+    @folders.push(Folder { ..folder, parent, name, confirmed_at: check.at })
+    @reused += 1
+  } else {
+    basis = Basis(check, earlier?.basis)
+    @folders.push(Folder { parent, name, names: list(), basis, confirmed_at: check.at })
+  }
 }
 
 fn list() -> Names {

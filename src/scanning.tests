@@ -1,4 +1,6 @@
+import tasks
 import ./fake_drive { FakeDrive }
+import ./reuse { Timekeeper }
 
 with Drive = FakeDrive()
 
@@ -16,26 +18,130 @@ fn Scan.paths(self) -> List<Text> {
 
 test "a scan finds every name, nearest the top first" {
   Drive.add(["z", "b/", "b/y", "a/", "a/c/", "a/c/x", "a/w"])
-  expect scan().paths() == ["a/", "b/", "z", "a/c/", "a/w", "b/y", "a/c/x"]
+  expect scan([]).paths() == ["a/", "b/", "z", "a/c/", "a/w", "b/y", "a/c/x"]
 }
 
 test "a folder that can't be opened is reported, and the scan goes on" {
   Drive.add(["a/", "a/x", "b/", "b/y"])
   Drive.toggle_access("a/")
-  found = scan()
+  found = scan([])
   expect found.paths() == ["a/", "b/", "b/y"]
   expect found.skipped == [Skipped { path: "a/".bytes, obstacle: :failed(:denied) }]
 }
 
 test "a scan fails if the top can't be listed" {
   Drive.list.answer_next(:failed(:other))
-  expect scan() fails :failed(:other)
+  expect scan([]) fails :failed(:other)
 }
 
 test "a folder that's inside itself isn't entered again" {
   Drive.add(["a/"])
   Drive.mount_top_at("a/again/")
-  found = scan()
+  found = scan([])
   expect found.paths() == ["a/", "a/again/"]
   expect found.skipped == [Skipped { path: "a/again/".bytes, obstacle: :contains_itself }]
+}
+
+fn wait(time: Duration) { _ = tasks.sleep(time) }
+
+// Makes these paths, and scans them once their tick is over.
+fn settled_scan(paths: [Str]) -> Scan {
+  Drive.add(paths)
+  wait(1m)
+  found = scan([])
+  Drive.listed = []
+  found
+}
+
+test "a still tree isn't listed again, but is confirmed again" {
+  before = settled_scan(["a/", "a/b/", "a/b/x"])
+  wait(1h)
+  start = Clock.now()
+  after = scan(before.folders)
+  expect Drive.listed == [] and after.reused == 3
+  expect after.paths() == before.paths()
+  expect after.folders.all(folder => start <= folder.confirmed_at <= Clock.now())
+}
+
+test "a change is found below unchanged parents" {
+  before = settled_scan(["a/", "a/b/", "a/b/x"])
+  Drive.add(["a/b/y"])
+  expect scan(before.folders).paths() == ["a/", "a/b/", "a/b/x", "a/b/y"]
+  expect Drive.listed == ["a/b/"]
+}
+
+test "the listings inside a renamed branch are reused" {
+  before = settled_scan(["a/", "a/b/", "a/b/c/", "a/b/c/x", "d/"])
+  Drive.rename("a/", "d/e/")
+  expect scan(before.folders).paths() == ["d/", "d/e/", "d/e/b/", "d/e/b/c/", "d/e/b/c/x"]
+  expect Drive.listed == ["", "d/", "d/e/"]
+}
+
+test "a change in the same tick as the listing is found, however long after" {
+  Drive.add(["x"])
+  before = scan([])
+  Drive.add(["y"])
+  wait(24h)
+  after = scan(before.folders)
+  expect after.folders[0].basis.stamp == before.folders[0].basis.stamp
+  expect after.paths() == ["x", "y"]
+}
+
+test "a new folder with an old one's inode number doesn't get its names" {
+  before = settled_scan(["a/", "a/x"])
+  Drive.remove("a/")
+  Drive.add(["a/"])
+  after = scan(before.folders)
+  expect after.folders[1].basis.stamp.inode == before.folders[1].basis.stamp.inode
+  expect after.paths() == ["a/"]
+}
+
+table Place | path: Str {
+  a         | "a/"
+  b         | "b/"
+  a_a       | "a/a/"
+  a_b       | "a/b/"
+  b_a       | "b/a/"
+  a_a_a     | "a/a/a/"
+  file      | "x"
+  a_file    | "a/x"
+  a_a_file  | "a/a/x"
+}
+
+table Pause | time: Duration {
+  instant   | 0s
+  brief     | 700ms
+  long      | 4s
+}
+
+type Change = add(Place) | remove(Place) | rename(Place, Place) | toggle_access(Place) | nothing
+
+table Setup   | timekeeper: Timekeeper | skew: Duration {
+  local       | :this_machine          | 0s
+  slow_server | :server                | -1h
+  fast_server | :server                | 1h
+}
+
+test "after any changes, a refresh finds what's there, as a new scan does" (
+  setup: Setup,
+  steps: List<(Change, Pause, Bool)>,
+) with Drive = FakeDrive(setup.timekeeper, setup.skew) {
+  var latest = settled_scan(["a/", "a/a/", "a/a/x", "b/"])
+  for (change, pause, refreshes) in steps {
+    match change {
+      :add(place) => Drive.add([place.path])
+      :remove(place) => Drive.remove(place.path)
+      :rename(from, to) => Drive.rename(from.path, to.path)
+      :toggle_access(place) => Drive.toggle_access(place.path)
+      :nothing => {}
+    }
+
+    wait(pause.time)
+    if not refreshes { continue }
+
+    latest = scan(latest.folders)
+    fresh = scan([])
+    expect latest.paths().sorted() == Drive.visible_paths()
+    expect latest.paths() == fresh.paths() and latest.skipped == fresh.skipped
+  }
 }
