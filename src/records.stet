@@ -1,0 +1,79 @@
+// A file of numbered records, each of which can be read and checked without the others. It lets a
+// search read just a small part of a large index. The file has, in order:
+// - the signature
+// - each record, followed by its CRC-32C
+// - the offset at which each record starts, and the one at which the last ends
+// - the number of records, followed by its CRC-32C
+import crc
+import io
+
+const signature = "qfi index 1\n"
+const trailer_size = 12
+const trailer_number = -1  // for its checksum, so that no record can be taken for it
+
+pub table Unusable | message: Str {
+  not_an_index     | "it isn't an index"
+  damaged          | "the index is damaged"
+}
+
+// It covers the record's number too, so a wrong offset can't pass off one record as another.
+fn checksum(number: Int, record: [u8]) -> u32 { crc.crc32c(u32.wrap(number), record) }
+
+// Replaces the file, all at once, with the records that `fill` adds.
+pub fn save(path: Path, fill: fn(fn([u8]) fails io.Error) fails io.Error) {
+  io.save_with(path, write => {
+    write(signature)
+    var offsets = List<u8>(), end = signature.size, count = 0
+    offsets.put_le64(u64(end))
+    fill(record => {
+      write(record)
+      write(checksum(count, record).le_bytes())
+      end += record.size + 4
+      count += 1
+      offsets.put_le64(u64(end))
+    })
+
+    write(offsets)
+    write(u64(count).le_bytes())
+    write(checksum(trailer_number, u64(count).le_bytes()).le_bytes())
+  })
+}
+
+// It keeps the file open, so it goes on reading the same records if they're replaced meanwhile.
+pub type Reader { file: io.File, offsets_start: Size, pub readonly count: Size }
+
+pub fn Reader.new(take file: io.File) -> Reader {
+  if file.read_exact(0, signature.size) != some(copy signature.bytes) { fail Unusable.not_an_index }
+
+  trailer_start = file.size() - trailer_size
+  count = size_at(read_checked(file, trailer_number, trailer_start, trailer_size), 0)
+  offsets_start = Size.of(trailer_start - 8 * (count + 1)) else fail Unusable.damaged
+  Reader { file, offsets_start, count }
+}
+
+pub fn Reader.read(self, number: Int) -> List<u8> {
+  if not (0 <= number < @count) { fail Unusable.damaged }
+
+  offsets = read_bytes(@file, @offsets_start + 8 * number, 16)
+  (start, end) = (size_at(offsets, 0), size_at(offsets, 8))
+  if not (start + 4 <= end <= @offsets_start) { fail Unusable.damaged }
+
+  read_checked(@file, number, start, end - start)
+}
+
+// Reads bytes that end with a checksum, and returns them without it.
+fn read_checked(file: io.File, number: Int, at: Int, size: Int) -> List<u8> {
+  require size >= 4
+
+  var record = read_bytes(file, at, size)
+  saved_checksum = record.split_off(size - 4)
+  if saved_checksum.le32(0) != checksum(number, record) { fail Unusable.damaged }
+
+  record
+}
+
+fn read_bytes(file: io.File, at: Int, size: Int) -> List<u8> {
+  file.read_exact(at, size) else fail Unusable.damaged
+}
+
+fn size_at(bytes: [u8], at: Int) -> Size { Size.of(bytes.load_le64(at)) else fail Unusable.damaged }
