@@ -1,0 +1,47 @@
+// Decides whether a name has a fragment in it, and how well the two fit.
+import system
+import text_search
+import unicode
+
+// The form in which names and fragments are compared: lower case, with no accents. A byte that
+// isn't UTF-8 becomes a character of its own, so it matches only itself.
+pub fn search_key(name: [u8]) -> List<u8> {
+  if name.is_ascii() { return name.lower_ascii() }
+
+  var codes = List<Int>(), key = List<u8>()
+  for char in system.decode_file_name(name).chars { unicode.push_nfd_codes(edit codes, char) }
+
+  // Each is folded by itself, so that the key of a part of a name is a part of the name's key.
+  for code in codes {
+    if code < 0x80 {
+      key.push(u8(code).lower_ascii())
+    } else {
+      char = Char.of(u32(code)) else panic("a character decomposes into characters")
+      key.extend(text_search.fold("{char}"))
+    }
+  }
+
+  key
+}
+
+// From best to worst.
+pub type Fit = whole_name | all_but_extension | start_of_name | start_of_word | inside_word
+
+// Both arguments are search keys.
+pub fn fit_of(name: [u8], fragment: [u8]) -> Fit? {
+  claim (result is not none) == name.contains(fragment)
+
+  first = try name.find_bytes(fragment)
+  if first == 0 {
+    if name.size == fragment.size { return :whole_name }
+    return if name.find_last('.') == fragment.size { :all_but_extension } else { :start_of_name }
+  }
+
+  for at in first..name.size {
+    if is_separator(name[at - 1]) and name[at..].starts_with(fragment) { return :start_of_word }
+  }
+
+  :inside_word
+}
+
+fn is_separator(byte: u8) -> Bool { byte < 0x80 and not byte.is_letter() and not byte.is_digit() }
