@@ -14,6 +14,8 @@ pub fn Names.add(edit self, entry: Entry) {
   @packed.push(if entry.is_folder { '/' } else { 0 })
 }
 
+pub fn Names.append(edit self, more: Names) { @packed.extend(more.packed) }
+
 pub fn Names.entries(self) -> List<Entry> {
   var entries = List<Entry>(), rest = @packed[..]
   while rest.find_in(endings) is some(end) {

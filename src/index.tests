@@ -1,0 +1,34 @@
+import system { FakeDisk }
+import ./drive { Drive }
+import ./fake_drive { FakeDrive }
+
+with Fs, Disk, FileInfo, FileControl = FakeDisk.new(), Drive = FakeDrive()
+
+test "a scan is read back as it was saved, wherever its pages end" {
+  Drive.add(["a/", "a/empty/", "a/x", "a/y", "a/z", "b/", "b/c/", "b/c/x", "locked/", "x"])
+  Drive.toggle_access("locked/")
+  scan = scanning.scan([])
+  save("index", "/top/", scan, page_size: each(1..=12))
+
+  index = Index.open("index")
+  expect index.folders() == scan.folders
+  expect index.summary.top == "/top/".bytes and index.summary.skipped_count == 1
+}
+
+test "an empty tree can be saved" {
+  scan = scanning.scan([])
+  save("index", "/", scan)
+  expect Index.open("index").folders() == scan.folders
+}
+
+test "records that aren't an index's are damaged" (contents: List<List<u8>>) {
+  records.save("index", add => for record in contents { add(record) })
+  expect Index.open("index") fails Unusable.damaged
+}
+
+test "a folder that's its own parent is damaged" {
+  var scan = scanning.scan([])
+  scan.folders[0].parent = 0
+  save("index", "/", scan)
+  expect Index.open("index").folders() fails Unusable.damaged
+}
