@@ -80,6 +80,7 @@ fn Scan.visit(edit self, previous: Previous, parent: Size?, name: [u8], path: [u
   check = match Drive.open(path) {
     :ok(stamp, timekeeper) => Check { stamp, timekeeper, at: Clock.now() }
     :failed(reason) => fail Obstacle.failed(reason)
+    :timed_out | :canceled | :malformed => panic("a scan has no time limit, and isn't canceled")
   }
 
   if is_ancestor(@folders, parent, check.stamp) { fail Obstacle.contains_itself }

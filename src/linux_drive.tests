@@ -1,0 +1,62 @@
+import system { FakeDisk }
+
+with Fs, Disk, FileInfo, FileControl = FakeDisk.new()
+
+fn drive_with(files: [Str]) -> LinuxDrive {
+  for file in files { Fs.write_file("top/{file}", []) }
+  Fs.write_file("/proc/self/mountinfo", "7 1 0:50 / /srv rw - nfs4 server:/ rw\n")
+  LinuxDrive("top")
+}
+
+fn listing(path: Str) -> Text {
+  if Drive.open(path) is :failed(reason) { fail reason }
+  :ok(names) = Drive.list() else panic("a folder that opens can be listed")
+  names.packed.utf8_lossy().replace("\0", " ")
+}
+
+test "names are sorted, and a link to a folder is only a name" {
+  drive = drive_with(["b", "a/x", "c/d/y"])
+  file_details.make_symlink("a", "top/link")
+  with Drive = take drive {
+    expect listing("c/d/") == "y "
+    expect listing("") == "a/b c/link "
+    expect listing("link/") fails :link
+    expect listing("b/") fails :not_folder
+    expect listing("gone/") fails :missing
+  }
+}
+
+test "kinds are looked up if the listing doesn't give them" {
+  with Drive = drive_with(["a/x", "b"]) {
+    unknown = ["b", "gone", "a", "b"].map(name => unix.Entry { name: name.bytes, kind: :unknown })
+    FileInfo.read_names.answer_next(:ok(unknown))
+    FileInfo.read_names.answer_next(:ok([]))
+    expect listing("") == "a/b "
+  }
+}
+
+test "a listing that fails partway isn't taken to be whole" {
+  with Drive = drive_with(["a"]) {
+    FileInfo.read_names.answer_next(:ok([unix.Entry { name: "a".bytes, kind: :file }]))
+    FileInfo.read_names.answer_next(:failed(:other))
+    expect Drive.open("") is :ok(_, _)
+    expect Drive.list() == :failed(:other)
+  }
+}
+
+test "a mount is trusted only if the table has it, even if it's added during the scan" {
+  with Drive = drive_with(["a/x"]) {
+    expect Drive.open("") is :ok(_, :unreliable)
+
+    Fs.write_file("/proc/self/mountinfo", "8 1 0:51 / /top/a rw - nfs4 server:/ rw\n")
+    FileInfo.id_of.answer_next(:ok(unix.FileIdentity { mount: 8, created: none }))
+    expect Drive.open("a/") is :ok(_, :server)
+  }
+}
+
+test "a path may be longer than the system takes in one call" {
+  deep = "{"d".repeat(200)}/".repeat(45)
+  drive = drive_with(["x"])
+  io.Folder.open_to_edit("top").make_folders("{deep}last")
+  with Drive = take drive { expect listing(deep) == "last/" }
+}
