@@ -3,7 +3,7 @@
 // - the names, in that order too, in pages that may span several folders
 // - a summary
 import bytes { Bytes }
-import io
+import file_details
 import ./names { Entry, Names }
 import ./records { Unusable }
 import ./reuse { Basis }
@@ -73,7 +73,7 @@ fn Page.add(edit self, folder: Size, entry: Entry) {
 pub type Index { reader: records.Reader, pub readonly summary: Summary }
 
 pub fn Index.open(path: Path) -> Index {
-  reader = records.Reader(io.open(path))
+  reader = records.Reader(file_details.open_regular_file(path))
   summary = decode<Summary>(reader.read(reader.count - 1))
   if summary.folder_count + summary.page_count >= reader.count { fail Unusable.damaged }
 

@@ -11,7 +11,7 @@ const signature = "qfi index 1\n"
 const trailer_size = 12
 const trailer_number = -1  // for its checksum, so that no record can be taken for it
 
-pub table Unusable | message: Str {
+pub table Unusable | message: LogLine {
   not_an_index     | "it isn't an index"
   damaged          | "the index is damaged"
 }

@@ -1,0 +1,71 @@
+// The refresh command, which also makes an index in the first place.
+import io
+import system
+import ./drive { Drive }
+import ./escaping { escape }
+import ./index { Index }
+import ./linux_drive { LinuxDrive }
+import ./records { Unusable }
+import ./scanning { Folder, Obstacle, Scan }
+
+// Returns false if the index was saved without the contents of some folder.
+pub fn refresh(index_path: Path, top_path: Path) -> Bool {
+  // It changes no file but the index.
+  claim before io.save_with(saved, _, _) { identical(saved, index_path) }
+  claim never uses files except [files.read, io.save_with]
+
+  drive = LinuxDrive(top_path)
+  top = system.raw_name_bytes("{io.real_path(top_path).trim_suffix("/")}/")
+  last_folders = read_last_folders(index_path)
+  check_can_save(index_path)
+
+  scan = with Drive = take drive {
+    scanning.scan(last_folders) catch obstacle { fail UnreadableTop { top, obstacle } }
+  }
+
+  index.save(index_path, top, scan)
+  for skipped in scan.skipped {
+    io.print_error("qfi: skipped {describe(concat([top, skipped.path]), skipped.obstacle)}")
+  }
+
+  Console.print(summary_of(scan))
+  scan.skipped.is_empty()
+}
+
+pub data UnreadableTop { top: List<u8>, obstacle: Obstacle }
+
+pub fn describe(path: [u8], obstacle: Obstacle) -> Text {
+  reason = match obstacle {
+    :failed(error) => "{error}"
+    :contains_itself => "it's inside itself"
+  }
+
+  "{escape(path).utf8_lossy()}: {reason}"
+}
+
+// Fails if the file is anything but an index, since the refresh is about to replace it.
+fn read_last_folders(path: Path) -> List<Folder> {
+  stat = io.stat(path) else return []
+  if stat.kind is :file and stat.size == 0 { return [] }
+
+  Index.open(path).folders() catch Unusable(problem) {
+    if problem is :not_an_index { fail problem }
+
+    io.print_error("qfi: the index is damaged, so every folder will be listed")
+    []
+  }
+}
+
+type Abandoned {}
+
+// A scan can take an hour, so this starts a save and abandons it, to find any trouble first.
+fn check_can_save(path: Path) {
+  io.save_with(path, _ => fail Abandoned {}) catch Abandoned(_) {}
+}
+
+fn summary_of(scan: Scan) -> Text {
+  names = scan.folders.sum(folder => folder.names.count()).with_noun("name", "names")
+  folders = scan.folders.size.with_noun("folder", "folders")
+  listed = scan.folders.size - scan.reused
+  "{names} in {folders}: {listed} listed, {scan.reused} reused, {scan.skipped.size} skipped"
+}
