@@ -2,16 +2,30 @@
 import cli
 import io
 import system
+import time
+import ./escaping { escape }
+import ./index { Index }
 import ./records { Unusable }
 import ./refreshing { UnreadableTop }
+import ./searching { Answer }
 
 // Finds files by a fragment of their names.
 type Command =
   | refresh(index: cli.File, folder: cli.File)  // make an index of a folder, or bring it up to date
+  | search(index: cli.File, fragment: Fragment, SearchOptions)  // print the best matches
+
+type Fragment = Text where not it.is_empty(), "can't be empty"
+type Limit = Int where it > 0, "has to be at least 1"
+
+data SearchOptions {
+  limit: Limit = 20,  // the most matches to print
+}
 
 Command is cli.Cli
+SearchOptions is cli.Cli { limit as "-n --limit" }
 
 const exit_incomplete = 1
+const exit_no_match = 1
 const exit_failed = 2
 
 fn main() -> u8 {
@@ -20,15 +34,16 @@ fn main() -> u8 {
 
   command = cli.read<Command>("qfi") catch e { return cli.report(e) }
   match command {
-    :refresh(index, folder) => refresh(index.path(), folder.path())
+    :refresh(file, folder) => refresh(file.path(), folder.path())
+    :search(file, fragment, options) => search(file.path(), fragment, options.limit)
   }
 }
 
-fn refresh(index: Path, folder: Path) -> u8 {
-  is_complete = refreshing.refresh(index, folder) catch e {
+fn refresh(index_path: Path, folder: Path) -> u8 {
+  is_complete = refreshing.refresh(index_path, folder) catch e {
     return match e {
       io.Error(error) => io.report(exit_failed, "qfi: {error}")
-      Unusable(problem) => report_unusable(index, problem)
+      Unusable(problem) => report_unusable(index_path, problem)
       UnreadableTop(unreadable) => {
         io.print_error("qfi: {refreshing.describe(unreadable.top, unreadable.obstacle)}")
         exit_failed
@@ -39,6 +54,45 @@ fn refresh(index: Path, folder: Path) -> u8 {
   if is_complete { 0 } else { exit_incomplete }
 }
 
-fn report_unusable(index: Path, problem: Unusable) -> u8 {
-  io.report(exit_failed, "qfi: {index}: {problem.message}")
+fn search(index_path: Path, fragment: Str, limit: Limit) -> u8 {
+  claim never uses files except [files.read]
+
+  {
+    opened = Index.open(index_path)
+    answer = searching.search(opened, system.raw_name_bytes(fragment), limit)
+    print_answer(answer, opened)
+    if answer.total > 0 { 0 } else { exit_no_match }
+  } catch e {
+    match e {
+      io.Error(error) => io.report(exit_failed, "qfi: {error}")
+      Unusable(problem) => report_unusable(index_path, problem)
+    }
+  }
+}
+
+fn print_answer(answer: Answer, opened: Index) {
+  io.with_stdout(
+    add => for hit in answer.hits {
+      add(concat([format_time(hit.confirmed_at), "\t", escape(hit.path), "\n"]))
+    }
+  )
+
+  if answer.total == 0 {
+    started_at = opened.folder(0).confirmed_at  // A refresh starts with the top.
+    io.print_error("qfi: no name matched as of {format_time(started_at)}")
+  } else if answer.hits.size < answer.total {
+    io.print_error("qfi: showing {answer.hits.size} of {answer.total} matches (-n shows more)")
+  }
+
+  if opened.summary.skipped_count > 0 {
+    skipped = opened.summary.skipped_count.with_noun("folder", "folders")
+    io.print_error("qfi: the last refresh skipped {skipped}, so names may be missing")
+  }
+}
+
+// It rounds down to a second, so that it doesn't overstate how fresh a result is.
+fn format_time(moment: Moment) -> Text { time.Timestamp.of(moment).format_fixed(0) }
+
+fn report_unusable(index_path: Path, problem: Unusable) -> u8 {
+  io.report(exit_failed, "qfi: {index_path}: {problem.message}")
 }

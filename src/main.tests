@@ -92,3 +92,59 @@ test "without a table of mounts, nothing is reused" with scenarios {
     }
   })
 }
+
+fn run_search(arguments: Str) -> CommandResult { run_command("search index {arguments}") }
+
+test "a search prints ranked paths, and when each was confirmed" with scenarios {
+  with_share(() => {
+    _ = run_refresh()
+    wait(1h)
+    expect run_search("PLAN") == printed("""
+      2027-03-01T09:01:00Z\t/here/share/plan.txt
+      2027-03-01T09:01:00Z\t/here/share/2026/plans/
+      2027-03-01T09:01:00Z\t/here/share/2026/plans/old plan.txt
+
+      """)
+
+    _ = run_refresh()
+    expect run_search("plan -n 1") == CommandResult {
+      stdout: "2027-03-01T10:01:00Z\t/here/share/plan.txt\n",
+      stderr: "qfi: showing 1 of 3 matches (-n shows more)\n",
+    }
+  })
+}
+
+test "a search that finds nothing says how far to trust that" with scenarios {
+  with_share(() => {
+    main_host().edit_disk(disk => disk.denied = ["share/2026"])
+    _ = run_refresh()
+    expect run_search("budget") == CommandResult {
+      exit_code: 1,
+      stderr: "qfi: no name matched as of 2027-03-01T09:01:00Z\n"
+        + "qfi: the last refresh skipped 1 folder, so names may be missing\n",
+    }
+  })
+}
+
+test "odd bytes are escaped in results and in warnings" with scenarios {
+  with_share(() => {
+    write_file("share/odd\n\u{1b}[2J/x", "")
+    main_host().edit_disk(disk => disk.denied = ["share/odd\n\u{1b}[2J"])
+    expect run_refresh().stderr
+      == `qfi: skipped /here/share/odd\x0a\x1b[2J/: access is denied` + "\n"
+    expect run_search("odd").stdout
+      == "2027-03-01T09:01:00Z\t" + `/here/share/odd\x0a\x1b[2J/` + "\n"
+  })
+}
+
+test "a search refuses bad arguments and bad indexes" with scenarios {
+  with_share(() => {
+    expect run_search("plan") == failed(`"./index": no such file or folder`)
+    expect run_command("search share/plan.txt x") == failed("share/plan.txt: it isn't an index")
+    _ = run_refresh()
+    expect run_search("''").exit_code == 2
+    expect run_search("plan -n 0").exit_code == 2
+    write_file("index", (read_file_bytes("index") else [])[..100])
+    expect run_search("plan") == failed("index: the index is damaged")
+  })
+}

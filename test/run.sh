@@ -47,3 +47,35 @@ touch share/archive/2026/apollo/drafts/plan2.txt
 touch -r then share/archive/2026/apollo/drafts
 run 0 refresh index share
 expect_equal "$(cut -d: -f1 out)" "8 names in 5 folders"
+
+# Searches, and checks the paths that are printed, less the part above this folder.
+search() {
+  run 0 search index -- "$1"
+  expect_equal "$(cut -f2 out | sed 's|^.*/share/||')" "$2"
+}
+
+search PLAN2 archive/2026/apollo/drafts/plan2.txt
+search link link
+run 1 search index secret
+
+# Names may have any bytes, and `printf %b` turns a result back into a path.
+odd=$(printf 'odd\377\n\033[2J\\')
+mkdir "share/$odd"
+touch "share/$odd/-inside"
+run 0 refresh index share
+search "$(printf '\377')" 'odd\xff\x0a\x1b[2J\\/'
+search -ins 'odd\xff\x0a\x1b[2J\\/-inside'
+test -e "$(env printf %b "$(cut -f2 out)")"
+
+# A path may be longer than the 4,096 bytes that the system takes in one call.
+python3 -c '
+import os
+os.chdir("share")
+for _ in range(1500):
+    os.mkdir("deep")
+    os.chdir("deep")
+open("bottom", "w")
+'
+run 0 refresh index share
+search bottom "$(python3 -c 'print("deep/" * 1500)')bottom"
+rm -r share/deep
