@@ -32,3 +32,13 @@ test "a folder that's its own parent is damaged" {
   save("index", "/", scan)
   expect Index.open("index").folders() fails Unusable.damaged
 }
+
+test "only the pages that have all of a fragment's pieces are candidates" {
+  Drive.add(["ABCD", "abc", "bcd", "x", "y_abcd/", "y_abcd/abc_bcd"])
+  save("index", "/", scanning.scan([]), page_size: 1)
+  index = Index.open("index")
+  expect index.candidate_pages("abcd") == [0, 4, 5]
+  expect index.candidate_pages("abc") == [0, 1, 4, 5]
+  expect index.candidate_pages("abz") == []
+  expect index.candidate_pages("ab") == [0, 1, 2, 3, 4, 5]
+}

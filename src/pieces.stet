@@ -23,6 +23,8 @@ pub proof fn a_name_has_every_piece_of_its_fragments(name: [u8], fragment: [u8])
 // Rising page numbers. Each is kept as the count of pages since the one before, as a varint.
 pub type PageList { pub readonly gaps: List<u8> = [], next: Size = 0 }
 
+pub fn PageList.new() -> PageList { PageList {} }
+
 // Does nothing if this page was the last to be added.
 pub fn PageList.add(edit self, page: Size) {
   require page >= @next - 1
