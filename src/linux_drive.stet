@@ -8,6 +8,10 @@ import ./mounts { MountKey }
 import ./names { Entry, Names }
 import ./reuse { Stamp, Timekeeper }
 
+// Linux opens a path of up to about 4 KB in one call. `subfolder` takes a longer one too, but then
+// makes several calls for each name in it.
+const max_step_bytes = 4000
+
 pub type LinuxDrive {
   top: io.Folder,
   opened: io.Folder? = none,  // none stands for the top
@@ -34,10 +38,12 @@ fn LinuxDrive.current(self) -> read io.Folder {
 // A `stat` by name would be cheaper than an open. But opening shows that this user may still list
 // the folder, makes NFS ask its server afresh, and ties the stamp to the folder that gets listed.
 fn LinuxDrive.open_folder(edit self, path: [u8]) -> (Stamp, MountKey) {
-  @opened = if path.is_empty() {
-    none
-  } else {
-    @top.subfolder(system.decode_file_name(path[..path.size - 1]))
+  @opened = none
+  var rest = path
+  while not rest.is_empty() {
+    end = rest.first_items(max_step_bytes).find_last('/') else fail @top.error("", :invalid)
+    @opened = @current().subfolder(system.decode_file_name(rest[..end]))
+    rest = rest[end + 1..]
   }
 
   unix.Metadata { device, inode, modified, changed, .. } = file_details.metadata_of(@current())
