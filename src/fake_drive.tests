@@ -1,5 +1,6 @@
 // A drive in memory that's as unhelpful as a real one may be. Its clock ticks every 2 s and may be
 // wrong, it reuses inode numbers at once, and modification times never move.
+import sim
 import system { FileTime }
 import ./drive { Drive }
 import ./names { Entry, Names }
@@ -13,6 +14,7 @@ pub shared type FakeDrive {
   skew: Duration,
   nodes: Map<Int, Node> = Map(),
   opened: (Text, Int) = ("", 0),
+  pub delay_ms: u16 = 0,  // how long the answer to `open` takes to arrive
   pub listed: List<Text> = [],
 }
 
@@ -28,6 +30,7 @@ pub FakeDrive is Drive {
     if @nodes[inode].is_denied { return :failed(:denied) }
 
     @opened = (path.utf8_lossy(), inode)
+    Sim.delay(Int(@delay_ms))
     changed = FileTime.from_seconds(@nodes[inode].changed)
     :ok(Stamp { device: 1, inode, modified: FileTime.from_seconds(0), changed }, @timekeeper)
   }

@@ -59,24 +59,27 @@ fn Scan.visit_subfolders(edit self, previous: Previous, parent: Size) {
 }
 
 fn Scan.visit(edit self, previous: Previous, parent: Size?, name: [u8], path: [u8]) {
-  // The rules of ./reuse depend on when the clock is read, and so does "confirmed".
-  claim before Clock.now() { Drive.open called and not Drive.list called }
+  // The clock is read before the folder is opened, and again between that and any listing.
+  claim before Drive.open(_) { Clock.now.calls.size == 1 }
+  claim before Drive.list() { Drive.open.calls.size == 1 and Clock.now.calls.size == 2 }
+
+  // The first reading is when it was confirmed, so even a slow drive can't make that too late.
+  claim if succeeds { @folders.last()?.confirmed_at == Clock.now.calls[0].result }
 
   // A folder is either listed now, or gets the names of an old listing that may be reused.
   claim if succeeds and @folders.last() is some(added) {
     any Drive.open(_) returned answer {
       answer is :ok(stamp, timekeeper)
-        and any Clock.now() returned at {
-          added.confirmed_at == at
-            and (any Drive.list() returned listed { listed == :ok(added.names) }
-              or any folder in previous.folders {
-                folder.names == added.names
-                  and folder.basis.allows_reuse(Check { stamp, timekeeper, at })
-              })
-        }
+        and Clock.now.calls[1].result is some(at)
+        and (any Drive.list() returned listed { listed == :ok(added.names) }
+          or any folder in previous.folders {
+            folder.names == added.names
+              and folder.basis.allows_reuse(Check { stamp, timekeeper, at })
+          })
     }
   }
 
+  confirmed_at = Clock.now()
   check = match Drive.open(path) {
     :ok(stamp, timekeeper) => Check { stamp, timekeeper, at: Clock.now() }
     :failed(reason) => fail Obstacle.failed(reason)
@@ -87,11 +90,11 @@ fn Scan.visit(edit self, previous: Previous, parent: Size?, name: [u8], path: [u
 
   earlier = previous.find(check.stamp)
   if earlier is some(folder) and folder.basis.allows_reuse(check) {
-    @folders.push(Folder { ..folder, parent, name, confirmed_at: check.at })
+    @folders.push(Folder { ..folder, parent, name, confirmed_at })
     @reused += 1
   } else {
     basis = Basis(check, earlier?.basis)
-    @folders.push(Folder { parent, name, names: list(), basis, confirmed_at: check.at })
+    @folders.push(Folder { parent, name, names: list(), basis, confirmed_at })
   }
 }
 

@@ -63,6 +63,15 @@ test "a still tree isn't listed again, but is confirmed again" {
   expect after.folders.all(folder => start <= folder.confirmed_at <= Clock.now())
 }
 
+test "a folder is confirmed as of when the drive was asked, and not when it answered" {
+  before = settled_scan([])
+  Drive.delay_ms = 10_000
+  start = Clock.now()
+  after = scan(before.folders)
+  expect Clock.now() - start >= 10s
+  expect after.folders[0].confirmed_at - start < 1s
+}
+
 test "a change is found below unchanged parents" {
   before = settled_scan(["a/", "a/b/", "a/b/x"])
   Drive.add(["a/b/y"])
