@@ -6,22 +6,27 @@ import time
 import ./escaping { escape }
 import ./index { Index }
 import ./records { Unusable }
-import ./refreshing { UnreadableTop }
+import ./refreshing { Stopped }
 import ./searching { Answer }
 
 // Finds files by a fragment of their names.
 type Command =
-  | refresh(index: cli.File, folder: cli.File)  // make an index of a folder, or bring it up to date
+  | refresh(index: cli.File, folder: cli.File, RefreshOptions)  // make or update an index
   | search(index: cli.File, fragment: Fragment, SearchOptions)  // print the best matches
 
 type Fragment = Text where not it.is_empty(), "can't be empty"
 type Limit = Int where it > 0, "has to be at least 1"
+
+data RefreshOptions {
+  keep_going: Bool,  // skip a folder that the drive fails to read, instead of stopping
+}
 
 data SearchOptions {
   limit: Limit = 20,  // the most matches to print
 }
 
 Command is cli.Cli
+RefreshOptions is cli.Cli
 SearchOptions is cli.Cli { limit as "-n --limit" }
 
 const exit_incomplete = 1
@@ -34,18 +39,18 @@ fn main() -> u8 {
 
   command = cli.read<Command>("qfi") catch e { return cli.report(e) }
   match command {
-    :refresh(file, folder) => refresh(file.path(), folder.path())
+    :refresh(file, folder, options) => refresh(file.path(), folder.path(), options.keep_going)
     :search(file, fragment, options) => search(file.path(), fragment, options.limit)
   }
 }
 
-fn refresh(index_path: Path, folder: Path) -> u8 {
-  is_complete = refreshing.refresh(index_path, folder) catch e {
+fn refresh(index_path: Path, folder: Path, keeps_going: Bool) -> u8 {
+  is_complete = refreshing.refresh(index_path, folder, keeps_going) catch e {
     return match e {
       io.Error(error) => io.report(exit_failed, "qfi: {error}")
       Unusable(problem) => report_unusable(index_path, problem)
-      UnreadableTop(unreadable) => {
-        io.print_error("qfi: {refreshing.describe(unreadable.top, unreadable.obstacle)}")
+      Stopped(stopped) => {
+        io.print_error("qfi: {stopped.message()}")
         exit_failed
       }
     }

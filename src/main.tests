@@ -1,6 +1,7 @@
 // These tests run the real main on a simulated machine.
 import server/scenarios {
-  CommandResult, main_host, read_file, read_file_bytes, run_command, wait, write_file,
+  CommandResult, check_all_or_nothing, check_concurrent, main_host, read_file, read_file_bytes,
+  run_command, wait, write_file,
 }
 
 const files: [(Str, [u8])] = [
@@ -147,4 +148,72 @@ test "a search refuses bad arguments and bad indexes" with scenarios {
     write_file("index", (read_file_bytes("index") else [])[..100])
     expect run_search("plan") == failed("index: the index is damaged")
   })
+}
+
+const probes: List<Text> = ["search index plan", "search index new"]
+
+fn with_stale_index(scene: fn()) {
+  with_share(() => {
+    _ = run_refresh()
+    write_file("share/2026/new plan", "")
+    wait(1m)
+    scene()
+  })
+}
+
+test "whatever stops a refresh, the index is the old one or the new one" with scenarios {
+  with_stale_index(() => check_all_or_nothing("refresh index share", reads: probes))
+}
+
+test "a refresh can run beside a search or another refresh" with scenarios {
+  (first, second) = each(
+    ("refresh index share", "search index plan"),
+    ("search index plan", "refresh index share"),
+    ("refresh index share", "refresh index share"),
+  )
+
+  with_stale_index(() => check_concurrent(first, second, reads: probes))
+}
+
+test "a damaged byte never changes an answer, and a refresh mends it" (position: u16, flip: u8)
+    with scenarios {
+  with_share(() => {
+    _ = run_refresh()
+    expected = run_search("plan")
+    var saved = read_file_bytes("index") else panic("the refresh saved it")
+    signature_size = 12
+    saved[signature_size + Int(position) % (saved.size - signature_size)] ^= flip
+    write_file("index", saved)
+
+    answer = run_search("plan")
+    expect answer == expected or answer == failed("index: the index is damaged")
+    expect run_refresh().exit_code == 0
+    expect run_search("plan") == expected
+  })
+}
+
+test "a drive that fails partway through a refresh costs the index nothing" with scenarios {
+  with_stale_index(() => {
+    before = read_file_bytes("index")
+    expect run_with_failing_subfolder("")
+      == failed("/here/share/2026/: the system reported an error (--keep-going skips such folders)")
+    expect read_file_bytes("index") == before
+  })
+}
+
+test "with --keep-going, a folder that the drive fails to read is skipped" with scenarios {
+  with_stale_index(() => {
+    result = run_with_failing_subfolder("--keep-going")
+    expect result.exit_code == 1
+    expect result.stdout == "2 names in 1 folder: 0 listed, 1 reused, 1 skipped\n"
+  })
+}
+
+fn run_with_failing_subfolder(options: Str) -> CommandResult {
+  var result = CommandResult {}
+  simulate(replay: "error(Disk.open, 3, failed(other))", () => {
+    result = run_command("refresh index share {options}")
+  })
+
+  result
 }

@@ -7,31 +7,36 @@ pub type MountKey = id(Int) | device(Int)
 
 // Only the file systems that are known to keep change times and inode numbers are trusted. FAT,
 // overlays, /proc and many FUSE drives don't.
-table timekeeper_of(file_system: Str) -> Timekeeper {
-  "ext2" or "ext3" or "ext4" or "xfs" or "btrfs" or "f2fs" or "zfs" or "tmpfs" => :this_machine
-  "nfs" or "nfs4" or "cifs" or "smb3" or "ceph" or "lustre" => :server
-  else => :unreliable
+fn timekeeper_of(file_system: Str, options: [u8]) -> Timekeeper {
+  match file_system {
+    "ext2" | "ext3" | "ext4" | "xfs" | "btrfs" | "f2fs" | "zfs" | "tmpfs" => :this_machine
+    "nfs" | "nfs4" | "ceph" | "lustre" => :server
+    // Without this option, Linux makes up the inode numbers, and they don't last.
+    "cifs" | "smb3" if options.split(',').has("serverino") => :server
+    else => :unreliable
+  }
 }
 
 // Reads the text of /proc/self/mountinfo. A line that isn't understood is left out.
 pub fn parse(mountinfo: [u8]) -> Map<MountKey, Timekeeper> {
   var timekeepers = Map<MountKey, Timekeeper>()
   for line in mountinfo.split('\n') {
-    (id, device, file_system) = parse_line(line) else continue
-    timekeepers[:id(id)] = timekeeper_of(file_system)
-    timekeepers[:device(device)] = timekeeper_of(file_system)
+    (id, device, timekeeper) = parse_line(line) else continue
+    timekeepers[:id(id)] = timekeeper
+    timekeepers[:device(device)] = timekeeper
   }
 
   timekeepers
 }
 
 // A line is like "32 2 254:0 / /srv rw shared:1 - ext4 /dev/vda rw". Spaces in paths are escaped.
-fn parse_line(line: [u8]) -> (Int, Int, Str)? {
+fn parse_line(line: [u8]) -> (Int, Int, Timekeeper)? {
   (mount, some(source)) = line.cut_bytes(" - ") else return none
   [id, _, device, ..] = mount.split(' ').list() else return none
+  [file_system, _, options] = source.split(' ').list() else return none
   (major, some(minor)) = device.cut(':') else return none
   number = device_number(try u32.of(try major.to_int()), try u32.of(try minor.to_int()))
-  (try id.to_int(), number, try source.cut(' ').0.utf8())
+  (try id.to_int(), number, timekeeper_of(try file_system.utf8(), options))
 }
 
 // Packs the two as `stat` does. The kernel has 12 bits for a major number and 20 for a minor one.
@@ -57,4 +62,10 @@ test "each mount is judged by its file system" {
     (:id(41), :unreliable),
     (:device(0x811), :unreliable),
   ])
+}
+
+test timekeeper_of {
+  "cifs", "rw,serverino,soft" => :server
+  "cifs", "rw,noserverino"    => :unreliable
+  "fuse.sshfs", "rw"          => :unreliable
 }

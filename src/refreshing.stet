@@ -6,10 +6,10 @@ import ./escaping { escape }
 import ./index { Index }
 import ./linux_drive { LinuxDrive }
 import ./records { Unusable }
-import ./scanning { Folder, Obstacle, Scan }
+import ./scanning { Folder, Scan, Unread }
 
 // Returns false if the index was saved without the contents of some folder.
-pub fn refresh(index_path: Path, top_path: Path) -> Bool {
+pub fn refresh(index_path: Path, top_path: Path, keeps_going: Bool) -> Bool {
   // It changes no file but the index.
   claim before io.save_with(saved, _, _) { identical(saved, index_path) }
   claim never uses files except [files.read, io.save_with]
@@ -20,27 +20,31 @@ pub fn refresh(index_path: Path, top_path: Path) -> Bool {
   check_can_save(index_path)
 
   scan = with Drive = take drive {
-    scanning.scan(last_folders) catch obstacle { fail UnreadableTop { top, obstacle } }
+    scanning.scan(last_folders, keeps_going) catch unread { fail Stopped { top, unread } }
   }
 
   index.save(index_path, top, scan)
-  for skipped in scan.skipped {
-    io.print_error("qfi: skipped {describe(concat([top, skipped.path]), skipped.obstacle)}")
-  }
+  for skipped in scan.skipped { io.print_error("qfi: skipped {describe(top, skipped)}") }
 
   Console.print(summary_of(scan))
   scan.skipped.is_empty()
 }
 
-pub data UnreadableTop { top: List<u8>, obstacle: Obstacle }
+// The scan couldn't go on, so the index is as it was.
+pub type Stopped { top: List<u8>, unread: Unread }
 
-pub fn describe(path: [u8], obstacle: Obstacle) -> Text {
-  reason = match obstacle {
+pub fn Stopped.message(self) -> Text {
+  advice = if @unread.path.is_empty() { "" } else { " (--keep-going skips such folders)" }
+  "{describe(@top, @unread)}{advice}"
+}
+
+fn describe(top: [u8], unread: Unread) -> Text {
+  reason = match unread.obstacle {
     :failed(error) => "{error}"
     :contains_itself => "it's inside itself"
   }
 
-  "{escape(path).utf8_lossy()}: {reason}"
+  "{escape(concat([top, unread.path])).utf8_lossy()}: {reason}"
 }
 
 // Fails if the file is anything but an index, since the refresh is about to replace it.

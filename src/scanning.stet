@@ -14,32 +14,43 @@ pub data Folder {
 
 pub type Obstacle = failed(FsError) | contains_itself
 
-// A folder whose own name is in the index, but nothing that's inside it.
-pub data Skipped { path: List<u8>, obstacle: Obstacle }
+// False if it says something about the folder, as when it's private or has just been removed. If
+// the drive itself is failing, an index without the folder would be worse than the old index.
+fn Obstacle.is_drive_failure(self) -> Bool {
+  self is not (:contains_itself | :failed(:denied | :missing | :not_folder | :link))
+}
+
+// A folder that couldn't be listed. If it's skipped, its name is indexed, but nothing inside it.
+pub data Unread { path: List<u8>, obstacle: Obstacle }
 
 // The folders are in order of depth, and then of their paths' names. Search breaks ties by that.
-pub data Scan { folders: List<Folder> = [], skipped: List<Skipped> = [], reused: Int = 0 }
+pub data Scan { folders: List<Folder> = [], skipped: List<Unread> = [], reused: Int = 0 }
 
 // The last scan's folders. They're looked up by stamp and never by path, so a listing is found
 // again wherever its folder has moved.
-type Previous { folders: [Folder], by_stamp: Map<Stamp, Size> }
+type Previous { folders: [Folder], by_stamp: Map<Stamp, Size?> }
 
 fn Previous.new(folders: [Folder]) -> Previous {
-  var by_stamp = Map<Stamp, Size>()
-  for number, folder in folders { by_stamp[folder.basis.stamp] = number }
+  var by_stamp = Map<Stamp, Size?>()
+  for number, folder in folders {
+    // A stamp that has been seen with two different listings identifies neither.
+    edit known = by_stamp.get_or_insert(folder.basis.stamp, number)
+    if known is some(first) and folders[first].names != folder.names { known = none }
+  }
+
   Previous { folders, by_stamp }
 }
 
-fn Previous.find(self, stamp: Stamp) -> read Folder? { @folders[try @by_stamp.get(stamp)] }
+fn Previous.find(self, stamp: Stamp) -> read Folder? { @folders[try (try @by_stamp.get(stamp))] }
 
 // Checks every folder, and lists those whose listings from the last scan can't be reused. Fails
-// with an Obstacle only if the top can't be read.
-pub fn scan(last_folders: [Folder]) -> Scan {
+// with an Unread if the top can't be listed, or if the drive fails and `keeps_going` is false.
+pub fn scan(last_folders: [Folder], keeps_going: Bool = false) -> Scan {
   previous = Previous(last_folders)
   var found = Scan {}, parent = 0
-  found.visit(previous, none, [], [])
+  found.visit(previous, none, [], []) catch obstacle { fail Unread { path: [], obstacle } }
   while parent < found.folders.size {
-    found.visit_subfolders(previous, parent)
+    found.visit_subfolders(previous, parent, keeps_going)
     parent += 1
   }
 
@@ -48,12 +59,14 @@ pub fn scan(last_folders: [Folder]) -> Scan {
 
 // A change in a subfolder leaves its parent's times alone, so it makes no difference here whether
 // the parent was listed or reused.
-fn Scan.visit_subfolders(edit self, previous: Previous, parent: Size) {
+fn Scan.visit_subfolders(edit self, previous: Previous, parent: Size, keeps_going: Bool) {
   parent_path = path_of(@folders, parent)
   for name in @folders[parent].names.subfolders() {
     path = concat([parent_path, name, "/"])
     @visit(previous, parent, name, path) catch obstacle {
-      @skipped.push(Skipped { path, obstacle })
+      if obstacle.is_drive_failure() and not keeps_going { fail Unread { path, obstacle } }
+
+      @skipped.push(Unread { path, obstacle })
     }
   }
 }

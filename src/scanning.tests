@@ -26,12 +26,36 @@ test "a folder that can't be opened is reported, and the scan goes on" {
   Drive.toggle_access("a/")
   found = scan([])
   expect found.paths() == ["a/", "b/", "b/y"]
-  expect found.skipped == [Skipped { path: "a/".bytes, obstacle: :failed(:denied) }]
+  expect found.skipped == [Unread { path: "a/".bytes, obstacle: :failed(:denied) }]
 }
 
 test "a scan fails if the top can't be listed" {
-  Drive.list.answer_next(:failed(:other))
-  expect scan([]) fails :failed(:other)
+  Drive.list.answer_next(:failed(:denied))
+  expect scan([]) fails Unread { path: [], obstacle: :failed(:denied) }
+}
+
+test "a folder that goes away during the scan is skipped" {
+  Drive.add(["b/", "b/x"])
+  Drive.list.answer_next(:ok(Names { packed: "a/b/".bytes }))
+  found = scan([])
+  expect found.paths() == ["a/", "b/", "b/x"]
+  expect found.skipped == [Unread { path: "a/".bytes, obstacle: :failed(:missing) }]
+}
+
+test "a failing drive stops the scan, unless it's told to keep going" {
+  Drive.add(["a/", "a/x", "b/", "b/y"])
+  reason = each(FsError.other, :busy, :too_many)
+  unread = Unread { path: "a/".bytes, obstacle: :failed(reason) }
+  for keeps_going in [false, true] {
+    Drive.list.answer_next(:ok(Names { packed: "a/b/".bytes }))
+    Drive.list.answer_next(:failed(reason))
+    if keeps_going {
+      found = scan([], keeps_going)
+      expect found.paths() == ["a/", "b/", "b/y"] and found.skipped == [unread]
+    } else {
+      expect scan([], keeps_going) fails Unread(failure) and failure == unread
+    }
+  }
 }
 
 test "a folder that's inside itself isn't entered again" {
@@ -39,7 +63,7 @@ test "a folder that's inside itself isn't entered again" {
   Drive.mount_top_at("a/again/")
   found = scan([])
   expect found.paths() == ["a/", "a/again/"]
-  expect found.skipped == [Skipped { path: "a/again/".bytes, obstacle: :contains_itself }]
+  expect found.skipped == [Unread { path: "a/again/".bytes, obstacle: :contains_itself }]
 }
 
 fn wait(time: Duration) { _ = tasks.sleep(time) }
@@ -103,6 +127,14 @@ test "a new folder with an old one's inode number doesn't get its names" {
   after = scan(before.folders)
   expect after.folders[1].basis.stamp.inode == before.folders[1].basis.stamp.inode
   expect after.paths() == ["a/"]
+}
+
+test "two folders that a drive gave the same stamp are both listed again" {
+  var before = settled_scan(["a/", "a/x", "b/", "b/y"])
+  (twin, other) = each((1, 2), (2, 1))
+  before.folders[twin].basis = before.folders[other].basis
+  expect scan(before.folders).paths() == ["a/", "b/", "a/x", "b/y"]
+  expect Drive.listed == ["a/", "b/"]
 }
 
 table Place | path: Str {

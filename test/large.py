@@ -1,0 +1,98 @@
+#!/usr/bin/env python3
+"""Runs $PROGRAM on a large tree that's changed during refreshes, and checks it against os.walk.
+
+To time a larger tree, give a number of names as the argument.
+"""
+import os
+import random
+import shutil
+import subprocess
+import sys
+import threading
+import time
+
+NAMES = int(sys.argv[1]) if len(sys.argv) > 1 else 100_000
+TOP = os.path.realpath("share")
+rng = random.Random(1)
+words = ["".join(rng.choices("aeioubcdlmnprstAB", k=rng.randint(3, 9))) for _ in range(5000)]
+
+
+def run(*arguments, exit_codes):
+    result = subprocess.run([os.environ["PROGRAM"], *arguments], capture_output=True, text=True)
+    assert result.returncode in exit_codes, (arguments, result)
+    return result.stdout
+
+
+def timed(*arguments):
+    start = time.monotonic()
+    output = run(*arguments, exit_codes=[0])
+    print(f"{time.monotonic() - start:.3f} s: {' '.join(arguments)}")
+    return output
+
+
+def search(index, fragment):
+    output = run("search", index, fragment, "-n", str(2 * NAMES), exit_codes=[0, 1])
+    return [line.split("\t")[1] for line in output.splitlines()]
+
+
+def new_path(folder):
+    return f"{folder}/{rng.choice(words)} {rng.choice(words)}_{rng.randrange(10**6)}"
+
+
+def change_at_random(folders, until):
+    while not until.is_set():
+        folder = rng.choice(folders[1:])
+        try:
+            match rng.randrange(10):
+                case 0:
+                    moved = new_path(rng.choice(folders[:20]))
+                    os.rename(folder, moved)
+                    folders.append(moved)
+                case 1:
+                    os.remove(f"{folder}/{rng.choice(os.listdir(folder) or ['none'])}")
+                case _:
+                    open(new_path(folder), "w").close()
+        except OSError:
+            pass  # An earlier change moved it, or the move would have put it inside itself.
+        time.sleep(0.0005)
+
+
+os.mkdir(TOP)
+folders = [TOP]
+for _ in range(NAMES // 20):
+    folders.append(new_path(rng.choice(folders)))
+    os.mkdir(folders[-1])
+    for _ in range(19):
+        open(new_path(folders[-1]) + rng.choice([".txt", ".pdf"]), "w").close()
+
+time.sleep(3.1)
+timed("refresh", "index", TOP)
+timed("refresh", "index", TOP)
+timed("search", "index", words[0])
+timed("search", "index", "e")
+
+# A folder that's moved during a refresh may be skipped, which gives exit code 1.
+is_done = threading.Event()
+changer = threading.Thread(target=change_at_random, args=(folders, is_done), daemon=True)
+changer.start()
+for _ in range(3):
+    run("refresh", "index", TOP, exit_codes=[0, 1])
+is_done.set()
+changer.join()
+
+print(run("refresh", "index", TOP, exit_codes=[0]), end="")
+run("refresh", "new_index", TOP, exit_codes=[0])
+entries = [
+    (name.lower(), f"{folder}/{name}{ending}")
+    for folder, subfolders, files in os.walk(TOP)
+    for names, ending in [(subfolders, "/"), (files, "")]
+    for name in names
+]
+
+for fragment in ["_", "Ab", "zzz", "7.pdf", *(word[1:] for word in words[:20])]:
+    found = search("index", fragment)
+    assert found == search("new_index", fragment), fragment
+    wanted = fragment.lower()
+    assert sorted(found) == sorted(path for name, path in entries if wanted in name), fragment
+
+shutil.rmtree(TOP)
