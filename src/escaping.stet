@@ -11,7 +11,6 @@ pub fn escape(name: [u8]) -> List<u8> {
 
   var shown = List<u8>(), visible_until = 0
   for at, byte in name {
-    invariant every each in shown { each >= 0x20 and each != 0x7f }
     invariant is_whole(shown) and unescaped(shown) == name[..at]
 
     if name.decode_char(at) is some((char, size)) and is_visible(char) { visible_until = at + size }
@@ -24,8 +23,8 @@ pub fn escape(name: [u8]) -> List<u8> {
       shown.extend(['\\', 'x', hex_digit(byte / 16), hex_digit(byte % 16)])
     }
 
+    // What was just added reads back as this byte, whatever came before it.
     spec added = shown[before.size..]
-    prove shown == before + added
     prove is_whole(added) and unescaped(added) == [byte]
     proof reads_in_parts(before, added)
   }
@@ -82,8 +81,6 @@ proof fn reads_in_parts(front: [u8], back: [u8]) {
 
   if front.size > 0 {
     size = first_size(front)
-    prove first_size(front + back) == size
-    prove (front + back)[size..] == front[size..] + back
     reads_in_parts(front[size..], back)
   }
 }

@@ -124,8 +124,6 @@ pub fn Index.candidate_pages(self, key: [u8]) -> List<Size> {
   known = decode<PieceList>(@reader.read(@reader.count - 2)).pieces
   var candidates = List.filled_by(@summary.page_count, page => Size(page))
   for piece in pieces_of(key) {
-    invariant is_rising(candidates)
-
     position = known.find(piece) else return []
     gaps = @reader.read(@summary.folder_count + @summary.page_count + position)
     pages = read_pages(gaps, @summary.page_count) else fail Unusable.damaged

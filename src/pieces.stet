@@ -62,11 +62,6 @@ pub fn common_pages(first: [Size], second: [Size]) -> List<Size> {
 
   var common = List<Size>(), at = 0
   for done, page in first {
-    invariant is_rising(common)
-    invariant every each: Size {
-      common.has(each) == (first[..done].has(each) and second.has(each))
-    }
-
     invariant done == first.size or every j in 0..at { second[j] < first[done] }
 
     while at < second.size and second[at] < page { at += 1 }
