@@ -2,9 +2,10 @@
 
 ## Open questions
 - **How long is a clock tick, and whose clock is it?** SPEC.md doesn't say, and a file server's clock
-  needn't agree with ours. We take a tick to be at most 3 seconds. On a network drive we never compare
-  its clock with ours, so there a new or changed folder is listed by two refreshes before its listing
-  is reused.
+  needn't agree with ours. We assume that a change gets a time that's at most 3 seconds behind the
+  drive's clock, and that neither clock is reset between a change and the listings that follow it. A
+  server's clock is never compared with ours, so there a new or changed folder is listed by two
+  refreshes before its listing is reused.
 - **What should a search show below a folder that can no longer be read?** Old names with an old
   "confirmed" time might be useful, but a new index wouldn't have them. We drop them, and say so.
 
@@ -17,3 +18,26 @@
 6. No name can control my terminal, fake a line of results or be printed as another name's bytes.
 7. A refresh changes nothing but the index. If it fails or is killed, the old index still works, and
    a damaged index is reported and never believed.
+
+## Other rules
+- A link is indexed by its own name and never followed, except as the FOLDER that's given.
+- Hidden names are indexed, and other drives that are mounted in the tree are entered. The top's own
+  name isn't a result.
+- A folder that's mounted inside itself is reported and skipped.
+- Paths are absolute, with links resolved as they were at the last refresh.
+- A result's time is when the folder that holds it was last checked, rounded down to a second.
+- A fragment may be as short as one byte. It's never matched across a `/` in a path. One that's nothing
+  but accents matches every name.
+- A byte that isn't UTF-8 matches only that odd byte, and not a part of a valid character.
+- A word starts after any ASCII character that isn't a letter or a digit. A name's length, for ranking,
+  is its bytes once case and accents are folded.
+- A search says on standard error if it left out matches, found none, or used an index that skipped
+  folders.
+- A refresh refuses to replace a file that doesn't begin as an index does, unless it's empty. It makes
+  a damaged index again, with a warning.
+- An index holds one tree, so refreshing it with another FOLDER replaces its contents. A drive that
+  isn't mounted looks like an empty folder.
+- Of two refreshes at once, the last to finish wins.
+- A listing isn't reused if our clock is now earlier than when it was made, or if two folders with
+  different names in them had the same identity and times.
+- A folder that's moved during a refresh may be missing from the index until the next one.
