@@ -1,82 +1,105 @@
 // The real Drive. It goes down from an open handle on the top, so no link can lead it elsewhere.
-import file_details
 import io
-import system
+import system { FileId, FsError, OpenFile }
 import unix
 import ./drive { Drive }
-import ./mounts { MountKey }
+import ./mounts { MountKey, Mounts }
 import ./names { Entry, Names }
 import ./reuse { Stamp, Timekeeper }
 
-// Linux opens a path of up to about 4 KB in one call. `subfolder` takes a longer one too, but then
-// makes several calls for each name in it.
+// Linux opens a path of up to about 4 KB in one call.
 const max_step_bytes = 4000
 
+// It's cheap to make, so each core can have its own. The top has to stay open while it's used.
 pub type LinuxDrive {
-  top: io.Folder,
-  opened: io.Folder? = none,  // none stands for the top
-  timekeepers: Map<MountKey, Timekeeper> = Map(),
+  top: FileId,
+  opened: OpenFile? = none,  // none stands for the top
+  last_device: (Int, Timekeeper)? = none,
 }
 
-pub fn LinuxDrive.new(top: Path) -> LinuxDrive { LinuxDrive { top: io.Folder.open_to_read(top) } }
+pub fn LinuxDrive.new(top: io.Folder) -> LinuxDrive { LinuxDrive { top: top.handle.id() } }
 
 pub LinuxDrive is Drive {
   fn open(edit self, path: [u8]) -> Drive.open {
-    (stamp, mount) = @open_folder(path) catch e { return :failed(e.reason) }
-    :ok(stamp, @timekeeper_of(mount))
+    {
+      stamp = @open_folder(path)
+      :ok(stamp, @timekeeper_of(stamp.device))
+    } catch reason {
+      :failed(reason)
+    }
   }
 
   fn list(self) -> Drive.list {
-    :ok(list_folder(@current()) catch e { return :failed(e.reason) })
+    :ok(list_folder(@current(), is_top: @opened is none) catch reason { return :failed(reason) })
   }
 }
 
-fn LinuxDrive.current(self) -> read io.Folder {
-  if @opened is some(folder) { folder } else { @top }
+fn LinuxDrive.current(self) -> FileId {
+  if @opened is some(folder) { folder.id() } else { @top }
 }
 
 // A `stat` by name would be cheaper than an open. But opening shows that this user may still list
 // the folder, makes NFS ask its server afresh, and ties the stamp to the folder that gets listed.
-fn LinuxDrive.open_folder(edit self, path: [u8]) -> (Stamp, MountKey) {
+fn LinuxDrive.open_folder(edit self, path: [u8]) -> Stamp {
   @opened = none
   var rest = path
   while not rest.is_empty() {
-    end = rest.first_items(max_step_bytes).find_last('/') else fail @top.error("", :invalid)
-    @opened = @current().subfolder(system.decode_file_name(rest[..end]))
+    end = rest.first_items(max_step_bytes).find_last('/') else fail FsError.invalid
+    @opened = open_below(@current(), rest[..end + 1])
     rest = rest[end + 1..]
   }
 
-  unix.Metadata { device, inode, modified, changed, .. } = file_details.metadata_of(@current())
-  mount: MountKey = match FileInfo.id_of(@current().handle) {
+  match FileInfo.stat_of(@current()) {
+    :ok(unix.Metadata { device, inode, modified, changed, .. }) => {
+      Stamp { device, inode, modified, changed }
+    }
+    :failed(reason) => fail reason
+  }
+}
+
+// The slash at the end of `path` asks for a folder.
+fn open_below(folder: OpenFile, path: [u8]) -> OpenFile {
+  // Nothing is created, but `:default` would take a lock that all the cores share.
+  match Disk.open(folder.below(path), :read, :private) {
+    :ok(opened) => opened
+    :failed(:denied) if has_link(folder, path) => fail FsError.link
+    :failed(reason) => fail reason
+  }
+}
+
+fn has_link(folder: OpenFile, path: [u8]) -> Bool {
+  for end, byte in path {
+    if byte == '/' and FileInfo.stat(folder.below(path[..end]), false) is :ok(found) {
+      if found.kind is :link { return true }
+    }
+  }
+
+  false
+}
+
+// A device has one file system, so the mount only has to be asked for when the device changes.
+fn LinuxDrive.timekeeper_of(edit self, device: Int) -> Timekeeper {
+  if @last_device is some((last, timekeeper)) and last == device { return timekeeper }
+
+  mount: MountKey = match FileInfo.id_of(@current()) {
     :ok(identity) => :id(identity.mount)
     :unsupported => :device(device)
-    :failed(reason) => fail @current().error("", reason)
+    :failed(reason) => fail reason
   }
 
-  (Stamp { device, inode, modified, changed }, mount)
+  timekeeper = mounts.timekeeper_of_mount(mount)
+  @last_device = (device, timekeeper)
+  timekeeper
 }
 
-// The table is read again for a mount that's new to us, since opening a folder can mount it.
-fn LinuxDrive.timekeeper_of(edit self, mount: MountKey) -> Timekeeper {
-  if not @timekeepers.has(mount) {
-    mountinfo = io.read("/proc/self/mountinfo") catch e {
-      Log.line("qfi: {e}, so no listing on this mount can be reused")
-      []
-    }
-
-    for key, timekeeper in mounts.parse(mountinfo) { @timekeepers[key] = timekeeper }
-  }
-
-  @timekeepers.get_or_insert(mount, :unreliable)
-}
-
-fn list_folder(folder: io.Folder) -> Names {
+// Any handle but the top's has just been opened, so it needn't be rewound.
+fn list_folder(folder: OpenFile, is_top: Bool) -> Names {
   var entries = List<unix.Entry>()
   loop {
-    match FileInfo.read_names(folder.handle, entries.is_empty()) {
+    match FileInfo.read_names(folder, is_top and entries.is_empty()) {
       :ok(batch) if batch.is_empty() => break
       :ok(batch) => entries.append(batch)
-      :failed(reason) => fail folder.error("", reason)
+      :failed(reason) => fail reason
     }
   }
 
@@ -94,8 +117,12 @@ fn list_folder(folder: io.Folder) -> Names {
 }
 
 // Some drives leave kinds out of a listing. Returns none if the name has gone since.
-fn kind_of(folder: io.Folder, entry: unix.Entry) -> system.FileKind? {
+fn kind_of(folder: OpenFile, entry: unix.Entry) -> system.FileKind? {
   if entry.kind is not :unknown { return entry.kind }
 
-  file_details.metadata_in(folder, entry.text())?.kind
+  match FileInfo.stat(folder.entry(entry.name), false) {
+    :ok(found) => found.kind
+    :failed(:missing) => none
+    :failed(reason) => fail reason
+  }
 }

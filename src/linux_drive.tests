@@ -1,11 +1,13 @@
+import file_details
 import system { FakeDisk }
+import ./mounts { MountTable }
 
-with Fs, Disk, FileInfo, FileControl = FakeDisk.new()
+with Fs, Disk, FileInfo, FileControl = FakeDisk.new(), Mounts = MountTable()
 
-fn drive_with(files: [Str]) -> LinuxDrive {
+fn top_with(files: [Str]) -> io.Folder {
   for file in files { Fs.write_file("top/{file}", []) }
   Fs.write_file("/proc/self/mountinfo", "7 1 0:50 / /srv rw - nfs4 server:/ rw\n")
-  LinuxDrive("top")
+  io.Folder.open_to_read("top")
 }
 
 fn listing(path: Str) -> Text {
@@ -15,9 +17,9 @@ fn listing(path: Str) -> Text {
 }
 
 test "names are sorted, and a link to a folder is only a name" {
-  drive = drive_with(["b", "a/x", "c/d/y"])
+  top = top_with(["b", "a/x", "c/d/y"])
   file_details.make_symlink("a", "top/link")
-  with Drive = take drive {
+  with Drive = LinuxDrive(top) {
     expect listing("c/d/") == "y "
     expect listing("") == "a/b c/link "
     expect listing("link/") fails :link
@@ -27,7 +29,8 @@ test "names are sorted, and a link to a folder is only a name" {
 }
 
 test "kinds are looked up if the listing doesn't give them" {
-  with Drive = drive_with(["a/x", "b"]) {
+  top = top_with(["a/x", "b"])
+  with Drive = LinuxDrive(top) {
     unknown = ["b", "gone", "a", "b"].map(name => unix.Entry { name: name.bytes, kind: :unknown })
     FileInfo.read_names.answer_next(:ok(unknown))
     FileInfo.read_names.answer_next(:ok([]))
@@ -36,7 +39,8 @@ test "kinds are looked up if the listing doesn't give them" {
 }
 
 test "a listing that fails partway isn't taken to be whole" {
-  with Drive = drive_with(["a"]) {
+  top = top_with(["a"])
+  with Drive = LinuxDrive(top) {
     FileInfo.read_names.answer_next(:ok([unix.Entry { name: "a".bytes, kind: :file }]))
     FileInfo.read_names.answer_next(:failed(:other))
     expect Drive.open("") is :ok(_, _)
@@ -45,10 +49,13 @@ test "a listing that fails partway isn't taken to be whole" {
 }
 
 test "a mount is trusted only if the table has it, even if it's added during the scan" {
-  with Drive = drive_with(["a/x"]) {
+  top = top_with(["a/x"])
+  with Drive = LinuxDrive(top) {
     expect Drive.open("") is :ok(_, :unreliable)
 
     Fs.write_file("/proc/self/mountinfo", "8 1 0:51 / /top/a rw - nfs4 server:/ rw\n")
+    mounted = unix.Metadata { ..file_details.metadata_of(top), device: 51 }
+    FileInfo.stat_of.answer_next(:ok(mounted))
     FileInfo.id_of.answer_next(:ok(unix.FileIdentity { mount: 8, created: none }))
     expect Drive.open("a/") is :ok(_, :server)
   }
@@ -56,7 +63,7 @@ test "a mount is trusted only if the table has it, even if it's added during the
 
 test "a path may be longer than the system takes in one call" {
   deep = "{"d".repeat(200)}/".repeat(45)
-  drive = drive_with(["x"])
+  top = top_with(["x"])
   io.Folder.open_to_edit("top").make_folders("{deep}last")
-  with Drive = take drive { expect listing(deep) == "last/" }
+  with Drive = LinuxDrive(top) { expect listing(deep) == "last/" }
 }

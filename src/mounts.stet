@@ -1,9 +1,37 @@
 // Works out from Linux's table of mounts how far each one's folder times can be trusted.
+import io
 import ./reuse { Timekeeper }
 
 // A mount's id is the better key, since each Btrfs subvolume has a device number that the table
 // doesn't list. But a kernel before 5.8 doesn't give a folder's mount.
 pub type MountKey = id(Int) | device(Int)
+
+pub type MountTable { timekeepers: Map<MountKey, Timekeeper> = Map() }
+pub locked port Mounts = MountTable { get, put_all }
+
+pub fn MountTable.new() -> MountTable { MountTable {} }
+
+fn MountTable.get(self, mount: MountKey) -> Timekeeper? { @timekeepers.get(mount) }
+
+fn MountTable.put_all(edit self, timekeepers: Map<MountKey, Timekeeper>) {
+  for mount, timekeeper in timekeepers { @timekeepers[mount] = timekeeper }
+}
+
+// The table is read again for a mount that's new to us, since opening a folder can mount it.
+pub fn timekeeper_of_mount(mount: MountKey) -> Timekeeper {
+  if Mounts.get(mount) is some(known) { return known }
+
+  mountinfo = io.read("/proc/self/mountinfo") catch e {
+    Log.line("qfi: {e}, so no listing on this mount can be reused")
+    []
+  }
+
+  var timekeepers = parse(mountinfo)
+  timekeeper = timekeepers.get(mount) else :unreliable
+  timekeepers[mount] = timekeeper
+  Mounts.put_all(timekeepers)
+  timekeeper
+}
 
 // Only the file systems that are known to keep change times and inode numbers are trusted. FAT,
 // overlays, /proc and many FUSE drives don't.
@@ -18,7 +46,7 @@ fn timekeeper_of(file_system: Str, options: [u8]) -> Timekeeper {
 }
 
 // Reads the text of /proc/self/mountinfo. A line that isn't understood is left out.
-pub fn parse(mountinfo: [u8]) -> Map<MountKey, Timekeeper> {
+fn parse(mountinfo: [u8]) -> Map<MountKey, Timekeeper> {
   var timekeepers = Map<MountKey, Timekeeper>()
   for line in mountinfo.split('\n') {
     (id, device, timekeeper) = parse_line(line) else continue

@@ -5,6 +5,7 @@ import ./drive { Drive }
 import ./escaping { escape }
 import ./index { Index }
 import ./linux_drive { LinuxDrive }
+import ./mounts { MountTable, Mounts }
 import ./records { Unusable }
 import ./scanning { Folder, Scan, Unread }
 
@@ -14,12 +15,12 @@ pub fn refresh(index_path: Path, top_path: Path, keeps_going: Bool) -> Bool {
   claim before io.save_with(saved, _, _) { identical(saved, index_path) }
   claim never uses files except [files.read, io.save_with]
 
-  drive = LinuxDrive(top_path)
+  top_folder = io.Folder.open_to_read(top_path)
   top = system.raw_name_bytes("{io.real_path(top_path).trim_suffix("/")}/")
   last_folders = read_last_folders(index_path)
   check_can_save(index_path)
 
-  scan = with Drive = take drive {
+  scan = with Mounts = MountTable(), Drive = LinuxDrive(top_folder) {
     scanning.scan(last_folders, keeps_going) catch unread { fail Stopped { top, unread } }
   }
 
