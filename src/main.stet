@@ -4,10 +4,10 @@ import io
 import system
 import time
 import ./escaping { escape }
-import ./index { Index }
-import ./records { Unusable }
+import ./v1/index { Index }
 import ./refreshing { Stopped }
 import ./searching { Answer }
+import ./unusable
 
 // Finds files by a fragment of their names.
 type Command =
@@ -48,7 +48,7 @@ fn refresh(index_path: Path, folder: Path, keeps_going: Bool) -> u8 {
   is_complete = refreshing.refresh(index_path, folder, keeps_going) catch e {
     return match e {
       io.Error(error) => io.report(exit_failed, "qfi: {error}")
-      Unusable(problem) => report_unusable(index_path, problem)
+      unusable.Unusable(problem) => report_unusable(index_path, problem)
       Stopped(stopped) => {
         io.print_error("qfi: {stopped.message()}")
         exit_failed
@@ -70,7 +70,7 @@ fn search(index_path: Path, fragment: Str, limit: Limit) -> u8 {
   } catch e {
     match e {
       io.Error(error) => io.report(exit_failed, "qfi: {error}")
-      Unusable(problem) => report_unusable(index_path, problem)
+      unusable.Unusable(problem) => report_unusable(index_path, problem)
     }
   }
 }
@@ -98,6 +98,6 @@ fn print_answer(answer: Answer, opened: Index) {
 // It rounds down to a second, so that it doesn't overstate how fresh a result is.
 fn format_time(moment: Moment) -> Text { time.Timestamp.of(moment).format_fixed(0) }
 
-fn report_unusable(index_path: Path, problem: Unusable) -> u8 {
+fn report_unusable(index_path: Path, problem: unusable.Unusable) -> u8 {
   io.report(exit_failed, "qfi: {index_path}: {problem.message}")
 }

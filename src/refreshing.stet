@@ -3,11 +3,11 @@ import io
 import system
 import ./drive { Drive }
 import ./escaping { escape }
-import ./index { Index }
+import ./v1/index { Index }
 import ./linux_drive { LinuxDrive }
 import ./mounts { MountTable, Mounts }
-import ./records { Unusable }
 import ./scanning { Folder, Scan, Unread }
+import ./unusable
 
 // Returns false if the index was saved without the contents of some folder.
 pub fn refresh(index_path: Path, top_path: Path, keeps_going: Bool) -> Bool {
@@ -53,7 +53,7 @@ fn read_last_folders(path: Path) -> List<Folder> {
   stat = io.stat(path) else return []
   if stat.kind is :file and stat.size == 0 { return [] }
 
-  Index.open(path).folders() catch Unusable(problem) {
+  Index.open(path).folders() catch unusable.Unusable(problem) {
     if problem is :not_an_index { fail problem }
 
     io.print_error("qfi: the index is damaged, so every folder will be listed")

@@ -1,5 +1,5 @@
 // Finds the names in an index that have a fragment in them, and ranks them.
-import ./index { Index }
+import ./v1/index { Index }
 import ./matching { Fit, fit_of, search_key }
 
 // A folder's path ends with a slash.

@@ -1,4 +1,5 @@
 import system { FakeDisk }
+import ../unusable
 
 with Fs, Disk, FileInfo, FileControl = FakeDisk.new()
 
@@ -23,7 +24,7 @@ test "a reader keeps to the file that it opened" {
   reader = Reader(io.open("file"))
   save_all([])
   expect reader.read(3) == "three".bytes
-  expect reader.read(each(-1, 4)) fails Unusable.damaged
+  expect reader.read(each(-1, 4)) fails unusable.Unusable.damaged
 }
 
 test "any flipped bit is noticed" {
@@ -34,8 +35,8 @@ test "any flipped bit is noticed" {
       var changed = copy whole
       changed[at] ^= 1 << bit
       Fs.write_file("file", changed)
-      expected = if at < signature.size { Unusable.not_an_index } else { :damaged }
-      expect read_all() fails Unusable(reason) and reason == expected
+      expected = if at < signature.size { unusable.Unusable.not_an_index } else { :damaged }
+      expect read_all() fails unusable.Unusable(reason) and reason == expected
     }
   }
 }
@@ -44,5 +45,5 @@ test "a file that's cut short is noticed" {
   save_all(sample)
   whole = io.read("file")
   Fs.write_file("file", whole[..each(signature.size..whole.size)])
-  expect read_all() fails Unusable.damaged
+  expect read_all() fails unusable.Unusable.damaged
 }

@@ -1,6 +1,7 @@
 import system { FakeDisk }
-import ./drive { Drive }
-import ./fake_drive { FakeDrive }
+import ../drive { Drive }
+import ../fake_drive { FakeDrive }
+import ../unusable
 
 with Fs, Disk, FileInfo, FileControl = FakeDisk.new(), Drive = FakeDrive()
 
@@ -23,14 +24,14 @@ test "an empty tree can be saved" {
 
 test "records that aren't an index's are damaged" (contents: List<List<u8>>) {
   records.save("index", add => for record in contents { add(record) })
-  expect Index.open("index") fails Unusable.damaged
+  expect Index.open("index") fails unusable.Unusable.damaged
 }
 
 test "a folder that's its own parent is damaged" {
   var scan = scanning.scan([])
   scan.folders[0].parent = 0
   save("index", "/", scan)
-  expect Index.open("index").folders() fails Unusable.damaged
+  expect Index.open("index").folders() fails unusable.Unusable.damaged
 }
 
 test "only the pages that have all of a fragment's pieces are candidates" {

@@ -6,15 +6,11 @@
 // - the number of records, followed by its CRC-32C
 import crc
 import io
+import ../unusable
 
 const signature = "qfi index 1\n"
 const trailer_size = 12
 const trailer_number = -1  // for its checksum, so that no record can be taken for it
-
-pub table Unusable | message: LogLine {
-  not_an_index     | "it isn't an index"
-  damaged          | "the index is damaged"
-}
 
 // It covers the record's number too, so a wrong offset can't pass off one record as another.
 fn checksum(number: Int, record: [u8]) -> u32 { crc.crc32c(u32.wrap(number), record) }
@@ -43,20 +39,22 @@ pub fn save(path: Path, fill: fn(fn([u8]) fails io.Error) fails io.Error) {
 pub type Reader { file: io.File, offsets_start: Size, pub readonly count: Size }
 
 pub fn Reader.new(take file: io.File) -> Reader {
-  if file.read_exact(0, signature.size) != some(copy signature.bytes) { fail Unusable.not_an_index }
+  if file.read_exact(0, signature.size) != some(copy signature.bytes) {
+    fail unusable.Unusable.not_an_index
+  }
 
   trailer_start = file.size() - trailer_size
   count = size_at(read_checked(file, trailer_number, trailer_start, trailer_size), 0)
-  offsets_start = Size.of(trailer_start - 8 * (count + 1)) else fail Unusable.damaged
+  offsets_start = Size.of(trailer_start - 8 * (count + 1)) else fail unusable.Unusable.damaged
   Reader { file, offsets_start, count }
 }
 
 pub fn Reader.read(self, number: Int) -> List<u8> {
-  if not (0 <= number < @count) { fail Unusable.damaged }
+  if not (0 <= number < @count) { fail unusable.Unusable.damaged }
 
   offsets = read_bytes(@file, @offsets_start + 8 * number, 16)
   (start, end) = (size_at(offsets, 0), size_at(offsets, 8))
-  if not (start + 4 <= end <= @offsets_start) { fail Unusable.damaged }
+  if not (start + 4 <= end <= @offsets_start) { fail unusable.Unusable.damaged }
 
   read_checked(@file, number, start, end - start)
 }
@@ -67,13 +65,15 @@ fn read_checked(file: io.File, number: Int, at: Int, size: Int) -> List<u8> {
 
   var record = read_bytes(file, at, size)
   saved_checksum = record.split_off(size - 4)
-  if saved_checksum.le32(0) != checksum(number, record) { fail Unusable.damaged }
+  if saved_checksum.le32(0) != checksum(number, record) { fail unusable.Unusable.damaged }
 
   record
 }
 
 fn read_bytes(file: io.File, at: Int, size: Int) -> List<u8> {
-  file.read_exact(at, size) else fail Unusable.damaged
+  file.read_exact(at, size) else fail unusable.Unusable.damaged
 }
 
-fn size_at(bytes: [u8], at: Int) -> Size { Size.of(bytes.load_le64(at)) else fail Unusable.damaged }
+fn size_at(bytes: [u8], at: Int) -> Size {
+  Size.of(bytes.load_le64(at)) else fail unusable.Unusable.damaged
+}

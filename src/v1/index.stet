@@ -6,12 +6,13 @@
 // - a summary
 import bytes { Bytes }
 import file_details
-import ./matching { search_key }
-import ./names { Entry, Names }
-import ./pieces { PageList, Piece, common_pages, is_rising, pieces_of, read_pages }
-import ./records { Unusable }
-import ./reuse { Basis }
-import ./scanning { Folder, Scan }
+import ../matching { search_key }
+import ../names { Entry, Names }
+import ../pieces { PageList, Piece, common_pages, is_rising, pieces_of, read_pages }
+import ./records
+import ../reuse { Basis }
+import ../scanning { Folder, Scan }
+import ../unusable
 
 // A search reads whole pages. Larger ones make the index smaller, and rare fragments slower.
 pub const usual_page_size = 64
@@ -96,7 +97,7 @@ pub type Index { reader: records.Reader, pub readonly summary: Summary }
 pub fn Index.open(path: Path) -> Index {
   reader = records.Reader(file_details.open_regular_file(path))
   summary = decode<Summary>(reader.read(reader.count - 1))
-  if summary.folder_count + summary.page_count >= reader.count { fail Unusable.damaged }
+  if summary.folder_count + summary.page_count >= reader.count { fail unusable.Unusable.damaged }
 
   Index { reader, summary }
 }
@@ -106,14 +107,14 @@ pub fn Index.folder(self, number: Size) -> FolderRecord {
   claim if succeeds and result.parent is some(parent) { parent < number }
 
   record = decode<FolderRecord>(@reader.read(number))
-  if record.parent is some(parent) and parent >= number { fail Unusable.damaged }
+  if record.parent is some(parent) and parent >= number { fail unusable.Unusable.damaged }
 
   record
 }
 
 pub fn Index.page(self, number: Size) -> Page {
   page = decode<Page>(@reader.read(@summary.folder_count + number))
-  if page.runs.any(run => run.folder >= @summary.folder_count) { fail Unusable.damaged }
+  if page.runs.any(run => run.folder >= @summary.folder_count) { fail unusable.Unusable.damaged }
 
   page
 }
@@ -126,7 +127,7 @@ pub fn Index.candidate_pages(self, key: [u8]) -> List<Size> {
   for piece in pieces_of(key) {
     position = known.find(piece) else return []
     gaps = @reader.read(@summary.folder_count + @summary.page_count + position)
-    pages = read_pages(gaps, @summary.page_count) else fail Unusable.damaged
+    pages = read_pages(gaps, @summary.page_count) else fail unusable.Unusable.damaged
     candidates = common_pages(candidates, pages)
   }
 
@@ -148,5 +149,5 @@ pub fn Index.folders(self) -> List<Folder> {
 }
 
 fn decode<T: Bytes<bytes.Anywhere>>(record: [u8]) -> T {
-  bytes.try_decode<T>(record) else fail Unusable.damaged
+  bytes.try_decode<T>(record) else fail unusable.Unusable.damaged
 }
