@@ -44,4 +44,6 @@ pub fn fit_of(name: [u8], fragment: [u8]) -> Fit? {
   :inside_word
 }
 
-fn is_separator(byte: u8) -> Bool { byte < 0x80 and not byte.is_letter() and not byte.is_digit() }
+pub fn is_separator(byte: u8) -> Bool {
+  byte < 0x80 and not byte.is_letter() and not byte.is_digit()
+}
