@@ -1,0 +1,175 @@
+// The distinct words of some names, indexed by their three-byte pieces. Its tables are:
+// - `pages`, which have the words in order, each with its role and the size of its postings
+// - `postings`, with a record for each word
+// - `pieces`, which gives the pages that have each piece. The pieces that begin with the same two
+//   bytes share a record, and each word is padded with a zero, so two bytes can be looked up too.
+import ./fields { put_bytes, put_size, read_bytes, read_size }
+import ./pieces { PageList, Piece, common_pages, is_rising, pieces_of, read_pages }
+import ./postings { Posting, PostingList }
+import ./tables { Reader, Table, TableWriter }
+import ./unusable { Unusable }
+import ./words { Contact, Part, Word, each_word, without_separators }
+
+const words_per_page = 32
+
+pub data Dictionary { pages: Table, postings: Table, pieces: Table }
+
+// Each key of `lists` is a word's text and then its role.
+pub type DictionaryWriter { lists: Map<List<u8>, PostingList> = Map(), spelling: List<u8> = [] }
+
+pub fn DictionaryWriter.new() -> DictionaryWriter { DictionaryWriter {} }
+
+// Names have to be added in the order of their numbers.
+pub fn DictionaryWriter.add(edit self, name: Size, key: [u8]) {
+  var position = 0
+  each_word(key, word => {
+    @spelling.clear()
+    @spelling.extend(word.text)
+    @spelling.push(word.role)
+    posting = Posting { name, position, key_size: key.size }
+    @lists.get_or_insert(@spelling[..], PostingList()).add(posting)
+    position += 1
+  })
+}
+
+pub fn DictionaryWriter.finish(take self) -> Dictionary {
+  var entries = List<(Word, [u8])>()
+  for spelling, list in @lists {
+    last = spelling.size - 1
+    entries.push((Word { text: spelling[..last], role: spelling[last] }, list.bytes[..]))
+  }
+
+  // A word then shares a page with those that differ only in their separators or roles.
+  entries.sort_by_int(entry => sort_key(entry.0.text))
+
+  var pages = TableWriter(), postings = TableWriter(), pages_by_piece = Map<Piece, PageList>()
+  var page = List<u8>(), padded = List<u8>()
+  for on_page in entries.chunks(words_per_page) {
+    page.clear()
+    for (word, list) in on_page {
+      put_bytes(edit page, word.text)
+      page.push(word.role)
+      put_size(edit page, list.size)
+      postings.add(list)
+
+      padded.clear()
+      padded.extend(word.text)
+      padded.push(0)
+      for piece in pieces_of(padded) {
+        pages_by_piece.get_or_insert(piece, PageList()).add(pages.count)
+      }
+    }
+
+    pages.add(page)
+  }
+
+  pieces = save_pieces(pages_by_piece, record_count: min(pages.count + 1, 4096))
+  Dictionary { pages: pages.finish(), postings: postings.finish(), pieces }
+}
+
+fn sort_key(text: [u8]) -> Int {
+  Int(without_separators(text).first_items(7).load_le64_padded().swap_bytes() >> 8)
+}
+
+fn save_pieces(pages_by_piece: Map<Piece, PageList>, record_count: Int) -> Table {
+  var records = List.filled(record_count, List<u8>()), table = TableWriter()
+  for piece, pages in pages_by_piece {
+    edit record = records[record_of(piece, record_count)]
+    record.put_le32(piece)
+    put_bytes(edit record, pages.gaps)
+  }
+
+  for record in records { table.add(record) }
+  table.finish()
+}
+
+fn record_of(piece: Piece, record_count: Int) -> Size {
+  Int(((piece >> 8) *% 0x9e37_79b1) >> 16) % record_count
+}
+
+// A word that a part of a fragment can lie in. `number` is that of its postings' record.
+pub data Found { number: Size, contact: Contact, postings_size: Size }
+
+// Returns the words in the order of their numbers.
+pub fn Dictionary.find(self, edit reader: Reader, part: Part) -> List<Found> {
+  var found = List<Found>()
+  reader.each(@pages, @candidate_pages(edit reader, part.text), (page_number, page) => {
+    if not page.contains(part.text) { return }
+
+    var at = 0, number = page_number * words_per_page
+    while at < page.size {
+      text = read_bytes(page, edit at)
+      role = page.get(at) else fail Unusable.damaged
+      at += 1
+      postings_size = read_size(page, edit at)
+      if part.contact(Word { text, role }) is some(contact) {
+        found.push(Found { number, contact, postings_size })
+      }
+
+      number += 1
+    }
+  })
+
+  found
+}
+
+// Returns, in order, some pages that include all those with this text in a word.
+fn Dictionary.candidate_pages(self, edit reader: Reader, text: [u8]) -> List<Size> {
+  if text.size < 2 { return List.filled_by(@pages.count(), page => Size(page)) }
+  if text.size == 2 {
+    return @pages_with_pair(edit reader, pieces_of(concat([text, [0]]))[0])
+  }
+
+  pieces = pieces_of(text)
+  var candidates = @pages_with(edit reader, pieces[0])
+  for piece in reverse pieces[1..] {
+    invariant is_rising(candidates)
+
+    // Reading a page costs about as much as looking up another piece.
+    if candidates.size <= 2 { break }
+    candidates = common_pages(candidates, @pages_with(edit reader, piece))
+  }
+
+  candidates
+}
+
+fn Dictionary.pages_with(self, edit reader: Reader, piece: Piece) -> List<Size> {
+  claim if succeeds { is_rising(result) }
+
+  var gaps = List<u8>()
+  @each_piece_near(edit reader, piece, (other, its_gaps) => {
+    if other == piece { gaps.extend(its_gaps) }
+  })
+
+  read_pages(gaps, @pages.count()) else fail Unusable.damaged
+}
+
+// Returns the pages with any piece that has this one's first two bytes.
+fn Dictionary.pages_with_pair(self, edit reader: Reader, piece: Piece) -> List<Size> {
+  var has_pair = List.filled(@pages.count(), false)
+  @each_piece_near(edit reader, piece, (other, gaps) => {
+    if other >> 8 != piece >> 8 { return }
+    for page in read_pages(gaps, has_pair.size) else fail Unusable.damaged { has_pair[page] = true }
+  })
+
+  List.filled_by(has_pair.size, page => Size(page)).filter(page => has_pair[page])
+}
+
+// Passes on the pieces that are in the same record as this one would be.
+fn Dictionary.each_piece_near(
+  self,
+  edit reader: Reader,
+  piece: Piece,
+  handle: fn(Piece, [u8]) fails Unusable,
+) {
+  if @pieces.count() == 0 { fail Unusable.damaged }
+
+  reader.each(@pieces, [record_of(piece, @pieces.count())], (_, record) => {
+    var at = 0
+    while at < record.size {
+      other = record.le32(at) else fail Unusable.damaged
+      at += 4
+      handle(other, read_bytes(record, edit at))
+    }
+  })
+}

@@ -1,0 +1,42 @@
+import system { FakeDisk }
+import ./output { Outbox, Output }
+import ./postings { each_posting }
+import ./saved_output { saved_output }
+import ./words { parts_of }
+
+with Fs, Disk, FileInfo, FileControl = FakeDisk.new(), Output = Outbox(0)
+
+pub fn dictionary_of(keys: [List<u8>]) -> Dictionary {
+  var writer = DictionaryWriter()
+  for name, key in keys { writer.add(name, key) }
+  writer.finish()
+}
+
+// Enough words for many pages.
+fn numbered_keys() -> List<List<u8>> { List.filled_by(2000, number => concat(["n{number}x.pdf"])) }
+
+test "a word is found by any part of it, with the names that have it" {
+  keys = numbered_keys()
+  dictionary = dictionary_of(keys)
+  file = saved_output()
+  var reader = Reader(file)
+  for text in ["", "7", "z", "9x", "df", "x7", "n12", "345", "1234x", "n1999x", "1000n", ".pdf"] {
+    found = dictionary.find(edit reader, parts_of(text)[0])
+    var names = Set<Size>()
+    reader.each(dictionary.postings, found.map(word => word.number), (_, list) => {
+      each_posting(list, keys.size, posting => names.add(posting.name))
+    })
+
+    expect names.keys().sorted().map(name => keys[name]) == keys.filter(key => key.contains(text))
+  }
+}
+
+test "only a few pages are candidates for a rare text" {
+  dictionary = dictionary_of(numbered_keys())
+  file = saved_output()
+  var reader = Reader(file)
+  expect dictionary.pages.count() == 63
+  expect dictionary.candidate_pages(edit reader, "n1234x").size <= 2
+  expect dictionary.candidate_pages(edit reader, "df").size == 1
+  expect dictionary.candidate_pages(edit reader, each("zq", "zzz")) == []
+}
