@@ -24,6 +24,33 @@ pub fn search_key(name: [u8]) -> List<u8> {
   key
 }
 
+// Makes the keys of many names, and folds each character only once.
+pub type KeyMaker { folded: Map<u64, List<u8>> = Map() }
+
+pub fn KeyMaker.new() -> KeyMaker { KeyMaker {} }
+
+// Replaces what's in `key` with `search_key(name)`.
+pub fn KeyMaker.make(edit self, name: [u8], edit key: List<u8>) {
+  key.clear()
+  if name.is_ascii() {
+    key.extend(name)
+    for edit byte in key { byte = byte.lower_ascii() }
+    return
+  }
+
+  var at = 0
+  while at < name.size {
+    if name[at] < 0x80 {
+      key.push(name[at].lower_ascii())
+      at += 1
+    } else {
+      char = name[at..at + (name.decode_char(at)?.1 else 1)]
+      key.extend(@folded.get_or_insert_by(char.load_le64_padded(), () => search_key(char)))
+      at += char.size
+    }
+  }
+}
+
 // From best to worst.
 pub type Fit = whole_name | all_but_extension | start_of_name | start_of_word | inside_word
 

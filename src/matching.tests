@@ -39,3 +39,12 @@ test "the short cut for ASCII gives the same keys" {
   name = List.filled_by(128, code => u8(code))
   expect search_key(concat([name, "é"])) == concat([search_key(name), "e"])
 }
+
+test "a KeyMaker makes the plain keys" (names: List<(List<u8>, Text, List<u8>)>) {
+  var maker = KeyMaker(), key = List<u8>()
+  odd = concat(["Straße É \u{10fe80}\u{10ffff} 한", [0xed, 0xa0, 0x80, 0xc0, 0xaf, 0xe5, 0xa0]])
+  for name in names.map(parts => concat([parts.0, parts.1, parts.2])) + [odd, "Aa".bytes, odd] {
+    maker.make(name, edit key)
+    expect key == search_key(name)
+  }
+}

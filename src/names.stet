@@ -26,6 +26,13 @@ pub fn Names.entries(self) -> List<Entry> {
   entries
 }
 
+// Returns the size of the first `count` entries of `packed`, or none if it has fewer.
+pub inline fn size_of_entries(packed: [u8], count: Int) -> Size? {
+  var size: Size = 0
+  for _ in 0..count { size += (try packed[size..].find_in(endings)) + 1 }
+  size
+}
+
 pub fn Names.subfolders(self) -> List<List<u8>> {
   @entries().filter(entry => entry.is_folder).map(entry => copy entry.name)
 }
