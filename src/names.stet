@@ -37,6 +37,18 @@ pub fn Names.subfolders(self) -> List<List<u8>> {
   @entries().filter(entry => entry.is_folder).map(entry => copy entry.name)
 }
 
+// Returns just the folders' names, packed in the same way.
+pub fn Names.packed_subfolders(self) -> List<u8> {
+  var subfolders = List<u8>(), rest = @packed[..]
+  while rest.find('/') is some(end) {
+    start = (rest[..end].find_last(0) else -1) + 1
+    subfolders.extend(rest[start..end + 1])
+    rest = rest[end + 1..]
+  }
+
+  subfolders
+}
+
 pub fn Names.count(self) -> Int { @packed.count(byte => endings.has(byte)) }
 
 test "names are read back as they were added" {

@@ -6,7 +6,7 @@ import ./escaping { escape }
 import ./v1/index { Index }
 import ./linux_drive { LinuxDrive }
 import ./mounts { MountTable, Mounts }
-import ./scanning { Folder, Scan, Unread }
+import ./v1/scanning { Folder, Scan, Unread }
 import ./unusable
 
 // Returns false if the index was saved without the contents of some folder.

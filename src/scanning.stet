@@ -1,14 +1,19 @@
-// Walks a tree, and collects the names in each of its folders.
+// Walks a tree depth first, and collects the names in each of its folders. The walk is cut into
+// short legs, so that several cores can share it.
 import system { FsError }
 import ./drive { Drive }
 import ./names { Names }
+import ./previous { Previous }
 import ./reuse { Basis, Check, Stamp }
 
+// A reused listing is given by its number in Previous.
+pub type Contents = listed(Basis, Names) | reused(Size)
+
 pub data Folder {
-  parent: Size?,  // its parent's position in the list of folders, or none for the top
-  name: List<u8>,
-  names: Names,
-  basis: Basis,
+  depth: Size,
+  name_start: Size,  // the size of its parent's path
+  name: List<u8>,    // with a slash at the end, or empty for the top
+  contents: Contents,
   confirmed_at: Moment,  // when these were last known to be its names
 }
 
@@ -23,92 +28,136 @@ fn Obstacle.is_drive_failure(self) -> Bool {
 // A folder that couldn't be listed. If it's skipped, its name is indexed, but nothing inside it.
 pub data Unread { path: List<u8>, obstacle: Obstacle }
 
-// The folders are in order of depth, and then of their paths' names. Search breaks ties by that.
-pub data Scan { folders: List<Folder> = [], skipped: List<Unread> = [], reused: Int = 0 }
+// Some subfolders of the folder at `path`, such as a/b/, that are still to be walked. `above` has
+// the stamps of that folder and its ancestors. `Job {}` stands for the whole tree.
+pub data Job { path: List<u8> = [], above: List<Stamp> = [], subfolders: List<u8> = [] }
 
-// The last scan's folders. They're looked up by stamp and never by path, so a listing is found
-// again wherever its folder has moved.
-type Previous { folders: [Folder], by_stamp: Map<Stamp, Size?> }
+// The start of a job's walk. The jobs in `rest` carry on from where it stopped, in order.
+pub data Leg { folders: List<Folder> = [], skipped: List<Unread> = [], rest: List<Job> = [] }
 
-fn Previous.new(folders: [Folder]) -> Previous {
-  var by_stamp = Map<Stamp, Size?>()
-  for number, folder in folders {
-    // A stamp that has been seen with two different listings identifies neither.
-    edit known = by_stamp.get_or_insert(folder.basis.stamp, number)
-    if known is some(first) and folders[first].names != folder.names { known = none }
-  }
+// A folder on the way to the one that's being visited. `done` is an offset in `subfolders`.
+data Level { path_size: Size, depth: Size, subfolders: List<u8>, done: Size = 0 }
 
-  Previous { folders, by_stamp }
-}
+type Walk { path: List<u8>, above: List<Stamp>, levels: List<Level> = [], leg: Leg = Leg {} }
 
-fn Previous.find(self, stamp: Stamp) -> read Folder? { @folders[try (try @by_stamp.get(stamp))] }
-
-// Checks every folder, and lists those whose listings from the last scan can't be reused. Fails
+// Checks up to `max_folders` folders, and lists those whose old listings can't be reused. Fails
 // with an Unread if the top can't be listed, or if the drive fails and `keeps_going` is false.
-pub fn scan(last_folders: [Folder], keeps_going: Bool = false) -> Scan {
-  previous = Previous(last_folders)
-  var found = Scan {}, parent = 0
-  found.visit(previous, none, [], []) catch obstacle { fail Unread { path: [], obstacle } }
-  while parent < found.folders.size {
-    found.visit_subfolders(previous, parent, keeps_going)
-    parent += 1
+pub fn walk(job: Job, previous: Previous, keeps_going: Bool, max_folders: Int) -> Leg {
+  var walk = Walk { path: job.path, above: job.above }
+  if job.above.is_empty() {
+    stamp = walk.visit(previous, 0) catch obstacle { fail Unread { path: [], obstacle } }
+    walk.enter(previous, stamp)
+  } else {
+    Job { path, above, subfolders } = job
+    walk.levels.push(Level { path_size: path.size, depth: above.size, subfolders })
   }
 
-  found
+  while walk.leg.folders.size < max_folders and walk.advance() is some(name_start) {
+    stamp = walk.visit(previous, name_start) catch obstacle {
+      unread = Unread { path: walk.path, obstacle }
+      if obstacle.is_drive_failure() and not keeps_going { fail unread }
+
+      walk.leg.skipped.push(unread)
+      continue
+    }
+
+    walk.enter(previous, stamp)
+  }
+
+  walk.leg.rest = walk.remaining_jobs(max_folders)
+  take walk.leg
 }
 
-// A change in a subfolder leaves its parent's times alone, so it makes no difference here whether
-// the parent was listed or reused.
-fn Scan.visit_subfolders(edit self, previous: Previous, parent: Size, keeps_going: Bool) {
-  parent_path = path_of(@folders, parent)
-  for name in @folders[parent].names.subfolders() {
-    path = concat([parent_path, name, "/"])
-    @visit(previous, parent, name, path) catch obstacle {
-      if obstacle.is_drive_failure() and not keeps_going { fail Unread { path, obstacle } }
+// Moves to the next folder, and returns where its name starts in the path.
+fn Walk.advance(edit self) -> Size? {
+  loop {
+    edit level = try @levels.last()
+    if level.subfolders[level.done..].find('/') is some(size) {
+      @above.truncate(level.depth)
+      @path.truncate(level.path_size)
+      @path.extend(level.subfolders[level.done..level.done + size + 1])
+      level.done += size + 1
+      return level.path_size
+    }
 
-      @skipped.push(Unread { path, obstacle })
+    @levels.pop()
+  }
+}
+
+// Goes into the folder that was just visited. A change in a subfolder leaves its parent's times
+// alone, so it makes no difference here whether the parent was listed or reused.
+fn Walk.enter(edit self, previous: Previous, stamp: Stamp) {
+  subfolders = match @leg.folders[@leg.folders.size - 1].contents {
+    :listed(_, names) => names.packed_subfolders()
+    :reused(number) => copy previous.subfolders_of(number)
+  }
+
+  @above.push(stamp)
+  @levels.push(Level { path_size: @path.size, depth: @above.size, subfolders })
+}
+
+fn Walk.remaining_jobs(self, max_folders: Int) -> List<Job> {
+  var jobs = List<Job>()
+  for level in reverse @levels {
+    // A long list is cut in two, or else only one core at a time could work on it.
+    rest = level.subfolders[level.done..]
+    is_long = rest.count(byte => byte == '/') > max_folders
+    cut = if is_long { rest.size / 2 + rest[rest.size / 2..].find_or_end('/') + 1 } else { 0 }
+    for subfolders in [rest[..cut], rest[cut..]] {
+      if subfolders.is_empty() { continue }
+      jobs.push(Job { path: @path[..level.path_size], above: @above[..level.depth], subfolders })
     }
   }
+
+  jobs
 }
 
-fn Scan.visit(edit self, previous: Previous, parent: Size?, name: [u8], path: [u8]) {
+// Adds the folder at `path` to the leg, and returns its stamp.
+fn Walk.visit(edit self, previous: Previous, name_start: Size) -> Stamp {
   // The clock is read before the folder is opened, and again between that and any listing.
   claim before Drive.open(_) { Clock.now.calls.size == 1 }
   claim before Drive.list() { Drive.open.calls.size == 1 and Clock.now.calls.size == 2 }
 
   // The first reading is when it was confirmed, so even a slow drive can't make that too late.
-  claim if succeeds { @folders.last()?.confirmed_at == Clock.now.calls[0].result }
+  claim if succeeds {
+    @leg.folders.last()?.confirmed_at == Clock.now.calls[0].result
+  }
 
-  // A folder is either listed now, or gets the names of an old listing that may be reused.
-  claim if succeeds and @folders.last() is some(added) {
+  // A folder is either listed now, or gets an old listing that may be reused.
+  claim if succeeds and @leg.folders.last() is some(added) {
     any Drive.open(_) returned answer {
       answer is :ok(stamp, timekeeper)
         and Clock.now.calls[1].result is some(at)
-        and (any Drive.list() returned listed { listed == :ok(added.names) }
-          or any folder in previous.folders {
-            folder.names == added.names
-              and folder.basis.allows_reuse(Check { stamp, timekeeper, at })
-          })
+        and match added.contents {
+          :listed(_, names) => any Drive.list() returned listed { listed == :ok(names) }
+          :reused(number) => number < previous.listings.size
+            and previous.listings[number].basis.allows_reuse(Check { stamp, timekeeper, at })
+        }
     }
   }
 
   confirmed_at = Clock.now()
-  check = match Drive.open(path) {
+  check = match Drive.open(@path) {
     :ok(stamp, timekeeper) => Check { stamp, timekeeper, at: Clock.now() }
     :failed(reason) => fail Obstacle.failed(reason)
     :timed_out | :canceled | :malformed => panic("a scan has no time limit, and isn't canceled")
   }
 
-  if is_ancestor(@folders, parent, check.stamp) { fail Obstacle.contains_itself }
+  // A mount or a file server can put a folder inside itself. Whole stamps are compared because a
+  // server can also give two different folders one inode number.
+  if @above.has(check.stamp) { fail Obstacle.contains_itself }
 
   earlier = previous.find(check.stamp)
-  if earlier is some(folder) and folder.basis.allows_reuse(check) {
-    @folders.push(Folder { ..folder, parent, name, confirmed_at })
-    @reused += 1
+  contents: Contents = if earlier is some(number)
+      and previous.listings[number].basis.allows_reuse(check) {
+    :reused(number)
   } else {
-    basis = Basis(check, earlier?.basis)
-    @folders.push(Folder { parent, name, names: list(), basis, confirmed_at })
+    :listed(Basis(check, earlier.map(number => previous.listings[number].basis)), list())
   }
+
+  name = @path[name_start..]
+  @leg.folders.push(Folder { depth: @above.size, name_start, name, contents, confirmed_at })
+  check.stamp
 }
 
 fn list() -> Names {
@@ -116,33 +165,4 @@ fn list() -> Names {
     :ok(names) => names
     :failed(reason) => fail Obstacle.failed(reason)
   }
-}
-
-// A mount or a file server can put a folder inside itself. Whole stamps are compared because a
-// server can also give two different folders one inode number.
-fn is_ancestor(folders: [Folder], parent: Size?, stamp: Stamp) -> Bool {
-  var above = parent
-  while above is some(number) {
-    if folders[number].basis.stamp == stamp { return true }
-    above = folders[number].parent
-  }
-
-  false
-}
-
-// Returns a folder's path below the top, such as a/b/.
-pub fn path_of(folders: [Folder], number: Size) -> List<u8> {
-  var upward = List<[u8]>(), at = number
-  while folders[at].parent is some(parent) {
-    upward.push(folders[at].name)
-    at = parent
-  }
-
-  var path = List<u8>()
-  for name in reverse upward {
-    path.extend(name)
-    path.push('/')
-  }
-
-  path
 }

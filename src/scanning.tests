@@ -4,12 +4,44 @@ import ./reuse { Timekeeper }
 
 with Drive = FakeDrive()
 
+data Scanned { path: List<u8>, depth: Size, names: Names, basis: Basis, confirmed_at: Moment }
+data Scan { folders: List<Scanned> = [], skipped: List<Unread> = [], reused: Int = 0 }
+
+// Walks the whole tree, one leg after another, and puts the folders in order of depth.
+fn scan(last: [Scanned], keeps_going: Bool = false, leg_size: Int = 2) -> Scan {
+  var previous = Previous(last.size), found = Scan {}, jobs: List<Job> = [Job {}]
+  for number, folder in last {
+    previous.add(folder.basis, folder.names.count(), folder.names.packed_subfolders())
+    previous.offer(number, (a, b) => last[a].names == last[b].names)
+  }
+
+  while jobs.pop() is some(job) {
+    leg = walk(job, previous, keeps_going, leg_size)
+    var path = copy job.path
+    for folder in leg.folders {
+      Folder { depth, name_start, name, contents, confirmed_at } = folder
+      path = concat([path[..name_start], name])
+      found.reused += Int(contents is :reused(_))
+      found.folders.push(match contents {
+        :listed(basis, names) => Scanned { path, depth, names, basis, confirmed_at }
+        :reused(number) => Scanned { ..last[number], path, depth, confirmed_at }
+      })
+    }
+
+    found.skipped.extend(leg.skipped)
+    jobs.append(leg.rest.reversed())
+  }
+
+  found.folders.sort_by(folder => folder.depth)
+  found
+}
+
 fn Scan.paths(self) -> List<Text> {
   var paths = List<Text>()
-  for number, folder in @folders {
+  for folder in @folders {
     for entry in folder.names.entries() {
       ending = if entry.is_folder { "/" } else { "" }
-      paths.push(concat([path_of(@folders, number), entry.name, ending]).utf8_lossy())
+      paths.push(concat([folder.path, entry.name, ending]).utf8_lossy())
     }
   }
 
@@ -18,7 +50,14 @@ fn Scan.paths(self) -> List<Text> {
 
 test "a scan finds every name, nearest the top first" {
   Drive.add(["z", "b/", "b/y", "a/", "a/c/", "a/c/x", "a/w"])
-  expect scan([]).paths() == ["a/", "b/", "z", "a/c/", "a/w", "b/y", "a/c/x"]
+  expect scan([], leg_size: each(1..=5)).paths() == ["a/", "b/", "z", "a/c/", "a/w", "b/y", "a/c/x"]
+}
+
+test "a folder's many subfolders are shared out, and keep their order" {
+  subfolders = List.filled_by(20, number => "{number.zero_pad(2)}/")
+  for subfolder in subfolders { Drive.add([subfolder]) }
+  expect walk(Job {}, Previous(0), keeps_going: false, max_folders: 3).rest.size == 2
+  expect scan([], leg_size: each(1..=4)).folders[1..].map(it => it.path.utf8_lossy()) == subfolders
 }
 
 test "a folder that can't be opened is reported, and the scan goes on" {

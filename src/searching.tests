@@ -1,7 +1,7 @@
 import system { FakeDisk }
 import ./drive { Drive }
 import ./fake_drive { FakeDrive }
-import ./scanning
+import ./v1/scanning
 
 with Fs, Disk, FileInfo, FileControl = FakeDisk.new(), Drive = FakeDrive()
 

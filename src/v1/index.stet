@@ -11,7 +11,7 @@ import ../names { Entry, Names }
 import ../pieces { PageList, Piece, common_pages, is_rising, pieces_of, read_pages }
 import ./records
 import ../reuse { Basis }
-import ../scanning { Folder, Scan }
+import ./scanning { Folder, Scan }
 import ../unusable
 
 // A search reads whole pages. Larger ones make the index smaller, and rare fragments slower.
