@@ -1,0 +1,71 @@
+// Shares out the jobs of a scan among cores, and works out the order of their legs afterward.
+import tasks
+import ./scanning { Job, Unread }
+
+const pool_changed = tasks.Notify.new()
+
+// Jobs are numbered as they arrive. `rests` has the range of numbers that carry on from each one.
+pub type JobPool {
+  waiting: List<(Size, Job)> = [(0, Job {})],
+  unfinished: Int = 1,
+  rests: List<(Size, Size)> = [(0, 0)],
+  failure: Unread? = none,
+}
+
+pub locked port Jobs = JobPool { take_job, has_news, finish, stop, pages }
+
+pub fn JobPool.new() -> JobPool { JobPool {} }
+
+type Offer = job(Size, Job) | wait | over
+
+fn JobPool.is_over(self) -> Bool { @unfinished == 0 or @failure is not none }
+
+fn JobPool.has_news(self) -> Bool { @is_over() or not @waiting.is_empty() }
+
+fn JobPool.take_job(edit self) -> Offer {
+  if @is_over() { return :over }
+
+  (number, job) = @waiting.pop() else return :wait
+  :job(number, job)
+}
+
+// Waits for a job, and returns it with its number. Returns none once the scan is over.
+pub fn next_job() -> (Size, Job)? {
+  loop {
+    match take Jobs.take_job() {
+      :job(number, job) => return (number, job)
+      :over => return none
+      :wait => _ = pool_changed.wait_until(forever, () => Jobs.has_news())
+    }
+  }
+}
+
+fn JobPool.finish(edit self, number: Size, take rest: List<Job>) {
+  first = @rests.size
+  @rests[number] = (first, first + rest.size)
+  @rests.grow_by(rest.size, (0, 0))
+  @unfinished += rest.size - 1
+
+  // A core only waits while there are no jobs.
+  if @waiting.is_empty() { pool_changed.wake_all() }
+  while rest.pop() is some(job) { @waiting.push((first + rest.size, job)) }
+}
+
+fn JobPool.stop(edit self, take failure: Unread) {
+  if @failure is none { @failure = failure }
+  pool_changed.wake_all()
+}
+
+// Returns each job's position in a walk of the whole tree, or fails as the scan did.
+fn JobPool.pages(self) -> List<u32> fails Unread {
+  if @failure is some(unread) { fail unread }
+
+  var pages = List<u32>.filled(@rests.size, 0), ahead: List<Size> = [0], count: u32 = 0
+  while ahead.pop() is some(number) {
+    pages[number] = count
+    count += 1
+    for next in reverse @rests[number].0..@rests[number].1 { ahead.push(next) }
+  }
+
+  pages
+}
