@@ -13,8 +13,8 @@ pub shared type FakeDrive {
   timekeeper: Timekeeper,
   skew: Duration,
   nodes: Map<Int, Node> = Map(),
-  opened: (Text, Int) = ("", 0),
-  pub delay_ms: u16 = 0,  // how long the answer to `open` takes to arrive
+  opened: Map<Int, (Text, Int)> = Map(),  // by core, since each has its own real drive
+  pub delay_ms: u16 = 0,                  // how long the answer to `open` takes to arrive
   pub listed: List<Text> = [],
 }
 
@@ -29,15 +29,16 @@ pub FakeDrive is Drive {
     inode = @find(path.utf8_lossy()) else return :failed(:missing)
     if @nodes[inode].is_denied { return :failed(:denied) }
 
-    @opened = (path.utf8_lossy(), inode)
+    @opened[ThisCore.me()] = (path.utf8_lossy(), inode)
     Sim.delay(Int(@delay_ms))
     changed = FileTime.from_seconds(@nodes[inode].changed)
     :ok(Stamp { device: 1, inode, modified: FileTime.from_seconds(0), changed }, @timekeeper)
   }
 
   fn list(edit self) -> Drive.list {
-    @listed.push(@opened.0)
-    children = @nodes[@opened.1].children
+    (path, inode) = @opened[ThisCore.me()]
+    @listed.push(path)
+    children = @nodes[inode].children
     var names = Names {}
     for name in children.keys().sorted() {
       names.add(Entry { name: name.bytes, is_folder: children[name] is not none })

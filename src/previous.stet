@@ -1,9 +1,10 @@
 // The last scan's listings. They're looked up by stamp and never by path, so a listing is found
 // again wherever its folder has moved.
+import ./names { Names }
 import ./reuse { Basis, Stamp }
 
-// Its subfolders start where those of the listing before it end.
-pub data Listing { basis: Basis, name_count: Size, subfolders_end: Size }
+// Its names, and the bytes of its subfolders, start where those of the listing before it end.
+pub data Listing { basis: Basis, names_end: Size, subfolders_end: Size }
 
 // `slots` is a hash table of listings' numbers plus 1, with 0 for an empty slot. A Map would take
 // several times the memory, since it would keep every stamp again.
@@ -26,16 +27,38 @@ pub fn Previous.add(edit self, basis: Basis, name_count: Size, subfolders: [u8])
   require 2 * @listings.size + 1 < @slots.size
 
   @subfolders.extend(subfolders)
-  @listings.push(Listing { basis, name_count, subfolders_end: @subfolders.size })
+  names_end = @names_before(@listings.size) + name_count
+  @listings.push(Listing { basis, names_end, subfolders_end: @subfolders.size })
 }
 
-// A stamp that's offered with two different listings identifies neither.
-pub fn Previous.offer<E>(edit self, number: Size, have_same_names: fn(Size, Size) -> Bool fails E) {
-  slot = @slot_of(@listings[number].basis.stamp)
-  if @listing_in(slot) is some(twin) {
-    if not @ambiguous.has(twin) and not have_same_names(twin, number) { @ambiguous.add(twin) }
-  } else {
-    @slots[slot] = u32(number + 1)
+// Counts the names in the listings before this one.
+pub fn Previous.names_before(self, number: Size) -> Size {
+  if number == 0 { 0 } else { @listings[number - 1].names_end }
+}
+
+pub fn Previous.name_count_of(self, number: Size) -> Size {
+  @listings[number].names_end - @names_before(number)
+}
+
+// Lets the listings that haven't gone be found. A stamp that has been seen with two different
+// listings identifies neither.
+pub fn Previous.offer_all<E>(
+  edit self,
+  is_gone: [Bool],
+  names_of: fn(Previous, Size) -> Names fails E,
+) {
+  require is_gone.size == @listings.size
+
+  for number in 0..is_gone.size {
+    if is_gone[number] { continue }
+
+    slot = @slot_of(@listings[number].basis.stamp)
+    if @listing_in(slot) is some(twin) {
+      if @ambiguous.has(twin) { continue }
+      if names_of(self, twin) != names_of(self, number) { @ambiguous.add(twin) }
+    } else {
+      @slots[slot] = u32(number + 1)
+    }
   }
 }
 

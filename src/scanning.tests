@@ -10,11 +10,11 @@ data Scan { folders: List<Scanned> = [], skipped: List<Unread> = [], reused: Int
 // Walks the whole tree, one leg after another, and puts the folders in order of depth.
 fn scan(last: [Scanned], keeps_going: Bool = false, leg_size: Int = 2) -> Scan {
   var previous = Previous(last.size), found = Scan {}, jobs: List<Job> = [Job {}]
-  for number, folder in last {
+  for folder in last {
     previous.add(folder.basis, folder.names.count(), folder.names.packed_subfolders())
-    previous.offer(number, (a, b) => last[a].names == last[b].names)
   }
 
+  previous.offer_all(List.filled(last.size, false), (_, number) => last[number].names)
   while jobs.pop() is some(job) {
     leg = walk(job, previous, keeps_going, leg_size)
     var path = copy job.path

@@ -107,7 +107,7 @@ pub fn Segment.each_listing(self, edit reader: Reader, handle: fn(Basis, Size, [
       count = read_size(record, edit at)
       name_count += count
       listing_count += 1
-      if name_count > @name_count { fail Unusable.damaged }
+      if name_count > @name_count or listing_count > @listing_count { fail Unusable.damaged }
       handle(basis, count, read_bytes(record, edit at))
     }
   })

@@ -1,0 +1,48 @@
+import system { FakeDisk }
+import tasks
+import ./drive { Drive }
+import ./fake_drive { FakeDrive }
+import ./small_index { open_index, refresh_index }
+
+with Fs, Disk, FileInfo, FileControl = FakeDisk.new(), Drive = FakeDrive()
+
+fn Scan.counts(self) -> (Int, Int, Int) { (@name_count, @folder_count, @reused_count) }
+
+// Makes these paths, and indexes them once their tick is over.
+fn settled_index(paths: [Str]) -> Scan {
+  Drive.add(paths)
+  _ = tasks.sleep(1m)
+  refresh_index()
+}
+
+fn segment_checksums() -> List<u32> {
+  open_index().root.segments.map(owned => owned.segment.listings.chunks[0].checksum)
+}
+
+test "a refresh of a still tree keeps its segments" {
+  expect settled_index(["a/", "a/b/", "a/b/x", "a/y", "c/", "z"]).counts() == (6, 4, 0)
+  before = segment_checksums()
+  expect refresh_index().counts() == (6, 4, 4)
+  expect segment_checksums() == before
+}
+
+test "a listing that has gone isn't reused" {
+  _ = settled_index(["a/", "a/x", "b/", "y", "z"])
+  Drive.toggle_access("a/")
+  expect refresh_index().counts() == (4, 2, 2)
+  Drive.toggle_access("a/")
+  expect refresh_index().counts() == (5, 3, 2)
+}
+
+test "skipped folders are in order of depth, and then of path" {
+  denied: List<Str> = ["z/", "a/b/", "a b/a/"]
+  Drive.add(["a/", "a b/"])
+  Drive.add(denied)
+  for path in denied { Drive.toggle_access(path) }
+  expect refresh_index().skipped.map(unread => unread.path) == denied.map(path => copy path.bytes)
+}
+
+test "a scan fails as its first failing leg does" {
+  Drive.list.answer_next(:failed(:other))
+  expect refresh_index() fails Unread { path: [], obstacle: :failed(:other) }
+}

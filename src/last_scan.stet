@@ -1,0 +1,70 @@
+// What a refresh starts from: the listings of the index that's already there.
+import cores
+import ./index { Index, OwnedSegment }
+import ./names { Names }
+import ./previous { Previous }
+import ./tables { Chunk, Reader }
+
+// The listings in `previous` are those of the index's segments, one segment after another.
+pub type LastScan { pub readonly previous: Previous, pub readonly index: Index? = none }
+
+pub fn LastScan.empty() -> LastScan { LastScan { previous: Previous(0) } }
+
+type Chore = load | check([Chunk])
+
+// Checks the whole index, since the next one may keep any part of it.
+pub fn LastScan.of(take index: Index) -> LastScan {
+  chunks = index.root.chunks()
+  var chores: List<Chore> = [:load]
+  for batch in chunks.chunks(16) { chores.push(:check(batch)) }
+
+  var results = cores.map(chores, chore => do_chore(index, chore))
+  previous = results.swap_remove(0) else panic("the first chore loads the listings")
+  LastScan { previous, index }
+}
+
+fn do_chore(index: Index, chore: Chore) -> Previous? {
+  :check(chunks) = chore else return load_listings(index)
+  var reader = Reader(index.file)
+  for chunk in chunks { _ = reader.chunk(chunk) }
+  none
+}
+
+fn load_listings(index: Index) -> Previous {
+  var previous = Previous(index.root.segments.sum(owned => owned.segment.listing_count))
+  var reader = Reader(index.file), is_gone = List<Bool>()
+  for owned in index.root.segments {
+    OwnedSegment { segment, ownership } = owned
+    first = previous.listings.size
+    segment.each_listing(edit reader, (basis, name_count, subfolders) => {
+      previous.add(basis, name_count, subfolders)
+    })
+
+    is_gone.grow_by(segment.listing_count, false)
+    ownership.each_gone(edit reader, segment.listing_count, segment.name_count, (number, _, _) => {
+      is_gone[first + number] = true
+    })
+  }
+
+  previous.offer_all(is_gone, (listings, number) => read_names(index, listings, number))
+  previous
+}
+
+pub fn LastScan.names_of(self, listing: Size) -> Names {
+  index = @index else panic("there are no listings without an index")
+  read_names(index, @previous, listing)
+}
+
+fn read_names(index: Index, previous: Previous, listing: Size) -> Names {
+  var reader = Reader(index.file), first = 0
+  for owned in index.root.segments {
+    if listing < first + owned.segment.listing_count {
+      start = previous.names_before(listing) - previous.names_before(first)
+      return owned.segment.names_from(edit reader, start, previous.name_count_of(listing))
+    }
+
+    first += owned.segment.listing_count
+  }
+
+  panic("every listing is in a segment")
+}

@@ -1,0 +1,26 @@
+// Keeps an index of the Drive in the file "index", with sizes that a small tree can exceed.
+import io
+import ./building { Weights }
+import ./index { Index, output_start, read_root }
+import ./indexing { Scan, Sizes }
+import ./last_scan { LastScan }
+import ./output { Outbox, Output }
+import ./scanning
+
+pub const small_sizes = Sizes { leg: 2, weights: Weights { least: 4, most: 16 } }
+
+pub fn open_index() -> Index {
+  file = io.open("index")
+  root = read_root(file) else panic("the test has saved an index")
+  Index(file, root)
+}
+
+pub fn refresh_index(top: Str = "/", sizes: Sizes = small_sizes) -> Scan {
+  last = if io.exists("index") { LastScan.of(open_index()) } else { LastScan.empty() }
+  with Output = Outbox(output_start(last.index)) {
+    scan =
+      indexing.scan(top, last, sizes, (job, size) => scanning.walk(job, last.previous, false, size))
+    index.save("index", scan.root, last.index, Output.take_held())
+    scan
+  }
+}
