@@ -104,9 +104,11 @@ pub fn FakeDrive.toggle_access(edit self, path: Str) {
   @nodes[inode].is_denied = not @nodes[inode].is_denied
 }
 
-pub fn FakeDrive.mount_top_at(edit self, path: Str) {
-  (parent, name) = @place_of(path) else return
-  @nodes[parent].children[name] = 0
+pub fn FakeDrive.mount(edit self, folder: Str, at: Str) {
+  (parent, name) = @place_of(at) else return
+  inode = @find(folder) else return
+  @nodes[parent].children[name] = inode
+  @touch(parent)
 }
 
 // The paths that an index should have, sorted.

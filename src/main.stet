@@ -3,10 +3,11 @@ import cli
 import io
 import system
 import time
+import ./answers { Answer }
 import ./escaping { escape }
 import ./v1/index { Index }
 import ./refreshing { Stopped }
-import ./searching { Answer }
+import ./v1/searching
 import ./unusable
 
 // Finds files by a fragment of their names.

@@ -99,7 +99,7 @@ test "a failing drive stops the scan, unless it's told to keep going" {
 
 test "a folder that's inside itself isn't entered again" {
   Drive.add(["a/"])
-  Drive.mount_top_at("a/again/")
+  Drive.mount("", at: "a/again/")
   found = scan([])
   expect found.paths() == ["a/", "a/again/"]
   expect found.skipped == [Unread { path: "a/again/".bytes, obstacle: :contains_itself }]

@@ -1,72 +1,98 @@
 // Finds the names in an index that have a fragment in them, and ranks them.
-import ./v1/index { Index }
-import ./matching { Fit, fit_of, search_key }
+import cores
+import ./answers { Answer, Hit }
+import ./finding { Matches, Plan, plan }
+import ./folder_pages { PageCursor }
+import ./index { Index, OwnedSegment }
+import ./matching { search_key }
+import ./owners { Owner }
+import ./shortlists { Score, Shortlist }
+import ./tables { Reader }
 
-// A folder's path ends with a slash.
-pub data Hit { path: List<u8>, confirmed_at: Moment }
+// Reading this many bytes of postings takes longer than starting the other cores.
+const cost_worth_sharing = 600_000
 
-// `hits` has the best of the `total` matches, with the very best first.
-pub data Answer { hits: List<Hit>, total: Int }
-
-// The fields are compared in order, and less is better. An earlier name in the index is nearer the
-// top of the tree, or else earlier by path.
-data Rank { fit: Int, key_size: Int, order: Int }
-
-Rank is Ordered
-
-data Match { rank: Rank, folder: Size, name: List<u8>, is_folder: Bool }
+// A folder's names are numbered in order, so a lesser (score, owner, name) is a better match.
+data Match { score: Score, owner: Owner, segment: Size, name: Size }
 
 pub fn search(index: Index, fragment: [u8], limit: Int) -> Answer {
   require limit > 0
 
-  wanted = search_key(fragment)
-  var best = Heap<Match>(), total = 0
-  for page_number in index.candidate_pages(wanted) {
-    for run in index.page(page_number).runs {
-      for entry in run.names.entries() {
-        key = search_key(entry.name)
-        fit = fit_of(key, wanted) else continue
-        rank = Rank { fit: Int(fit), key_size: key.size, order: total }
-        total += 1
-        if best.size == limit and best.peek() is some(worst) and worst.rank < rank { continue }
+  var reader = Reader(index.file), shortlist = Shortlist<(Size, Size)>(limit), total = 0
+  for segment, matches in match_segments(index, edit reader, search_key(fragment), limit) {
+    total += matches.total
+    for candidate in matches.best { shortlist.add(candidate.score, (segment, candidate.item)) }
+  }
 
-        best.push(
-          Match { rank, folder: run.folder, name: entry.name, is_folder: entry.is_folder },
-          is_worse,
-        )
-        if best.size > limit { best.pop(is_worse) }
-      }
+  var ranked = List<Match>()
+  for candidates in shortlist.finish().chunks_by(candidate => candidate.item.0) {
+    segment = candidates[0].item.0
+    var by_name = copy candidates
+    by_name.sort_by_int(candidate => candidate.item.1)
+    names = by_name.map(candidate => candidate.item.1)
+    for at, owner in index.root.segments[segment].ownership.owners_of(edit reader, names) {
+      ranked.push(Match { score: by_name[at].score, owner, segment, name: names[at] })
     }
   }
 
-  var matches = best.into_list()
-  matches.sort_with((a, b) => a.rank < b.rank)
-  Answer { hits: hits_of(index, matches), total }
+  // The sorts are stable, so the last one counts most.
+  ranked.sort_by_int(found => place_of(found.owner))
+  ranked.sort_by_int(found => found.owner.depth)
+  ranked.sort_by_int(found => found.score)
+  Answer { hits: hits_of(index, edit reader, ranked.first_items(limit)), total }
 }
 
-fn is_worse(a: Match, b: Match) -> Bool { a.rank > b.rank }
+fn place_of(owner: Owner) -> Int { (Int(owner.page) << 8) | Int(owner.position) }
 
-fn hits_of(index: Index, matches: [Match]) -> List<Hit> {
-  var folders = Map<Size, Hit>(), hits = List<Hit>()
-  for found in matches {
-    folder = folders.get_or_insert_by(found.folder, () => locate(index, found.folder))
-    path = concat([folder.path, found.name, if found.is_folder { "/" } else { "" }])
-    hits.push(Hit { path, confirmed_at: folder.confirmed_at })
+fn match_segments(index: Index, edit reader: Reader, wanted: [u8], limit: Int) -> List<Matches> {
+  plans = index.root.segments.map(owned => {
+    (owned, plan(owned.segment.dictionary, edit reader, wanted))
+  })
+
+  if plans.sum(((_, planned)) => planned?.cost() else 0) < cost_worth_sharing {
+    return plans.map(((owned, planned)) => run(owned, planned, edit reader, limit))
+  }
+
+  cores.map(plans, ((owned, planned)) => {
+    var its_reader = Reader(index.file)
+    run(owned, planned, edit its_reader, limit)
+  })
+}
+
+fn run(owned: OwnedSegment, planned: Plan?, edit reader: Reader, limit: Int) -> Matches {
+  found = planned else return Matches {}
+  OwnedSegment { segment, ownership } = owned
+  gone = ownership.gone_names(edit reader, segment.listing_count, segment.name_count)
+  found.run(segment.dictionary.postings, edit reader, gone, limit)
+}
+
+// Reads the folders, and then the names, each in the order that the index has them.
+fn hits_of(index: Index, edit reader: Reader, matches: [Match]) -> List<Hit> {
+  var hits = List.filled(matches.size, Hit { path: [], confirmed_at: Moment.epoch() })
+  var order = List.filled_by(matches.size, at => Size(at)), done = 0
+  order.sort_by_int(at => place_of(matches[at].owner))
+  var pages = order.map(at => Size(matches[at].owner.page))
+  pages.dedup()
+  reader.each(index.root.folder_pages, pages, (number, page) => {
+    var cursor = PageCursor(page)
+    while done < order.size and matches[order[done]].owner.page == number {
+      cursor.move_to(matches[order[done]].owner.position)
+      path = concat([index.root.top, cursor.path])
+      hits[order[done]] = Hit { path, confirmed_at: cursor.confirmed_at }
+      done += 1
+    }
+  })
+
+  order.sort_by_int(at => matches[at].name)
+  order.sort_by_int(at => matches[at].segment)
+  for same in order.chunks_by(at => matches[at].segment) {
+    segment = index.root.segments[matches[same[0]].segment].segment
+    segment.each_name(edit reader, same.map(at => matches[at].name), (position, entry) => {
+      edit path = hits[same[position]].path
+      path.extend(entry.name)
+      if entry.is_folder { path.push('/') }
+    })
   }
 
   hits
-}
-
-// Returns a folder's full path, and when its names were last confirmed.
-fn locate(index: Index, number: Size) -> Hit {
-  var folder = index.folder(number), upward = List<List<u8>>()
-  confirmed_at = folder.confirmed_at
-  while folder.parent is some(parent) {
-    upward.push(concat([folder.name, "/"]))
-    folder = index.folder(parent)
-  }
-
-  var path = copy index.summary.top
-  for name in reverse upward { path.extend(name) }
-  Hit { path, confirmed_at }
 }

@@ -1,17 +1,18 @@
 import system { FakeDisk }
+import tasks
 import ./drive { Drive }
 import ./fake_drive { FakeDrive }
-import ./v1/scanning
+import ./small_index { open_index, refresh_index }
 
 with Fs, Disk, FileInfo, FileControl = FakeDisk.new(), Drive = FakeDrive()
 
-fn index_of(paths: [Str], page_size: Int = 3) -> Index {
+fn index_of(paths: [Str]) -> Index {
   Drive.add(paths)
-  index.save("index", "/", scanning.scan([]), page_size)
-  Index.open("index")
+  _ = refresh_index()
+  open_index()
 }
 
-fn Answer.paths(self) -> List<Text> { @hits.map(hit => hit.path.utf8_lossy()) }
+fn paths_of(answer: Answer) -> List<Text> { answer.hits.map(hit => hit.path.utf8_lossy()) }
 
 test "matches are ranked by fit, then size, then depth, then path" {
   ranked = [
@@ -34,18 +35,28 @@ test "matches are ranked by fit, then size, then depth, then path" {
     ranked.filter(path => not ["z/", "a/", "z/plan/unrelated"].has(path)).map(path => "/{path}")
   limit = each(1..=10)
   answer = search(saved, "plan", limit)
-  expect answer.paths() == expected.first_items(limit) and answer.total == 9
+  expect paths_of(answer) == expected.first_items(limit) and answer.total == 9
 }
 
 test "each hit has the time at which its own folder was confirmed" {
   Drive.add(["a/", "a/x2", "x"])
-  var scan = scanning.scan([])
-  for number, edit folder in scan.folders { folder.confirmed_at = Moment.from_seconds(number) }
-  index.save("index", "/top/", scan)
-  expect search(Index.open("index"), "x", 9).hits == [
-    Hit { path: "/top/x".bytes, confirmed_at: Moment.from_seconds(0) },
-    Hit { path: "/top/a/x2".bytes, confirmed_at: Moment.from_seconds(1) },
-  ]
+  Drive.delay_ms = 10_000
+  start = Clock.now()
+  _ = refresh_index(top: "/top/")
+  answer = search(open_index(), "x", 9)
+  expect paths_of(answer) == ["/top/x", "/top/a/x2"]
+  expect answer.hits.map(hit => (hit.confirmed_at - start).seconds()) == [0, 10]
+}
+
+test "a folder that's mounted in two places is found in both" {
+  Drive.add(["a/", "a/x", "b/"])
+  _ = tasks.sleep(1m)
+  _ = refresh_index()
+  Drive.mount("a/", at: "b/again/")
+  for _ in 0..3 {
+    _ = tasks.sleep(1m)
+    expect paths_of(search(index_of([]), "x", 9)) == ["/a/x", "/b/again/x"]
+  }
 }
 
 // With so few letters, names often share pieces. The model folds them by `plain`.
@@ -111,6 +122,6 @@ test "a search agrees with a look at every path" (
     expected = model_search(paths, fragment)
     answer = search(saved, fragment, Int(limit) + 1)
     expect answer.total == expected.size
-    expect answer.paths() == expected.first_items(Int(limit) + 1)
+    expect paths_of(answer) == expected.first_items(Int(limit) + 1)
   }
 }

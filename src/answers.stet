@@ -1,0 +1,7 @@
+// What a search finds.
+
+// A folder's path ends with a slash.
+pub data Hit { path: List<u8>, confirmed_at: Moment }
+
+// `hits` has the best of the `total` matches, with the very best first.
+pub data Answer { hits: List<Hit>, total: Int }

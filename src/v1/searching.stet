@@ -1,0 +1,67 @@
+// Finds the names in an index that have a fragment in them, and ranks them.
+import ../answers { Answer, Hit }
+import ./index { Index }
+import ../matching { Fit, fit_of, search_key }
+
+// The fields are compared in order, and less is better. An earlier name in the index is nearer the
+// top of the tree, or else earlier by path.
+data Rank { fit: Int, key_size: Int, order: Int }
+
+Rank is Ordered
+
+data Match { rank: Rank, folder: Size, name: List<u8>, is_folder: Bool }
+
+pub fn search(index: Index, fragment: [u8], limit: Int) -> Answer {
+  require limit > 0
+
+  wanted = search_key(fragment)
+  var best = Heap<Match>(), total = 0
+  for page_number in index.candidate_pages(wanted) {
+    for run in index.page(page_number).runs {
+      for entry in run.names.entries() {
+        key = search_key(entry.name)
+        fit = fit_of(key, wanted) else continue
+        rank = Rank { fit: Int(fit), key_size: key.size, order: total }
+        total += 1
+        if best.size == limit and best.peek() is some(worst) and worst.rank < rank { continue }
+
+        best.push(
+          Match { rank, folder: run.folder, name: entry.name, is_folder: entry.is_folder },
+          is_worse,
+        )
+        if best.size > limit { best.pop(is_worse) }
+      }
+    }
+  }
+
+  var matches = best.into_list()
+  matches.sort_with((a, b) => a.rank < b.rank)
+  Answer { hits: hits_of(index, matches), total }
+}
+
+fn is_worse(a: Match, b: Match) -> Bool { a.rank > b.rank }
+
+fn hits_of(index: Index, matches: [Match]) -> List<Hit> {
+  var folders = Map<Size, Hit>(), hits = List<Hit>()
+  for found in matches {
+    folder = folders.get_or_insert_by(found.folder, () => locate(index, found.folder))
+    path = concat([folder.path, found.name, if found.is_folder { "/" } else { "" }])
+    hits.push(Hit { path, confirmed_at: folder.confirmed_at })
+  }
+
+  hits
+}
+
+// Returns a folder's full path, and when its names were last confirmed.
+fn locate(index: Index, number: Size) -> Hit {
+  var folder = index.folder(number), upward = List<List<u8>>()
+  confirmed_at = folder.confirmed_at
+  while folder.parent is some(parent) {
+    upward.push(concat([folder.name, "/"]))
+    folder = index.folder(parent)
+  }
+
+  var path = copy index.summary.top
+  for name in reverse upward { path.extend(name) }
+  Hit { path, confirmed_at }
+}
