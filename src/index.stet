@@ -41,9 +41,9 @@ fn Root.edit_chunks<E>(edit self, change: fn(edit Chunk) fails E) {
   }
 }
 
-pub fn Root.chunks(take self) -> List<Chunk> {
-  var chunks = List<Chunk>()
-  @edit_chunks((edit chunk) => chunks.push(chunk))
+pub fn Root.chunks(self) -> List<Chunk> {
+  var root = copy self, chunks = List<Chunk>()
+  root.edit_chunks((edit chunk) => chunks.push(chunk))
   chunks
 }
 

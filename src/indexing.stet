@@ -110,10 +110,10 @@ fn gather_segments(last: LastScan, edit shares: List<Share>, weights: Weights) -
     built.append(share.built.take())
     for listing in take share.loose.take() { builder.add(listing) }
     for (listing, owner) in share.reused {
-      if holdings[listing].owner is none {
+      if last.index is not none and holdings[listing].owner is none {
         holdings[listing].owner = owner
       } else {
-        // A folder that's mounted in two places needs a second listing.
+        // It's in no segment, or else it's mounted in two places, and needs a second listing.
         basis = last.previous.listings[listing].basis
         builder.add(Loose { basis, names: last.names_of(listing), owner })
       }

@@ -4,11 +4,28 @@ import ./index { Index, OwnedSegment }
 import ./names { Names }
 import ./previous { Previous }
 import ./tables { Chunk, Reader }
+import ./v1/index as v1
 
-// The listings in `previous` are those of the index's segments, one segment after another.
-pub type LastScan { pub readonly previous: Previous, pub readonly index: Index? = none }
+// The listings in `previous` are those of the index's segments, one segment after another. An index
+// in the first layout has no segments, so its names are loaded instead.
+pub type LastScan {
+  pub readonly previous: Previous,
+  pub readonly index: Index? = none,
+  v1_folders: List<v1.Folder> = [],
+}
 
 pub fn LastScan.empty() -> LastScan { LastScan { previous: Previous(0) } }
+
+pub fn LastScan.of_v1(index: v1.Index) -> LastScan {
+  folders = index.folders()
+  var previous = Previous(folders.size)
+  for folder in folders {
+    previous.add(folder.basis, folder.names.count(), folder.names.packed_subfolders())
+  }
+
+  previous.offer_all(List.filled(folders.size, false), (_, number) => folders[number].names)
+  LastScan { previous, v1_folders: folders }
+}
 
 type Chore = load | check([Chunk])
 
@@ -51,7 +68,7 @@ fn load_listings(index: Index) -> Previous {
 }
 
 pub fn LastScan.names_of(self, listing: Size) -> Names {
-  index = @index else panic("there are no listings without an index")
+  index = @index else return @v1_folders[listing].names
   read_names(index, @previous, listing)
 }
 

@@ -5,9 +5,10 @@ import system
 import time
 import ./answers { Answer }
 import ./escaping { escape }
-import ./v1/index { Index }
+import ./opening { open_index }
+import ./searching
 import ./refreshing { Stopped }
-import ./v1/searching
+import ./v1/searching as v1_searching
 import ./unusable
 
 // Finds files by a fragment of their names.
@@ -64,9 +65,13 @@ fn search(index_path: Path, fragment: Str, limit: Limit) -> u8 {
   claim never uses files except [files.read]
 
   {
-    opened = Index.open(index_path)
-    answer = searching.search(opened, system.raw_name_bytes(fragment), limit)
-    print_answer(answer, opened)
+    wanted = system.raw_name_bytes(fragment)
+    answer = match open_index(index_path) {
+      :current(opened) => searching.search(opened, wanted, limit)
+      :v1(opened) => v1_searching.search(opened, wanted, limit)
+    }
+
+    print_answer(answer)
     if answer.total > 0 { 0 } else { exit_no_match }
   } catch e {
     match e {
@@ -76,7 +81,7 @@ fn search(index_path: Path, fragment: Str, limit: Limit) -> u8 {
   }
 }
 
-fn print_answer(answer: Answer, opened: Index) {
+fn print_answer(answer: Answer) {
   io.with_stdout(
     add => for hit in answer.hits {
       add(concat([format_time(hit.confirmed_at), "\t", escape(hit.path), "\n"]))
@@ -84,14 +89,13 @@ fn print_answer(answer: Answer, opened: Index) {
   )
 
   if answer.total == 0 {
-    started_at = opened.folder(0).confirmed_at  // A refresh starts with the top.
-    io.print_error("qfi: no name matched as of {format_time(started_at)}")
+    io.print_error("qfi: no name matched as of {format_time(answer.as_of)}")
   } else if answer.hits.size < answer.total {
     io.print_error("qfi: showing {answer.hits.size} of {answer.total} matches (-n shows more)")
   }
 
-  if opened.summary.skipped_count > 0 {
-    skipped = opened.summary.skipped_count.with_noun("folder", "folders")
+  if answer.skipped_count > 0 {
+    skipped = answer.skipped_count.with_noun("folder", "folders")
     io.print_error("qfi: the last refresh skipped {skipped}, so names may be missing")
   }
 }

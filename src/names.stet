@@ -33,10 +33,6 @@ pub inline fn size_of_entries(packed: [u8], count: Int) -> Size? {
   size
 }
 
-pub fn Names.subfolders(self) -> List<List<u8>> {
-  @entries().filter(entry => entry.is_folder).map(entry => copy entry.name)
-}
-
 // Returns just the folders' names, packed in the same way.
 pub fn Names.packed_subfolders(self) -> List<u8> {
   var subfolders = List<u8>(), rest = @packed[..]

@@ -1,34 +1,57 @@
 // The refresh command, which also makes an index in the first place.
+import file_changes { Writer }
 import io
 import system
 import ./drive { Drive }
 import ./escaping { escape }
-import ./v1/index { Index }
+import ./index { output_start }
+import ./indexing { Scan, Sizes }
+import ./last_scan { LastScan }
 import ./linux_drive { LinuxDrive }
 import ./mounts { MountTable, Mounts }
-import ./v1/scanning { Folder, Scan, Unread }
-import ./unusable
+import ./opening { open_index }
+import ./output { Outbox, Output }
+import ./scanning { Unread }
+import ./unusable { Unusable }
 
 // Returns false if the index was saved without the contents of some folder.
 pub fn refresh(index_path: Path, top_path: Path, keeps_going: Bool) -> Bool {
-  // It changes no file but the index.
-  claim before io.save_with(saved, _, _) { identical(saved, index_path) }
-  claim never uses files except [files.read, io.save_with]
+  // It changes no file but the index. Only that save can give it a Writer.
+  claim before file_changes.save_by_writer(saved, _, _) { identical(saved, index_path) }
+  claim never uses files except [
+    files.read,
+    file_changes.save_by_writer,
+    Writer.add,
+    Writer.rewrite,
+  ]
 
   top_folder = io.Folder.open_to_read(top_path)
   top = system.raw_name_bytes("{io.real_path(top_path).trim_suffix("/")}/")
-  last_folders = read_last_folders(index_path)
+  last = read_last_scan(index_path)
   check_can_save(index_path)
 
-  scan = with Mounts = MountTable(), Drive = LinuxDrive(top_folder) {
-    scanning.scan(last_folders, keeps_going) catch unread { fail Stopped { top, unread } }
+  scan = with Output = Outbox(output_start(last.index)) {
+    found = scan_folder(top_folder, top, last, keeps_going)
+    index.save(index_path, found.root, last.index, Output.take_held())
+    found
   }
 
-  index.save(index_path, top, scan)
   for skipped in scan.skipped { io.print_error("qfi: skipped {describe(top, skipped)}") }
 
   Console.print(summary_of(scan))
   scan.skipped.is_empty()
+}
+
+fn scan_folder(top_folder: io.Folder, top: [u8], last: LastScan, keeps_going: Bool) -> Scan {
+  with Mounts = MountTable() {
+    indexing.scan(top, last, Sizes {}, (job, max_folders) => {
+      with Drive = LinuxDrive(top_folder) {
+        scanning.walk(job, last.previous, keeps_going, max_folders)
+      }
+    }) catch Unread(unread) {
+      fail Stopped { top, unread }
+    }
+  }
 }
 
 // The scan couldn't go on, so the index is as it was.
@@ -49,15 +72,20 @@ fn describe(top: [u8], unread: Unread) -> Text {
 }
 
 // Fails if the file is anything but an index, since the refresh is about to replace it.
-fn read_last_folders(path: Path) -> List<Folder> {
-  stat = io.stat(path) else return []
-  if stat.kind is :file and stat.size == 0 { return [] }
+fn read_last_scan(path: Path) -> LastScan {
+  stat = io.stat(path) else return LastScan.empty()
+  if stat.kind is :file and stat.size == 0 { return LastScan.empty() }
 
-  Index.open(path).folders() catch unusable.Unusable(problem) {
+  {
+    match take open_index(path) {
+      :current(opened) => LastScan.of(opened)
+      :v1(opened) => LastScan.of_v1(opened)
+    }
+  } catch Unusable(problem) {
     if problem is :not_an_index { fail problem }
 
     io.print_error("qfi: the index is damaged, so every folder will be listed")
-    []
+    LastScan.empty()
   }
 }
 
@@ -65,12 +93,12 @@ type Abandoned {}
 
 // A scan can take an hour, so this starts a save and abandons it, to find any trouble first.
 fn check_can_save(path: Path) {
-  io.save_with(path, _ => fail Abandoned {}) catch Abandoned(_) {}
+  file_changes.save_by_writer(path, (edit _) => fail Abandoned {}) catch Abandoned(_) {}
 }
 
 fn summary_of(scan: Scan) -> Text {
-  names = scan.folders.sum(folder => folder.names.count()).with_noun("name", "names")
-  folders = scan.folders.size.with_noun("folder", "folders")
-  listed = scan.folders.size - scan.reused
-  "{names} in {folders}: {listed} listed, {scan.reused} reused, {scan.skipped.size} skipped"
+  names = scan.name_count.with_noun("name", "names")
+  folders = scan.folder_count.with_noun("folder", "folders")
+  listed = scan.folder_count - scan.reused_count
+  "{names} in {folders}: {listed} listed, {scan.reused_count} reused, {scan.skipped.size} skipped"
 }

@@ -39,7 +39,8 @@ pub fn search(index: Index, fragment: [u8], limit: Int) -> Answer {
   ranked.sort_by_int(found => place_of(found.owner))
   ranked.sort_by_int(found => found.owner.depth)
   ranked.sort_by_int(found => found.score)
-  Answer { hits: hits_of(index, edit reader, ranked.first_items(limit)), total }
+  hits = hits_of(index, edit reader, ranked.first_items(limit))
+  Answer { hits, total, as_of: index.root.started_at, skipped_count: index.root.skipped_count }
 }
 
 fn place_of(owner: Owner) -> Int { (Int(owner.page) << 8) | Int(owner.position) }

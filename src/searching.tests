@@ -1,8 +1,14 @@
+import io
+import random
 import system { FakeDisk }
 import tasks
 import ./drive { Drive }
 import ./fake_drive { FakeDrive }
 import ./small_index { open_index, refresh_index }
+import ./v1/index as v1
+import ./v1/plain_save
+import ./v1/plain_scan
+import ./v1/searching as plain_searching
 
 with Fs, Disk, FileInfo, FileControl = FakeDisk.new(), Drive = FakeDrive()
 
@@ -123,5 +129,60 @@ test "a search agrees with a look at every path" (
     answer = search(saved, fragment, Int(limit) + 1)
     expect answer.total == expected.size
     expect paths_of(answer) == expected.first_items(Int(limit) + 1)
+  }
+}
+
+const name_parts = [
+  "plan",
+  "Plan",
+  "é",
+  "e",
+  "報",
+  "2024",
+  "v2",
+  " ",
+  "_",
+  "-",
+  ".",
+  ".pdf",
+  "\u{301}",
+]
+
+fn random_name(edit rng: random.Rng) -> Text {
+  List.filled_by(1 + rng.below(4), _ => Text(name_parts[rng.below(name_parts.size)])).join("")
+}
+
+fn change_at_random(edit rng: random.Rng) {
+  paths = Drive.visible_paths()
+  folder = rng.choice(paths.filter(path => path.ends_with("/")) + [""]) else ""
+  (old_path, name) = (rng.choice(paths) else "", random_name(edit rng))
+  match rng.below(10) {
+    0 => Drive.rename(old_path, "{folder}{name}")
+    1 | 2 => if not old_path.ends_with("/") { Drive.remove(old_path) }
+    3 | 4 | 5 => Drive.add(["{folder}{name}/"])
+    else => Drive.add(["{folder}{name}"])
+  }
+}
+
+test "through any changes, a refreshed index answers as a new plain one does" (
+  seed: u32,
+  starts_as_v1: Bool,
+) {
+  var rng = random.new(seed)
+  for round in 0..6 {
+    for _ in 0..if round == 0 { 30 } else { rng.below(6) } { change_at_random(edit rng) }
+    _ = tasks.sleep(1s * rng.below(9))
+    plain = plain_scan.scan([])
+    if round == 0 and starts_as_v1 { plain_save.save("index", "/", plain) }
+    plain_save.save("plain", "/", plain, page_size: 3)
+    expect refresh_index().name_count == Drive.visible_paths().size
+
+    (saved, plain_index) = (open_index(), v1.Index(io.open("plain")))
+    for _ in 0..6 {
+      (fragment, limit) = (random_name(edit rng).first_bytes(6), 1 + rng.below(20))
+      expected = plain_searching.search(plain_index, fragment, limit)
+      answer = search(saved, fragment, limit)
+      expect answer.total == expected.total and paths_of(answer) == paths_of(expected)
+    }
   }
 }

@@ -4,6 +4,7 @@ import ./building { Weights }
 import ./index { Index, output_start, read_root }
 import ./indexing { Scan, Sizes }
 import ./last_scan { LastScan }
+import ./opening
 import ./output { Outbox, Output }
 import ./scanning
 
@@ -16,7 +17,15 @@ pub fn open_index() -> Index {
 }
 
 pub fn refresh_index(top: Str = "/", sizes: Sizes = small_sizes) -> Scan {
-  last = if io.exists("index") { LastScan.of(open_index()) } else { LastScan.empty() }
+  last = if not io.exists("index") {
+    LastScan.empty()
+  } else {
+    match take opening.open_index("index") {
+      :current(opened) => LastScan.of(opened)
+      :v1(opened) => LastScan.of_v1(opened)
+    }
+  }
+
   with Output = Outbox(output_start(last.index)) {
     scan =
       indexing.scan(top, last, sizes, (job, size) => scanning.walk(job, last.previous, false, size))

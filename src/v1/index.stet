@@ -1,21 +1,25 @@
-// What an index holds. Its records are, in order:
+// The first layout of an index, which is still read but no longer written. Its records are, in
+// order:
 // - one for each folder, in the order of the scan
 // - the names, in that order too, in pages that may span several folders
 // - for each three-byte piece of a name's search key, the pages that have it
 // - a list of those pieces, in the same order
 // - a summary
 import bytes { Bytes }
-import file_details
-import ../matching { search_key }
-import ../names { Entry, Names }
-import ../pieces { PageList, Piece, common_pages, is_rising, pieces_of, read_pages }
+import io
+import ../names { Names }
+import ../pieces { Piece, common_pages, is_rising, pieces_of, read_pages }
 import ./records
 import ../reuse { Basis }
-import ./scanning { Folder, Scan }
 import ../unusable
 
-// A search reads whole pages. Larger ones make the index smaller, and rare fragments slower.
-pub const usual_page_size = 64
+pub data Folder {
+  parent: Size?,  // its parent's position in the list of folders, or none for the top
+  name: List<u8>,
+  names: Names,
+  basis: Basis,
+  confirmed_at: Moment,  // when these were last known to be its names
+}
 
 // A Folder without its names.
 pub data FolderRecord { parent: Size?, name: List<u8>, basis: Basis, confirmed_at: Moment }
@@ -24,7 +28,7 @@ pub data FolderRecord { parent: Size?, name: List<u8>, basis: Basis, confirmed_a
 pub data Run { folder: Size, names: Names }
 pub data Page { runs: List<Run> = [] }
 
-data PieceList { pieces: List<Piece> }
+internal data PieceList { pieces: List<Piece> }
 
 pub data Summary {
   top: List<u8>,  // the absolute path of the tree, ending with a slash
@@ -38,64 +42,11 @@ Page is Bytes { is_saved = true }
 PieceList is Bytes { is_saved = true }
 Summary is Bytes { is_saved = true }
 
-pub fn save(path: Path, top: [u8], scan: Scan, page_size: Int = usual_page_size) {
-  records.save(path, add => {
-    for folder in scan.folders {
-      Folder { parent, name, basis, confirmed_at, .. } = folder
-      add(bytes.encode(FolderRecord { parent, name, basis, confirmed_at }))
-    }
-
-    var page_count = 0, pages_by_piece = Map<Piece, PageList>()
-    each_page(scan.folders, page_size, page => {
-      add(bytes.encode(page))
-      note_pieces(edit pages_by_piece, page, page_count)
-      page_count += 1
-    })
-
-    for _, pages in pages_by_piece { add(pages.gaps) }
-    add(bytes.encode(PieceList { pieces: pages_by_piece.keys() }))
-
-    (folder_count, skipped_count) = (scan.folders.size, scan.skipped.size)
-    add(bytes.encode(Summary { top, folder_count, page_count, skipped_count }))
-  })
-}
-
-fn each_page<E>(folders: [Folder], page_size: Int, handle: fn(Page) fails E) {
-  var page = Page {}, size = 0
-  for number, folder in folders {
-    for entry in folder.names.entries() {
-      page.add(number, entry)
-      size += 1
-      if size == page_size {
-        handle(page)
-        (page, size) = (Page {}, 0)
-      }
-    }
-  }
-
-  if size > 0 { handle(page) }
-}
-
-fn Page.add(edit self, folder: Size, entry: Entry) {
-  if @runs.last()?.folder != folder { @runs.push(Run { folder, names: Names {} }) }
-  @runs[@runs.size - 1].names.add(entry)
-}
-
-fn note_pieces(edit pages_by_piece: Map<Piece, PageList>, page: Page, number: Size) {
-  for run in page.runs {
-    for entry in run.names.entries() {
-      for piece in pieces_of(search_key(entry.name)) {
-        pages_by_piece.get_or_insert(piece, PageList()).add(number)
-      }
-    }
-  }
-}
-
 // An open index. Its methods fail with Unusable if what they read is damaged.
 pub type Index { reader: records.Reader, pub readonly summary: Summary }
 
-pub fn Index.open(path: Path) -> Index {
-  reader = records.Reader(file_details.open_regular_file(path))
+pub fn Index.new(take file: io.File) -> Index {
+  reader = records.Reader(file)
   summary = decode<Summary>(reader.read(reader.count - 1))
   if summary.folder_count + summary.page_count >= reader.count { fail unusable.Unusable.damaged }
 

@@ -1,43 +1,47 @@
 import system { FakeDisk }
 import ../drive { Drive }
 import ../fake_drive { FakeDrive }
+import ./plain_save { save, save_records }
+import ./plain_scan
 import ../unusable
 
 with Fs, Disk, FileInfo, FileControl = FakeDisk.new(), Drive = FakeDrive()
 
+fn open_index() -> Index { Index(io.open("index")) }
+
 test "a scan is read back as it was saved, wherever its pages end" {
   Drive.add(["a/", "a/empty/", "a/x", "a/y", "a/z", "b/", "b/c/", "b/c/x", "locked/", "x"])
   Drive.toggle_access("locked/")
-  scan = scanning.scan([])
+  scan = plain_scan.scan([])
   save("index", "/top/", scan, page_size: each(1..=12))
 
-  index = Index.open("index")
+  index = open_index()
   expect index.folders() == scan.folders
   expect index.summary.top == "/top/".bytes and index.summary.skipped_count == 1
 }
 
 test "an empty tree can be saved" {
-  scan = scanning.scan([])
+  scan = plain_scan.scan([])
   save("index", "/", scan)
-  expect Index.open("index").folders() == scan.folders
+  expect open_index().folders() == scan.folders
 }
 
 test "records that aren't an index's are damaged" (contents: List<List<u8>>) {
-  records.save("index", add => for record in contents { add(record) })
-  expect Index.open("index") fails unusable.Unusable.damaged
+  save_records("index", add => for record in contents { add(record) })
+  expect open_index() fails unusable.Unusable.damaged
 }
 
 test "a folder that's its own parent is damaged" {
-  var scan = scanning.scan([])
+  var scan = plain_scan.scan([])
   scan.folders[0].parent = 0
   save("index", "/", scan)
-  expect Index.open("index").folders() fails unusable.Unusable.damaged
+  expect open_index().folders() fails unusable.Unusable.damaged
 }
 
 test "only the pages that have all of a fragment's pieces are candidates" {
   Drive.add(["ABCD", "abc", "bcd", "x", "y_abcd/", "y_abcd/abc_bcd"])
-  save("index", "/", scanning.scan([]), page_size: 1)
-  index = Index.open("index")
+  save("index", "/", plain_scan.scan([]), page_size: 1)
+  index = open_index()
   expect index.candidate_pages("abcd") == [0, 4, 5]
   expect index.candidate_pages("abc") == [0, 1, 4, 5]
   expect index.candidate_pages("abz") == []

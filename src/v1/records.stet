@@ -8,32 +8,12 @@ import crc
 import io
 import ../unusable
 
-const signature = "qfi index 1\n"
+internal const signature = "qfi index 1\n"
 const trailer_size = 12
-const trailer_number = -1  // for its checksum, so that no record can be taken for it
+internal const trailer_number = -1  // for its checksum, so that no record can be taken for it
 
 // It covers the record's number too, so a wrong offset can't pass off one record as another.
-fn checksum(number: Int, record: [u8]) -> u32 { crc.crc32c(u32.wrap(number), record) }
-
-// Replaces the file, all at once, with the records that `fill` adds.
-pub fn save(path: Path, fill: fn(fn([u8]) fails io.Error) fails io.Error) {
-  io.save_with(path, write => {
-    write(signature)
-    var offsets = List<u8>(), end = signature.size, count = 0
-    offsets.put_le64(u64(end))
-    fill(record => {
-      write(record)
-      write(checksum(count, record).le_bytes())
-      end += record.size + 4
-      count += 1
-      offsets.put_le64(u64(end))
-    })
-
-    write(offsets)
-    write(u64(count).le_bytes())
-    write(checksum(trailer_number, u64(count).le_bytes()).le_bytes())
-  })
-}
+internal fn checksum(number: Int, record: [u8]) -> u32 { crc.crc32c(u32.wrap(number), record) }
 
 // It keeps the file open, so it goes on reading the same records if they're replaced meanwhile.
 pub type Reader { file: io.File, offsets_start: Size, pub readonly count: Size }

@@ -1,10 +1,11 @@
 import system { FakeDisk }
+import ./plain_save { save_records }
 import ../unusable
 
 with Fs, Disk, FileInfo, FileControl = FakeDisk.new()
 
 fn save_all(records: [List<u8>]) {
-  save("file", add => for record in records { add(record) })
+  save_records("file", add => for record in records { add(record) })
 }
 
 fn read_all() -> List<List<u8>> {

@@ -1,4 +1,4 @@
-// Finds the names in an index that have a fragment in them, and ranks them.
+// Searches an index in the first layout. Tests also use it as the plain version of a search.
 import ../answers { Answer, Hit }
 import ./index { Index }
 import ../matching { Fit, fit_of, search_key }
@@ -36,7 +36,8 @@ pub fn search(index: Index, fragment: [u8], limit: Int) -> Answer {
 
   var matches = best.into_list()
   matches.sort_with((a, b) => a.rank < b.rank)
-  Answer { hits: hits_of(index, matches), total }
+  as_of = index.folder(0).confirmed_at  // A refresh starts with the top.
+  Answer { hits: hits_of(index, matches), total, as_of, skipped_count: index.summary.skipped_count }
 }
 
 fn is_worse(a: Match, b: Match) -> Bool { a.rank > b.rank }

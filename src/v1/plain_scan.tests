@@ -1,16 +1,9 @@
-// Walks a tree, and collects the names in each of its folders.
+// The plain walk, on one core, which tests compare the real one with.
 import system { FsError }
 import ../drive { Drive }
 import ../names { Names }
 import ../reuse { Basis, Check, Stamp }
-
-pub data Folder {
-  parent: Size?,  // its parent's position in the list of folders, or none for the top
-  name: List<u8>,
-  names: Names,
-  basis: Basis,
-  confirmed_at: Moment,  // when these were last known to be its names
-}
+import ./index { Folder }
 
 pub type Obstacle = failed(FsError) | contains_itself
 
@@ -61,7 +54,7 @@ pub fn scan(last_folders: [Folder], keeps_going: Bool = false) -> Scan {
 // the parent was listed or reused.
 fn Scan.visit_subfolders(edit self, previous: Previous, parent: Size, keeps_going: Bool) {
   parent_path = path_of(@folders, parent)
-  for name in @folders[parent].names.subfolders() {
+  for name in subfolders_in(@folders[parent].names) {
     path = concat([parent_path, name, "/"])
     @visit(previous, parent, name, path) catch obstacle {
       if obstacle.is_drive_failure() and not keeps_going { fail Unread { path, obstacle } }
@@ -89,6 +82,10 @@ fn Scan.visit(edit self, previous: Previous, parent: Size?, name: [u8], path: [u
     basis = Basis(check, earlier?.basis)
     @folders.push(Folder { parent, name, names: list(), basis, confirmed_at })
   }
+}
+
+fn subfolders_in(names: Names) -> List<List<u8>> {
+  names.entries().filter(entry => entry.is_folder).map(entry => copy entry.name)
 }
 
 fn list() -> Names {
