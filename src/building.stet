@@ -16,7 +16,7 @@ pub data Loose { basis: Basis, names: Names, owner: Owner }
 pub type Builder {
   weights: Weights,
   loose: List<Loose> = [],
-  weight: Size = 0,  // of all that isn't in `built`
+  pub readonly weight: Size = 0,  // of all that isn't in `built`
   writer: SegmentWriter = SegmentWriter(),
   holdings: List<Holding> = [],
   built: List<Built> = [],

@@ -5,6 +5,8 @@ import ./folder_pages { page_of }
 import ./index { OwnedSegment, Root }
 import ./jobs { JobPool, Jobs, next_job }
 import ./last_scan { LastScan }
+import ./merging { Load, choose_merged }
+import ./names { Names }
 import ./owners { Holding, Owner, Ownership }
 import ./scanning { Job, Leg, Unread }
 import ./tables { Table, TableWriter }
@@ -49,11 +51,15 @@ pub fn scan(
     (cores.map(workers, its_sizes => do_jobs(its_sizes, walk)), Jobs.pages())
   }
 
-  built = gather_segments(last, edit shares, sizes.weights)
   var skipped = shares.flat_map(share => share.skipped)
   skipped.sort_by(
     unread => (unread.path.count(byte => byte == '/'), unread.path.replace("/", "\0"))
   )
+
+  // The index may be shared, so the names of a folder that has become private mustn't linger in it.
+  purges =
+    last.index is some(index) and (index.root.top != top or index.root.skipped_count < skipped.size)
+  built = gather_segments(last, edit shares, sizes.weights, purges)
 
   root = Root {
     top,
@@ -100,37 +106,68 @@ fn do_jobs(sizes: Sizes, walk: fn(Job, Int) -> Leg fails Unread) -> Share {
 }
 
 // Returns the segments that have every folder's listing: old ones that are still of use, and new.
-fn gather_segments(last: LastScan, edit shares: List<Share>, weights: Weights) -> List<Built> {
-  var holdings = List.filled_by(last.previous.listings.size, listing => {
-    Holding { name_count: last.previous.name_count_of(listing), owner: none }
-  })
-
-  var builder = Builder(weights), built = List<Built>()
+fn gather_segments(
+  last: LastScan,
+  edit shares: List<Share>,
+  weights: Weights,
+  purges: Bool,
+) -> List<Built> {
+  var builder = Builder(weights), new = List<Built>()
   for edit share in shares {
-    built.append(share.built.take())
+    new.append(share.built.take())
     for listing in take share.loose.take() { builder.add(listing) }
-    for (listing, owner) in share.reused {
-      if last.index is not none and holdings[listing].owner is none {
-        holdings[listing].owner = owner
-      } else {
-        // It's in no segment, or else it's mounted in two places, and needs a second listing.
-        basis = last.previous.listings[listing].basis
-        builder.add(Loose { basis, names: last.names_of(listing), owner })
-      }
-    }
   }
 
-  var first = 0
+  var old_segments = give_out_listings(last, shares, edit builder), kept = List<Built>(), first = 0
+  loads = old_segments.map(built => Load.of(built.holdings))
+  is_merged = choose_merged(loads, builder.weight, weights, purges)
+  for at, built in take old_segments {
+    listing_count = built.holdings.size
+    if not is_merged[at] {
+      kept.push(built)
+    } else if loads[at].live > 0 {
+      last.each_listing_in(built.segment, first, (number, basis, packed) => {
+        owner = built.holdings[number].owner else return
+        builder.add(Loose { basis, names: Names { packed }, owner })
+      })
+    }
+
+    first += listing_count
+  }
+
+  kept + new + builder.finish()
+}
+
+// Returns the last index's segments, in which each reused listing has its new owner.
+fn give_out_listings(last: LastScan, shares: [Share], edit builder: Builder) -> List<Built> {
+  var segments = List<Built>(), firsts = List<Int>(), first = 0
   for owned in last.index?.root.segments else [] {
-    its_holdings = holdings[first..first + owned.segment.listing_count]
-    if its_holdings.any(holding => holding.owner is not none) {
-      built.push(Built { segment: owned.segment, holdings: its_holdings })
-    }
+    holdings = List.filled_by(owned.segment.listing_count, number => {
+      Holding { name_count: last.previous.name_count_of(first + number), owner: none }
+    })
 
-    first += its_holdings.size
+    segments.push(Built { segment: owned.segment, holdings })
+    firsts.push(first)
+    first += owned.segment.listing_count
   }
 
-  built + builder.finish()
+  for share in shares {
+    for (listing, owner) in share.reused {
+      if firsts.find_last_where(start => start <= listing) is some(at) {
+        edit holding = segments[at].holdings[listing - firsts[at]]
+        if holding.owner is none {
+          holding.owner = owner
+          continue
+        }
+      }
+
+      // It's in no segment, or else it's mounted in two places, and needs a second listing.
+      basis = last.previous.listings[listing].basis
+      builder.add(Loose { basis, names: last.names_of(listing), owner })
+    }
+  }
+
+  segments
 }
 
 fn with_ownership(take built: Built, page_by_job: [u32]) -> OwnedSegment {

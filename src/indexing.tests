@@ -1,3 +1,4 @@
+import io
 import system { FakeDisk }
 import tasks
 import ./drive { Drive }
@@ -32,6 +33,27 @@ test "a listing that has gone isn't reused" {
   expect refresh_index().counts() == (4, 2, 2)
   Drive.toggle_access("a/")
   expect refresh_index().counts() == (5, 3, 2)
+}
+
+test "the segments that refreshes add are merged" {
+  _ = settled_index([])
+  for number in 0..16 {
+    Drive.add(["{number}/", "{number}/x"])
+    _ = tasks.sleep(1m)
+    expect refresh_index(sizes: Sizes {}).name_count == 2 * (number + 1)
+    expect open_index().root.segments.size <= 4
+  }
+}
+
+test "a folder that becomes private leaves none of its names in the file" {
+  Drive.add(["a/", "a/secret"])
+  for number in 0..20 { Drive.add(["{number}"]) }
+  _ = tasks.sleep(1m)
+  _ = refresh_index(sizes: Sizes {})
+  expect io.read("index").contains("secret")
+  Drive.toggle_access("a/")
+  _ = refresh_index(sizes: Sizes {})
+  expect not io.read("index").contains("secret")
 }
 
 test "skipped folders are in order of depth, and then of path" {

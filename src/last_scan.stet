@@ -1,8 +1,10 @@
 // What a refresh starts from: the listings of the index that's already there.
 import cores
 import ./index { Index, OwnedSegment }
-import ./names { Names }
+import ./names { Names, size_of_entries }
 import ./previous { Previous }
+import ./reuse { Basis }
+import ./segments { Segment }
 import ./tables { Chunk, Reader }
 import ./v1/index as v1
 
@@ -70,6 +72,26 @@ fn load_listings(index: Index) -> Previous {
 pub fn LastScan.names_of(self, listing: Size) -> Names {
   index = @index else return @v1_folders[listing].names
   read_names(index, @previous, listing)
+}
+
+// Passes on each listing's number in the segment, its basis and its packed names. `first` is the
+// number in `previous` of the segment's first listing.
+pub fn LastScan.each_listing_in(
+  self,
+  segment: Segment,
+  first: Size,
+  handle: fn(Size, Basis, [u8]),
+) {
+  index = @index else panic("only an index has segments")
+  var reader = Reader(index.file)
+  names = segment.names_from(edit reader, 0, segment.name_count)
+  var rest = names.packed[..]
+  for number in 0..segment.listing_count {
+    size = size_of_entries(rest, @previous.name_count_of(first + number))
+      else panic("the listings' counts were checked as they were loaded")
+    handle(number, @previous.listings[first + number].basis, rest[..size])
+    rest = rest[size..]
+  }
 }
 
 fn read_names(index: Index, previous: Previous, listing: Size) -> Names {

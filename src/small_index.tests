@@ -8,7 +8,7 @@ import ./opening
 import ./output { Outbox, Output }
 import ./scanning
 
-pub const small_sizes = Sizes { leg: 2, weights: Weights { least: 4, most: 16 } }
+pub const small_sizes = Sizes { leg: 2, weights: Weights { least: 4, most: 64 } }
 
 pub fn open_index() -> Index {
   file = io.open("index")

@@ -1,0 +1,37 @@
+// Chooses the old segments whose listings a refresh moves into a new one. Without that, each
+// refresh would leave another segment for searches to read, and names that have gone would pile up.
+import ./building { Weights }
+import ./owners { Holding }
+
+// The weights of a segment's listings that have owners, and of those that don't.
+pub data Load { live: Int, gone: Int }
+
+pub fn Load.of(holdings: [Holding]) -> Load {
+  var load = Load { live: 0, gone: 0 }
+  for holding in holdings {
+    weight = 1 + holding.name_count
+    if holding.owner is none { load.gone += weight } else { load.live += weight }
+  }
+
+  load
+}
+
+// Says for each segment whether to merge it. `new_weight` is what the new segment has already. With
+// `purges`, no segment is kept that has anything gone.
+pub fn choose_merged(loads: [Load], new_weight: Int, weights: Weights, purges: Bool) -> List<Bool> {
+  var is_merged = loads.map(load => load.gone > if purges { 0 } else { load.live / 2 })
+
+  // A light segment is merged once all that's lighter weighs as much as it does. So the segment
+  // that a listing is in doubles each time that it's moved, and there are few light ones.
+  var lighter = new_weight, heaviest_merged = 0
+  for load in loads.sorted_by(load => load.live) {
+    if load.live <= min(lighter, weights.most / 8) { heaviest_merged = load.live }
+    lighter += load.live
+  }
+
+  for at, load in loads {
+    if load.live <= heaviest_merged { is_merged[at] = true }
+  }
+
+  is_merged
+}
