@@ -1,11 +1,14 @@
-// What an index holds, and how its file is opened and replaced. The file has, in order:
+// What an index holds, and how its file is opened and saved. The file has, in order:
 // - the signature
-// - the header, which says where the root is
-// - the chunks of the root's tables
+// - the header, which says where the root is, and a spare copy that's read if it's torn
+// - the chunks of the root's tables, perhaps among older chunks and roots
 // - the root
+//
+// Only the headers are ever written over, so a search needs no lock.
 import bytes { Bytes }
 import crc
 import file_changes { Writer }
+import file_details
 import io
 import ./owners { Ownership }
 import ./segments { Segment }
@@ -14,7 +17,9 @@ import ./unusable { Unusable }
 
 const signature = "qfi index 2\n"
 const header_size = 24
-pub const chunks_start = signature.size + header_size
+const header_at = signature.size
+const spare_at = header_at + header_size
+const chunks_start = spare_at + header_size
 
 pub data OwnedSegment { segment: Segment, ownership: Ownership }
 
@@ -53,25 +58,56 @@ fn Root.fits_before(self, end: Size) -> Bool {
     and @segments.all(owned => max(owned.segment.name_count, owned.segment.listing_count) <= end)
 }
 
-// It keeps the file open, so it goes on reading the same index if that's replaced meanwhile.
+// It keeps the file open, so it goes on reading the same index if a refresh ends meanwhile.
 pub type Index { pub readonly file: io.File, pub readonly root: Root, pub readonly size: Size }
+
+// Where the root is, and its checksum.
+data Header { at: Size, size: Size, checksum: u32 }
+
+fn Header.of(at: Size, encoded_root: [u8]) -> Header {
+  Header { at, size: encoded_root.size, checksum: crc.crc32c(0, encoded_root) }
+}
+
+fn Header.encode(self) -> List<u8> {
+  var encoded = List<u8>()
+  encoded.put_le64(u64(@at))
+  encoded.put_le64(u64(@size))
+  encoded.put_le32(@checksum)
+  encoded.put_le32(crc.crc32c(0, encoded))
+  encoded
+}
+
+// `start` is how the file begins, and `at` is the offset of one of the header's copies.
+fn Header.decode(start: [u8], at: Size) -> Header? {
+  encoded = try start.slice(at, at + header_size)
+  if encoded.load_le32(20) != crc.crc32c(0, encoded[..20]) { return none }
+
+  Header {
+    at: try Size.of(encoded.load_le64(0)),
+    size: try Size.of(encoded.load_le64(8)),
+    checksum: encoded.load_le32(16),
+  }
+}
+
+fn read_start(file: io.File) -> List<u8> {
+  var start = List<u8>.filled(chunks_start, 0)
+  count = file.read_at(0, edit start)
+  start.truncate(count)
+  start
+}
 
 // Returns none if the file doesn't have this layout's signature.
 pub fn read_root(file: io.File) -> Root? {
-  var start = [u8(0); chunks_start]
-  count = file.read_at(0, edit start)
-  header = try start[..count].strip_prefix(signature)
-  if header.le32(header_size - 4) != crc.crc32c(0, header.first_items(header_size - 4)) {
-    fail Unusable.damaged
-  }
+  start = read_start(file)
+  if not start.starts_with(signature) { return none }
 
-  at = Size.of(header.load_le64(0)) else fail Unusable.damaged
-  size = Size.of(header.load_le64(8)) else fail Unusable.damaged
-  encoded = file.read_exact(at, size) else fail Unusable.damaged
-  if crc.crc32c(0, encoded) != header.load_le32(16) { fail Unusable.damaged }
+  header =
+    Header.decode(start, header_at) else Header.decode(start, spare_at) else fail Unusable.damaged
+  encoded = file.read_exact(header.at, header.size) else fail Unusable.damaged
+  if Header.of(header.at, encoded) != header { fail Unusable.damaged }
 
   root = bytes.try_decode<Root>(encoded) else fail Unusable.damaged
-  if not root.fits_before(at) { fail Unusable.damaged }
+  if not root.fits_before(header.at) { fail Unusable.damaged }
 
   root
 }
@@ -79,15 +115,6 @@ pub fn read_root(file: io.File) -> Root? {
 pub fn Index.new(take file: io.File, take root: Root) -> Index {
   size = file.size()
   Index { file, root, size }
-}
-
-fn header_of(at: Size, encoded_root: [u8]) -> List<u8> {
-  var header = List<u8>()
-  header.put_le64(u64(at))
-  header.put_le64(u64(encoded_root.size))
-  header.put_le32(crc.crc32c(0, encoded_root))
-  header.put_le32(crc.crc32c(0, header))
-  header
 }
 
 // Where the offsets of a refresh's new chunks begin, so that they can be told from the old ones.
@@ -123,11 +150,61 @@ pub fn save(path: Path, take root: Root, last: read Index?, held: [List<u8>]) {
 
 fn begin(edit out: Writer) {
   out.add(signature)
-  out.add([0; header_size])
+  out.add([0; 2 * header_size])
 }
 
 fn finish(edit out: Writer, root: Root) {
   (at, encoded) = (out.position(), bytes.encode(root))
   out.add(encoded)
-  out.rewrite(signature.size, header_of(at, encoded))
+  out.rewrite(header_at, Header.of(at, encoded).encode().repeat(2))
+}
+
+// Does what `save` would, by adding just the new chunks to the last index's file. Returns false if
+// that isn't safe or worthwhile, or if it fails. The file then has the old index or the new one.
+pub fn try_append(path: Path, root: Root, last: Index, held: [List<u8>]) -> Bool {
+  end = last.size + held.sum(chunk => chunk.size)
+  if end > 2 * root.chunks().sum(chunk => chunk.size) { return false }
+
+  {
+    if not is_only_name(path, last.file) { return false }
+
+    file = io.open_to_write(path, create: false)
+    file.lock(wait: 0s)
+    if not can_append(file, last) { return false }
+
+    var at = last.size
+    for chunk in held {
+      file.write_at(at, chunk)
+      at += chunk.size
+    }
+
+    // The spare isn't believed while the header is whole, so it can share the chunks' sync.
+    encoded = bytes.encode(root)
+    header = Header.of(end, encoded).encode()
+    file.write_at(end, encoded)
+    file.write_at(spare_at, header)
+    file.sync()
+    file.write_at(header_at, header)
+    file.sync()
+
+    // The run that made the file may have been killed before its name was synced.
+    io.sync_parent(path)
+    is_only_name(path, file)
+  } catch io.Error(_) {
+    false
+  }
+}
+
+// A hard link may be someone's backup, and another machine may not see the writes in their order.
+fn is_only_name(path: Path, file: io.File) -> Bool {
+  named = file_details.metadata(path, follow: false) else return false
+  named.is_same_file(file_details.metadata_of(file)) and named.links == 1 and not named.remote
+}
+
+// Anything after the root was left by a run that failed, and may never have reached the disk.
+fn can_append(file: io.File, last: Index) -> Bool {
+  header = Header.decode(read_start(file), header_at) else return false
+  file_details.metadata_of(file).is_same_file(file_details.metadata_of(last.file))
+    and header.at + header.size == last.size
+    and file.size() == last.size
 }

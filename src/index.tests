@@ -10,8 +10,9 @@ fn open_index() -> Index {
   Index(file, root)
 }
 
-// Saves a root whose folder pages are those of `last`, and then a chunk with `page`.
-fn save_page(last: read Index?, page: [u8]) {
+// Saves a root whose folder pages are those of `last`, and then a chunk with `page`. Returns false
+// if it was to be appended, and wasn't.
+fn save_page(last: read Index?, page: [u8], appends: Bool = false) -> ignorable Bool {
   with Output = Outbox(output_start(last)) {
     var writer = TableWriter()
     writer.add(page)
@@ -24,7 +25,11 @@ fn save_page(last: read Index?, page: [u8]) {
       segments: [],
     }
 
-    save("index", root, last, Output.take_held())
+    held = Output.take_held()
+    if appends and last is some(opened) { return try_append("index", root, opened, held) }
+
+    save("index", root, last, held)
+    true
   }
 }
 
@@ -44,7 +49,7 @@ test "a save has the chunks that it keeps and the new ones, and an open index st
   expect saved_pages(first) == ["one"]
 }
 
-test "any flipped bit is noticed" {
+test "any flipped bit is noticed, or made up for by the other header" {
   save_page(none, "one")
   whole = io.read("index")
   for at in 0..whole.size {
@@ -52,6 +57,11 @@ test "any flipped bit is noticed" {
       var changed = copy whole
       changed[at] ^= 1 << bit
       Fs.write_file("index", changed)
+      if header_at <= at < chunks_start {
+        expect read_back() == ["one"]
+        continue
+      }
+
       expected = if at < signature.size { Unusable.not_an_index } else { :damaged }
       expect read_back() fails Unusable(reason) and reason == expected
     }
@@ -76,4 +86,43 @@ test "a root whose chunks can't be in the file is damaged" {
   })
 
   expect open_index() fails Unusable.damaged
+}
+
+// It's large enough that an older root is only a small part of the file.
+const large = "x".repeat(1000)
+
+test "an append leaves what was there, and an open index stays as it was" {
+  save_page(none, large)
+  (first, before) = (open_index(), io.read("index"))
+  expect save_page(first, "two", appends: true)
+  expect read_back() == [large, "two"] and saved_pages(first) == [large]
+  expect io.read("index")[chunks_start..].starts_with(before[chunks_start..])
+}
+
+type Doubt = replaced | appended | linked | locked | torn_header | torn_end
+
+test "nothing is appended to a file that there's any doubt about" {
+  save_page(none, large)
+  var last = open_index(), contents = io.read("index")
+  other = io.open_to_write("index")
+  match each(Doubt.all) {
+    :replaced => save_page(none, large)
+    :appended => expect save_page(last, "other", appends: true)
+    :linked => file_details.make_hard_link("index", "backup")
+    :locked => other.lock()
+    :torn_header => other.write_at(header_at, [~contents[header_at]])
+    :torn_end => {
+      other.add("torn")
+      last = open_index()
+    }
+  }
+
+  contents = io.read("index")
+  expect not save_page(last, "two", appends: true)
+  expect io.read("index") == contents
+}
+
+test "nothing is appended to a file that would be mostly waste" {
+  save_page(none, "one")
+  expect not save_page(open_index(), "two", appends: true)
 }

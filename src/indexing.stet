@@ -2,7 +2,7 @@
 import cores
 import ./building { Builder, Built, Loose, Weights }
 import ./folder_pages { page_of }
-import ./index { OwnedSegment, Root }
+import ./index { Index, OwnedSegment, Root }
 import ./jobs { JobPool, Jobs, next_job }
 import ./last_scan { LastScan }
 import ./merging { Load, choose_merged }
@@ -27,6 +27,7 @@ pub data Scan {
   name_count: Int,
   folder_count: Int,
   reused_count: Int,
+  purges: Bool,  // whether names that have gone must leave the file
 }
 
 // What one core has found. Until the scan is over, an Owner's page is the number of its job.
@@ -57,8 +58,8 @@ pub fn scan(
   )
 
   // The index may be shared, so the names of a folder that has become private mustn't linger in it.
-  purges =
-    last.index is some(index) and (index.root.top != top or index.root.skipped_count < skipped.size)
+  purges = last.index is some(opened)
+    and (opened.root.top != top or opened.root.skipped_count < skipped.size)
   built = gather_segments(last, edit shares, sizes.weights, purges)
 
   root = Root {
@@ -75,6 +76,7 @@ pub fn scan(
     name_count: built.sum(one => one.holdings.sum(it => it.name_count * Int(it.owner is not none))),
     folder_count: built.sum(one => one.holdings.count(it => it.owner is not none)),
     reused_count: shares.sum(share => share.reused.size),
+    purges,
   }
 }
 
@@ -186,4 +188,11 @@ fn save_pages(shares: [Share], page_by_job: [u32]) -> Table {
 
   for page in pages { table.add(page) }
   table.finish()
+}
+
+// `held` has the chunks that the scan gave to Output.
+pub fn Scan.save(self, path: Path, last: read Index?, held: [List<u8>]) {
+  if not @purges and last is some(opened) and index.try_append(path, @root, opened, held) { return }
+
+  index.save(path, @root, last, held)
 }

@@ -161,8 +161,34 @@ fn with_stale_index(scene: fn()) {
   })
 }
 
+// A refresh adds to an index that's mostly still good, and replaces any other.
+fn with_any_stale_index(scene: fn()) {
+  if each(false, true) { return with_stale_index(scene) }
+
+  with_share(() => {
+    for number in 0..20 {
+      write_file("share/2026/plans/{number} {"long".repeat(20)}", "")
+    }
+
+    wait(1m)
+    _ = run_refresh()
+    write_file("share/2026/new plan", "")
+    wait(1m)
+    scene()
+  })
+}
+
+test "a refresh adds to an index that's mostly still good" with scenarios {
+  with_any_stale_index(() => {
+    before = read_file_bytes("index") else []
+    _ = run_refresh()
+    is_added_to = (read_file_bytes("index") else []).contains(before[100..])
+    expect is_added_to == (run_search("long").exit_code == 0)
+  })
+}
+
 test "whatever stops a refresh, the index is the old one or the new one" with scenarios {
-  with_stale_index(() => check_all_or_nothing("refresh index share", reads: probes))
+  with_any_stale_index(() => check_all_or_nothing("refresh index share", reads: probes))
 }
 
 test "a refresh can run beside a search or another refresh" with scenarios {
@@ -172,7 +198,7 @@ test "a refresh can run beside a search or another refresh" with scenarios {
     ("refresh index share", "refresh index share"),
   )
 
-  with_stale_index(() => check_concurrent(first, second, reads: probes))
+  with_any_stale_index(() => check_concurrent(first, second, reads: probes))
 }
 
 test "a damaged byte never changes an answer, and a refresh mends it" (position: u16, flip: u8)

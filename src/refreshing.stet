@@ -16,13 +16,19 @@ import ./unusable { Unusable }
 
 // Returns false if the index was saved without the contents of some folder.
 pub fn refresh(index_path: Path, top_path: Path, keeps_going: Bool) -> Bool {
-  // It changes no file but the index. Only that save can give it a Writer.
+  // It changes no file but the index. Only these two calls give it something to write to.
   claim before file_changes.save_by_writer(saved, _, _) { identical(saved, index_path) }
+  claim before io.open_to_write(opened, _, _) { identical(opened, index_path) }
   claim never uses files except [
     files.read,
     file_changes.save_by_writer,
     Writer.add,
     Writer.rewrite,
+    io.open_to_write,
+    io.File.lock,
+    io.File.write_at,
+    io.File.sync,
+    io.sync_parent,
   ]
 
   top_folder = io.Folder.open_to_read(top_path)
@@ -32,7 +38,7 @@ pub fn refresh(index_path: Path, top_path: Path, keeps_going: Bool) -> Bool {
 
   scan = with Output = Outbox(output_start(last.index)) {
     found = scan_folder(top_folder, top, last, keeps_going)
-    index.save(index_path, found.root, last.index, Output.take_held())
+    found.save(index_path, last.index, Output.take_held())
     found
   }
 
