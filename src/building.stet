@@ -17,12 +17,12 @@ pub type Builder {
   weights: Weights,
   loose: List<Loose> = [],
   pub readonly weight: Size = 0,  // of all that isn't in `built`
-  writer: SegmentWriter = SegmentWriter(),
+  writer: SegmentWriter,
   holdings: List<Holding> = [],
   built: List<Built> = [],
 }
 
-pub fn Builder.new(weights: Weights) -> Builder { Builder { weights } }
+pub fn Builder.new(weights: Weights) -> Builder { Builder { weights, writer: SegmentWriter() } }
 
 pub fn Builder.add(edit self, take listing: Loose) {
   @weight += 1 + listing.names.count()

@@ -5,68 +5,62 @@
 //   bytes share a record, and each word is padded with a zero, so two bytes can be looked up too.
 import ./fields { put_bytes, put_size, read_bytes, read_size }
 import ./pieces { PageList, Piece, common_pages, is_rising, pieces_of, read_pages }
-import ./postings { Posting, PostingList }
+import ./postings { Posting }
 import ./tables { Reader, Table, TableWriter }
 import ./unusable { Unusable }
+import ./vocabulary { Vocabulary }
 import ./words { Contact, Part, Word, each_word, without_separators }
 
 const words_per_page = 32
 
 pub data Dictionary { pages: Table, postings: Table, pieces: Table }
 
-// Each key of `lists` is a word's text and then its role.
-pub type DictionaryWriter { lists: Map<List<u8>, PostingList> = Map(), spelling: List<u8> = [] }
+pub type DictionaryWriter { vocabulary: Vocabulary }
 
-pub fn DictionaryWriter.new() -> DictionaryWriter { DictionaryWriter {} }
+pub fn DictionaryWriter.new() -> DictionaryWriter { DictionaryWriter { vocabulary: Vocabulary() } }
 
 // Names have to be added in the order of their numbers.
 pub fn DictionaryWriter.add(edit self, name: Size, key: [u8]) {
   var position = 0
   each_word(key, word => {
-    @spelling.clear()
-    @spelling.extend(word.text)
-    @spelling.push(word.role)
-    posting = Posting { name, position, key_size: key.size }
-    @lists.get_or_insert(@spelling[..], PostingList()).add(posting)
+    @vocabulary.add(word, Posting { name, position, key_size: key.size })
     position += 1
   })
 }
 
 pub fn DictionaryWriter.finish(take self) -> Dictionary {
-  var entries = List<(Word, [u8])>()
-  for spelling, list in @lists {
-    last = spelling.size - 1
-    entries.push((Word { text: spelling[..last], role: spelling[last] }, list.bytes[..]))
-  }
-
-  // A word then shares a page with those that differ only in their separators or roles.
-  entries.sort_by_int(entry => sort_key(entry.0.text))
-
   var pages = TableWriter(), postings = TableWriter(), pages_by_piece = Map<Piece, PageList>()
-  var page = List<u8>(), padded = List<u8>()
-  for on_page in entries.chunks(words_per_page) {
-    page.clear()
-    for (word, list) in on_page {
-      put_bytes(edit page, word.text)
-      page.push(word.role)
-      put_size(edit page, list.size)
-      postings.add(list)
+  var page = List<u8>(), padded = List<u8>(), last_padded = List<u8>()
+  (take @vocabulary).each_sorted(sort_key, (word, list) => {
+    put_bytes(edit page, word.text)
+    page.push(word.role)
+    put_size(edit page, list.size)
+    postings.add(list)
 
-      padded.clear()
-      padded.extend(word.text)
-      padded.push(0)
-      for piece in pieces_of(padded) {
-        pages_by_piece.get_or_insert(piece, PageList()).add(pages.count)
-      }
+    padded.clear()
+    padded.extend(word.text)
+    padded.push(0)
+
+    // The pieces that it shares with the word before it are on this page already.
+    shared_size = padded.common_suffix(last_padded).size
+    for piece in pieces_of(padded.first_items(padded.size - shared_size + 2)) {
+      pages_by_piece.get_or_insert(piece, PageList()).add(pages.count)
     }
 
-    pages.add(page)
-  }
+    swap(edit padded, edit last_padded)
+    if postings.count % words_per_page == 0 {
+      pages.add(page)
+      page.clear()
+      last_padded.clear()
+    }
+  })
 
+  if not page.is_empty() { pages.add(page) }
   pieces = save_pieces(pages_by_piece, record_count: min(pages.count + 1, 4096))
   Dictionary { pages: pages.finish(), postings: postings.finish(), pieces }
 }
 
+// It puts a word beside those that differ only in their separators or roles.
 fn sort_key(text: [u8]) -> Int {
   Int(without_separators(text).first_items(7).load_le64_padded().swap_bytes() >> 8)
 }

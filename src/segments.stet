@@ -27,7 +27,7 @@ pub type SegmentWriter {
   pub readonly listing_count: Size = 0,
   names: TableWriter = TableWriter(),
   listings: TableWriter = TableWriter(),
-  dictionary: DictionaryWriter = DictionaryWriter(),
+  dictionary: DictionaryWriter,
   keys: KeyMaker = KeyMaker(),
   page: List<u8> = [],
   listings_record: List<u8> = [],
@@ -35,7 +35,7 @@ pub type SegmentWriter {
   subfolders: List<u8> = [],
 }
 
-pub fn SegmentWriter.new() -> SegmentWriter { SegmentWriter {} }
+pub fn SegmentWriter.new() -> SegmentWriter { SegmentWriter { dictionary: DictionaryWriter() } }
 
 // `packed` is as in Names.
 pub fn SegmentWriter.add(edit self, basis: Basis, packed: [u8]) {
