@@ -148,12 +148,13 @@ pub fn save(path: Path, take root: Root, last: read Index?, held: [List<u8>]) {
   })
 }
 
-fn begin(edit out: Writer) {
+// A new file is its beginning, the chunks and its finish.
+pub fn begin(edit out: Writer) {
   out.add(signature)
   out.add([0; 2 * header_size])
 }
 
-fn finish(edit out: Writer, root: Root) {
+pub fn finish(edit out: Writer, root: Root) {
   (at, encoded) = (out.position(), bytes.encode(root))
   out.add(encoded)
   out.rewrite(header_at, Header.of(at, encoded).encode().repeat(2))

@@ -150,6 +150,14 @@ test "a search refuses bad arguments and bad indexes" with scenarios {
   })
 }
 
+test "an index that's inside the tree doesn't find its own temporary file" with scenarios {
+  with_share(() => expect run_command("refresh share/index share") == printed(all_listed))
+}
+
+test "whatever stops a first refresh, there's a whole index or none" with scenarios {
+  with_share(() => check_all_or_nothing("refresh index share", reads: probes))
+}
+
 const probes: List<Text> = ["search index plan", "search index new"]
 
 fn with_stale_index(scene: fn()) {

@@ -31,15 +31,16 @@ pub fn refresh(index_path: Path, top_path: Path, keeps_going: Bool) -> Bool {
     io.sync_parent,
   ]
 
-  top_folder = io.Folder.open_to_read(top_path)
+  folder = io.Folder.open_to_read(top_path)
   top = system.raw_name_bytes("{io.real_path(top_path).trim_suffix("/")}/")
+  tree = Tree { folder, top, keeps_going }
   last = read_last_scan(index_path)
-  check_can_save(index_path)
 
-  scan = with Output = Outbox(output_start(last.index)) {
-    found = scan_folder(top_folder, top, last, keeps_going)
-    found.save(index_path, last.index, Output.take_held())
-    found
+  // A new file is written under a temporary name, which a scan of its own folder would index.
+  scan = if last.index is none and not io.is_within(index_path, top_path) {
+    scan_while_saving(index_path, tree, last)
+  } else {
+    scan_and_then_save(index_path, tree, last)
   }
 
   for skipped in scan.skipped { io.print_error("qfi: skipped {describe(top, skipped)}") }
@@ -48,15 +49,43 @@ pub fn refresh(index_path: Path, top_path: Path, keeps_going: Bool) -> Bool {
   scan.skipped.is_empty()
 }
 
-fn scan_folder(top_folder: io.Folder, top: [u8], last: LastScan, keeps_going: Bool) -> Scan {
+// What's to be scanned. `top` is the folder's absolute path.
+data Tree { folder: io.Folder, top: [u8], keeps_going: Bool }
+
+fn Tree.scan(self, last: LastScan) -> Scan {
   with Mounts = MountTable() {
-    indexing.scan(top, last, Sizes {}, (job, max_folders) => {
-      with Drive = LinuxDrive(top_folder) {
-        scanning.walk(job, last.previous, keeps_going, max_folders)
+    indexing.scan(@top, last, Sizes {}, (job, max_folders) => {
+      with Drive = LinuxDrive(@folder) {
+        scanning.walk(job, last.previous, @keeps_going, max_folders)
       }
     }) catch Unread(unread) {
-      fail Stopped { top, unread }
+      fail Stopped { top: @top, unread }
     }
+  }
+}
+
+// Every name is new, so this saves holding them all in memory.
+fn scan_while_saving(index_path: Path, tree: Tree, last: LastScan) -> Scan {
+  var found: Scan? = none
+  file_changes.save_by_writer(index_path, (edit out) => {
+    index.begin(edit out)
+    with Output = Outbox.writing_to(out.take()) {
+      scan = tree.scan(last)
+      out = Output.take_writer() else panic("the Outbox was given one")
+      index.finish(edit out, scan.root)
+      found = scan
+    }
+  })
+
+  found else panic("the save has succeeded")
+}
+
+fn scan_and_then_save(index_path: Path, tree: Tree, last: LastScan) -> Scan {
+  check_can_save(index_path)
+  with Output = Outbox(output_start(last.index)) {
+    scan = tree.scan(last)
+    scan.save(index_path, last.index, Output.take_held())
+    scan
   }
 }
 
