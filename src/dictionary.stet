@@ -3,6 +3,7 @@
 // - `postings`, with a record for each word
 // - `pieces`, which gives the pages that have each piece. The pieces that begin with the same two
 //   bytes share a record, and each word is padded with a zero, so two bytes can be looked up too.
+//   A single byte is looked up as a piece that ends with two zeros.
 import ./fields { put_bytes, put_size, read_bytes, read_size }
 import ./pieces { PageList, Piece, common_pages, is_rising, pieces_of, read_pages }
 import ./postings { Posting }
@@ -29,36 +30,58 @@ pub fn DictionaryWriter.add(edit self, name: Size, key: [u8]) {
 }
 
 pub fn DictionaryWriter.finish(take self) -> Dictionary {
-  var pages = TableWriter(), postings = TableWriter(), pages_by_piece = Map<Piece, PageList>()
-  var page = List<u8>(), padded = List<u8>(), last_padded = List<u8>()
+  var pages = PageWriter {}, postings = TableWriter()
   (take @vocabulary).each_sorted(sort_key, (word, list) => {
-    put_bytes(edit page, word.text)
-    page.push(word.role)
-    put_size(edit page, list.size)
+    pages.add(word, list.size)
     postings.add(list)
-
-    padded.clear()
-    padded.extend(word.text)
-    padded.push(0)
-
-    // The pieces that it shares with the word before it are on this page already.
-    shared_size = padded.common_suffix(last_padded).size
-    for piece in pieces_of(padded.first_items(padded.size - shared_size + 2)) {
-      pages_by_piece.get_or_insert(piece, PageList()).add(pages.count)
-    }
-
-    swap(edit padded, edit last_padded)
-    if postings.count % words_per_page == 0 {
-      pages.add(page)
-      page.clear()
-      last_padded.clear()
-    }
+    if postings.count % words_per_page == 0 { pages.end_page() }
   })
 
-  if not page.is_empty() { pages.add(page) }
-  pieces = save_pieces(pages_by_piece, record_count: min(pages.count + 1, 4096))
-  Dictionary { pages: pages.finish(), postings: postings.finish(), pieces }
+  if not pages.page.is_empty() { pages.end_page() }
+  pieces = save_pieces(pages.by_piece, record_count: min(pages.table.count + 1, 4096))
+  Dictionary { pages: (take pages.table).finish(), postings: postings.finish(), pieces }
 }
+
+type PageWriter {
+  table: TableWriter = TableWriter(),
+  by_piece: Map<Piece, PageList> = Map(),
+  page: List<u8> = [],
+  has_byte: [Bool; 256] = [false; 256],
+  padded: List<u8> = [],
+  last_padded: List<u8> = [],
+}
+
+fn PageWriter.add(edit self, word: Word, postings_size: Size) {
+  put_bytes(edit @page, word.text)
+  @page.push(word.role)
+  put_size(edit @page, postings_size)
+  for byte in word.text { @has_byte[byte] = true }
+
+  swap(edit @padded, edit @last_padded)
+  @padded.clear()
+  @padded.extend(word.text)
+  @padded.push(0)
+
+  // The pieces that it shares with the word before it are on this page already.
+  shared_size = @padded.common_suffix(@last_padded).size
+  for piece in pieces_of(@padded.first_items(@padded.size - shared_size + 2)) { @note(piece) }
+}
+
+fn PageWriter.note(edit self, piece: Piece) {
+  @by_piece.get_or_insert(piece, PageList()).add(@table.count)
+}
+
+fn PageWriter.end_page(edit self) {
+  for byte in 0..256 {
+    if replace(edit @has_byte[byte], false) { @note(padded_piece([u8(byte)])) }
+  }
+
+  @table.add(@page)
+  @page.clear()
+  @padded.clear()
+}
+
+fn padded_piece(text: [u8]) -> Piece { pieces_of(concat([text, [0, 0]]))[0] }
 
 // It puts a word beside those that differ only in their separators or roles.
 fn sort_key(text: [u8]) -> Int {
@@ -109,10 +132,9 @@ pub fn Dictionary.find(self, edit reader: Reader, part: Part) -> List<Found> {
 
 // Returns, in order, some pages that include all those with this text in a word.
 fn Dictionary.candidate_pages(self, edit reader: Reader, text: [u8]) -> List<Size> {
-  if text.size < 2 { return List.filled_by(@pages.count(), page => Size(page)) }
-  if text.size == 2 {
-    return @pages_with_pair(edit reader, pieces_of(concat([text, [0]]))[0])
-  }
+  if text.is_empty() { return List.filled_by(@pages.count(), page => Size(page)) }
+  if text.size == 1 { return @pages_with(edit reader, padded_piece(text)) }
+  if text.size == 2 { return @pages_with_pair(edit reader, padded_piece(text)) }
 
   pieces = pieces_of(text)
   var candidates = @pages_with(edit reader, pieces[0])

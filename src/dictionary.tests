@@ -37,6 +37,6 @@ test "only a few pages are candidates for a rare text" {
   var reader = Reader(file)
   expect dictionary.pages.count() == 63
   expect dictionary.candidate_pages(edit reader, "n1234x").size <= 2
-  expect dictionary.candidate_pages(edit reader, "df").size == 1
-  expect dictionary.candidate_pages(edit reader, each("zq", "zzz")) == []
+  expect dictionary.candidate_pages(edit reader, each("df", "f")).size == 1
+  expect dictionary.candidate_pages(edit reader, each("z", "zq", "zzz")) == []
 }

@@ -1,4 +1,5 @@
 // Counts and scores the names in a dictionary that have a fragment in them, from postings alone.
+import hint
 import ./dictionary { Dictionary, Found }
 import ./name_sets { NameSet }
 import ./postings { each_posting }
@@ -32,19 +33,34 @@ pub fn plan(dictionary: Dictionary, edit reader: Reader, wanted: [u8]) -> Plan? 
   Plan { wanted_size: wanted.size, terms }
 }
 
-// The most bytes of postings that `run` will read.
-pub fn Plan.cost(self) -> Int { @terms.sum(term => term.cost()) }
-
 // A name may have the fragment several times. The better starts are tallied first, so the first
 // time that a name is seen is the one that counts.
-type Tally { wanted_size: Size, seen: NameSet, best: Shortlist<Size>, total: Int = 0 }
+type Tally { wanted_size: Size, seen: NameSet, best: Shortlist<Size> }
 
-inline fn Tally.add(edit self, name: Size, key_size: Size, contact: Contact) {
-  is_new = not @seen.has(name)
-  @seen.add(name)
-  @total += Int(is_new)
-  score = score_of(contact.fit(key_size == @wanted_size), key_size)
-  if is_new & (score <= @best.bar) { @best.add(score, name) }
+fn Tally.consider(edit self, name: Size, key_size: Size, contact: Contact) {
+  if @seen.has(name) { return }
+
+  @best.add(score_of(contact.fit(key_size == @wanted_size), key_size), name)
+}
+
+// No longer key can be among the best with this contact. A key that's just as long as the fragment
+// is always in reach, since it's a whole name.
+fn Tally.reach(self, contact: Contact) -> Int {
+  max(@best.bar - score_of(contact.fit(is_whole: false), 0), @wanted_size)
+}
+
+fn Tally.add_list(edit self, contact: Contact, list: [u8]) {
+  hint.no_inline()
+  var reach = @reach(contact)
+  each_posting(list, @seen.name_count, posting => {
+    if posting.key_size <= reach {
+      hint.cold_path()
+      @consider(posting.name, posting.key_size, contact)
+      reach = @reach(contact)
+    }
+
+    @seen.add(posting.name)
+  })
 }
 
 // Leaves out the names that are in `gone`.
@@ -55,31 +71,25 @@ pub fn Plan.run(
   take gone: NameSet,
   limit: Int,
 ) -> Matches {
-  name_count = gone.name_count
+  (name_count, gone_count) = (gone.name_count, gone.count())
   var tally = Tally { wanted_size: @wanted_size, seen: gone, best: Shortlist(limit) }
   if @terms is [term] {
     for start in Start.all {
       words = term.words.filter(word => word.contact.start == start)
-      each_list(postings, edit reader, words, (contact, list) => {
-        tally_list(edit tally, contact, list)
-      })
+      each_list(postings, edit reader, words, (contact, list) => { tally.add_list(contact, list) })
     }
   } else {
     occurrences = phrase_occurrences(@terms, postings, edit reader, name_count)
     for start in Start.all {
       for found in occurrences {
-        if found.contact.start == start { tally.add(found.name, found.key_size, found.contact) }
+        if found.contact.start != start { continue }
+        tally.consider(found.name, found.key_size, found.contact)
+        tally.seen.add(found.name)
       }
     }
   }
 
-  Matches { total: tally.total, best: (take tally.best).finish() }
-}
-
-fn tally_list(edit tally: Tally, contact: Contact, list: [u8]) {
-  each_posting(list, tally.seen.name_count, posting => {
-    tally.add(posting.name, posting.key_size, contact)
-  })
+  Matches { total: tally.seen.count() - gone_count, best: (take tally.best).finish() }
 }
 
 fn each_list<E>(

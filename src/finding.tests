@@ -24,10 +24,14 @@ fn check_matches(keys: [List<u8>], fragments: [List<u8>], gone_count: Size = 0) 
     }
 
     planned = plan(dictionary, edit reader, fragment)
-    matches = planned.map(it => it.run(dictionary.postings, edit reader, gone, Int.max_value()))
-      else Matches {}
-    expect matches.total == expected.size
-    expect matches.best.sorted_by(candidate => candidate.item) == expected
+    for limit in [1, 3, Int.max_value()] {
+      matches = planned.map(it => it.run(dictionary.postings, edit reader, gone, limit))
+        else Matches {}
+      bar = expected.map(candidate => candidate.score).sorted().get(limit - 1) else Int.max_value()
+      expect matches.total == expected.size
+      expect matches.best.sorted_by(candidate => candidate.item)
+        == expected.filter(candidate => candidate.score <= bar)
+    }
   }
 }
 
@@ -37,8 +41,8 @@ fn random_text(edit rng: random.Rng, max_size: Int) -> List<u8> {
 
 test "postings give the fits that whole keys do" (seed: u32, gone_count: u8) {
   var rng = random.new(seed)
-  keys = List.filled_by(100, _ => random_text(edit rng, 9))
-  fragments = List.filled_by(10, _ => random_text(edit rng, 5)) + keys[95..]
+  keys = List.filled_by(300, _ => random_text(edit rng, 9))
+  fragments = List.filled_by(10, _ => random_text(edit rng, 5)) + keys[295..]
   check_matches(keys, fragments, gone_count % 20)
 }
 

@@ -10,6 +10,8 @@ pub inline fn NameSet.has(self, name: Size) -> Bool { (@bits[name / 64] >> (name
 
 pub inline fn NameSet.add(edit self, name: Size) { @bits[name / 64] |= u64(1) << (name % 64) }
 
+pub simd fn NameSet.count(self) -> Int { @bits.sum(word => word.count_ones()) }
+
 pub fn NameSet.add_range(edit self, start: Size, end: Size) {
   var at = start
   while at < end {
@@ -22,5 +24,6 @@ pub fn NameSet.add_range(edit self, start: Size, end: Size) {
 test "a range has just the names that are in it" (start: u8, end: u8) {
   var set = NameSet(256)
   set.add_range(start, end)
+  expect set.count() == max(Int(end) - Int(start), 0)
   for name in 0..256 { expect set.has(name) == (start <= name < end) }
 }

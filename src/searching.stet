@@ -1,7 +1,6 @@
 // Finds the names in an index that have a fragment in them, and ranks them.
-import cores
 import ./answers { Answer, Hit }
-import ./finding { Matches, Plan, plan }
+import ./finding { Matches, plan }
 import ./folder_pages { PageCursor }
 import ./index { Index, OwnedSegment }
 import ./matching { search_key }
@@ -9,17 +8,16 @@ import ./owners { Owner }
 import ./shortlists { Score, Shortlist }
 import ./tables { Reader }
 
-// Reading this many bytes of postings takes longer than starting the other cores.
-const cost_worth_sharing = 600_000
-
 // A folder's names are numbered in order, so a lesser (score, owner, name) is a better match.
 data Match { score: Score, owner: Owner, segment: Size, name: Size }
 
 pub fn search(index: Index, fragment: [u8], limit: Int) -> Answer {
   require limit > 0
 
+  wanted = search_key(fragment)
   var reader = Reader(index.file), shortlist = Shortlist<(Size, Size)>(limit), total = 0
-  for segment, matches in match_segments(index, edit reader, search_key(fragment), limit) {
+  for segment, owned in index.root.segments {
+    matches = matches_in(owned, edit reader, wanted, limit)
     total += matches.total
     for candidate in matches.best { shortlist.add(candidate.score, (segment, candidate.item)) }
   }
@@ -45,24 +43,9 @@ pub fn search(index: Index, fragment: [u8], limit: Int) -> Answer {
 
 fn place_of(owner: Owner) -> Int { (Int(owner.page) << 8) | Int(owner.position) }
 
-fn match_segments(index: Index, edit reader: Reader, wanted: [u8], limit: Int) -> List<Matches> {
-  plans = index.root.segments.map(owned => {
-    (owned, plan(owned.segment.dictionary, edit reader, wanted))
-  })
-
-  if plans.sum(((_, planned)) => planned?.cost() else 0) < cost_worth_sharing {
-    return plans.map(((owned, planned)) => run(owned, planned, edit reader, limit))
-  }
-
-  cores.map(plans, ((owned, planned)) => {
-    var its_reader = Reader(index.file)
-    run(owned, planned, edit its_reader, limit)
-  })
-}
-
-fn run(owned: OwnedSegment, planned: Plan?, edit reader: Reader, limit: Int) -> Matches {
-  found = planned else return Matches {}
+fn matches_in(owned: OwnedSegment, edit reader: Reader, wanted: [u8], limit: Int) -> Matches {
   OwnedSegment { segment, ownership } = owned
+  found = plan(segment.dictionary, edit reader, wanted) else return Matches {}
   gone = ownership.gone_names(edit reader, segment.listing_count, segment.name_count)
   found.run(segment.dictionary.postings, edit reader, gone, limit)
 }
