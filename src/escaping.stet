@@ -32,6 +32,41 @@ pub fn escape(name: [u8]) -> List<u8> {
   shown
 }
 
+// Escapes many names. Few have anything to escape, and that's quick to see.
+pub type Escaper { visible: Set<Char> = Set() }
+
+pub fn Escaper.new() -> Escaper { Escaper {} }
+
+// Returns `escape(name)`.
+pub fn Escaper.escape(edit self, take name: List<u8>) -> List<u8> {
+  tested claim every byte in result { byte >= 0x20 and byte != 0x7f }
+  tested claim unescaped(result) == name
+
+  if is_plain(name) and @is_all_visible(name) { name } else { escape(name) }
+}
+
+simd fn is_plain(name: [u8]) -> Bool {
+  name.all(byte => (byte >= 0x20) & (byte != 0x7f) & (byte != '\\'))
+}
+
+const ascii = ascii_set_where(_ => true)
+
+fn Escaper.is_all_visible(edit self, name: [u8]) -> Bool {
+  var at = name.skip(0, ascii)
+  while at < name.size {
+    (char, size) = name.decode_char(at) else return false
+    if not @visible.has(char) {
+      if not is_visible(char) { return false }
+      @visible.add(char)
+    }
+
+    at += size
+    if name.get(at) is some(next) and next < 0x80 { at = name.skip(at, ascii) }
+  }
+
+  true
+}
+
 // False for controls, marks that reorder text, and characters that look like a space or nothing.
 fn is_visible(char: Char) -> Bool {
   unicode.is_printable(char) and not unicode.is_default_ignorable(char)

@@ -24,3 +24,26 @@ test "any name is shown as text that's safe to print" (
     expect not char.is_unsafe_to_print()
   }
 }
+
+test "an Escaper escapes as the plain function does" (names: List<(Text, List<u8>)>) {
+  var escaper = Escaper()
+  for (text, odd) in names {
+    for name in [
+      concat([text]),
+      concat([text, odd]),
+      concat(["é報 a", odd.first_items(2), "\u{202e}"]),
+    ] {
+      expect escaper.escape(name) == escape(name)
+    }
+  }
+}
+
+test "an Escaper escapes any one character as the plain function does" {
+  var escaper = Escaper()
+  for code in 0..0x2100 {
+    char = Char.of(u32(code)) else continue
+    for name in [concat(["é{char}é"]), concat(["a{char}"]), concat(["é", [u8.wrap(code)]])] {
+      expect escaper.escape(name) == escape(name)
+    }
+  }
+}

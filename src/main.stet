@@ -4,7 +4,7 @@ import io
 import system
 import time
 import ./answers { Answer }
-import ./escaping { escape }
+import ./escaping { Escaper }
 import ./opening { open_index }
 import ./searching
 import ./refreshing { Stopped }
@@ -82,11 +82,15 @@ fn search(index_path: Path, fragment: Str, limit: Limit) -> u8 {
 }
 
 fn print_answer(answer: Answer) {
-  io.with_stdout(
-    add => for hit in answer.hits {
-      add(concat([format_time(hit.confirmed_at), "\t", escape(hit.path), "\n"]))
-    }
-  )
+  var escaper = Escaper(), times = Map<Int, Text>(), line = List<u8>()
+  io.with_stdout(add => answer.each_path((path, confirmed_at) => {
+    line.clear()
+    line.extend(times.get_or_insert_by(confirmed_at.seconds(), () => format_time(confirmed_at)))
+    line.push('\t')
+    line.extend(escaper.escape(path))
+    line.push('\n')
+    add(line)
+  }))
 
   if answer.total == 0 {
     io.print_error("qfi: no name matched as of {format_time(answer.as_of)}")

@@ -1,4 +1,5 @@
 // The names in a folder, packed into one list so that millions of them fit in memory.
+import masks { bitmask_x32 }
 
 pub data Entry { name: [u8], is_folder: Bool }
 
@@ -28,8 +29,20 @@ pub fn Names.entries(self) -> List<Entry> {
 
 // Returns the size of the first `count` entries of `packed`, or none if it has fewer.
 pub inline fn size_of_entries(packed: [u8], count: Int) -> Size? {
-  var size: Size = 0
-  for _ in 0..count { size += (try packed[size..].find_in(endings)) + 1 }
+  if count <= 0 { return 0 }
+
+  var size: Size = 0, left = count
+  while size + 32 <= packed.size {
+    var ends = bitmask_x32(lane => (packed[size + lane] == '/') | (packed[size + lane] == 0))
+    if ends.count_ones() >= left {
+      for _ in 1..left { ends &= ends - 1 }
+      return size + ends.trailing_zeros() + 1
+    }
+
+    (size, left) = (size + 32, left - ends.count_ones())
+  }
+
+  for _ in 0..left { size += (try packed[size..].find_in(endings)) + 1 }
   size
 }
 
@@ -53,4 +66,14 @@ test "names are read back as they were added" {
   for entry in added { names.add(entry) }
   expect names.entries() == added
   expect names.count() == 2
+}
+
+test "entries are measured as they would be one by one" (sizes: List<u8>, count: u8) {
+  var names = Names {}, ends: List<Size> = [0]
+  for size in sizes {
+    names.add(Entry { name: "a".repeat(size % 50), is_folder: size > 127 })
+    ends.push(names.packed.size)
+  }
+
+  expect size_of_entries(names.packed, count % 20) == ends.get(count % 20)
 }

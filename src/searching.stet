@@ -2,14 +2,14 @@
 import ./answers { Answer, Hit }
 import ./finding { Matches, plan }
 import ./folder_pages { PageCursor }
-import ./index { Index, OwnedSegment }
+import ./index { Index, OwnedSegment, Root }
 import ./matching { search_key }
 import ./owners { Owner }
 import ./shortlists { Score, Shortlist }
 import ./tables { Reader }
 
 // A folder's names are numbered in order, so a lesser (score, owner, name) is a better match.
-data Match { score: Score, owner: Owner, segment: Size, name: Size }
+data Match { score: Score, owner: Owner, segment: Size, name: Size, rank: Size = 0 }
 
 pub fn search(index: Index, fragment: [u8], limit: Int) -> Answer {
   require limit > 0
@@ -22,26 +22,30 @@ pub fn search(index: Index, fragment: [u8], limit: Int) -> Answer {
     for candidate in matches.best { shortlist.add(candidate.score, (segment, candidate.item)) }
   }
 
-  var ranked = List<Match>()
+  var finalists = List<Match>()
   for candidates in shortlist.finish().chunks_by(candidate => candidate.item.0) {
     segment = candidates[0].item.0
     var by_name = copy candidates
     by_name.sort_by_int(candidate => candidate.item.1)
     names = by_name.map(candidate => candidate.item.1)
     for at, owner in index.root.segments[segment].ownership.owners_of(edit reader, names) {
-      ranked.push(Match { score: by_name[at].score, owner, segment, name: names[at] })
+      finalists.push(Match { score: by_name[at].score, owner, segment, name: names[at] })
     }
   }
 
-  // The sorts are stable, so the last one counts most.
-  ranked.sort_by_int(found => place_of(found.owner))
-  ranked.sort_by_int(found => found.owner.depth)
-  ranked.sort_by_int(found => found.score)
-  hits = hits_of(index, edit reader, ranked.first_items(limit))
-  Answer { hits, total, as_of: index.root.started_at, skipped_count: index.root.skipped_count }
-}
+  best = best_of(finalists, limit)
+  Root { started_at, skipped_count, .. } = index.root
+  var answer = Answer {
+    total,
+    as_of: started_at,
+    skipped_count,
+    hits: List.filled(best.size, Hit {}),
+  }
 
-fn place_of(owner: Owner) -> Int { (Int(owner.page) << 8) | Int(owner.position) }
+  read_places(index, edit reader, best, edit answer)
+  read_names(index, edit reader, best, edit answer)
+  answer
+}
 
 fn matches_in(owned: OwnedSegment, edit reader: Reader, wanted: [u8], limit: Int) -> Matches {
   OwnedSegment { segment, ownership } = owned
@@ -50,33 +54,45 @@ fn matches_in(owned: OwnedSegment, edit reader: Reader, wanted: [u8], limit: Int
   found.run(segment.dictionary.postings, edit reader, gone, limit)
 }
 
-// Reads the folders, and then the names, each in the order that the index has them.
-fn hits_of(index: Index, edit reader: Reader, matches: [Match]) -> List<Hit> {
-  var hits = List.filled(matches.size, Hit { path: [], confirmed_at: Moment.epoch() })
-  var order = List.filled_by(matches.size, at => Size(at)), done = 0
-  order.sort_by_int(at => place_of(matches[at].owner))
-  var pages = order.map(at => Size(matches[at].owner.page))
+// Returns the best of these matches, which are in the order of their segments and names. They stay
+// in that order, and each has its rank.
+fn best_of(take matches: List<Match>, limit: Int) -> List<Match> {
+  // The sorts are stable, so the last one counts most.
+  var order = List.filled_by(matches.size, at => Size(at))
+  order.sort_by_int(at => walk_order(matches[at].owner))
+  order.sort_by_int(at => matches[at].owner.depth)
+  order.sort_by_int(at => matches[at].score)
+  for rank, at in order { matches[at].rank = rank }
+  matches.retain(found => found.rank < limit)
+  matches
+}
+
+fn walk_order(owner: Owner) -> Int { (Int(owner.page) << 8) | Int(owner.position) }
+
+fn read_places(index: Index, edit reader: Reader, matches: [Match], edit answer: Answer) {
+  var wanted = matches.map(found => (found.owner, found.rank)), done = 0
+  wanted.sort_by_int(((owner, _)) => walk_order(owner))
+  var pages = wanted.map(((owner, _)) => Size(owner.page))
   pages.dedup()
   reader.each(index.root.folder_pages, pages, (number, page) => {
     var cursor = PageCursor(page)
-    while done < order.size and matches[order[done]].owner.page == number {
-      cursor.move_to(matches[order[done]].owner.position)
-      path = concat([index.root.top, cursor.path])
-      hits[order[done]] = Hit { path, confirmed_at: cursor.confirmed_at }
+    while wanted.get(done) is some((owner, rank)) and owner.page == number {
+      if done == 0 or wanted[done - 1].0 != owner {
+        cursor.move_to(owner.position)
+        answer.add_place(index.root.top, cursor.path, cursor.confirmed_at)
+      }
+
+      answer.hits[rank].place = answer.places.size - 1
       done += 1
     }
   })
+}
 
-  order.sort_by_int(at => matches[at].name)
-  order.sort_by_int(at => matches[at].segment)
-  for same in order.chunks_by(at => matches[at].segment) {
-    segment = index.root.segments[matches[same[0]].segment].segment
-    segment.each_name(edit reader, same.map(at => matches[at].name), (position, entry) => {
-      edit path = hits[same[position]].path
-      path.extend(entry.name)
-      if entry.is_folder { path.push('/') }
+fn read_names(index: Index, edit reader: Reader, matches: [Match], edit answer: Answer) {
+  for same in matches.chunks_by(found => found.segment) {
+    segment = index.root.segments[same[0].segment].segment
+    segment.each_name(edit reader, same.map(found => found.name), (position, entry) => {
+      answer.hits[same[position].rank].name = answer.add_name(entry.name, entry.is_folder)
     })
   }
-
-  hits
 }

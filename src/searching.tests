@@ -18,7 +18,11 @@ fn index_of(paths: [Str]) -> Index {
   open_index()
 }
 
-fn paths_of(answer: Answer) -> List<Text> { answer.hits.map(hit => hit.path.utf8_lossy()) }
+fn paths_of(answer: Answer) -> List<Text> {
+  var paths = List<Text>()
+  answer.each_path((path, _) => paths.push(path.utf8_lossy()))
+  paths
+}
 
 test "matches are ranked by fit, then size, then depth, then path" {
   ranked = [
@@ -51,7 +55,8 @@ test "each hit has the time at which its own folder was confirmed" {
   _ = refresh_index(top: "/top/")
   answer = search(open_index(), "x", 9)
   expect paths_of(answer) == ["/top/x", "/top/a/x2"]
-  expect answer.hits.map(hit => (hit.confirmed_at - start).seconds()) == [0, 10]
+  expect answer.hits.map(hit => (answer.places[hit.place].confirmed_at - start).seconds())
+    == [0, 10]
 }
 
 test "a folder that's mounted in two places is found in both" {

@@ -131,7 +131,7 @@ pub fn Segment.names_from(self, edit reader: Reader, first: Size, count: Size) -
 }
 
 // Passes on the names with these numbers, which have to rise, each with its position in `numbers`.
-pub fn Segment.each_name(self, edit reader: Reader, numbers: [Size], handle: fn(Size, Entry)) {
+pub simd fn Segment.each_name(self, edit reader: Reader, numbers: [Size], handle: fn(Size, Entry)) {
   var pages = numbers.map(number => Size(number / names_per_page)), done: Size = 0
   pages.dedup()
   reader.each(@names, pages, (page_number, page) => {

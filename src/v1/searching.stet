@@ -37,24 +37,21 @@ pub fn search(index: Index, fragment: [u8], limit: Int) -> Answer {
   var matches = best.into_list()
   matches.sort_with((a, b) => a.rank < b.rank)
   as_of = index.folder(0).confirmed_at  // A refresh starts with the top.
-  Answer { hits: hits_of(index, matches), total, as_of, skipped_count: index.summary.skipped_count }
+  var answer = Answer { total, as_of, skipped_count: index.summary.skipped_count }
+  var place_by_folder = Map<Size, Size>()
+  for found in matches {
+    place = place_by_folder.get_or_insert(found.folder, answer.places.size)
+    if place == answer.places.size { add_place(edit answer, index, found.folder) }
+    name = answer.add_name(found.name, found.is_folder)
+    answer.hits.push(Hit { place, name })
+  }
+
+  answer
 }
 
 fn is_worse(a: Match, b: Match) -> Bool { a.rank > b.rank }
 
-fn hits_of(index: Index, matches: [Match]) -> List<Hit> {
-  var folders = Map<Size, Hit>(), hits = List<Hit>()
-  for found in matches {
-    folder = folders.get_or_insert_by(found.folder, () => locate(index, found.folder))
-    path = concat([folder.path, found.name, if found.is_folder { "/" } else { "" }])
-    hits.push(Hit { path, confirmed_at: folder.confirmed_at })
-  }
-
-  hits
-}
-
-// Returns a folder's full path, and when its names were last confirmed.
-fn locate(index: Index, number: Size) -> Hit {
+fn add_place(edit answer: Answer, index: Index, number: Size) {
   var folder = index.folder(number), upward = List<List<u8>>()
   confirmed_at = folder.confirmed_at
   while folder.parent is some(parent) {
@@ -62,7 +59,5 @@ fn locate(index: Index, number: Size) -> Hit {
     folder = index.folder(parent)
   }
 
-  var path = copy index.summary.top
-  for name in reverse upward { path.extend(name) }
-  Hit { path, confirmed_at }
+  answer.add_place(index.summary.top, upward.reversed().flatten(), confirmed_at)
 }
