@@ -39,10 +39,13 @@ pub fn Escaper.new() -> Escaper { Escaper {} }
 
 // Returns `escape(name)`.
 pub fn Escaper.escape(edit self, take name: List<u8>) -> List<u8> {
-  tested claim every byte in result { byte >= 0x20 and byte != 0x7f }
-  tested claim unescaped(result) == name
+  claim every byte in result { byte >= 0x20 and byte != 0x7f }
+  claim unescaped(result) == name
 
-  if is_plain(name) and @is_all_visible(name) { name } else { escape(name) }
+  if not is_plain(name) or not @is_all_visible(name) { return escape(name) }
+
+  proof reads_as_itself(name)
+  name
 }
 
 simd fn is_plain(name: [u8]) -> Bool {
@@ -118,4 +121,11 @@ proof fn reads_in_parts(front: [u8], back: [u8]) {
     size = first_size(front)
     reads_in_parts(front[size..], back)
   }
+}
+
+proof fn reads_as_itself(shown: [u8]) {
+  require every byte in shown { byte != '\\' }
+  claim unescaped(shown) == shown
+
+  if shown.size > 0 { reads_as_itself(shown[1..]) }
 }
