@@ -48,8 +48,14 @@ pub fn scan(
   walk: concurrent fn(Job, Int) -> Leg fails Unread,
 ) -> Scan {
   var (shares, page_by_job) = with Jobs = JobPool() {
-    workers = List.filled(min(cores.count(), max_cores), sizes)
-    (cores.map(workers, its_sizes => do_jobs(its_sizes, walk)), Jobs.pages())
+    // A small tree is done in one leg, which takes less time than starting the cores.
+    var found: List<Share> = [do_jobs(sizes, max_jobs: 1, walk)]
+    if not Jobs.is_over() {
+      workers = List.filled(min(cores.count(), max_cores), Int.max_value())
+      found.append(cores.map(workers, max_jobs => do_jobs(sizes, max_jobs, walk)))
+    }
+
+    (found, Jobs.pages())
   }
 
   var skipped = shares.flat_map(share => share.skipped)
@@ -81,9 +87,9 @@ pub fn scan(
 }
 
 // It doesn't fail, since that would cancel the other cores' calls to the drive.
-fn do_jobs(sizes: Sizes, walk: fn(Job, Int) -> Leg fails Unread) -> Share {
+fn do_jobs(sizes: Sizes, max_jobs: Int, walk: fn(Job, Int) -> Leg fails Unread) -> Share {
   var share = Share {}, builder = Builder(sizes.weights)
-  while next_job() is some((number, job)) {
+  while share.pages.size < max_jobs and next_job() is some((number, job)) {
     leg = walk(job, sizes.leg) catch unread {
       Jobs.stop(unread)
       break

@@ -12,7 +12,7 @@ pub type JobPool {
   failure: Unread? = none,
 }
 
-pub locked port Jobs = JobPool { take_job, has_news, finish, stop, pages }
+pub locked port Jobs = JobPool { take_job, is_over, has_news, finish, stop, pages }
 
 pub fn JobPool.new() -> JobPool { JobPool {} }
 

@@ -29,11 +29,19 @@ pub fn LastScan.of_v1(index: v1.Index) -> LastScan {
   LastScan { previous, v1_folders: folders }
 }
 
+// A smaller index is read in less time than it takes to start the cores.
+const size_worth_sharing = 1 << 20
+
 type Chore = load | check([Chunk])
 
 // Checks the whole index, since the next one may keep any part of it.
 pub fn LastScan.of(take index: Index) -> LastScan {
   chunks = index.root.chunks()
+  if index.size < size_worth_sharing {
+    check_chunks(index, chunks)
+    return LastScan { previous: load_listings(index), index }
+  }
+
   var chores: List<Chore> = [:load]
   for batch in chunks.chunks(16) { chores.push(:check(batch)) }
 
@@ -44,9 +52,13 @@ pub fn LastScan.of(take index: Index) -> LastScan {
 
 fn do_chore(index: Index, chore: Chore) -> Previous? {
   :check(chunks) = chore else return load_listings(index)
+  check_chunks(index, chunks)
+  none
+}
+
+fn check_chunks(index: Index, chunks: [Chunk]) {
   var reader = Reader(index.file)
   for chunk in chunks { _ = reader.chunk(chunk) }
-  none
 }
 
 fn load_listings(index: Index) -> Previous {

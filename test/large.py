@@ -95,4 +95,12 @@ for fragment in ["_", "Ab", "zzz", "7.pdf", *(word[1:] for word in words[:20])]:
     wanted = fragment.lower()
     assert sorted(found) == sorted(path for name, path in entries if wanted in name), fragment
 
+# A refresh notices damage to any part of a large index, even one that it doesn't need to read.
+with open("new_index", "r+b") as index:
+    index.seek(os.path.getsize("new_index") // 2)
+    index.write(b"damage")
+result = subprocess.run([os.environ["PROGRAM"], "refresh", "new_index", TOP], capture_output=True)
+assert result.returncode == 0 and b"the index is damaged" in result.stderr, result
+assert search("new_index", "_") == search("index", "_")
+
 shutil.rmtree(TOP)
