@@ -5,8 +5,9 @@ import ./reuse { Basis }
 import ./segments { Segment, SegmentWriter }
 
 // A segment's weight is its count of names and listings. Each segment adds to the time of every
-// search, and a heavier one takes more memory to write.
-pub data Weights { least: Size = 1 << 15, most: Size = 1 << 20 }
+// search, and a heavier one takes more memory to write. So does one with more distinct words, as
+// when the names are hashes.
+pub data Weights { least: Size = 1 << 15, most: Size = 1 << 20, most_words: Size = 1 << 17 }
 
 pub data Built { segment: Segment, holdings: List<Holding> }
 pub data Loose { basis: Basis, names: Names, owner: Owner }
@@ -28,7 +29,7 @@ pub fn Builder.add(edit self, take listing: Loose) {
   @weight += 1 + listing.names.count()
   @loose.push(listing)
   if @weight >= @weights.least { @write_loose() }
-  if @weight >= @weights.most { @end_segment() }
+  if @weight >= @weights.most or @writer.word_count() >= @weights.most_words { @end_segment() }
 }
 
 fn Builder.write_loose(edit self) {

@@ -29,6 +29,8 @@ pub fn DictionaryWriter.add(edit self, name: Size, key: [u8]) {
   })
 }
 
+pub fn DictionaryWriter.word_count(self) -> Size { @vocabulary.size() }
+
 pub fn DictionaryWriter.finish(take self) -> Dictionary {
   var pages = PageWriter {}, postings = TableWriter()
   (take @vocabulary).each_sorted(sort_key, (word, list) => {

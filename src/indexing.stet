@@ -127,7 +127,7 @@ fn gather_segments(
   }
 
   var old_segments = give_out_listings(last, shares, edit builder), kept = List<Built>(), first = 0
-  loads = old_segments.map(built => Load.of(built.holdings))
+  loads = old_segments.map(built => Load.of(built))
   is_merged = choose_merged(loads, builder.weight, weights, purges)
   for at, built in take old_segments {
     listing_count = built.holdings.size

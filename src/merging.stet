@@ -1,19 +1,22 @@
 // Chooses the old segments whose listings a refresh moves into a new one. Without that, each
 // refresh would leave another segment for searches to read, and names that have gone would pile up.
-import ./building { Weights }
-import ./owners { Holding }
+import ./building { Built, Weights }
 
 // The weights of a segment's listings that have owners, and of those that don't.
-pub data Load { live: Int, gone: Int }
+pub data Load { live: Int, gone: Int, word_count: Int = 0 }
 
-pub fn Load.of(holdings: [Holding]) -> Load {
-  var load = Load { live: 0, gone: 0 }
-  for holding in holdings {
+pub fn Load.of(built: Built) -> Load {
+  var load = Load { live: 0, gone: 0, word_count: built.segment.dictionary.postings.count() }
+  for holding in built.holdings {
     weight = 1 + holding.name_count
     if holding.owner is none { load.gone += weight } else { load.live += weight }
   }
 
   load
+}
+
+fn Load.is_light(self, weights: Weights) -> Bool {
+  @live <= weights.most / 8 and @word_count <= weights.most_words / 2
 }
 
 // Says for each segment whether to merge it. `new_weight` is what the new segment has already. With
@@ -24,13 +27,13 @@ pub fn choose_merged(loads: [Load], new_weight: Int, weights: Weights, purges: B
   // A light segment is merged once all that's lighter weighs as much as it does. So the segment
   // that a listing is in doubles each time that it's moved, and there are few light ones.
   var lighter = new_weight, heaviest_merged = 0
-  for load in loads.sorted_by(load => load.live) {
-    if load.live <= min(lighter, weights.most / 8) { heaviest_merged = load.live }
+  for load in loads.filter(load => load.is_light(weights)).sorted_by(load => load.live) {
+    if load.live <= lighter { heaviest_merged = load.live }
     lighter += load.live
   }
 
   for at, load in loads {
-    if load.live <= heaviest_merged { is_merged[at] = true }
+    if load.is_light(weights) and load.live <= heaviest_merged { is_merged[at] = true }
   }
 
   is_merged

@@ -27,3 +27,8 @@ test "however many refreshes add a little, few segments are light" (added: List<
     expect light.size <= 1 + light.sum(load => load.live).bit_width()
   }
 }
+
+test "segments that are full of words aren't merged again and again" {
+  full = Load { live: 30_000, gone: 0, word_count: Weights {}.most_words }
+  expect choose_merged([full, full], 30_000, Weights {}, purges: false) == [false, false]
+}

@@ -59,6 +59,8 @@ pub fn SegmentWriter.add(edit self, basis: Basis, packed: [u8]) {
   if @listings_record.size >= listings_record_size { flush(edit @listings_record, edit @listings) }
 }
 
+pub fn SegmentWriter.word_count(self) -> Size { @dictionary.word_count() }
+
 fn flush(edit record: List<u8>, edit table: TableWriter) {
   if not record.is_empty() { table.add(record) }
   record.clear()

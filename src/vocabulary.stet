@@ -45,6 +45,9 @@ pub inline fn Vocabulary.add(edit self, word: Word, posting: Posting) {
   if @pending.size == batch_size { @add_pending() }
 }
 
+// Counts the distinct words, apart from those that are waiting for their batch.
+pub fn Vocabulary.size(self) -> Size { @entries.size }
+
 inline fn Vocabulary.hash_of(self, spelling: Spelling) -> u64 {
   (low, high) = (spelling.low ^ @seeds.0, spelling.high ^ @seeds.1)
   (low.mul_high(high) ^ (low *% high)) *% 0x9e37_79b9_7f4a_7c15
