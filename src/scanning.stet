@@ -6,6 +6,9 @@ import ./names { Names }
 import ./previous { Previous }
 import ./reuse { Basis, Check, Stamp }
 
+// A leg ends once it has listed this many bytes of names, so that large folders are shared out too.
+const max_listed_size = 256 * 1024
+
 // A reused listing is given by its number in Previous.
 pub type Contents = listed(Basis, Names) | reused(Size)
 
@@ -38,7 +41,13 @@ pub data Leg { folders: List<Folder> = [], skipped: List<Unread> = [], rest: Lis
 // A folder on the way to the one that's being visited. `done` is an offset in `subfolders`.
 data Level { path_size: Size, depth: Size, subfolders: List<u8>, done: Size = 0 }
 
-type Walk { path: List<u8>, above: List<Stamp>, levels: List<Level> = [], leg: Leg = Leg {} }
+type Walk {
+  path: List<u8>,
+  above: List<Stamp>,
+  levels: List<Level> = [],
+  leg: Leg = Leg {},
+  listed_size: Int = 0,
+}
 
 // Checks up to `max_folders` folders, and lists those whose old listings can't be reused. Fails
 // with an Unread if the top can't be listed, or if the drive fails and `keeps_going` is false.
@@ -52,7 +61,9 @@ pub fn walk(job: Job, previous: Previous, keeps_going: Bool, max_folders: Int) -
     walk.levels.push(Level { path_size: path.size, depth: above.size, subfolders })
   }
 
-  while walk.leg.folders.size < max_folders and walk.advance() is some(name_start) {
+  while walk.leg.folders.size < max_folders
+      and walk.listed_size < max_listed_size
+      and walk.advance() is some(name_start) {
     stamp = walk.visit(previous, name_start) catch obstacle {
       unread = Unread { path: walk.path, obstacle }
       if obstacle.is_drive_failure() and not keeps_going { fail unread }
@@ -64,7 +75,7 @@ pub fn walk(job: Job, previous: Previous, keeps_going: Bool, max_folders: Int) -
     walk.enter(previous, stamp)
   }
 
-  walk.leg.rest = walk.remaining_jobs(max_folders)
+  walk.leg.rest = walk.remaining_jobs()
   take walk.leg
 }
 
@@ -88,7 +99,10 @@ fn Walk.advance(edit self) -> Size? {
 // alone, so it makes no difference here whether the parent was listed or reused.
 fn Walk.enter(edit self, previous: Previous, stamp: Stamp) {
   subfolders = match @leg.folders[@leg.folders.size - 1].contents {
-    :listed(_, names) => names.packed_subfolders()
+    :listed(_, names) => {
+      @listed_size += names.packed.size
+      names.packed_subfolders()
+    }
     :reused(number) => copy previous.subfolders_of(number)
   }
 
@@ -96,12 +110,12 @@ fn Walk.enter(edit self, previous: Previous, stamp: Stamp) {
   @levels.push(Level { path_size: @path.size, depth: @above.size, subfolders })
 }
 
-fn Walk.remaining_jobs(self, max_folders: Int) -> List<Job> {
+fn Walk.remaining_jobs(self) -> List<Job> {
   var jobs = List<Job>()
   for level in reverse @levels {
     // A long list is cut in two, or else only one core at a time could work on it.
     rest = level.subfolders[level.done..]
-    is_long = rest.count(byte => byte == '/') > max_folders
+    is_long = rest.count(byte => byte == '/') > @leg.folders.size
     cut = if is_long { rest.size / 2 + rest[rest.size / 2..].find_or_end('/') + 1 } else { 0 }
     for subfolders in [rest[..cut], rest[cut..]] {
       if subfolders.is_empty() { continue }

@@ -60,6 +60,14 @@ test "a folder's many subfolders are shared out, and keep their order" {
   expect scan([], leg_size: each(1..=4)).folders[1..].map(it => it.path.utf8_lossy()) == subfolders
 }
 
+test "a leg ends early after a large listing" {
+  Drive.add(["a/", "b/", "c/"])
+  Drive.list.answer_next(:ok(Names { packed: concat(["a/b/c/", "x\0".repeat(max_listed_size)]) }))
+  leg = walk(Job {}, Previous(0), keeps_going: false, max_folders: 9)
+  expect leg.folders.size == 1
+  expect leg.rest.map(job => job.subfolders.utf8_lossy()) == ["a/b/", "c/"]
+}
+
 test "a folder that can't be opened is reported, and the scan goes on" {
   Drive.add(["a/", "a/x", "b/", "b/y"])
   Drive.toggle_access("a/")
