@@ -3,6 +3,11 @@ import server/scenarios {
   CommandResult, check_all_or_nothing, check_concurrent, main_host, read_file, read_file_bytes,
   run_command, wait, write_file,
 }
+import system { FakeDisk }
+import ./drive { Drive }
+import ./fake_drive { FakeDrive }
+import ./v1/plain_save
+import ./v1/plain_scan
 
 const files: [(Str, [u8])] = [
   ("share/plan.txt", "mine"),
@@ -112,6 +117,26 @@ test "a search prints ranked paths, and when each was confirmed" with scenarios 
       stdout: "2027-03-01T10:01:00Z\t/here/share/plan.txt\n",
       stderr: "qfi: showing 1 of 3 matches (-n shows more)\n",
     }
+  })
+}
+
+fn v1_index() -> List<u8> {
+  with Fs, Disk, FileInfo, FileControl = FakeDisk.new(), Drive = FakeDrive() {
+    Drive.add(["old/", "old/plan"])
+    var scan = plain_scan.scan([])
+    for edit folder in scan.folders { folder.confirmed_at = Moment.epoch() }
+    plain_save.save("index", "/top/", scan)
+    io.read("index")
+  }
+}
+
+test "an index in the first layout can be searched and refreshed" with scenarios {
+  old_index = v1_index()
+  with_share(() => {
+    write_file("index", old_index)
+    expect run_search("plan") == printed("1970-01-01T00:00:00Z\t/top/old/plan\n")
+    expect run_refresh() == printed(all_listed)
+    expect run_search("budget") == printed("2027-03-01T09:01:00Z\t/here/share/2026/Budget.xlsx\n")
   })
 }
 
