@@ -20,7 +20,6 @@ pub type DictionaryWriter { vocabulary: Vocabulary }
 
 pub fn DictionaryWriter.new() -> DictionaryWriter { DictionaryWriter { vocabulary: Vocabulary() } }
 
-// Names have to be added in the order of their numbers.
 pub fn DictionaryWriter.add(edit self, name: Size, key: [u8]) {
   var position = 0
   each_word(key, word => {

@@ -1,5 +1,4 @@
 // Counts and scores the names in a dictionary that have a fragment in them, from postings alone.
-import hint
 import ./dictionary { Dictionary, Found }
 import ./name_sets { NameSet }
 import ./postings { each_posting }
@@ -49,12 +48,10 @@ fn Tally.reach(self, contact: Contact) -> Int {
   max(@best.bar - score_of(contact.fit(is_whole: false), 0), @wanted_size)
 }
 
-fn Tally.add_list(edit self, contact: Contact, list: [u8]) {
-  hint.no_inline()
+simd fn Tally.add_list(edit self, contact: Contact, list: [u8]) {
   var reach = @reach(contact)
   each_posting(list, @seen.name_count, posting => {
     if posting.key_size <= reach {
-      hint.cold_path()
       @consider(posting.name, posting.key_size, contact)
       reach = @reach(contact)
     }

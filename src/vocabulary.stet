@@ -1,6 +1,6 @@
 // Collects the postings of each distinct word. It's a hash table that looks words up in batches, so
 // that the processor can wait for many misses of its cache at once.
-import ./postings { Posting, PostingList }
+import ./postings { Posting, put_posting }
 import ./words { Word }
 
 const batch_size = 128
@@ -11,7 +11,7 @@ const long_mark = 0xff
 // number in `long_texts`, `long_mark` and its role.
 data Spelling { low: u64, high: u64 }
 
-data Entry { spelling: Spelling, list: PostingList }
+data Entry { spelling: Spelling, postings: List<u8> }
 data Pending { spelling: Spelling, hash: u64, posting: Posting, entry: Size = 0 }
 
 // Each slot has an entry's number plus 1, or 0. The seeds stop anyone from choosing names that
@@ -65,16 +65,19 @@ fn Vocabulary.add_pending(edit self) {
   for at in 0..@pending.size {
     slot = @slot_of(@pending[at].spelling, @pending[at].hash)
     if @slots[slot] == 0 {
-      @entries.push(Entry { spelling: @pending[at].spelling, list: PostingList() })
+      @entries.push(Entry { spelling: @pending[at].spelling, postings: [] })
       @slots[slot] = u32(@entries.size)
     }
 
     entry = Int(@slots[slot]) - 1
     @pending[at].entry = entry
-    @entries[entry].list.bytes.prefetch(@entries[entry].list.bytes.size - 1)
+    @entries[entry].postings.prefetch(@entries[entry].postings.size - 1)
   }
 
-  for waiting in @pending { @entries[waiting.entry].list.add(waiting.posting) }
+  for waiting in @pending {
+    put_posting(edit @entries[waiting.entry].postings, waiting.posting)
+  }
+
   @pending.clear()
 }
 
@@ -110,11 +113,11 @@ pub fn Vocabulary.each_sorted(take self, sort_key: fn([u8]) -> Int, handle: fn(W
   order.sort_by_int(row => row.0)
   for at, (_, number) in order {
     if order.get(at + 16) is some((_, later)) { @entries.prefetch(later) }
-    if order.get(at + 8) is some((_, sooner)) { @entries[sooner].list.bytes.prefetch(0) }
+    if order.get(at + 8) is some((_, sooner)) { @entries[sooner].postings.prefetch(0) }
 
-    Entry { spelling, list } = @entries[number]
+    Entry { spelling, postings } = @entries[number]
     spelling.spell(long_texts, edit text)
-    handle(Word { text, role: u8(spelling.high >> 56) }, list.bytes)
+    handle(Word { text, role: u8(spelling.high >> 56) }, postings)
   }
 }
 

@@ -1,9 +1,9 @@
 fn check_against_map(words: [(List<u8>, u8)]) {
-  var vocabulary = Vocabulary(), expected = Map<(List<u8>, u8), PostingList>()
+  var vocabulary = Vocabulary(), expected = Map<(List<u8>, u8), List<u8>>()
   for name, (text, role) in words {
     posting = Posting { name, position: 0, key_size: 1 }
     vocabulary.add(Word { text, role }, posting)
-    expected.get_or_insert((text, role), PostingList()).add(posting)
+    put_posting(edit expected.get_or_insert((text, role), []), posting)
   }
 
   var found = List<(List<u8>, u8, List<u8>)>()
@@ -12,7 +12,7 @@ fn check_against_map(words: [(List<u8>, u8)]) {
     (word, list) => { found.push((copy word.text, word.role, copy list)) },
   )
 
-  rows = expected.map((word, list) => (word.0, word.1, list.bytes))
+  rows = expected.map((word, list) => (word.0, word.1, list))
   expect found == rows.sorted_by(row => row.0.size)
 }
 
