@@ -29,6 +29,7 @@ pub data Root {
   skipped_count: Size,
   folder_pages: Table,
   segments: List<OwnedSegment>,
+  private_checksum: u32? = none,  // of the paths of the folders that were denied, if there were any
 }
 
 Root is Bytes { is_saved = true }

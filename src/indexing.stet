@@ -1,5 +1,6 @@
 // Scans a tree on several cores, and makes the root of its index. New chunks go to Output.
 import cores
+import crc
 import ./building { Builder, Built, Loose, Weights }
 import ./folder_pages { page_of }
 import ./index { Index, OwnedSegment, Root }
@@ -64,8 +65,10 @@ pub fn scan(
   )
 
   // The index may be shared, so the names of a folder that has become private mustn't linger in it.
+  private_checksum = checksum_of_private(skipped)
   purges = last.index is some(opened)
-    and (opened.root.top != top or opened.root.skipped_count < skipped.size)
+    and (opened.root.top != top
+      or (private_checksum is not none and private_checksum != opened.root.private_checksum))
   built = gather_segments(last, edit shares, sizes.weights, purges)
 
   root = Root {
@@ -74,6 +77,7 @@ pub fn scan(
     skipped_count: skipped.size,
     folder_pages: save_pages(shares, page_by_job),
     segments: built.map(one => with_ownership(one, page_by_job)),
+    private_checksum,
   }
 
   Scan {
@@ -84,6 +88,13 @@ pub fn scan(
     reused_count: shares.sum(share => share.reused.size),
     purges,
   }
+}
+
+fn checksum_of_private(skipped: [Unread]) -> u32? {
+  private = skipped.filter(unread => unread.obstacle is :failed(:denied))
+  if private.is_empty() { return none }
+
+  crc.crc32c(0, private.flat_map(unread => concat([unread.path, [0]])))
 }
 
 // It doesn't fail, since that would cancel the other cores' calls to the drive.

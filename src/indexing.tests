@@ -56,6 +56,21 @@ test "a folder that becomes private leaves none of its names in the file" {
   expect not io.read("index").contains("secret")
 }
 
+test "a folder's names leave the file even if another stops being private at the same time" {
+  Drive.add(["a/", "a/secret", "b/"])
+  for number in 0..20 { Drive.add(["{number}"]) }
+  Drive.toggle_access("b/")
+  _ = tasks.sleep(1m)
+  _ = refresh_index(sizes: Sizes {})
+  expect io.read("index").contains("secret")
+  for path in ["a/", "b/"] { Drive.toggle_access(path) }
+  _ = refresh_index(sizes: Sizes {})
+  expect not io.read("index").contains("secret")
+
+  // That's slow, so it isn't done again while the folder stays private.
+  expect not refresh_index(sizes: Sizes {}).purges
+}
+
 test "skipped folders are in order of depth, and then of path" {
   denied: List<Str> = ["z/", "a/b/", "a b/a/"]
   Drive.add(["a/", "a b/"])
