@@ -37,6 +37,11 @@
   a damaged index again, with a warning.
 - An index holds one tree, so refreshing it with another FOLDER replaces its contents. A drive that
   isn't mounted looks like an empty folder.
+- Names that have gone may stay in the index's bytes. But a refresh clears them all out if it's given
+  another FOLDER, or if it's denied a folder that the last refresh wasn't.
+- A refresh leaves a hard link to the old index as it was.
+- A search isn't stopped by damage to a part of the index that it doesn't need, or to just one of the
+  header's two copies.
 - Of two refreshes at once, the last to finish wins.
 - A listing isn't reused if our clock is now earlier than when it was made, or if two folders with
   different names in them had the same identity and times.

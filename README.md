@@ -41,27 +41,49 @@ is 1. If the drive itself fails, the refresh exits with 2 and keeps the old inde
 A new index is private to you, since it shows every name that you can list. To share it, `chmod` it.
 Refreshes keep its mode.
 
-For 2 million names in 100,000 folders, on a local disk with a warm cache, the index took 90 MB. It was
-made in 3 s and refreshed in 2 s, in 155 MB of memory. A search took 5 ms for a rare fragment, and
-0.3 s for one that most names have.
+A refresh usually adds its changes to the end of the index, and rewrites the file when half of it
+would be waste. So the file can be twice the size of a new one, and its bytes can still hold names that
+no search shows any more. To be rid of those, remove the index and make it again. An index from the
+first version of qfi can still be searched, and its next refresh converts it.
+
+## Speed
+These are for 2 million names in 100,000 folders, with four cores, a local disk and a warm cache. A new
+index of them takes 108 MB. `bench/day.py` makes such a tree, and times a working day on it.
+
+| Job | Time | Memory |
+|-|-|-|
+| The first index | 1.3 s | 90 MB |
+| A refresh, with up to one folder in a hundred changed | 0.45 s | 30 to 55 MB |
+| A search for a rare fragment | 2 ms | 3 MB |
+| For a common one, such as `report` or `.pdf` | 3 to 7 ms | 4 MB |
+| For a letter that most names have | 20 ms | 4 MB |
+| Printing 90,000 matches | 0.12 s | 26 MB |
+
+The index keeps each distinct word of the names once, with its three-byte pieces and the names that have
+it, so a search reads only the names that it prints. Names are kept in segments that don't say where
+their folders are, so a refresh can keep most of those as they are. Nearly all of its time goes on
+opening each folder.
 
 ## How it's checked
 Proved:
 - The rule for reuse refuses a listing if its folder changed after the listing began, even in the same
   tick and however far off a server's clock is. That assumes what NOTES.md says about clocks. The rule
   does allow reuse once a folder has been still for long enough.
-- Each folder that's visited is listed, or gets the names of an old listing that the rule allows. Its
-  "confirmed" time is read before the drive is asked about it.
+- Each folder that's visited is listed, or is matched with an old listing that the rule allows. Its
+  "confirmed" time is read before the drive is asked about it. Saving both is only tested.
 - An escaped path has no ASCII control bytes, and the original bytes can be read back from it.
-- Once both are folded, a name matches exactly when it contains the fragment, and it then has all of
-  the fragment's pieces. Intersecting two lists of pages keeps exactly those that are in both.
-- A refresh saves no file but the index, and a search changes none.
+- A word that contains some text has all of that text's pieces. Intersecting two lists of pages keeps
+  exactly those that are in both.
+- The plain matcher, which searches first-version indexes, accepts a folded name exactly when it contains
+  the folded fragment. A search of today's index doesn't use it, and is only tested against it.
+- A refresh writes to no file but the index, and a search changes none.
 
 Only tested:
 - That every subfolder is visited, and that a refreshed index answers as a new one does. The tests make
   random changes to a fake drive with a coarse, wrong clock, and change a real tree during refreshes.
-- That a whole search finds every match, ranks it and prints the right time, and that case, accents and
-  invisible Unicode characters are handled as above.
+- That a search finds every match and nothing else, ranks it and prints the right time, and that case,
+  accents and invisible Unicode characters are handled as above. The tests compare it with a look at
+  every path, and with the first version's plain scan and search, in src/v1/.
 - That a kill, a power cut, a failing disk or a second run leaves a usable index.
 - Which drives are trusted. Only ext4 was tried for real, and network drives only as fakes.
 
