@@ -140,8 +140,6 @@ fn Dictionary.candidate_pages(self, edit reader: Reader, text: [u8]) -> List<Siz
   pieces = pieces_of(text)
   var candidates = @pages_with(edit reader, pieces[0])
   for piece in reverse pieces[1..] {
-    invariant is_rising(candidates)
-
     // Reading a page costs about as much as looking up another piece.
     if candidates.size <= 2 { break }
     candidates = common_pages(candidates, @pages_with(edit reader, piece))

@@ -23,8 +23,9 @@ pub fn escape(name: [u8]) -> List<u8> {
       shown.extend(['\\', 'x', hex_digit(byte / 16), hex_digit(byte % 16)])
     }
 
-    // What was just added reads back as this byte, whatever came before it.
     spec added = shown[before.size..]
+
+    // What was just added reads back as this byte, whatever came before it.
     prove is_whole(added) and unescaped(added) == [byte]
     proof reads_in_parts(before, added)
   }
