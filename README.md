@@ -17,7 +17,12 @@ A search prints when each result was last confirmed (in UTC), a tab and its path
 `qfi search INDEX FRAGMENT [-n N]` prints the best 20 matches, or the best N. It reads only the index.
 It exits with 1 if nothing matched, and 2 if it failed. Put `--` before a fragment like `-old`.
 
-- The fragment is looked for in each file's or folder's own name, ignoring case and accents.
+- The fragment is looked for in each file's or folder's own name, once both are *folded*:
+  - Case and accents are ignored, and so are the vowel marks of Hebrew and Arabic. Nothing else is
+    dropped, so an invisible character such as U+202E matches only itself.
+  - Curly quotes and primes, long dashes and the minus sign, and no-break and wide spaces are made plain.
+  - So are ligatures, full-width forms, the digits of several scripts, and letters such as ø, ł, æ and ß.
+    src/matching.tests lists those letters.
 - The whole name ranks first, then all but the extension, the start of the name, the start of a
   word, and anywhere else. Ties go to the shorter name, the shallower path, and then the path's order.
 - A folder's path ends with `/`. A backslash is shown as `\\`, and any byte that isn't part of a

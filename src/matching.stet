@@ -16,13 +16,23 @@ pub fn search_key(name: [u8]) -> List<u8> {
     if code < 0x80 {
       key.push(u8(code).lower_ascii())
     } else {
-      char = Char.of(u32(code)) else panic("a character decomposes into characters")
-      key.extend(text_search.fold("{char}"))
+      key.extend(fold(Char.of(u32(code)) else panic("a character decomposes into characters")))
     }
   }
 
   key
 }
+
+// The library also drops invisible characters, such as U+202E, which can disguise an extension.
+fn fold(char: Char) -> Text {
+  // Nothing but an accent is dropped, whatever the library does.
+  claim if result.is_empty() { is_accent(char) }
+
+  folded = text_search.fold("{char}")
+  if folded.is_empty() and not is_accent(char) { "{char}" } else { folded }
+}
+
+fn is_accent(char: Char) -> Bool { unicode.category(char) is :nonspacing_mark }
 
 // Makes the keys of many names, and folds each character only once.
 pub type KeyMaker { folded: Map<u64, List<u8>> = Map() }

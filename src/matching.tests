@@ -48,3 +48,83 @@ test "a KeyMaker makes the plain keys" (names: List<(List<u8>, Text, List<u8>)>)
     expect key == search_key(name)
   }
 }
+
+test "a character that's invisible, or only stretches a word, matches just itself" {
+  char = each("\u{202e}", "\u{200e}", "\u{2066}", "\u{61c}", "\u{ad}", "\u{640}")
+  expect fit("plan", char) is none
+  expect fit("plan{char}fdp.exe", char) == :inside_word
+}
+
+// All that folding may merge, beyond what Unicode calls another form of the same character.
+const look_alikes: [(Str, Str)] = [
+  ("'", "‘’′ʻʼ"),
+  ("\"", "“”„\u{2033}"),
+  ("-", "‐‑‒–—−"),
+  ("a", "Ⱥⱥ"),
+  ("ae", "Ææ"),
+  ("b", "ƀƁƂƃɃɓ"),
+  ("c", "ƇƈȻȼ"),
+  ("d", "ÐðĐđƉƊƋƌɖɗ"),
+  ("e", "ƎƏƐǝɆɇəɛ"),
+  ("f", "Ƒƒ"),
+  ("g", "ƓƔǤǥɠɣ"),
+  ("h", "Ħħ"),
+  ("i", "ıƖƗɨɩ"),
+  ("j", "Ɉɉ"),
+  ("k", "ĸƘƙ"),
+  ("l", "ĿŀŁłƚȽ"),
+  ("n", "ŉŊŋƝƞȠɲ"),
+  ("o", "ØøƆƟɔɵ"),
+  ("oe", "Œœ"),
+  ("p", "Ƥƥ"),
+  ("q", "Ɋɋ"),
+  ("r", "Ɍɍ"),
+  ("s", "Ʃʃ"),
+  ("t", "ŦŧƬƭƮȾʈⱦ"),
+  ("u", "ƱɄʉʊ"),
+  ("v", "ƲɅʋʌ"),
+  ("y", "ƳƴɎɏ"),
+  ("z", "ƵƶƷȤȥʒ"),
+  ("г", "Ґґ"),
+  ("եվ", "և"),
+  ("\u{643}", "\u{6a9}"),
+  ("\u{64a}", "\u{649}\u{6cc}"),
+  ("\u{10fb}", "\u{1cbb}"),
+  ("\u{10fc}", "\u{1cbc}"),
+]
+
+fn plain_form(text: Str) -> Text {
+  bare = unicode.nfkd(text).char_list().filter(char => not is_listed_accent(char))
+  unicode.fold_full(bare.map(char => "{char}").join(""))
+}
+
+// Those of Latin, Greek and Cyrillic, and then the vowel marks of Hebrew and of Arabic.
+fn is_listed_accent(char: Char) -> Bool {
+  Int(char) is 0x300..=0x36f | 0x591..=0x5bd | 0x5bf | 0x5c1 | 0x5c2 | 0x5c7 | 0x64b..=0x65f | 0x670
+}
+
+// If a new library fails this, decide whether its change is wanted, and say so in README.md.
+test "no character is dropped or merged with another, unless README.md says so" {
+  set_time_limit(120s)
+  var unlisted = List<(Int, Text)>()
+  for code in 0..0x11_0000 {
+    char = Char.of(u32(code)) else continue
+    (text, folded) = ("{char}", fold(char))
+    if folded == text or unicode.nfd(text) != text { continue }
+
+    is_allowed = plain_form(folded) == plain_form(text)
+      or (unicode.digit_value(char) is some(digit) and folded == "{digit}")
+      or look_alikes.any(((plain, others)) => folded == plain and others.contains(text))
+    if not is_allowed { unlisted.push((code, folded)) }
+  }
+
+  expect unlisted == []
+}
+
+test "quotes, dashes, spaces and letters that are hard to type are found by plain ones" {
+  for (plain, others) in look_alikes {
+    for char in others.chars { expect search_key("{char}") == plain.bytes }
+  }
+
+  expect search_key("\u{a0}\u{202f}\u{3000}Ａﬁ\u{663}") == "   afi3".bytes
+}
