@@ -51,6 +51,9 @@ would be waste. So the file can be twice the size of a new one, and its bytes ca
 no search shows any more. To be rid of those, remove the index and make it again. An index from the
 first version of qfi can still be searched, and its next refresh converts it.
 
+An index records how its names were folded. If another version of qfi folded them differently, a search
+gives the right answer by reading every name, which is slower, and the next refresh folds them again.
+
 ## Speed
 These are for 2 million names in 100,000 folders, with four cores, a local disk and a warm cache. A new
 index of them takes 108 MB. `bench/day.py` makes such a tree, and times a working day on it.

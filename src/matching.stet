@@ -1,4 +1,5 @@
 // Decides whether a name has a fragment in it, and how well the two fit.
+import crc
 import system
 import text_search
 import unicode
@@ -33,6 +34,21 @@ fn fold(char: Char) -> Text {
 }
 
 fn is_accent(char: Char) -> Bool { unicode.category(char) is :nonspacing_mark }
+
+// Tells this build's folding from any other's. It's worked out from every character's key as the
+// program is built, so it changes by itself when the libraries or `search_key` do.
+pub const current_folding: u32 = checksum_of_keys()
+
+fn checksum_of_keys() -> u32 {
+  var checksum: u32 = 0
+  for byte in 0..256 { checksum = crc.crc32c(checksum, search_key([u8(byte), '/'])) }
+  for code in 0x80..0x11_0000 {
+    char = Char.of(u32(code)) else continue
+    checksum = crc.crc32c(checksum, search_key("{char}/"))
+  }
+
+  checksum
+}
 
 // Makes the keys of many names, and folds each character only once.
 pub type KeyMaker { folded: Map<u64, List<u8>> = Map() }

@@ -3,10 +3,16 @@
 import ./building { Built, Weights }
 
 // The weights of a segment's listings that have owners, and of those that don't.
-pub data Load { live: Int, gone: Int, word_count: Int = 0 }
+pub data Load { live: Int, gone: Int, word_count: Int = 0, needs_refolding: Bool = false }
 
 pub fn Load.of(built: Built) -> Load {
-  var load = Load { live: 0, gone: 0, word_count: built.segment.dictionary.postings.count() }
+  var load = Load {
+    live: 0,
+    gone: 0,
+    word_count: built.segment.dictionary.postings.count(),
+    needs_refolding: built.segment.needs_refolding(),
+  }
+
   for holding in built.holdings {
     weight = 1 + holding.name_count
     if holding.owner is none { load.gone += weight } else { load.live += weight }
@@ -22,7 +28,13 @@ fn Load.is_light(self, weights: Weights) -> Bool {
 // Says for each segment whether to merge it. `new_weight` is what the new segment has already. With
 // `purges`, no segment is kept that has anything gone.
 pub fn choose_merged(loads: [Load], new_weight: Int, weights: Weights, purges: Bool) -> List<Bool> {
-  var is_merged = loads.map(load => load.gone > if purges { 0 } else { load.live / 2 })
+  claim result.size == loads.size
+  claim every at, load in loads {
+    if load.needs_refolding { result[at] }
+  }
+
+  var is_merged =
+    loads.map(load => load.needs_refolding or load.gone > if purges { 0 } else { load.live / 2 })
 
   // A light segment is merged once all that's lighter weighs as much as it does. So the segment
   // that a listing is in doubles each time that it's moved, and there are few light ones.

@@ -3,9 +3,9 @@ import ./answers { Answer, Hit }
 import ./finding { Matches, plan }
 import ./folder_pages { PageCursor }
 import ./index { Index, OwnedSegment, Root }
-import ./matching { search_key }
+import ./matching { KeyMaker, fit_of, search_key }
 import ./owners { Owner }
-import ./shortlists { Score, Shortlist }
+import ./shortlists { Score, Shortlist, score_of }
 import ./tables { Reader }
 
 // A folder's names are numbered in order, so a lesser (score, owner, name) is a better match.
@@ -49,9 +49,32 @@ pub fn search(index: Index, fragment: [u8], limit: Int) -> Answer {
 
 fn matches_in(owned: OwnedSegment, edit reader: Reader, wanted: [u8], limit: Int) -> Matches {
   OwnedSegment { segment, ownership } = owned
+  if segment.needs_refolding() { return matches_by_reading(owned, edit reader, wanted, limit) }
+
   found = plan(segment.dictionary, edit reader, wanted) else return Matches {}
   gone = ownership.gone_names(edit reader, segment.listing_count, segment.name_count)
   found.run(segment.dictionary.postings, edit reader, gone, limit)
+}
+
+// Does without the segment's dictionary. That's slow, but only until the next refresh.
+fn matches_by_reading(
+  owned: OwnedSegment,
+  edit reader: Reader,
+  wanted: [u8],
+  limit: Int,
+) -> Matches {
+  OwnedSegment { segment, ownership } = owned
+  gone = ownership.gone_names(edit reader, segment.listing_count, segment.name_count)
+  names = List.filled_by(segment.name_count, name => Size(name)).filter(name => not gone.has(name))
+  var best = Shortlist<Size>(limit), total = 0, keys = KeyMaker(), key = List<u8>()
+  segment.each_name(edit reader, names, (position, entry) => {
+    keys.make(entry.name, edit key)
+    fit = fit_of(key, wanted) else return
+    best.add(score_of(fit, key.size), names[position])
+    total += 1
+  })
+
+  Matches { best: best.finish(), total }
 }
 
 // Returns the best of these matches, which are in the order of their segments and names. They stay

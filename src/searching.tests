@@ -191,3 +191,37 @@ test "through any changes, a refreshed index answers as a new plain one does" (
     }
   }
 }
+
+test "a segment that was folded in another way is searched rightly, and then folded again" {
+  Drive.add(["a/", "a/Plan", "b/", "b/plan b", "b/x", "old plan"])
+  _ = tasks.sleep(1m)
+  _ = refresh_index()
+  Drive.remove("b/plan b")
+  _ = tasks.sleep(1m)
+  last = index_of([])
+
+  // Its folding left no words at all.
+  var root = copy last.root
+  folding: u32? = each(none, some(~matching.current_folding))
+  for edit owned in root.segments {
+    owned.segment.folding = folding
+    owned.segment.dictionary.pages.chunks = []
+  }
+
+  index.save("index", root, last, [])
+  expect paths_of(search(open_index(), "plan", 9)) == ["/a/Plan", "/old plan"]
+  expect refresh_index().reused_count == 3
+  expect not open_index().root.segments.any(owned => owned.segment.needs_refolding())
+  expect paths_of(search(open_index(), "plan", 9)) == ["/a/Plan", "/old plan"]
+}
+
+// The last version wrote this, of a folder with the names below. It dropped U+202E from its words.
+const earlier_index: [u8] = embed "samples/dropped-marks.qfi"
+
+test "an index that doesn't record its folding is searched by today's" {
+  io.save("index", earlier_index)
+  expect paths_of(search(open_index(), "\u{202e}", 9)) == ["/share/plan\u{202e}fdp.exe"]
+  expect paths_of(search(open_index(), "planfdp", 9)) == []
+  expect paths_of(search(open_index(), "plan", 9))
+    == ["/share/plan.txt", "/share/plan\u{202e}fdp.exe"]
+}

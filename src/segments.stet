@@ -4,7 +4,7 @@
 import system { FileTime }
 import ./dictionary { Dictionary, DictionaryWriter }
 import ./fields { put_bytes, put_size, read_bytes, read_size }
-import ./matching { KeyMaker }
+import ./matching { KeyMaker, current_folding }
 import ./names { Entry, Names, size_of_entries }
 import ./reuse { Basis, Stamp }
 import ./tables { Reader, Table, TableWriter }
@@ -20,7 +20,11 @@ pub data Segment {
   names: Table,
   listings: Table,
   dictionary: Dictionary,
+  folding: u32? = none,  // that of the dictionary's words, which older versions didn't record
 }
+
+// If so, its listings are still good, but its dictionary isn't.
+pub fn Segment.needs_refolding(self) -> Bool { @folding != current_folding }
 
 pub type SegmentWriter {
   pub readonly name_count: Size = 0,
@@ -75,6 +79,7 @@ pub fn SegmentWriter.finish(take self) -> Segment {
     names: (take @names).finish(),
     listings: (take @listings).finish(),
     dictionary: (take @dictionary).finish(),
+    folding: current_folding,
   }
 }
 

@@ -7,6 +7,7 @@
 // - a summary
 import bytes { Bytes }
 import io
+import ../matching { current_folding }
 import ../names { Names }
 import ../pieces { Piece, common_pages, is_rising, pieces_of, read_pages }
 import ./records
@@ -70,12 +71,20 @@ pub fn Index.page(self, number: Size) -> Page {
   page
 }
 
-// Returns the pages that have every piece of this search key, in order. A key of one or two bytes
-// has no pieces, so it may be on any page.
+// This folding differs from that of the saved pieces only in keeping some characters that aren't
+// ASCII. Don't update it for a later one, unless that's true of it too.
+const folding_with_same_ascii: u32 = 0x8c563c97
+
+fn is_folded_as_saved(piece: Piece) -> Bool {
+  current_folding == folding_with_same_ascii and piece & 0x80_8080 == 0
+}
+
+// Returns, in order, the pages that may have this search key. A key of one or two bytes has no
+// pieces, so it may be on any page.
 pub fn Index.candidate_pages(self, key: [u8]) -> List<Size> {
   known = decode<PieceList>(@reader.read(@reader.count - 2)).pieces
   var candidates = List.filled_by(@summary.page_count, page => Size(page))
-  for piece in pieces_of(key) {
+  for piece in pieces_of(key).filter(is_folded_as_saved) {
     position = known.find(piece) else return []
     gaps = @reader.read(@summary.folder_count + @summary.page_count + position)
     pages = read_pages(gaps, @summary.page_count) else fail unusable.Unusable.damaged
