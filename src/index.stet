@@ -164,6 +164,41 @@ pub fn finish(edit out: Writer, root: Root) {
 // Does what `save` would, by adding just the new chunks to the last index's file. Returns false if
 // that isn't safe or worthwhile, or if it fails. The file then has the old index or the new one.
 pub fn try_append(path: Path, root: Root, last: Index, held: [List<u8>]) -> Bool {
+  // Of the old index, only the header's two copies are ever written over.
+  claim before io.File.write_at(_, at, written) {
+    at >= last.size or (written.size == header_size and (at == header_at or at == spare_at))
+  }
+
+  // It has the lock, and has seen since taking it that no other run has added to the file.
+  claim before can_append(checked, _) { io.File.lock(checked, _, false) returned _ }
+  claim before io.File.write_at(target, _, _) { can_append(target, last) returned true }
+
+  // The header is written last, and only once all the rest is on the disk.
+  claim before io.File.write_at(target, at, _) {
+    if at == header_at { io.File.sync(target) returned _ } else { not io.File.sync called }
+  }
+
+  // By then each chunk is where the root says, the root is where the header says, and the spare is
+  // the same as the header. So a search gets a whole index, even if this write is torn.
+  claim before io.File.write_at(_, at, header) {
+    if at == header_at {
+      write_chunks(_, last.size, held) returned _
+        and io.File.write_at(_, spare_at, header) returned _
+        and any io.File.write_at(_, root_at, encoded) returned _ {
+          root_at == last.size + held.sum(chunk => chunk.size)
+            and encoded == bytes.encode(root)
+            and header == Header.of(root_at, encoded).encode()
+        }
+    }
+  }
+
+  // It only reports success once the header is on the disk too.
+  claim if result {
+    io.File.write_at(_, header_at, _) returned _
+      and io.File.sync.calls.size == 2
+      and io.File.sync never failed
+  }
+
   end = last.size + held.sum(chunk => chunk.size)
   if end > 2 * root.chunks().sum(chunk => chunk.size) { return false }
 
@@ -174,11 +209,7 @@ pub fn try_append(path: Path, root: Root, last: Index, held: [List<u8>]) -> Bool
     file.lock(wait: 0s)
     if not can_append(file, last) { return false }
 
-    var at = last.size
-    for chunk in held {
-      file.write_at(at, chunk)
-      at += chunk.size
-    }
+    write_chunks(file, last.size, held)
 
     // The spare isn't believed while the header is whole, so it can share the chunks' sync.
     encoded = bytes.encode(root)
@@ -197,6 +228,24 @@ pub fn try_append(path: Path, root: Root, last: Index, held: [List<u8>]) -> Bool
   }
 }
 
+fn write_chunks(file: io.File, start: Size, chunks: [List<u8>]) {
+  // They follow one another from `start`, and none is left out.
+  claim before io.File.write_at(_, at, written) {
+    chunks.get(io.File.write_at.calls.size) == written
+      and at == start + chunks[..io.File.write_at.calls.size].sum(chunk => chunk.size)
+  }
+
+  claim if succeeds { io.File.write_at.calls.size == chunks.size }
+
+  var at = start
+  for done, chunk in chunks {
+    invariant at >= start and at == start + chunks[..done].sum(earlier => earlier.size)
+
+    file.write_at(at, chunk)
+    at += chunk.size
+  }
+}
+
 // A hard link may be someone's backup, and another machine may not see the writes in their order.
 fn is_only_name(path: Path, file: io.File) -> Bool {
   named = file_details.metadata(path, follow: false) else return false
@@ -205,8 +254,13 @@ fn is_only_name(path: Path, file: io.File) -> Bool {
 
 // Anything after the root was left by a run that failed, and may never have reached the disk.
 fn can_append(file: io.File, last: Index) -> Bool {
+  claim if succeeds and result {
+    last.size >= chunks_start and any io.File.size(_) returned size { size == last.size }
+  }
+
   header = Header.decode(read_start(file), header_at) else return false
   file_details.metadata_of(file).is_same_file(file_details.metadata_of(last.file))
+    and header.at >= chunks_start
     and header.at + header.size == last.size
     and file.size() == last.size
 }

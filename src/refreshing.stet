@@ -19,6 +19,9 @@ pub fn refresh(index_path: Path, top_path: Path, keeps_going: Bool) -> Bool {
   // It changes no file but the index. Only these two calls give it something to write to.
   claim before file_changes.save_by_writer(saved, _, _) { identical(saved, index_path) }
   claim before io.open_to_write(opened, _, _) { identical(opened, index_path) }
+
+  // Only `try_append` writes in place, and its claims say where, and in what order.
+  claim never uses io.open_to_write except [index.try_append]
   claim never uses files except [
     files.read,
     file_changes.save_by_writer,
