@@ -10,7 +10,7 @@ import ./postings { Posting }
 import ./tables { Reader, Table, TableWriter }
 import ./unusable { Unusable }
 import ./vocabulary { Vocabulary }
-import ./words { Contact, Part, Word, each_word, without_separators }
+import ./words { Contact, Part, Word, each_word, has_word, without_separators, word_text }
 
 const words_per_page = 32
 
@@ -21,10 +21,19 @@ pub type DictionaryWriter { vocabulary: Vocabulary }
 pub fn DictionaryWriter.new() -> DictionaryWriter { DictionaryWriter { vocabulary: Vocabulary() } }
 
 pub fn DictionaryWriter.add(edit self, name: Size, key: [u8]) {
-  var position = 0
-  each_word(key, word => {
+  // Each of the key's words gets a posting, with the name and the word's own position.
+  claim before Vocabulary.add(_, word, posting) {
+    posting.name == name
+      and posting.key_size == key.size
+      and posting.position == Vocabulary.add.calls.size
+      and has_word(key, posting.position)
+      and word.text == word_text(key, posting.position)
+  }
+
+  claim any Vocabulary.add(_, _, posting) returned _ { not has_word(key, posting.position + 1) }
+
+  each_word(key, (position, word) => {
     @vocabulary.add(word, Posting { name, position, key_size: key.size })
-    position += 1
   })
 }
 

@@ -2,7 +2,7 @@ import ./matching { fit_of }
 
 fn words_of(key: [u8]) -> List<(List<u8>, Role)> {
   var words = List<(List<u8>, Role)>()
-  each_word(key, word => words.push((copy word.text, word.role)))
+  each_word(key, (_, word) => words.push((copy word.text, word.role)))
   words
 }
 
