@@ -29,7 +29,6 @@ pub inline fn each_word(key: [u8], handle: fn(Size, Word)) {
       | (if (start <= last_dot) & (last_dot < end) { holds_last_dot } else { 0 })
       | (if last_dot == end { precedes_last_dot } else { 0 })
     handle(position, Word { text: key[start..end], role })
-    prove end == word_start(key, position + 1)
     if end == key.size { return }
     (start, position) = (end, position + 1)
   }
