@@ -1,3 +1,4 @@
+import random
 import system { FakeDisk }
 import ./output { Outbox, Output }
 import ./postings { each_posting }
@@ -39,4 +40,34 @@ test "only a few pages are candidates for a rare text" {
   expect dictionary.candidate_pages(edit reader, "n1234x").size <= 2
   expect dictionary.candidate_pages(edit reader, each("df", "f")).size == 1
   expect dictionary.candidate_pages(edit reader, each("z", "zq", "zzz")) == []
+}
+
+fn records_of(table: Table, edit reader: Reader) -> (Table, List<List<u8>>) {
+  var records = List<List<u8>>()
+  reader.each_of_all(table, (_, record) => records.push(copy record))
+  (table, records)
+}
+
+data Written { dictionary: Dictionary, tables: List<(Table, List<List<u8>>)> }
+
+fn write_and_read(keys: [List<u8>]) -> Written {
+  tested claim if succeeds {
+    result.dictionary.is_indexed(Saved { tables: result.tables })
+  }
+
+  dictionary = dictionary_of(keys)
+  file = saved_output()
+  var reader = Reader(file), tables = List<(Table, List<List<u8>>)>()
+  for table in [dictionary.pages, dictionary.postings, dictionary.pieces] {
+    tables.push(records_of(table, edit reader))
+  }
+
+  Written { dictionary, tables }
+}
+
+test "what's written is what the proofs of a search suppose" (seed: u32) {
+  var rng = random.new(seed)
+  keys =
+    List.filled_by(60, _ => List.filled_by(rng.below(12), _ => "aab1 .\u{e9}".bytes[rng.below(8)]))
+  expect write_and_read(keys).dictionary.pages.count() > 1
 }

@@ -1,5 +1,6 @@
 // The three-byte pieces of names, and the pages on which each one appears.
 import leb128
+import ./fields { size_at, size_end }
 
 pub type Piece = u32
 
@@ -10,8 +11,12 @@ pub fn pieces_of(key: [u8]) -> List<Piece> {
   List.filled_by(max(key.size - 2, 0), at => piece_at(key, at))
 }
 
-fn piece_at(key: [u8], at: Int) -> Piece {
-  (u32(key[at]) << 16) | (u32(key[at + 1]) << 8) | u32(key[at + 2])
+fn piece_at(key: [u8], at: Int) -> Piece { piece_of(key[at], key[at + 1], key[at + 2]) }
+
+pub fn piece_of(first: u8, second: u8, third: u8) -> Piece {
+  claim result >> 8 == Int(first) * 256 + second
+
+  (u32(first) << 16) | (u32(second) << 8) | u32(third)
 }
 
 // So a search loses nothing by skipping a page that lacks one of the fragment's pieces.
@@ -37,9 +42,16 @@ pub fn PageList.add(edit self, page: Size) {
 // Returns none unless these are the gaps of a list whose pages are all below `page_count`.
 pub fn read_pages(gaps: [u8], page_count: Size) -> List<Size>? {
   claim if result is some(pages) { is_rising(pages) }
+  claim if result is some(pages) {
+    every page: Size { pages.has(page) == has_page(gaps, page) }
+  }
 
   var pages = List<Size>(), at = 0, next = 0
   while at < gaps.size {
+    invariant every page: Size {
+      has_page(gaps, page) == (pages.has(page) or has_page_from(gaps, at, next, page))
+    }
+
     gap = try Size.of(try leb128.read(gaps, edit at))
     if gap >= page_count - next { return none }
     pages.push(next + gap)
@@ -47,6 +59,16 @@ pub fn read_pages(gaps: [u8], page_count: Size) -> List<Size>? {
   }
 
   pages
+}
+
+pub spec fn has_page(gaps: [u8], page: Int) -> Bool { has_page_from(gaps, 0, 0, page) }
+
+spec fn has_page_from(gaps: [u8], at: Int, next: Int, page: Int) -> Bool {
+  decreases gaps.size - at
+
+  if at >= gaps.size { return false }
+  listed = next + size_at(gaps, at)
+  listed == page or has_page_from(gaps, size_end(gaps, at), listed + 1, page)
 }
 
 pub spec fn is_rising(pages: [Size]) -> Bool {

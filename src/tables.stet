@@ -80,6 +80,10 @@ pub spec fn Saved.records(self, table: Table) -> List<List<u8>> {
   if @tables.find_where(pair => pair.0 == table) is some(at) { @tables[at].1 } else { [] }
 }
 
+pub spec fn Saved.has_all_of(self, table: Table) -> Bool {
+  @records(table).size == table.chunks.sum(chunk => chunk.count)
+}
+
 pub fn Reader.new(file: read io.File) -> Reader { Reader { file } }
 
 // Moves to the record `numbers[at]`. The numbers have to be in order, and to be loaded one after
