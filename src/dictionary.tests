@@ -1,7 +1,7 @@
 import random
 import system { FakeDisk }
 import ./output { Outbox, Output }
-import ./postings { each_posting }
+import ./postings { next_posting }
 import ./saved_output { saved_output }
 import ./words { parts_of }
 
@@ -25,7 +25,8 @@ test "a word is found by any part of it, with the names that have it" {
     found = dictionary.find(edit reader, parts_of(text)[0])
     var names = Set<Size>()
     reader.each(dictionary.postings, found.map(word => word.number), (_, list) => {
-      each_posting(list, keys.size, posting => names.add(posting.name))
+      var at: Size = 0
+      while next_posting(list, keys.size, edit at) is some(posting) { names.add(posting.name) }
     })
 
     expect names.keys().sorted().map(name => keys[name]) == keys.filter(key => key.contains(text))

@@ -1,13 +1,10 @@
 // Counts and scores the names in a dictionary that have a fragment in them, from postings alone.
 import ./dictionary { Dictionary, Found }
 import ./name_sets { NameSet }
-import ./postings { each_posting }
-import ./shortlists { Candidate, Shortlist, score_of }
+import ./postings { next_posting }
 import ./tables { Reader, Table }
+import ./tallies { Matches, Tally }
 import ./words { Contact, Start, parts_of }
-
-// `best` has names' numbers, as a Shortlist leaves them.
-pub data Matches { best: List<Candidate<Size>> = [], total: Int = 0 }
 
 // The words that one part of the fragment can lie in.
 data Term { position: Size, words: List<Found> }
@@ -32,34 +29,6 @@ pub fn plan(dictionary: Dictionary, edit reader: Reader, wanted: [u8]) -> Plan? 
   Plan { wanted_size: wanted.size, terms }
 }
 
-// A name may have the fragment several times. The better starts are tallied first, so the first
-// time that a name is seen is the one that counts.
-type Tally { wanted_size: Size, seen: NameSet, best: Shortlist<Size> }
-
-fn Tally.consider(edit self, name: Size, key_size: Size, contact: Contact) {
-  if @seen.has(name) { return }
-
-  @best.add(score_of(contact.fit(key_size == @wanted_size), key_size), name)
-}
-
-// No longer key can be among the best with this contact. A key that's just as long as the fragment
-// is always in reach, since it's a whole name.
-fn Tally.reach(self, contact: Contact) -> Int {
-  max(@best.bar - score_of(contact.fit(is_whole: false), 0), @wanted_size)
-}
-
-simd fn Tally.add_list(edit self, contact: Contact, list: [u8]) {
-  var reach = @reach(contact)
-  each_posting(list, @seen.name_count, posting => {
-    if posting.key_size <= reach {
-      @consider(posting.name, posting.key_size, contact)
-      reach = @reach(contact)
-    }
-
-    @seen.add(posting.name)
-  })
-}
-
 // Leaves out the names that are in `gone`.
 pub fn Plan.run(
   self,
@@ -68,8 +37,8 @@ pub fn Plan.run(
   take gone: NameSet,
   limit: Int,
 ) -> Matches {
-  (name_count, gone_count) = (gone.name_count, gone.count())
-  var tally = Tally { wanted_size: @wanted_size, seen: gone, best: Shortlist(limit) }
+  name_count = gone.name_count
+  var tally = Tally(@wanted_size, gone, limit)
   if @terms is [term] {
     for start in Start.all {
       words = term.words.filter(word => word.contact.start == start)
@@ -79,14 +48,12 @@ pub fn Plan.run(
     occurrences = phrase_occurrences(@terms, postings, edit reader, name_count)
     for start in Start.all {
       for found in occurrences {
-        if found.contact.start != start { continue }
-        tally.consider(found.name, found.key_size, found.contact)
-        tally.seen.add(found.name)
+        if found.contact.start == start { tally.add(found.name, found.key_size, found.contact) }
       }
     }
   }
 
-  Matches { total: tally.seen.count() - gone_count, best: (take tally.best).finish() }
+  tally.finish()
 }
 
 fn each_list<E>(
@@ -138,12 +105,13 @@ fn Term.occurrences(
 ) -> List<Occurrence> {
   var found = List<Occurrence>()
   each_list(postings, edit reader, @words, (contact, list) => {
-    each_posting(list, name_count, posting => {
-      if not is_wanted(posting.name) { return }
+    var at: Size = 0
+    while next_posting(list, name_count, edit at) is some(posting) {
+      if not is_wanted(posting.name) { continue }
 
       (name, key_size) = (posting.name, posting.key_size)
       found.push(Occurrence { name, first_word: posting.position - @position, key_size, contact })
-    })
+    }
   })
 
   found

@@ -4,6 +4,7 @@ import ./dictionary { DictionaryWriter }
 import ./matching { fit_of }
 import ./output { Outbox, Output }
 import ./saved_output { saved_output }
+import ./shortlists { Candidate, score_of }
 
 with Fs, Disk, FileInfo, FileControl = FakeDisk.new(), Output = Outbox(0)
 

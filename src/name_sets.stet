@@ -6,11 +6,53 @@ pub fn NameSet.new(name_count: Size) -> NameSet {
   NameSet { name_count, bits: List.filled(name_count / 64 + 1, 0) }
 }
 
-pub inline fn NameSet.has(self, name: Size) -> Bool { (@bits[name / 64] >> (name % 64)) & 1 != 0 }
+pub spec fn NameSet.contains(self, name: Int) -> Bool {
+  opaque
 
-pub inline fn NameSet.add(edit self, name: Size) { @bits[name / 64] |= u64(1) << (name % 64) }
+  0 <= name and name / 64 < @bits.size and has_bit(@bits[name / 64], name % 64)
+}
 
-pub simd fn NameSet.count(self) -> Int { @bits.sum(word => word.count_ones()) }
+pub spec fn NameSet.size(self) -> Int {
+  opaque
+
+  @bits.sum(word => word.count_ones())
+}
+
+type Bit = Int where 0 <= it < 64
+
+inline fn has_bit(word: u64, bit: Bit) -> Bool { (word >> bit) & 1 != 0 }
+
+inline fn with_bit(word: u64, bit: Bit) -> u64 {
+  claim every other in 0..64 {
+    has_bit(result, other) == (other == bit or has_bit(word, other))
+  }
+
+  claim result.count_ones() == word.count_ones() + Int(not has_bit(word, bit))
+
+  word | (u64(1) << bit)
+}
+
+pub inline fn NameSet.has(self, name: Size) -> Bool {
+  claim result == @contains(name)
+
+  has_bit(@bits[name / 64], name % 64)
+}
+
+pub inline fn NameSet.add(edit self, name: Size) {
+  claim every other: Size {
+    @contains(other) == (other == name or (old self).contains(other))
+  }
+
+  claim @size() == (old self).size() + Int(not (old self).contains(name))
+
+  @bits[name / 64] = with_bit(@bits[name / 64], name % 64)
+}
+
+pub simd fn NameSet.count(self) -> Int {
+  claim result == @size()
+
+  @bits.sum(word => word.count_ones())
+}
 
 pub fn NameSet.add_range(edit self, start: Size, end: Size) {
   var at = start

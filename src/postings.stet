@@ -3,7 +3,7 @@
 // Most postings take four bytes. From the lowest bit up, they have a 0, the key's size in 6 bits,
 // the position in 4, and the name's number in 21. One that doesn't fit has a byte of 1, and then
 // those three numbers as varints.
-import ./fields { put_size, read_size }
+import ./fields { put_size, read_size, size_at, size_end }
 import ./unusable { Unusable }
 
 // `position` counts the words before this one in the name. The size of the name's key is here so
@@ -20,18 +20,27 @@ pub inline fn put_posting(edit bytes: List<u8>, posting: Posting) {
   }
 }
 
-// Fails unless these are the bytes of postings whose names are all below `name_count`.
-pub inline fn each_posting(bytes: [u8], name_count: Size, handle: fn(Posting)) {
-  var at: Size = 0
-  while at + 4 <= bytes.size {
-    packed = bytes.load_le32(at)
-    (posting, end) = if packed & 1 == 0 { (unpack(packed), at + 4) } else { read_large(bytes, at) }
-    if posting.name >= name_count { fail Unusable.damaged }
-    handle(posting)
-    at = end
+// Returns the posting at `at`, if there's one left, and moves past it. Fails if it's cut off, or if
+// its name isn't below `name_count`.
+pub inline fn next_posting(bytes: [u8], name_count: Size, edit at: Size) -> Posting? {
+  claim if succeeds {
+    match result {
+      some(posting) => posting.name < name_count
+        and places_in(bytes, old at) == [(posting.name, posting.position)] + places_in(bytes, at)
+      none => places_in(bytes, old at).is_empty()
+    }
   }
 
-  if at != bytes.size { fail Unusable.damaged }
+  if at + 4 > bytes.size {
+    if at != bytes.size { fail Unusable.damaged }
+    return none
+  }
+
+  packed = bytes.load_le32(at)
+  (posting, end) = if packed & 1 == 0 { (unpack(packed), at + 4) } else { read_large(bytes, at) }
+  if posting.name >= name_count { fail Unusable.damaged }
+  at = end
+  posting
 }
 
 fn unpack(packed: u32) -> Posting {
@@ -45,4 +54,22 @@ fn read_large(bytes: [u8], start: Size) -> (Posting, Int) {
   position = read_size(bytes, edit at)
   name = read_size(bytes, edit at)
   (Posting { name, position, key_size }, at)
+}
+
+// The name and the position of each posting, from the one at `at`.
+pub spec fn places_in(bytes: [u8], at: Int) -> List<(Int, Int)> {
+  opaque
+
+  decreases bytes.size - at
+
+  if at < 0 or at + 4 > bytes.size { return [] }
+  packed = little_endian(bytes[at..at + 4])
+  if packed % 2 == 0 {
+    return [(packed / 2048, packed / 128 % 16)] + places_in(bytes, at + 4)
+  }
+
+  position_at = size_end(bytes, at + 1)
+  name_at = size_end(bytes, position_at)
+  [(size_at(bytes, name_at), size_at(bytes, position_at))]
+    + places_in(bytes, size_end(bytes, name_at))
 }

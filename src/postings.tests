@@ -1,6 +1,6 @@
 fn read_postings(bytes: [u8], name_count: Size) -> List<Posting> {
-  var postings = List<Posting>()
-  each_posting(bytes, name_count, posting => postings.push(posting))
+  var postings = List<Posting>(), at: Size = 0
+  while next_posting(bytes, name_count, edit at) is some(posting) { postings.push(posting) }
   postings
 }
 

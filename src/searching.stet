@@ -1,12 +1,13 @@
 // Finds the names in an index that have a fragment in them, and ranks them.
 import ./answers { Answer, Hit }
-import ./finding { Matches, plan }
+import ./finding { plan }
 import ./folder_pages { PageCursor }
 import ./index { Index, OwnedSegment, Root }
 import ./matching { KeyMaker, fit_of, search_key }
 import ./owners { Owner }
 import ./shortlists { Score, Shortlist, score_of }
 import ./tables { Reader }
+import ./tallies { Matches }
 
 // A folder's names are numbered in order, so a lesser (score, owner, name) is a better match.
 data Match { score: Score, owner: Owner, segment: Size, name: Size, rank: Size = 0 }

@@ -10,9 +10,9 @@ pub data Candidate<T> { score: Score, item: T }
 
 // Nothing that scores more than `bar` can be among the best `limit`.
 pub type Shortlist<T> {
-  limit: Int,
+  pub readonly limit: Int,
   pub readonly bar: Score = Int.max_value(),
-  kept: List<Candidate<T>> = [],
+  pub readonly kept: List<Candidate<T>> = [],
   size_when_cut: Size = 0,
 } where limit > 0
 
