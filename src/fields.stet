@@ -37,9 +37,9 @@ pub inline fn read_bytes(record: [u8], edit at: Int) -> [u8] fails Unusable {
 pub spec fn size_at(record: [u8], at: Int) -> Int {
   opaque
 
-  claim result >= 0
+  claim 0 <= result <= 1 << 56
 
-  if 0 <= at < record.size { max(leb128.first(record[at..]), 0) } else { 0 }
+  if 0 <= at < record.size { leb128.first(record[at..]).clamp(0, 1 << 56) } else { 0 }
 }
 
 pub spec fn size_end(record: [u8], at: Int) -> Int {

@@ -1,10 +1,12 @@
 // Counts and scores the names in a dictionary that have a fragment in them, from postings alone.
-import ./dictionary { Dictionary, Found }
+part proofs/finding
+
+import ./dictionary { Dictionary, Found, has_number }
 import ./name_sets { NameSet }
-import ./postings { next_posting }
-import ./tables { Reader, Table }
-import ./tallies { Matches, Tally }
-import ./words { Contact, Start, parts_of }
+import ./postings { next_posting, places_in }
+import ./tables { Reader, Saved, Table }
+import ./tallies { Matches, Tally, has_name }
+import ./words { Contact, Part, Start, are_parts_of, lines_up, parts_of }
 
 // The words that one part of the fragment can lie in.
 data Term { position: Size, words: List<Found> }
@@ -29,6 +31,11 @@ pub fn plan(dictionary: Dictionary, edit reader: Reader, wanted: [u8]) -> Plan? 
   Plan { wanted_size: wanted.size, terms }
 }
 
+// Whether the name has a word of each term, one after another. `lists` has each word's postings.
+pub spec fn Plan.finds(self, lists: [List<u8>], name: Int) -> Bool {
+  any first: Int { all_lie_at(@terms, lists, name, first) }
+}
+
 // Leaves out the names that are in `gone`.
 pub fn Plan.run(
   self,
@@ -37,40 +44,113 @@ pub fn Plan.run(
   take gone: NameSet,
   limit: Int,
 ) -> Matches {
-  name_count = gone.name_count
+  claim reader.follows(old reader)
+  claim if succeeds { result.reports_its_names(limit) }
+  claim if succeeds and reader.is_intact {
+    every name: Size {
+      result.names.has(name)
+        == (@finds(reader.saved.records(postings), name) and not gone.contains(name))
+    }
+  }
+
+  spec lists = reader.saved.records(postings)
   var tally = Tally(@wanted_size, gone, limit)
   if @terms is [term] {
-    for start in Start.all {
-      words = term.words.filter(word => word.contact.start == start)
-      each_list(postings, edit reader, words, (contact, list) => { tally.add_list(contact, list) })
+    tally_term(term, postings, edit reader, edit tally)
+    prove every name: Size { @finds(lists, name) == any_has_name(term.words, lists, name) } by {
+      one_term_lies_anywhere(self, lists, name)
     }
   } else {
-    occurrences = phrase_occurrences(@terms, postings, edit reader, name_count)
-    for start in Start.all {
-      for found in occurrences {
-        if found.contact.start == start { tally.add(found.name, found.key_size, found.contact) }
-      }
+    occurrences = phrase_occurrences(@terms, postings, edit reader, tally.seen.name_count)
+    prove every found in occurrences {
+      if reader.is_intact { @finds(lists, found.name) }
+    } by {
+      prove occurs(occurrences, found.name, found.first_word)
+      prove all_lie_at(@terms, lists, found.name, found.first_word)
     }
+
+    tally_occurrences(occurrences, edit tally)
   }
 
   tally.finish()
 }
 
-fn each_list<E>(
-  postings: Table,
-  edit reader: Reader,
-  words: [Found],
-  handle: fn(Contact, [u8]) fails E,
-) {
-  var at = 0
-  reader.each(postings, words.map(word => word.number), (_, list) => {
-    handle(words[at].contact, list)
-    at += 1
-  })
+fn tally_term(term: Term, postings: Table, edit reader: Reader, edit tally: Tally) {
+  claim reader.follows(old reader)
+  claim if succeeds and reader.is_intact {
+    every name: Size {
+      tally.seen.contains(name)
+        == ((old tally.seen).contains(name)
+          or any_has_name(term.words, reader.saved.records(postings), name))
+    }
+  }
+
+  spec lists = reader.saved.records(postings)
+  for done, start in Start.all {
+    invariant reader.follows(old reader)
+    invariant if reader.is_intact {
+      every name: Size {
+        tally.seen.contains(name)
+          == ((old tally.seen).contains(name) or any word in term.words {
+            Int(word.contact.start) < done and has_name(places_of(word, lists), name)
+          })
+      }
+    }
+
+    words = term.words.filter(word => word.contact.start == start)
+    tally_words(words, postings, edit reader, edit tally)
+  }
+}
+
+fn tally_words(words: [Found], postings: Table, edit reader: Reader, edit tally: Tally) {
+  claim reader.follows(old reader)
+  claim if succeeds and reader.is_intact {
+    every name: Size {
+      tally.seen.contains(name)
+        == ((old tally.seen).contains(name)
+          or any_has_name(words, reader.saved.records(postings), name))
+    }
+  }
+
+  spec lists = reader.saved.records(postings)
+  numbers = words.map(word => word.number)
+  for at, word in words {
+    invariant reader.follows(old reader)
+    invariant if reader.is_intact {
+      every name: Size {
+        tally.seen.contains(name)
+          == ((old tally.seen).contains(name) or any_has_name(words[..at], lists, name))
+      }
+    }
+
+    reader.load(postings, numbers, at)
+    tally.add_list(word.contact, reader.record())
+  }
 }
 
 // A place where the fragment may be. `first_word` is the position that its first part would have.
 data Occurrence { name: Size, first_word: Int, key_size: Size, contact: Contact }
+
+fn tally_occurrences(occurrences: [Occurrence], edit tally: Tally) {
+  claim every name: Size {
+    tally.seen.contains(name)
+      == ((old tally.seen).contains(name) or any found in occurrences { found.name == name })
+  }
+
+  for done, start in Start.all {
+    invariant every found in occurrences {
+      if Int(found.contact.start) < done { tally.seen.contains(found.name) }
+    }
+
+    for at, found in occurrences {
+      invariant every position, other in occurrences {
+        if Int(other.contact.start) < done + Int(position < at) { tally.seen.contains(other.name) }
+      }
+
+      if found.contact.start == start { tally.add(found.name, found.key_size, found.contact) }
+    }
+  }
+}
 
 // Starts with the rarest term, and keeps the places where each of the others lines up with it.
 fn phrase_occurrences(
@@ -79,70 +159,197 @@ fn phrase_occurrences(
   edit reader: Reader,
   name_count: Size,
 ) -> List<Occurrence> {
-  var kept = terms[0].occurrences(postings, edit reader, name_count, _ => true)
-  for term in terms[1..] {
-    if kept.is_empty() { break }
+  claim reader.follows(old reader)
+  claim if succeeds and reader.is_intact {
+    are_occurrences_of(result, terms, reader.saved.records(postings))
+  }
 
-    // Few names have both, so the rest are dropped before anything is sorted.
-    kept_names = names_of(kept, name_count)
-    var others = term.occurrences(postings, edit reader, name_count, name => kept_names.has(name))
-    other_names = names_of(others, name_count)
-    kept.retain(occurrence => other_names.has(occurrence.name))
-    kept.sort_by_int(occurrence => occurrence.name)
-    others.sort_by_int(occurrence => occurrence.name)
-    kept = lined_up(kept, others, term.position == 0, term.position == terms.size - 1)
+  spec lists = reader.saved.records(postings)
+  var kept = terms[0].occurrences(postings, edit reader, name_count, among: none)
+  for at in 1..terms.size {
+    invariant reader.follows(old reader)
+    invariant if reader.is_intact { are_occurrences_of(kept, terms[..at], lists) }
+
+    if kept.is_empty() { break }
+    kept = terms[at].narrow(kept, postings, edit reader, name_count, terms.size)
   }
 
   kept
 }
 
+// Returns those of `kept` that this term lines up with.
+fn Term.narrow(
+  self,
+  take kept: List<Occurrence>,
+  postings: Table,
+  edit reader: Reader,
+  name_count: Size,
+  term_count: Size,
+) -> List<Occurrence> {
+  claim reader.follows(old reader)
+  claim if succeeds and reader.is_intact {
+    every name: Size {
+      every first: Int {
+        occurs(result, name, first)
+          == (occurs(old kept, name, first)
+            and @lies_at(reader.saved.records(postings), name, first))
+      }
+    }
+  }
+
+  // Few names have both, so the rest are dropped before anything is sorted.
+  var others = @occurrences(postings, edit reader, name_count, among: names_of(kept, name_count))
+  other_names = names_of(others, name_count)
+  kept.retain(occurrence => other_names.has(occurrence.name))
+  sort_by_name(edit kept)
+  sort_by_name(edit others)
+  lined_up(kept, others, @position == 0, @position == term_count - 1)
+}
+
+// Returns those in the names `among`, or if that's none, in any name.
 fn Term.occurrences(
   self,
   postings: Table,
   edit reader: Reader,
   name_count: Size,
-  is_wanted: fn(Size) -> Bool,
+  among: NameSet?,
 ) -> List<Occurrence> {
-  var found = List<Occurrence>()
-  each_list(postings, edit reader, @words, (contact, list) => {
-    var at: Size = 0
-    while next_posting(list, name_count, edit at) is some(posting) {
-      if not is_wanted(posting.name) { continue }
-
-      (name, key_size) = (posting.name, posting.key_size)
-      found.push(Occurrence { name, first_word: posting.position - @position, key_size, contact })
+  claim reader.follows(old reader)
+  claim if succeeds and reader.is_intact {
+    every name: Size {
+      every first: Int {
+        occurs(result, name, first)
+          == (is_among(among, name) and @lies_at(reader.saved.records(postings), name, first))
+      }
     }
-  })
+  }
+
+  spec lists = reader.saved.records(postings)
+  var found = List<Occurrence>()
+  numbers = @words.map(word => word.number)
+  for at, word in @words {
+    invariant reader.follows(old reader)
+    invariant if reader.is_intact {
+      every name: Size {
+        every first: Int {
+          occurs(found, name, first)
+            == (is_among(among, name)
+              and any_has_place(@words[..at], lists, name, first + @position))
+        }
+      }
+    }
+
+    reader.load(postings, numbers, at)
+    @add_occurrences(reader.record(), word.contact, name_count, among, edit found)
+  }
 
   found
 }
 
+fn Term.add_occurrences(
+  self,
+  list: [u8],
+  contact: Contact,
+  name_count: Size,
+  among: NameSet?,
+  edit found: List<Occurrence>,
+) {
+  claim if succeeds {
+    every name: Size {
+      every first: Int {
+        occurs(found, name, first)
+          == (occurs(old found, name, first)
+            or (is_among(among, name) and places_in(list, 0).has((name, first + @position))))
+      }
+    }
+  }
+
+  var at: Size = 0
+  spec var done = List<(Int, Int)>()
+  loop {
+    invariant places_in(list, 0) == done + places_in(list, at)
+    invariant every name: Size {
+      every first: Int {
+        occurs(found, name, first)
+          == (occurs(old found, name, first)
+            or (is_among(among, name) and done.has((name, first + @position))))
+      }
+    }
+
+    posting = next_posting(list, name_count, edit at) else return
+    spec done = done + [(posting.name, posting.position)]
+    if among is some(names) and not names.has(posting.name) { continue }
+
+    (name, key_size) = (posting.name, posting.key_size)
+    found.push(Occurrence { name, first_word: posting.position - @position, key_size, contact })
+  }
+}
+
 fn names_of(occurrences: [Occurrence], name_count: Size) -> NameSet {
+  claim every occurrence in occurrences { result.contains(occurrence.name) }
+
   var names = NameSet(name_count)
   for occurrence in occurrences { names.add(occurrence.name) }
   names
 }
 
+fn sort_by_name(edit occurrences: List<Occurrence>) {
+  claim is_by_name(occurrences)
+  claim every name: Size {
+    every first: Int {
+      occurs(occurrences, name, first) == occurs(old occurrences, name, first)
+    }
+  }
+
+  occurrences.sort_by_int(occurrence => occurrence.name)
+}
+
 // Returns those of `kept` that are also in `others`, which come from the fragment's first part,
-// its last or neither. Both are in the order of their names.
+// its last or neither.
 fn lined_up(
   kept: [Occurrence],
   others: [Occurrence],
   is_first: Bool,
   is_last: Bool,
 ) -> List<Occurrence> {
-  var both = List<Occurrence>(), from = 0
-  for occurrence in kept {
-    while from < others.size and others[from].name < occurrence.name { from += 1 }
-    for other in others[from..] {
-      if other.name > occurrence.name { break }
-      if other.first_word != occurrence.first_word { continue }
-
-      start = if is_first { other.contact.start } else { occurrence.contact.start }
-      ends_stem = if is_last { other.contact.ends_stem } else { occurrence.contact.ends_stem }
-      both.push(Occurrence { ..occurrence, contact: Contact { start, ends_stem } })
+  proved require is_by_name(kept), is_by_name(others)
+  claim every name: Size {
+    every first: Int {
+      occurs(result, name, first) == (occurs(kept, name, first) and occurs(others, name, first))
     }
   }
 
+  var both = List<Occurrence>(), from = 0
+  for done, occurrence in kept {
+    invariant done == kept.size or every at in 0..from { others[at].name < kept[done].name }
+    invariant every name: Size {
+      every first: Int {
+        occurs(both, name, first)
+          == (occurs(kept[..done], name, first) and occurs(others, name, first))
+      }
+    }
+
+    while from < others.size and others[from].name < occurrence.name { from += 1 }
+    other = contact_at(occurrence, others, from) else continue
+    start = if is_first { other.start } else { occurrence.contact.start }
+    ends_stem = if is_last { other.ends_stem } else { occurrence.contact.ends_stem }
+    both.push(Occurrence { ..occurrence, contact: Contact { start, ends_stem } })
+  }
+
   both
+}
+
+// Looks for one of `others` at the same place, starting at `from`.
+inline fn contact_at(place: Occurrence, others: [Occurrence], from: Size) -> Contact? {
+  proved require is_by_name(others), from <= others.size
+  proved require every at in 0..from { others[at].name < place.name }
+  claim (result is not none) == occurs(others, place.name, place.first_word)
+
+  for at in from..others.size {
+    other = others[at]
+    if other.name > place.name { break }
+    if other.name == place.name and other.first_word == place.first_word { return other.contact }
+  }
+
+  none
 }

@@ -61,6 +61,7 @@ pub spec fn places_in(bytes: [u8], at: Int) -> List<(Int, Int)> {
   opaque
 
   decreases bytes.size - at
+  claim every place in result { 0 <= place.1 <= 1 << 56 }
 
   if at < 0 or at + 4 > bytes.size { return [] }
   packed = little_endian(bytes[at..at + 4])
