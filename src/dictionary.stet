@@ -10,7 +10,7 @@ import ./fields { bytes_at, bytes_end, put_bytes, put_size, read_bytes, read_siz
 import ./pieces {
   PageList, Piece, common_pages, has_page, is_rising, piece_of, pieces_of, read_pages,
 }
-import ./postings { Posting }
+import ./postings { Posting, places_in }
 import ./tables { Reader, Saved, Table, TableWriter }
 import ./unusable { Unusable }
 import ./vocabulary { Vocabulary }

@@ -53,7 +53,7 @@ data Written { dictionary: Dictionary, tables: List<(Table, List<List<u8>>)> }
 
 fn write_and_read(keys: [List<u8>]) -> Written {
   tested claim if succeeds {
-    result.dictionary.is_indexed(Saved { tables: result.tables })
+    result.dictionary.describes(Saved { tables: result.tables }, keys)
   }
 
   dictionary = dictionary_of(keys)

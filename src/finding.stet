@@ -6,7 +6,9 @@ import ./name_sets { NameSet }
 import ./postings { next_posting, places_in }
 import ./tables { Reader, Saved, Table }
 import ./tallies { Matches, Tally, has_name }
-import ./words { Contact, Part, Start, are_parts_of, lines_up, parts_of }
+import ./words {
+  Contact, Part, Start, are_parts_of, lines_up, parts_of, words_match_as_the_key_does,
+}
 
 // The words that one part of the fragment can lie in.
 data Term { position: Size, words: List<Found> }
@@ -18,17 +20,65 @@ pub type Plan { wanted_size: Size, terms: List<Term> } where terms.size > 0
 
 // `wanted` is a search key. Returns none if it's already plain that no name matches.
 pub fn plan(dictionary: Dictionary, edit reader: Reader, wanted: [u8]) -> Plan? {
-  // A longer part is quicker to look up, and likelier to be missing.
+  claim reader.follows(old reader)
+
+  // It finds a name exactly when the name's key contains `wanted`.
+  claim every keys: List<List<u8>> {
+    if succeeds and reader.is_intact and dictionary.describes(reader.saved, keys) {
+      every name: Size {
+        has_match(keys, name, wanted)
+          == (result is some(planned)
+            and planned.finds(reader.saved.records(dictionary.postings), name))
+      }
+    }
+  }
+
   parts = parts_of(wanted)
+  terms = find_terms(dictionary, edit reader, parts)
+  prove every keys: List<List<u8>> {
+    if reader.is_intact and dictionary.describes(reader.saved, keys) {
+      every name: Size {
+        has_match(keys, name, wanted)
+          == (terms is some(all) and any first: Int {
+            all_lie_at(all, reader.saved.records(dictionary.postings), name, first)
+          })
+      }
+    }
+  } by {
+    terms_find_the_matches(dictionary, reader.saved, keys, wanted, parts, terms)
+  }
+
+  Plan { wanted_size: wanted.size, terms: try terms }
+}
+
+pub spec fn has_match(keys: [List<u8>], name: Int, wanted: [u8]) -> Bool {
+  0 <= name < keys.size and keys[name].contains(wanted)
+}
+
+// Returns none if there's a part that lies in no word.
+fn find_terms(dictionary: Dictionary, edit reader: Reader, parts: [Part]) -> List<Term>? {
+  claim reader.follows(old reader)
+  claim if succeeds and reader.is_intact and dictionary.is_indexed(reader.saved) {
+    are_terms_of(result, dictionary, reader.saved, parts)
+  }
+
+  // A longer part is quicker to look up, and likelier to be missing.
   var terms = List<Term>()
-  for position in parts.sorted_indexes((a, b) => a.text.size > b.text.size) {
+  order = parts.sorted_indexes((a, b) => a.text.size > b.text.size)
+  for done, position in order {
+    invariant reader.follows(old reader)
+    invariant terms.size == done and every at, term in terms { term.position == order[at] }
+    invariant if reader.is_intact and dictionary.is_indexed(reader.saved) {
+      every term in terms { term.is_for(dictionary, reader.saved, parts) }
+    }
+
     words = dictionary.find(edit reader, parts[position])
     if words.is_empty() { return none }
     terms.push(Term { position, words })
   }
 
   terms.sort_by(term => term.cost())
-  Plan { wanted_size: wanted.size, terms }
+  terms
 }
 
 // Whether the name has a word of each term, one after another. `lists` has each word's postings.

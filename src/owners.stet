@@ -96,6 +96,8 @@ pub fn Ownership.gone_names(
   listing_count: Size,
   name_count: Size,
 ) -> NameSet {
+  claim reader.follows(old reader)
+
   var names = NameSet(name_count)
   @each_gone(edit reader, listing_count, name_count, (_, start, end) => names.add_range(start, end))
   names

@@ -1,10 +1,10 @@
 // Finds the names in an index that have a fragment in them, and ranks them.
 import ./answers { Answer, Hit }
-import ./finding { plan }
+import ./finding { has_match, plan }
 import ./folder_pages { PageCursor }
 import ./index { Index, OwnedSegment, Root }
 import ./matching { KeyMaker, fit_of, search_key }
-import ./owners { Owner }
+import ./owners { Owner, Ownership }
 import ./shortlists { Score, Shortlist, score_of }
 import ./tables { Reader }
 import ./tallies { Matches }
@@ -49,9 +49,38 @@ pub fn search(index: Index, fragment: [u8], limit: Int) -> Answer {
 }
 
 fn matches_in(owned: OwnedSegment, edit reader: Reader, wanted: [u8], limit: Int) -> Matches {
-  OwnedSegment { segment, ownership } = owned
-  if segment.needs_refolding() { return matches_by_reading(owned, edit reader, wanted, limit) }
+  if owned.segment.needs_refolding() {
+    matches_by_reading(owned, edit reader, wanted, limit)
+  } else {
+    matches_by_dictionary(owned, edit reader, wanted, limit)
+  }
+}
 
+fn matches_by_dictionary(
+  owned: OwnedSegment,
+  edit reader: Reader,
+  wanted: [u8],
+  limit: Int,
+) -> Matches {
+  proved require not owned.segment.needs_refolding()
+  claim if succeeds { result.reports_its_names(limit) }
+
+  // A name that hasn't gone matches exactly when its key contains the fragment's.
+  claim every keys: List<List<u8>> {
+    if succeeds and reader.is_intact and owned.segment.dictionary.describes(reader.saved, keys) {
+      every name: Size {
+        result.names.has(name)
+          == (has_match(keys, name, wanted)
+            and every Ownership.gone_names(_, _, _, _) returned gone { not gone.contains(name) })
+      }
+    }
+  }
+
+  claim if succeeds and result.total > 0 {
+    Ownership.gone_names(owned.ownership, _, _, _) returned _
+  }
+
+  OwnedSegment { segment, ownership } = owned
   found = plan(segment.dictionary, edit reader, wanted) else return Matches {}
   gone = ownership.gone_names(edit reader, segment.listing_count, segment.name_count)
   found.run(segment.dictionary.postings, edit reader, gone, limit)

@@ -141,7 +141,7 @@ spec fn word_end(key: [u8], start: Int) -> Int {
 }
 
 spec fn word_start(key: [u8], position: Int) -> Int {
-  claim 0 <= result <= key.size
+  claim position.clamp(0, key.size) <= result <= key.size
 
   if position <= 0 { 0 } else { word_end(key, word_start(key, position - 1)) }
 }
@@ -177,6 +177,8 @@ pub spec fn Part.lies_at(self, key: [u8], position: Int) -> Bool {
 
 // Whether the parts lie in the key's words, one after another, from the word `first`.
 pub spec fn lines_up(parts: [Part], key: [u8], first: Int) -> Bool {
+  claim if result and parts.size > 0 { 0 <= first <= key.size }
+
   every at, part in parts { part.lies_at(key, first + at) }
 }
 

@@ -10,9 +10,7 @@ pub fn Dictionary.find(self, edit reader: Reader, part: Part) -> List<Found> {
 
   // It finds exactly the words that the part can lie in.
   claim if succeeds and reader.is_intact and @is_indexed(reader.saved) {
-    every number: Size {
-      has_number(result, number) == @fits(reader.saved, number, part)
-    }
+    @has_just(reader.saved, result, part)
   }
 
   var found = List<Found>()

@@ -61,6 +61,32 @@ pub spec fn Dictionary.is_indexed(self, saved: Saved) -> Bool {
     }
 }
 
+// Whether it's the dictionary of these keys: each posting is a word of a key, and each word of a
+// key has a posting.
+pub spec fn Dictionary.describes(self, saved: Saved, keys: [List<u8>]) -> Bool {
+  lists = saved.records(@postings)
+  @is_indexed(saved)
+    and lists.size <= 1 << 56
+    and (every number, list in lists {
+      every place in places_in(list, 0) {
+        keys.get(place.0) is some(key)
+          and has_word(key, place.1)
+          and @text_of(saved, number) == word_text(key, place.1)
+      }
+    })
+    and every name, key in keys {
+      every position in 0..=key.size {
+        if has_word(key, position) {
+          any list in lists { places_in(list, 0).has((name, position)) }
+        }
+      }
+    }
+}
+
+pub spec fn Dictionary.has_just(self, saved: Saved, found: [Found], part: Part) -> Bool {
+  every number: Size { has_number(found, number) == @fits(saved, number, part) }
+}
+
 // Whether the page is listed under all that's looked up for this text.
 spec fn Dictionary.may_have(self, saved: Saved, page: Int, text: [u8]) -> Bool {
   if text.size == 1 { return @lists(saved, piece_of(text[0], 0, 0), page) }

@@ -56,3 +56,113 @@ proof fn one_term_lies_anywhere(planned: Plan, lists: [List<u8>], name: Size) {
     }
   }
 }
+
+spec fn Term.is_for(self, dictionary: Dictionary, saved: Saved, parts: [Part]) -> Bool {
+  @position < parts.size and dictionary.has_just(saved, @words, parts[@position])
+}
+
+spec fn are_terms_of(
+  found: List<Term>?,
+  dictionary: Dictionary,
+  saved: Saved,
+  parts: [Part],
+) -> Bool {
+  terms = found else return any part in parts { dictionary.has_just(saved, [], part) }
+  (every term in terms { term.is_for(dictionary, saved, parts) })
+    and every position in 0..parts.size {
+      any term in terms { term.position == position }
+    }
+}
+
+proof fn postings_say_where_a_part_lies(
+  dictionary: Dictionary,
+  saved: Saved,
+  keys: [List<u8>],
+  part: Part,
+  words: [Found],
+  name: Size,
+  position: Int,
+) {
+  require dictionary.describes(saved, keys), dictionary.has_just(saved, words, part)
+  claim any_has_place(words, saved.records(dictionary.postings), name, position)
+    == (name < keys.size and part.lies_at(keys[name], position))
+
+  lists = saved.records(dictionary.postings)
+  if name < keys.size and part.lies_at(keys[name], position) {
+    prove 0 <= position <= keys[name].size
+    prove any list in lists { places_in(list, 0).has((name, position)) }
+    if lists.find_where(list => places_in(list, 0).has((name, position))) is some(number) {
+      prove dictionary.fits(saved, number, part)
+      prove has_number(words, number)
+    }
+  } else if words.first_where(word => places_of(word, lists).has((name, position))) is some(word) {
+    prove has_number(words, word.number)
+    prove dictionary.fits(saved, word.number, part)
+  }
+}
+
+proof fn terms_line_up_as_parts_do(
+  dictionary: Dictionary,
+  saved: Saved,
+  keys: [List<u8>],
+  parts: [Part],
+  found: List<Term>?,
+  name: Size,
+  first: Int,
+) {
+  require dictionary.describes(saved, keys),
+    are_terms_of(found, dictionary, saved, parts),
+    parts.size > 0
+  claim (found is some(terms)
+      and all_lie_at(terms, saved.records(dictionary.postings), name, first))
+    == (name < keys.size and lines_up(parts, keys[name], first))
+
+  lists = saved.records(dictionary.postings)
+  if found is some(terms) {
+    prove every term in terms {
+      term.lies_at(lists, name, first)
+        == (name < keys.size and parts[term.position].lies_at(keys[name], first + term.position))
+    } by {
+      postings_say_where_a_part_lies(
+        dictionary,
+        saved,
+        keys,
+        parts[term.position],
+        term.words,
+        name,
+        first + term.position,
+      )
+    }
+
+    prove any term in terms { term.position == 0 }
+  } else if parts.find_where(part => dictionary.has_just(saved, [], part)) is some(at) {
+    postings_say_where_a_part_lies(dictionary, saved, keys, parts[at], [], name, first + at)
+  }
+}
+
+proof fn terms_find_the_matches(
+  dictionary: Dictionary,
+  saved: Saved,
+  keys: [List<u8>],
+  wanted: [u8],
+  parts: [Part],
+  found: List<Term>?,
+) {
+  require dictionary.describes(saved, keys), are_terms_of(found, dictionary, saved, parts)
+  require are_parts_of(parts, wanted), every key in keys { key.size <= 1 << 56 }
+  claim every name: Size {
+    has_match(keys, name, wanted)
+      == (found is some(terms) and any first: Int {
+        all_lie_at(terms, saved.records(dictionary.postings), name, first)
+      })
+  } by {
+    prove every first: Int {
+      (found is some(terms) and all_lie_at(terms, saved.records(dictionary.postings), name, first))
+        == (name < keys.size and lines_up(parts, keys[name], first))
+    } by {
+      terms_line_up_as_parts_do(dictionary, saved, keys, parts, found, name, first)
+    }
+
+    if name < keys.size { words_match_as_the_key_does(parts, wanted, keys[name]) }
+  }
+}
