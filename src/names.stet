@@ -48,9 +48,14 @@ pub inline fn size_of_entries(packed: [u8], count: Int) -> Size? {
 
 // Returns just the folders' names, packed in the same way.
 pub fn Names.packed_subfolders(self) -> List<u8> {
+  claim result == subfolders_in(@packed)
+
   var subfolders = List<u8>(), rest = @packed[..]
   while rest.find('/') is some(end) {
+    invariant subfolders + subfolders_in(rest) == subfolders_in(@packed)
+
     start = (rest[..end].find_last(0) else -1) + 1
+    proof files_are_passed_over(rest, start, end)
     subfolders.extend(rest[start..end + 1])
     rest = rest[end + 1..]
   }
@@ -59,6 +64,28 @@ pub fn Names.packed_subfolders(self) -> List<u8> {
 }
 
 pub fn Names.count(self) -> Int { @packed.count(byte => endings.has(byte)) }
+
+spec fn is_ending(byte: u8) -> Bool { byte == '/' or byte == 0 }
+
+// The entries that end with a slash, joined.
+pub spec fn subfolders_in(packed: [u8]) -> [u8] {
+  opaque
+
+  claim packed.has('/') or result.is_empty()
+
+  end = packed.find_where(byte => is_ending(byte)) else return []
+  (if packed[end] == '/' { packed[..end + 1] } else { [] }) + subfolders_in(packed[end + 1..])
+}
+
+proof fn files_are_passed_over(packed: [u8], start: Int, end: Int) {
+  require 0 <= start <= end < packed.size, packed[end] == '/', start == 0 or packed[start - 1] == 0
+  require every at in 0..end { packed[at] != '/' and (at < start or packed[at] != 0) }
+  claim subfolders_in(packed) == packed[start..end + 1] + subfolders_in(packed[end + 1..])
+
+  if packed.find_where(byte => is_ending(byte)) is some(first) and first < start {
+    files_are_passed_over(packed[first + 1..], start - first - 1, end - first - 1)
+  }
+}
 
 test "names are read back as they were added" {
   added = [Entry { name: "a", is_folder: true }, Entry { name: [0xff, '\n'], is_folder: false }]

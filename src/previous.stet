@@ -67,7 +67,17 @@ pub fn Previous.find(self, stamp: Stamp) -> Size? {
   if @ambiguous.has(number) { none } else { number }
 }
 
+pub spec fn Previous.subfolders_at(self, number: Int) -> [u8] {
+  opaque
+
+  start = @listings.get(number - 1)?.subfolders_end else 0
+  end = @listings.get(number)?.subfolders_end else 0
+  if start <= end <= @subfolders.size { @subfolders[start..end] } else { [] }
+}
+
 pub fn Previous.subfolders_of(self, number: Size) -> [u8] {
+  claim result == @subfolders_at(number)
+
   start = if number == 0 { 0 } else { @listings[number - 1].subfolders_end }
   @subfolders[start..@listings[number].subfolders_end]
 }

@@ -1,8 +1,10 @@
 // Walks a tree depth first, and collects the names in each of its folders. The walk is cut into
 // short legs, so that several cores can share it.
+part proofs/scanning
+
 import system { FsError }
 import ./drive { Drive }
-import ./names { Names }
+import ./names { Names, subfolders_in }
 import ./previous { Previous }
 import ./reuse { Basis, Check, Stamp }
 
@@ -18,6 +20,7 @@ pub data Folder {
   name: List<u8>,    // with a slash at the end, or empty for the top
   contents: Contents,
   confirmed_at: Moment,  // when these were last known to be its names
+  path: ProofOnly<List<u8>> = proof_only([]),
 }
 
 pub type Obstacle = failed(FsError) | contains_itself
@@ -39,7 +42,13 @@ pub data Job { path: List<u8> = [], above: List<Stamp> = [], subfolders: List<u8
 pub data Leg { folders: List<Folder> = [], skipped: List<Unread> = [], rest: List<Job> = [] }
 
 // A folder on the way to the one that's being visited. `done` is an offset in `subfolders`.
-data Level { path_size: Size, depth: Size, subfolders: List<u8>, done: Size = 0 }
+data Level {
+  path_size: Size,
+  depth: Size,
+  subfolders: List<u8>,
+  done: Size = 0,
+  path: ProofOnly<List<u8>>,
+}
 
 type Walk {
   path: List<u8>,
@@ -48,22 +57,55 @@ type Walk {
   leg: Leg = Leg {},
   listed_size: Int = 0,
 }
+  claim every level in @levels {
+    level.depth > 0
+      and level.done <= level.subfolders.size
+      and level.path_size <= @path.size
+      and level.path == @path[..level.path_size]
+  }
+  claim every deeper in 0..@levels.size {
+    every at in 0..deeper { @levels[at].path_size <= @levels[deeper].path_size }
+  }
 
 // Checks up to `max_folders` folders, and lists those whose old listings can't be reused. Fails
 // with an Unread if the top can't be listed, or if the drive fails and `keeps_going` is false.
 pub fn walk(job: Job, previous: Previous, keeps_going: Bool, max_folders: Int) -> Leg {
+  // The job's folders, and the subfolders of each folder that's listed or reused, are all checked
+  // or left to another job. No other folder is.
+  claim if succeeds { result.carries_out(job, previous) }
+
+  // To be checked, a folder has to be opened.
+  claim if succeeds {
+    every path: List<u8> {
+      if result.has_checked(path) { Drive.open(path) called }
+    }
+  }
+
   var walk = Walk { path: job.path, above: job.above }
   if job.above.is_empty() {
     stamp = walk.visit(previous, 0) catch obstacle { fail Unread { path: [], obstacle } }
     walk.enter(previous, stamp)
   } else {
     Job { path, above, subfolders } = job
-    walk.levels.push(Level { path_size: path.size, depth: above.size, subfolders })
+    walk.levels.push(Level {
+      path_size: path.size,
+      depth: above.size,
+      subfolders,
+      path: proof_only(path),
+    })
   }
 
-  while walk.leg.folders.size < max_folders
-      and walk.listed_size < max_listed_size
-      and walk.advance() is some(name_start) {
+  while walk.leg.folders.size < max_folders and walk.listed_size < max_listed_size {
+    invariant every path: List<u8> {
+      (walk.leg.has_checked(path) or is_ahead(walk.levels, path))
+        == (job.has(path) or walk.leg.has_found(previous, path))
+    }
+
+    invariant every path: List<u8> {
+      if walk.leg.has_checked(path) { Drive.open(path) called }
+    }
+
+    name_start = walk.advance() else break
     stamp = walk.visit(previous, name_start) catch obstacle {
       unread = Unread { path: walk.path, obstacle }
       if obstacle.is_drive_failure() and not keeps_going { fail unread }
@@ -81,7 +123,14 @@ pub fn walk(job: Job, previous: Previous, keeps_going: Bool, max_folders: Int) -
 
 // Moves to the next folder, and returns where its name starts in the path.
 fn Walk.advance(edit self) -> Size? {
+  claim every path: List<u8> {
+    is_ahead(old @levels, path)
+      == (is_ahead(@levels, path) or (result is not none and path == @path))
+  }
+
   loop {
+    invariant every path: List<u8> { is_ahead(@levels, path) == is_ahead(old @levels, path) }
+
     edit level = try @levels.last()
     if level.subfolders[level.done..].find('/') is some(size) {
       @above.truncate(level.depth)
@@ -98,6 +147,12 @@ fn Walk.advance(edit self) -> Size? {
 // Goes into the folder that was just visited. A change in a subfolder leaves its parent's times
 // alone, so it makes no difference here whether the parent was listed or reused.
 fn Walk.enter(edit self, previous: Previous, stamp: Stamp) {
+  claim every path: List<u8> {
+    is_ahead(@levels, path)
+      == (is_ahead(old @levels, path)
+        or is_below(@path, @leg.folders[@leg.folders.size - 1].subfolders(previous), path))
+  }
+
   subfolders = match @leg.folders[@leg.folders.size - 1].contents {
     :listed(_, names) => {
       @listed_size += names.packed.size
@@ -107,27 +162,56 @@ fn Walk.enter(edit self, previous: Previous, stamp: Stamp) {
   }
 
   @above.push(stamp)
-  @levels.push(Level { path_size: @path.size, depth: @above.size, subfolders })
+  @levels.push(Level {
+    path_size: @path.size,
+    depth: @above.size,
+    subfolders,
+    path: proof_only(@path),
+  })
 }
 
 fn Walk.remaining_jobs(self) -> List<Job> {
+  claim every path: List<u8> { any_has(result, path) == is_ahead(@levels, path) }
+
   var jobs = List<Job>()
-  for level in reverse @levels {
+  for at, level in reverse @levels {
+    invariant every path: List<u8> { any_has(jobs, path) == is_ahead(@levels[at..], path) }
+
     // A long list is cut in two, or else only one core at a time could work on it.
     rest = level.subfolders[level.done..]
     is_long = rest.count(byte => byte == '/') > @leg.folders.size
     cut = if is_long { rest.size / 2 + rest[rest.size / 2..].find_or_end('/') + 1 } else { 0 }
-    for subfolders in [rest[..cut], rest[cut..]] {
-      if subfolders.is_empty() { continue }
-      jobs.push(Job { path: @path[..level.path_size], above: @above[..level.depth], subfolders })
-    }
+    (front, back) = (rest[..cut], rest[cut..])
+    proof a_cut_loses_no_subfolder(level.path, rest, cut)
+    @add_job(level, front, edit jobs)
+    @add_job(level, back, edit jobs)
   }
 
   jobs
 }
 
+fn Walk.add_job(self, level: Level, subfolders: [u8], edit jobs: List<Job>) {
+  proved require level.depth > 0, level.path_size <= @path.size
+  claim every path: List<u8> {
+    any_has(jobs, path)
+      == (any_has(old jobs, path) or is_below(@path[..level.path_size], subfolders, path))
+  }
+
+  if subfolders.is_empty() { return }
+  jobs.push(Job { path: @path[..level.path_size], above: @above[..level.depth], subfolders })
+}
+
 // Adds the folder at `path` to the leg, and returns its stamp.
 fn Walk.visit(edit self, previous: Previous, name_start: Size) -> Stamp {
+  claim Drive.open(@path) called
+  claim if fails {
+    identical(@leg, old @leg)
+  } else {
+    @leg.folders.last() is some(added)
+      and added.path == @path
+      and identical(@leg.folders, old @leg.folders + [added])
+  }
+
   // The clock is read before the folder is opened, and again between that and any listing.
   claim before Drive.open(_) { Clock.now.calls.size == 1 }
   claim before Drive.list() { Drive.open.calls.size == 1 and Clock.now.calls.size == 2 }
@@ -170,7 +254,15 @@ fn Walk.visit(edit self, previous: Previous, name_start: Size) -> Stamp {
   }
 
   name = @path[name_start..]
-  @leg.folders.push(Folder { depth: @above.size, name_start, name, contents, confirmed_at })
+  @leg.folders.push(Folder {
+    depth: @above.size,
+    name_start,
+    name,
+    contents,
+    confirmed_at,
+    path: proof_only(@path),
+  })
+
   check.stamp
 }
 

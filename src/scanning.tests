@@ -19,7 +19,7 @@ fn scan(last: [Scanned], keeps_going: Bool = false, leg_size: Int = 2) -> Scan {
     leg = walk(job, previous, keeps_going, leg_size)
     var path = copy job.path
     for folder in leg.folders {
-      Folder { depth, name_start, name, contents, confirmed_at } = folder
+      Folder { depth, name_start, name, contents, confirmed_at, .. } = folder
       path = concat([path[..name_start], name])
       found.reused += Int(contents is :reused(_))
       found.folders.push(match contents {
