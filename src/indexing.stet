@@ -99,9 +99,19 @@ fn checksum_of_private(skipped: [Unread]) -> u32? {
 
 // It doesn't fail, since that would cancel the other cores' calls to the drive.
 fn do_jobs(sizes: Sizes, max_jobs: Int, walk: fn(Job, Int) -> Leg fails Unread) -> Share {
+  // A job is only finished once it has been walked, and all that its leg left goes to the pool.
+  claim before Jobs.finish(number, rest) {
+    last next_job returned offer
+      and offer is some((taken, job))
+      and taken == number
+      and last walk_leg(walked, _, _) returned leg
+      and walked == job
+      and leg.rest == rest
+  }
+
   var share = Share {}, builder = Builder(sizes.weights)
   while share.pages.size < max_jobs and next_job() is some((number, job)) {
-    leg = walk(job, sizes.leg) catch unread {
+    leg = walk_leg(job, sizes.leg, walk) catch unread {
       Jobs.stop(unread)
       break
     }
@@ -123,6 +133,9 @@ fn do_jobs(sizes: Sizes, max_jobs: Int, walk: fn(Job, Int) -> Leg fails Unread) 
   (share.built, share.loose) = builder.finish_heavy()
   share
 }
+
+// A claim can name this call, but not a parameter's.
+fn walk_leg(job: Job, size: Int, walk: fn(Job, Int) -> Leg fails Unread) -> Leg { walk(job, size) }
 
 // Returns the segments that have every folder's listing: old ones that are still of use, and new.
 fn gather_segments(

@@ -7,10 +7,19 @@ const pool_changed = tasks.Notify.new()
 // Jobs are numbered as they arrive. `rests` has the range of numbers that carry on from each one.
 pub type JobPool {
   waiting: List<(Size, Job)> = [(0, Job {})],
-  unfinished: Int = 1,
+  taken: List<Size> = [],
   rests: List<(Size, Size)> = [(0, 0)],
   failure: Unread? = none,
+  all: ProofOnly<List<Job>> = proof_only([Job {}]),
+  finished: ProofOnly<List<Size>> = proof_only([]),
 }
+  claim @all.size == @rests.size and @all.first() == Job {}
+  claim every pair in @waiting { @all.get(pair.0) == pair.1 }
+
+  // No job is lost.
+  claim every number in 0..@all.size {
+    @finished.has(number) or @taken.has(number) or any pair in @waiting { pair.0 == number }
+  }
 
 pub locked port Jobs = JobPool { take_job, is_over, has_news, finish, stop, pages }
 
@@ -18,14 +27,19 @@ pub fn JobPool.new() -> JobPool { JobPool {} }
 
 type Offer = job(Size, Job) | wait | over
 
-fn JobPool.is_over(self) -> Bool { @unfinished == 0 or @failure is not none }
+fn JobPool.is_over(self) -> Bool {
+  (@waiting.is_empty() and @taken.is_empty()) or @failure is not none
+}
 
 fn JobPool.has_news(self) -> Bool { @is_over() or not @waiting.is_empty() }
 
 fn JobPool.take_job(edit self) -> Offer {
+  claim if result is :job(number, job) { @all.get(number) == job }
+
   if @is_over() { return :over }
 
   (number, job) = @waiting.pop() else return :wait
+  @taken.push(number)
   :job(number, job)
 }
 
@@ -41,14 +55,30 @@ pub fn next_job() -> (Size, Job)? {
 }
 
 fn JobPool.finish(edit self, number: Size, take rest: List<Job>) {
+  require @taken.has(number)
+  claim @all == old @all + rest and @finished == old @finished + [number]
+
   first = @rests.size
   @rests[number] = (first, first + rest.size)
   @rests.grow_by(rest.size, (0, 0))
-  @unfinished += rest.size - 1
+  @taken.retain(other => other != number)
+  @all = proof_only(@all + rest)
+  @finished = proof_only(@finished + [number])
 
   // A core only waits while there are no jobs.
   if @waiting.is_empty() { pool_changed.wake_all() }
-  while rest.pop() is some(job) { @waiting.push((first + rest.size, job)) }
+  while rest.pop() is some(job) {
+    invariant rest.is_prefix_of(old rest)
+    invariant every pair in @waiting { @all.get(pair.0) == pair.1 }
+    invariant every other in 0..@all.size {
+      first <= other < first + rest.size
+        or @finished.has(other)
+        or @taken.has(other)
+        or any pair in @waiting { pair.0 == other }
+    }
+
+    @waiting.push((first + rest.size, job))
+  }
 }
 
 fn JobPool.stop(edit self, take failure: Unread) {
@@ -58,6 +88,13 @@ fn JobPool.stop(edit self, take failure: Unread) {
 
 // Returns each job's position in a walk of the whole tree, or fails as the scan did.
 fn JobPool.pages(self) -> List<u32> fails Unread {
+  require @is_over()
+
+  // An index needs these, so none is made until every job is done.
+  claim if succeeds {
+    every number in 0..@all.size { @finished.has(number) }
+  }
+
   if @failure is some(unread) { fail unread }
 
   var pages = List<u32>.filled(@rests.size, 0), ahead: List<Size> = [0], count: u32 = 0

@@ -1,6 +1,6 @@
 // Walks a tree depth first, and collects the names in each of its folders. The walk is cut into
 // short legs, so that several cores can share it.
-part proofs/scanning
+part proofs/scanning, proofs/whole_scan
 
 import system { FsError }
 import ./drive { Drive }
