@@ -5,6 +5,7 @@ import ./names { Names, size_of_entries }
 import ./previous { Previous }
 import ./reuse { Basis }
 import ./segments { Segment }
+import ./sources { Source, sources_of }
 import ./tables { Chunk, Reader }
 import ./v1/index as v1
 
@@ -64,26 +65,36 @@ fn check_chunks(index: Index, chunks: [Chunk]) {
 fn load_listings(index: Index) -> Previous {
   var previous = Previous(index.root.segments.sum(owned => owned.segment.listing_count))
   var reader = Reader(index.file), is_gone = List<Bool>()
-  for owned in index.root.segments {
-    OwnedSegment { segment, ownership } = owned
-    first = previous.listings.size
-    segment.each_listing(edit reader, (basis, name_count, subfolders) => {
-      previous.add(basis, name_count, subfolders)
-    })
-
+  all = sources_of(index.root.segments)
+  for at, source in all {
+    load_rows(source, edit reader, edit previous)
+    OwnedSegment { segment, ownership } = index.root.segments[at]
     is_gone.grow_by(segment.listing_count, false)
     ownership.each_gone(edit reader, segment.listing_count, segment.name_count, (number, _, _) => {
-      is_gone[first + number] = true
+      is_gone[source.first + number] = true
     })
   }
 
-  previous.offer_all(is_gone, (listings, number) => read_names(index, listings, number))
+  previous.offer_all(
+    is_gone,
+    (listings, number) => sources.names_of(all, listings, edit reader, number),
+  )
   previous
+}
+
+fn load_rows(source: Source, edit reader: Reader, edit previous: Previous) {
+  // So the numbers that a walk reuses are those that the sources go by.
+  require previous.listings.size == source.first
+
+  source.segment.each_listing(edit reader, (basis, name_count, subfolders) => {
+    previous.add(basis, name_count, subfolders)
+  })
 }
 
 pub fn LastScan.names_of(self, listing: Size) -> Names {
   index = @index else return @v1_folders[listing].names
-  read_names(index, @previous, listing)
+  var reader = Reader(index.file)
+  sources.names_of(sources_of(index.root.segments), @previous, edit reader, listing)
 }
 
 // Passes on each listing's number in the segment, its basis and its packed names. `first` is the
@@ -104,18 +115,4 @@ pub fn LastScan.each_listing_in(
     handle(number, @previous.listings[first + number].basis, rest[..size])
     rest = rest[size..]
   }
-}
-
-fn read_names(index: Index, previous: Previous, listing: Size) -> Names {
-  var reader = Reader(index.file), first = 0
-  for owned in index.root.segments {
-    if listing < first + owned.segment.listing_count {
-      start = previous.names_before(listing) - previous.names_before(first)
-      return owned.segment.names_from(edit reader, start, previous.name_count_of(listing))
-    }
-
-    first += owned.segment.listing_count
-  }
-
-  panic("every listing is in a segment")
 }

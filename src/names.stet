@@ -29,10 +29,22 @@ pub fn Names.entries(self) -> List<Entry> {
 
 // Returns the size of the first `count` entries of `packed`, or none if it has fewer.
 pub inline fn size_of_entries(packed: [u8], count: Int) -> Size? {
+  claim if count == 1 {
+    if result is some(size) {
+      packed.find_where(byte => is_ending(byte)) == size - 1
+    } else {
+      not packed.any(byte => is_ending(byte))
+    }
+  }
+
   if count <= 0 { return 0 }
 
   var size: Size = 0, left = count
   while size + 32 <= packed.size {
+    invariant if count == 1 {
+      left == 1 and every at in 0..size { not is_ending(packed[at]) }
+    }
+
     var ends = bitmask_x32(lane => (packed[size + lane] == '/') | (packed[size + lane] == 0))
     if ends.count_ones() >= left {
       for _ in 1..left { ends &= ends - 1 }
@@ -44,6 +56,30 @@ pub inline fn size_of_entries(packed: [u8], count: Int) -> Size? {
 
   for _ in 0..left { size += (try packed[size..].find_in(endings)) + 1 }
   size
+}
+
+// Cuts `packed` after its first `count` entries, or returns none if it has fewer.
+pub fn split_entries(packed: [u8], count: Size) -> ([u8], [u8])? {
+  claim if result is some((front, back)) {
+    is_whole(front)
+      and entries_in(front).size == count
+      and entries_in(front) + entries_in(back) == entries_in(packed)
+  }
+
+  var size: Size = 0
+  for done in 0..count {
+    invariant size <= packed.size
+      and is_whole(packed[..size])
+      and entries_in(packed[..size]).size == done
+
+    end = size + (try packed[size..].find_in(endings)) + 1
+    proof entries_join(packed[..size], packed[size..end])
+    prove entries_in(packed[size..end]).size == 1
+    size = end
+  }
+
+  proof entries_join(packed[..size], packed[size..])
+  (packed[..size], packed[size..])
 }
 
 // Returns just the folders' names, packed in the same way.
@@ -66,6 +102,28 @@ pub fn Names.packed_subfolders(self) -> List<u8> {
 pub fn Names.count(self) -> Int { @packed.count(byte => endings.has(byte)) }
 
 spec fn is_ending(byte: u8) -> Bool { byte == '/' or byte == 0 }
+
+// Each name with its ending.
+pub spec fn entries_in(packed: [u8]) -> List<List<u8>> {
+  opaque
+
+  end = packed.find_where(byte => is_ending(byte)) else return []
+  [packed[..end + 1]] + entries_in(packed[end + 1..])
+}
+
+pub spec fn is_whole(packed: [u8]) -> Bool {
+  packed.is_empty() or is_ending(packed[packed.size - 1])
+}
+
+pub proof fn entries_join(front: [u8], back: [u8]) {
+  require is_whole(front)
+  claim entries_in(front + back) == entries_in(front) + entries_in(back)
+
+  if front.find_where(byte => is_ending(byte)) is some(end) {
+    prove (front + back).find_where(byte => is_ending(byte)) == end
+    entries_join(front[end + 1..], back)
+  }
+}
 
 // The entries that end with a slash, joined.
 pub spec fn subfolders_in(packed: [u8]) -> [u8] {

@@ -14,6 +14,8 @@ pub type Previous {
   slots: List<u32>,
   ambiguous: Set<Size> = Set(),
 }
+  claim (@listings.last()?.subfolders_end else 0) == @subfolders.size
+  claim every listing in @listings { listing.subfolders_end <= @subfolders.size }
 
 // `count` is the most listings that will be added.
 pub fn Previous.new(count: Size) -> Previous {
@@ -25,10 +27,21 @@ pub fn Previous.new(count: Size) -> Previous {
 // `subfolders` is packed as in Names. The listing isn't found until it has been offered.
 pub fn Previous.add(edit self, basis: Basis, name_count: Size, subfolders: [u8]) {
   require 2 * @listings.size + 1 < @slots.size
+  claim @listings.size == old @listings.size + 1 and (old @listings).is_prefix_of(@listings)
+  claim @listings[old @listings.size].basis == basis
+  claim @names_start(@listings.size) == @names_start(old @listings.size) + name_count
+  claim every number in 0..@listings.size {
+    @subfolders_at(number)
+      == if number < old @listings.size { (old self).subfolders_at(number) } else { subfolders }
+  }
 
-  @subfolders.extend(subfolders)
   names_end = @names_before(@listings.size) + name_count
+  @subfolders.extend(subfolders)
   @listings.push(Listing { basis, names_end, subfolders_end: @subfolders.size })
+}
+
+pub spec fn Previous.names_start(self, number: Int) -> Int {
+  @listings.get(number - 1)?.names_end else 0
 }
 
 // Counts the names in the listings before this one.

@@ -5,9 +5,11 @@ import system { FileTime }
 import ./dictionary { Dictionary, DictionaryWriter }
 import ./fields { put_bytes, put_size, read_bytes, read_size }
 import ./matching { KeyMaker, current_folding }
-import ./names { Entry, Names, size_of_entries }
+import ./names {
+  Entry, Names, entries_in, entries_join, is_whole, size_of_entries, split_entries, subfolders_in,
+}
 import ./reuse { Basis, Stamp }
-import ./tables { Reader, Table, TableWriter }
+import ./tables { Reader, Saved, Table, TableWriter }
 import ./unusable { Unusable }
 
 const names_per_page = 32
@@ -43,10 +45,20 @@ pub fn SegmentWriter.new() -> SegmentWriter { SegmentWriter { dictionary: Dictio
 
 // `packed` is as in Names.
 pub fn SegmentWriter.add(edit self, basis: Basis, packed: [u8]) {
+  // A refresh that reuses the listing goes by this count and these subfolders.
+  claim @name_count == old @name_count + entries_in(packed).size
+  claim last put_listing(_, saved_basis, count, subfolders) returned _
+    and saved_basis == basis
+    and count == entries_in(packed).size
+    and subfolders == subfolders_in(packed)
+
   first_name = @name_count
   @subfolders.clear()
   var rest = packed
   while size_of_entries(rest, 1) is some(size) {
+    invariant @subfolders + subfolders_in(rest) == subfolders_in(packed)
+    invariant @name_count + entries_in(rest).size == first_name + entries_in(packed).size
+
     if rest[size - 1] == '/' { @subfolders.extend(rest[..size]) }
     @keys.make(rest[..size - 1], edit @key)
     @dictionary.add(@name_count, @key)
@@ -56,9 +68,7 @@ pub fn SegmentWriter.add(edit self, basis: Basis, packed: [u8]) {
     rest = rest[size..]
   }
 
-  put_basis(edit @listings_record, basis)
-  put_size(edit @listings_record, @name_count - first_name)
-  put_bytes(edit @listings_record, @subfolders)
+  put_listing(edit @listings_record, basis, @name_count - first_name, @subfolders)
   @listing_count += 1
   if @listings_record.size >= listings_record_size { flush(edit @listings_record, edit @listings) }
 }
@@ -81,6 +91,12 @@ pub fn SegmentWriter.finish(take self) -> Segment {
     dictionary: (take @dictionary).finish(),
     folding: current_folding,
   }
+}
+
+fn put_listing(edit record: List<u8>, basis: Basis, name_count: Size, subfolders: [u8]) {
+  put_basis(edit record, basis)
+  put_size(edit record, name_count)
+  put_bytes(edit record, subfolders)
 }
 
 const basis_size = 56
@@ -122,18 +138,39 @@ pub fn Segment.each_listing(self, edit reader: Reader, handle: fn(Basis, Size, [
   if name_count != @name_count or listing_count != @listing_count { fail Unusable.damaged }
 }
 
+spec fn Segment.name_at(self, saved: Saved, number: Int) -> List<u8>? {
+  entries_in(try saved.records(@names).get(number / names_per_page)).get(number % names_per_page)
+}
+
+// Whether `packed` is `count` of the segment's names, from the one that's numbered `first`.
+pub spec fn Segment.has_names(self, saved: Saved, first: Int, count: Int, packed: [u8]) -> Bool {
+  entries_in(packed).size == count
+    and every at, entry in entries_in(packed) { @name_at(saved, first + at) == entry }
+}
+
 // Returns `count` names, from the one that's numbered `first`.
 pub fn Segment.names_from(self, edit reader: Reader, first: Size, count: Size) -> Names {
-  first_page = first / names_per_page
-  page_count = (first + count).ceil_div(names_per_page) - first_page
-  var packed = List<u8>()
-  reader.each(@names, List.filled_by(page_count, at => Size(first_page + at)), (_, page) => {
-    packed.extend(page)
-  })
+  claim reader.follows(old reader)
+  claim if succeeds and reader.is_intact { @has_names(reader.saved, first, count, result.packed) }
 
-  start = size_of_entries(packed, first % names_per_page) else fail Unusable.damaged
-  packed.remove_range(0, start)
-  packed.truncate(size_of_entries(packed, count) else fail Unusable.damaged)
+  (first_page, end) = (first / names_per_page, first + count)
+  pages = List.filled_by(end.ceil_div(names_per_page) - first_page, at => Size(first_page + at))
+  var packed = List<u8>(), next = first
+  for at, page in pages {
+    invariant reader.follows(old reader) and is_whole(packed)
+    invariant next == ((first_page + at) * names_per_page).clamp(first, end)
+    invariant if reader.is_intact { @has_names(reader.saved, first, next - first, packed) }
+
+    reader.load(@names, pages, at)
+    until = min((page + 1) * names_per_page, end)
+    (_, rest) = split_entries(reader.record(), next % names_per_page) else fail Unusable.damaged
+    (wanted, _) = split_entries(rest, until - next) else fail Unusable.damaged
+    prove if reader.is_intact { @has_names(reader.saved, next, until - next, wanted) }
+    proof entries_join(packed, wanted)
+    packed.extend(wanted)
+    next = until
+  }
+
   Names { packed }
 }
 
