@@ -2,13 +2,12 @@
 import cores
 import crc
 import ./building { Builder, Built, Loose, Weights }
+import ./carrying { Reuse }
 import ./folder_pages { page_of }
 import ./index { Index, OwnedSegment, Root }
 import ./jobs { JobPool, Jobs, next_job }
 import ./last_scan { LastScan }
-import ./merging { Load, choose_merged }
-import ./names { Names }
-import ./owners { Holding, Owner, Ownership }
+import ./owners { Owner, Ownership }
 import ./scanning { Job, Leg, Unread }
 import ./tables { Table, TableWriter }
 
@@ -34,7 +33,7 @@ pub data Scan {
 // What one core has found. Until the scan is over, an Owner's page is the number of its job.
 data Share {
   pages: List<(Size, List<u8>)> = [],
-  reused: List<(u32, Owner)> = [],
+  reused: List<Reuse> = [],
   built: List<Built> = [],
   loose: List<Loose> = [],
   skipped: List<Unread> = [],
@@ -69,6 +68,7 @@ pub fn scan(
   purges = last.index is some(opened)
     and (opened.root.top != top
       or (private_checksum is not none and private_checksum != opened.root.private_checksum))
+  reused_count = shares.sum(share => share.reused.size)
   built = gather_segments(last, edit shares, sizes.weights, purges)
 
   root = Root {
@@ -85,7 +85,7 @@ pub fn scan(
     skipped,
     name_count: built.sum(one => one.holdings.sum(it => it.name_count * Int(it.owner is not none))),
     folder_count: built.sum(one => one.holdings.count(it => it.owner is not none)),
-    reused_count: shares.sum(share => share.reused.size),
+    reused_count,
     purges,
   }
 }
@@ -124,7 +124,7 @@ fn do_jobs(sizes: Sizes, max_jobs: Int, walk: fn(Job, Int) -> Leg fails Unread) 
     for position, folder in take folders {
       owner = Owner { depth: u32(folder.depth), page: u32(number), position: u8(position) }
       match take folder.contents {
-        :reused(listing) => share.reused.push((u32(listing), owner))
+        :reused(listing) => share.reused.push(Reuse { listing: u32(listing), owner })
         :listed(basis, names) => builder.add(Loose { basis, names, owner })
       }
     }
@@ -144,62 +144,19 @@ fn gather_segments(
   weights: Weights,
   purges: Bool,
 ) -> List<Built> {
-  var builder = Builder(weights), new = List<Built>()
+  var builder = Builder(weights), new = List<Built>(), reused = List<Reuse>()
   for edit share in shares {
     new.append(share.built.take())
+    reused.append(share.reused.take())
     for listing in take share.loose.take() { builder.add(listing) }
   }
 
-  var old_segments = give_out_listings(last, shares, edit builder), kept = List<Built>(), first = 0
-  loads = old_segments.map(built => Load.of(built))
-  is_merged = choose_merged(loads, builder.weight, weights, purges)
-  for at, built in take old_segments {
-    listing_count = built.holdings.size
-    if not is_merged[at] {
-      kept.push(built)
-    } else if loads[at].live > 0 {
-      last.each_listing_in(built.segment, first, (number, basis, packed) => {
-        owner = built.holdings[number].owner else return
-        builder.add(Loose { basis, names: Names { packed }, owner })
-      })
-    }
-
-    first += listing_count
+  var kept = List<Built>()
+  for carried in take last.carry_over(reused, edit builder, purges) {
+    kept.push(Built { segment: carried.source.segment, holdings: take carried.holdings })
   }
 
   kept + new + builder.finish()
-}
-
-// Returns the last index's segments, in which each reused listing has its new owner.
-fn give_out_listings(last: LastScan, shares: [Share], edit builder: Builder) -> List<Built> {
-  var segments = List<Built>(), firsts = List<Int>(), first = 0
-  for owned in last.index?.root.segments else [] {
-    holdings = List.filled_by(owned.segment.listing_count, number => {
-      Holding { name_count: last.previous.name_count_of(first + number), owner: none }
-    })
-
-    segments.push(Built { segment: owned.segment, holdings })
-    firsts.push(first)
-    first += owned.segment.listing_count
-  }
-
-  for share in shares {
-    for (listing, owner) in share.reused {
-      if firsts.find_last_where(start => start <= listing) is some(at) {
-        edit holding = segments[at].holdings[listing - firsts[at]]
-        if holding.owner is none {
-          holding.owner = owner
-          continue
-        }
-      }
-
-      // It's in no segment, or else it's mounted in two places, and needs a second listing.
-      basis = last.previous.listings[listing].basis
-      builder.add(Loose { basis, names: last.names_of(listing), owner })
-    }
-  }
-
-  segments
 }
 
 fn with_ownership(take built: Built, page_by_job: [u32]) -> OwnedSegment {

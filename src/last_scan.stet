@@ -1,10 +1,9 @@
 // What a refresh starts from: the listings of the index that's already there.
 import cores
+import ./building { Builder, Loose }
+import ./carrying { Carried, Reuse }
 import ./index { Index, OwnedSegment }
-import ./names { Names, size_of_entries }
 import ./previous { Previous }
-import ./reuse { Basis }
-import ./segments { Segment }
 import ./sources { Source, sources_of }
 import ./tables { Chunk, Reader }
 import ./v1/index as v1
@@ -91,28 +90,38 @@ fn load_rows(source: Source, edit reader: Reader, edit previous: Previous) {
   })
 }
 
-pub fn LastScan.names_of(self, listing: Size) -> Names {
-  index = @index else return @v1_folders[listing].names
-  var reader = Reader(index.file)
-  sources.names_of(sources_of(index.root.segments), @previous, edit reader, listing)
+// Returns the segments that are kept, and adds the other reused listings to the builder.
+pub fn LastScan.carry_over(
+  self,
+  reused: [Reuse],
+  edit builder: Builder,
+  purges: Bool,
+) -> List<Carried> {
+  if @index is some(index) {
+    var reader = Reader(index.file)
+    return carrying.carry_over(
+      sources_of(index.root.segments),
+      @previous,
+      edit reader,
+      reused,
+      edit builder,
+      purges,
+    )
+  }
+
+  @copy_from_v1(reused, edit builder)
+  []
 }
 
-// Passes on each listing's number in the segment, its basis and its packed names. `first` is the
-// number in `previous` of the segment's first listing.
-pub fn LastScan.each_listing_in(
-  self,
-  segment: Segment,
-  first: Size,
-  handle: fn(Size, Basis, [u8]),
-) {
-  index = @index else panic("only an index has segments")
-  var reader = Reader(index.file)
-  names = segment.names_from(edit reader, 0, segment.name_count)
-  var rest = names.packed[..]
-  for number in 0..segment.listing_count {
-    size = size_of_entries(rest, @previous.name_count_of(first + number))
-      else panic("the listings' counts were checked as they were loaded")
-    handle(number, @previous.listings[first + number].basis, rest[..size])
-    rest = rest[size..]
+fn LastScan.copy_from_v1(self, reused: [Reuse], edit builder: Builder) {
+  claim every reuse in reused {
+    any loose in builder.added {
+      loose.owner == reuse.owner and @v1_folders.get(reuse.listing)?.names == loose.names
+    }
+  }
+
+  for reuse in reused {
+    basis = @previous.listings[reuse.listing].basis
+    builder.add(Loose { basis, names: @v1_folders[reuse.listing].names, owner: reuse.owner })
   }
 }

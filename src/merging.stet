@@ -1,19 +1,23 @@
 // Chooses the old segments whose listings a refresh moves into a new one. Without that, each
 // refresh would leave another segment for searches to read, and names that have gone would pile up.
-import ./building { Built, Weights }
+import ./building { Weights }
+import ./owners { Holding }
+import ./segments { Segment }
 
 // The weights of a segment's listings that have owners, and of those that don't.
 pub data Load { live: Int, gone: Int, word_count: Int = 0, needs_refolding: Bool = false }
 
-pub fn Load.of(built: Built) -> Load {
+pub fn Load.of(segment: Segment, holdings: [Holding]) -> Load {
+  claim result.needs_refolding == segment.needs_refolding()
+
   var load = Load {
     live: 0,
     gone: 0,
-    word_count: built.segment.dictionary.postings.count(),
-    needs_refolding: built.segment.needs_refolding(),
+    word_count: segment.dictionary.postings.count(),
+    needs_refolding: segment.needs_refolding(),
   }
 
-  for holding in built.holdings {
+  for holding in holdings {
     weight = 1 + holding.name_count
     if holding.owner is none { load.gone += weight } else { load.live += weight }
   }
