@@ -8,7 +8,7 @@ import ./index { Index, OwnedSegment, Root }
 import ./jobs { JobPool, Jobs, next_job }
 import ./last_scan { LastScan }
 import ./owners { Owner, Ownership }
-import ./scanning { Job, Leg, Unread }
+import ./scanning { Folder, Job, Leg, Unread }
 import ./tables { Table, TableWriter }
 
 // Opening and closing a folder takes a lock in the runtime, so more cores would mostly wait for it.
@@ -121,17 +121,55 @@ fn do_jobs(sizes: Sizes, max_jobs: Int, walk: fn(Job, Int) -> Leg fails Unread) 
     if number == 0 { share.started_at = folders[0].confirmed_at }
     share.pages.push((number, page_of(job.path, folders)))
     share.skipped.append(skipped)
-    for position, folder in take folders {
-      owner = Owner { depth: u32(folder.depth), page: u32(number), position: u8(position) }
-      match take folder.contents {
-        :reused(listing) => share.reused.push(Reuse { listing: u32(listing), owner })
-        :listed(basis, names) => builder.add(Loose { basis, names, owner })
-      }
-    }
+    hand_out(folders, u32(number), edit share.reused, edit builder)
   }
 
   (share.built, share.loose) = builder.finish_heavy()
   share
+}
+
+fn hand_out(
+  take folders: List<Folder>,
+  page: u32,
+  edit reused: List<Reuse>,
+  edit builder: Builder,
+) {
+  // Each folder becomes the owner of its own listing.
+  claim every position, folder in folders {
+    is_handed_out(folder, page, position, reused, builder.added)
+  }
+
+  for position, folder in take folders {
+    invariant every at in 0..position {
+      is_handed_out((old folders)[at], page, at, reused, builder.added)
+    }
+
+    owner = Owner { depth: u32(folder.depth), page, position: u8(position) }
+    match take folder.contents {
+      :reused(listing) => reused.push(Reuse { listing: u32(listing), owner })
+      :listed(basis, names) => builder.add(Loose { basis, names, owner })
+    }
+  }
+}
+
+spec fn is_handed_out(
+  folder: Folder,
+  page: u32,
+  position: Int,
+  reused: [Reuse],
+  added: [Loose],
+) -> Bool {
+  match folder.contents {
+    :reused(listing) => any it in reused {
+      it.owner.page == page and it.owner.position == position and it.listing == listing
+    }
+    :listed(basis, names) => any it in added {
+      it.owner.page == page
+        and it.owner.position == position
+        and it.basis == basis
+        and it.names == names
+    }
+  }
 }
 
 // A claim can name this call, but not a parameter's.

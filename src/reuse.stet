@@ -83,6 +83,14 @@ pub proof fn a_later_change_is_never_missed(
   claim not basis.allows_reuse(later)
 }
 
+// Whether the folder has changed since this listing began, by the conditions above.
+pub spec fn Basis.is_older_than(self, stamp: Stamp) -> Bool {
+  any skew: Int {
+    was_stamped_by(@stamp, @stamped_by, skew)
+      and nanos(stamp.changed) >= @listed_at.micros() * 1000 + skew - 3_000_000_000
+  }
+}
+
 // Every basis meets the first condition above, or else is never reused.
 pub proof fn every_basis_is_sound(check: Check, earlier: Basis?, later: Check, skew: Int) {
   require is_valid(check.stamp.changed)

@@ -227,7 +227,9 @@ fn Walk.visit(edit self, previous: Previous, name_start: Size) -> Stamp {
       answer is :ok(stamp, timekeeper)
         and Clock.now.calls[1].result is some(at)
         and match added.contents {
-          :listed(_, names) => any Drive.list() returned listed { listed == :ok(names) }
+          :listed(basis, names) => basis.stamp == stamp
+            and basis.listed_at == at
+            and any Drive.list() returned listed { listed == :ok(names) }
           :reused(number) => number < previous.listings.size
             and previous.listings[number].basis.allows_reuse(Check { stamp, timekeeper, at })
         }
