@@ -8,6 +8,9 @@
   refreshes before its listing is reused.
 - **What should a search show below a folder that can no longer be read?** Old names with an old
   "confirmed" time might be useful, but a new index wouldn't have them. We drop them, and say so.
+- **Should any invisible character be ignored?** We keep them all, as we do U+202E, and the Arabic
+  tatweel too. So a soft hyphen or a direction mark in the middle of a name's word stops a fragment that's
+  typed without it from matching across it.
 
 ## Rules that must always hold
 1. If a name had my fragment in it at the last refresh, a search finds it, and it finds nothing else.
@@ -18,6 +21,8 @@
 6. No name can control my terminal, fake a line of results or be printed as another name's bytes.
 7. A refresh changes nothing but the index. If it fails or is killed, the old index still works, and
    a damaged index is reported and never believed.
+8. Folding drops nothing but accents, and merges only what README.md lists. Words that were folded in
+   another way are never believed.
 
 ## Other rules
 - A link is indexed by its own name and never followed, except as the FOLDER that's given.

@@ -52,7 +52,8 @@ no search shows any more. To be rid of those, remove the index and make it again
 first version of qfi can still be searched, and its next refresh converts it.
 
 An index records how its names were folded. If another version of qfi folded them differently, a search
-gives the right answer by reading every name, which is slower, and the next refresh folds them again.
+gives the right answer by reading every name, which is slower, and the next refresh folds them again. A
+version from before that record can't search a newer index.
 
 ## Speed
 These are for 2 million names in 100,000 folders, with four cores, a local disk and a warm cache. A new
@@ -73,26 +74,59 @@ their folders are, so a refresh can keep most of those as they are. Nearly all o
 opening each folder.
 
 ## How it's checked
-Proved:
-- The rule for reuse refuses a listing if its folder changed after the listing began, even in the same
-  tick and however far off a server's clock is. That assumes what NOTES.md says about clocks. The rule
-  does allow reuse once a folder has been still for long enough.
+**Searching.** Proved: in each segment of the index, a name matches exactly when its folded form contains
+the folded fragment, and it isn't marked as gone. Each match is counted once, nothing else is offered for
+ranking, and all are offered if they fit in the limit. That covers the lookup of pieces, words and postings.
+- It supposes that the segment's tables, as they're read, describe its names (`Dictionary.describes`). That
+  the writer is given each word of a folded name is proved. That it makes such tables is only tested.
+- Only tested: ranking, joining the segments' matches, which names are marked as gone, and each result's
+  path and time. The tests compare them with a look at every path, and with the first version, in src/v1/.
+- An index from the first version, or with another folding, is searched by a plain matcher, of which the
+  same "exactly when" is proved. That it's given the right names is only tested.
+
+**Folding.** Proved: the step that folds a character drops none but a nonspacing mark, such as an accent.
+A segment whose recorded folding isn't this build's is never searched by its words, or kept by a refresh.
+- Only tested: that folding drops and merges no more than is listed above. The test tries every character.
+- The record is a 32-bit checksum of how every character folds, which is worked out as qfi is built.
+
+**Reusing a listing.** Proved:
+- The rule refuses a listing if its folder changed after the listing began, even in the same tick and
+  however far off a server's clock is. That assumes what NOTES.md says about clocks. The rule does allow
+  reuse once a folder has been still for long enough.
 - Each folder that's visited is listed, or is matched with an old listing that the rule allows. Its
-  "confirmed" time is read before the drive is asked about it. Saving both is only tested.
-- An escaped path has no ASCII control bytes, and the original bytes can be read back from it.
-- A word that contains some text has all of that text's pieces. Intersecting two lists of pages keeps
-  exactly those that are in both.
-- The plain matcher, which searches first-version indexes, accepts a folded name exactly when it contains
-  the folded fragment. A search of today's index doesn't use it, and is only tested against it.
-- A refresh writes to no file but the index, and a search changes none.
+  "confirmed" time is read before the drive is asked about it.
+- A folder whose listing is reused gets that listing's names. It owns the listing in a segment that's kept,
+  or else just those names are passed to the writer of a new one. No other old names get an owner.
+- Only tested: that names, counts, times, subfolders and owners are read back as they were written, and
+  that a failure to list a folder is told from a failure of the drive.
 
-Only tested:
-- That every subfolder is visited, and that a refreshed index answers as a new one does. The tests make
-  random changes to a fake drive with a coarse, wrong clock, and change a real tree during refreshes.
-- That a search finds every match and nothing else, ranks it and prints the right time, and that case,
-  accents and invisible Unicode characters are handled as above. The tests compare it with a look at
-  every path, and with the first version's plain scan and search, in src/v1/.
-- That a kill, a power cut, a failing disk or a second run leaves a usable index.
-- Which drives are trusted. Only ext4 was tried for real, and network drives only as fakes.
+**Checking every subfolder.** Proved: a leg of the walk tries to open each subfolder of each folder that it
+lists or reuses, or leaves it to a job. Those jobs all go to the pool, which loses none, and a scan only
+succeeds once each is finished. A scan with those properties checks the top and every subfolder, and
+nothing else.
 
-Checked as it runs: each part of the index has a checksum, which is tested when that part is read.
+**A refreshed index and a new one.** Proved: on a still tree, a refresh checks the same folders as a first
+scan, and gives each the same names, provided that each old listing is right unless its folder has changed
+since it was made.
+- This and the last sentence above are proved of a model of a whole scan, in src/proofs/whole_scan.stet.
+  Its conditions restate what's proved of the walk and the pool. That `indexing.scan` joins those parts as
+  the model does, across cores, and saves all that they find, is only tested.
+- So is the last step, that the two indexes print the same results in the same order. The tests make random
+  changes to a fake drive with a coarse, wrong clock, and change a real tree during refreshes.
+
+**Writing.** Proved: a refresh writes to no file but the index, and a search changes none. When a refresh
+adds to an index in place:
+- It has locked the file, and then seen that it's still the size that it was when it was read.
+- It writes only past that end, or over the header's two copies.
+- The header is written last, after the chunks, the root and the spare copy have been written and synced.
+  It leads to that root, and is synced before the append counts as done.
+- Only tested: that this order, or replacing the whole file, leaves a usable index after a kill, a power
+  cut or a failing disk, and beside a search or a second refresh.
+
+**Printing.** Proved: an escaped path has no ASCII control bytes, and the original bytes can be read back
+from it. That invisible Unicode characters are escaped is only tested.
+
+Which drives are trusted is only tested. Only ext4 was tried for real, and network drives only as fakes.
+
+Checked as it runs: each part of the index has a checksum, which is tested when that part is read, and each
+segment's listings have to add up to its counts as they're loaded.
