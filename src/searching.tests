@@ -2,8 +2,10 @@ import io
 import random
 import system { FakeDisk }
 import tasks
+import ./building { Weights }
 import ./drive { Drive }
 import ./fake_drive { FakeDrive }
+import ./indexing { Sizes }
 import ./small_index { open_index, refresh_index }
 import ./v1/index as v1
 import ./v1/plain_save
@@ -224,4 +226,38 @@ test "an index that doesn't record its folding is searched by today's" {
   expect paths_of(search(open_index(), "planfdp", 9)) == []
   expect paths_of(search(open_index(), "plan", 9))
     == ["/share/plan.txt", "/share/plan\u{202e}fdp.exe"]
+}
+
+test "a refreshed index answers as a new one does, however it's cut up and whatever is private" (
+  seed: u32,
+) {
+  var rng = random.new(seed), folders = List<Text>()
+  for round in 0..6 {
+    for _ in 0..if round == 0 { 30 } else { rng.below(4) } { change_at_random(edit rng) }
+    for path in Drive.visible_paths().filter(path => path.ends_with("/")) {
+      folders.push_unique(path)
+    }
+
+    if rng.choice(folders) is some(folder) { Drive.toggle_access(folder) }
+    _ = tasks.sleep(1s * rng.below(9))
+    sizes = Sizes {
+      leg: 1 + rng.below(5),
+      weights: Weights { least: rng.below(8), most: 1 + rng.below(64) },
+    }
+
+    _ = refresh_index(sizes: sizes)
+    (refreshed, kept) = (open_index(), io.read("index"))
+    io.remove("index")
+    _ = refresh_index(sizes: Sizes {})
+
+    // An accent alone matches every name.
+    expect paths_of(search(refreshed, "\u{301}", 999)).sorted()
+      == Drive.visible_paths().map(path => "/{path}")
+    for fragment in ["\u{301}", "plan", "e.", " "] {
+      expect paths_of(search(refreshed, fragment, 999))
+        == paths_of(search(open_index(), fragment, 999))
+    }
+
+    io.save("index", kept)
+  }
 }

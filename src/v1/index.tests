@@ -44,6 +44,7 @@ test "only the pages that have all of a fragment's pieces are candidates" {
   index = open_index()
   expect index.candidate_pages("abcd") == [0, 4, 5]
   expect index.candidate_pages("abc") == [0, 1, 4, 5]
+  expect index.candidate_pages("abc\u{202e}") == [0, 1, 4, 5]  // The first version dropped it.
   expect index.candidate_pages("abz") == []
   expect index.candidate_pages("ab") == [0, 1, 2, 3, 4, 5]
 }
