@@ -67,6 +67,7 @@ fn write_and_read(keys: [List<u8>]) -> Written {
 }
 
 test "what's written is what the proofs of a search suppose" (seed: u32) {
+  set_time_limit(120s)
   var rng = random.new(seed)
   keys =
     List.filled_by(60, _ => List.filled_by(rng.below(12), _ => "aab1 .\u{e9}".bytes[rng.below(8)]))

@@ -175,7 +175,11 @@ pub fn try_append(path: Path, root: Root, last: Index, held: [List<u8>]) -> Bool
 
   // The header is written last, and only once all the rest is on the disk.
   claim before io.File.write_at(target, at, _) {
-    if at == header_at { io.File.sync(target) returned _ } else { not io.File.sync called }
+    if at == header_at {
+      io.File.sync(target) returned _ and io.File.sync.calls.size == 1
+    } else {
+      not io.File.sync called
+    }
   }
 
   // By then each chunk is where the root says, the root is where the header says, and the spare is
