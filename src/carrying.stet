@@ -51,7 +51,6 @@ pub fn carry_over(
 
   var kept = List<Carried>()
   for at, carried in all {
-    invariant reader.follows(old reader)
     invariant every one in kept {
       one.is_sound(sources, previous, reused) and not one.source.segment.needs_refolding()
     }
@@ -91,7 +90,6 @@ fn give_out(
 
   var all = sources.map(source => Carried.unowned(source, previous)), twins = List<Reuse>()
   for done, reuse in reused {
-    invariant every carried in all { carried.is_sound(sources, previous, reused) }
     invariant every earlier in reused[..done] { any_gives(all, earlier) or twins.has(earlier) }
 
     if not try_give(edit all, reuse) { twins.push(reuse) }
@@ -137,7 +135,6 @@ fn copy_each(
   }
 
   for done, twin in twins {
-    invariant reader.follows(old reader)
     invariant if reader.is_intact {
       adds_only_copies(old builder.added, builder.added, sources, previous, reader.saved, twins)
         and every earlier in twins[..done] {
@@ -166,7 +163,6 @@ fn Carried.merge(self, previous: Previous, edit reader: Reader, edit builder: Bu
   for number, holding in @holdings {
     spec start = previous.names_start(first + number) - previous.names_start(first)
 
-    invariant (old builder.added).is_prefix_of(builder.added)
     invariant if reader.is_intact {
       segment.has_names(reader.saved, start, segment.name_count - start, rest)
         and @are_copies(builder.added[old builder.added.size..], number, previous, reader.saved)

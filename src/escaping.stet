@@ -11,6 +11,7 @@ pub fn escape(name: [u8]) -> List<u8> {
 
   var shown = List<u8>(), visible_until = 0
   for at, byte in name {
+    // What has been shown so far reads back as the bytes so far.
     invariant is_whole(shown) and unescaped(shown) == name[..at]
 
     if name.decode_char(at) is some((char, size)) and is_visible(char) { visible_until = at + size }

@@ -66,7 +66,6 @@ fn find_terms(dictionary: Dictionary, edit reader: Reader, parts: [Part]) -> Lis
   var terms = List<Term>()
   order = parts.sorted_indexes((a, b) => a.text.size > b.text.size)
   for done, position in order {
-    invariant reader.follows(old reader)
     invariant terms.size == done and every at, term in terms { term.position == order[at] }
     invariant if reader.is_intact and dictionary.is_indexed(reader.saved) {
       every term in terms { term.is_for(dictionary, reader.saved, parts) }
@@ -116,7 +115,6 @@ pub fn Plan.run(
       if reader.is_intact { @finds(lists, found.name) }
     } by {
       prove occurs(occurrences, found.name, found.first_word)
-      prove all_lie_at(@terms, lists, found.name, found.first_word)
     }
 
     tally_occurrences(occurrences, edit tally)
@@ -137,7 +135,6 @@ fn tally_term(term: Term, postings: Table, edit reader: Reader, edit tally: Tall
 
   spec lists = reader.saved.records(postings)
   for done, start in Start.all {
-    invariant reader.follows(old reader)
     invariant if reader.is_intact {
       every name: Size {
         tally.seen.contains(name)
@@ -165,7 +162,6 @@ fn tally_words(words: [Found], postings: Table, edit reader: Reader, edit tally:
   spec lists = reader.saved.records(postings)
   numbers = words.map(word => word.number)
   for at, word in words {
-    invariant reader.follows(old reader)
     invariant if reader.is_intact {
       every name: Size {
         tally.seen.contains(name)
@@ -192,11 +188,7 @@ fn tally_occurrences(occurrences: [Occurrence], edit tally: Tally) {
       if Int(found.contact.start) < done { tally.seen.contains(found.name) }
     }
 
-    for at, found in occurrences {
-      invariant every position, other in occurrences {
-        if Int(other.contact.start) < done + Int(position < at) { tally.seen.contains(other.name) }
-      }
-
+    for found in occurrences {
       if found.contact.start == start { tally.add(found.name, found.key_size, found.contact) }
     }
   }
@@ -214,11 +206,12 @@ fn phrase_occurrences(
     are_occurrences_of(result, terms, reader.saved.records(postings))
   }
 
-  spec lists = reader.saved.records(postings)
   var kept = terms[0].occurrences(postings, edit reader, name_count, among: none)
   for at in 1..terms.size {
-    invariant reader.follows(old reader)
-    invariant if reader.is_intact { are_occurrences_of(kept, terms[..at], lists) }
+    // What's kept is where the terms so far line up.
+    invariant if reader.is_intact {
+      are_occurrences_of(kept, terms[..at], reader.saved.records(postings))
+    }
 
     if kept.is_empty() { break }
     kept = terms[at].narrow(kept, postings, edit reader, name_count, terms.size)
@@ -278,7 +271,6 @@ fn Term.occurrences(
   var found = List<Occurrence>()
   numbers = @words.map(word => word.number)
   for at, word in @words {
-    invariant reader.follows(old reader)
     invariant if reader.is_intact {
       every name: Size {
         every first: Int {
@@ -372,12 +364,6 @@ fn lined_up(
   var both = List<Occurrence>(), from = 0
   for done, occurrence in kept {
     invariant done == kept.size or every at in 0..from { others[at].name < kept[done].name }
-    invariant every name: Size {
-      every first: Int {
-        occurs(both, name, first)
-          == (occurs(kept[..done], name, first) and occurs(others, name, first))
-      }
-    }
 
     while from < others.size and others[from].name < occurrence.name { from += 1 }
     other = contact_at(occurrence, others, from) else continue

@@ -140,10 +140,6 @@ fn hand_out(
   }
 
   for position, folder in take folders {
-    invariant every at in 0..position {
-      is_handed_out((old folders)[at], page, at, reused, builder.added)
-    }
-
     owner = Owner { depth: u32(folder.depth), page, position: u8(position) }
     match take folder.contents {
       :reused(listing) => reused.push(Reuse { listing: u32(listing), owner })

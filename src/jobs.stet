@@ -5,6 +5,7 @@ import ./scanning { Job, Unread }
 const pool_changed = tasks.Notify.new()
 
 // Jobs are numbered as they arrive. `rests` has the range of numbers that carry on from each one.
+// The claims use `all`, which has every job by number, and `finished`.
 pub type JobPool {
   waiting: List<(Size, Job)> = [(0, Job {})],
   taken: List<Size> = [],
@@ -68,8 +69,6 @@ fn JobPool.finish(edit self, number: Size, take rest: List<Job>) {
   // A core only waits while there are no jobs.
   if @waiting.is_empty() { pool_changed.wake_all() }
   while rest.pop() is some(job) {
-    invariant rest.is_prefix_of(old rest)
-    invariant every pair in @waiting { @all.get(pair.0) == pair.1 }
     invariant every other in 0..@all.size {
       first <= other < first + rest.size
         or @finished.has(other)

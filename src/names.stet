@@ -78,7 +78,6 @@ pub fn split_entries(packed: [u8], count: Size) -> ([u8], [u8])? {
     size = end
   }
 
-  proof entries_join(packed[..size], packed[size..])
   (packed[..size], packed[size..])
 }
 
@@ -88,8 +87,6 @@ pub fn Names.packed_subfolders(self) -> List<u8> {
 
   var subfolders = List<u8>(), rest = @packed[..]
   while rest.find('/') is some(end) {
-    invariant subfolders + subfolders_in(rest) == subfolders_in(@packed)
-
     start = (rest[..end].find_last(0) else -1) + 1
     proof files_are_passed_over(rest, start, end)
     subfolders.extend(rest[start..end + 1])
@@ -119,10 +116,7 @@ pub proof fn entries_join(front: [u8], back: [u8]) {
   require is_whole(front)
   claim entries_in(front + back) == entries_in(front) + entries_in(back)
 
-  if front.find_where(byte => is_ending(byte)) is some(end) {
-    prove (front + back).find_where(byte => is_ending(byte)) == end
-    entries_join(front[end + 1..], back)
-  }
+  if front.find_where(byte => is_ending(byte)) is some(end) { entries_join(front[end + 1..], back) }
 }
 
 // The entries that end with a slash, joined.

@@ -19,8 +19,8 @@ pub data Folder {
   name_start: Size,  // the size of its parent's path
   name: List<u8>,    // with a slash at the end, or empty for the top
   contents: Contents,
-  confirmed_at: Moment,  // when these were last known to be its names
-  path: ProofOnly<List<u8>> = proof_only([]),
+  confirmed_at: Moment,                        // when these were last known to be its names
+  path: ProofOnly<List<u8>> = proof_only([]),  // the one that was opened
 }
 
 pub type Obstacle = failed(FsError) | contains_itself
@@ -129,8 +129,6 @@ fn Walk.advance(edit self) -> Size? {
   }
 
   loop {
-    invariant every path: List<u8> { is_ahead(@levels, path) == is_ahead(old @levels, path) }
-
     edit level = try @levels.last()
     if level.subfolders[level.done..].find('/') is some(size) {
       @above.truncate(level.depth)
@@ -174,9 +172,7 @@ fn Walk.remaining_jobs(self) -> List<Job> {
   claim every path: List<u8> { any_has(result, path) == is_ahead(@levels, path) }
 
   var jobs = List<Job>()
-  for at, level in reverse @levels {
-    invariant every path: List<u8> { any_has(jobs, path) == is_ahead(@levels[at..], path) }
-
+  for level in reverse @levels {
     // A long list is cut in two, or else only one core at a time could work on it.
     rest = level.subfolders[level.done..]
     is_long = rest.count(byte => byte == '/') > @leg.folders.size

@@ -165,7 +165,6 @@ pub fn Segment.names_from(self, edit reader: Reader, first: Size, count: Size) -
     until = min((page + 1) * names_per_page, end)
     (_, rest) = split_entries(reader.record(), next % names_per_page) else fail Unusable.damaged
     (wanted, _) = split_entries(rest, until - next) else fail Unusable.damaged
-    prove if reader.is_intact { @has_names(reader.saved, next, until - next, wanted) }
     proof entries_join(packed, wanted)
     packed.extend(wanted)
     next = until

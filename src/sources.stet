@@ -14,8 +14,6 @@ pub fn sources_of(segments: [OwnedSegment]) -> List<Source> {
 
   var sources = List<Source>(), first: Size = 0
   for owned in segments {
-    invariant first == count_listings(sources) and are_numbered(sources)
-
     sources.push(Source { segment: owned.segment, first })
     first += owned.segment.listing_count
   }

@@ -65,7 +65,6 @@ pub fn parts_of(fragment: [u8]) -> List<Part> {
   var parts = List<Part>(), start = 0
   loop {
     invariant start == word_start(fragment, parts.size) and has_word(fragment, parts.size)
-    invariant (start == 0) == (parts.size == 0)
     invariant every at, part in parts {
       has_word(fragment, at)
         and part.text == word_text(fragment, at)
@@ -193,10 +192,7 @@ pub proof fn words_match_as_the_key_does(parts: [Part], fragment: [u8], key: [u8
     lined_up_parts_are_a_match(parts, fragment, key, first)
   }
 
-  if fragment.size == 0 {
-    prove appears_at(word_text(key, 0), parts[0].text, 0)
-    prove lines_up(parts, key, 0)
-  } else if key.find_bytes(fragment) is some(at) {
+  if fragment.size > 0 and key.find_bytes(fragment) is some(at) {
     first = word_at(key, at)
     prove every position, part in parts { part.lies_at(key, first + position) } by {
       a_part_of_a_match_lies_in_its_word(parts, fragment, key, at, position)

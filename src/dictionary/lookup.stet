@@ -17,7 +17,6 @@ pub fn Dictionary.find(self, edit reader: Reader, part: Part) -> List<Found> {
   pages = @candidate_pages(edit reader, part.text)
   spec start = reader
   for at, page_number in pages {
-    invariant reader.follows(start)
     invariant if reader.is_intact and @is_indexed(start.saved) {
       every number: Size {
         has_number(found, number)
@@ -50,13 +49,7 @@ fn find_in_page(page: [u8], first: Size, part: Part, edit found: List<Found>) {
   }
 
   spec texts = texts_in(page, 0)
-  if not page.contains(part.text) {
-    prove every text in texts { not part.lies_in(text) } by {
-      contains_in_turn(page, text, part.text)
-    }
-
-    return
-  }
+  if not page.contains(part.text) { return }
 
   var at = 0, number = first
   while at < page.size {
@@ -72,7 +65,6 @@ fn find_in_page(page: [u8], first: Size, part: Part, edit found: List<Found>) {
     role = page.get(at) else fail Unusable.damaged
     at += 1
     postings_size = read_size(page, edit at)
-    prove texts.get(number - first) == text
     if part.contact(Word { text, role }) is some(contact) {
       found.push(Found { number, contact, postings_size })
     }
@@ -104,7 +96,6 @@ fn Dictionary.candidate_pages(self, edit reader: Reader, text: [u8]) -> List<Siz
   pieces = pieces_of(text)
   var candidates = @pages_with(edit reader, pieces[0])
   for piece in reverse pieces[1..] {
-    invariant reader.follows(old reader)
     invariant if reader.is_intact and reader.saved.has_all_of(@pieces) {
       every page: Size {
         if @may_have(reader.saved, page, text) { candidates.has(page) }
@@ -122,9 +113,7 @@ fn Dictionary.candidate_pages(self, edit reader: Reader, text: [u8]) -> List<Siz
 fn all_pages(count: Size) -> List<Size> {
   claim every page: Size { result.has(page) == (page < count) }
 
-  pages = List.filled_by(count, page => Size(page))
-  prove every page in 0..count { pages[page] == page and pages.has(page) }
-  pages
+  List.filled_by(count, page => Size(page))
 }
 
 fn Dictionary.pages_with(self, edit reader: Reader, piece: Piece) -> List<Size> {

@@ -110,14 +110,5 @@ proof fn a_word_is_on_a_candidate_page(
 
   if dictionary.text_of(saved, number) is some(text) and text.find_bytes(part.text) is some(start) {
     prove dictionary.lists_all_of(saved, text, number / words_per_page)
-    prove every at, byte in part.text { byte == text[start + at] }
-  }
-}
-
-proof fn contains_in_turn(outer: [u8], middle: [u8], inner: [u8]) {
-  claim if outer.contains(middle) and middle.contains(inner) { outer.contains(inner) }
-
-  if outer.find_bytes(middle) is some(first) and middle.find_bytes(inner) is some(second) {
-    prove appears_at(outer, inner, first + second)
   }
 }

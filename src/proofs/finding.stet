@@ -89,14 +89,9 @@ proof fn postings_say_where_a_part_lies(
 
   lists = saved.records(dictionary.postings)
   if name < keys.size and part.lies_at(keys[name], position) {
-    prove 0 <= position <= keys[name].size
     prove any list in lists { places_in(list, 0).has((name, position)) }
-    if lists.find_where(list => places_in(list, 0).has((name, position))) is some(number) {
-      prove dictionary.fits(saved, number, part)
-      prove has_number(words, number)
-    }
   } else if words.first_where(word => places_of(word, lists).has((name, position))) is some(word) {
-    prove has_number(words, word.number)
+    // The other way round, a posting's word is one that the part lies in.
     prove dictionary.fits(saved, word.number, part)
   }
 }
@@ -133,8 +128,6 @@ proof fn terms_line_up_as_parts_do(
         first + term.position,
       )
     }
-
-    prove any term in terms { term.position == 0 }
   } else if parts.find_where(part => dictionary.has_just(saved, [], part)) is some(at) {
     postings_say_where_a_part_lies(dictionary, saved, keys, parts[at], [], name, first + at)
   }

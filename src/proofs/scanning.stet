@@ -55,7 +55,6 @@ proof fn a_cut_loses_no_subfolder(parent: [u8], subfolders: [u8], cut: Int) {
   }
 
   if cut > 0 and subfolders.find('/') is some(end) {
-    prove subfolders[..cut].find('/') == end
     a_cut_loses_no_subfolder(parent, subfolders[end + 1..], cut - end - 1)
   }
 }

@@ -38,10 +38,7 @@ pub proof fn every_subfolder_is_checked(scan: WholeScan, path: List<u8>) {
     }
   } by {
     a_due_folder_is_checked(scan, number, path)
-    a_due_folder_was_found(scan, number, path)
   }
-
-  prove scan.jobs[0].has(path) == path.is_empty()
 }
 
 proof fn a_due_folder_is_checked(scan: WholeScan, number: Int, path: List<u8>) {
@@ -52,17 +49,6 @@ proof fn a_due_folder_is_checked(scan: WholeScan, number: Int, path: List<u8>) {
 
   if scan.jobs[number + 1..].find_where(job => job.has(path)) is some(gap) {
     a_due_folder_is_checked(scan, number + 1 + gap, path)
-  }
-}
-
-proof fn a_due_folder_was_found(scan: WholeScan, number: Int, path: List<u8>) {
-  require scan.is_finished(), 0 <= number < scan.jobs.size, path.size <= 1 << 48
-  require scan.jobs[number].has(path) or scan.legs[number].has_found(scan.previous, path)
-  claim path.is_empty() or scan.has_found(path)
-  decreases number
-
-  if scan.legs[..number].find_where(leg => any_has(leg.rest, path)) is some(earlier) {
-    a_due_folder_was_found(scan, earlier, path)
   }
 }
 
@@ -136,7 +122,6 @@ pub proof fn a_refresh_finds_what_a_first_scan_does(
   both_check_it(tree, refresh, old_names, first, [], path)
   both_check_it(tree, first, [], refresh, old_names, path)
   a_folder_gets_the_trees_names(tree, refresh, old_names, path)
-  a_folder_gets_the_trees_names(tree, first, [], path)
 }
 
 proof fn a_folder_gets_the_trees_names(
@@ -171,7 +156,6 @@ proof fn both_check_it(
   decreases path.size
 
   every_subfolder_is_checked(one, path)
-  every_subfolder_is_checked(other, path)
   if one.legs.first_where(it => it.has_found(one.previous, path)) is some(leg)
       and leg.folders.first_where(it => is_below(it.path, it.subfolders(one.previous), path))
         is some(parent) {

@@ -17,10 +17,6 @@ spec fn word_at(key: [u8], at: Int) -> Int {
 proof fn a_match_has_the_same_cuts(fragment: [u8], key: [u8], at: Int, start: Int) {
   require appears_at(key, fragment, at), 0 <= start < fragment.size
   claim word_end(fragment, start) == min(word_end(key, at + start) - at, fragment.size)
-
-  (own, other) = (word_end(fragment, start), word_end(key, at + start))
-  prove if own < fragment.size { is_cut(key, at + own) }
-  prove if other - at < fragment.size { is_cut(fragment, other - at) }
 }
 
 proof fn words_end_together(fragment: [u8], key: [u8], at: Int, position: Int) {
@@ -29,11 +25,7 @@ proof fn words_end_together(fragment: [u8], key: [u8], at: Int, position: Int) {
     == min(word_start(key, word_at(key, at) + position + 1) - at, fragment.size)
 
   a_match_has_the_same_cuts(fragment, key, at, word_start(fragment, position))
-  if position > 0 {
-    words_end_together(fragment, key, at, position - 1)
-  } else {
-    prove word_end(key, at) == word_end(key, word_start(key, word_at(key, at)))
-  }
+  if position > 0 { words_end_together(fragment, key, at, position - 1) }
 }
 
 proof fn a_part_of_a_match_lies_in_its_word(
@@ -50,7 +42,6 @@ proof fn a_part_of_a_match_lies_in_its_word(
   (part, word) = (parts[position], word_at(key, at) + position)
   words_end_together(fragment, key, at, position)
   if position > 0 { words_end_together(fragment, key, at, position - 1) }
-  prove part.is_last or has_word(fragment, position + 1)
   prove appears_at(
     word_text(key, word),
     part.text,
@@ -64,15 +55,7 @@ proof fn lined_up_parts_are_a_match(parts: [Part], fragment: [u8], key: [u8], fi
 
   prove parts[0].lies_at(key, first)
 
-  if parts.size > 1 {
-    lined_up_parts_join(parts, fragment, key, first, parts.size)
-    prove appears_at(key, fragment, match_start(fragment, key, first))
-  } else {
-    prove parts[0].text == fragment
-    if word_text(key, first).find_bytes(fragment) is some(at) {
-      prove appears_at(key, fragment, word_start(key, first) + at)
-    }
-  }
+  if parts.size > 1 { lined_up_parts_join(parts, fragment, key, first, parts.size) }
 }
 
 // Where a fragment starts, if its first part ends the word `first`.
@@ -89,8 +72,4 @@ proof fn lined_up_parts_join(parts: [Part], fragment: [u8], key: [u8], first: In
       == match_start(fragment, key, first) + word_start(fragment, count)
 
   if count > 1 { lined_up_parts_join(parts, fragment, key, first, count - 1) }
-  (part, start) = (parts[count - 1], word_start(fragment, count - 1))
-  prove part.lies_at(key, first + count - 1)
-  prove part.text == fragment[start..word_start(fragment, count)]
-  prove appears_at(key, part.text, match_start(fragment, key, first) + start)
 }
