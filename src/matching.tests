@@ -19,6 +19,20 @@ test fit {
   "é", [0xa9]                      => none
 }
 
+test "case, spaces, quotes, dashes, ligatures and widths don't hide a name" {
+  (name, fragment) = each(
+    ("ᏣᎳᎩ", "ꮳꮃꭹ"),
+    ("Ⓐ ꞋⱭ", "ⓐ ꞌɑ"),
+    ("old\u{2003}plan\u{2007}2", "old plan 2"),
+    ("‚Plan‘", "'plan'"),
+    ("報告―2026", "報告-2026"),
+    ("teﬆ", "test"),
+    ("￥500", "¥500"),
+  )
+
+  expect fit(name, fragment) == :whole_name
+}
+
 // A Mac may spell these letters in parts.
 test "it doesn't matter how a letter is composed" {
   (composed, in_parts) =
