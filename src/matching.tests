@@ -135,6 +135,41 @@ test "no character is dropped or merged with another, unless README.md says so" 
   expect unlisted == []
 }
 
+// What else README.md lets someone type for this character, going by Unicode's own tables.
+fn other_spellings(char: Char) -> List<Text> {
+  // The Greek subscript iota is an accent, though it has a capital.
+  if is_listed_accent(char) { return [""] }
+
+  cases = [unicode.lower_char(char), unicode.upper_char(char), unicode.title_char(char)]
+  var spellings = cases.filter(other => other != char).map(other => "{other}")
+  match Int(char) {
+    0x2018..=0x201b => spellings.push("'")
+    0x201c..=0x201f => spellings.push("\"")
+    0x2010..=0x2015 => spellings.push("-")
+    0xffe3 => spellings.push("¯")  // Unicode would go on to make that a space and an accent.
+    0x132 | 0x133 | 0x1c4..=0x1cc | 0x1f1..=0x1f3 | 0xfb00..=0xfdff | 0xfef5..=0xfefc => {
+      spellings.push(unicode.nfkd("{char}"))  // ligatures
+    }
+    0xff01..=0xff60 | 0xffe0..=0xffe6 => spellings.push(unicode.nfkd("{char}"))  // full widths
+    else => if unicode.category(char) is :space_separator { spellings.push(unicode.nfkd("{char}")) }
+  }
+
+  spellings
+}
+
+test "every character is found by each spelling that README.md allows" {
+  set_time_limit(120s)
+  var missed = List<Int>()
+  for code in 0..0x11_0000 {
+    char = Char.of(u32(code)) else continue
+    if other_spellings(char).any(other => search_key(other) != search_key("{char}")) {
+      missed.push(code)
+    }
+  }
+
+  expect (missed.size, missed.first_items(8)) == (0, [])
+}
+
 test "quotes, dashes, spaces and letters that are hard to type are found by plain ones" {
   for (plain, others) in look_alikes {
     for char in others.chars { expect search_key("{char}") == plain.bytes }
