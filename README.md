@@ -18,11 +18,12 @@ A search prints when each result was last confirmed (in UTC), a tab and its path
 It exits with 1 if nothing matched, and 2 if it failed. Put `--` before a fragment like `-old`.
 
 - The fragment is looked for in each file's or folder's own name, once both are *folded*:
-  - Case and accents are ignored, and so are the vowel marks of Hebrew and Arabic. Nothing else is
-    dropped, so an invisible character such as U+202E matches only itself.
-  - Curly quotes and primes, long dashes and the minus sign, and no-break and wide spaces are made plain.
-  - So are ligatures, full-width forms, the digits of several scripts, and letters such as ø, ł, æ and ß.
-    src/matching.tests lists those letters.
+  - Case is ignored in every script. So are the usual accents of Latin, Greek and Cyrillic, and the vowel
+    marks of Hebrew and Arabic. Nothing else is dropped, so an invisible character such as U+202E matches
+    only itself.
+  - Curly quotes and primes, long dashes and the minus sign, and spaces of any width are made plain.
+  - So are ligatures, the shaped forms of Hebrew and Arabic letters, full-width forms, the digits of several
+    scripts, and letters such as ø, ł, æ and ß. src/matching.tests lists those letters, quotes and dashes.
 - The whole name ranks first, then all but the extension, the start of the name, the start of a
   word, and anywhere else. Ties go to the shorter name, the shallower path, and then the path's order.
 - A folder's path ends with `/`. A backslash is shown as `\\`, and any byte that isn't part of a
@@ -49,7 +50,7 @@ Refreshes keep its mode.
 A refresh usually adds its changes to the end of the index, and rewrites the file when half of it
 would be waste. So the file can be twice the size of a new one, and its bytes can still hold names that
 no search shows any more. To be rid of those, remove the index and make it again. An index from the
-first version of qfi can still be searched, and its next refresh converts it.
+first version of qfi can still be searched, by reading every name, and its next refresh converts it.
 
 An index records how its names were folded. If another version of qfi folded them differently, a search
 gives the right answer by reading every name, which is slower, and the next refresh folds them again. A
@@ -86,7 +87,7 @@ ranking, and all are offered if they fit in the limit. That covers the lookup of
 
 **Folding.** Proved: the step that folds a character drops none but a nonspacing mark, such as an accent.
 A segment whose recorded folding isn't this build's is never searched by its words, or kept by a refresh.
-- Only tested: that folding drops and merges no more than is listed above. The test tries every character.
+- Only tested: that folding ignores all that's listed above, and no more. The tests try every character.
 - The record is a 32-bit checksum of how every character folds, which is worked out as qfi is built.
 
 **Reusing a listing.** Proved:

@@ -10,7 +10,7 @@ pub fn search_key(name: [u8]) -> List<u8> {
   if name.is_ascii() { return name.lower_ascii() }
 
   var codes = List<Int>(), key = List<u8>()
-  for char in system.decode_file_name(name).chars { unicode.push_nfd_codes(edit codes, char) }
+  for char in system.decode_file_name(name).chars { decompose(char, edit codes) }
 
   // Each is folded by itself, so that the key of a part of a name is a part of the name's key.
   for code in codes {
@@ -24,13 +24,42 @@ pub fn search_key(name: [u8]) -> List<u8> {
   key
 }
 
+// Takes a letter apart from its accents, and a ligature apart into its letters.
+fn decompose(char: Char, edit codes: List<Int>) {
+  if not is_shaped(char) { return unicode.push_nfd_codes(edit codes, char) }
+
+  for part in unicode.nfkd("{char}").chars { codes.push(Int(part)) }
+}
+
+// Unicode would also make such characters as ² and ™ plain, but we don't.
+fn is_shaped(char: Char) -> Bool {
+  match Int(char) {
+    0x2000..=0x200a | 0x205f => true  // spaces
+    0xfb00..=0xfdff | 0xfe70..=0xfefc => true  // ligatures, and Hebrew and Arabic shapes
+    0xff01..=0xff60 | 0xffe0..=0xffe2 | 0xffe4..=0xffe6 => true  // full-width forms
+    else => false
+  }
+}
+
 // The library also drops invisible characters, such as U+202E, which can disguise an extension.
 fn fold(char: Char) -> Text {
   // Nothing but an accent is dropped, whatever the library does.
   claim if result.is_empty() { is_accent(char) }
 
-  folded = text_search.fold("{char}")
+  folded = text_search.fold("{usual_form(char)}")
   if folded.is_empty() and not is_accent(char) { "{char}" } else { folded }
+}
+
+// The library knows only the commoner quotes and dashes, and the case of the commoner letters.
+fn usual_form(char: Char) -> Char {
+  match char {
+    '\u{201a}' | '\u{201b}' => '\''
+    '\u{201f}' => '"'
+    '\u{2015}' => '-'
+    '￣' => '¯'
+    '\u{345}' => char  // The subscript iota is an accent, but its case would fold to a letter.
+    else => unicode.fold_char(char)
+  }
 }
 
 fn is_accent(char: Char) -> Bool { unicode.category(char) is :nonspacing_mark }
@@ -44,6 +73,10 @@ fn checksum_of_keys() -> u32 {
   for byte in 0..256 { checksum = crc.crc32c(checksum, search_key([u8(byte), '/'])) }
   for code in 0x80..0x11_0000 {
     char = Char.of(u32(code)) else continue
+
+    // Most codes have no character, and a constant may take only so many steps to work out.
+    if unicode.category(char) is :unassigned { continue }
+
     checksum = crc.crc32c(checksum, search_key("{char}/"))
   }
 

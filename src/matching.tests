@@ -71,9 +71,9 @@ test "a character that's invisible, or only stretches a word, matches just itsel
 
 // All that folding may merge, beyond what Unicode calls another form of the same character.
 const look_alikes: [(Str, Str)] = [
-  ("'", "‘’′ʻʼ"),
-  ("\"", "“”„\u{2033}"),
-  ("-", "‐‑‒–—−"),
+  ("'", "‘’‚‛′ʻʼ"),
+  ("\"", "“”„\u{201f}\u{2033}"),
+  ("-", "‐‑‒–—―−"),
   ("a", "Ⱥⱥ"),
   ("ae", "Ææ"),
   ("b", "ƀƁƂƃɃɓ"),
@@ -167,7 +167,7 @@ test "every character is found by each spelling that README.md allows" {
     }
   }
 
-  expect (missed.size, missed.first_items(8)) == (0, [])
+  expect missed == []
 }
 
 test "quotes, dashes, spaces and letters that are hard to type are found by plain ones" {

@@ -5,11 +5,11 @@
 // - for each three-byte piece of a name's search key, the pages that have it
 // - a list of those pieces, in the same order
 // - a summary
+//
+// The pieces aren't read, since they come from keys that were folded in another way.
 import bytes { Bytes }
 import io
-import ../matching { current_folding }
 import ../names { Names }
-import ../pieces { Piece, common_pages, is_rising, pieces_of, read_pages }
 import ./records
 import ../reuse { Basis }
 import ../unusable
@@ -29,8 +29,6 @@ pub data FolderRecord { parent: Size?, name: List<u8>, basis: Basis, confirmed_a
 pub data Run { folder: Size, names: Names }
 pub data Page { runs: List<Run> = [] }
 
-internal data PieceList { pieces: List<Piece> }
-
 pub data Summary {
   top: List<u8>,  // the absolute path of the tree, ending with a slash
   folder_count: Size,
@@ -40,7 +38,6 @@ pub data Summary {
 
 FolderRecord is Bytes { is_saved = true }
 Page is Bytes { is_saved = true }
-PieceList is Bytes { is_saved = true }
 Summary is Bytes { is_saved = true }
 
 // An open index. Its methods fail with Unusable if what they read is damaged.
@@ -69,29 +66,6 @@ pub fn Index.page(self, number: Size) -> Page {
   if page.runs.any(run => run.folder >= @summary.folder_count) { fail unusable.Unusable.damaged }
 
   page
-}
-
-// This folding differs from that of the saved pieces only in keeping some characters that aren't
-// ASCII. Don't update it for a later one, unless that's true of it too.
-const folding_with_same_ascii: u32 = 0x8c563c97
-
-fn is_folded_as_saved(piece: Piece) -> Bool {
-  current_folding == folding_with_same_ascii and piece & 0x80_8080 == 0
-}
-
-// Returns, in order, the pages that may have this search key. A key of one or two bytes has no
-// pieces, so it may be on any page.
-pub fn Index.candidate_pages(self, key: [u8]) -> List<Size> {
-  known = decode<PieceList>(@reader.read(@reader.count - 2)).pieces
-  var candidates = List.filled_by(@summary.page_count, page => Size(page))
-  for piece in pieces_of(key).filter(is_folded_as_saved) {
-    position = known.find(piece) else return []
-    gaps = @reader.read(@summary.folder_count + @summary.page_count + position)
-    pages = read_pages(gaps, @summary.page_count) else fail unusable.Unusable.damaged
-    candidates = common_pages(candidates, pages)
-  }
-
-  candidates
 }
 
 // Returns the folders of the scan that was saved.

@@ -37,14 +37,3 @@ test "a folder that's its own parent is damaged" {
   save("index", "/", scan)
   expect open_index().folders() fails unusable.Unusable.damaged
 }
-
-test "only the pages that have all of a fragment's pieces are candidates" {
-  Drive.add(["ABCD", "abc", "bcd", "x", "y_abcd/", "y_abcd/abc_bcd"])
-  save("index", "/", plain_scan.scan([]), page_size: 1)
-  index = open_index()
-  expect index.candidate_pages("abcd") == [0, 4, 5]
-  expect index.candidate_pages("abc") == [0, 1, 4, 5]
-  expect index.candidate_pages("abc\u{202e}") == [0, 1, 4, 5]  // The first version dropped it.
-  expect index.candidate_pages("abz") == []
-  expect index.candidate_pages("ab") == [0, 1, 2, 3, 4, 5]
-}

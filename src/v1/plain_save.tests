@@ -4,7 +4,7 @@ import io
 import ../matching { search_key }
 import ../names { Entry, Names }
 import ../pieces { PageList, Piece, pieces_of }
-import ./index { Folder, FolderRecord, Page, PieceList, Run, Summary }
+import ./index { Folder, FolderRecord, Page, Run, Summary }
 import ./plain_scan { Scan }
 import ./records { checksum, signature, trailer_number }
 
@@ -27,6 +27,10 @@ pub fn save_records(path: Path, fill: fn(fn([u8]) fails io.Error) fails io.Error
     write(checksum(trailer_number, u64(count).le_bytes()).le_bytes())
   })
 }
+
+data PieceList { pieces: List<Piece> }
+
+PieceList is bytes.Bytes
 
 pub fn save(path: Path, top: [u8], scan: Scan, page_size: Int = 64) {
   save_records(path, add => {

@@ -16,7 +16,7 @@ pub fn search(index: Index, fragment: [u8], limit: Int) -> Answer {
 
   wanted = search_key(fragment)
   var best = Heap<Match>(), total = 0
-  for page_number in index.candidate_pages(wanted) {
+  for page_number in 0..index.summary.page_count {
     for run in index.page(page_number).runs {
       for entry in run.names.entries() {
         key = search_key(entry.name)
