@@ -17,6 +17,7 @@ test fit {
   ['A', 0xe9, 'B'], [0xe9, 'b']    => :inside_word
   ['A', 0xe9], [0xc9]              => none
   "é", [0xa9]                      => none
+  "\u{10fe80}", [0xf4]             => none
 }
 
 test "case, spaces, quotes, dashes, ligatures and widths don't hide a name" {
