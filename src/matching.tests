@@ -124,16 +124,37 @@ test "no character is dropped or merged with another, unless README.md says so" 
   var unlisted = List<(Int, Text)>()
   for code in 0..0x11_0000 {
     char = Char.of(u32(code)) else continue
-    (text, folded) = ("{char}", fold(char))
+    text = "{char}"
+    folded = search_key(text).utf8_lossy()
     if folded == text or unicode.nfd(text) != text { continue }
 
     is_allowed = plain_form(folded) == plain_form(text)
+      or (unicode.nfkd(text) != text and search_key(unicode.nfkd(text)) == folded.bytes)
       or (unicode.digit_value(char) is some(digit) and folded == "{digit}")
       or look_alikes.any(((plain, others)) => folded == plain and others.contains(text))
     if not is_allowed { unlisted.push((code, folded)) }
   }
 
   expect unlisted == []
+}
+
+test "a byte that isn't UTF-8 matches itself, and no other byte or character" {
+  set_time_limit(120s)
+  odd_keys = List.filled_by(128, at => search_key([u8(128 + at)]))
+  for at, key in odd_keys {
+    expect odd_keys.count(other => other.contains(key)) == 1 and odd_keys.find(key) == at
+  }
+
+  var all_keys = List<u8>()
+  all_odd = odd_keys.flatten()
+  for code in 0..0x11_0000 {
+    char = Char.of(u32(code)) else continue
+    key = search_key("{char}")
+    expect key.is_empty() or not all_odd.contains(key)
+    all_keys.extend(key)
+  }
+
+  expect not odd_keys.any(key => all_keys.contains(key))
 }
 
 // What else README.md lets someone type for this character, going by Unicode's own tables.
