@@ -35,7 +35,7 @@
   but accents matches every name.
 - A byte that isn't UTF-8 matches only that odd byte, and not a part of a valid character.
 - A word starts after any ASCII character that isn't a letter or a digit. A name's length, for ranking,
-  is its bytes once case and accents are folded.
+  is its bytes once it's folded, and a byte that isn't UTF-8 counts as two.
 - A search says on standard error if it left out matches, found none, or used an index that skipped
   folders.
 - A refresh refuses to replace a file that doesn't begin as an index does, unless it's empty. It makes

@@ -1,34 +1,42 @@
 // Decides whether a name has a fragment in it, and how well the two fit.
 import crc
-import system
 import text_search
 import unicode
 
-// The form in which names and fragments are compared: lower case, with no accents. A byte that
-// isn't UTF-8 becomes a character of its own, so it matches only itself.
+// The form in which names and fragments are compared: lower case, with no accents.
 pub fn search_key(name: [u8]) -> List<u8> {
   if name.is_ascii() { return name.lower_ascii() }
 
-  var codes = List<Int>(), key = List<u8>()
-  for char in system.decode_file_name(name).chars { decompose(char, edit codes) }
+  // Each character is folded by itself, so that the key of a part of a name is a part of its key.
+  var key = List<u8>(), at = 0
+  while at < name.size {
+    if name.decode_char(at) is some((char, size)) {
+      for part in decomposed(char) {
+        if Int(part) < 0x80 {
+          key.push(u8(Int(part)).lower_ascii())
+        } else {
+          key.extend(fold(part))
+        }
+      }
 
-  // Each is folded by itself, so that the key of a part of a name is a part of the name's key.
-  for code in codes {
-    if code < 0x80 {
-      key.push(u8(code).lower_ascii())
+      at += size
     } else {
-      key.extend(fold(Char.of(u32(code)) else panic("a character decomposes into characters")))
+      key.extend(key_of_odd(name[at]))
+      at += 1
     }
   }
 
   key
 }
 
-// Takes a letter apart from its accents, and a ligature apart into its letters.
-fn decompose(char: Char, edit codes: List<Int>) {
-  if not is_shaped(char) { return unicode.push_nfd_codes(edit codes, char) }
+// It begins with 0xc0 or 0xc1, which UTF-8 never has, so a byte that isn't UTF-8 matches only
+// itself.
+fn key_of_odd(byte: u8) -> [u8; 2] { [0xc0 | ((byte >> 6) & 1), 0x80 | (byte & 0x3f)] }
 
-  for part in unicode.nfkd("{char}").chars { codes.push(Int(part)) }
+// Takes a letter apart from its accents, and a ligature apart into its letters.
+fn decomposed(char: Char) -> List<Char> {
+  parts = if is_shaped(char) { unicode.nfkd("{char}") } else { unicode.nfd("{char}") }
+  parts.char_list()
 }
 
 // Unicode would also make such characters as ² and ™ plain, but we don't.
