@@ -15,6 +15,10 @@ test escaped_text {
   [0xed, 0xa0, 0x80] => `\xed\xa0\x80`
 }
 
+test "blanks can't push a name's real ending out of sight" {
+  expect escaped_text("bill.pdf\u{2800}.exe") == `bill.pdf\xe2\xa0\x80.exe`
+}
+
 test "any name is shown as text that's safe to print" (
   front: List<u8>,
   text: Text,
