@@ -19,6 +19,37 @@ test "blanks can't push a name's real ending out of sight" {
   expect escaped_text("bill.pdf\u{2800}.exe") == `bill.pdf\xe2\xa0\x80.exe`
 }
 
+// Unicode has no property for a letter, a mark or a symbol that's drawn with no ink.
+table Inkless         | code: Int {
+  braille_blank       | 0x2800
+  half_fill_space     | 0x303f
+  object_placeholder  | 0xfffc
+  egyptian_full_blank | 0x1_3441
+  egyptian_half_blank | 0x1_3442
+  khitan_filler       | 0x1_6fe4
+  null_notehead       | 0x1_d159
+}
+
+fn can_be_seen(char: Char) -> Bool {
+  has_no_shape =
+    unicode.category(char).label.starts_with("C") or unicode.category(char).label.starts_with("Z")
+  not (has_no_shape
+    or unicode.is_default_ignorable(char)
+    or Inkless.all.any(it => it.code == Int(char)))
+}
+
+test "a character that isn't ASCII is printed as it is exactly when it can be seen" {
+  set_time_limit(120s)
+  var escaper = Escaper(), wrong = List<Text>()
+  for code in 0x80..0x11_0000 {
+    char = Char.of(u32(code)) else continue
+    name = concat(["{char}"])
+    if (escaper.escape(name) == name) != can_be_seen(char) { wrong.push(code.hex(4)) }
+  }
+
+  expect wrong == []
+}
+
 test "any name is shown as text that's safe to print" (
   front: List<u8>,
   text: Text,
