@@ -74,7 +74,12 @@ fn Escaper.is_all_visible(edit self, name: [u8]) -> Bool {
 
 // False for controls, marks that reorder text, and characters that look like a space or nothing.
 fn is_visible(char: Char) -> Bool {
-  unicode.is_printable(char) and not unicode.is_default_ignorable(char)
+  unicode.is_printable(char) and not unicode.is_default_ignorable(char) and not is_blank(char)
+}
+
+// Unicode calls these printable, but they have no ink. The first is the empty braille cell.
+fn is_blank(char: Char) -> Bool {
+  Int(char) is 0x2800 | 0x303f | 0xfffc | 0x1_3441 | 0x1_3442 | 0x1_6fe4 | 0x1_d159
 }
 
 fn hex_digit(value: u8) -> u8 {
