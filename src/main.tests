@@ -1,4 +1,5 @@
 // These tests run the real main on a simulated machine.
+import file_details
 import server/scenarios {
   CommandResult, check_all_or_nothing, check_concurrent, main_host, read_file, read_file_bytes,
   run_command, wait, write_file,
@@ -177,6 +178,19 @@ test "a search refuses bad arguments and bad indexes" with scenarios {
 
 test "an index that's inside the tree doesn't find its own temporary file" with scenarios {
   with_share(() => expect run_command("refresh share/index share") == printed(all_listed))
+}
+
+fn make_link(target: Path, at: Path) {
+  main_host().edit_disk(disk => with Fs, Disk, FileInfo, FileControl = edit disk {
+    file_details.make_symlink(target, at) catch e { panic("{e}") }
+  })
+}
+
+test "nor does one that's made through a link into the tree" with scenarios {
+  with_share(() => {
+    make_link("share/index", at: "index")
+    expect run_refresh() == printed(all_listed)
+  })
 }
 
 test "whatever stops a first refresh, there's a whole index or none" with scenarios {
