@@ -193,6 +193,35 @@ test "nor does one that's made through a link into the tree" with scenarios {
   })
 }
 
+test "however the index and the tree are named, a refresh finds just what was there"
+    with scenarios {
+  index = each("share/index", "share/2026/../index", "door/index", "link", "link_to_link")
+  (top, old_contents) = (each("share", "door"), each(none, some(""), some("qfi index 2\n")))
+  with_share(() => {
+    make_link("share", at: "door")
+    make_link("share/index", at: "link")
+    make_link("link", at: "link_to_link")
+    var expected: List<Text> = [
+      "2026/",
+      "2026/Budget.xlsx",
+      "2026/plans/",
+      "2026/plans/old plan.txt",
+      "plan.txt",
+    ]
+    if old_contents is some(contents) {
+      write_file("share/index", contents)
+      expected.push("index")
+    }
+
+    expect run_command("refresh {index} {top}").exit_code == 0
+
+    // An accent alone matches every name.
+    lines = run_command("search share/index \u{301}").stdout.lines()
+    expect lines.map(line => Text(line.cut_text("/here/share/").1 else "")).sorted()
+      == expected.sorted()
+  })
+}
+
 test "whatever stops a first refresh, there's a whole index or none" with scenarios {
   with_share(() => check_all_or_nothing("refresh index share", reads: probes))
 }
