@@ -1,5 +1,6 @@
 // The refresh command, which also makes an index in the first place.
 import file_changes { Writer }
+import file_details
 import io
 import system
 import ./drive { Drive }
@@ -40,7 +41,7 @@ pub fn refresh(index_path: Path, top_path: Path, keeps_going: Bool) -> Bool {
   last = read_last_scan(index_path)
 
   // A new file is written under a temporary name, which a scan of its own folder would index.
-  scan = if last.index is none and not io.is_within(index_path, top_path) {
+  scan = if last.index is none and not may_be_within(index_path, top_path) {
     scan_while_saving(index_path, tree, last)
   } else {
     scan_and_then_save(index_path, tree, last)
@@ -50,6 +51,11 @@ pub fn refresh(index_path: Path, top_path: Path, keeps_going: Bool) -> Bool {
 
   Console.print(summary_of(scan))
   scan.skipped.is_empty()
+}
+
+// A save follows a link even if it leads to nothing yet, but `is_within` doesn't.
+fn may_be_within(path: Path, folder: Path) -> Bool {
+  file_details.metadata(path, follow: false)?.kind == :link or io.is_within(path, folder)
 }
 
 // What's to be scanned. `top` is the folder's absolute path.
