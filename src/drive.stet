@@ -5,8 +5,9 @@ import ./reuse { Stamp, Timekeeper }
 
 pub port Drive {
   // Opens a folder by its path below the top, such as a/b/, which is empty for the top itself.
-  // It fails if this user may not list the folder, and follows no link.
-  open(path: [u8]) within forever -> ok(Stamp, Timekeeper) | failed(FsError)
+  // It fails if this user may not list the folder, and follows no link. It may go by where part
+  // of the path led earlier, but only within the same second as `as_of`.
+  open(path: [u8], as_of: Moment) within forever -> ok(Stamp, Timekeeper) | failed(FsError)
 
   // Returns the names, in byte order, in the folder that was last opened, wherever it is by now.
   list() -> ok(Names) | failed(FsError)

@@ -25,7 +25,7 @@ pub fn FakeDrive.new(timekeeper: Timekeeper = :this_machine, skew: Duration = 0s
 fn drive_time(skew: Duration) -> Int { (Clock.now() + skew - 10ms).seconds() / 2 * 2 }
 
 pub FakeDrive is Drive {
-  fn open(edit self, path: [u8]) -> Drive.open {
+  fn open(edit self, path: [u8], _as_of: Moment) -> Drive.open {
     inode = @find(path.utf8_lossy()) else return :failed(:missing)
     if @nodes[inode].is_denied { return :failed(:denied) }
 

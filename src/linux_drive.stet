@@ -15,14 +15,19 @@ pub type LinuxDrive {
   top: FileId,
   opened: OpenFile? = none,  // none stands for the top
   last_device: (Int, Timekeeper)? = none,
+  waypoint: Waypoint? = none,
 }
+
+// A folder on the way to the last one that took several steps to open. Without it, each folder of a
+// deep tree would take all those steps again. The first of them was taken as of `second`.
+data Waypoint { path: List<u8>, folder: OpenFile, second: Int }
 
 pub fn LinuxDrive.new(top: io.Folder) -> LinuxDrive { LinuxDrive { top: top.handle.id() } }
 
 pub LinuxDrive is Drive {
-  fn open(edit self, path: [u8]) -> Drive.open {
+  fn open(edit self, path: [u8], as_of: Moment) -> Drive.open {
     {
-      stamp = @open_folder(path)
+      stamp = @open_folder(path, as_of)
       :ok(stamp, @timekeeper_of(stamp.device))
     } catch reason {
       :failed(reason)
@@ -40,13 +45,12 @@ fn LinuxDrive.current(self) -> FileId {
 
 // A `stat` by name would be cheaper than an open. But opening shows that this user may still list
 // the folder, makes NFS ask its server afresh, and ties the stamp to the folder that gets listed.
-fn LinuxDrive.open_folder(edit self, path: [u8]) -> Stamp {
+fn LinuxDrive.open_folder(edit self, path: [u8], as_of: Moment) -> Stamp {
   @opened = none
-  var rest = path
-  while not rest.is_empty() {
-    end = rest.first_items(max_step_bytes).find_last('/') else fail FsError.invalid
-    @opened = open_below(@current(), rest[..end + 1])
-    rest = rest[end + 1..]
+  if path.size > max_step_bytes {
+    @open_in_steps(path, as_of.seconds())
+  } else if not path.is_empty() {
+    @opened = open_below(@top, path)
   }
 
   match FileInfo.stat_of(@current()) {
@@ -55,6 +59,36 @@ fn LinuxDrive.open_folder(edit self, path: [u8]) -> Stamp {
     }
     :failed(reason) => fail reason
   }
+}
+
+fn LinuxDrive.open_in_steps(edit self, path: [u8], second: Int) {
+  // A waypoint may have moved since it was opened. But results are dated to the second, so one from
+  // this second can't make a path look fresher than it is.
+  if @waypoint is some(last) and (last.second != second or not last.is_above(path)) {
+    @waypoint = none
+  }
+
+  loop {
+    (from, done) = if @waypoint is some(last) {
+      (last.folder.id(), last.path.size)
+    } else {
+      (@top, 0)
+    }
+
+    size = path[done..].first_items(max_step_bytes).find_last('/') else fail FsError.invalid
+    end = done + size + 1
+    folder = open_below(from, path[done..end])
+    if end == path.size {
+      @opened = folder
+      return
+    }
+
+    @waypoint = Waypoint { path: path[..end], folder, second }
+  }
+}
+
+fn Waypoint.is_above(self, path: [u8]) -> Bool {
+  path.size > @path.size and path.starts_with(@path)
 }
 
 // The slash at the end of `path` asks for a folder.

@@ -1,5 +1,6 @@
 import file_details
 import system { FakeDisk }
+import tasks
 import ./mounts { MountTable }
 
 with Fs, Disk, FileInfo, FileControl = FakeDisk.new(), Mounts = MountTable()
@@ -11,7 +12,7 @@ fn top_with(files: [Str]) -> io.Folder {
 }
 
 fn listing(path: Str) -> Text {
-  if Drive.open(path) is :failed(reason) { fail reason }
+  if Drive.open(path, Clock.now()) is :failed(reason) { fail reason }
   :ok(names) = Drive.list() else panic("a folder that opens can be listed")
   names.packed.utf8_lossy().replace("\0", " ")
 }
@@ -43,7 +44,7 @@ test "a listing that fails partway isn't taken to be whole" {
   with Drive = LinuxDrive(top) {
     FileInfo.read_names.answer_next(:ok([unix.Entry { name: "a".bytes, kind: :file }]))
     FileInfo.read_names.answer_next(:failed(:other))
-    expect Drive.open("") is :ok(_, _)
+    expect Drive.open("", Clock.now()) is :ok(_, _)
     expect Drive.list() == :failed(:other)
   }
 }
@@ -51,13 +52,13 @@ test "a listing that fails partway isn't taken to be whole" {
 test "a mount is trusted only if the table has it, even if it's added during the scan" {
   top = top_with(["a/x"])
   with Drive = LinuxDrive(top) {
-    expect Drive.open("") is :ok(_, :unreliable)
+    expect Drive.open("", Clock.now()) is :ok(_, :unreliable)
 
     Fs.write_file("/proc/self/mountinfo", "8 1 0:51 / /top/a rw - nfs4 server:/ rw\n")
     mounted = unix.Metadata { ..file_details.metadata_of(top), device: 51 }
     FileInfo.stat_of.answer_next(:ok(mounted))
     FileInfo.id_of.answer_next(:ok(unix.FileIdentity { mount: 8, created: none }))
-    expect Drive.open("a/") is :ok(_, :server)
+    expect Drive.open("a/", Clock.now()) is :ok(_, :server)
   }
 }
 
@@ -66,4 +67,18 @@ test "a path may be longer than the system takes in one call" {
   top = top_with(["x"])
   io.Folder.open_to_edit("top").make_folders("{deep}last")
   with Drive = LinuxDrive(top) { expect listing(deep) == "last/" }
+}
+
+test "a long path isn't confirmed in a later second than it last led to its folder" {
+  deep = "{"d".repeat(200)}/".repeat(45)
+  top = top_with(["x"])
+  editable = io.Folder.open_to_edit("top")
+  for path in ["a/{deep}one", "b/{deep}two"] { editable.make_folders(path) }
+  with Drive = LinuxDrive(top) {
+    expect listing("b/{deep}") == "two/"
+    expect listing("a/{deep}") == "one/"
+    io.rename("top/a", "top/moved")
+    _ = tasks.sleep(1s)
+    expect listing("a/{deep}one/") fails :missing
+  }
 }

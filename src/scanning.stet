@@ -11,6 +11,10 @@ import ./reuse { Basis, Check, Stamp }
 // A leg ends once it has listed this many bytes of names, so that large folders are shared out too.
 const max_listed_size = 256 * 1024
 
+// A job has a copy of its path, which is opened afresh and saved in the index. So past this size,
+// a few subfolders aren't worth a job of their own.
+const max_cheap_path_size = 1024
+
 // A reused listing is given by its number in Previous.
 pub type Contents = listed(Basis, Names) | reused(Size)
 
@@ -34,9 +38,12 @@ fn Obstacle.is_drive_failure(self) -> Bool {
 // A folder that couldn't be listed. If it's skipped, its name is indexed, but nothing inside it.
 pub data Unread { path: List<u8>, obstacle: Obstacle }
 
-// Some subfolders of the folder at `path`, such as a/b/, that are still to be walked. `above` has
-// the stamps of that folder and its ancestors. `Job {}` stands for the whole tree.
-pub data Job { path: List<u8> = [], above: List<Stamp> = [], subfolders: List<u8> = [] }
+// What's still to be walked of the folder at `path`, such as a/b/, and perhaps of its ancestors,
+// with the deepest first. `above` has the stamps of them all. `Job {}` stands for the whole tree.
+pub data Job { path: List<u8> = [], above: List<Stamp> = [], backlogs: List<Backlog> = [] }
+
+// Some subfolders of one folder, whose path is the start of its job's.
+pub data Backlog { path_size: Size, depth: Size, subfolders: List<u8> }
 
 // The start of a job's walk. The jobs in `rest` carry on from where it stopped, in order.
 pub data Leg { folders: List<Folder> = [], skipped: List<Unread> = [], rest: List<Job> = [] }
@@ -77,7 +84,7 @@ pub fn walk(job: Job, previous: Previous, keeps_going: Bool, max_folders: Int) -
   // To be checked, a folder has to be opened.
   claim if succeeds {
     every path: List<u8> {
-      if result.has_checked(path) { Drive.open(path) called }
+      if result.has_checked(path) { Drive.open(path, _) called }
     }
   }
 
@@ -86,13 +93,7 @@ pub fn walk(job: Job, previous: Previous, keeps_going: Bool, max_folders: Int) -
     stamp = walk.visit(previous, 0) catch obstacle { fail Unread { path: [], obstacle } }
     walk.enter(previous, stamp)
   } else {
-    Job { path, above, subfolders } = job
-    walk.levels.push(Level {
-      path_size: path.size,
-      depth: above.size,
-      subfolders,
-      path: proof_only(path),
-    })
+    for backlog in reverse job.backlogs { walk.resume(backlog) }
   }
 
   while walk.leg.folders.size < max_folders and walk.listed_size < max_listed_size {
@@ -102,7 +103,7 @@ pub fn walk(job: Job, previous: Previous, keeps_going: Bool, max_folders: Int) -
     }
 
     invariant every path: List<u8> {
-      if walk.leg.has_checked(path) { Drive.open(path) called }
+      if walk.leg.has_checked(path) { Drive.open(path, _) called }
     }
 
     name_start = walk.advance() else break
@@ -119,6 +120,16 @@ pub fn walk(job: Job, previous: Previous, keeps_going: Bool, max_folders: Int) -
 
   walk.leg.rest = walk.remaining_jobs()
   take walk.leg
+}
+
+fn Walk.resume(edit self, backlog: Backlog) {
+  require backlog.depth > 0, (@levels.last()?.path_size else 0) <= backlog.path_size <= @path.size
+  claim every path: List<u8> {
+    is_ahead(@levels, path) == (is_ahead(old @levels, path) or backlog.has(@path, path))
+  }
+
+  Backlog { path_size, depth, subfolders } = backlog
+  @levels.push(Level { path_size, depth, subfolders, path: proof_only(@path[..path_size]) })
 }
 
 // Moves to the next folder, and returns where its name starts in the path.
@@ -179,27 +190,40 @@ fn Walk.remaining_jobs(self) -> List<Job> {
     cut = if is_long { rest.size / 2 + rest[rest.size / 2..].find_or_end('/') + 1 } else { 0 }
     (front, back) = (rest[..cut], rest[cut..])
     proof a_cut_loses_no_subfolder(level.path, rest, cut)
-    @add_job(level, front, edit jobs)
-    @add_job(level, back, edit jobs)
+    joins_last = not is_long and level.path_size > max_cheap_path_size
+    @add_backlog(level, front, joins_last, edit jobs)
+    @add_backlog(level, back, joins_last, edit jobs)
   }
 
   jobs
 }
 
-fn Walk.add_job(self, level: Level, subfolders: [u8], edit jobs: List<Job>) {
+fn Walk.add_backlog(self, level: Level, subfolders: [u8], joins_last: Bool, edit jobs: List<Job>) {
   proved require level.depth > 0, level.path_size <= @path.size
+  proved require every job in jobs { job.goes_through(@path[..level.path_size]) }
+  claim every job in jobs { job.goes_through(@path[..level.path_size]) }
   claim every path: List<u8> {
     any_has(jobs, path)
       == (any_has(old jobs, path) or is_below(@path[..level.path_size], subfolders, path))
   }
 
   if subfolders.is_empty() { return }
-  jobs.push(Job { path: @path[..level.path_size], above: @above[..level.depth], subfolders })
+
+  backlog = Backlog { path_size: level.path_size, depth: level.depth, subfolders }
+  if joins_last and not jobs.is_empty() {
+    jobs[jobs.size - 1].backlogs.push(backlog)
+  } else {
+    jobs.push(Job {
+      path: @path[..level.path_size],
+      above: @above[..level.depth],
+      backlogs: [backlog],
+    })
+  }
 }
 
 // Adds the folder at `path` to the leg, and returns its stamp.
 fn Walk.visit(edit self, previous: Previous, name_start: Size) -> Stamp {
-  claim Drive.open(@path) called
+  claim Drive.open(@path, _) called
   claim if fails {
     identical(@leg, old @leg)
   } else {
@@ -209,7 +233,10 @@ fn Walk.visit(edit self, previous: Previous, name_start: Size) -> Stamp {
   }
 
   // The clock is read before the folder is opened, and again between that and any listing.
-  claim before Drive.open(_) { Clock.now.calls.size == 1 }
+  claim before Drive.open(_, as_of) {
+    Clock.now.calls.size == 1 and Clock.now.calls[0].result == as_of
+  }
+
   claim before Drive.list() { Drive.open.calls.size == 1 and Clock.now.calls.size == 2 }
 
   // The first reading is when it was confirmed, so even a slow drive can't make that too late.
@@ -219,7 +246,7 @@ fn Walk.visit(edit self, previous: Previous, name_start: Size) -> Stamp {
 
   // A folder is either listed now, or gets an old listing that may be reused.
   claim if succeeds and @leg.folders.last() is some(added) {
-    any Drive.open(_) returned answer {
+    any Drive.open(_, _) returned answer {
       answer is :ok(stamp, timekeeper)
         and Clock.now.calls[1].result is some(at)
         and match added.contents {
@@ -233,7 +260,7 @@ fn Walk.visit(edit self, previous: Previous, name_start: Size) -> Stamp {
   }
 
   confirmed_at = Clock.now()
-  check = match Drive.open(@path) {
+  check = match Drive.open(@path, confirmed_at) {
     :ok(stamp, timekeeper) => Check { stamp, timekeeper, at: Clock.now() }
     :failed(reason) => fail Obstacle.failed(reason)
     :timed_out | :canceled | :malformed => panic("a scan has no time limit, and isn't canceled")

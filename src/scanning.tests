@@ -60,12 +60,29 @@ test "a folder's many subfolders are shared out, and keep their order" {
   expect scan([], leg_size: each(1..=4)).folders[1..].map(it => it.path.utf8_lossy()) == subfolders
 }
 
+test "folders with long paths keep their order, though their jobs are joined" (
+  branches: [(u8, u8); 12],
+  leg_size: u8,
+) {
+  var path = ""
+  for (before, after) in branches {
+    for number in 0..before % 3 { Drive.add(["{path}a{number}/", "{path}a{number}/x"]) }
+    for number in 0..after % 6 { Drive.add(["{path}z{number}/", "{path}z{number}/x"]) }
+    path.add("{"m".repeat(250)}/")
+    Drive.add([path])
+  }
+
+  found = scan([], leg_size: 1 + leg_size % 12).paths()
+  expect found == scan([], leg_size: 999).paths() and found.sorted() == Drive.visible_paths()
+}
+
 test "a leg ends early after a large listing" {
   Drive.add(["a/", "b/", "c/"])
   Drive.list.answer_next(:ok(Names { packed: concat(["a/b/c/", "x\0".repeat(max_listed_size)]) }))
   leg = walk(Job {}, Previous(0), keeps_going: false, max_folders: 9)
   expect leg.folders.size == 1
-  expect leg.rest.map(job => job.subfolders.utf8_lossy()) == ["a/b/", "c/"]
+  expect leg.rest.map(job => job.backlogs.map(it => it.subfolders.utf8_lossy()))
+    == [["a/b/"], ["c/"]]
 }
 
 test "a folder that can't be opened is reported, and the scan goes on" {

@@ -9,8 +9,21 @@ pub spec fn is_below(parent: [u8], subfolders: [u8], path: [u8]) -> Bool {
   path == parent + subfolders[..end + 1] or is_below(parent, subfolders[end + 1..], path)
 }
 
+pub spec fn Backlog.has(self, job_path: [u8], path: [u8]) -> Bool {
+  @path_size <= job_path.size and is_below(job_path[..@path_size], @subfolders, path)
+}
+
 pub spec fn Job.has(self, path: [u8]) -> Bool {
-  if @above.is_empty() { path == @path } else { is_below(@path, @subfolders, path) }
+  if @above.is_empty() {
+    path == @path
+  } else {
+    any backlog in @backlogs { backlog.has(@path, path) }
+  }
+}
+
+// Whether the job could take on a backlog of the folder at `path`.
+spec fn Job.goes_through(self, path: [u8]) -> Bool {
+  not @above.is_empty() and path.size <= @path.size and @path[..path.size] == path
 }
 
 pub spec fn any_has(jobs: [Job], path: [u8]) -> Bool {

@@ -66,7 +66,7 @@ fn Scan.visit_subfolders(edit self, previous: Previous, parent: Size, keeps_goin
 
 fn Scan.visit(edit self, previous: Previous, parent: Size?, name: [u8], path: [u8]) {
   confirmed_at = Clock.now()
-  check = match Drive.open(path) {
+  check = match Drive.open(path, Clock.now()) {
     :ok(stamp, timekeeper) => Check { stamp, timekeeper, at: Clock.now() }
     :failed(reason) => fail Obstacle.failed(reason)
     :timed_out | :canceled | :malformed => panic("a scan has no time limit, and isn't canceled")
