@@ -134,14 +134,7 @@ fn copy_each(
       }
   }
 
-  for done, twin in twins {
-    invariant if reader.is_intact {
-      adds_only_copies(old builder.added, builder.added, sources, previous, reader.saved, twins)
-        and every earlier in twins[..done] {
-          any loose in builder.added { is_copy(loose, sources, previous, reader.saved, earlier) }
-        }
-    }
-
+  for twin in twins {
     names = names_of(sources, previous, edit reader, twin.listing)
     builder.add(Loose { basis: previous.listings[twin.listing].basis, names, owner: twin.owner })
   }

@@ -53,8 +53,6 @@ proof fn lined_up_parts_are_a_match(parts: [Part], fragment: [u8], key: [u8], fi
   require are_parts_of(parts, fragment), lines_up(parts, key, first)
   claim key.contains(fragment)
 
-  prove parts[0].lies_at(key, first)
-
   if parts.size > 1 { lined_up_parts_join(parts, fragment, key, first, parts.size) }
 }
 
