@@ -263,6 +263,18 @@ test "a refresh adds to an index that's mostly still good" with scenarios {
   })
 }
 
+test "an index that's narrowed to a subfolder keeps none of the other names" with scenarios {
+  with_share(() => {
+    for number in 0..20 { write_file("share/2026/{number} {"long".repeat(20)}", "") }
+    write_file("share/secret", "")
+    wait(1m)
+    _ = run_refresh()
+    expect read_file_bytes("index")?.contains("secret") == true
+    expect run_command("refresh index share/2026").exit_code == 0
+    expect read_file_bytes("index")?.contains("secret") == false
+  })
+}
+
 test "whatever stops a refresh, the index is the old one or the new one" with scenarios {
   with_any_stale_index(() => check_all_or_nothing("refresh index share", reads: probes))
 }
