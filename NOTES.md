@@ -11,6 +11,15 @@
 - **Should any invisible character be ignored?** We keep them all, as we do U+202E, and the Arabic
   tatweel too. So a soft hyphen or a direction mark in the middle of a name's word stops a fragment that's
   typed without it from matching across it.
+- **Should every name that has gone leave the index's bytes at once?** Whoever can read a shared index can
+  still find in its bytes the names of a folder that was moved into a private one, or into a private one's
+  place, though no search shows them. Clearing them would have most refreshes rewrite the whole file.
+- **Should a refresh refuse a tree that has become empty?** A drive that isn't mounted looks like that. We
+  save an empty index with no warning, so searches find nothing until the drive is back and listed again.
+- **Should a drive be trusted if its listings can change while its times don't?** We go by the kind of file
+  system alone. But unlocking an encrypted folder (fscrypt) changes its names, an SMB server may hide the
+  names that a user can't read, and NFS with `nocto` may answer from its cache. There an old listing could
+  be reused and called confirmed. None of those has been tried.
 
 ## Rules that must always hold
 1. If a name had my fragment in it at the last refresh, a search finds it, and it finds nothing else.
@@ -19,9 +28,9 @@
 4. Every subfolder is checked, even if its parent hasn't changed.
 5. A result never says that it was confirmed later than it really was.
 6. No name can control my terminal, fake a line of results or be printed as another name's bytes.
-7. A refresh changes nothing but the index. If it fails or is killed, the old index still works, and
-   a damaged index is reported and never believed.
-8. Folding drops nothing but accents, and merges only what README.md lists. Words that were folded in
+7. A refresh changes nothing but the index and its temporary copy. If it fails or is killed, the old
+   index still works, and a damaged index is reported and never believed.
+8. Folding drops nothing but accents, and merges just what README.md lists. Words that were folded in
    another way are never believed.
 
 ## Other rules
@@ -40,10 +49,9 @@
   folders.
 - A refresh refuses to replace a file that doesn't begin as an index does, unless it's empty. It makes
   a damaged index again, with a warning.
-- An index holds one tree, so refreshing it with another FOLDER replaces its contents. A drive that
-  isn't mounted looks like an empty folder.
+- An index holds one tree, so refreshing it with another FOLDER replaces its contents.
 - Names that have gone may stay in the index's bytes. But a refresh clears them all out if it's given
-  another FOLDER, or if it's denied a folder that the last refresh wasn't.
+  another FOLDER, or if it's denied a path that the last refresh wasn't.
 - A refresh leaves a hard link to the old index as it was.
 - A search isn't stopped by damage to a part of the index that it doesn't need, or to just one of the
   header's two copies.

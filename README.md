@@ -45,7 +45,8 @@ is 1. If the drive itself fails, the refresh exits with 2 and keeps the old inde
 `--keep-going`. Searches can run during a refresh.
 
 A new index is private to you, since it shows every name that you can list. To share it, `chmod` it.
-Refreshes keep its mode.
+Refreshes keep its mode. One that's interrupted may leave a hidden file beside it, `.INDEX.….saving~`,
+which the next one removes.
 
 A refresh usually adds its changes to the end of the index, and rewrites the file when half of it
 would be waste. So the file can be twice the size of a new one, and its bytes can still hold names that
@@ -72,14 +73,15 @@ index of them takes 108 MB. `bench/day.py` makes such a tree, and times a workin
 The index keeps each distinct word of the names once, with its three-byte pieces and the names that have
 it, so a search reads only the names that it prints. Names are kept in segments that don't say where
 their folders are, so a refresh can keep most of those as they are. Nearly all of its time goes on
-opening each folder.
+opening each folder. That's slower thousands of levels down: a tree 10,000 deep takes about 9 s.
 
 ## How it's checked
 **Searching.** Proved: in each segment of the index, a name matches exactly when its folded form contains
 the folded fragment, and it isn't marked as gone. Each match is counted once, nothing else is offered for
 ranking, and all are offered if they fit in the limit. That covers the lookup of pieces, words and postings.
-- It supposes that the segment's tables, as they're read, describe its names (`Dictionary.describes`). That
-  the writer is given each word of a folded name is proved. That it makes such tables is only tested.
+- It supposes that the segment's tables, as they're read, describe its names (`Dictionary.describes`).
+  Writing them is only tested: that every name is put in, and is folded just as a fragment is.
+- It says nothing of a search that fails. That a sound index isn't called damaged is only tested.
 - Only tested: ranking, joining the segments' matches, which names are marked as gone, and each result's
   path and time. The tests compare them with a look at every path, and with the first version, in src/v1/.
 - An index from the first version, or with another folding, is searched by a plain matcher, of which the
@@ -95,7 +97,8 @@ A segment whose recorded folding isn't this build's is never searched by its wor
   however far off a server's clock is. That assumes what NOTES.md says about clocks. The rule does allow
   reuse once a folder has been still for long enough.
 - Each folder that's visited is listed, or is matched with an old listing that the rule allows. Its
-  "confirmed" time is read before the drive is asked about it.
+  "confirmed" time is read before the drive is asked about it. That the path is followed in that second
+  or later is only tested.
 - A folder whose listing is reused gets that listing's names. It owns the listing in a segment that's kept,
   or else just those names are passed to the writer of a new one. No other old names get an owner.
 - Only tested: that names, counts, times, subfolders and owners are read back as they were written, and
@@ -115,17 +118,18 @@ since it was made.
 - So is the last step, that the two indexes print the same results in the same order. The tests make random
   changes to a fake drive with a coarse, wrong clock, and change a real tree during refreshes.
 
-**Writing.** Proved: a refresh writes to no file but the index, and a search changes none. When a refresh
-adds to an index in place:
+**Writing.** Proved: a refresh writes to no file but the index and its temporary copy, and a search changes
+none. When a refresh adds to an index in place:
 - It has locked the file, and then seen that it's still the size that it was when it was read.
 - It writes only past that end, or over the header's two copies.
 - The header is written last, after the chunks, the root and the spare copy have been written and synced.
   It leads to that root, and is synced before the append counts as done.
 - Only tested: that this order, or replacing the whole file, leaves a usable index after a kill, a power
-  cut or a failing disk, and beside a search or a second refresh.
+  cut or a failing disk, and beside a search or a second refresh. So is clearing out the names of a folder
+  that has become private.
 
 **Printing.** Proved: an escaped path has no ASCII control bytes, and the original bytes can be read back
-from it. That invisible Unicode characters are escaped is only tested.
+from it. Only tested: that every printed path is escaped, and that invisible Unicode characters are too.
 
 Which drives are trusted is only tested. Only ext4 was tried for real, and network drives only as fakes.
 
