@@ -153,6 +153,21 @@ test "a search that finds nothing says how far to trust that" with scenarios {
   })
 }
 
+// Returns the paths below the share that a search prints.
+fn found(fragment: Str) -> List<Text> {
+  run_search("'{fragment}'").stdout.lines().map(line => Text(line.cut_text("/share/").1 else line))
+}
+
+test "an accent alone finds just the names that have it" with scenarios {
+  with_share(() => {
+    write_file("share/cafe\u{301}", "")
+    _ = run_refresh()
+    expect found("\u{301}") == ["cafe\u{301}"]
+    expect run_search("\u{300}")
+      == CommandResult { exit_code: 1, stderr: "qfi: no name matched as of 2027-03-01T09:01:00Z\n" }
+  })
+}
+
 test "odd bytes are escaped in results and in warnings" with scenarios {
   with_share(() => {
     write_file("share/odd\n\u{1b}[2J/x", "")
