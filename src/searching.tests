@@ -79,6 +79,8 @@ table Letter | text: Str | plain: Str {
   capital    | "A"       | "a"
   accented   | "é"       | "e"
   dot        | "."       | "."
+  acute      | "\u{301}" | ""
+  grave      | "\u{300}" | ""
 }
 
 type Word = List<Letter> where 1 <= it.size <= 6
@@ -91,14 +93,19 @@ fn model_search(paths: [Text], fragment: Str) -> List<Text> {
   var ranked = List<(Int, Int, Int, List<Text>, Text)>()
   for path in paths {
     parts = path.trim_suffix("/").split('/').map(part => Text(part))
-    name = model_fold(parts[parts.size - 1])
-    fits = [
-      name == wanted,
-      name.cut_last('.').0 == wanted,
-      name.starts_with(wanted),
-      name.contains(".{wanted}"),
-      name.contains(wanted),
-    ]
+    exact_name = parts[parts.size - 1]
+    name = model_fold(exact_name)
+    fits: List<Bool> = if wanted.is_empty() {
+      [exact_name.contains(fragment)]
+    } else {
+      [
+        name == wanted,
+        name.cut_last('.').0 == wanted,
+        name.starts_with(wanted),
+        name.contains(".{wanted}"),
+        name.contains(wanted),
+      ]
+    }
 
     if fits.find(true) is some(fit) { ranked.push((fit, name.size, parts.size, parts, "/{path}")) }
   }
@@ -112,7 +119,7 @@ fn model_fold(name: Str) -> Text {
   plain
 }
 
-test "a search agrees with a look at every path" (
+test "a search of either layout agrees with a look at every path" (
   entries: List<(u8, Word, Bool)>,
   other: Word,
   limit: u8,
@@ -124,18 +131,24 @@ test "a search agrees with a look at every path" (
     if is_folder { folders.push("{path}/") }
   }
 
-  saved = index_of([])
+  plain_save.save("plain", "/", plain_scan.scan([]), page_size: 3)
+  (saved, plain_index) = (index_of([]), v1.Index(io.open("plain")))
   paths = Drive.visible_paths()
-  var fragments: List<Text> = [spell(other)]
+  var fragments: List<Text> = [spell(other)] + Letter.all.map(letter => spell([letter]))
   for (_, word, _) in entries.first_items(4) {
     for start in 0..word.size { fragments.push(spell(word[start..])) }
   }
 
   for fragment in fragments {
     expected = model_search(paths, fragment)
-    answer = search(saved, fragment, Int(limit) + 1)
-    expect answer.total == expected.size
-    expect paths_of(answer) == expected.first_items(Int(limit) + 1)
+    most = Int(limit) + 1
+    for answer in [
+      search(saved, fragment, most),
+      plain_searching.search(plain_index, fragment, most),
+    ] {
+      expect answer.total == expected.size
+      expect paths_of(answer) == expected.first_items(most)
+    }
   }
 }
 
