@@ -40,8 +40,7 @@
 - A folder that's mounted inside itself is reported and skipped.
 - Paths are absolute, with links resolved as they were at the last refresh.
 - A result's time is when the folder that holds it was last checked, rounded down to a second.
-- A fragment may be as short as one byte. It's never matched across a `/` in a path. One that's nothing
-  but accents matches every name.
+- A fragment may be as short as one byte. It's never matched across a `/` in a path.
 - A byte that isn't UTF-8 matches only that odd byte, and not a part of a valid character.
 - A word starts after any ASCII character that isn't a letter or a digit. A name's length, for ranking,
   is its bytes once it's folded, and a byte that isn't UTF-8 counts as two.

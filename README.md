@@ -24,6 +24,8 @@ It exits with 1 if nothing matched, and 2 if it failed. Put `--` before a fragme
   - Curly quotes and primes, long dashes and the minus sign, and spaces of any width are made plain.
   - So are ligatures, the shaped forms of Hebrew and Arabic letters, full-width forms, the digits of several
     scripts, and letters such as ø, ł, æ and ß. src/matching.tests lists those letters, quotes and dashes.
+- A fragment that folds to nothing, such as an accent alone, matches just the names that contain its exact
+  bytes. That search reads every name, so it's slower, and its matches are ranked by the ties below alone.
 - The whole name ranks first, then all but the extension, the start of the name, the start of a
   word, and anywhere else. Ties go to the shorter name, the shallower path, and then the path's order.
 - A folder's path ends with `/`. A backslash is shown as `\\`, and any byte that isn't part of a
@@ -85,7 +87,8 @@ ranking, and all are offered if they fit in the limit. That covers the lookup of
 - Only tested: ranking, joining the segments' matches, which names are marked as gone, and each result's
   path and time. The tests compare them with a look at every path, and with the first version, in src/v1/.
 - An index from the first version, or with another folding, is searched by a plain matcher, of which the
-  same "exactly when" is proved. That it's given the right names is only tested.
+  same "exactly when" is proved. So is any index for a fragment that folds to nothing, and then it's proved
+  to match exactly the names with those bytes. That it's given the right names is only tested.
 
 **Folding.** Proved: the step that folds a character drops none but a nonspacing mark, such as an accent.
 A segment whose recorded folding isn't this build's is never searched by its words, or kept by a refresh.

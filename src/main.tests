@@ -154,8 +154,9 @@ test "a search that finds nothing says how far to trust that" with scenarios {
 }
 
 // Returns the paths below the share that a search prints.
-fn found(fragment: Str) -> List<Text> {
-  run_search("'{fragment}'").stdout.lines().map(line => Text(line.cut_text("/share/").1 else line))
+fn found(fragment: Str, index: Str = "index") -> List<Text> {
+  lines = run_command("search {index} '{fragment}'").stdout.lines()
+  lines.map(line => Text(line.cut_text("/here/share/").1 else line))
 }
 
 test "an accent alone finds just the names that have it" with scenarios {
@@ -228,12 +229,13 @@ test "however the index and the tree are named, a refresh finds just what was th
       expected.push("index")
     }
 
-    expect run_command("refresh {index} {top}").exit_code == 0
+    result = run_command("refresh {index} {top}")
+    expect result.exit_code == 0 and result.stdout.starts_with("{expected.size} names ")
 
-    // An accent alone matches every name.
-    lines = run_command("search share/index \u{301}").stdout.lines()
-    expect lines.map(line => Text(line.cut_text("/here/share/").1 else "")).sorted()
-      == expected.sorted()
+    // Each of the names has one of these.
+    var paths = ["2", "x", "n"].flat_map(fragment => found(fragment, "share/index")).sorted()
+    paths.dedup()
+    expect paths == expected.sorted()
   })
 }
 

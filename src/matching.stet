@@ -121,6 +121,21 @@ pub fn KeyMaker.make(edit self, name: [u8], edit key: List<u8>) {
 // From best to worst.
 pub type Fit = whole_name | all_but_extension | start_of_name | start_of_word | inside_word
 
+// What a search looks for.
+pub type Query { fragment: [u8], pub readonly key: List<u8> }
+
+pub fn Query.new(fragment: [u8]) -> Query { Query { fragment, key: search_key(fragment) } }
+
+// Every name's key contains an empty one. So a fragment that folds to nothing is looked for as it
+// was typed, and all its matches fit equally well.
+pub fn Query.fit(self, name: [u8], name_key: [u8]) -> Fit? {
+  claim (result is not none)
+    == if @key.is_empty() { name.contains(@fragment) } else { name_key.contains(@key) }
+
+  if not @key.is_empty() { return fit_of(name_key, @key) }
+  if name.contains(@fragment) { :inside_word } else { none }
+}
+
 // Both arguments are search keys.
 pub fn fit_of(name: [u8], fragment: [u8]) -> Fit? {
   claim (result is not none) == name.contains(fragment)

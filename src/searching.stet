@@ -3,7 +3,7 @@ import ./answers { Answer, Hit }
 import ./finding { has_match, plan }
 import ./folder_pages { PageCursor }
 import ./index { Index, OwnedSegment, Root }
-import ./matching { KeyMaker, fit_of, search_key }
+import ./matching { KeyMaker, Query }
 import ./owners { Owner, Ownership }
 import ./shortlists { Score, Shortlist, score_of }
 import ./tables { Reader }
@@ -15,10 +15,10 @@ data Match { score: Score, owner: Owner, segment: Size, name: Size, rank: Size =
 pub fn search(index: Index, fragment: [u8], limit: Int) -> Answer {
   require limit > 0
 
-  wanted = search_key(fragment)
+  query = Query(fragment)
   var reader = Reader(index.file), shortlist = Shortlist<(Size, Size)>(limit), total = 0
   for segment, owned in index.root.segments {
-    matches = matches_in(owned, edit reader, wanted, limit)
+    matches = matches_in(owned, edit reader, query, limit)
     total += matches.total
     for candidate in matches.best { shortlist.add(candidate.score, (segment, candidate.item)) }
   }
@@ -48,11 +48,11 @@ pub fn search(index: Index, fragment: [u8], limit: Int) -> Answer {
   answer
 }
 
-fn matches_in(owned: OwnedSegment, edit reader: Reader, wanted: [u8], limit: Int) -> Matches {
-  if owned.segment.needs_refolding() {
-    matches_by_reading(owned, edit reader, wanted, limit)
+fn matches_in(owned: OwnedSegment, edit reader: Reader, query: Query, limit: Int) -> Matches {
+  if owned.segment.needs_refolding() or query.key.is_empty() {
+    matches_by_reading(owned, edit reader, query, limit)
   } else {
-    matches_by_dictionary(owned, edit reader, wanted, limit)
+    matches_by_dictionary(owned, edit reader, query.key, limit)
   }
 }
 
@@ -62,7 +62,7 @@ fn matches_by_dictionary(
   wanted: [u8],
   limit: Int,
 ) -> Matches {
-  proved require not owned.segment.needs_refolding()
+  proved require not owned.segment.needs_refolding(), not wanted.is_empty()
   claim if succeeds { result.reports_its_names(limit) }
 
   // A name that hasn't gone matches exactly when its key contains the fragment's.
@@ -86,11 +86,11 @@ fn matches_by_dictionary(
   found.run(segment.dictionary.postings, edit reader, gone, limit)
 }
 
-// Does without the segment's dictionary. That's slow, but only until the next refresh.
+// Does without the segment's dictionary, which is slow.
 fn matches_by_reading(
   owned: OwnedSegment,
   edit reader: Reader,
-  wanted: [u8],
+  query: Query,
   limit: Int,
 ) -> Matches {
   OwnedSegment { segment, ownership } = owned
@@ -99,7 +99,7 @@ fn matches_by_reading(
   var best = Shortlist<Size>(limit), total = 0, keys = KeyMaker(), key = List<u8>()
   segment.each_name(edit reader, names, (position, entry) => {
     keys.make(entry.name, edit key)
-    fit = fit_of(key, wanted) else return
+    fit = query.fit(entry.name, key) else return
     best.add(score_of(fit, key.size), names[position])
     total += 1
   })

@@ -263,10 +263,10 @@ test "a refreshed index answers as a new one does, however it's cut up and whate
     io.remove("index")
     _ = refresh_index(sizes: Sizes {})
 
-    // An accent alone matches every name.
-    expect paths_of(search(refreshed, "\u{301}", 999)).sorted()
+    // Every name contains the empty fragment.
+    expect paths_of(search(refreshed, "", 999)).sorted()
       == Drive.visible_paths().map(path => "/{path}")
-    for fragment in ["\u{301}", "plan", "e.", " "] {
+    for fragment in ["", "\u{301}", "plan", "e.", " "] {
       expect paths_of(search(refreshed, fragment, 999))
         == paths_of(search(open_index(), fragment, 999))
     }

@@ -1,7 +1,7 @@
 // Searches an index in the first layout. Tests also use it as the plain version of a search.
 import ../answers { Answer, Hit }
 import ./index { Index }
-import ../matching { Fit, fit_of, search_key }
+import ../matching { Query, search_key }
 
 // The fields are compared in order, and less is better. An earlier name in the index is nearer the
 // top of the tree, or else earlier by path.
@@ -14,13 +14,13 @@ data Match { rank: Rank, folder: Size, name: List<u8>, is_folder: Bool }
 pub fn search(index: Index, fragment: [u8], limit: Int) -> Answer {
   require limit > 0
 
-  wanted = search_key(fragment)
+  query = Query(fragment)
   var best = Heap<Match>(), total = 0
   for page_number in 0..index.summary.page_count {
     for run in index.page(page_number).runs {
       for entry in run.names.entries() {
         key = search_key(entry.name)
-        fit = fit_of(key, wanted) else continue
+        fit = query.fit(entry.name, key) else continue
         rank = Rank { fit: Int(fit), key_size: key.size, order: total }
         total += 1
         if best.size == limit and best.peek() is some(worst) and worst.rank < rank { continue }
