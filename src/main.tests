@@ -159,13 +159,41 @@ fn found(fragment: Str, index: Str = "index") -> List<Text> {
   lines.map(line => Text(line.cut_text("/here/share/").1 else line))
 }
 
+const no_match = CommandResult {
+  exit_code: 1,
+  stderr: "qfi: no name matched as of 2027-03-01T09:01:00Z\n",
+}
+
 test "an accent alone finds just the names that have it" with scenarios {
   with_share(() => {
     write_file("share/cafe\u{301}", "")
     _ = run_refresh()
     expect found("\u{301}") == ["cafe\u{301}"]
-    expect run_search("\u{300}")
-      == CommandResult { exit_code: 1, stderr: "qfi: no name matched as of 2027-03-01T09:01:00Z\n" }
+    expect run_search("\u{300}") == no_match
+  })
+}
+
+test "a character that nobody can see doesn't hide a name" with scenarios {
+  with_share(() => {
+    for name in [
+      "Screenshot \u{200e}07.\u{200e}01.\u{200e}2027.png",
+      "Jahres\u{ad}bericht.pdf",
+      "old/zero\u{200b}width.txt",
+      "inv\u{202e}fdp.exe",
+      "\u{200b}",
+    ] {
+      write_file("share/{name}", "")
+    }
+
+    _ = run_refresh()
+    screenshot = `Screenshot \xe2\x80\x8e07.\xe2\x80\x8e01.\xe2\x80\x8e2027.png`
+    expect found("07.01.2027") == [screenshot] and found("\u{200e}") == [screenshot]
+    expect found("jahresbericht") == [`Jahres\xc2\xadbericht.pdf`]
+    expect found("zerowidth") == [`old/zero\xe2\x80\x8bwidth.txt`]
+    expect found("\u{200b}") == [`\xe2\x80\x8b`, `old/zero\xe2\x80\x8bwidth.txt`]
+    for fragment in ["\u{301}", "\u{200f}", "invfdp", "zero width"] {
+      expect run_search("'{fragment}'") == no_match
+    }
   })
 }
 

@@ -241,6 +241,15 @@ test "an index that doesn't record its folding is searched by today's" {
     == ["/share/plan.txt", "/share/plan\u{202e}fdp.exe"]
 }
 
+// The version that wrote this kept soft hyphens and zero-width spaces in its words.
+const index_with_invisibles: [u8] = embed "samples/kept-invisibles.qfi"
+
+test "an index that kept invisible characters is searched without them" {
+  io.save("index", index_with_invisibles)
+  expect paths_of(search(open_index(), "jahresbericht", 9)) == ["/share/Jahres\u{ad}bericht.pdf"]
+  expect paths_of(search(open_index(), "\u{200b}", 9)) == ["/share/zero\u{200b}width.txt"]
+}
+
 test "a refreshed index answers as a new one does, however it's cut up and whatever is private" (
   seed: u32,
 ) {
