@@ -64,8 +64,8 @@ test "a KeyMaker makes the plain keys" (names: List<(List<u8>, Text, List<u8>)>)
   }
 }
 
-test "a character that's invisible, or only stretches a word, matches just itself" {
-  char = each("\u{202e}", "\u{200e}", "\u{2066}", "\u{61c}", "\u{ad}", "\u{640}")
+test "an invisible character that README.md doesn't list matches just itself" {
+  char = each("\u{202d}", "\u{202e}", "\u{2061}", "\u{206a}", "\u{180e}", "\u{e0100}")
   expect fit("plan", char) is none
   expect fit("plan{char}fdp.exe", char) == :inside_word
 }
@@ -109,9 +109,25 @@ const look_alikes: [(Str, Str)] = [
 ]
 
 fn plain_form(text: Str) -> Text {
-  bare = unicode.nfkd(text).char_list().filter(char => not is_listed_accent(char))
+  bare = unicode.nfkd(text).char_list().filter(char => not is_listed_as_dropped(char))
   unicode.fold_full(bare.map(char => "{char}").join(""))
 }
+
+fn is_listed_as_dropped(char: Char) -> Bool {
+  is_listed_accent(char) or listed_invisibles.any(((first, last)) => first <= Int(char) <= last)
+}
+
+const listed_invisibles: [(Int, Int)] = [
+  (0xad, 0xad),
+  (0x61c, 0x61c),
+  (0x640, 0x640),
+  (0x200b, 0x200f),
+  (0x202a, 0x202c),
+  (0x2060, 0x2060),
+  (0x2066, 0x2069),
+  (0xfe00, 0xfe0f),
+  (0xfeff, 0xfeff),
+]
 
 // Those of Latin, Greek and Cyrillic, and then the vowel marks of Hebrew and of Arabic.
 fn is_listed_accent(char: Char) -> Bool {
@@ -160,7 +176,7 @@ test "a byte that isn't UTF-8 matches itself, and no other byte or character" {
 // What else README.md lets someone type for this character, going by Unicode's own tables.
 fn other_spellings(char: Char) -> List<Text> {
   // The Greek subscript iota is an accent, though it has a capital.
-  if is_listed_accent(char) { return [""] }
+  if is_listed_as_dropped(char) { return [""] }
 
   cases = [unicode.lower_char(char), unicode.upper_char(char), unicode.title_char(char)]
   var spellings = cases.filter(other => other != char).map(other => "{other}")
@@ -198,4 +214,18 @@ test "quotes, dashes, spaces and letters that are hard to type are found by plai
   }
 
   expect search_key("\u{a0}\u{202f}\u{3000}Ａﬁ\u{663}") == "   afi3".bytes
+}
+
+test "a name is found whole when it's typed without the characters that are dropped" (
+  parts: List<(Text, u8, u8)>,
+) {
+  var name = "", typed = ""
+  for (text, range, offset) in parts {
+    (first, last) = listed_invisibles[Int(range) % listed_invisibles.size]
+    char = Char.of(u32(first + Int(offset) % (last - first + 1))) else panic("they're characters")
+    name.add("{text}{char}")
+    typed.add(text)
+  }
+
+  expect fit(name, typed) == :whole_name and fit(typed, name) == :whole_name
 }

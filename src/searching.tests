@@ -73,14 +73,16 @@ test "a folder that's mounted in two places is found in both" {
 }
 
 // With so few letters, names often share pieces. The model folds them by `plain`.
-table Letter | text: Str | plain: Str {
-  a          | "a"       | "a"
-  b          | "b"       | "b"
-  capital    | "A"       | "a"
-  accented   | "é"       | "e"
-  dot        | "."       | "."
-  acute      | "\u{301}" | ""
-  grave      | "\u{300}" | ""
+table Letter | text: Str  | plain: Str {
+  a          | "a"        | "a"
+  b          | "b"        | "b"
+  capital    | "A"        | "a"
+  accented   | "é"        | "e"
+  dot        | "."        | "."
+  acute      | "\u{301}"  | ""
+  grave      | "\u{300}"  | ""
+  zero_width | "\u{200b}" | ""
+  override   | "\u{202e}" | "\u{202e}"
 }
 
 type Word = List<Letter> where 1 <= it.size <= 6
