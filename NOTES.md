@@ -8,9 +8,6 @@
   refreshes before its listing is reused.
 - **What should a search show below a folder that can no longer be read?** Old names with an old
   "confirmed" time might be useful, but a new index wouldn't have them. We drop them, and say so.
-- **Should any invisible character be ignored?** We keep them all, as we do U+202E, and the Arabic
-  tatweel too. So a soft hyphen or a direction mark in the middle of a name's word stops a fragment that's
-  typed without it from matching across it.
 - **Should every name that has gone leave the index's bytes at once?** Whoever can read a shared index can
   still find in its bytes the names of a folder that was moved into a private one, or into a private one's
   place, though no search shows them. Clearing them would have most refreshes rewrite the whole file.
@@ -30,8 +27,8 @@
 6. No name can control my terminal, fake a line of results or be printed as another name's bytes.
 7. A refresh changes nothing but the index and its temporary copy. If it fails or is killed, the old
    index still works, and a damaged index is reported and never believed.
-8. Folding drops nothing but accents, and merges just what README.md lists. Words that were folded in
-   another way are never believed.
+8. Folding drops and merges just what README.md lists, so typing a name without those characters finds
+   it. Words that were folded in another way are never believed.
 
 ## Other rules
 - A link is indexed by its own name and never followed, except as the FOLDER that's given.

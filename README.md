@@ -19,15 +19,17 @@ It exits with 1 if nothing matched, and 2 if it failed. Put `--` before a fragme
 
 - The fragment is looked for in each file's or folder's own name, once both are *folded*:
   - Case is ignored in every script. So are the usual accents of Latin, Greek and Cyrillic, and the vowel
-    marks of Hebrew and Arabic. Nothing else is dropped, so an invisible character such as U+202E matches
-    only itself.
+    marks of Hebrew and Arabic.
+  - These are dropped too: the soft hyphen U+00AD, U+061C, the tatweel U+0640, U+200B to U+200F, U+202A to
+    U+202C, U+2060, U+2066 to U+2069, U+FE00 to U+FE0F, and U+FEFF. Nothing else is, so any other invisible
+    character, such as U+202D or U+202E, matches only itself.
   - Curly quotes and primes, long dashes and the minus sign, and spaces of any width are made plain.
   - So are ligatures, the shaped forms of Hebrew and Arabic letters, full-width forms, the digits of several
     scripts, and letters such as ø, ł, æ and ß. src/matching.tests lists those letters, quotes and dashes.
 - A fragment that folds to nothing, such as an accent alone, matches just the names that contain its exact
   bytes. That search reads every name, so it's slower, and its matches are ranked by the ties below alone.
 - The whole name ranks first, then all but the extension, the start of the name, the start of a
-  word, and anywhere else. Ties go to the shorter name, the shallower path, and then the path's order.
+  word, and anywhere else. Ties go to the shorter folded name, the shallower path, and then the path's order.
 - A folder's path ends with `/`. A backslash is shown as `\\`, and any byte that isn't part of a
   visible character as `\xHH`. Bash's `printf %b` undoes that.
 
@@ -90,8 +92,9 @@ ranking, and all are offered if they fit in the limit. That covers the lookup of
   same "exactly when" is proved. So is any index for a fragment that folds to nothing, and then it's proved
   to match exactly the names with those bytes. That it's given the right names is only tested.
 
-**Folding.** Proved: the step that folds a character drops none but a nonspacing mark, such as an accent.
-A segment whose recorded folding isn't this build's is never searched by its words, or kept by a refresh.
+**Folding.** Proved: the step that folds a character drops those on qfi's list of invisible ones, and no
+other but a nonspacing mark, such as an accent. A segment whose recorded folding isn't this build's is never
+searched by its words, or kept by a refresh.
 - Only tested: that folding ignores all that's listed above, and no more. The tests try every character.
 - The record is a 32-bit checksum of how every character folds, which is worked out as qfi is built.
 

@@ -3,7 +3,8 @@ import crc
 import text_search
 import unicode
 
-// The form in which names and fragments are compared: lower case, with no accents.
+// The form in which names and fragments are compared: lower case, with no accents and none of the
+// invisible characters that ordinary names pick up.
 pub fn search_key(name: [u8]) -> List<u8> {
   if name.is_ascii() { return name.lower_ascii() }
 
@@ -49,10 +50,13 @@ fn is_shaped(char: Char) -> Bool {
   }
 }
 
-// The library also drops invisible characters, such as U+202E, which can disguise an extension.
+// The library would also drop such characters as U+202E, which can disguise an extension.
 fn fold(char: Char) -> Text {
-  // Nothing but an accent is dropped, whatever the library does.
-  claim if result.is_empty() { is_accent(char) }
+  // These are dropped, and otherwise nothing but an accent, whatever the library does.
+  claim if is_ignored(char) { result.is_empty() }
+  claim if result.is_empty() { is_ignored(char) or is_accent(char) }
+
+  if is_ignored(char) { return "" }
 
   folded = text_search.fold("{usual_form(char)}")
   if folded.is_empty() and not is_accent(char) { "{char}" } else { folded }
@@ -71,6 +75,16 @@ fn usual_form(char: Char) -> Char {
 }
 
 fn is_accent(char: Char) -> Bool { unicode.category(char) is :nonspacing_mark }
+
+fn is_ignored(char: Char) -> Bool {
+  match Int(char) {
+    0xad | 0x200b..=0x200d | 0x2060 | 0xfeff => true  // hints on where to break or join
+    0x61c | 0x200e | 0x200f | 0x202a..=0x202c | 0x2066..=0x2069 => true  // direction marks
+    0x640 => true  // the tatweel, which only stretches an Arabic word
+    0xfe00..=0xfe0f => true  // variation selectors
+    else => false
+  }
+}
 
 // Tells this build's folding from any other's. It's worked out from every character's key as the
 // program is built, so it changes by itself when the libraries or `search_key` do.
