@@ -1,27 +1,15 @@
 # Notes
 
 ## Open questions
-- **How long is a clock tick, and whose clock is it?** SPEC.md doesn't say, and a file server's clock
-  needn't agree with ours. We assume that a change gets a time that's at most 3 seconds behind the
-  drive's clock, and that neither clock is reset between a change and the listings that follow it. A
-  server's clock is never compared with ours, so there a new or changed folder is listed by two
-  refreshes before its listing is reused.
-- **What should a search show below a folder that can no longer be read?** Old names with an old
-  "confirmed" time might be useful, but a new index wouldn't have them. We drop them, and say so.
-- **Should every name that has gone leave the index's bytes at once?** Whoever can read a shared index can
-  still find in its bytes the names of a folder that was moved into a private one, or into a private one's
-  place, though no search shows them. Clearing them would have most refreshes rewrite the whole file.
 - **Should a refresh refuse a tree that has become empty?** A drive that isn't mounted looks like that. We
   save an empty index with no warning, so searches find nothing until the drive is back and listed again.
-- **Should a drive be trusted if its listings can change while its times don't?** We go by the kind of file
-  system alone. But unlocking an encrypted folder (fscrypt) changes its names, an SMB server may hide the
-  names that a user can't read, and NFS with `nocto` may answer from its cache. There an old listing could
-  be reused and called confirmed. None of those has been tried.
 
 ## Rules that must always hold
 1. If a name had my fragment in it at the last refresh, a search finds it, and it finds nothing else.
 2. On a still tree, a refreshed index gives the same answers as a new one, apart from their times.
-3. A folder that changed within the same clock tick as its last listing is always listed again.
+3. A folder that changed within the same clock tick as its last listing is always listed again. A tick is
+   3 seconds: a change gets a time that's at most that far behind the drive's clock, and neither that clock
+   nor ours is reset between a change and the listings that follow it. A server's is never compared with ours.
 4. Every subfolder is checked, even if its parent hasn't changed.
 5. A result never says that it was confirmed later than it really was.
 6. No name can control my terminal, fake a line of results or be printed as another name's bytes.
@@ -29,8 +17,11 @@
    index still works, and a damaged index is reported and never believed.
 8. Folding drops and merges just what README.md lists, so typing a name without those characters finds
    it. Words that were folded in another way are never believed.
+9. After `--rebuild`, nothing in the index comes from the old one.
 
 ## Other rules
+- The names below a folder that can no longer be read are dropped, and the refresh says so.
+- A drive is trusted by its kind of file system alone.
 - A link is indexed by its own name and never followed, except as the FOLDER that's given.
 - Hidden names are indexed, and other drives that are mounted in the tree are entered. The top's own
   name isn't a result.

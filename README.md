@@ -44,6 +44,13 @@ new parents. A listing is never reused if it was made within 3 seconds of the fo
 | NFS, SMB with `serverino`, Ceph, Lustre | Once two refreshes, over 3 seconds apart, have listed the folder unchanged. So the server's clock needn't be right |
 | Any other, such as FAT, FUSE or an overlay | Never, since their folders' times may not move |
 
+A drive is trusted by its kind alone. But unlocking an encrypted folder (fscrypt) changes its names and not
+its times, an SMB server may hide the names that a user can't read, and NFS with `nocto` may answer from its
+cache. There an old listing could be reused and called confirmed, so use `--rebuild`.
+
+`qfi refresh INDEX FOLDER --rebuild` lists every folder, reuses nothing and writes a whole new file. Otherwise
+it's like any refresh.
+
 A folder that's private, or goes away during the refresh, is reported and skipped, and the exit code
 is 1. If the drive itself fails, the refresh exits with 2 and keeps the old index, unless you pass
 `--keep-going`. Searches can run during a refresh.
@@ -54,8 +61,11 @@ which the next one removes.
 
 A refresh usually adds its changes to the end of the index, and rewrites the file when half of it
 would be waste. So the file can be twice the size of a new one, and its bytes can still hold names that
-no search shows any more. To be rid of those, remove the index and make it again. An index from the
-first version of qfi can still be searched, by reading every name, and its next refresh converts it.
+no search shows any more, such as those of a folder that was moved into a private one. Whoever can read the
+file can find them there. To be rid of those, use `--rebuild`.
+
+An index from the first version of qfi can still be searched, by reading every name, and its next refresh
+converts it.
 
 An index records how its names were folded. If another version of qfi folded them differently, a search
 gives the right answer by reading every name, which is slower, and the next refresh folds them again. A
@@ -133,6 +143,9 @@ none. When a refresh adds to an index in place:
 - Only tested: that this order, or replacing the whole file, leaves a usable index after a kill, a power
   cut or a failing disk, and beside a search or a second refresh. So is clearing out the names of a folder
   that has become private.
+
+**Rebuilding.** Proved: `--rebuild` gives its scan none of the old listings, never adds to the old file, and
+has no old index to copy from as it writes the new one.
 
 **Printing.** Proved: an escaped path has no ASCII control bytes, and the original bytes can be read back
 from it. Only tested: that every printed path is escaped, and that invisible Unicode characters are too.

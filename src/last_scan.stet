@@ -18,6 +18,10 @@ pub type LastScan {
 
 pub fn LastScan.empty() -> LastScan { LastScan { previous: Previous(0) } }
 
+pub spec fn LastScan.is_empty(self) -> Bool {
+  @previous.listings.is_empty() and @index is none and @v1_folders.is_empty()
+}
+
 pub fn LastScan.of_v1(index: v1.Index) -> LastScan {
   folders = index.folders()
   var previous = Previous(folders.size)

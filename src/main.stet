@@ -21,6 +21,7 @@ type Limit = Int where it > 0, "has to be at least 1"
 
 data RefreshOptions {
   keep_going: Bool,  // skip a folder that the drive fails to read, instead of stopping
+  rebuild: Bool,     // list every folder, and keep nothing of the old index
 }
 
 data SearchOptions {
@@ -41,13 +42,14 @@ fn main() -> u8 {
 
   command = cli.read<Command>("qfi") catch e { return cli.report(e) }
   match command {
-    :refresh(file, folder, options) => refresh(file.path(), folder.path(), options.keep_going)
+    :refresh(file, folder, options) => refresh(file.path(), folder.path(), options)
     :search(file, fragment, options) => search(file.path(), fragment, options.limit)
   }
 }
 
-fn refresh(index_path: Path, folder: Path, keeps_going: Bool) -> u8 {
-  is_complete = refreshing.refresh(index_path, folder, keeps_going) catch e {
+fn refresh(index_path: Path, folder: Path, options: RefreshOptions) -> u8 {
+  RefreshOptions { keep_going, rebuild } = options
+  is_complete = refreshing.refresh(index_path, folder, keep_going, rebuild) catch e {
     return match e {
       io.Error(error) => io.report(exit_failed, "qfi: {error}")
       unusable.Unusable(problem) => report_unusable(index_path, problem)

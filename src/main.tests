@@ -2,7 +2,7 @@
 import file_details
 import server/scenarios {
   CommandResult, check_all_or_nothing, check_concurrent, main_host, read_file, read_file_bytes,
-  run_command, wait, write_file,
+  remove_file, run_command, wait, write_file,
 }
 import system { FakeDisk }
 import ./drive { Drive }
@@ -57,7 +57,7 @@ test "a folder that can't be read is reported, even if its old listing is good" 
 
 test "a file that isn't an index is left alone, unless it's empty" with scenarios {
   with_share(() => {
-    expect run_command("refresh share/plan.txt share")
+    expect run_command("refresh share/plan.txt share {each("", "--rebuild")}")
       == failed("share/plan.txt: it isn't an index")
     expect read_file("share/plan.txt") == "mine"
     write_file("index", "")
@@ -69,7 +69,7 @@ test "a damaged index is made again" with scenarios {
   with_share(() => {
     _ = run_refresh()
     write_file("index", (read_file_bytes("index") else [])[..100])
-    expect run_refresh() == CommandResult {
+    expect run_command("refresh index share {each("", "--rebuild")}") == CommandResult {
       stdout: all_listed,
       stderr: "qfi: the index is damaged, so every folder will be listed\n",
     }
@@ -324,11 +324,52 @@ test "whatever stops a refresh, the index is the old one or the new one" with sc
   with_any_stale_index(() => check_all_or_nothing("refresh index share", reads: probes))
 }
 
+const rebuild = "refresh index share --rebuild"
+
+// The name "secret" has gone from the share and from searches, but not from the index's bytes.
+fn with_gone_name(scene: fn()) {
+  with_share(() => {
+    for number in 0..40 {
+      write_file("share/2026/plans/{number} {"long".repeat(20)}", "")
+    }
+
+    write_file("share/secret", "")
+    wait(1m)
+    _ = run_refresh()
+    remove_file("share/secret")
+    wait(1m)
+    _ = run_refresh()
+    expect found("secret") == [] and read_file_bytes("index")?.contains("secret") == true
+    wait(1m)  // The fake disk dates a removal by when it's first seen.
+    scene()
+  })
+}
+
+test "a rebuild lists every folder, and leaves no name that has gone in the file" with scenarios {
+  with_gone_name(() => {
+    expect run_command(rebuild) == printed("45 names in 3 folders: 3 listed, 0 reused, 0 skipped\n")
+    expect read_file_bytes("index")?.contains("secret") == false
+    expect found("budget") == ["2026/Budget.xlsx"]
+    expect run_refresh() == printed("45 names in 3 folders: 0 listed, 3 reused, 0 skipped\n")
+  })
+}
+
+test "a rebuild needs no index to start from" with scenarios {
+  with_share(() => expect run_command("{rebuild} --keep-going") == printed(all_listed))
+}
+
+test "whatever stops a rebuild, the index is the old one or the new one" with scenarios {
+  with_stale_index(() => check_all_or_nothing(rebuild, reads: probes))
+}
+
 test "a refresh can run beside a search or another refresh" with scenarios {
   (first, second) = each(
     ("refresh index share", "search index plan"),
     ("search index plan", "refresh index share"),
     ("refresh index share", "refresh index share"),
+    ("refresh index share", rebuild),
+    (rebuild, "refresh index share"),
+    (rebuild, "search index plan"),
   )
 
   with_any_stale_index(() => check_concurrent(first, second, reads: probes))

@@ -16,7 +16,7 @@ import ./scanning { Unread }
 import ./unusable { Unusable }
 
 // Returns false if the index was saved without the contents of some folder.
-pub fn refresh(index_path: Path, top_path: Path, keeps_going: Bool) -> Bool {
+pub fn refresh(index_path: Path, top_path: Path, keeps_going: Bool, rebuilds: Bool) -> Bool {
   // It changes no file but the index. Only these two calls give it something to write to.
   claim before file_changes.save_by_writer(saved, _, _) { identical(saved, index_path) }
   claim before io.open_to_write(opened, _, _) { identical(opened, index_path) }
@@ -35,10 +35,16 @@ pub fn refresh(index_path: Path, top_path: Path, keeps_going: Bool) -> Bool {
     io.sync_parent,
   ]
 
+  // A rebuild scans as if there were no index, and writes a whole new file without reading the old.
+  claim before indexing.scan(_, from, _, _) { not rebuilds or from.is_empty() }
+  claim before index.save(_, _, from, _) { not rebuilds or from is none }
+  claim if rebuilds { index.try_append never called }
+
   folder = io.Folder.open_to_read(top_path)
   top = system.raw_name_bytes("{io.real_path(top_path).trim_suffix("/")}/")
   tree = Tree { folder, top, keeps_going }
-  last = read_last_scan(index_path)
+  var last = read_last_scan(index_path)
+  if rebuilds { last = LastScan.empty() }
 
   // A new file is written under a temporary name, which a scan of its own folder would index.
   scan = if last.index is none and not may_be_within(index_path, top_path) {

@@ -36,6 +36,9 @@ sleep 3.1
 run 0 refresh index share
 expect_equal "$(stat -c %a index)" 644
 refresh "7 names in 5 folders" "0 listed, 5 reused"
+run 0 refresh index share --rebuild
+expect_equal "$(cat out)" "7 names in 5 folders: 5 listed, 0 reused, 0 skipped"
+expect_equal "$(stat -c %a index)" 644
 
 # The renamed folder and its two parents have changed, but nothing below it has.
 mv share/projects share/archive/2026
