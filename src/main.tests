@@ -358,6 +358,31 @@ test "a rebuild needs no index to start from" with scenarios {
   with_share(() => expect run_command("{rebuild} --keep-going") == printed(all_listed))
 }
 
+// Leaves an empty folder in the share's place, and the share at "away".
+fn unmount_share() {
+  main_host().edit_disk(disk => with Fs, Disk, FileInfo, FileControl = edit disk {
+    if Fs.rename(:path("share"), :path("away")) is :failed(reason) { panic("{reason}") }
+    Fs.folders["share"] = true
+  })
+}
+
+fn refused_as_empty(folder: Str) -> CommandResult {
+  failed("{folder}: the folder is empty, so the old index is kept (--rebuild replaces it)")
+}
+
+const none_listed = "0 names in 1 folder: 1 listed, 0 reused, 0 skipped\n"
+
+test "a drive that isn't mounted doesn't wipe the index, until it's rebuilt" with scenarios {
+  with_share(() => {
+    _ = run_refresh()
+    unmount_share()
+    expect run_refresh() == refused_as_empty("/here/share/")
+    expect found("budget") == ["2026/Budget.xlsx"]
+    expect run_command(rebuild) == printed(none_listed)
+    expect found("budget") == []
+  })
+}
+
 test "whatever stops a rebuild, the index is the old one or the new one" with scenarios {
   with_stale_index(() => check_all_or_nothing(rebuild, reads: probes))
 }
