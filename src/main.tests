@@ -4,6 +4,7 @@ import server/scenarios {
   CommandResult, check_all_or_nothing, check_concurrent, main_host, read_file, read_file_bytes,
   remove_file, run_command, wait, write_file,
 }
+import sim
 import system { FakeDisk }
 import ./drive { Drive }
 import ./fake_drive { FakeDrive }
@@ -121,12 +122,12 @@ test "a search prints ranked paths, and when each was confirmed" with scenarios 
   })
 }
 
-fn v1_index() -> List<u8> {
+fn v1_index(top: Str = "/top/", paths: [Str] = ["old/", "old/plan"]) -> List<u8> {
   with Fs, Disk, FileInfo, FileControl = FakeDisk.new(), Drive = FakeDrive() {
-    Drive.add(["old/", "old/plan"])
+    Drive.add(paths)
     var scan = plain_scan.scan([])
     for edit folder in scan.folders { folder.confirmed_at = Moment.epoch() }
-    plain_save.save("index", "/top/", scan)
+    plain_save.save("index", top, scan)
     io.read("index")
   }
 }
@@ -381,6 +382,109 @@ test "a drive that isn't mounted doesn't wipe the index, until it's rebuilt" wit
     expect run_command(rebuild) == printed(none_listed)
     expect found("budget") == []
   })
+}
+
+table OldIndex    | is_sound_with_share_names: Bool {
+  new             | true
+  added_to        | true
+  one_header_torn | true
+  v1              | true
+  missing         | false
+  damaged         | false
+  of_subfolder    | false
+  of_empty_share  | false
+  v1_of_other     | false
+  v1_of_empty     | false
+}
+
+// Makes such an index, and then unmounts the share.
+fn with_unmounted_share(old_index: OldIndex, scene: fn()) {
+  v1 = match old_index {
+    :v1_of_other => v1_index()
+    :v1_of_empty => v1_index("/here/share/", [])
+    else => v1_index("/here/share/")
+  }
+
+  with_gone_name(() => {
+    if old_index is :new { _ = run_command(rebuild) }
+    if old_index is :of_subfolder { _ = run_command("refresh index share/2026") }
+    unmount_share()
+    var saved = read_file_bytes("index") else panic("a refresh saved it")
+    match old_index {
+      :new | :added_to | :of_subfolder => {}
+      :one_header_torn | :damaged => {
+        saved[if old_index is :damaged { 100 } else { 12 }] ^= 1
+        write_file("index", saved)
+      }
+      :v1 | :v1_of_other | :v1_of_empty => write_file("index", v1)
+      :missing => remove_file("index")
+      :of_empty_share => _ = run_command(rebuild)
+    }
+
+    scene()
+  })
+}
+
+test "an empty folder is refused exactly when it would replace its own sound index of names"
+    with scenarios {
+  (old_index, folder) = (each(OldIndex.all), each("share", "door/"))
+  option = each("", "--keep-going", "--rebuild")
+  with_unmounted_share(old_index, () => {
+    make_link("share", at: "door")
+    before = read_file_bytes("index")
+    result = run_command("refresh index {folder} {option}")
+    if old_index.is_sound_with_share_names and option != "--rebuild" {
+      expect result == refused_as_empty("/here/share/") and read_file_bytes("index") == before
+    } else {
+      expect result.exit_code == 0 and result.stdout == none_listed
+      expect run_search("plan").exit_code == 1
+    }
+  })
+}
+
+// Calls `check` once for each of a refresh's file operations, having paused the refresh just before
+// it to run `meanwhile`. It's told whether the refresh had already written all of a new file.
+fn at_each_pause(with_scene: fn(fn()), meanwhile: concurrent fn(), check: fn(CommandResult, Bool)) {
+  var operation = 0, is_over = false
+  while not is_over {
+    operation += 1
+    with_scene(() => {
+      (result, pause) = sim.pause_at_file_operation(
+        operation,
+        1h,
+        () => run_refresh(),
+        _ => {
+          was_written = has_whole_temporary_file()
+          meanwhile()
+          was_written
+        },
+      )
+
+      if pause is some(was_written) { check(result, was_written) } else { is_over = true }
+    })
+  }
+}
+
+// Its header is filled in last.
+fn has_whole_temporary_file() -> Bool {
+  main_host().edit_disk(disk => {
+    disk.files.any((path, saved) => path.ends_with(".saving~") and (saved.le64(12) else 0) > 0)
+  })
+}
+
+test "nor does it replace names that another refresh saved while it scanned" with scenarios {
+  old_index = each(OldIndex.missing, :of_empty_share, :of_subfolder)
+  at_each_pause(
+    scene => with_unmounted_share(old_index, scene),
+    () => {
+      write_file("share/new", "")
+      _ = run_refresh()
+    },
+    (result, was_written) => {
+      expect result.exit_code == 0 or result == refused_as_empty("/here/share/")
+      expect was_written or found("new") == ["new"]
+    },
+  )
 }
 
 test "whatever stops a rebuild, the index is the old one or the new one" with scenarios {
