@@ -1,8 +1,7 @@
 # Notes
 
 ## Open questions
-- **Should a refresh refuse a tree that has become empty?** A drive that isn't mounted looks like that. We
-  save an empty index with no warning, so searches find nothing until the drive is back and listed again.
+None.
 
 ## Rules that must always hold
 1. If a name had my fragment in it at the last refresh, a search finds it, and it finds nothing else.
@@ -18,6 +17,8 @@
 8. Folding drops and merges just what README.md lists, so typing a name without those characters finds
    it. Words that were folded in another way are never believed.
 9. After `--rebuild`, nothing in the index comes from the old one.
+10. Without `--rebuild`, a refresh never replaces a folder's sound index that has names with an empty one
+    of the same folder.
 
 ## Other rules
 - The names below a folder that can no longer be read are dropped, and the refresh says so.

@@ -48,8 +48,12 @@ A drive is trusted by its kind alone. But unlocking an encrypted folder (fscrypt
 its times, an SMB server may hide the names that a user can't read, and NFS with `nocto` may answer from its
 cache. There an old listing could be reused and called confirmed, so use `--rebuild`.
 
-`qfi refresh INDEX FOLDER --rebuild` lists every folder, reuses nothing and writes a whole new file. Otherwise
-it's like any refresh.
+If FOLDER has no names, as when its drive isn't mounted, and INDEX is a sound index of that same folder that
+has some, the refresh keeps the index and exits with 2, even with `--keep-going`. That only guards FOLDER
+itself: an unmounted drive further down looks like an emptied folder, and its names are dropped.
+
+`qfi refresh INDEX FOLDER --rebuild` accepts an empty tree, lists every folder, reuses nothing and writes a
+whole new file. Otherwise it's like any refresh.
 
 A folder that's private, or goes away during the refresh, is reported and skipped, and the exit code
 is 1. If the drive itself fails, the refresh exits with 2 and keeps the old index, unless you pass
@@ -145,7 +149,8 @@ none. When a refresh adds to an index in place:
   that has become private.
 
 **Rebuilding.** Proved: `--rebuild` gives its scan none of the old listings, never adds to the old file, and
-has no old index to copy from as it writes the new one.
+has no old index to copy from as it writes the new one. Only tested: that without it, an empty folder doesn't
+replace its index.
 
 **Printing.** Proved: an escaped path has no ASCII control bytes, and the original bytes can be read back
 from it. Only tested: that every printed path is escaped, and that invisible Unicode characters are too.

@@ -122,8 +122,14 @@ pub fn Index.new(take file: io.File, take root: Root) -> Index {
 pub fn output_start(last: read Index?) -> Size { last?.size else chunks_start }
 
 // Replaces the file, all at once. Each of the root's chunks is in `last`, or else is among `held`,
-// which follow one another from `output_start(last)`.
-pub fn save(path: Path, take root: Root, last: read Index?, held: [List<u8>]) {
+// which follow one another from `output_start(last)`. `check` is as for `finish`.
+pub fn save<E>(
+  path: Path,
+  take root: Root,
+  last: read Index?,
+  held: [List<u8>],
+  check: fn() fails E,
+) {
   var held_by_offset = Map<Int, [u8]>(), end = output_start(last)
   for chunk in held {
     held_by_offset[end] = chunk
@@ -145,7 +151,7 @@ pub fn save(path: Path, take root: Root, last: read Index?, held: [List<u8>]) {
       chunk.at = at
     })
 
-    finish(edit out, root)
+    finish(edit out, root, check)
   })
 }
 
@@ -155,10 +161,14 @@ pub fn begin(edit out: Writer) {
   out.add([0; 2 * header_size])
 }
 
-pub fn finish(edit out: Writer, root: Root) {
+// `check` is the last chance to fail and keep the old file. It comes after the sync, which is slow,
+// so that what it sees of that file is still true when it's replaced.
+pub fn finish<E>(edit out: Writer, root: Root, check: fn() fails E) {
   (at, encoded) = (out.position(), bytes.encode(root))
   out.add(encoded)
   out.rewrite(header_at, Header.of(at, encoded).encode().repeat(2))
+  out.sync()
+  check()
 }
 
 // Does what `save` would, by adding just the new chunks to the last index's file. Returns false if

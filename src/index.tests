@@ -28,7 +28,7 @@ fn save_page(last: read Index?, page: [u8], appends: Bool = false) -> ignorable 
     held = Output.take_held()
     if appends and last is some(opened) { return try_append("index", root, opened, held) }
 
-    save("index", root, last, held)
+    save("index", root, last, held, () => {})
     true
   }
 }
@@ -82,7 +82,7 @@ test "a root whose chunks can't be in the file is damaged" {
   root.folder_pages.chunks = [Chunk { at: 0, size, count, checksum: 0 }]
   file_changes.save_by_writer("index", (edit out) => {
     begin(edit out)
-    finish(edit out, root)
+    finish(edit out, root, () => {})
   })
 
   expect open_index() fails Unusable.damaged

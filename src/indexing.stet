@@ -211,9 +211,11 @@ fn save_pages(shares: [Share], page_by_job: [u32]) -> Table {
   table.finish()
 }
 
-// `held` has the chunks that the scan gave to Output.
-pub fn Scan.save(self, path: Path, last: read Index?, held: [List<u8>]) {
-  if not @purges and last is some(opened) and index.try_append(path, @root, opened, held) { return }
+// `held` has the chunks that the scan gave to Output. `check` may stop the file from being
+// replaced, and an index with no names is never saved in any other way.
+pub fn Scan.save<E>(self, path: Path, last: read Index?, held: [List<u8>], check: fn() fails E) {
+  may_append = not @purges and @name_count > 0
+  if may_append and last is some(opened) and index.try_append(path, @root, opened, held) { return }
 
-  index.save(path, @root, last, held)
+  index.save(path, @root, last, held, check)
 }

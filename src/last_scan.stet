@@ -13,6 +13,7 @@ import ./v1/index as v1
 pub type LastScan {
   pub readonly previous: Previous,
   pub readonly index: Index? = none,
+  top: List<u8> = [],
   v1_folders: List<v1.Folder> = [],
 }
 
@@ -20,6 +21,11 @@ pub fn LastScan.empty() -> LastScan { LastScan { previous: Previous(0) } }
 
 pub spec fn LastScan.is_empty(self) -> Bool {
   @previous.listings.is_empty() and @index is none and @v1_folders.is_empty()
+}
+
+// This counts names that have gone too, but an index that has no others keeps none of those.
+pub fn LastScan.has_names_of(self, top: [u8]) -> Bool {
+  @top == top and @previous.names_before(@previous.listings.size) > 0
 }
 
 pub fn LastScan.of_v1(index: v1.Index) -> LastScan {
@@ -30,7 +36,7 @@ pub fn LastScan.of_v1(index: v1.Index) -> LastScan {
   }
 
   previous.offer_all(List.filled(folders.size, false), (_, number) => folders[number].names)
-  LastScan { previous, v1_folders: folders }
+  LastScan { previous, top: index.summary.top, v1_folders: folders }
 }
 
 // A smaller index is read in less time than it takes to start the cores.
@@ -43,7 +49,7 @@ pub fn LastScan.of(take index: Index) -> LastScan {
   chunks = index.root.chunks()
   if index.size < size_worth_sharing {
     check_chunks(index, chunks)
-    return LastScan { previous: load_listings(index), index }
+    return LastScan { previous: load_listings(index), top: index.root.top, index }
   }
 
   var chores: List<Chore> = [:load]
@@ -51,7 +57,7 @@ pub fn LastScan.of(take index: Index) -> LastScan {
 
   var results = cores.map(chores, chore => do_chore(index, chore))
   previous = results.swap_remove(0) else panic("the first chore loads the listings")
-  LastScan { previous, index }
+  LastScan { previous, top: index.root.top, index }
 }
 
 fn do_chore(index: Index, chore: Chore) -> Previous? {

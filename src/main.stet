@@ -7,7 +7,7 @@ import ./answers { Answer }
 import ./escaping { Escaper }
 import ./opening { open_index }
 import ./searching
-import ./refreshing { Stopped }
+import ./refreshing { Emptied, Stopped }
 import ./v1/searching as v1_searching
 import ./unusable
 
@@ -21,7 +21,7 @@ type Limit = Int where it > 0, "has to be at least 1"
 
 data RefreshOptions {
   keep_going: Bool,  // skip a folder that the drive fails to read, instead of stopping
-  rebuild: Bool,     // list every folder, and keep nothing of the old index
+  rebuild: Bool,     // list every folder and keep nothing of the old index, even if FOLDER is empty
 }
 
 data SearchOptions {
@@ -53,10 +53,8 @@ fn refresh(index_path: Path, folder: Path, options: RefreshOptions) -> u8 {
     return match e {
       io.Error(error) => io.report(exit_failed, "qfi: {error}")
       unusable.Unusable(problem) => report_unusable(index_path, problem)
-      Stopped(stopped) => {
-        io.print_error("qfi: {stopped.message()}")
-        exit_failed
-      }
+      Stopped(stopped) => report_failure(stopped.message())
+      Emptied(emptied) => report_failure(emptied.message())
     }
   }
 
@@ -108,6 +106,11 @@ fn print_answer(answer: Answer) {
 
 // It rounds down to a second, so that it doesn't overstate how fresh a result is.
 fn format_time(moment: Moment) -> Text { time.Timestamp.of(moment).format_fixed(0) }
+
+fn report_failure(message: Str) -> u8 {
+  io.print_error("qfi: {message}")
+  exit_failed
+}
 
 fn report_unusable(index_path: Path, problem: unusable.Unusable) -> u8 {
   io.report(exit_failed, "qfi: {index_path}: {problem.message}")

@@ -371,15 +371,13 @@ fn refused_as_empty(folder: Str) -> CommandResult {
   failed("{folder}: the folder is empty, so the old index is kept (--rebuild replaces it)")
 }
 
-const none_listed = "0 names in 1 folder: 1 listed, 0 reused, 0 skipped\n"
-
 test "a drive that isn't mounted doesn't wipe the index, until it's rebuilt" with scenarios {
   with_share(() => {
     _ = run_refresh()
     unmount_share()
     expect run_refresh() == refused_as_empty("/here/share/")
     expect found("budget") == ["2026/Budget.xlsx"]
-    expect run_command(rebuild) == printed(none_listed)
+    expect run_command(rebuild) == printed("0 names in 1 folder: 1 listed, 0 reused, 0 skipped\n")
     expect found("budget") == []
   })
 }
@@ -436,7 +434,10 @@ test "an empty folder is refused exactly when it would replace its own sound ind
     if old_index.is_sound_with_share_names and option != "--rebuild" {
       expect result == refused_as_empty("/here/share/") and read_file_bytes("index") == before
     } else {
-      expect result.exit_code == 0 and result.stdout == none_listed
+      reused = Int(old_index is :of_empty_share and option != "--rebuild")
+      expect result.exit_code == 0
+      expect result.stdout
+        == "0 names in 1 folder: {1 - reused} listed, {reused} reused, 0 skipped\n"
       expect run_search("plan").exit_code == 1
     }
   })

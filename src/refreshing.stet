@@ -28,6 +28,7 @@ pub fn refresh(index_path: Path, top_path: Path, keeps_going: Bool, rebuilds: Bo
     file_changes.save_by_writer,
     Writer.add,
     Writer.rewrite,
+    Writer.sync,
     io.open_to_write,
     io.File.lock,
     io.File.write_at,
@@ -37,12 +38,12 @@ pub fn refresh(index_path: Path, top_path: Path, keeps_going: Bool, rebuilds: Bo
 
   // A rebuild scans as if there were no index, and writes a whole new file without reading the old.
   claim before indexing.scan(_, from, _, _) { not rebuilds or from.is_empty() }
-  claim before index.save(_, _, from, _) { not rebuilds or from is none }
+  claim before index.save(_, _, from, _, _) { not rebuilds or from is none }
   claim if rebuilds { index.try_append never called }
 
   folder = io.Folder.open_to_read(top_path)
   top = system.raw_name_bytes("{io.real_path(top_path).trim_suffix("/")}/")
-  tree = Tree { folder, top, keeps_going }
+  tree = Tree { folder, top, keeps_going, rebuilds }
   var last = read_last_scan(index_path)
   if rebuilds { last = LastScan.empty() }
 
@@ -65,7 +66,7 @@ fn may_be_within(path: Path, folder: Path) -> Bool {
 }
 
 // What's to be scanned. `top` is the folder's absolute path.
-data Tree { folder: io.Folder, top: [u8], keeps_going: Bool }
+data Tree { folder: io.Folder, top: [u8], keeps_going: Bool, rebuilds: Bool }
 
 fn Tree.scan(self, last: LastScan) -> Scan {
   with Mounts = MountTable() {
@@ -87,7 +88,7 @@ fn scan_while_saving(index_path: Path, tree: Tree, last: LastScan) -> Scan {
     with Output = Outbox.writing_to(out.take()) {
       scan = tree.scan(last)
       out = Output.take_writer() else panic("the Outbox was given one")
-      index.finish(edit out, scan.root)
+      index.finish(edit out, scan.root, () => check_may_replace(index_path, tree, scan))
       found = scan
     }
   })
@@ -99,9 +100,30 @@ fn scan_and_then_save(index_path: Path, tree: Tree, last: LastScan) -> Scan {
   check_can_save(index_path)
   with Output = Outbox(output_start(last.index)) {
     scan = tree.scan(last)
-    scan.save(index_path, last.index, Output.take_held())
+    scan.save(
+      index_path,
+      last.index,
+      Output.take_held(),
+      () => check_may_replace(index_path, tree, scan),
+    )
     scan
   }
+}
+
+// It reads the index afresh, since another refresh may have saved it during the scan.
+fn check_may_replace(index_path: Path, tree: Tree, scan: Scan) {
+  if tree.rebuilds or scan.name_count > 0 { return }
+
+  latest = load_last_scan(index_path) catch Unusable(_) { return }
+  if latest.has_names_of(tree.top) { fail Emptied { top: tree.top } }
+}
+
+// The folder has lost all its names, as when its drive isn't mounted.
+pub type Emptied { top: List<u8> }
+
+pub fn Emptied.message(self) -> Text {
+  path = escape(@top).utf8_lossy()
+  "{path}: the folder is empty, so the old index is kept (--rebuild replaces it)"
 }
 
 // The scan couldn't go on, so the index is as it was.
@@ -123,19 +145,21 @@ fn describe(top: [u8], unread: Unread) -> Text {
 
 // Fails if the file is anything but an index, since the refresh is about to replace it.
 fn read_last_scan(path: Path) -> LastScan {
-  stat = io.stat(path) else return LastScan.empty()
-  if stat.kind is :file and stat.size == 0 { return LastScan.empty() }
-
-  {
-    match take open_index(path) {
-      :current(opened) => LastScan.of(opened)
-      :v1(opened) => LastScan.of_v1(opened)
-    }
-  } catch Unusable(problem) {
+  load_last_scan(path) catch Unusable(problem) {
     if problem is :not_an_index { fail problem }
 
     io.print_error("qfi: the index is damaged, so every folder will be listed")
     LastScan.empty()
+  }
+}
+
+fn load_last_scan(path: Path) -> LastScan {
+  stat = io.stat(path) else return LastScan.empty()
+  if stat.kind is :file and stat.size == 0 { return LastScan.empty() }
+
+  match take open_index(path) {
+    :current(opened) => LastScan.of(opened)
+    :v1(opened) => LastScan.of_v1(opened)
   }
 }
 

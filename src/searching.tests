@@ -225,7 +225,7 @@ test "a segment that was folded in another way is searched rightly, and then fol
     owned.segment.dictionary.pages.chunks = []
   }
 
-  index.save("index", root, last, [])
+  index.save("index", root, last, [], () => {})
   expect paths_of(search(open_index(), "plan", 9)) == ["/a/Plan", "/old plan"]
   expect refresh_index().reused_count == 3
   expect not open_index().root.segments.any(owned => owned.segment.needs_refolding())
