@@ -1,13 +1,18 @@
 // A drive in memory that's as unhelpful as a real one may be. Its clock ticks every 2 s and may be
 // wrong, it reuses inode numbers at once, and modification times never move.
 import sim
-import system { FileTime }
+import system { FileTime, FsError }
 import ./drive { Drive }
 import ./names { Entry, Names }
 import ./reuse { Stamp, Timekeeper }
 
 // Each child is a folder's inode number, or none for a file.
 data Node { changed: Int, children: Map<Text, Int?> = Map(), is_denied: Bool = false }
+
+// One call for the folder at `path` fails, and then the folder meets its fate.
+pub data Mishap { path: Text, call: Call, reason: FsError, fate: Fate }
+pub type Call = open | list
+pub type Fate = removed
 
 pub shared type FakeDrive {
   timekeeper: Timekeeper,
@@ -16,6 +21,7 @@ pub shared type FakeDrive {
   opened: Map<Int, (Text, Int)> = Map(),  // by core, since each has its own real drive
   pub delay_ms: u16 = 0,                  // how long the answer to `open` takes to arrive
   pub listed: List<Text> = [],
+  pub mishap: Mishap? = none,
 }
 
 pub fn FakeDrive.new(timekeeper: Timekeeper = :this_machine, skew: Duration = 0s) -> FakeDrive {
@@ -26,6 +32,8 @@ fn drive_time(skew: Duration) -> Int { (Clock.now() + skew - 10ms).seconds() / 2
 
 pub FakeDrive is Drive {
   fn open(edit self, path: [u8], _as_of: Moment) -> Drive.open {
+    if @meet_mishap(path.utf8_lossy(), :open) is some(reason) { return :failed(reason) }
+
     inode = @find(path.utf8_lossy()) else return :failed(:missing)
     if @nodes[inode].is_denied { return :failed(:denied) }
 
@@ -36,7 +44,9 @@ pub FakeDrive is Drive {
   }
 
   fn list(edit self) -> Drive.list {
-    (path, inode) = @opened[ThisCore.me()]
+    (path, inode) = copy @opened[ThisCore.me()]
+    if @meet_mishap(path, :list) is some(reason) { return :failed(reason) }
+
     @listed.push(path)
     children = @nodes[inode].children
     var names = Names {}
@@ -46,6 +56,17 @@ pub FakeDrive is Drive {
 
     :ok(names)
   }
+}
+
+fn FakeDrive.meet_mishap(edit self, path: Str, call: Call) -> FsError? {
+  if @mishap?.path != path or @mishap?.call != call { return none }
+
+  mishap = try @mishap.take()
+  match mishap.fate {
+    :removed => @remove(path)
+  }
+
+  mishap.reason
 }
 
 fn FakeDrive.find(self, path: Str) -> Int? {

@@ -1,5 +1,5 @@
 import tasks
-import ./fake_drive { FakeDrive }
+import ./fake_drive { FakeDrive, Mishap }
 import ./reuse { Timekeeper }
 
 with Drive = FakeDrive()
@@ -104,6 +104,15 @@ test "a folder that goes away during the scan is skipped" {
   found = scan([])
   expect found.paths() == ["a/", "b/", "b/x"]
   expect found.skipped == [Unread { path: "a/".bytes, obstacle: :failed(:missing) }]
+}
+
+// NFS fails with ESTALE, which the runtime doesn't tell from a failing disk.
+test "a folder that's deleted while it's listed is skipped" {
+  Drive.add(["gone/", "gone/x", "kept/", "kept/y"])
+  Drive.mishap = Mishap { path: "gone/", call: :list, reason: :other, fate: :removed }
+  found = scan([])
+  expect found.paths() == ["gone/", "kept/", "kept/y"]
+  expect found.skipped == [Unread { path: "gone/".bytes, obstacle: :failed(:missing) }]
 }
 
 test "a failing drive stops the scan, unless it's told to keep going" {
