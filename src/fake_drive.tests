@@ -12,7 +12,14 @@ data Node { changed: Int, children: Map<Text, Int?> = Map(), is_denied: Bool = f
 // One call for the folder at `path` fails, and then the folder meets its fate.
 pub data Mishap { path: Text, call: Call, reason: FsError, fate: Fate }
 pub type Call = open | list
-pub type Fate = removed
+
+pub table Fate      | is_known_gone: Bool {
+  removed           | true
+  parent_removed    | true
+  moved             | true
+  stays             | false
+  removed_in_outage | false
+}
 
 pub shared type FakeDrive {
   timekeeper: Timekeeper,
@@ -22,6 +29,7 @@ pub shared type FakeDrive {
   pub delay_ms: u16 = 0,                  // how long the answer to `open` takes to arrive
   pub listed: List<Text> = [],
   pub mishap: Mishap? = none,
+  is_down: Bool = false,
 }
 
 pub fn FakeDrive.new(timekeeper: Timekeeper = :this_machine, skew: Duration = 0s) -> FakeDrive {
@@ -59,12 +67,18 @@ pub FakeDrive is Drive {
 }
 
 fn FakeDrive.meet_mishap(edit self, path: Str, call: Call) -> FsError? {
+  if @is_down { return :other }
   if @mishap?.path != path or @mishap?.call != call { return none }
 
   mishap = try @mishap.take()
   match mishap.fate {
-    :removed => @remove(path)
+    :stays => {}
+    :moved => @rename(path, "moved/")
+    :parent_removed => @remove(path.trim_suffix("/").cut_last('/').0)
+    :removed | :removed_in_outage => @remove(path)
   }
+
+  @is_down = mishap.fate is :removed_in_outage
 
   mishap.reason
 }

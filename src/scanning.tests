@@ -1,5 +1,5 @@
 import tasks
-import ./fake_drive { FakeDrive, Mishap }
+import ./fake_drive { Call, FakeDrive, Fate, Mishap }
 import ./reuse { Timekeeper }
 
 with Drive = FakeDrive()
@@ -113,6 +113,28 @@ test "a folder that's deleted while it's listed is skipped" {
   found = scan([])
   expect found.paths() == ["gone/", "kept/", "kept/y"]
   expect found.skipped == [Unread { path: "gone/".bytes, obstacle: :failed(:missing) }]
+}
+
+test "whatever the error, a folder is skipped if the drive then says that it has gone" {
+  Drive.add(["a/", "a/x", "b/", "b/c/", "b/c/y"])
+  (call, reason, fate) = (each(Call.all), each(FsError.all), each(Fate.all))
+  (keeps_going, leg_size) = (each(false, true), each(1, 9))
+  Drive.mishap = Mishap { path: "b/c/", call, reason, fate }
+  is_about_the_folder = reason is :denied | :missing | :not_folder | :link
+  if fate.is_known_gone or is_about_the_folder or keeps_going {
+    found = scan([], keeps_going, leg_size)
+    expect found.paths() == ["a/", "b/", "a/x", "b/c/"]
+    reported: FsError = if fate.is_known_gone and not is_about_the_folder {
+      :missing
+    } else {
+      reason
+    }
+
+    expect found.skipped == [Unread { path: "b/c/".bytes, obstacle: :failed(reported) }]
+  } else {
+    expect scan([], keeps_going, leg_size) fails Unread(unread)
+      and unread == Unread { path: "b/c/".bytes, obstacle: :failed(reason) }
+  }
 }
 
 test "a failing drive stops the scan, unless it's told to keep going" {
