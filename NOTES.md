@@ -26,6 +26,8 @@ None.
 - A link is indexed by its own name and never followed, except as the FOLDER that's given.
 - Hidden names are indexed, and other drives that are mounted in the tree are entered. The top's own
   name isn't a result.
+- After an error, a folder counts as gone if its path leads to nothing, a file or a link. If another folder
+  has already taken its place, it counts as still there.
 - A folder that's mounted inside itself is reported and skipped.
 - Paths are absolute, with links resolved as they were at the last refresh.
 - A result's time is when the folder that holds it was last checked, rounded down to a second.

@@ -56,7 +56,8 @@ itself: an unmounted drive further down looks like an emptied folder, and its na
 whole new file. Otherwise it's like any refresh.
 
 A folder that's private, or goes away during the refresh, is reported and skipped, and the exit code
-is 1. If the drive itself fails, the refresh exits with 2 and keeps the old index, unless you pass
+is 1. That holds whatever the error, if the drive then answers that the folder no longer exists. If it's
+still there, or the drive can't say, the refresh exits with 2 and keeps the old index, unless you pass
 `--keep-going`. Searches can run during a refresh.
 
 A new index is private to you, since it shows every name that you can list. To share it, `chmod` it.
@@ -122,7 +123,8 @@ searched by its words, or kept by a refresh.
 - A folder whose listing is reused gets that listing's names. It owns the listing in a segment that's kept,
   or else just those names are passed to the writer of a new one. No other old names get an owner.
 - Only tested: that names, counts, times, subfolders and owners are read back as they were written, and
-  that a failure to list a folder is told from a failure of the drive.
+  that a failure to list a folder is told from a failure of the drive. It's proved that a subfolder only
+  stops a walk once the drive has been asked about it again, and hasn't said that it has gone.
 
 **Checking every subfolder.** Proved: a leg of the walk tries to open each subfolder of each folder that it
 lists or reuses, or leaves it to a job. Those jobs all go to the pool, which loses none, and a scan only

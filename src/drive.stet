@@ -11,4 +11,7 @@ pub port Drive {
 
   // Returns the names, in byte order, in the folder that was last opened, wherever it is by now.
   list() -> ok(Names) | failed(FsError)
+
+  // Asks afresh whether there's no longer a folder at this path. False if the drive can't say.
+  has_gone(path: [u8]) -> Bool
 }

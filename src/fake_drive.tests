@@ -64,6 +64,8 @@ pub FakeDrive is Drive {
 
     :ok(names)
   }
+
+  fn has_gone(self, path: [u8]) -> Bool { not @is_down and @find(path.utf8_lossy()) is none }
 }
 
 fn FakeDrive.meet_mishap(edit self, path: Str, call: Call) -> FsError? {

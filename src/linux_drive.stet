@@ -37,6 +37,16 @@ pub LinuxDrive is Drive {
   fn list(self) -> Drive.list {
     :ok(list_folder(@current(), is_top: @opened is none) catch reason { return :failed(reason) })
   }
+
+  fn has_gone(self, path: [u8]) -> Bool {
+    // The waypoint may have gone too, and NFS answers nothing but ESTALE below such a handle.
+    var fresh = LinuxDrive { top: @top }
+    _ = fresh.open_folder(path, Clock.now()) catch reason {
+      return reason is :missing | :not_folder | :link
+    }
+
+    false
+  }
 }
 
 fn LinuxDrive.current(self) -> FileId {
@@ -150,13 +160,15 @@ fn list_folder(folder: OpenFile, is_top: Bool) -> Names {
   names
 }
 
-// Some drives leave kinds out of a listing. Returns none if the name has gone since.
+// Some drives leave kinds out of a listing. Returns none if the name has gone since, which NFS
+// may only say when it's asked again.
 fn kind_of(folder: OpenFile, entry: unix.Entry) -> system.FileKind? {
   if entry.kind is not :unknown { return entry.kind }
 
   match FileInfo.stat(folder.entry(entry.name), false) {
     :ok(found) => found.kind
     :failed(:missing) => none
+    :failed(_) if FileInfo.stat(folder.entry(entry.name), false) is :failed(:missing) => none
     :failed(reason) => fail reason
   }
 }

@@ -94,3 +94,25 @@ test "a long path isn't confirmed in a later second than it last led to its fold
     expect listing("a/{deep}one/") fails :missing
   }
 }
+
+test "a folder has gone only if the drive says that there's none at its path" {
+  top = top_with(["a/x", "file"])
+  file_details.make_symlink("a", "top/link")
+  with Drive = LinuxDrive(top) {
+    for path in ["gone/", "gone/below/", "file/", "link/"] { expect Drive.has_gone(path) }
+    expect not Drive.has_gone("a/")
+    Disk.open.answer_next(:failed(each(FsError.other, :busy, :denied, :too_many)))
+    expect not Drive.has_gone("gone/")
+  }
+}
+
+test "a long path is followed from the top to see whether it has gone" {
+  deep = "{"d".repeat(200)}/".repeat(45)
+  top = top_with(["x"])
+  io.Folder.open_to_edit("top").make_folders("a/{deep}last")
+  with Drive = LinuxDrive(top) {
+    expect listing("a/{deep}") == "last/" and not Drive.has_gone("a/{deep}")
+    io.rename("top/a", "top/moved")
+    expect Drive.has_gone("a/{deep}")
+  }
+}

@@ -38,6 +38,12 @@ fn Obstacle.is_drive_failure(self) -> Bool {
 // A folder that couldn't be listed. If it's skipped, its name is indexed, but nothing inside it.
 pub data Unread { path: List<u8>, obstacle: Obstacle }
 
+// A folder that's deleted at just the wrong time can give any error, such as NFS's ESTALE.
+fn Unread.of(path: [u8], obstacle: Obstacle) -> Unread {
+  has_gone = obstacle.is_drive_failure() and Drive.has_gone(path)
+  Unread { path, obstacle: if has_gone { :failed(:missing) } else { obstacle } }
+}
+
 // What's still to be walked of the folder at `path`, such as a/b/, and perhaps of its ancestors,
 // with the deepest first. `above` has the stamps of them all. `Job {}` stands for the whole tree.
 pub data Job { path: List<u8> = [], above: List<Stamp> = [], backlogs: List<Backlog> = [] }
@@ -88,6 +94,11 @@ pub fn walk(job: Job, previous: Previous, keeps_going: Bool, max_folders: Int) -
     }
   }
 
+  // Below the top, only a folder that the drive doesn't say has gone can stop the scan.
+  claim if fails Unread(stopped) {
+    stopped.path.is_empty() or Drive.has_gone(stopped.path) returned false
+  }
+
   var walk = Walk { path: job.path, above: job.above }
   if job.above.is_empty() {
     stamp = walk.visit(previous, 0) catch obstacle { fail Unread { path: [], obstacle } }
@@ -108,8 +119,8 @@ pub fn walk(job: Job, previous: Previous, keeps_going: Bool, max_folders: Int) -
 
     name_start = walk.advance() else break
     stamp = walk.visit(previous, name_start) catch obstacle {
-      unread = Unread { path: walk.path, obstacle }
-      if obstacle.is_drive_failure() and not keeps_going { fail unread }
+      unread = Unread.of(walk.path, obstacle)
+      if unread.obstacle.is_drive_failure() and not keeps_going { fail unread }
 
       walk.leg.skipped.push(unread)
       continue
