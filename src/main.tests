@@ -445,7 +445,12 @@ test "an empty folder is refused exactly when it would replace its own sound ind
 
 // Calls `check` once for each of a refresh's file operations, having paused the refresh just before
 // it to run `meanwhile`. It's told whether the refresh had already written all of a new file.
-fn at_each_pause(with_scene: fn(fn()), meanwhile: concurrent fn(), check: fn(CommandResult, Bool)) {
+fn at_each_pause(
+  command: Str,
+  with_scene: fn(fn()),
+  meanwhile: concurrent fn(),
+  check: fn(CommandResult, Bool),
+) {
   var operation = 0, is_over = false
   while not is_over {
     operation += 1
@@ -453,7 +458,7 @@ fn at_each_pause(with_scene: fn(fn()), meanwhile: concurrent fn(), check: fn(Com
       (result, pause) = sim.pause_at_file_operation(
         operation,
         1h,
-        () => run_refresh(),
+        () => run_command(command),
         _ => {
           was_written = has_whole_temporary_file()
           meanwhile()
@@ -476,6 +481,7 @@ fn has_whole_temporary_file() -> Bool {
 test "nor does it replace names that another refresh saved while it scanned" with scenarios {
   old_index = each(OldIndex.missing, :of_empty_share, :of_subfolder)
   at_each_pause(
+    "refresh index share",
     scene => with_unmounted_share(old_index, scene),
     () => {
       write_file("share/new", "")
@@ -484,6 +490,29 @@ test "nor does it replace names that another refresh saved while it scanned" wit
     (result, was_written) => {
       expect result.exit_code == 0 or result == refused_as_empty("/here/share/")
       expect was_written or found("new") == ["new"]
+    },
+  )
+}
+
+// The runtime warns of each sync that fails, though here that doesn't reach the command's stderr.
+test "wherever a refresh is overtaken, by whichever kind, it has nothing to warn of"
+    with scenarios {
+  set_time_limit(120s)
+  (command, overtaker) =
+    (each("refresh index share", rebuild), each("refresh index share", rebuild))
+  has_index = each(true, false)
+  at_each_pause(
+    command,
+    scene => with_gone_name(() => {
+      write_file("share/new", "")
+      if not has_index { remove_file("index") }
+      scene()
+    }),
+    () => expect run_command(overtaker).stderr == "",
+    (result, _) => {
+      expect result.exit_code == 0 and result.stderr == "" and found("new") == ["new"]
+      expect Disk.sync_yielding.calls.all(call => call.result == :done)
+      expect Disk.sync.calls.all(call => call.result == :done)
     },
   )
 }
