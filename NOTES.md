@@ -45,7 +45,7 @@ None.
 - A refresh leaves a hard link to the old index as it was.
 - A search isn't stopped by damage to a part of the index that it doesn't need, or to just one of the
   header's two copies.
-- Of two refreshes at once, the last to finish wins.
+- Of two refreshes at once, the last to finish wins, and neither warns of it.
 - A listing isn't reused if our clock is now earlier than when it was made, or if two folders with
   different names in them had the same identity and times.
 - A folder that's moved during a refresh may be missing from the index until the next one.

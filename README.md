@@ -58,7 +58,7 @@ whole new file. Otherwise it's like any refresh.
 A folder that's private, or goes away during the refresh, is reported and skipped, and the exit code
 is 1. That holds whatever the error, if the drive then answers that the folder no longer exists. If it's
 still there, or the drive can't say, the refresh exits with 2 and keeps the old index, unless you pass
-`--keep-going`. Searches can run during a refresh.
+`--keep-going`. Searches and other refreshes can run during a refresh.
 
 A new index is private to you, since it shows every name that you can list. To share it, `chmod` it.
 Refreshes keep its mode. One that's interrupted may leave a hidden file beside it, `.INDEX.….saving~`,
@@ -142,7 +142,7 @@ since it was made.
 
 **Writing.** Proved: a refresh writes to no file but the index and its temporary copy, and a search changes
 none. When a refresh adds to an index in place:
-- It has locked the file, and then seen that it's still the size that it was when it was read.
+- It has locked the file, and then seen that it's the file that was read, and still the same size.
 - It writes only past that end, or over the header's two copies.
 - The header is written last, after the chunks, the root and the spare copy have been written and synced.
   It leads to that root, and is synced before the append counts as done.

@@ -179,14 +179,15 @@ pub fn try_append(path: Path, root: Root, last: Index, held: [List<u8>]) -> Bool
     at >= last.size or (written.size == header_size and (at == header_at or at == spare_at))
   }
 
-  // It has the lock, and has seen since taking it that no other run has added to the file.
+  // It has the lock, and has seen since taking it that the file is the last index's, and that no
+  // other run has added to it.
   claim before can_append(checked, _) { io.File.lock(checked, _, false) returned _ }
   claim before io.File.write_at(target, _, _) { can_append(target, last) returned true }
 
   // The header is written last, and only once all the rest is on the disk.
-  claim before io.File.write_at(target, at, _) {
+  claim before io.File.write_at(_, at, _) {
     if at == header_at {
-      io.File.sync(target) returned _ and io.File.sync.calls.size == 1
+      io.File.sync(last.file) returned _ and io.File.sync.calls.size == 1
     } else {
       not io.File.sync called
     }
@@ -230,9 +231,12 @@ pub fn try_append(path: Path, root: Root, last: Index, held: [List<u8>]) -> Bool
     header = Header.of(end, encoded).encode()
     file.write_at(end, encoded)
     file.write_at(spare_at, header)
-    file.sync()
+
+    // Either handle syncs the file. But if another refresh has just replaced it, the runtime would
+    // warn that writes through this one are lost. That's no harm here, since it's seen below.
+    last.file.sync()
     file.write_at(header_at, header)
-    file.sync()
+    last.file.sync()
 
     // The run that made the file may have been killed before its name was synced.
     io.sync_parent(path)
@@ -272,9 +276,15 @@ fn can_append(file: io.File, last: Index) -> Bool {
     last.size >= chunks_start and any io.File.size(_) returned size { size == last.size }
   }
 
+  claim if succeeds and result { is_same_file(file, last.file) returned true }
+
   header = Header.decode(read_start(file), header_at) else return false
-  file_details.metadata_of(file).is_same_file(file_details.metadata_of(last.file))
+  is_same_file(file, last.file)
     and header.at >= chunks_start
     and header.at + header.size == last.size
     and file.size() == last.size
+}
+
+fn is_same_file(a: io.File, b: io.File) -> Bool {
+  file_details.metadata_of(a).is_same_file(file_details.metadata_of(b))
 }
