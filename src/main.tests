@@ -328,7 +328,7 @@ test "whatever stops a refresh, the index is the old one or the new one" with sc
 const rebuild = "refresh index share --rebuild"
 
 // The name "secret" has gone from the share and from searches, but not from the index's bytes.
-fn with_gone_name(scene: fn()) {
+fn with_gone_name(after_rebuild: Bool = false, scene: fn()) {
   with_share(() => {
     for number in 0..40 {
       write_file("share/2026/plans/{number} {"long".repeat(20)}", "")
@@ -336,7 +336,7 @@ fn with_gone_name(scene: fn()) {
 
     write_file("share/secret", "")
     wait(1m)
-    _ = run_refresh()
+    _ = if after_rebuild { run_command(rebuild) } else { run_refresh() }
     remove_file("share/secret")
     wait(1m)
     _ = run_refresh()
@@ -513,6 +513,23 @@ test "wherever a refresh is overtaken, by whichever kind, it has nothing to warn
       expect result.exit_code == 0 and result.stderr == "" and found("new") == ["new"]
       expect Disk.sync_yielding.calls.all(call => call.result == :done)
       expect Disk.sync.calls.all(call => call.result == :done)
+    },
+  )
+}
+
+test "a refresh that a rebuild overtakes doesn't bring the old index back" with scenarios {
+  set_time_limit(120s)
+  (was_rebuilt, is_refreshed_too) = (each(false, true), each(false, true))
+  at_each_pause(
+    "refresh index share",
+    scene => with_gone_name(after_rebuild: was_rebuilt, scene),
+    () => {
+      _ = run_command(rebuild)
+      if is_refreshed_too { _ = run_refresh() }
+    },
+    (result, was_written) => {
+      expect result.exit_code == 0 and result.stderr == "" and result.stdout.lines().size == 1
+      expect was_written or read_file_bytes("index")?.contains("secret") == false
     },
   )
 }
