@@ -1,7 +1,10 @@
 # Notes
 
 ## Open questions
-None.
+- **Should refreshes take turns to replace the index?** Rules 9 and 10 are checked against the index that's
+  there once the new file has been written and synced. A second run that replaces it in the instant between
+  that check and the rename isn't seen. A lock would close that gap, but a stopped refresh, or any reader of
+  a shared index, could then hold up all the others. We don't wait for one.
 
 ## Rules that must always hold
 1. If a name had my fragment in it at the last refresh, a search finds it, and it finds nothing else.
@@ -45,7 +48,8 @@ None.
 - A refresh leaves a hard link to the old index as it was.
 - A search isn't stopped by damage to a part of the index that it doesn't need, or to just one of the
   header's two copies.
-- Of two refreshes at once, the last to finish wins, and neither warns of it.
+- Of two refreshes at once, the last to finish wins, and neither warns of it. One that a rebuild overtakes
+  starts again from the rebuilt index.
 - A listing isn't reused if our clock is now earlier than when it was made, or if two folders with
   different names in them had the same identity and times.
 - A folder that's moved during a refresh may be missing from the index until the next one.

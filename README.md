@@ -151,8 +151,9 @@ none. When a refresh adds to an index in place:
   that has become private.
 
 **Rebuilding.** Proved: `--rebuild` gives its scan none of the old listings, never adds to the old file, and
-has no old index to copy from as it writes the new one. Only tested: that without it, an empty folder doesn't
-replace its index.
+has no old index to copy from as it writes the new one.
+- Only tested: that a refresh which was already running doesn't bring the old index back, and that without
+  `--rebuild` an empty folder doesn't replace its index. NOTES.md has the one race that's left open.
 
 **Printing.** Proved: an escaped path has no ASCII control bytes, and the original bytes can be read back
 from it. Only tested: that every printed path is escaped, and that invisible Unicode characters are too.

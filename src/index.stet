@@ -162,7 +162,7 @@ pub fn begin(edit out: Writer) {
 }
 
 // `check` is the last chance to fail and keep the old file. It comes after the sync, which is slow,
-// so that what it sees of that file is still true when it's replaced.
+// so that little can happen to that file between the check and its replacement.
 pub fn finish<E>(edit out: Writer, root: Root, check: fn() fails E) {
   (at, encoded) = (out.position(), bytes.encode(root))
   out.add(encoded)

@@ -27,6 +27,17 @@ test "a refresh of a still tree keeps its segments" {
   expect segment_checksums() == before
 }
 
+test "a refreshed index shares a listing with the old one, and a new index doesn't" {
+  _ = settled_index(["a/", "a/x", "b/"])
+  first = LastScan.of(open_index())
+  Drive.add(["b/y"])
+  _ = settled_index([])
+  expect LastScan.of(open_index()).shares_listing_with(first)
+  io.remove("index")
+  _ = settled_index([])
+  expect not LastScan.of(open_index()).shares_listing_with(first)
+}
+
 test "a listing that has gone isn't reused" {
   _ = settled_index(["a/", "a/x", "b/", "y", "z"])
   Drive.toggle_access("a/")

@@ -28,6 +28,15 @@ pub fn LastScan.has_names_of(self, top: [u8]) -> Bool {
   @top == top and @previous.names_before(@previous.listings.size) > 0
 }
 
+// A basis has the time of its listing, so only an index that descends from the same one can share
+// it.
+pub fn LastScan.shares_listing_with(self, other: LastScan) -> Bool {
+  @previous.listings.any(listing => {
+    other.previous.find(listing.basis.stamp) is some(number)
+      and other.previous.listings[number].basis == listing.basis
+  })
+}
+
 pub fn LastScan.of_v1(index: v1.Index) -> LastScan {
   folders = index.folders()
   var previous = Previous(folders.size)

@@ -44,20 +44,26 @@ pub fn refresh(index_path: Path, top_path: Path, keeps_going: Bool, rebuilds: Bo
   folder = io.Folder.open_to_read(top_path)
   top = system.raw_name_bytes("{io.real_path(top_path).trim_suffix("/")}/")
   tree = Tree { folder, top, keeps_going, rebuilds }
+  loop {
+    scan = scan_and_save(index_path, top_path, tree) catch Overtaken(_) { continue }
+    for skipped in scan.skipped { io.print_error("qfi: skipped {describe(top, skipped)}") }
+
+    Console.print(summary_of(scan))
+    return scan.skipped.is_empty()
+  }
+}
+
+fn scan_and_save(index_path: Path, top_path: Path, tree: Tree) -> Scan {
+  stat = io.stat(index_path)
   var last = read_last_scan(index_path)
-  if rebuilds { last = LastScan.empty() }
+  if tree.rebuilds { last = LastScan.empty() }
 
   // A new file is written under a temporary name, which a scan of its own folder would index.
-  scan = if last.index is none and not may_be_within(index_path, top_path) {
-    scan_while_saving(index_path, tree, last)
+  if last.index is none and not may_be_within(index_path, top_path) {
+    scan_while_saving(index_path, tree, last, stat)
   } else {
-    scan_and_then_save(index_path, tree, last)
+    scan_and_then_save(index_path, tree, last, stat)
   }
-
-  for skipped in scan.skipped { io.print_error("qfi: skipped {describe(top, skipped)}") }
-
-  Console.print(summary_of(scan))
-  scan.skipped.is_empty()
 }
 
 // A save follows a link even if it leads to nothing yet, but `is_within` doesn't.
@@ -81,14 +87,14 @@ fn Tree.scan(self, last: LastScan) -> Scan {
 }
 
 // Every name is new, so this saves holding them all in memory.
-fn scan_while_saving(index_path: Path, tree: Tree, last: LastScan) -> Scan {
+fn scan_while_saving(index_path: Path, tree: Tree, last: LastScan, stat: system.Stat?) -> Scan {
   var found: Scan? = none
   file_changes.save_by_writer(index_path, (edit out) => {
     index.begin(edit out)
     with Output = Outbox.writing_to(out.take()) {
       scan = tree.scan(last)
       out = Output.take_writer() else panic("the Outbox was given one")
-      index.finish(edit out, scan.root, () => check_may_replace(index_path, tree, scan))
+      index.finish(edit out, scan.root, () => check_may_replace(index_path, tree, last, stat, scan))
       found = scan
     }
   })
@@ -96,7 +102,7 @@ fn scan_while_saving(index_path: Path, tree: Tree, last: LastScan) -> Scan {
   found else panic("the save has succeeded")
 }
 
-fn scan_and_then_save(index_path: Path, tree: Tree, last: LastScan) -> Scan {
+fn scan_and_then_save(index_path: Path, tree: Tree, last: LastScan, stat: system.Stat?) -> Scan {
   check_can_save(index_path)
   with Output = Outbox(output_start(last.index)) {
     scan = tree.scan(last)
@@ -104,19 +110,30 @@ fn scan_and_then_save(index_path: Path, tree: Tree, last: LastScan) -> Scan {
       index_path,
       last.index,
       Output.take_held(),
-      () => check_may_replace(index_path, tree, scan),
+      () => check_may_replace(index_path, tree, last, stat, scan),
     )
     scan
   }
 }
 
-// It reads the index afresh, since another refresh may have saved it during the scan.
-fn check_may_replace(index_path: Path, tree: Tree, scan: Scan) {
-  if tree.rebuilds or scan.name_count > 0 { return }
+// `stat` is the index's from before `last` was read. Another refresh may have saved it since.
+fn check_may_replace(index_path: Path, tree: Tree, last: LastScan, stat: system.Stat?, scan: Scan) {
+  if tree.rebuilds { return }
+  if scan.name_count == 0 and read_again(index_path).has_names_of(tree.top) {
+    fail Emptied { top: tree.top }
+  }
 
-  latest = load_last_scan(index_path) catch Unusable(_) { return }
-  if latest.has_names_of(tree.top) { fail Emptied { top: tree.top } }
+  if scan.reused_count > 0 and io.stat(index_path) != stat {
+    if not read_again(index_path).shares_listing_with(last) { fail Overtaken {} }
+  }
 }
+
+fn read_again(path: Path) -> LastScan {
+  load_last_scan(path) catch Unusable(_) { LastScan.empty() }
+}
+
+// The index has been made anew, as by a rebuild, so the old listings mustn't be saved over it.
+type Overtaken {}
 
 // The folder has lost all its names, as when its drive isn't mounted.
 pub type Emptied { top: List<u8> }
