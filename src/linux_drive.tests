@@ -61,6 +61,19 @@ test "a listing that fails partway isn't taken to be whole" {
   }
 }
 
+// Linux fails to list it with ENOENT, which the runtime takes for the end of the listing.
+test "a folder that's deleted once it's open isn't taken to be empty" {
+  top = top_with(["a/x"])
+  with Drive = LinuxDrive(top) {
+    expect Drive.open("a/", Clock.now()) is :ok(_, _)
+    io.remove("top/a/x")
+    is_deleted = each(true, false)
+    if is_deleted { io.remove("top/a") }
+    FileInfo.read_names.answer_next(:ok([]))
+    expect Drive.list() == if is_deleted { :failed(:missing) } else { :ok(Names {}) }
+  }
+}
+
 test "a mount is trusted only if the table has it, even if it's added during the scan" {
   top = top_with(["a/x"])
   with Drive = LinuxDrive(top) {
