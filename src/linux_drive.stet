@@ -14,6 +14,7 @@ const max_step_bytes = 4000
 pub type LinuxDrive {
   top: FileId,
   opened: OpenFile? = none,  // none stands for the top
+  had_links: Bool = false,  // whether that folder did when it was opened, as some drives count none
   last_device: (Int, Timekeeper)? = none,
   waypoint: Waypoint? = none,
 }
@@ -35,7 +36,10 @@ pub LinuxDrive is Drive {
   }
 
   fn list(self) -> Drive.list {
-    :ok(list_folder(@current(), is_top: @opened is none) catch reason { return :failed(reason) })
+    names = list_folder(@current(), is_top: @opened is none) catch reason { return :failed(reason) }
+
+    // The runtime lists a folder that has just been deleted as an empty one.
+    if names.packed.is_empty() and @was_deleted() { :failed(:missing) } else { :ok(names) }
   }
 
   fn has_gone(self, path: [u8]) -> Bool {
@@ -53,6 +57,10 @@ fn LinuxDrive.current(self) -> FileId {
   if @opened is some(folder) { folder.id() } else { @top }
 }
 
+fn LinuxDrive.was_deleted(self) -> Bool {
+  @had_links and FileInfo.stat_of(@current()) is :ok(now) and now.links == 0
+}
+
 // A `stat` by name would be cheaper than an open. But opening shows that this user may still list
 // the folder, makes NFS ask its server afresh, and ties the stamp to the folder that gets listed.
 fn LinuxDrive.open_folder(edit self, path: [u8], as_of: Moment) -> Stamp {
@@ -64,7 +72,8 @@ fn LinuxDrive.open_folder(edit self, path: [u8], as_of: Moment) -> Stamp {
   }
 
   match FileInfo.stat_of(@current()) {
-    :ok(unix.Metadata { device, inode, modified, changed, .. }) => {
+    :ok(unix.Metadata { device, inode, modified, changed, links, .. }) => {
+      @had_links = links > 0
       Stamp { device, inode, modified, changed }
     }
     :failed(reason) => fail reason
