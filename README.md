@@ -56,9 +56,9 @@ itself: an unmounted drive further down looks like an emptied folder, and its na
 whole new file. Otherwise it's like any refresh.
 
 A folder that's private, or goes away during the refresh, is reported and skipped, and the exit code
-is 1. That holds whatever the error, if the drive then answers that the folder no longer exists. If it's
-still there, or the drive can't say, the refresh exits with 2 and keeps the old index, unless you pass
-`--keep-going`. Searches and other refreshes can run during a refresh.
+is 1. After any other error the drive is asked again, and the folder is skipped in the same way if it no
+longer exists. If it's still there, or the drive can't say, the refresh exits with 2 and keeps the old
+index, unless you pass `--keep-going`. Searches and other refreshes can run during a refresh.
 
 A new index is private to you, since it shows every name that you can list. To share it, `chmod` it.
 Refreshes keep its mode. One that's interrupted may leave a hidden file beside it, `.INDEX.….saving~`,
@@ -83,10 +83,12 @@ index of them takes 108 MB. `bench/day.py` makes such a tree, and times a workin
 | Job | Time | Memory |
 |-|-|-|
 | The first index | 1.3 s | 90 MB |
+| A rebuild | 1.5 s | 90 MB |
 | A refresh, with up to one folder in a hundred changed | 0.45 s | 30 to 55 MB |
 | A search for a rare fragment | 2 ms | 3 MB |
 | For a common one, such as `report` or `.pdf` | 3 to 7 ms | 4 MB |
 | For a letter that most names have | 20 ms | 4 MB |
+| For a fragment that folds to nothing | 0.3 s | 19 MB |
 | Printing 90,000 matches | 0.12 s | 26 MB |
 
 The index keeps each distinct word of the names once, with its three-byte pieces and the names that have
@@ -104,8 +106,8 @@ ranking, and all are offered if they fit in the limit. That covers the lookup of
 - Only tested: ranking, joining the segments' matches, which names are marked as gone, and each result's
   path and time. The tests compare them with a look at every path, and with the first version, in src/v1/.
 - An index from the first version, or with another folding, is searched by a plain matcher, of which the
-  same "exactly when" is proved. So is any index for a fragment that folds to nothing, and then it's proved
-  to match exactly the names with those bytes. That it's given the right names is only tested.
+  same "exactly when" is proved. A fragment that folds to nothing goes to that matcher too, which is proved
+  to accept exactly the names with its bytes. That it's given the right names is only tested.
 
 **Folding.** Proved: the step that folds a character drops those on qfi's list of invisible ones, and no
 other but a nonspacing mark, such as an accent. A segment whose recorded folding isn't this build's is never
@@ -148,7 +150,7 @@ none. When a refresh adds to an index in place:
   It leads to that root, and is synced before the append counts as done.
 - Only tested: that this order, or replacing the whole file, leaves a usable index after a kill, a power
   cut or a failing disk, and beside a search or a second refresh. So is clearing out the names of a folder
-  that has become private.
+  that has become private, and that a refresh which is overtaken prints no warning.
 
 **Rebuilding.** Proved: `--rebuild` gives its scan none of the old listings, never adds to the old file, and
 has no old index to copy from as it writes the new one.
