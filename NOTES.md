@@ -1,13 +1,12 @@
 # Notes
 
 ## Open questions
-- **Should refreshes take turns to replace the index?** Rules 9 and 10 are checked against the index that's
-  there once the new file has been written and synced. A second run that replaces it in the instant between
-  that check and the rename isn't seen. A lock would close that gap, but a stopped refresh, or any reader of
-  a shared index, could then hold up all the others. We don't wait for one.
+None.
 
 ## Rules that must always hold
-1. If a name had my fragment in it at the last refresh, a search finds it, and it finds nothing else.
+1. A search finds a name if, at the last refresh, it had at least one of my fragments in it, and each of the
+   others was in it or in the name of a folder between it and the top. It finds each once, and nothing else.
+   The order of the fragments never changes the answer.
 2. On a still tree, a refreshed index gives the same answers as a new one, apart from their times.
 3. A folder that changed within the same clock tick as its last listing is always listed again. A tick is
    3 seconds: a change gets a time that's at most that far behind the drive's clock, and neither that clock
@@ -22,6 +21,14 @@
 9. After `--rebuild`, nothing in the index comes from the old one.
 10. Without `--rebuild`, a refresh never replaces a folder's sound index that has names with an empty one
     of the same folder.
+11. Once a folder has been renamed or moved and the index refreshed, the names below it are found by where
+    they are now, and never by where they were, even if their listings were reused.
+12. `--in`, `--files` and `--folders` only remove matches, and the rest keep their order. A search reads
+    only the index, so it works while the drive is away.
+
+Rules 9 and 10 have one limit, since refreshes don't wait for one another. They're checked against the index
+that's there once the new file has been written and synced. A second run that replaces it in the instant
+between that check and the rename isn't seen.
 
 ## Other rules
 - The names below a folder that can no longer be read are dropped, and the refresh says so.
@@ -38,6 +45,9 @@
 - A byte that isn't UTF-8 matches only that odd byte, and not a part of a valid character.
 - A word starts after any ASCII character that isn't a letter or a digit. A name's length, for ranking,
   is its bytes once it's folded, and a byte that isn't UTF-8 counts as two.
+- A folder that the last refresh skipped still has its name in the index, so `--in` accepts it, and finds
+  nothing there. An empty FOLDER is refused.
+- A relative `--in` starts from the current folder's real path, and not from the shell's `$PWD`.
 - A search says on standard error if it left out matches, found none, or used an index that skipped
   folders.
 - A refresh refuses to replace a file that doesn't begin as an index does, unless it's empty. It makes
