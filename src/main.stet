@@ -8,6 +8,7 @@ import ./escaping { Escaper }
 import ./opening { open_index }
 import ./searching
 import ./refreshing { Emptied, Stopped }
+import ./requests { Request }
 import ./v1/searching as v1_searching
 import ./unusable
 
@@ -68,7 +69,7 @@ fn search(index_path: Path, fragment: Str, limit: Limit) -> u8 {
     wanted = system.raw_name_bytes(fragment)
     answer = match open_index(index_path) {
       :current(opened) => searching.search(opened, wanted, limit)
-      :v1(opened) => v1_searching.search(opened, wanted, limit)
+      :v1(opened) => v1_searching.search(opened, Request([wanted], limit))
     }
 
     print_answer(answer)

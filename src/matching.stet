@@ -140,6 +140,11 @@ pub type Query { fragment: [u8], pub readonly key: List<u8> }
 
 pub fn Query.new(fragment: [u8]) -> Query { Query { fragment, key: search_key(fragment) } }
 
+// Fragments count as one if they have the same key, or the same bytes where their keys are empty.
+pub fn Query.identity(self) -> ([u8], [u8]) {
+  (@key, if @key.is_empty() { @fragment } else { [] })
+}
+
 // Every name's key contains an empty one. So a fragment that folds to nothing is looked for as it
 // was typed, and all its matches fit equally well.
 pub fn Query.fit(self, name: [u8], name_key: [u8]) -> Fit? {

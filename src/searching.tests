@@ -6,6 +6,7 @@ import ./building { Weights }
 import ./drive { Drive }
 import ./fake_drive { FakeDrive }
 import ./indexing { Sizes }
+import ./requests { Request }
 import ./small_index { open_index, refresh_index }
 import ./v1/index as v1
 import ./v1/plain_save
@@ -90,29 +91,41 @@ type Word = List<Letter> where 1 <= it.size <= 6
 fn spell(word: [Letter]) -> Text { word.map(letter => letter.text).join("") }
 
 // Works out the answer from README.md's words, by looking at every path.
-fn model_search(paths: [Text], fragment: Str) -> List<Text> {
-  wanted = model_fold(fragment)
-  var ranked = List<(Int, Int, Int, List<Text>, Text)>()
-  for path in paths {
-    parts = path.trim_suffix("/").split('/').map(part => Text(part))
-    exact_name = parts[parts.size - 1]
-    name = model_fold(exact_name)
-    fits: List<Bool> = if wanted.is_empty() {
-      [exact_name.contains(fragment)]
-    } else {
-      [
-        name == wanted,
-        name.cut_last('.').0 == wanted,
-        name.starts_with(wanted),
-        name.contains(".{wanted}"),
-        name.contains(wanted),
-      ]
-    }
-
-    if fits.find(true) is some(fit) { ranked.push((fit, name.size, parts.size, parts, "/{path}")) }
+fn model_search(paths: [Text], fragments: [Text]) -> List<Text> {
+  var distinct = List<Text>()
+  for fragment in fragments {
+    distinct.push_unique(
+      if model_fold(fragment).is_empty() { fragment } else { model_fold(fragment) }
+    )
   }
 
-  ranked.sorted().map(row => row.4)
+  var ranked = List<(Int, List<Int>, Int, Int, List<Text>, Text)>()
+  for path in paths {
+    parts = path.trim_suffix("/").split('/').map(part => Text(part))
+    name = parts[parts.size - 1]
+    fits = distinct.filter_map(fragment => model_fit(name, fragment))
+    if fits.size > 0 and distinct.all(it => parts.any(part => model_fit(part, it) is not none)) {
+      worst_first = fits.sorted().reversed()
+      ranked.push((-fits.size, worst_first, model_fold(name).size, parts.size, parts, "/{path}"))
+    }
+  }
+
+  ranked.sorted().map(row => row.5)
+}
+
+fn model_fit(exact_name: Str, fragment: Str) -> Int? {
+  (name, wanted) = (model_fold(exact_name), model_fold(fragment))
+  if wanted.is_empty() {
+    return if exact_name.contains(fragment) { 4 } else { none }
+  }
+
+  [
+    name == wanted,
+    name.cut_last('.').0 == wanted,
+    name.starts_with(wanted),
+    name.contains(".{wanted}"),
+    name.contains(wanted),
+  ].find(true)
 }
 
 fn model_fold(name: Str) -> Text {
@@ -142,15 +155,47 @@ test "a search of either layout agrees with a look at every path" (
   }
 
   for fragment in fragments {
-    expected = model_search(paths, fragment)
+    expected = model_search(paths, [fragment])
     most = Int(limit) + 1
     for answer in [
       search(saved, fragment, most),
-      plain_searching.search(plain_index, fragment, most),
+      plain_searching.search(plain_index, Request([fragment], most)),
     ] {
       expect answer.total == expected.size
       expect paths_of(answer) == expected.first_items(most)
     }
+  }
+}
+
+fn random_word(edit rng: random.Rng, max_size: Int) -> Text {
+  spell(List.filled_by(1 + rng.below(max_size), _ => Letter.all[rng.below(Letter.all.size)]))
+}
+
+// Adds a tree in which most short fragments are in many names, and returns its folders.
+fn add_random_tree(edit rng: random.Rng) -> List<Text> {
+  var folders: List<Text> = [""]
+  for _ in 0..40 {
+    path = "{folders[rng.below(folders.size)]}{random_word(edit rng, 5)}"
+    Drive.add([if rng.below(3) == 0 { "{path}/" } else { path }])
+    folders = [""] + Drive.visible_paths().filter(it => it.ends_with("/"))
+  }
+
+  folders
+}
+
+test "a search by several fragments agrees with a look at every path, in any order" (seed: u32) {
+  var rng = random.new(seed)
+  _ = add_random_tree(edit rng)
+  plain_save.save("plain", "/", plain_scan.scan([]), page_size: 3)
+  plain_index = v1.Index(io.open("plain"))
+  paths = Drive.visible_paths()
+  for _ in 0..6 {
+    var fragments = List.filled_by(2 + rng.below(3), _ => random_word(edit rng, 1 + rng.below(2)))
+    (expected, limit) = (model_search(paths, fragments), 1 + rng.below(20))
+    rng.shuffle(edit fragments)
+    request = Request(fragments.map(fragment => fragment.bytes), limit)
+    answer = plain_searching.search(plain_index, request)
+    expect answer.total == expected.size and paths_of(answer) == expected.first_items(limit)
   }
 }
 
@@ -202,7 +247,7 @@ test "through any changes, a refreshed index answers as a new plain one does" (
     (saved, plain_index) = (open_index(), v1.Index(io.open("plain")))
     for _ in 0..6 {
       (fragment, limit) = (random_name(edit rng).first_bytes(6), 1 + rng.below(20))
-      expected = plain_searching.search(plain_index, fragment, limit)
+      expected = plain_searching.search(plain_index, Request([fragment], limit))
       answer = search(saved, fragment, limit)
       expect answer.total == expected.total and paths_of(answer) == paths_of(expected)
     }

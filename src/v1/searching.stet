@@ -1,27 +1,40 @@
 // Searches an index in the first layout. Tests also use it as the plain version of a search.
 import ../answers { Answer, Hit }
+import ../folder_trees { FolderTree }
 import ./index { Index }
 import ../matching { Query, search_key }
+import ../name_sets { NameSet }
+import ../requests { Request }
+import ../unusable { Unusable }
 
 // The fields are compared in order, and less is better. An earlier name in the index is nearer the
 // top of the tree, or else earlier by path.
-data Rank { fit: Int, key_size: Int, order: Int }
+data Rank { absent_count: Int, worst_fits_first: List<Int>, key_size: Int, order: Int }
 
 Rank is Ordered
 
 data Match { rank: Rank, folder: Size, name: List<u8>, is_folder: Bool }
 
-pub fn search(index: Index, fragment: [u8], limit: Int) -> Answer {
-  require limit > 0
-
-  query = Query(fragment)
-  var best = Heap<Match>(), total = 0
+pub fn search(index: Index, request: Request) -> Answer {
+  Request { queries, limit } = request
+  tree = if queries.size > 1 { read_tree(index) } else { FolderTree() }
+  var best = Heap<Match>(), total = 0, under = Map<Size, NameSet>()
   for page_number in 0..index.summary.page_count {
     for run in index.page(page_number).runs {
       for entry in run.names.entries() {
         key = search_key(entry.name)
-        fit = query.fit(entry.name, key) else continue
-        rank = Rank { fit: Int(fit), key_size: key.size, order: total }
+        fits = fits_of(entry.name, key, queries, at => {
+          queries.size > 1
+            and under.get_or_insert_by(at, () => tree.under(queries[at])).has(run.folder)
+        }) else continue
+
+        rank = Rank {
+          absent_count: queries.size - fits.size,
+          worst_fits_first: fits,
+          key_size: key.size,
+          order: total,
+        }
+
         total += 1
         if best.size == limit and best.peek() is some(worst) and worst.rank < rank { continue }
 
@@ -47,6 +60,34 @@ pub fn search(index: Index, fragment: [u8], limit: Int) -> Answer {
   }
 
   answer
+}
+
+// Returns the fits of the fragments that are in the name, from the worst, or none if it isn't a
+// match. `is_above` says whether the query at a position is in a folder above the name.
+fn fits_of(name: [u8], key: [u8], queries: [Query], is_above: fn(Size) -> Bool) -> List<Int>? {
+  var fits = List<Int>()
+  for at, query in queries {
+    if query.fit(name, key) is some(fit) {
+      fits.push(Int(fit))
+    } else if not is_above(at) {
+      return none
+    }
+  }
+
+  if fits.is_empty() { return none }
+
+  fits.sort_by(fit => -fit)
+  fits
+}
+
+fn read_tree(index: Index) -> FolderTree {
+  var tree = FolderTree()
+  for number in 1..index.summary.folder_count {
+    folder = index.folder(number)
+    tree.add(folder.parent else fail Unusable.damaged, folder.name)
+  }
+
+  tree
 }
 
 fn is_worse(a: Match, b: Match) -> Bool { a.rank > b.rank }
