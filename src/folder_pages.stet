@@ -20,12 +20,14 @@ pub fn page_of(start: [u8], folders: [Folder]) -> List<u8> {
   page
 }
 
-// Reads a page's folders in order. `path` is below the top, such as a/b/.
+// Reads a page's folders in order. `path` is below the top, such as a/b/, and the folder's own name
+// begins at `name_start`.
 pub type PageCursor {
   page: [u8],
   at: Int,
   read_count: Size = 0,
   pub readonly path: List<u8>,
+  pub readonly name_start: Size = 0,
   pub readonly confirmed_at: Moment = Moment.epoch(),
 }
 
@@ -41,12 +43,21 @@ pub fn PageCursor.move_to(edit self, position: Size) {
 
   while @read_count <= position {
     @path.truncate(read_size(@page, edit @at))
+    @name_start = @path.size
     @path.extend(read_bytes(@page, edit @at))
     step = leb128.from_zigzag(leb128.read(@page, edit @at) else fail Unusable.damaged)
     micros = @confirmed_at.micros().checked_add(step) else fail Unusable.damaged
     @confirmed_at = Moment.checked_from_micros(micros) else fail Unusable.damaged
     @read_count += 1
   }
+}
+
+// Moves on to the next folder, and returns false if there's none.
+pub fn PageCursor.move_on(edit self) -> Bool {
+  if @at == @page.size { return false }
+
+  @move_to(@read_count)
+  true
 }
 
 test "each folder's path and time are read back" (times: [Moment; 4]) {
@@ -63,5 +74,6 @@ test "each folder's path and time are read back" (times: [Moment; 4]) {
     expect cursor.path == rows[position].0.bytes and cursor.confirmed_at == times[position]
   }
 
+  expect cursor.name_start == 2 and not cursor.move_on()
   expect cursor.move_to(4) fails Unusable.damaged
 }

@@ -67,9 +67,10 @@ fn search(index_path: Path, fragment: Str, limit: Limit) -> u8 {
 
   {
     wanted = system.raw_name_bytes(fragment)
+    request = Request([wanted], limit)
     answer = match open_index(index_path) {
-      :current(opened) => searching.search(opened, wanted, limit)
-      :v1(opened) => v1_searching.search(opened, Request([wanted], limit))
+      :current(opened) => searching.search(opened, request)
+      :v1(opened) => v1_searching.search(opened, request)
     }
 
     print_answer(answer)

@@ -63,6 +63,35 @@ pub fn NameSet.add_range(edit self, start: Size, end: Size) {
   }
 }
 
+// Keeps just the names that are in `other` too.
+pub fn NameSet.intersect(edit self, other: NameSet) {
+  for at, edit word in @bits { word &= other.bits[at] }
+}
+
+// Returns the names in order.
+pub fn NameSet.list(self) -> List<Size> {
+  var names = List<Size>()
+  for at, word in @bits {
+    var left = word
+    while left != 0 {
+      names.push(64 * at + left.trailing_zeros())
+      left &= left - 1
+    }
+  }
+
+  names
+}
+
+test "two sets have in common just the names that are in both" (first: List<u8>, second: List<u8>) {
+  var set = NameSet(256), other = NameSet(256)
+  for name in first { set.add(name) }
+  for name in second + first.first_items(3) { other.add(name) }
+  set.intersect(other)
+  expect set.list() == List
+    .filled_by(256, name => Size(name))
+    .filter(name => first.has(u8(name)) and other.has(name))
+}
+
 test "a range has just the names that are in it" (start: u8, end: u8) {
   var set = NameSet(256)
   set.add_range(start, end)

@@ -51,6 +51,11 @@ fn put_row(edit record: List<u8>, end: Int, owner: Owner) {
   record.push(owner.position)
 }
 
+inline fn read_row(record: [u8], at: Int) -> (Size, Owner) {
+  row = record.slice(at, at + row_size) else fail Unusable.damaged
+  (row.load_le16(0), Owner { depth: row.load_le32(2), page: row.load_le32(6), position: row[10] })
+}
+
 fn save_gone(holdings: [Holding]) -> Table {
   var record = List<u8>(), listings_since = 0, names_since = 0
   for holding in holdings {
@@ -112,10 +117,29 @@ pub fn Ownership.owners_of(self, edit reader: Reader, names: [Size]) -> List<Own
     while owners.size < names.size and names[owners.size] / names_per_record == number {
       offset = names[owners.size] % names_per_record
       while record.le16(at) is some(end) and end <= offset { at += row_size }
-      row = record.slice(at, at + row_size) else fail Unusable.damaged
-      owners.push(Owner { depth: row.load_le32(2), page: row.load_le32(6), position: row[10] })
+      owners.push(read_row(record, at).1)
     }
   })
 
   owners
+}
+
+// Passes on, in order, where each run of names starts and ends, and the owner of those in it that
+// haven't gone. A listing may be cut into several runs.
+pub fn Ownership.each_run<E>(
+  self,
+  edit reader: Reader,
+  name_count: Size,
+  handle: fn(Size, Size, Owner) fails E,
+) {
+  var start: Size = 0
+  reader.each_of_all(@owners, (number, record) => {
+    for at in 0..record.size by row_size {
+      (offset, owner) = read_row(record, at)
+      end = number * names_per_record + offset
+      if end > name_count { fail Unusable.damaged }
+      handle(start, end, owner)
+      start = end
+    }
+  })
 }

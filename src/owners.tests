@@ -25,6 +25,17 @@ test "each name has its listing's owner, or has gone" (rows: List<(Bulk, Owner?)
   expect ownership.owners_of(edit reader, names.filter(name => not gone.has(name)))
     == expected.filter_map(owner => owner)
 
+  var by_run = List<Owner?>()
+  ownership.each_run(edit reader, expected.size, (start, end, owner) => {
+    expect start == by_run.size
+    for name in start..end {
+      by_run.push(if gone.has(name) { none } else { owner })
+    }
+  })
+
+  by_run.grow_to(expected.size, none)
+  expect by_run == expected
+
   ownership.each_gone(edit reader, holdings.size, expected.size, (listing, _, _) => {
     gone_listings.push(listing)
   })

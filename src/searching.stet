@@ -1,22 +1,52 @@
-// Finds the names in an index that have a fragment in them, and ranks them.
+// Finds the names in an index that match a request, and ranks them.
+part searching/sifting
+
 import ./answers { Answer, Hit }
 import ./finding { has_match, plan }
 import ./folder_pages { PageCursor }
+import ./folder_trees { FolderTree }
 import ./index { Index, OwnedSegment, Root }
 import ./matching { KeyMaker, Query }
+import ./name_sets { NameSet }
 import ./owners { Owner, Ownership }
+import ./requests { Request }
 import ./shortlists { Score, Shortlist, score_of }
+import ./sieves { Sieve }
+import ./standings { Standing }
 import ./tables { Reader }
 import ./tallies { Matches }
+import ./unusable { Unusable }
 
 // A folder's names are numbered in order, so a lesser (score, owner, name) is a better match.
-data Match { score: Score, owner: Owner, segment: Size, name: Size, rank: Size = 0 }
+data Match { score: Score = 0, owner: Owner, segment: Size, name: Size, rank: Size = 0 }
 
-pub fn search(index: Index, fragment: [u8], limit: Int) -> Answer {
+pub fn search(index: Index, request: Request) -> Answer {
+  var reader = Reader(index.file)
+  (best, total) = if request.queries is [query] {
+    look_up(index, edit reader, query, request.limit)
+  } else {
+    sift(index, edit reader, request)
+  }
+
+  Root { started_at, skipped_count, .. } = index.root
+  var answer = Answer {
+    total,
+    as_of: started_at,
+    skipped_count,
+    hits: List.filled(best.size, Hit {}),
+  }
+
+  read_places(index, edit reader, best, edit answer)
+  read_names(index, edit reader, best, edit answer)
+  answer
+}
+
+// Returns the best matches of one fragment, as `best_of` does, and the count of them all. It
+// needn't know where any of the others are.
+fn look_up(index: Index, edit reader: Reader, query: Query, limit: Int) -> (List<Match>, Int) {
   require limit > 0
 
-  query = Query(fragment)
-  var reader = Reader(index.file), shortlist = Shortlist<(Size, Size)>(limit), total = 0
+  var shortlist = Shortlist<(Size, Size)>(limit), total = 0
   for segment, owned in index.root.segments {
     matches = matches_in(owned, edit reader, query, limit)
     total += matches.total
@@ -34,18 +64,7 @@ pub fn search(index: Index, fragment: [u8], limit: Int) -> Answer {
     }
   }
 
-  best = best_of(finalists, limit)
-  Root { started_at, skipped_count, .. } = index.root
-  var answer = Answer {
-    total,
-    as_of: started_at,
-    skipped_count,
-    hits: List.filled(best.size, Hit {}),
-  }
-
-  read_places(index, edit reader, best, edit answer)
-  read_names(index, edit reader, best, edit answer)
-  answer
+  (best_of(finalists, limit), total)
 }
 
 fn matches_in(owned: OwnedSegment, edit reader: Reader, query: Query, limit: Int) -> Matches {

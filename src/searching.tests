@@ -6,7 +6,6 @@ import ./building { Weights }
 import ./drive { Drive }
 import ./fake_drive { FakeDrive }
 import ./indexing { Sizes }
-import ./requests { Request }
 import ./small_index { open_index, refresh_index }
 import ./v1/index as v1
 import ./v1/plain_save
@@ -47,7 +46,7 @@ test "matches are ranked by fit, then size, then depth, then path" {
   expected =
     ranked.filter(path => not ["z/", "a/", "z/plan/unrelated"].has(path)).map(path => "/{path}")
   limit = each(1..=10)
-  answer = search(saved, "plan", limit)
+  answer = search(saved, Request(["plan"], limit))
   expect paths_of(answer) == expected.first_items(limit) and answer.total == 9
 }
 
@@ -56,7 +55,7 @@ test "each hit has the time at which its own folder was confirmed" {
   Drive.delay_ms = 10_000
   start = Clock.now()
   _ = refresh_index(top: "/top/")
-  answer = search(open_index(), "x", 9)
+  answer = search(open_index(), Request(["x"], 9))
   expect paths_of(answer) == ["/top/x", "/top/a/x2"]
   expect answer.hits.map(hit => (answer.places[hit.place].confirmed_at - start).seconds())
     == [0, 10]
@@ -69,7 +68,7 @@ test "a folder that's mounted in two places is found in both" {
   Drive.mount("a/", at: "b/again/")
   for _ in 0..3 {
     _ = tasks.sleep(1m)
-    expect paths_of(search(index_of([]), "x", 9)) == ["/a/x", "/b/again/x"]
+    expect paths_of(search(index_of([]), Request(["x"], 9))) == ["/a/x", "/b/again/x"]
   }
 }
 
@@ -158,7 +157,7 @@ test "a search of either layout agrees with a look at every path" (
     expected = model_search(paths, [fragment])
     most = Int(limit) + 1
     for answer in [
-      search(saved, fragment, most),
+      search(saved, Request([fragment], most)),
       plain_searching.search(plain_index, Request([fragment], most)),
     ] {
       expect answer.total == expected.size
@@ -187,15 +186,16 @@ test "a search by several fragments agrees with a look at every path, in any ord
   var rng = random.new(seed)
   _ = add_random_tree(edit rng)
   plain_save.save("plain", "/", plain_scan.scan([]), page_size: 3)
-  plain_index = v1.Index(io.open("plain"))
+  (saved, plain_index) = (index_of([]), v1.Index(io.open("plain")))
   paths = Drive.visible_paths()
   for _ in 0..6 {
     var fragments = List.filled_by(2 + rng.below(3), _ => random_word(edit rng, 1 + rng.below(2)))
     (expected, limit) = (model_search(paths, fragments), 1 + rng.below(20))
     rng.shuffle(edit fragments)
     request = Request(fragments.map(fragment => fragment.bytes), limit)
-    answer = plain_searching.search(plain_index, request)
-    expect answer.total == expected.size and paths_of(answer) == expected.first_items(limit)
+    for answer in [search(saved, request), plain_searching.search(plain_index, request)] {
+      expect answer.total == expected.size and paths_of(answer) == expected.first_items(limit)
+    }
   }
 }
 
@@ -248,7 +248,7 @@ test "through any changes, a refreshed index answers as a new plain one does" (
     for _ in 0..6 {
       (fragment, limit) = (random_name(edit rng).first_bytes(6), 1 + rng.below(20))
       expected = plain_searching.search(plain_index, Request([fragment], limit))
-      answer = search(saved, fragment, limit)
+      answer = search(saved, Request([fragment], limit))
       expect answer.total == expected.total and paths_of(answer) == paths_of(expected)
     }
   }
@@ -271,10 +271,10 @@ test "a segment that was folded in another way is searched rightly, and then fol
   }
 
   index.save("index", root, last, [], () => {})
-  expect paths_of(search(open_index(), "plan", 9)) == ["/a/Plan", "/old plan"]
+  expect paths_of(search(open_index(), Request(["plan"], 9))) == ["/a/Plan", "/old plan"]
   expect refresh_index().reused_count == 3
   expect not open_index().root.segments.any(owned => owned.segment.needs_refolding())
-  expect paths_of(search(open_index(), "plan", 9)) == ["/a/Plan", "/old plan"]
+  expect paths_of(search(open_index(), Request(["plan"], 9))) == ["/a/Plan", "/old plan"]
 }
 
 // The last version wrote this, of a folder with the names below. It dropped U+202E from its words.
@@ -282,9 +282,9 @@ const earlier_index: [u8] = embed "samples/dropped-marks.qfi"
 
 test "an index that doesn't record its folding is searched by today's" {
   io.save("index", earlier_index)
-  expect paths_of(search(open_index(), "\u{202e}", 9)) == ["/share/plan\u{202e}fdp.exe"]
-  expect paths_of(search(open_index(), "planfdp", 9)) == []
-  expect paths_of(search(open_index(), "plan", 9))
+  expect paths_of(search(open_index(), Request(["\u{202e}"], 9))) == ["/share/plan\u{202e}fdp.exe"]
+  expect paths_of(search(open_index(), Request(["planfdp"], 9))) == []
+  expect paths_of(search(open_index(), Request(["plan"], 9)))
     == ["/share/plan.txt", "/share/plan\u{202e}fdp.exe"]
 }
 
@@ -293,8 +293,10 @@ const index_with_invisibles: [u8] = embed "samples/kept-invisibles.qfi"
 
 test "an index that kept invisible characters is searched without them" {
   io.save("index", index_with_invisibles)
-  expect paths_of(search(open_index(), "jahresbericht", 9)) == ["/share/Jahres\u{ad}bericht.pdf"]
-  expect paths_of(search(open_index(), "\u{200b}", 9)) == ["/share/zero\u{200b}width.txt"]
+  expect paths_of(search(open_index(), Request(["jahresbericht"], 9)))
+    == ["/share/Jahres\u{ad}bericht.pdf"]
+  expect paths_of(search(open_index(), Request(["\u{200b}"], 9)))
+    == ["/share/zero\u{200b}width.txt"]
 }
 
 test "a refreshed index answers as a new one does, however it's cut up and whatever is private" (
@@ -320,11 +322,11 @@ test "a refreshed index answers as a new one does, however it's cut up and whate
     _ = refresh_index(sizes: Sizes {})
 
     // Every name contains the empty fragment.
-    expect paths_of(search(refreshed, "", 999)).sorted()
+    expect paths_of(search(refreshed, Request([""], 999))).sorted()
       == Drive.visible_paths().map(path => "/{path}")
     for fragment in ["", "\u{301}", "plan", "e.", " "] {
-      expect paths_of(search(refreshed, fragment, 999))
-        == paths_of(search(open_index(), fragment, 999))
+      expect paths_of(search(refreshed, Request([fragment], 999)))
+        == paths_of(search(open_index(), Request([fragment], 999)))
     }
 
     io.save("index", kept)

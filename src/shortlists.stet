@@ -6,6 +6,10 @@ pub type Score = Int
 
 pub inline fn score_of(fit: Fit, key_size: Size) -> Score { (Int(fit) << 57) | key_size }
 
+pub inline fn fit_in(score: Score) -> Fit { Fit.all[score >> 57] }
+
+pub inline fn key_size_in(score: Score) -> Size { score & ((1 << 57) - 1) }
+
 pub data Candidate<T> { score: Score, item: T }
 
 // Nothing that scores more than `bar` can be among the best `limit`.

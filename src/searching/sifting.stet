@@ -1,0 +1,111 @@
+// The search for several fragments. Each is looked up as it would be by itself. What's in the
+// folders above a name is worked out from the folder pages, since a segment doesn't say where its
+// names are.
+part of searching
+
+// The fields are compared in order, and less is better.
+data Ranked { standing: Standing, owner: Owner, name: Size, segment: Size }
+
+Ranked is Ordered
+
+// A folder's number in `tree` is its position, after the folders of the earlier pages.
+data Folders { tree: FolderTree, page_starts: List<Size> }
+
+// The names from `start` to `end` are in this folder, unless they've gone.
+data Run { start: Size, end: Size, owner: Owner, folder: Size }
+
+fn sift(index: Index, edit reader: Reader, request: Request) -> (List<Match>, Int) {
+  Request { queries, limit } = request
+  folders = read_folders(index, edit reader)
+  var best = Heap<Ranked>(), total = 0, under = Map<Size, NameSet>()
+  for segment, owned in index.root.segments {
+    (runs, name_count) = (folders.runs_of(owned, edit reader), owned.segment.name_count)
+    var everywhere = NameSet(name_count)
+    everywhere.add_range(0, name_count)
+    var sieve = Sieve(everywhere, queries.size)
+    for at, query in queries {
+      if sieve.is_empty() { break }
+
+      own = matches_in(owned, edit reader, query, Int.max_value()).best
+      above = under.get_or_insert_by(at, () => folders.tree.under(query))
+      sieve.add(own, names_in(above, runs, name_count))
+    }
+
+    names = sieve.matches()
+    total += names.size
+    var run = 0
+    for name in names {
+      while (runs.get(run) else fail Unusable.damaged).end <= name { run += 1 }
+      found = Ranked { standing: sieve.standings[name], owner: runs[run].owner, name, segment }
+      keep_if_among_best(found, edit best, limit)
+    }
+  }
+
+  (matches_of(best.into_list()), total)
+}
+
+fn read_folders(index: Index, edit reader: Reader) -> Folders {
+  // The pages are in the order of a depth-first walk, so a folder's parent is on the way to the
+  // last one. `way` has the numbers of those folders, and the sizes of their paths.
+  var tree = FolderTree(), page_starts = List<Size>(), way = List<(Size, Size)>(), count: Size = 0
+  reader.each_of_all(index.root.folder_pages, (_, page) => {
+    page_starts.push(count)
+    var cursor = PageCursor(page)
+    while cursor.move_on() {
+      if count > 0 {
+        while way.last() is some((_, size)) and size > cursor.name_start { way.pop() }
+        (parent, _) = way.last() else fail Unusable.damaged
+        tree.add(
+          parent,
+          cursor.path[cursor.name_start..].strip_suffix("/") else fail Unusable.damaged,
+        )
+      }
+
+      way.push((count, cursor.path.size))
+      count += 1
+    }
+  })
+
+  Folders { tree, page_starts }
+}
+
+fn Folders.runs_of(self, owned: OwnedSegment, edit reader: Reader) -> List<Run> {
+  var runs = List<Run>()
+  owned.ownership.each_run(edit reader, owned.segment.name_count, (start, end, owner) => {
+    folder = (@page_starts.get(owner.page) else fail Unusable.damaged) + owner.position
+    if folder >= @tree.size() { fail Unusable.damaged }
+    runs.push(Run { start, end, owner, folder })
+  })
+
+  runs
+}
+
+fn names_in(folders: NameSet, runs: [Run], name_count: Size) -> NameSet {
+  var names = NameSet(name_count)
+  for run in runs {
+    if folders.has(run.folder) { names.add_range(run.start, run.end) }
+  }
+
+  names
+}
+
+fn keep_if_among_best(found: Ranked, edit best: Heap<Ranked>, limit: Int) {
+  if best.size < limit {
+    best.push(found, (a, b) => a > b)
+  } else if best.peek() is some(worst) and found < worst {
+    best.replace_first(found, (a, b) => a > b)
+  }
+}
+
+// Returns them in the order of their segments and names, each with its rank.
+fn matches_of(take best: List<Ranked>) -> List<Match> {
+  best.sort()
+  var matches = List.filled_by(best.size, rank => {
+    Ranked { owner, segment, name, .. } = best[rank]
+    Match { owner, segment, name, rank }
+  })
+
+  matches.sort_by_int(found => found.name)
+  matches.sort_by_int(found => found.segment)
+  matches
+}
