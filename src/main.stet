@@ -12,12 +12,13 @@ import ./requests { Request }
 import ./v1/searching as v1_searching
 import ./unusable
 
-// Finds files by a fragment of their names.
+// Finds files by fragments of their own names and of their folders.
 type Command =
-  | refresh(index: cli.File, folder: cli.File, RefreshOptions)  // make or update an index
-  | search(index: cli.File, fragment: Fragment, SearchOptions)  // print the best matches
+  | refresh(index: cli.File, folder: cli.File, RefreshOptions)    // make or update an index
+  | search(index: cli.File, fragments: Fragments, SearchOptions)  // print the best matches
 
 type Fragment = Text where not it.is_empty(), "can't be empty"
+type Fragments = List<Fragment> where it.size > 0
 type Limit = Int where it > 0, "has to be at least 1"
 
 data RefreshOptions {
@@ -44,7 +45,7 @@ fn main() -> u8 {
   command = cli.read<Command>("qfi") catch e { return cli.report(e) }
   match command {
     :refresh(file, folder, options) => refresh(file.path(), folder.path(), options)
-    :search(file, fragment, options) => search(file.path(), fragment, options.limit)
+    :search(file, fragments, options) => search(file.path(), fragments, options.limit)
   }
 }
 
@@ -62,12 +63,12 @@ fn refresh(index_path: Path, folder: Path, options: RefreshOptions) -> u8 {
   if is_complete { 0 } else { exit_incomplete }
 }
 
-fn search(index_path: Path, fragment: Str, limit: Limit) -> u8 {
+fn search(index_path: Path, fragments: Fragments, limit: Limit) -> u8 {
   claim never uses files except [files.read]
 
   {
-    wanted = system.raw_name_bytes(fragment)
-    request = Request([wanted], limit)
+    wanted = fragments.map(fragment => system.raw_name_bytes(fragment))
+    request = Request(wanted.map(fragment => fragment[..]), limit)
     answer = match open_index(index_path) {
       :current(opened) => searching.search(opened, request)
       :v1(opened) => v1_searching.search(opened, request)

@@ -155,14 +155,72 @@ test "a search that finds nothing says how far to trust that" with scenarios {
 }
 
 // Returns the paths below the share that a search prints.
-fn found(fragment: Str, index: Str = "index") -> List<Text> {
-  lines = run_command("search {index} '{fragment}'").stdout.lines()
+fn found_by(arguments: Str, index: Str = "index") -> List<Text> {
+  lines = run_command("search {index} {arguments}").stdout.lines()
   lines.map(line => Text(line.cut_text("/here/share/").1 else line))
 }
+
+fn found(fragment: Str, index: Str = "index") -> List<Text> { found_by("'{fragment}'", index) }
 
 const no_match = CommandResult {
   exit_code: 1,
   stderr: "qfi: no name matched as of 2027-03-01T09:01:00Z\n",
+}
+
+const client_files: [(Str, [u8])] = [
+  ("share/Acme/2024/budget.xlsx", ""),
+  ("share/Acme/2024/notes.txt", ""),
+  ("share/Acme/budget_2024.xlsx", ""),
+  ("share/Acme Old/2024 Budget.xlsx", ""),
+  ("share/Birch/budget2024.xlsx", ""),
+  ("/proc/self/mountinfo", "1 1 0:1 / / rw - ext4 /dev/vda rw\n"),
+]
+
+fn with_clients(scene: fn()) {
+  scenarios.run(main, autostart: false, files: client_files, () => {
+    wait(1m)
+    expect run_refresh() == printed("9 names in 5 folders: 5 listed, 0 reused, 0 skipped\n")
+    scene()
+  })
+}
+
+const budgets: List<Text> = [
+  "Acme/budget_2024.xlsx",
+  "Acme Old/2024 Budget.xlsx",
+  "Birch/budget2024.xlsx",
+  "Acme/2024/budget.xlsx",
+]
+
+test "a search takes several words, of which some may be a folder's" with scenarios {
+  with_clients(() => {
+    for arguments in ["budget 2024", "2024 budget", "2024 BUDGET -n 4 budget"] {
+      expect found_by(arguments) == budgets
+    }
+
+    expect found_by("acme 2024")
+      == ["Acme/2024/", "Acme Old/2024 Budget.xlsx", "Acme/budget_2024.xlsx"]
+    expect found_by("'2024 budget' old") == ["Acme Old/2024 Budget.xlsx"]
+    expect found_by("budg dget2 t20") == ["Birch/budget2024.xlsx"]
+    expect run_search("budget 2024 -n 1") == CommandResult {
+      stdout: "2027-03-01T09:01:00Z\t/here/share/Acme/budget_2024.xlsx\n",
+      stderr: "qfi: showing 1 of 4 matches (-n shows more)\n",
+    }
+
+    for arguments in ["acme birch budget", "share budget", "here budget", "acme/ budget"] {
+      expect run_search(arguments) == no_match
+    }
+  })
+}
+
+test "an empty fragment is refused wherever it comes, and so is having none" with scenarios {
+  with_clients(() => {
+    for arguments in ["budget ''", "'' budget", "budget '' 2024", "budget -- ''"] {
+      result = run_search(arguments)
+      expect result.exit_code == 2 and result.stdout == "" and result.stderr.contains("empty")
+    }
+
+    expect run_search("").exit_code == 2
+  })
 }
 
 test "an accent alone finds just the names that have it" with scenarios {

@@ -69,6 +69,7 @@ test "a folder that's mounted in two places is found in both" {
   for _ in 0..3 {
     _ = tasks.sleep(1m)
     expect paths_of(search(index_of([]), Request(["x"], 9))) == ["/a/x", "/b/again/x"]
+    expect paths_of(search(open_index(), Request(["b", "x"], 9))) == ["/b/again/x"]
   }
 }
 
@@ -254,6 +255,51 @@ test "through any changes, a refreshed index answers as a new plain one does" (
   }
 }
 
+test "after a branch has moved, its names are found by where they are now, and not where they were" {
+  Drive.add(["acme/", "acme/old/", "acme/old/tax/", "acme/old/tax/plan", "birch/"])
+  _ = tasks.sleep(1m)
+  sizes = each(small_index.small_sizes, Sizes {})
+  _ = refresh_index(sizes: sizes)
+  Drive.rename("acme/old/", "birch/new/")
+  _ = tasks.sleep(1m)
+
+  // Those are the top and tax/.
+  expect refresh_index(sizes: sizes).reused_count == 2
+  for folder in ["birch", "new", "tax"] {
+    expect paths_of(search(open_index(), Request([folder, "plan"], 9))) == ["/birch/new/tax/plan"]
+  }
+
+  for folder in ["acme", "old"] {
+    expect search(open_index(), Request([folder, "plan"], 9)).total == 0
+  }
+}
+
+test "through any changes, several fragments find names by where they are now" (seed: u32) {
+  var rng = random.new(seed)
+  for round in 0..5 {
+    for _ in 0..if round == 0 { 40 } else { rng.below(4) } { change_at_random(edit rng) }
+    folders = Drive.visible_paths().filter(path => path.ends_with("/"))
+    if rng.choice(folders) is some(moved) {
+      Drive.rename(moved, "{rng.choice(folders) else ""}{random_name(edit rng)}")
+    }
+
+    if rng.below(3) == 0 and rng.choice(folders) is some(folder) { Drive.toggle_access(folder) }
+    _ = tasks.sleep(1s * rng.below(9))
+    weights = Weights { least: rng.below(8), most: 1 + rng.below(64) }
+    _ = refresh_index(sizes: Sizes { leg: 1 + rng.below(5), weights })
+    plain_save.save("plain", "/", plain_scan.scan([]))
+
+    (saved, plain_index) = (open_index(), v1.Index(io.open("plain")))
+    for _ in 0..4 {
+      fragments =
+        List.filled_by(2 + rng.below(2), _ => name_parts[rng.below(name_parts.size)].bytes)
+      request = Request(fragments, 1 + rng.below(20))
+      (answer, expected) = (search(saved, request), plain_searching.search(plain_index, request))
+      expect answer.total == expected.total and paths_of(answer) == paths_of(expected)
+    }
+  }
+}
+
 test "a segment that was folded in another way is searched rightly, and then folded again" {
   Drive.add(["a/", "a/Plan", "b/", "b/plan b", "b/x", "old plan"])
   _ = tasks.sleep(1m)
@@ -272,6 +318,8 @@ test "a segment that was folded in another way is searched rightly, and then fol
 
   index.save("index", root, last, [], () => {})
   expect paths_of(search(open_index(), Request(["plan"], 9))) == ["/a/Plan", "/old plan"]
+  expect paths_of(search(open_index(), Request(["old", "plan"], 9))) == ["/old plan"]
+  expect search(open_index(), Request(["b", "plan"], 9)).total == 0
   expect refresh_index().reused_count == 3
   expect not open_index().root.segments.any(owned => owned.segment.needs_refolding())
   expect paths_of(search(open_index(), Request(["plan"], 9))) == ["/a/Plan", "/old plan"]
@@ -297,6 +345,8 @@ test "an index that kept invisible characters is searched without them" {
     == ["/share/Jahres\u{ad}bericht.pdf"]
   expect paths_of(search(open_index(), Request(["\u{200b}"], 9)))
     == ["/share/zero\u{200b}width.txt"]
+  expect paths_of(search(open_index(), Request(["\u{ad}", "sb", "pdf"], 9)))
+    == ["/share/Jahres\u{ad}bericht.pdf"]
 }
 
 test "a refreshed index answers as a new one does, however it's cut up and whatever is private" (
