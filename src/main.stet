@@ -8,7 +8,7 @@ import ./escaping { Escaper }
 import ./opening { open_index }
 import ./searching
 import ./refreshing { Emptied, Stopped }
-import ./requests { Request }
+import ./requests { Kinds, Request }
 import ./v1/searching as v1_searching
 import ./unusable
 
@@ -28,6 +28,12 @@ data RefreshOptions {
 
 data SearchOptions {
   limit: Limit = 20,  // the most matches to print
+  files: Bool,        // keep everything but folders
+  folders: Bool,      // keep only folders
+} where not (files and folders), "--files and --folders can't both be given"
+
+fn SearchOptions.kinds(self) -> Kinds {
+  if @files { :files } else if @folders { :folders } else { :all_kinds }
 }
 
 Command is cli.Cli
@@ -45,7 +51,7 @@ fn main() -> u8 {
   command = cli.read<Command>("qfi") catch e { return cli.report(e) }
   match command {
     :refresh(file, folder, options) => refresh(file.path(), folder.path(), options)
-    :search(file, fragments, options) => search(file.path(), fragments, options.limit)
+    :search(file, fragments, options) => search(file.path(), fragments, options)
   }
 }
 
@@ -63,12 +69,12 @@ fn refresh(index_path: Path, folder: Path, options: RefreshOptions) -> u8 {
   if is_complete { 0 } else { exit_incomplete }
 }
 
-fn search(index_path: Path, fragments: Fragments, limit: Limit) -> u8 {
+fn search(index_path: Path, fragments: Fragments, options: SearchOptions) -> u8 {
   claim never uses files except [files.read]
 
   {
     wanted = fragments.map(fragment => system.raw_name_bytes(fragment))
-    request = Request(wanted.map(fragment => fragment[..]), limit)
+    request = Request(wanted.map(fragment => fragment[..]), options.limit, options.kinds())
     answer = match open_index(index_path) {
       :current(opened) => searching.search(opened, request)
       :v1(opened) => v1_searching.search(opened, request)

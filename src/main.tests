@@ -212,6 +212,23 @@ test "a search takes several words, of which some may be a folder's" with scenar
   })
 }
 
+test "--folders keeps only folders, and --files all the rest" with scenarios {
+  with_clients(() => {
+    make_link("Acme", at: "share/link 2024")
+    _ = run_refresh()
+    expect found_by("2024 --folders") == ["Acme/2024/"]
+    expect found_by("link --files") == ["link 2024"]
+    expect found_by("acme 2024 --files") == ["Acme Old/2024 Budget.xlsx", "Acme/budget_2024.xlsx"]
+    expect run_search("2024 --files -n 1").stderr == "qfi: showing 1 of 4 matches (-n shows more)\n"
+    for arguments in ["budget 2024 --folders", "link --folders", "birch --files"] {
+      expect run_search(arguments) == no_match
+    }
+
+    expect run_search("budget --files --folders")
+      == failed("--files and --folders can't both be given (see --help)")
+  })
+}
+
 test "an empty fragment is refused wherever it comes, and so is having none" with scenarios {
   with_clients(() => {
     for arguments in ["budget ''", "'' budget", "budget '' 2024", "budget -- ''"] {

@@ -9,7 +9,8 @@ import ./index { Index, OwnedSegment, Root }
 import ./matching { KeyMaker, Query }
 import ./name_sets { NameSet }
 import ./owners { Owner, Ownership }
-import ./requests { Request }
+import ./requests { Kinds, Request }
+import ./segments { Segment }
 import ./shortlists { Score, Shortlist, score_of }
 import ./sieves { Sieve }
 import ./standings { Standing }
@@ -22,7 +23,7 @@ data Match { score: Score = 0, owner: Owner, segment: Size, name: Size, rank: Si
 
 pub fn search(index: Index, request: Request) -> Answer {
   var reader = Reader(index.file)
-  (best, total) = if request.queries is [query] {
+  (best, total) = if request.queries is [query] and request.kinds is :all_kinds {
     look_up(index, edit reader, query, request.limit)
   } else {
     sift(index, edit reader, request)

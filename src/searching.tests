@@ -200,6 +200,23 @@ test "a search by several fragments agrees with a look at every path, in any ord
   }
 }
 
+test "narrowing only removes matches, and the rest keep their order" (seed: u32, kinds: Kinds) {
+  var rng = random.new(seed)
+  _ = add_random_tree(edit rng)
+  plain_save.save("plain", "/", plain_scan.scan([]), page_size: 3)
+  (saved, plain_index) = (index_of([]), v1.Index(io.open("plain")))
+  for _ in 0..6 {
+    fragments = List.filled_by(1 + rng.below(2), _ => random_word(edit rng, 1))
+    expected = model_search(Drive.visible_paths(), fragments)
+      .filter(path => kinds != if path.ends_with("/") { :files } else { :folders })
+    limit = 1 + rng.below(20)
+    request = Request(fragments.map(fragment => fragment.bytes), limit, kinds)
+    for answer in [search(saved, request), plain_searching.search(plain_index, request)] {
+      expect answer.total == expected.size and paths_of(answer) == expected.first_items(limit)
+    }
+  }
+}
+
 const name_parts = [
   "plan",
   "Plan",

@@ -1,6 +1,6 @@
-// The search for several fragments. Each is looked up as it would be by itself. What's in the
-// folders above a name is worked out from the folder pages, since a segment doesn't say where its
-// names are.
+// The search for several fragments, or with narrowing. Each fragment is looked up as it would be by
+// itself. A segment doesn't say where its names are, so what's above them comes from the folder
+// pages.
 part of searching
 
 // The fields are compared in order, and less is better.
@@ -15,7 +15,7 @@ data Folders { tree: FolderTree, page_starts: List<Size> }
 data Run { start: Size, end: Size, owner: Owner, folder: Size }
 
 fn sift(index: Index, edit reader: Reader, request: Request) -> (List<Match>, Int) {
-  Request { queries, limit } = request
+  Request { queries, limit, kinds } = request
   folders = read_folders(index, edit reader)
   var best = Heap<Ranked>(), total = 0, under = Map<Size, NameSet>()
   for segment, owned in index.root.segments {
@@ -31,7 +31,7 @@ fn sift(index: Index, edit reader: Reader, request: Request) -> (List<Match>, In
       sieve.add(own, names_in(above, runs, name_count))
     }
 
-    names = sieve.matches()
+    names = of_kinds(kinds, sieve.matches(), owned.segment, edit reader)
     total += names.size
     var run = 0
     for name in names {
@@ -87,6 +87,23 @@ fn names_in(folders: NameSet, runs: [Run], name_count: Size) -> NameSet {
   }
 
   names
+}
+
+// Only the names' own pages say which are folders.
+fn of_kinds(
+  kinds: Kinds,
+  take names: List<Size>,
+  segment: Segment,
+  edit reader: Reader,
+) -> List<Size> {
+  if kinds is :all_kinds { return names }
+
+  var kept = List<Size>()
+  segment.each_name(edit reader, names, (position, entry) => {
+    if kinds.keeps(entry.is_folder) { kept.push(names[position]) }
+  })
+
+  kept
 }
 
 fn keep_if_among_best(found: Ranked, edit best: Heap<Ranked>, limit: Int) {

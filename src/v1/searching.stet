@@ -16,12 +16,14 @@ Rank is Ordered
 data Match { rank: Rank, folder: Size, name: List<u8>, is_folder: Bool }
 
 pub fn search(index: Index, request: Request) -> Answer {
-  Request { queries, limit } = request
+  Request { queries, limit, kinds } = request
   tree = if queries.size > 1 { read_tree(index) } else { FolderTree() }
   var best = Heap<Match>(), total = 0, under = Map<Size, NameSet>()
   for page_number in 0..index.summary.page_count {
     for run in index.page(page_number).runs {
       for entry in run.names.entries() {
+        if not kinds.keeps(entry.is_folder) { continue }
+
         key = search_key(entry.name)
         fits = fits_of(entry.name, key, queries, at => {
           queries.size > 1
