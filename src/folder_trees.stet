@@ -1,5 +1,6 @@
 // Where an index's folders are. Each refresh saves that anew, even for the listings that it reuses.
 import ./answers { Span }
+import ./escaping { escape }
 import ./matching { KeyMaker, Query }
 import ./name_sets { NameSet }
 
@@ -48,6 +49,45 @@ pub fn FolderTree.under(self, query: Query) -> NameSet {
 fn FolderTree.is_named(self, folder: Size, query: Query) -> Bool {
   Node { name, key, .. } = @nodes[folder]
   query.fit(@bytes[name.start..name.end], @bytes[key.start..key.end]) is not none
+}
+
+pub type NoSuchFolder { path: List<u8> }
+
+pub fn NoSuchFolder.message(self) -> Text {
+  "{escape(@path).utf8_lossy()}: the index has no such folder"
+}
+
+// Returns the folder at `path` and all that are below it. That and `top` are absolute, and end with
+// slashes. A folder that was skipped isn't in the tree, though its name is in the index, so `lists`
+// has to say whether a folder's listing has a subfolder of some name.
+pub fn FolderTree.within<E>(
+  self,
+  top: [u8],
+  path: [u8],
+  lists: fn(Size, [u8]) -> Bool fails E,
+) -> NameSet {
+  below = path.strip_prefix(top) else fail NoSuchFolder { path }
+  var names = below.split('/').filter(name => not name.is_empty()), found: Size = 0, depth = 0
+  for folder in 1..@size() {
+    Node { parent, name, .. } = @nodes[folder]
+    if parent == found and names.get(depth) == @bytes[name.start..name.end] {
+      (found, depth) = (folder, depth + 1)
+    }
+  }
+
+  if depth == names.size { return @branch(found) }
+  if depth + 1 == names.size and lists(found, names[depth]) { return NameSet(@size()) }
+  fail NoSuchFolder { path }
+}
+
+fn FolderTree.branch(self, start: Size) -> NameSet {
+  var folders = NameSet(@size())
+  folders.add(start)
+  for folder in start + 1..@size() {
+    if folders.has(@nodes[folder].parent) { folders.add(folder) }
+  }
+
+  folders
 }
 
 test "a fragment covers the folders that have it, and all that are below those" {

@@ -5,10 +5,11 @@ import system
 import time
 import ./answers { Answer }
 import ./escaping { Escaper }
+import ./folder_trees { NoSuchFolder }
 import ./opening { open_index }
 import ./searching
 import ./refreshing { Emptied, Stopped }
-import ./requests { Kinds, Request }
+import ./requests { Kinds, Request, plain_folder }
 import ./v1/searching as v1_searching
 import ./unusable
 
@@ -19,6 +20,7 @@ type Command =
 
 type Fragment = Text where not it.is_empty(), "can't be empty"
 type Fragments = List<Fragment> where it.size > 0
+type FolderPath = Text where not it.is_empty(), "can't be empty"
 type Limit = Int where it > 0, "has to be at least 1"
 
 data RefreshOptions {
@@ -27,9 +29,10 @@ data RefreshOptions {
 }
 
 data SearchOptions {
-  limit: Limit = 20,  // the most matches to print
-  files: Bool,        // keep everything but folders
-  folders: Bool,      // keep only folders
+  limit: Limit = 20,    // the most matches to print
+  within: FolderPath?,  // keep only the names below this folder
+  files: Bool,          // keep everything but folders
+  folders: Bool,        // keep only folders
 } where not (files and folders), "--files and --folders can't both be given"
 
 fn SearchOptions.kinds(self) -> Kinds {
@@ -38,7 +41,7 @@ fn SearchOptions.kinds(self) -> Kinds {
 
 Command is cli.Cli
 RefreshOptions is cli.Cli
-SearchOptions is cli.Cli { limit as "-n --limit" }
+SearchOptions is cli.Cli { limit as "-n --limit", within as "--in FOLDER" }
 
 const exit_incomplete = 1
 const exit_no_match = 1
@@ -74,7 +77,8 @@ fn search(index_path: Path, fragments: Fragments, options: SearchOptions) -> u8 
 
   {
     wanted = fragments.map(fragment => system.raw_name_bytes(fragment))
-    request = Request(wanted.map(fragment => fragment[..]), options.limit, options.kinds())
+    folder = options.within.map(path => absolute_folder(path))
+    request = Request(wanted.map(fragment => fragment[..]), options.limit, options.kinds(), folder)
     answer = match open_index(index_path) {
       :current(opened) => searching.search(opened, request)
       :v1(opened) => v1_searching.search(opened, request)
@@ -86,8 +90,15 @@ fn search(index_path: Path, fragments: Fragments, options: SearchOptions) -> u8 
     match e {
       io.Error(error) => io.report(exit_failed, "qfi: {error}")
       unusable.Unusable(problem) => report_unusable(index_path, problem)
+      NoSuchFolder(missing) => report_failure(missing.message())
     }
   }
+}
+
+// The system is only asked where the current folder is, and nothing about `path`.
+fn absolute_folder(path: Str) -> List<u8> {
+  whole: Text = if path.starts_with("/") { path } else { "{io.real_path(".")}/{path}" }
+  plain_folder(system.raw_name_bytes(whole))
 }
 
 fn print_answer(answer: Answer) {

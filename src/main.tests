@@ -229,6 +229,62 @@ test "--folders keeps only folders, and --files all the rest" with scenarios {
   })
 }
 
+test "--in keeps only the names below a folder, whether or not the drive is there" with scenarios {
+  with_clients(() => {
+    if each(false, true) { unmount_share() }
+    for folder in ["share/Acme", "/here/share/Acme/", "../../here/share/none/.././Acme"] {
+      expect found_by("budget 2024 --in {folder}") == [budgets[0], budgets[3]]
+    }
+
+    expect found_by("budget 2024 --in share") == budgets
+    expect found_by("acme budget --in share/Acme/2024") == ["Acme/2024/budget.xlsx"]
+    expect found_by("2024 --in share/Acme --folders") == ["Acme/2024/"]
+    expect run_search("budget --in share/Acme -n 1").stderr
+      == "qfi: showing 1 of 2 matches (-n shows more)\n"
+    for arguments in [
+      "acme --in share/Acme",
+      "acme 2024 --in share/Birch/..//Acme/./2024/",
+      "old budget --in share/Acme --files",
+    ] {
+      expect run_search(arguments) == no_match
+    }
+  })
+}
+
+fn no_such_folder(path: Str) -> CommandResult { failed("{path}: the index has no such folder") }
+
+test "--in has to name the top or a folder in the index, byte for byte" with scenarios {
+  with_clients(() => {
+    make_link("Acme", at: "share/link")
+    _ = run_refresh()
+    fragment = each("budget", "absent")
+    for folder in [
+      "share/acme", "share/Acm", "sha", "share/2024", "share/link", "share/link/2024",
+    ] {
+      expect run_search("{fragment} --in {folder}") == no_such_folder("/here/{folder}/")
+    }
+
+    expect run_search("budget --in .") == no_such_folder("/here/")
+    expect run_search("budget --in share/Birch/budget2024.xlsx")
+      == no_such_folder("/here/share/Birch/budget2024.xlsx/")
+    expect run_search("budget --in '/\u{1b}[2J'") == no_such_folder(`/\x1b[2J/`)
+    expect run_search("budget --in ''") == failed("--in: can't be empty (see --help)")
+  })
+}
+
+test "--in accepts a folder that was skipped, and says that names may be missing" with scenarios {
+  with_clients(() => {
+    main_host().edit_disk(disk => disk.denied = ["share/Acme"])
+    _ = run_refresh()
+    expect run_search("budget --in share/Acme") == CommandResult {
+      exit_code: 1,
+      stderr: no_match.stderr + "qfi: the last refresh skipped 1 folder, so names may be missing\n",
+    }
+
+    expect run_search("budget --in share/Acme/2024") == no_such_folder("/here/share/Acme/2024/")
+  })
+}
+
 test "an empty fragment is refused wherever it comes, and so is having none" with scenarios {
   with_clients(() => {
     for arguments in ["budget ''", "'' budget", "budget '' 2024", "budget -- ''"] {

@@ -23,8 +23,8 @@ data Match { score: Score = 0, owner: Owner, segment: Size, name: Size, rank: Si
 
 pub fn search(index: Index, request: Request) -> Answer {
   var reader = Reader(index.file)
-  (best, total) = if request.queries is [query] and request.kinds is :all_kinds {
-    look_up(index, edit reader, query, request.limit)
+  (best, total) = if request.kinds is :all_kinds and not request.needs_folders() {
+    look_up(index, edit reader, request.queries[0], request.limit)
   } else {
     sift(index, edit reader, request)
   }

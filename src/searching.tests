@@ -5,6 +5,7 @@ import tasks
 import ./building { Weights }
 import ./drive { Drive }
 import ./fake_drive { FakeDrive }
+import ./folder_trees { NoSuchFolder }
 import ./indexing { Sizes }
 import ./small_index { open_index, refresh_index }
 import ./v1/index as v1
@@ -202,15 +203,22 @@ test "a search by several fragments agrees with a look at every path, in any ord
 
 test "narrowing only removes matches, and the rest keep their order" (seed: u32, kinds: Kinds) {
   var rng = random.new(seed)
-  _ = add_random_tree(edit rng)
+  folders = add_random_tree(edit rng)
   plain_save.save("plain", "/", plain_scan.scan([]), page_size: 3)
   (saved, plain_index) = (index_of([]), v1.Index(io.open("plain")))
-  for _ in 0..6 {
+  for round in 0..6 {
+    folder = if round == 0 { "/" } else { "/{folders[rng.below(folders.size)]}" }
     fragments = List.filled_by(1 + rng.below(2), _ => random_word(edit rng, 1))
     expected = model_search(Drive.visible_paths(), fragments)
       .filter(path => kinds != if path.ends_with("/") { :files } else { :folders })
+      .filter(path => path.starts_with(folder) and path != folder)
     limit = 1 + rng.below(20)
-    request = Request(fragments.map(fragment => fragment.bytes), limit, kinds)
+    request = Request(
+      fragments.map(fragment => fragment.bytes),
+      limit,
+      kinds,
+      if round == 0 { none } else { folder.bytes },
+    )
     for answer in [search(saved, request), plain_searching.search(plain_index, request)] {
       expect answer.total == expected.size and paths_of(answer) == expected.first_items(limit)
     }
@@ -272,6 +280,9 @@ test "through any changes, a refreshed index answers as a new plain one does" (
   }
 }
 
+// Every name contains the empty fragment.
+fn below(folder: Str) -> Request { Request([""], 999, folder: folder.bytes) }
+
 test "after a branch has moved, its names are found by where they are now, and not where they were" {
   Drive.add(["acme/", "acme/old/", "acme/old/tax/", "acme/old/tax/plan", "birch/"])
   _ = tasks.sleep(1m)
@@ -289,10 +300,16 @@ test "after a branch has moved, its names are found by where they are now, and n
   for folder in ["acme", "old"] {
     expect search(open_index(), Request([folder, "plan"], 9)).total == 0
   }
+
+  expect search(open_index(), below("/birch/new/")).total == 2
+  expect search(open_index(), below("/acme/")).total == 0
+  for path in ["/acme/old/", "/acme/old/tax/"] {
+    expect search(open_index(), below(path)) fails NoSuchFolder { .. }
+  }
 }
 
-test "through any changes, several fragments find names by where they are now" (seed: u32) {
-  var rng = random.new(seed)
+test "through any changes, fragments and folders find names by where they are now" (seed: u32) {
+  var rng = random.new(seed), ever_seen = Set<Text>()
   for round in 0..5 {
     for _ in 0..if round == 0 { 40 } else { rng.below(4) } { change_at_random(edit rng) }
     folders = Drive.visible_paths().filter(path => path.ends_with("/"))
@@ -313,6 +330,20 @@ test "through any changes, several fragments find names by where they are now" (
       request = Request(fragments, 1 + rng.below(20))
       (answer, expected) = (search(saved, request), plain_searching.search(plain_index, request))
       expect answer.total == expected.total and paths_of(answer) == paths_of(expected)
+    }
+
+    // These include files, skipped folders, and folders that have moved or been hidden since.
+    paths = Drive.visible_paths().map(path => "/{path}")
+    ever_seen.extend(paths.map(path => "{path.trim_suffix("/")}/"))
+    for folder in ever_seen {
+      if paths.has(folder) {
+        found = paths_of(search(saved, below(folder)))
+        expect found.sorted() == paths.filter(path => path.starts_with(folder) and path != folder)
+        expect paths_of(plain_searching.search(plain_index, below(folder))) == found
+      } else {
+        expect search(saved, below(folder)) fails NoSuchFolder { .. }
+        expect plain_searching.search(plain_index, below(folder)) fails NoSuchFolder { .. }
+      }
     }
   }
 }

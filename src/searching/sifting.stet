@@ -15,14 +15,18 @@ data Folders { tree: FolderTree, page_starts: List<Size> }
 data Run { start: Size, end: Size, owner: Owner, folder: Size }
 
 fn sift(index: Index, edit reader: Reader, request: Request) -> (List<Match>, Int) {
-  Request { queries, limit, kinds } = request
+  Request { queries, limit, kinds, .. } = request
   folders = read_folders(index, edit reader)
+  scope = folders.tree.within(
+    index.root.top,
+    request.folder else index.root.top,
+    (parent, name) => { folders.lists_subfolder(index, edit reader, parent, name) },
+  )
+
   var best = Heap<Ranked>(), total = 0, under = Map<Size, NameSet>()
   for segment, owned in index.root.segments {
     (runs, name_count) = (folders.runs_of(owned, edit reader), owned.segment.name_count)
-    var everywhere = NameSet(name_count)
-    everywhere.add_range(0, name_count)
-    var sieve = Sieve(everywhere, queries.size)
+    var sieve = Sieve(names_in(scope, runs, name_count), queries.size)
     for at, query in queries {
       if sieve.is_empty() { break }
 
@@ -78,6 +82,27 @@ fn Folders.runs_of(self, owned: OwnedSegment, edit reader: Reader) -> List<Run> 
   })
 
   runs
+}
+
+fn Folders.lists_subfolder(
+  self,
+  index: Index,
+  edit reader: Reader,
+  parent: Size,
+  name: [u8],
+) -> Bool {
+  var parents = NameSet(@tree.size()), is_listed = false
+  parents.add(parent)
+  for owned in index.root.segments {
+    OwnedSegment { segment, ownership } = owned
+    gone = ownership.gone_names(edit reader, segment.listing_count, segment.name_count)
+    names = names_in(parents, @runs_of(owned, edit reader), segment.name_count).list()
+    segment.each_name(edit reader, names.filter(it => not gone.has(it)), (_, entry) => {
+      if entry.is_folder and entry.name == name { is_listed = true }
+    })
+  }
+
+  is_listed
 }
 
 fn names_in(folders: NameSet, runs: [Run], name_count: Size) -> NameSet {

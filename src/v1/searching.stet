@@ -4,6 +4,7 @@ import ../folder_trees { FolderTree }
 import ./index { Index }
 import ../matching { Query, search_key }
 import ../name_sets { NameSet }
+import ../names { Entry }
 import ../requests { Request }
 import ../unusable { Unusable }
 
@@ -16,11 +17,17 @@ Rank is Ordered
 data Match { rank: Rank, folder: Size, name: List<u8>, is_folder: Bool }
 
 pub fn search(index: Index, request: Request) -> Answer {
-  Request { queries, limit, kinds } = request
-  tree = if queries.size > 1 { read_tree(index) } else { FolderTree() }
+  Request { queries, limit, kinds, folder } = request
+  tree = if request.needs_folders() { read_tree(index) } else { FolderTree() }
+  scope = folder.map(path => {
+    tree.within(index.summary.top, path, (parent, name) => lists_subfolder(index, parent, name))
+  })
+
   var best = Heap<Match>(), total = 0, under = Map<Size, NameSet>()
   for page_number in 0..index.summary.page_count {
     for run in index.page(page_number).runs {
+      if scope is some(folders) and not folders.has(run.folder) { continue }
+
       for entry in run.names.entries() {
         if not kinds.keeps(entry.is_folder) { continue }
 
@@ -90,6 +97,10 @@ fn read_tree(index: Index) -> FolderTree {
   }
 
   tree
+}
+
+fn lists_subfolder(index: Index, parent: Size, name: [u8]) -> Bool {
+  index.folders()[parent].names.entries().has(Entry { name, is_folder: true })
 }
 
 fn is_worse(a: Match, b: Match) -> Bool { a.rank > b.rank }
