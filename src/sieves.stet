@@ -18,7 +18,10 @@ pub fn Sieve.new(take possible: NameSet, fragment_count: Size) -> Sieve {
 
 // Takes in one fragment. `own` has the names that it's in, and `covered` those that it's above.
 pub fn Sieve.add(edit self, own: [Candidate<Size>], take covered: NameSet) {
-  for candidate in own {
+  for at, candidate in own {
+    // They come word by word, and so from all over the segment.
+    if own.get(at + 16) is some(later) { @standings.prefetch(later.item) }
+
     name = candidate.item
     if not @possible.has(name) { continue }
 
