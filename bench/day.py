@@ -95,6 +95,8 @@ def searches():
     chosen += [("short", [fragment]) for fragment in short]
     chosen += [("absent", [fragment]) for fragment in absent]
     chosen += [("print all", [fragment, "-n", "1000000"]) for fragment in ["final", "draft", "2023"]]
+    chosen += [("several words", [rng.choice(CLIENTS + WORDS), rng.choice(COMMON)]) for _ in range(40)]
+    chosen += [("files or folders", [fragment, rng.choice(["--files", "--folders"])]) for fragment in COMMON]
     rng.shuffle(chosen)
     return chosen
 

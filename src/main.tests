@@ -137,6 +137,8 @@ test "an index in the first layout can be searched and refreshed" with scenarios
   with_share(() => {
     write_file("index", old_index)
     expect run_search("plan") == printed("1970-01-01T00:00:00Z\t/top/old/plan\n")
+    expect run_search("plan old --in /top --files") == run_search("plan")
+    expect run_search("plan --in share") == no_such_folder("/here/share/")
     expect run_refresh() == printed(all_listed)
     expect run_search("budget") == printed("2027-03-01T09:01:00Z\t/here/share/2026/Budget.xlsx\n")
   })
@@ -686,16 +688,20 @@ test "a damaged byte never changes an answer, and a refresh mends it" (position:
     with scenarios {
   with_share(() => {
     _ = run_refresh()
-    expected = run_search("plan")
+    searches = ["plan", "plan 2026 --in share/2026 --files"]
+    expected = searches.map(arguments => run_search(arguments))
     var saved = read_file_bytes("index") else panic("the refresh saved it")
     signature_size = 12
     saved[signature_size + Int(position) % (saved.size - signature_size)] ^= flip
     write_file("index", saved)
 
-    answer = run_search("plan")
-    expect answer == expected or answer == failed("index: the index is damaged")
+    for at, arguments in searches {
+      answer = run_search(arguments)
+      expect answer == expected[at] or answer == failed("index: the index is damaged")
+    }
+
     expect run_refresh().exit_code == 0
-    expect run_search("plan") == expected
+    expect searches.map(arguments => run_search(arguments)) == expected
   })
 }
 

@@ -32,6 +32,10 @@ try:
     print(f"{time.monotonic() - start:.1f} s, {size:,} bytes: {summary}", end="")
     assert summary.startswith(f"{2 * DEPTH + 1:,} names in {2 * DEPTH + 1:,} folders"), summary
     assert run("search", "index", "bottom").endswith(f"/share/{'copy/' * DEPTH}bottom\n")
+    found = run("search", "index", "copy", "bottom", "--in", f"share/{'copy/' * DEPTH}")
+    assert found.endswith(f"/share/{'copy/' * DEPTH}bottom\n")
+    found = run("search", "index", "docs", "--in", f"share/{'copy/' * (DEPTH // 2)}", "-n", str(DEPTH))
+    assert len(found.splitlines()) == DEPTH - DEPTH // 2
     assert size < 2000 * DEPTH, size
 finally:
     subprocess.run(["rm", "-r", "share"], check=True)

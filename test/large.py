@@ -5,6 +5,7 @@ To time a larger tree, give a number of names as the argument.
 """
 import os
 import random
+import re
 import shutil
 import subprocess
 import sys
@@ -30,8 +31,8 @@ def timed(*arguments):
     return output
 
 
-def search(index, fragment):
-    output = run("search", index, fragment, "-n", str(2 * NAMES), exit_codes=[0, 1])
+def search(index, *arguments):
+    output = run("search", index, *arguments, "-n", str(2 * NAMES), exit_codes=[0, 1])
     return [line.split("\t")[1] for line in output.splitlines()]
 
 
@@ -70,6 +71,7 @@ timed("refresh", "index", TOP)
 timed("refresh", "index", TOP)
 timed("search", "index", words[0])
 timed("search", "index", "e")
+timed("search", "index", "e", "a", "--files")
 
 # A folder that's moved during a refresh may be skipped, which gives exit code 1.
 is_done = threading.Event()
@@ -94,6 +96,35 @@ for fragment in ["_", "Ab", "zzz", "7.pdf", *(word[1:] for word in words[:20])]:
     assert found == search("new_index", fragment), fragment
     wanted = fragment.lower()
     assert sorted(found) == sorted(path for name, path in entries if wanted in name), fragment
+
+
+def fit(name, fragment):
+    starts_word = re.search(f"[^a-z0-9]{re.escape(fragment)}", name)
+    grades = [name == fragment, name.rsplit(".", 1)[0] == fragment, name.startswith(fragment), starts_word]
+    return next((grade for grade, holds in enumerate(grades) if holds), 4)
+
+
+def ranked_matches(fragments):
+    rows = []
+    for name, path in entries:
+        fits = sorted((fit(name, fragment) for fragment in fragments if fragment in name), reverse=True)
+        below = path[len(TOP):].strip("/")
+        if fits and all(fragment in below.lower() for fragment in fragments):
+            rows.append((-len(fits), fits, len(name), below.count("/"), below.split("/"), path))
+    return [row[-1] for row in sorted(rows)]
+
+
+# Some of these folders have been moved, and the listings below them have been reused.
+branches = sorted(path for _, path in entries if path.endswith("/") and path.count("/") <= TOP.count("/") + 3)
+for branch in rng.sample(branches, 3):
+    folder_word = os.path.basename(branch[:-1]).split()[0].lower()
+    for fragments in [[folder_word, ".pdf"], ["ab", "7", "e"]]:
+        expected = ranked_matches(fragments)
+        assert search("index", *fragments) == search("new_index", *fragments[::-1]) == expected, fragments
+        inside = [path for path in expected if path.startswith(branch) and path != branch]
+        for option, is_folder in [("--files", False), ("--folders", True)]:
+            kept = [path for path in inside if path.endswith("/") == is_folder]
+            assert search("index", *fragments, "--in", branch, option) == kept, (fragments, branch, option)
 
 # A refresh notices damage to any part of a large index, even one that it doesn't need to read.
 with open("new_index", "r+b") as index:

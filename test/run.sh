@@ -51,15 +51,35 @@ touch -r then share/archive/2026/apollo/drafts
 run 0 refresh index share
 expect_equal "$(cut -d: -f1 out)" "8 names in 5 folders"
 
-# Searches, and checks the paths that are printed, less the part above this folder.
+# Searches, and checks the paths that are printed, less the part above this folder. Any more
+# arguments go to the search too.
 search() {
-  run 0 search index -- "$1"
-  expect_equal "$(cut -f2 out | sed 's|^.*/share/||')" "$2"
+  fragment=$1
+  expected=$2
+  shift 2
+  run 0 search index "$@" -- "$fragment"
+  expect_equal "$(cut -f2 out | sed 's|^.*/share/||')" "$expected"
 }
 
 search PLAN2 archive/2026/apollo/drafts/plan2.txt
 search link link
 run 1 search index secret
+
+# The branch is found by where it is now. A link isn't a folder, and --in doesn't follow one.
+search plan2 archive/2026/apollo/drafts/plan2.txt 2026 --in share/link/../archive
+run 1 search index plan2 projects
+run 2 search index plan2 --in share/projects
+search i "$(printf 'link\npipe')" --files
+run 2 search index secret --in share/link
+
+# A relative folder starts from where the current one really is.
+ln -s share/archive door
+(cd door && "$PROGRAM" search ../../index plan2 --in 2026) > out
+expect_equal "$(cut -f2 out)" "$(pwd -P)/share/archive/2026/apollo/drafts/plan2.txt"
+
+mv share away
+search plan2 archive/2026/apollo/drafts/plan2.txt --in share/archive
+mv away share
 
 # Names may have any bytes, and `printf %b` turns a result back into a path.
 odd=$(printf 'odd\377\n\033[2J\\')
@@ -68,6 +88,7 @@ touch "share/$odd/-inside"
 run 0 refresh index share
 search "$(printf '\377')" 'odd\xff\x0a\x1b[2J\\/'
 search -ins 'odd\xff\x0a\x1b[2J\\/-inside'
+search -ins 'odd\xff\x0a\x1b[2J\\/-inside' "$(printf '\377')" --in "share/$odd"
 test -e "$(env printf %b "$(cut -f2 out)")"
 
 # A path may be longer than the 4,096 bytes that the system takes in one call.
