@@ -14,6 +14,16 @@ pub type FolderTree {
   keys: KeyMaker = KeyMaker(),
   key: List<u8> = [],
 }
+  claim every folder in 1..@nodes.size { @nodes[folder].parent < folder }
+
+// The folders from the top down to this one, without the top.
+spec fn FolderTree.way_to(self, folder: Int) -> List<Int> {
+  decreases folder
+  claim every step in result { 0 < step <= folder }
+
+  if folder <= 0 or folder >= @nodes.size or @nodes[folder].parent >= folder { return [] }
+  @way_to(@nodes[folder].parent) + [folder]
+}
 
 pub fn FolderTree.new() -> FolderTree { FolderTree {} }
 
@@ -38,6 +48,10 @@ pub fn FolderTree.add(edit self, parent: Size, name: [u8]) {
 // Returns the folders that have the fragment in their own names, or in those of folders above them.
 // The top's name doesn't count.
 pub fn FolderTree.under(self, query: Query) -> NameSet {
+  claim every folder: Size {
+    result.contains(folder) == any step in @way_to(folder) { @has_in_name(step, query) }
+  }
+
   var folders = NameSet(@size())
   for folder in 1..@size() {
     if folders.has(@nodes[folder].parent) or @is_named(folder, query) { folders.add(folder) }
@@ -47,8 +61,17 @@ pub fn FolderTree.under(self, query: Query) -> NameSet {
 }
 
 fn FolderTree.is_named(self, folder: Size, query: Query) -> Bool {
+  claim result == @has_in_name(folder, query)
+
   Node { name, key, .. } = @nodes[folder]
   query.fit(@bytes[name.start..name.end], @bytes[key.start..key.end]) is not none
+}
+
+spec fn FolderTree.has_in_name(self, folder: Int, query: Query) -> Bool {
+  node = @nodes.get(folder) else return false
+  name = @bytes.slice(node.name.start, node.name.end) else return false
+  key = @bytes.slice(node.key.start, node.key.end) else return false
+  query.is_in(name, key)
 }
 
 pub type NoSuchFolder { path: List<u8> }
@@ -81,9 +104,18 @@ pub fn FolderTree.within<E>(
 }
 
 fn FolderTree.branch(self, start: Size) -> NameSet {
+  require start < @size()
+  claim every folder in 0..@size() {
+    result.contains(folder) == (start == 0 or @way_to(folder).has(start))
+  }
+
   var folders = NameSet(@size())
   folders.add(start)
   for folder in start + 1..@size() {
+    invariant every other in 0..@size() {
+      folders.contains(other) == (other < folder and (start == 0 or @way_to(other).has(start)))
+    }
+
     if folders.has(@nodes[folder].parent) { folders.add(folder) }
   }
 

@@ -148,11 +148,14 @@ pub fn Query.identity(self) -> ([u8], [u8]) {
 // Every name's key contains an empty one. So a fragment that folds to nothing is looked for as it
 // was typed, and all its matches fit equally well.
 pub fn Query.fit(self, name: [u8], name_key: [u8]) -> Fit? {
-  claim (result is not none)
-    == if @key.is_empty() { name.contains(@fragment) } else { name_key.contains(@key) }
+  claim (result is not none) == @is_in(name, name_key)
 
   if not @key.is_empty() { return fit_of(name_key, @key) }
   if name.contains(@fragment) { :inside_word } else { none }
+}
+
+pub spec fn Query.is_in(self, name: [u8], name_key: [u8]) -> Bool {
+  if @key.is_empty() { name.contains(@fragment) } else { name_key.contains(@key) }
 }
 
 // Both arguments are search keys.

@@ -1,8 +1,12 @@
 // A set of names' numbers, with a bit for each.
 
+import ./pieces { is_rising }
+
 pub type NameSet { pub readonly name_count: Size, bits: List<u64> }
 
 pub fn NameSet.new(name_count: Size) -> NameSet {
+  claim every name: Size { not result.contains(name) }
+
   NameSet { name_count, bits: List.filled(name_count / 64 + 1, 0) }
 }
 
@@ -55,31 +59,90 @@ pub simd fn NameSet.count(self) -> Int {
 }
 
 pub fn NameSet.add_range(edit self, start: Size, end: Size) {
+  claim every name: Size {
+    @contains(name) == (start <= name < end or (old self).contains(name))
+  }
+
   var at = start
   while at < end {
+    invariant start <= at <= max(start, end) and every name: Size {
+      @contains(name) == (start <= name < at or (old self).contains(name))
+    }
+
     count = min(64 - at % 64, end - at)
-    @bits[at / 64] |= (u64.max_value() >> (64 - count)) <<% (at % 64)
+    @bits[at / 64] = with_bits(@bits[at / 64], at % 64, count)
     at += count
   }
 }
 
+inline fn with_bits(word: u64, first: Bit, count: Int) -> u64 {
+  require 1 <= count <= 64 - first
+  claim every bit in 0..64 {
+    has_bit(result, bit) == (first <= bit < first + count or has_bit(word, bit))
+  }
+
+  word | ((u64.max_value() >> (64 - count)) <<% first)
+}
+
 // Keeps just the names that are in `other` too.
 pub fn NameSet.intersect(edit self, other: NameSet) {
-  for at, edit word in @bits { word &= other.bits[at] }
+  claim every name: Size {
+    @contains(name) == ((old self).contains(name) and other.contains(name))
+  }
+
+  for at, edit word in @bits { word = common_bits(word, other.bits[at]) }
+}
+
+inline fn common_bits(a: u64, b: u64) -> u64 {
+  claim every bit in 0..64 {
+    has_bit(result, bit) == (has_bit(a, bit) and has_bit(b, bit))
+  }
+
+  a & b
+}
+
+pub fn NameSet.is_empty(self) -> Bool {
+  claim if result {
+    every name: Size { not @contains(name) }
+  }
+
+  @bits.all(word => word == 0)
 }
 
 // Returns the names in order.
 pub fn NameSet.list(self) -> List<Size> {
+  claim every name: Size { result.has(name) == @contains(name) }
+  claim is_rising(result)
+
   var names = List<Size>()
   for at, word in @bits {
-    var left = word
-    while left != 0 {
-      names.push(64 * at + left.trailing_zeros())
-      left &= left - 1
+    invariant is_rising(names)
+      and every name: Size { names.has(name) == (name < 64 * at and @contains(name)) }
+
+    var from = 0
+    while next_bit(word, from) is some(bit) {
+      invariant 0 <= from <= 64 and is_rising(names) and every name: Size {
+        names.has(name) == (name < 64 * at + from and @contains(name))
+      }
+
+      names.push(64 * at + bit)
+      from = bit + 1
     }
   }
 
   names
+}
+
+// Returns the first bit that's set, starting at `from`.
+inline fn next_bit(word: u64, from: Int) -> Bit? {
+  require 0 <= from <= 64
+  claim if result is some(bit) { from <= bit and has_bit(word, bit) }
+  claim every bit in from..(result else 64) { not has_bit(word, bit) }
+
+  if from == 64 { return none }
+
+  left = word & (u64.max_value() <<% from)
+  if left == 0 { none } else { left.trailing_zeros() }
 }
 
 test "two sets have in common just the names that are in both" (first: List<u8>, second: List<u8>) {

@@ -1,24 +1,61 @@
 // Finds the names of a segment that have all of a search's fragments, in themselves or above them.
 import ./name_sets { NameSet }
+import ./pieces { is_rising }
 import ./shortlists { Candidate, fit_in, key_size_in }
 import ./standings { Standing }
 
 // `possible` has the names that no fragment so far has ruled out, and `named` those that have one
 // of the fragments in themselves.
-pub type Sieve { possible: NameSet, named: NameSet, pub readonly standings: List<Standing> }
+pub type Sieve {
+  possible: NameSet,
+  named: NameSet,
+  pub readonly standings: List<Standing>,
+  pub readonly scope: ProofOnly<NameSet>,
+  pub readonly added: ProofOnly<List<Sighting>> = proof_only([]),
+}
+  claim every name: Size {
+    @possible.contains(name) == (@scope.contains(name) and every it in @added { it.allows(name) })
+  }
+  claim every name: Size {
+    if @possible.contains(name) {
+      @named.contains(name) == any it in @added { it.is_in(name) }
+    }
+  }
+
+// Where one fragment is: the names that it's in, and those that it's above.
+pub data Sighting { own: List<Candidate<Size>>, covered: NameSet }
+
+pub spec fn Sighting.is_in(self, name: Int) -> Bool { has_item(@own, name) }
+
+spec fn has_item(candidates: [Candidate<Size>], name: Int) -> Bool {
+  any it in candidates { it.item == name }
+}
+
+pub spec fn Sighting.allows(self, name: Int) -> Bool { @is_in(name) or @covered.contains(name) }
 
 // Only the names in `possible` can match.
 pub fn Sieve.new(take possible: NameSet, fragment_count: Size) -> Sieve {
   Sieve {
     named: NameSet(possible.name_count),
     standings: List.filled(possible.name_count, Standing { absent: u32(fragment_count) }),
+    scope: proof_only(possible),
     possible,
   }
 }
 
 // Takes in one fragment. `own` has the names that it's in, and `covered` those that it's above.
 pub fn Sieve.add(edit self, own: [Candidate<Size>], take covered: NameSet) {
+  claim identical(@added, old @added + [Sighting { own, covered }])
+
+  spec sighting = Sighting { own, covered }
   for at, candidate in own {
+    invariant every name: Size {
+      if @possible.contains(name) {
+        covered.contains(name) == (sighting.covered.contains(name) or has_item(own[..at], name))
+          and @named.contains(name) == ((old @named).contains(name) or has_item(own[..at], name))
+      }
+    }
+
     // They come word by word, and so from all over the segment.
     if own.get(at + 16) is some(later) { @standings.prefetch(later.item) }
 
@@ -31,9 +68,33 @@ pub fn Sieve.add(edit self, own: [Candidate<Size>], take covered: NameSet) {
   }
 
   @possible.intersect(covered)
+  @added = proof_only(@added + [sighting])
 }
 
-pub fn Sieve.is_empty(self) -> Bool { @possible.count() == 0 }
+pub fn Sieve.is_empty(self) -> Bool {
+  // If so, more fragments can't change the matches.
+  claim if result {
+    every name: Size {
+      not (@scope.contains(name) and every it in @added { it.allows(name) })
+    }
+  }
+
+  @possible.is_empty()
+}
 
 // Returns them in order.
-pub fn Sieve.matches(self) -> List<Size> { @named.list().filter(name => @possible.has(name)) }
+pub fn Sieve.matches(self) -> List<Size> {
+  // A name matches if it has one fragment in itself, and each of the others in it or above it.
+  claim every name: Size {
+    result.has(name)
+      == (@scope.contains(name)
+        and (any it in @added { it.is_in(name) })
+        and every it in @added { it.allows(name) })
+  }
+
+  claim is_rising(result)
+
+  var names = copy @named
+  names.intersect(@possible)
+  names.list()
+}

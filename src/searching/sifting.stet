@@ -106,6 +106,11 @@ fn Folders.lists_subfolder(
 }
 
 fn names_in(folders: NameSet, runs: [Run], name_count: Size) -> NameSet {
+  claim every name: Size {
+    result.contains(name)
+      == any run in runs { run.start <= name < run.end and folders.contains(run.folder) }
+  }
+
   var names = NameSet(name_count)
   for run in runs {
     if folders.has(run.folder) { names.add_range(run.start, run.end) }
