@@ -48,9 +48,7 @@ pub fn FolderTree.add(edit self, parent: Size, name: [u8]) {
 // Returns the folders that have the fragment in their own names, or in those of folders above them.
 // The top's name doesn't count.
 pub fn FolderTree.under(self, query: Query) -> NameSet {
-  claim every folder: Size {
-    result.contains(folder) == any step in @way_to(folder) { @has_in_name(step, query) }
-  }
+  claim every folder: Size { result.contains(folder) == @covers(folder, query) }
 
   var folders = NameSet(@size())
   for folder in 1..@size() {
@@ -58,6 +56,10 @@ pub fn FolderTree.under(self, query: Query) -> NameSet {
   }
 
   folders
+}
+
+pub spec fn FolderTree.covers(self, folder: Int, query: Query) -> Bool {
+  any step in @way_to(folder) { @has_in_name(step, query) }
 }
 
 fn FolderTree.is_named(self, folder: Size, query: Query) -> Bool {

@@ -75,6 +75,10 @@ fn refresh(index_path: Path, folder: Path, options: RefreshOptions) -> u8 {
 fn search(index_path: Path, fragments: Fragments, options: SearchOptions) -> u8 {
   claim never uses files except [files.read]
 
+  // It opens only the index. `real_path` is for asking where the current folder is.
+  claim never uses files except [open_index, io.File.read_exact, Disk.read_at, io.real_path]
+  claim before open_index(opened) { identical(opened, index_path) }
+
   {
     wanted = fragments.map(fragment => system.raw_name_bytes(fragment))
     folder = options.within.map(path => absolute_folder(path))

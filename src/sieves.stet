@@ -72,14 +72,16 @@ pub fn Sieve.add(edit self, own: [Candidate<Size>], take covered: NameSet) {
 }
 
 pub fn Sieve.is_empty(self) -> Bool {
-  // If so, more fragments can't change the matches.
-  claim if result {
-    every name: Size {
-      not (@scope.contains(name) and every it in @added { it.allows(name) })
-    }
-  }
+  claim if result { @allows_nothing() }
 
   @possible.is_empty()
+}
+
+// If so, more fragments can't change the matches.
+pub spec fn Sieve.allows_nothing(self) -> Bool {
+  every name: Size {
+    not (@scope.contains(name) and every it in @added { it.allows(name) })
+  }
 }
 
 // Returns them in order.

@@ -14,6 +14,8 @@ data Folders { tree: FolderTree, page_starts: List<Size> }
 // The names from `start` to `end` are in this folder, unless they've gone.
 data Run { start: Size, end: Size, owner: Owner, folder: Size }
 
+spec fn Run.has(self, name: Int) -> Bool { @start <= name < @end }
+
 fn sift(index: Index, edit reader: Reader, request: Request) -> (List<Match>, Int) {
   Request { queries, limit, kinds, .. } = request
   folders = read_folders(index, edit reader)
@@ -23,18 +25,10 @@ fn sift(index: Index, edit reader: Reader, request: Request) -> (List<Match>, In
     (parent, name) => { folders.lists_subfolder(index, edit reader, parent, name) },
   )
 
-  var best = Heap<Ranked>(), total = 0, under = Map<Size, NameSet>()
+  var best = Heap<Ranked>(), total = 0, under = List<NameSet>()
   for segment, owned in index.root.segments {
-    (runs, name_count) = (folders.runs_of(owned, edit reader), owned.segment.name_count)
-    var sieve = Sieve(names_in(scope, runs, name_count), queries.size)
-    for at, query in queries {
-      if sieve.is_empty() { break }
-
-      own = matches_in(owned, edit reader, query, Int.max_value()).best
-      above = under.get_or_insert_by(at, () => folders.tree.under(query))
-      sieve.add(own, names_in(above, runs, name_count))
-    }
-
+    runs = folders.runs_of(owned, edit reader)
+    sieve = sieve_of(owned, runs, edit reader, queries, folders.tree, scope, edit under)
     names = of_kinds(kinds, sieve.matches(), owned.segment, edit reader)
     total += names.size
     var run = 0
@@ -46,6 +40,62 @@ fn sift(index: Index, edit reader: Reader, request: Request) -> (List<Match>, In
   }
 
   (matches_of(best.into_list()), total)
+}
+
+// `under` keeps each query's folders for the next segment. They're only found once they're needed,
+// so a long list of fragments that soon rules out every name costs little.
+fn sieve_of(
+  owned: OwnedSegment,
+  runs: [Run],
+  edit reader: Reader,
+  queries: [Query],
+  tree: FolderTree,
+  scope: NameSet,
+  edit under: List<NameSet>,
+) -> Sieve {
+  proved require are_under(under, queries, tree)
+  claim are_under(under, queries, tree)
+  claim if succeeds { are_names_in(result.scope, scope, runs) }
+
+  // Each fragment is taken in, unless no name is left.
+  claim if succeeds { result.added.size == queries.size or result.allows_nothing() }
+
+  // It's in the names that its own search finds, and above those in the folders that it covers.
+  claim before Sieve.add(sieve, own, covered) {
+    last matches_in(_, _, query, limit) returned matches
+      and identical(query, queries[sieve.added.size])
+      and limit == Int.max_value()
+      and own == matches.best
+      and every name: Size {
+        covered.contains(name)
+          == any run in runs { run.has(name) and tree.covers(run.folder, query) }
+      }
+  }
+
+  name_count = owned.segment.name_count
+  var sieve = Sieve(names_in(scope, runs, name_count), queries.size)
+  for at, query in queries {
+    invariant sieve.added.size == at <= under.size and are_under(under, queries, tree)
+
+    if sieve.is_empty() { break }
+    if at == under.size { under.push(tree.under(query)) }
+    own = matches_in(owned, edit reader, query, Int.max_value()).best
+    sieve.add(own, names_in(under[at], runs, name_count))
+  }
+
+  sieve
+}
+
+spec fn are_under(under: [NameSet], queries: [Query], tree: FolderTree) -> Bool {
+  under.size <= queries.size and every at, folders in under {
+    every folder: Size { folders.contains(folder) == tree.covers(folder, queries[at]) }
+  }
+}
+
+spec fn are_names_in(names: NameSet, folders: NameSet, runs: [Run]) -> Bool {
+  every name: Size {
+    names.contains(name) == any run in runs { run.has(name) and folders.contains(run.folder) }
+  }
 }
 
 fn read_folders(index: Index, edit reader: Reader) -> Folders {
@@ -106,10 +156,7 @@ fn Folders.lists_subfolder(
 }
 
 fn names_in(folders: NameSet, runs: [Run], name_count: Size) -> NameSet {
-  claim every name: Size {
-    result.contains(name)
-      == any run in runs { run.start <= name < run.end and folders.contains(run.folder) }
-  }
+  claim are_names_in(result, folders, runs)
 
   var names = NameSet(name_count)
   for run in runs {
