@@ -52,6 +52,10 @@ pub fn FolderTree.under(self, query: Query) -> NameSet {
 
   var folders = NameSet(@size())
   for folder in 1..@size() {
+    invariant every other: Size {
+      folders.contains(other) == (other < folder and @covers(other, query))
+    }
+
     if folders.has(@nodes[folder].parent) or @is_named(folder, query) { folders.add(folder) }
   }
 
