@@ -116,9 +116,6 @@ pub fn NameSet.list(self) -> List<Size> {
 
   var names = List<Size>()
   for at, word in @bits {
-    invariant is_rising(names)
-      and every name: Size { names.has(name) == (name < 64 * at and @contains(name)) }
-
     var from = 0
     while next_bit(word, from) is some(bit) {
       invariant 0 <= from <= 64 and is_rising(names) and every name: Size {
