@@ -1,7 +1,7 @@
 # qfi: quick filename index
 
-Finds files on a large drive by a fragment of their names. It keeps an index of three-byte pieces of
-names, and a refresh lists only the folders that may have changed. It's for Linux.
+Finds files on a large drive by fragments of their names, and by where they're kept. It keeps an index of
+three-byte pieces of names, and a refresh lists only the folders that may have changed. It's for Linux.
 
     stet build -o out/qfi
     out/qfi refresh /tmp/share.qfi /usr/share    # makes the index, and later updates it
@@ -14,10 +14,17 @@ A search prints when each result was last confirmed (in UTC), a tab and its path
     2027-01-06T06:23:27Z	/usr/share/python3/python.mk
 
 ## Searching
-`qfi search INDEX FRAGMENT [-n N]` prints the best 20 matches, or the best N. It reads only the index.
-It exits with 1 if nothing matched, and 2 if it failed. Put `--` before a fragment like `-old`.
+    qfi search INDEX FRAGMENT... [-n N] [--in FOLDER] [--files | --folders]
 
-- The fragment is looked for in each file's or folder's own name, once both are *folded*:
+This prints the best 20 matches, or the best N. It reads only the index, so it works while the drive is
+away. It exits with 1 if nothing matched, and 2 if it failed. Put `--` before a fragment like `-old`.
+
+- A name matches if at least one fragment is in the name itself, and each of the others is in it or in the
+  name of a folder above it. So `acme budget` finds Acme/2024/budget.xlsx. The index's top folder, and those
+  above that, don't count.
+- Each argument is one fragment, even if it has a space, and none may be empty. Their order doesn't matter,
+  and they may overlap. Those that fold alike count once, or if they fold to nothing, those with the same bytes.
+- A fragment is looked for within one name, once both are *folded*:
   - Case is ignored in every script. So are the usual accents of Latin, Greek and Cyrillic, and the vowel
     marks of Hebrew and Arabic.
   - These are dropped too: the soft hyphen U+00AD, U+061C, the tatweel U+0640, U+200B to U+200F, U+202A to
@@ -27,11 +34,20 @@ It exits with 1 if nothing matched, and 2 if it failed. Put `--` before a fragme
   - So are ligatures, the shaped forms of Hebrew and Arabic letters, full-width forms, the digits of several
     scripts, and letters such as ø, ł, æ and ß. src/matching.tests lists those letters, quotes and dashes.
 - A fragment that folds to nothing, such as an accent alone, matches just the names that contain its exact
-  bytes. That search reads every name, so it's slower, and its matches are ranked by the ties below alone.
-- The whole name ranks first, then all but the extension, the start of the name, the start of a
-  word, and anywhere else. Ties go to the shorter folded name, the shallower path, and then the path's order.
+  bytes. That search reads every name, so it's slower, and it always fits as "anywhere else".
+- A name that has more of the fragments in itself ranks first. Then each of those gets its best fit: the
+  whole name, all but the extension, the start of the name, the start of a word, or anywhere else. Names are
+  compared by their worst fits, then their next worst, and so on. Ties go to the shorter folded name, the
+  shallower path, and then the path's order.
 - A folder's path ends with `/`. A backslash is shown as `\\`, and any byte that isn't part of a
   visible character as `\xHH`. Bash's `printf %b` undoes that.
+
+These options only remove matches. `-n`, the count of matches and the exit code go by what's left.
+- `--folders` keeps only folders, and `--files` everything else, links included. Giving both is refused.
+- `--in FOLDER` keeps only the names below that folder, at any depth. FOLDER is absolute, or relative to the
+  current folder. It has to be the index's top or a folder in the index, or the search exits with 2.
+- **Links in FOLDER aren't followed.** `.`, `..` and extra slashes are worked out from the text alone, and
+  the rest is compared byte for byte. So spell it as the results do, even if you refreshed through a link.
 
 ## Refreshing
 `qfi refresh INDEX FOLDER` opens every folder, and reuses its old listing if its device, inode number
@@ -59,6 +75,10 @@ A folder that's private, or goes away during the refresh, is reported and skippe
 is 1. After any other error the drive is asked again, and the folder is skipped in the same way if it no
 longer exists. If it's still there, or the drive can't say, the refresh exits with 2 and keeps the old
 index, unless you pass `--keep-going`. Searches and other refreshes can run during a refresh.
+
+Refreshes don't wait for one another. Just before one replaces the index, it checks that it isn't undoing a
+rebuild, or putting an empty index in place of one with names. A second run that replaces the index in the
+instant after that check isn't seen.
 
 A new index is private to you, since it shows every name that you can list. To share it, `chmod` it.
 Refreshes keep its mode. One that's interrupted may leave a hidden file beside it, `.INDEX.….saving~`,
@@ -90,14 +110,21 @@ index of them takes 108 MB. `bench/day.py` makes such a tree, and times a workin
 | For a letter that most names have | 20 ms | 4 MB |
 | For a fragment that folds to nothing | 0.3 s | 19 MB |
 | Printing 90,000 matches | 0.12 s | 26 MB |
+| Several words, such as a client's name and `budget` | 40 ms | 27 MB |
+| Several common ones, such as `budget 2024` or `report .pdf` | 50 to 65 ms | 30 MB |
+| A common word with `--in` | 40 ms | 27 MB |
+| Common words with `--files` or `--folders` | 70 to 100 ms | 30 MB |
+| Two letters that most names have, or one with `--files` | 0.2 s | 37 MB |
 
 The index keeps each distinct word of the names once, with its three-byte pieces and the names that have
-it, so a search reads only the names that it prints. Names are kept in segments that don't say where
-their folders are, so a refresh can keep most of those as they are. Nearly all of its time goes on
-opening each folder. That's slower thousands of levels down: a tree 10,000 deep takes about 9 s.
+it, so a search reads only the names that it prints. With several fragments or any narrowing, it also reads
+where every folder is, and with `--files` or `--folders`, each name that matches. Where a search has to read
+every name, it does so for each fragment. Names are kept in segments that don't say where their folders
+are, so a refresh can keep most of those as they are. Nearly all of its time goes on opening each folder.
+That's slower thousands of levels down: a tree 10,000 deep takes about 9 s.
 
 ## How it's checked
-**Searching.** Proved: in each segment of the index, a name matches exactly when its folded form contains
+**Searching for a fragment.** Proved: in each segment of the index, a name matches exactly when its folded form contains
 the folded fragment, and it isn't marked as gone. Each match is counted once, nothing else is offered for
 ranking, and all are offered if they fit in the limit. That covers the lookup of pieces, words and postings.
 - It supposes that the segment's tables, as they're read, describe its names (`Dictionary.describes`).
@@ -108,6 +135,16 @@ ranking, and all are offered if they fit in the limit. That covers the lookup of
 - An index from the first version, or with another folding, is searched by a plain matcher, of which the
   same "exactly when" is proved. A fragment that folds to nothing goes to that matcher too, which is proved
   to accept exactly the names with its bytes. That it's given the right names is only tested.
+
+**Several fragments, and narrowing.** Proved: of a segment's names that are in reach of `--in`, it keeps
+exactly those where the search above finds one fragment, and where each of the others is found too or is
+above the name. It keeps each once. A fragment counts as above the names of exactly those folders that have
+it, or are below one that has, leaving out the top. That's for the folders and their names as they were read.
+- Only tested: reading which folder is in which and which holds each name, and so that names are found by
+  where they are now after a move. The tests move branches at random, and compare with a new index.
+- So are finding `--in`'s folder, `--files` and `--folders`, counting like fragments once, the ranking and
+  the total, that the fragments' order doesn't matter, and combining them in an index from the first
+  version. The tests compare them with a look at every path.
 
 **Folding.** Proved: the step that folds a character drops those on qfi's list of invisible ones, and no
 other but a nonspacing mark, such as an accent. A segment whose recorded folding isn't this build's is never
@@ -143,7 +180,7 @@ since it was made.
   changes to a fake drive with a coarse, wrong clock, and change a real tree during refreshes.
 
 **Writing.** Proved: a refresh writes to no file but the index and its temporary copy, and a search changes
-none. When a refresh adds to an index in place:
+none, and opens only the index. When a refresh adds to an index in place:
 - It has locked the file, and then seen that it's the file that was read, and still the same size.
 - It writes only past that end, or over the header's two copies.
 - The header is written last, after the chunks, the root and the spare copy have been written and synced.
@@ -155,7 +192,7 @@ none. When a refresh adds to an index in place:
 **Rebuilding.** Proved: `--rebuild` gives its scan none of the old listings, never adds to the old file, and
 has no old index to copy from as it writes the new one.
 - Only tested: that a refresh which was already running doesn't bring the old index back, and that without
-  `--rebuild` an empty folder doesn't replace its index. NOTES.md has the one race that's left open.
+  `--rebuild` an empty folder doesn't replace its index. Both have the limit that's given under Refreshing.
 
 **Printing.** Proved: an escaped path has no ASCII control bytes, and the original bytes can be read back
 from it. Only tested: that every printed path is escaped, and that invisible Unicode characters are too.
