@@ -1,17 +1,20 @@
 # Notes
 
 ## Open questions
-None.
+- Should a refresh go through if `--exclude` leaves out every name in FOLDER? For now rule 10 outranks the
+  ticket: if the old index has names, it's kept, even those to be left out, and the exit code is 2. A drive
+  that isn't mounted can leave a folder with nothing but clutter in it. `--rebuild` goes through.
 
 ## Rules that must always hold
 1. A search finds a name if, at the last refresh, it had at least one of my fragments in it, and each of the
    others was in it or in the name of a folder between it and the top. It finds each once, and nothing else.
    The order of the fragments never changes the answer.
-2. On a still tree, a refreshed index gives the same answers as a new one, apart from their times.
+2. On a still tree, a refreshed index gives the same answers as a new one that leaves out the same names,
+   apart from their times. It makes no difference what earlier refreshes left out.
 3. A folder that changed within the same clock tick as its last listing is always listed again. A tick is
    3 seconds: a change gets a time that's at most that far behind the drive's clock, and neither that clock
    nor ours is reset between a change and the listings that follow it. A server's is never compared with ours.
-4. Every subfolder is checked, even if its parent hasn't changed.
+4. Every subfolder that isn't left out is checked, even if its parent hasn't changed.
 5. A result never says that it was confirmed later than it really was.
 6. No name can control my terminal, fake a line of results or be printed as another name's bytes.
 7. A refresh changes nothing but the index and its temporary copy. If it fails or is killed, the old
@@ -25,6 +28,9 @@ None.
     they are now, and never by where they were, even if their listings were reused.
 12. `--in`, `--files` and `--folders` only remove matches, and the rest keep their order. A search reads
     only the index, so it works while the drive is away.
+13. No search finds a name that the last refresh was told to leave out, or anything below it. A refresh that
+    fails and keeps the old index doesn't count as the last.
+14. A refresh never opens a folder that it leaves out, since opening a snapshot makes the server mount it.
 
 Rules 9 and 10 have one limit, since refreshes don't wait for one another. They're checked against the index
 that's there once the new file has been written and synced. A second run that replaces it in the instant
@@ -54,7 +60,10 @@ between that check and the rename isn't seen.
   a damaged index again, with a warning.
 - An index holds one tree, so refreshing it with another FOLDER replaces its contents.
 - Names that have gone may stay in the index's bytes. But a refresh clears them all out if it's given
-  another FOLDER, or if it's denied a path that the last refresh wasn't.
+  another FOLDER or other names to leave out, or if it's denied a path that the last refresh wasn't.
+- The index records the NAMEs that `--exclude` was given, so whoever can read the file can find them there.
+- `--exclude` doesn't apply to the paths of INDEX and FOLDER. So if INDEX is kept in a folder that's left out,
+  it's still read and saved there.
 - A refresh leaves a hard link to the old index as it was.
 - A search isn't stopped by damage to a part of the index that it doesn't need, or to just one of the
   header's two copies.
