@@ -10,6 +10,7 @@ pub port Drive {
   open(path: [u8], as_of: Moment) within forever -> ok(Stamp, Timekeeper) | failed(FsError)
 
   // Returns the names, in byte order, in the folder that was last opened, wherever it is by now.
+  // Any that the refresh leaves out aren't among them, so a walk never learns of those.
   list() -> ok(Names) | failed(FsError)
 
   // Asks afresh whether there's no longer a folder at this path. False if the drive can't say.

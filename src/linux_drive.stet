@@ -4,7 +4,7 @@ import system { FileId, FsError, OpenFile }
 import unix
 import ./drive { Drive }
 import ./mounts { MountKey, Mounts }
-import ./names { Entry, Names }
+import ./names { Entry, Exclusions, Names }
 import ./reuse { Stamp, Timekeeper }
 
 // Linux opens a path of up to about 4 KB in one call.
@@ -13,6 +13,7 @@ const max_step_bytes = 4000
 // It's cheap to make, so each core can have its own. The top has to stay open while it's used.
 pub type LinuxDrive {
   top: FileId,
+  excluded: Frozen<Exclusions>,
   opened: OpenFile? = none,  // none stands for the top
   had_links: Bool = false,  // whether that folder did when it was opened, as some drives count none
   last_device: (Int, Timekeeper)? = none,
@@ -23,7 +24,12 @@ pub type LinuxDrive {
 // deep tree would take all those steps again. The first of them was taken as of `second`.
 data Waypoint { path: List<u8>, folder: OpenFile, second: Int }
 
-pub fn LinuxDrive.new(top: io.Folder) -> LinuxDrive { LinuxDrive { top: top.handle.id() } }
+pub fn LinuxDrive.new(
+  top: io.Folder,
+  excluded: Frozen<Exclusions> = Frozen.of(Set()),
+) -> LinuxDrive {
+  LinuxDrive { top: top.handle.id(), excluded }
+}
 
 pub LinuxDrive is Drive {
   fn open(edit self, path: [u8], as_of: Moment) -> Drive.open {
@@ -36,7 +42,9 @@ pub LinuxDrive is Drive {
   }
 
   fn list(self) -> Drive.list {
-    names = list_folder(@current(), is_top: @opened is none) catch reason { return :failed(reason) }
+    names = list_folder(@current(), is_top: @opened is none, @excluded) catch reason {
+      return :failed(reason)
+    }
 
     // The runtime lists a folder that has just been deleted as an empty one.
     if names.packed.is_empty() and @was_deleted() { :failed(:missing) } else { :ok(names) }
@@ -44,7 +52,7 @@ pub LinuxDrive is Drive {
 
   fn has_gone(self, path: [u8]) -> Bool {
     // The waypoint may have gone too, and NFS answers nothing but ESTALE below such a handle.
-    var fresh = LinuxDrive { top: @top }
+    var fresh = LinuxDrive { top: @top, excluded: @excluded }
     _ = fresh.open_folder(path, Clock.now()) catch reason {
       return reason is :missing | :not_folder | :link
     }
@@ -146,7 +154,7 @@ fn LinuxDrive.timekeeper_of(edit self, device: Int) -> Timekeeper {
 }
 
 // Any handle but the top's has just been opened, so it needn't be rewound.
-fn list_folder(folder: OpenFile, is_top: Bool) -> Names {
+fn list_folder(folder: OpenFile, is_top: Bool, excluded: Exclusions) -> Names {
   var entries = List<unix.Entry>()
   loop {
     match FileInfo.read_names(folder, is_top and entries.is_empty()) {
@@ -162,6 +170,10 @@ fn list_folder(folder: OpenFile, is_top: Bool) -> Names {
 
   var names = Names {}
   for entry in entries {
+    // This comes first, since even asking for a snapshot's kind could fail, or make a server mount
+    // it.
+    if excluded.has(entry.name) { continue }
+
     kind = kind_of(folder, entry) else continue
     names.add(Entry { name: entry.name, is_folder: kind is :folder })
   }

@@ -51,6 +51,26 @@ test "a name whose kind can't be looked up is left out only if it has gone" {
   }
 }
 
+test "a name that's left out isn't listed, whatever its kind" {
+  top = top_with(["a/x", "a/file", "a/X", "a/xx", "file", "x/y"])
+  file_details.make_symlink("a", "top/link")
+  excluded = Frozen.of(Set.of(["x", "file", "link"].map(name => copy name.bytes)))
+  with Drive = LinuxDrive(top, excluded) { expect listing("") == "a/" and listing("a/") == "X xx " }
+}
+
+test "nor is its kind looked up" {
+  top = top_with([".snapshot/x", "b"])
+  excluded = Frozen.of(Set.of([copy ".snapshot".bytes]))
+  with Drive = LinuxDrive(top, excluded) {
+    unknown = [".snapshot", "b"].map(name => unix.Entry { name: name.bytes, kind: :unknown })
+    FileInfo.read_names.answer_next(:ok(unknown))
+    FileInfo.read_names.answer_next(:ok([]))
+    calls_before = FileInfo.stat.calls.size
+    expect listing("") == "b "
+    expect FileInfo.stat.calls.size == calls_before + 1
+  }
+}
+
 test "a listing that fails partway isn't taken to be whole" {
   top = top_with(["a"])
   with Drive = LinuxDrive(top) {

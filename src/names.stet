@@ -6,6 +6,10 @@ pub data Entry { name: [u8], is_folder: Bool }
 // A folder's name ends with a slash and any other with a zero byte. Linux allows neither in a name.
 pub data Names { packed: List<u8> = [] }
 
+// The names that a refresh leaves out, wherever they are. Each is whole, and is compared byte for
+// byte.
+pub type Exclusions = Set<List<u8>>
+
 const endings = ascii_set("/\0")
 
 pub fn Names.add(edit self, entry: Entry) {
