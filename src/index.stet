@@ -10,6 +10,7 @@ import crc
 import file_changes { Writer }
 import file_details
 import io
+import ./names { Exclusions }
 import ./owners { Ownership }
 import ./segments { Segment }
 import ./tables { Chunk, Reader, Table }
@@ -30,6 +31,7 @@ pub data Root {
   folder_pages: Table,
   segments: List<OwnedSegment>,
   private_checksum: u32? = none,  // of the paths of the folders that were denied, if there were any
+  excluded: Exclusions = Set(),   // the names that its listings were made without
 }
 
 Root is Bytes { is_saved = true }

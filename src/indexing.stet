@@ -7,6 +7,7 @@ import ./folder_pages { page_of }
 import ./index { Index, OwnedSegment, Root }
 import ./jobs { JobPool, Jobs, next_job }
 import ./last_scan { LastScan }
+import ./names { Exclusions }
 import ./owners { Owner, Ownership }
 import ./scanning { Folder, Job, Leg, Unread }
 import ./tables { Table, TableWriter }
@@ -40,9 +41,11 @@ data Share {
   started_at: Moment? = none,
 }
 
-// `walk` does a job's first leg, of up to so many folders. `top` is the tree's absolute path.
+// `walk` does a job's first leg, of up to so many folders, on a drive that leaves out `excluded`.
+// `top` is the tree's absolute path.
 pub fn scan(
   top: [u8],
+  excluded: Exclusions,
   last: LastScan,
   sizes: Sizes,
   walk: concurrent fn(Job, Int) -> Leg fails Unread,
@@ -78,6 +81,7 @@ pub fn scan(
     folder_pages: save_pages(shares, page_by_job),
     segments: built.map(one => with_ownership(one, page_by_job)),
     private_checksum,
+    excluded,
   }
 
   Scan {

@@ -3,6 +3,7 @@ import cores
 import ./building { Builder, Loose }
 import ./carrying { Carried, Reuse }
 import ./index { Index, OwnedSegment }
+import ./names { Exclusions }
 import ./previous { Previous }
 import ./sources { Source, sources_of }
 import ./tables { Chunk, Reader }
@@ -21,6 +22,11 @@ pub fn LastScan.empty() -> LastScan { LastScan { previous: Previous(0) } }
 
 pub spec fn LastScan.is_empty(self) -> Bool {
   @previous.listings.is_empty() and @index is none and @v1_folders.is_empty()
+}
+
+// Whether its listings were made without just these names. The first layout left none out.
+pub fn LastScan.leaves_out(self, excluded: Exclusions) -> Bool {
+  if @index is some(index) { index.root.excluded == excluded } else { excluded.is_empty() }
 }
 
 // This counts names that have gone too, but an index that has no others keeps none of those.

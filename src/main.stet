@@ -15,17 +15,21 @@ import ./unusable
 
 // Finds files by fragments of their own names and of their folders.
 type Command =
-  | refresh(index: cli.File, folder: cli.File, RefreshOptions)    // make or update an index
+  // make or update an index, less any --exclude NAME
+  | refresh(index: cli.File, folder: cli.File, RefreshOptions)
   | search(index: cli.File, fragments: Fragments, SearchOptions)  // print the best matches
 
 type Fragment = Text where not it.is_empty(), "can't be empty"
 type Fragments = List<Fragment> where it.size > 0
 type FolderPath = Text where not it.is_empty(), "can't be empty"
+type WholeName = Text where not it.is_empty() and not it.has('/'), "can't be empty or have a /"
 type Limit = Int where it > 0, "has to be at least 1"
 
 data RefreshOptions {
   keep_going: Bool,  // skip a folder that the drive fails to read, instead of stopping
   rebuild: Bool,     // list every folder and keep nothing of the old index, even if FOLDER is empty
+  // leave out each file, link or folder with exactly this name, and all below it
+  exclude: List<WholeName>,
 }
 
 data SearchOptions {
@@ -40,7 +44,7 @@ fn SearchOptions.kinds(self) -> Kinds {
 }
 
 Command is cli.Cli
-RefreshOptions is cli.Cli
+RefreshOptions is cli.Cli { exclude as "--exclude NAME" }
 SearchOptions is cli.Cli { limit as "-n --limit", within as "--in FOLDER" }
 
 const exit_incomplete = 1
@@ -59,8 +63,9 @@ fn main() -> u8 {
 }
 
 fn refresh(index_path: Path, folder: Path, options: RefreshOptions) -> u8 {
-  RefreshOptions { keep_going, rebuild } = options
-  is_complete = refreshing.refresh(index_path, folder, keep_going, rebuild) catch e {
+  RefreshOptions { keep_going, rebuild, exclude } = options
+  excluded = Set.of(exclude.map(name => system.raw_name_bytes(name)))
+  is_complete = refreshing.refresh(index_path, folder, excluded, keep_going, rebuild) catch e {
     return match e {
       io.Error(error) => io.report(exit_failed, "qfi: {error}")
       unusable.Unusable(problem) => report_unusable(index_path, problem)

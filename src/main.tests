@@ -730,3 +730,105 @@ fn run_with_failing_subfolder(options: Str) -> CommandResult {
 
   result
 }
+
+const cluttered_files: [(Str, [u8])] = [
+  ("share/Acme/budget.xlsx", ""),
+  ("share/Acme/Thumbs.db", ""),
+  ("share/Acme/.snapshot/nightly/budget.xlsx", ""),
+  ("share/Acme/.snapshot/nightly/lost.txt", ""),
+  ("share/Birch/thumbs.db", ""),
+  ("share/Birch/.snapshot notes.txt", ""),
+  ("share/.snapshot/nightly/Acme/budget.xlsx", ""),
+  ("/proc/self/mountinfo", "1 1 0:1 / / rw - ext4 /dev/vda rw\n"),
+]
+
+fn with_clutter(scene: fn()) {
+  scenarios.run(main, autostart: false, files: cluttered_files, () => {
+    wait(1m)
+    scene()
+  })
+}
+
+const nightly = "refresh index share --exclude .snapshot --exclude Thumbs.db"
+const tidy_listed = "5 names in 3 folders: 3 listed, 0 reused, 0 skipped\n"
+const tidy_reused = "5 names in 3 folders: 0 listed, 3 reused, 0 skipped\n"
+const cluttered_listed = "14 names in 8 folders: 8 listed, 0 reused, 0 skipped\n"
+
+test "--exclude leaves out names at any depth, and all that's below them" with scenarios {
+  with_clutter(() => {
+    if each(false, true) { expect run_refresh() == printed(cluttered_listed) }
+    expect run_command("{nightly} {each("", "--keep-going", "--rebuild")}") == printed(tidy_listed)
+    expect found("budget") == ["Acme/budget.xlsx"] and found("thumbs") == ["Birch/thumbs.db"]
+    expect found("snapshot") == ["Birch/.snapshot notes.txt"]
+    for arguments in ["lost", "acme thumbs"] { expect run_search(arguments) == no_match }
+    for folder in ["share/.snapshot", "share/Acme/.snapshot", "share/.snapshot/nightly"] {
+      expect run_search("budget --in {folder}") == no_such_folder("/here/{folder}/")
+    }
+  })
+}
+
+test "--exclude takes whole names, and only those below FOLDER" with scenarios {
+  (arguments, summary) = each(
+    ("share/.snapshot --exclude .snapshot --exclude share", "3 names in 3 folders: 3"),
+    ("share --exclude '*.db' --exclude snapshot --exclude ACME", "14 names in 8 folders: 8"),
+    ("share --exclude . --exclude .. --exclude here", "14 names in 8 folders: 8"),
+    (
+      "share --exclude nightly --rebuild --exclude budget.xlsx --exclude nightly",
+      "7 names in 5 folders: 5",
+    ),
+  )
+
+  with_clutter(() => {
+    expect run_command("refresh index {arguments}")
+      == printed("{summary} listed, 0 reused, 0 skipped\n")
+  })
+}
+
+test "a NAME that's empty or has a slash is refused, and no index is touched" with scenarios {
+  with_clutter(() => {
+    if each(false, true) { _ = run_refresh() }
+    before = read_file_bytes("index")
+    for name in ["''", "Acme/.snapshot", ".snapshot/", "/"] {
+      expect run_command("refresh index share --exclude Thumbs.db --exclude {name}")
+        == failed("--exclude: can't be empty or have a / (see --help)")
+    }
+
+    expect read_file_bytes("index") == before
+  })
+}
+
+test "a private folder that's left out isn't skipped or warned of" with scenarios {
+  with_clutter(() => {
+    main_host().edit_disk(disk => disk.denied = ["share/.snapshot", "share/Acme/.snapshot"])
+    expect run_command(nightly) == printed(tidy_listed) and run_search("lost") == no_match
+  })
+}
+
+test "listings are reused while the same names are left out, in whatever order" with scenarios {
+  with_clutter(() => {
+    _ = run_command("{nightly} {each("", "--rebuild")}")
+    write_file("share/.snapshot/nightly/new", "")
+    expect run_command(nightly) == printed(tidy_reused)
+    reordered = "--exclude Thumbs.db --exclude .snapshot --exclude Thumbs.db"
+    expect run_command("refresh {reordered} index share") == printed(tidy_reused)
+  })
+}
+
+test "names come back once they're no longer left out, though nothing has changed" with scenarios {
+  with_clutter(() => {
+    _ = run_command(nightly)
+    expect run_command("refresh index share --exclude .snapshot")
+      == printed("6 names in 3 folders: 3 listed, 0 reused, 0 skipped\n")
+    expect found("acme") == ["Acme/"] and found_by("acme thumbs") == ["Acme/Thumbs.db"]
+    expect run_refresh() == printed(cluttered_listed)
+    expect found("lost") == ["Acme/.snapshot/nightly/lost.txt"]
+  })
+}
+
+test "only a refresh has --exclude, and its help describes it" with scenarios {
+  with_clutter(() => {
+    _ = run_refresh()
+    expect run_command(each("--help", "refresh --help")).stdout.contains("--exclude NAME")
+    expect run_search("budget --exclude .snapshot").exit_code == 2
+  })
+}

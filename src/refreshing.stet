@@ -10,13 +10,20 @@ import ./indexing { Scan, Sizes }
 import ./last_scan { LastScan }
 import ./linux_drive { LinuxDrive }
 import ./mounts { MountTable, Mounts }
+import ./names { Exclusions }
 import ./opening { open_index }
 import ./output { Outbox, Output }
 import ./scanning { Unread }
 import ./unusable { Unusable }
 
 // Returns false if the index was saved without the contents of some folder.
-pub fn refresh(index_path: Path, top_path: Path, keeps_going: Bool, rebuilds: Bool) -> Bool {
+pub fn refresh(
+  index_path: Path,
+  top_path: Path,
+  excluded: Exclusions,
+  keeps_going: Bool,
+  rebuilds: Bool,
+) -> Bool {
   // It changes no file but the index. Only these two calls give it something to write to.
   claim before file_changes.save_by_writer(saved, _, _) { identical(saved, index_path) }
   claim before io.open_to_write(opened, _, _) { identical(opened, index_path) }
@@ -37,13 +44,13 @@ pub fn refresh(index_path: Path, top_path: Path, keeps_going: Bool, rebuilds: Bo
   ]
 
   // A rebuild scans as if there were no index, and writes a whole new file without reading the old.
-  claim before indexing.scan(_, from, _, _) { not rebuilds or from.is_empty() }
+  claim before indexing.scan(_, _, from, _, _) { not rebuilds or from.is_empty() }
   claim before index.save(_, _, from, _, _) { not rebuilds or from is none }
   claim if rebuilds { index.try_append never called }
 
   folder = io.Folder.open_to_read(top_path)
   top = system.raw_name_bytes("{io.real_path(top_path).trim_suffix("/")}/")
-  tree = Tree { folder, top, keeps_going, rebuilds }
+  tree = Tree { folder, top, excluded: Frozen.of(excluded), keeps_going, rebuilds }
   loop {
     scan = scan_and_save(index_path, top_path, tree) catch Overtaken(_) { continue }
     for skipped in scan.skipped { io.print_error("qfi: skipped {describe(top, skipped)}") }
@@ -56,7 +63,10 @@ pub fn refresh(index_path: Path, top_path: Path, keeps_going: Bool, rebuilds: Bo
 fn scan_and_save(index_path: Path, top_path: Path, tree: Tree) -> Scan {
   stat = io.stat(index_path)
   var last = read_last_scan(index_path)
-  if tree.rebuilds { last = LastScan.empty() }
+
+  // A listing made with other exclusions may have a name that it shouldn't, or lack one, though its
+  // folder hasn't changed.
+  if tree.rebuilds or not last.leaves_out(tree.excluded) { last = LastScan.empty() }
 
   // A new file is written under a temporary name, which a scan of its own folder would index.
   if last.index is none and not may_be_within(index_path, top_path) {
@@ -72,12 +82,18 @@ fn may_be_within(path: Path, folder: Path) -> Bool {
 }
 
 // What's to be scanned. `top` is the folder's absolute path.
-data Tree { folder: io.Folder, top: [u8], keeps_going: Bool, rebuilds: Bool }
+data Tree {
+  folder: io.Folder,
+  top: [u8],
+  excluded: Frozen<Exclusions>,
+  keeps_going: Bool,
+  rebuilds: Bool,
+}
 
 fn Tree.scan(self, last: LastScan) -> Scan {
   with Mounts = MountTable() {
-    indexing.scan(@top, last, Sizes {}, (job, max_folders) => {
-      with Drive = LinuxDrive(@folder) {
+    indexing.scan(@top, @excluded, last, Sizes {}, (job, max_folders) => {
+      with Drive = LinuxDrive(@folder, @excluded) {
         scanning.walk(job, last.previous, @keeps_going, max_folders)
       }
     }) catch Unread(unread) {

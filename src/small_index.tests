@@ -27,8 +27,13 @@ pub fn refresh_index(top: Str = "/", sizes: Sizes = small_sizes) -> Scan {
   }
 
   with Output = Outbox(output_start(last.index)) {
-    scan =
-      indexing.scan(top, last, sizes, (job, size) => scanning.walk(job, last.previous, false, size))
+    scan = indexing.scan(
+      top,
+      Set(),
+      last,
+      sizes,
+      (job, size) => scanning.walk(job, last.previous, false, size),
+    )
     scan.save("index", last.index, Output.take_held(), () => {})
     scan
   }
