@@ -832,3 +832,21 @@ test "only a refresh has --exclude, and its help describes it" with scenarios {
     expect run_search("budget --exclude .snapshot").exit_code == 2
   })
 }
+
+test "a folder with nothing but what's left out doesn't wipe the index, until it's rebuilt"
+    with scenarios {
+  with_clutter(() => {
+    _ = if each(false, true) { run_command(nightly) } else { run_refresh() }
+    before = read_file_bytes("index")
+    unmount_share()
+    write_file("share/Thumbs.db", "")
+    expect run_command("{nightly} {each("", "--keep-going")}") == failed(
+      "/here/share/: the folder is empty or all left out, so the old index is kept (--rebuild replaces it)"
+    )
+    expect read_file_bytes("index") == before
+
+    empty = printed("0 names in 1 folder: 1 listed, 0 reused, 0 skipped\n")
+    expect run_command("{nightly} --rebuild") == empty
+    expect run_command("refresh new_index share --exclude Thumbs.db") == empty
+  })
+}

@@ -136,7 +136,7 @@ fn scan_and_then_save(index_path: Path, tree: Tree, last: LastScan, stat: system
 fn check_may_replace(index_path: Path, tree: Tree, last: LastScan, stat: system.Stat?, scan: Scan) {
   if tree.rebuilds { return }
   if scan.name_count == 0 and read_again(index_path).has_names_of(tree.top) {
-    fail Emptied { top: tree.top }
+    fail Emptied { top: tree.top, has_exclusions: not tree.excluded.is_empty() }
   }
 
   if scan.reused_count > 0 and io.stat(index_path) != stat {
@@ -152,11 +152,12 @@ fn read_again(path: Path) -> LastScan {
 type Overtaken {}
 
 // The folder has lost all its names, as when its drive isn't mounted.
-pub type Emptied { top: List<u8> }
+pub type Emptied { top: List<u8>, has_exclusions: Bool }
 
 pub fn Emptied.message(self) -> Text {
   path = escape(@top).utf8_lossy()
-  "{path}: the folder is empty, so the old index is kept (--rebuild replaces it)"
+  or_left_out = if @has_exclusions { " or all left out" } else { "" }
+  "{path}: the folder is empty{or_left_out}, so the old index is kept (--rebuild replaces it)"
 }
 
 // The scan couldn't go on, so the index is as it was.
