@@ -3,7 +3,10 @@ import system { FakeDisk }
 import tasks
 import ./drive { Drive }
 import ./fake_drive { FakeDrive }
+import ./opening
 import ./small_index { open_index, refresh_index }
+import ./v1/plain_save
+import ./v1/plain_scan
 
 with Fs, Disk, FileInfo, FileControl = FakeDisk.new(), Drive = FakeDrive()
 
@@ -36,6 +39,14 @@ test "a refreshed index shares a listing with the old one, and a new index doesn
   io.remove("index")
   _ = settled_index([])
   expect not LastScan.of(open_index()).shares_listing_with(first)
+}
+
+test "an index in the first layout has left nothing out" {
+  Drive.add(["a/", "a/x"])
+  plain_save.save("index", "/", plain_scan.scan([]))
+  :v1(opened) = opening.open_index("index") else panic("it's in the first layout")
+  last = LastScan.of_v1(opened)
+  expect last.leaves_out(Set()) and not last.leaves_out(Set.of([copy "x".bytes]))
 }
 
 test "a listing that has gone isn't reused" {

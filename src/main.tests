@@ -850,3 +850,119 @@ test "a folder with nothing but what's left out doesn't wipe the index, until it
     expect run_command("refresh new_index share --exclude Thumbs.db") == empty
   })
 }
+
+// Every name has an n, so one search finds them all. The same names are files and folders.
+table Spot   | path: Str {
+  file       | "n3"
+  near       | "n1/n2"
+  deep       | "n1/n1/n2/n3"
+  other_case | "N1/n3/n1"
+  longer     | "n12/n2/n1"
+}
+
+const excludable: [Str; 4] = ["n1", "n2", "n3", "N1"]
+
+// `keep` refreshes with the same names left out as last time, and so can reuse listings.
+type Step = add(Spot) | move_branch | keep | exclude([Bool; 4])
+
+// Each file and each folder above it, unless a part of its path is one of these names.
+fn paths_without(excluded: [Str], file_paths: [Text]) -> List<Text> {
+  var paths = Set<Text>()
+  for file_path in file_paths {
+    var path = ""
+    for name in file_path.split('/') {
+      if excluded.has(name) { break }
+
+      path.add(name)
+      if path != file_path { path.add("/") }
+      paths.add(path)
+    }
+  }
+
+  paths.keys().sorted()
+}
+
+// The paths below the share that refreshes have opened, from this call of `Disk.open` on.
+fn opened_since(first: Int) -> List<Text> {
+  Disk.open.calls[first..].filter_map(call => {
+    if call.args.at is :below(_, path) { path.utf8_lossy() } else { none }
+  })
+}
+
+test "whatever was left out before, a refresh opens and indexes just what it's told to now" (
+  steps: [Step; 8],
+) with scenarios {
+  scenarios.run(main, autostart: false, files: [("share/branch/n1/n3", ""), files[3]], () => {
+    var file_paths: List<Text> = ["branch/n1/n3"], branch = "branch", excluded = List<Str>()
+    for step in steps {
+      match step {
+        :add(spot) => {
+          write_file("share/{branch}/{spot.path}", "")
+          file_paths.push_unique("{branch}/{spot.path}")
+        }
+        :move_branch => {
+          rename_folder("share/{branch}", "share/{branch}x")
+          file_paths = file_paths.map(path => path.replace(branch, "{branch}x"))
+          branch.add("x")
+        }
+        :keep => {}
+        :exclude(chosen) =>
+          excluded = [0, 1, 2, 3].filter(at => chosen[at]).map(at => excludable[at])
+      }
+
+      wait(1m)
+      (options, first_call) = (excluded.map(name => "--exclude {name}"), Disk.open.calls.size)
+      result = run_command("refresh index share {options.join(" ")}")
+      expected = paths_without(excluded, file_paths)
+      folders = expected.filter(path => path.ends_with("/"))
+      expect opened_since(first_call).filter(path => path.starts_with(branch)).sorted() == folders
+      expect result.exit_code == 0 and result.stderr == ""
+      expect result.stdout.starts_with(
+        "{expected.size.with_noun("name", "names")} in {folders.size + 1} folders: "
+      )
+      expect found_by("n -n 99").sorted() == expected
+    }
+  })
+}
+
+fn rename_folder(from: Path, to: Path) {
+  main_host().edit_disk(disk => with Fs, Disk, FileInfo, FileControl = edit disk {
+    if Fs.rename(:path(from), :path(to)) is :failed(reason) { panic("{reason}") }
+  })
+}
+
+const clutter_probes: List<Text> = ["search index budget", "search index thumbs"]
+
+test "whatever stops a refresh that leaves out other names, the index is the old one or the new one"
+    with scenarios {
+  (first, second) = each(("refresh index share", nightly), (nightly, "refresh index share"))
+  with_clutter(() => {
+    _ = run_command(first)
+    check_all_or_nothing(second, reads: clutter_probes)
+  })
+}
+
+test "two refreshes at once that leave out different names never mix their listings"
+    with scenarios {
+  set_time_limit(120s)
+  (command, overtaker) = each((nightly, "refresh index share"), ("refresh index share", nightly))
+  before = each(command, overtaker)
+  at_each_pause(
+    command,
+    scene => with_clutter(() => {
+      _ = run_command(before)
+      wait(1m)
+      scene()
+    }),
+    () => expect run_command(overtaker).exit_code == 0,
+    (result, _) => {
+      expect result.exit_code == 0 and result.stderr == ""
+      is_tidy = found("lost") == []
+      expect found("budget").size == if is_tidy { 1 } else { 3 }
+      expect found("thumbs").size == if is_tidy { 1 } else { 2 }
+
+      // The index knows which it is, so the next refresh isn't misled.
+      expect run_command(nightly) == printed(if is_tidy { tidy_reused } else { tidy_listed })
+    },
+  )
+}
