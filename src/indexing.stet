@@ -50,6 +50,8 @@ pub fn scan(
   sizes: Sizes,
   walk: concurrent fn(Job, Int) -> Leg fails Unread,
 ) -> Scan {
+  claim if succeeds { result.root.excluded == excluded }
+
   var (shares, page_by_job) = with Jobs = JobPool() {
     // A small tree is done in one leg, which takes less time than starting the cores.
     var found: List<Share> = [do_jobs(sizes, max_jobs: 1, walk)]

@@ -4,7 +4,7 @@ import system { FileId, FsError, OpenFile }
 import unix
 import ./drive { Drive }
 import ./mounts { MountKey, Mounts }
-import ./names { Entry, Exclusions, Names }
+import ./names { Entry, Exclusions, Names, is_whole }
 import ./reuse { Stamp, Timekeeper }
 
 // Linux opens a path of up to about 4 KB in one call.
@@ -155,6 +155,11 @@ fn LinuxDrive.timekeeper_of(edit self, device: Int) -> Timekeeper {
 
 // Any handle but the top's has just been opened, so it needn't be rewound.
 fn list_folder(folder: OpenFile, is_top: Bool, excluded: Exclusions) -> Names {
+  // A name that's left out isn't in the listing, and the drive isn't asked about it.
+  claim if succeeds { result.has_none_of(excluded) }
+  claim before kind_of(_, entry) { not excluded.has(entry.name) }
+  claim never uses files except [FileInfo.read_names, kind_of]
+
   var entries = List<unix.Entry>()
   loop {
     match FileInfo.read_names(folder, is_top and entries.is_empty()) {
@@ -170,8 +175,9 @@ fn list_folder(folder: OpenFile, is_top: Bool, excluded: Exclusions) -> Names {
 
   var names = Names {}
   for entry in entries {
-    // This comes first, since even asking for a snapshot's kind could fail, or make a server mount
-    // it.
+    invariant is_whole(names.packed) and names.has_none_of(excluded)
+
+    // Even asking for a snapshot's kind could fail, or make a server mount it.
     if excluded.has(entry.name) { continue }
 
     kind = kind_of(folder, entry) else continue

@@ -14,9 +14,16 @@ const endings = ascii_set("/\0")
 
 pub fn Names.add(edit self, entry: Entry) {
   require entry.name.find_in(endings) is none
+  claim if is_whole(old @packed) {
+    is_whole(@packed)
+      and entries_in(@packed) == entries_in(old @packed) + [entry.name + [ending_of(entry)]]
+  }
 
+  spec before = @packed
   @packed.extend(entry.name)
   @packed.push(if entry.is_folder { '/' } else { 0 })
+  prove entries_in(entry.name + [ending_of(entry)]) == [entry.name + [ending_of(entry)]]
+  proof if is_whole(before) { entries_join(before, entry.name + [ending_of(entry)]) }
 }
 
 pub fn Names.append(edit self, more: Names) { @packed.extend(more.packed) }
@@ -103,6 +110,16 @@ pub fn Names.packed_subfolders(self) -> List<u8> {
 pub fn Names.count(self) -> Int { @packed.count(byte => endings.has(byte)) }
 
 spec fn is_ending(byte: u8) -> Bool { byte == '/' or byte == 0 }
+
+spec fn ending_of(entry: Entry) -> u8 {
+  if entry.is_folder { '/' } else { 0 }
+}
+
+pub spec fn Names.has_none_of(self, excluded: Exclusions) -> Bool {
+  every entry in entries_in(@packed) {
+    entry.size > 0 and not excluded.has(entry[..entry.size - 1])
+  }
+}
 
 // Each name with its ending.
 pub spec fn entries_in(packed: [u8]) -> List<List<u8>> {

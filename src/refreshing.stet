@@ -48,6 +48,17 @@ pub fn refresh(
   claim before index.save(_, _, from, _, _) { not rebuilds or from is none }
   claim if rebuilds { index.try_append never called }
 
+  // New listings and old ones leave out just the same names, and those are what the index records.
+  claim before LinuxDrive.new(_, given) { given.value == excluded }
+  claim before indexing.scan(_, recorded, from, _, _) {
+    recorded == excluded
+      and if from.index is some(opened) {
+        opened.root.excluded == excluded
+      } else {
+        from.is_empty() or excluded.is_empty()
+      }
+  }
+
   folder = io.Folder.open_to_read(top_path)
   top = system.raw_name_bytes("{io.real_path(top_path).trim_suffix("/")}/")
   tree = Tree { folder, top, excluded: Frozen.of(excluded), keeps_going, rebuilds }

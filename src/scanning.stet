@@ -87,11 +87,9 @@ pub fn walk(job: Job, previous: Previous, keeps_going: Bool, max_folders: Int) -
   // or left to another job. No other folder is.
   claim if succeeds { result.carries_out(job, previous) }
 
-  // To be checked, a folder has to be opened.
+  // To be checked, a folder has to be opened, and no other is.
   claim if succeeds {
-    every path: List<u8> {
-      if result.has_checked(path) { Drive.open(path, _) called }
-    }
+    every path: List<u8> { result.has_checked(path) == (Drive.open(path, _) called) }
   }
 
   // Below the top, only a folder that the drive doesn't say has gone can stop the scan.
@@ -113,9 +111,7 @@ pub fn walk(job: Job, previous: Previous, keeps_going: Bool, max_folders: Int) -
         == (job.has(path) or walk.leg.has_found(previous, path))
     }
 
-    invariant every path: List<u8> {
-      if walk.leg.has_checked(path) { Drive.open(path, _) called }
-    }
+    invariant every path: List<u8> { walk.leg.has_checked(path) == (Drive.open(path, _) called) }
 
     name_start = walk.advance() else break
     stamp = walk.visit(previous, name_start) catch obstacle {
@@ -235,6 +231,7 @@ fn Walk.add_backlog(self, level: Level, subfolders: [u8], joins_last: Bool, edit
 // Adds the folder at `path` to the leg, and returns its stamp.
 fn Walk.visit(edit self, previous: Previous, name_start: Size) -> Stamp {
   claim Drive.open(@path, _) called
+  claim before Drive.open(opened, _) { opened == old @path }
   claim if fails {
     identical(@leg, old @leg)
   } else {
