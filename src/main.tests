@@ -767,6 +767,14 @@ test "--exclude leaves out names at any depth, and all that's below them" with s
   })
 }
 
+test "what's newly left out doesn't linger in the index's bytes" with scenarios {
+  with_gone_name(() => {
+    expect read_file_bytes("index")?.contains("Budget") == true
+    expect run_command("refresh index share --exclude 2026").exit_code == 0
+    for name in ["Budget", "secret"] { expect read_file_bytes("index")?.contains(name) == false }
+  })
+}
+
 test "--exclude takes whole names, and only those below FOLDER" with scenarios {
   (arguments, summary) = each(
     ("share/.snapshot --exclude .snapshot --exclude share", "3 names in 3 folders: 3"),
