@@ -94,7 +94,26 @@ converts it.
 
 An index records how its names were folded. If another version of qfi folded them differently, a search
 gives the right answer by reading every name, which is slower, and the next refresh folds them again. A
-version from before that record can't search a newer index.
+version from before that record can't search a newer index, and nor can one from before `--exclude`, which
+calls it damaged. So upgrade everyone who shares an index together.
+
+### Leaving names out
+    qfi refresh INDEX FOLDER --exclude .snapshot --exclude Thumbs.db
+
+`--exclude NAME` leaves out every file, link or folder called NAME, at any depth, and everything below such a
+folder, which is never opened. Give it any number of times, in any order. It works with `--keep-going` and
+`--rebuild`, and like them it's for one refresh, so give it each time, or the names come back.
+
+- NAME is a whole name, compared byte for byte, with no folding and no wildcards. One that nothing has is no
+  error. One that's empty or has a `/` is refused with exit code 2.
+- The name of FOLDER itself, and those above it, don't count, so you can still index a snapshot as FOLDER.
+- What's left out is in none of the summary's counts, and causes no warning, even if it's private. Searches
+  say nothing of it, and `--in` with such a folder exits with 2.
+- Listings are reused as usual while the NAMEs are the same as last time. **A refresh that adds or drops one
+  lists every folder** and writes a whole new file, as a rebuild does. On a network drive, the next refresh
+  lists them all too, by the table above.
+- If every name in FOLDER is left out, it counts as having none, so an index of it that has names is kept
+  unless you pass `--rebuild`.
 
 ## Speed
 These are for 2 million names in 100,000 folders, with four cores, a local disk and a warm cache. A new
@@ -103,8 +122,8 @@ index of them takes 108 MB. `bench/day.py` makes such a tree, and times a workin
 | Job | Time | Memory |
 |-|-|-|
 | The first index | 1.3 s | 90 MB |
-| A rebuild | 1.5 s | 90 MB |
-| A refresh, with up to one folder in a hundred changed | 0.45 s | 30 to 55 MB |
+| A rebuild, or a refresh that changes what's left out | 1.5 s | 90 MB |
+| A refresh, with up to one folder in a hundred changed, with or without `--exclude` | 0.45 s | 30 to 55 MB |
 | A search for a rare fragment | 2 ms | 3 MB |
 | For a common one, such as `report` or `.pdf` | 3 to 7 ms | 4 MB |
 | For a letter that most names have | 20 ms | 4 MB |
@@ -166,9 +185,17 @@ searched by its words, or kept by a refresh.
   stops a walk once the drive has been asked about it again, and hasn't said that it has gone.
 
 **Checking every subfolder.** Proved: a leg of the walk tries to open each subfolder of each folder that it
-lists or reuses, or leaves it to a job. Those jobs all go to the pool, which loses none, and a scan only
-succeeds once each is finished. A scan with those properties checks the top and every subfolder, and
-nothing else.
+lists or reuses, or leaves it to a job. (A folder that's left out isn't in a listing.) Those jobs all go to
+the pool, which loses none, and a scan only succeeds once each is finished. A scan with those properties
+checks the top and every subfolder, and nothing else.
+
+**Leaving names out.** Proved: a new listing has no name that's to be left out, and no such name's kind is
+looked up. A leg of the walk that succeeds has opened only its job's folders, and subfolders that are in its
+listings. A scan is only given old listings if their index records the same NAMEs (none, for the first
+version), and its own root records the NAMEs that it was given.
+- Only tested: that these add up, so that no search finds what's left out and no such folder is opened, and
+  that all other names are kept. The tests change the NAMEs and the tree at random and compare with a model,
+  and watch a real tree with inotify. Reading NAMEs from the command line, and from the index, is only tested.
 
 **A refreshed index and a new one.** Proved: on a still tree, a refresh checks the same folders as a first
 scan, and gives each the same names, provided that each old listing is right unless its folder has changed
