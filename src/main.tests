@@ -943,6 +943,7 @@ const clutter_probes: List<Text> = ["search index budget", "search index thumbs"
 
 test "whatever stops a refresh that leaves out other names, the index is the old one or the new one"
     with scenarios {
+  set_time_limit(120s)
   (first, second) = each(("refresh index share", nightly), (nightly, "refresh index share"))
   with_clutter(() => {
     _ = run_command(first)
