@@ -143,88 +143,95 @@ are, so a refresh can keep most of those as they are. Nearly all of its time goe
 That's slower thousands of levels down: a tree 10,000 deep takes about 9 s.
 
 ## How it's checked
-**Searching for a fragment.** Proved: in each segment of the index, a name matches exactly when its folded form contains
-the folded fragment, and it isn't marked as gone. Each match is counted once, nothing else is offered for
-ranking, and all are offered if they fit in the limit. That covers the lookup of pieces, words and postings.
-- It supposes that the segment's tables, as they're read, describe its names (`Dictionary.describes`).
-  Writing them is only tested: that every name is put in, and is folded just as a fragment is.
-- It says nothing of a search that fails. That a sound index isn't called damaged is only tested.
+The proofs are about parts of qfi. These gaps are shared by them all:
+- They take the drive's answers as given. That a listing has all of a real folder's names, and that its times
+  and errors are read rightly, is only tested. So is which drives are trusted. Only ext4 and tmpfs were tried
+  for real, and network drives only as fakes.
+- They suppose that the index reads back as it was written, and that nothing else writes over it meanwhile.
+  Reading it back is only tested. Each part has a checksum, which is checked whenever that part is read.
+- They don't say that a search or a refresh succeeds. That a sound index isn't called damaged is only tested.
+- Reading the command line is only tested.
+
+Two words are used below. An index keeps its names in *segments*, each with its own tables of pieces and
+words. A refresh walks the tree in short *legs*, which the cores share, and each leg passes on what it has left.
+
+**Searching for a fragment.** Proved: in each segment, a name matches exactly when its folded form contains the
+folded fragment, unless the name is marked as gone. Each match is counted once. Only matches go on to be
+ranked, and they all do if they fit in `-n`.
+- That supposes that the segment's tables describe its names. Building them is only tested: that every name is
+  put in, and is folded just as a fragment is.
+- An index from the first version, or with another folding, is searched name by name. So is any index, for a
+  fragment that folds to nothing. The test of one name is proved. That every name gets it is only tested.
 - Only tested: ranking, joining the segments' matches, which names are marked as gone, and each result's
   path and time. The tests compare them with a look at every path, and with the first version, in src/v1/.
-- An index from the first version, or with another folding, is searched by a plain matcher, of which the
-  same "exactly when" is proved. A fragment that folds to nothing goes to that matcher too, which is proved
-  to accept exactly the names with its bytes. That it's given the right names is only tested.
 
-**Several fragments, and narrowing.** Proved: of a segment's names that are in reach of `--in`, it keeps
-exactly those where the search above finds one fragment, and where each of the others is found too or is
-above the name. It keeps each once. A fragment counts as above the names of exactly those folders that have
-it, or are below one that has, leaving out the top. That's for the folders and their names as they were read.
-- Only tested: reading which folder is in which and which holds each name, and so that names are found by
-  where they are now after a move. The tests move branches at random, and compare with a new index.
-- So are finding `--in`'s folder, `--files` and `--folders`, counting like fragments once, the ranking and
-  the total, that the fragments' order doesn't matter, and combining them in an index from the first
-  version. The tests compare them with a look at every path.
+**Several fragments, and narrowing.** Proved: in each segment, a name is kept exactly when it has one of the
+fragments, each of the others is in it or in a folder above it, and it's within `--in`. It's kept once, and the
+top folder's name doesn't count.
+- Only tested: folding the folders' names, and reading which folder is in which and which holds each name. So
+  it's only tested that names are found by where they are now after a move.
+- Also only tested: finding `--in`'s folder, `--files` and `--folders`, counting like fragments once, the
+  ranking, the total, that the fragments' order doesn't matter, and such searches of a first-version index.
+- The tests move branches at random, and compare with a new index and with a look at every path.
 
-**Folding.** Proved: the step that folds a character drops those on qfi's list of invisible ones, and no
-other but a nonspacing mark, such as an accent. A segment whose recorded folding isn't this build's is never
-searched by its words, or kept by a refresh.
-- Only tested: that folding ignores all that's listed above, and no more. The tests try every character.
+**Folding.** Proved: the step that folds one character drops those on qfi's list of invisible ones. It drops
+nothing else but nonspacing marks, such as accents. If a segment's recorded folding isn't this build's, its
+words are never searched, and a refresh never keeps it.
+- Only tested: that folding ignores all that's listed under Searching, and no more. The tests try every character.
 - The record is a 32-bit checksum of how every character folds, which is worked out as qfi is built.
 
 **Reusing a listing.** Proved:
-- The rule refuses a listing if its folder changed after the listing began, even in the same tick and
-  however far off a server's clock is. That assumes what NOTES.md says about clocks. The rule does allow
+- The rule for reuse refuses a listing if its folder changed after the listing began, even in the same tick,
+  and however far off a server's clock is. That assumes what NOTES.md says about clocks. The rule does allow
   reuse once a folder has been still for long enough.
-- Each folder that's visited is listed, or is matched with an old listing that the rule allows. Its
-  "confirmed" time is read before the drive is asked about it. That the path is followed in that second
-  or later is only tested.
-- A folder whose listing is reused gets that listing's names. It owns the listing in a segment that's kept,
-  or else just those names are passed to the writer of a new one. No other old names get an owner.
-- Only tested: that names, counts, times, subfolders and owners are read back as they were written, and
-  that a failure to list a folder is told from a failure of the drive. It's proved that a subfolder only
-  stops a walk once the drive has been asked about it again, and hasn't said that it has gone.
+- Each folder that isn't skipped is either listed, or gets an old listing that the rule allows.
+- A folder whose listing is reused gets that listing's names, and no other old names are given to any folder.
+- A folder's "confirmed" time is read before the drive is asked about it.
+- An error in a subfolder only stops a refresh once the drive has been asked again, and hasn't said that the
+  folder has gone.
 
-**Checking every subfolder.** Proved: a leg of the walk tries to open each subfolder of each folder that it
-lists or reuses, or leaves it to a job. (A folder that's left out isn't in a listing.) Those jobs all go to
-the pool, which loses none, and a scan only succeeds once each is finished. A scan with those properties
-checks the top and every subfolder, and nothing else.
+Only tested: that a new listing is saved with the right times for the rule, that a folder's whole path still
+led to it in its "confirmed" second, and that a private or missing folder is told from a failing drive.
 
-**Leaving names out.** Proved: a new listing has no name that's to be left out, and no such name's kind is
-looked up. A leg of the walk that succeeds has opened only its job's folders, and subfolders that are in its
-listings. A scan is only given old listings if their index records the same NAMEs (none, for the first
-version), and its own root records the NAMEs that it was given.
-- Only tested: that these add up, so that no search finds what's left out and no such folder is opened, and
-  that all other names are kept. The tests change the NAMEs and the tree at random and compare with a model,
-  and watch a real tree with inotify. Reading NAMEs from the command line, and from the index, is only tested.
+**Checking every subfolder.** Proved: for each folder that a leg lists or reuses, it tries to open every
+subfolder in the listing, or passes that one on. Nothing that's passed on is lost, and a refresh's walk only
+succeeds once all of that is done.
 
-**A refreshed index and a new one.** Proved: on a still tree, a refresh checks the same folders as a first
-scan, and gives each the same names, provided that each old listing is right unless its folder has changed
-since it was made.
-- This and the last sentence above are proved of a model of a whole scan, in src/proofs/whole_scan.stet.
-  Its conditions restate what's proved of the walk and the pool. That `indexing.scan` joins those parts as
-  the model does, across cores, and saves all that they find, is only tested.
-- So is the last step, that the two indexes print the same results in the same order. The tests make random
-  changes to a fake drive with a coarse, wrong clock, and change a real tree during refreshes.
+**A refreshed index and a new one.** These are proved of a model of the whole walk, in
+src/proofs/whole_scan.stet, and not of the program itself:
+- A walk checks the top and every subfolder, and nothing else.
+- On a still tree, a refresh checks the same folders as a first walk, and gives each the same names. That
+  supposes that each old listing was right when it was made, and that the folder's times show any change since.
+  A listing that was wrong can be reused until its folder changes, or until `--rebuild`.
 
-**Writing.** Proved: a refresh writes to no file but the index and its temporary copy, and a search changes
-none, and opens only the index. When a refresh adds to an index in place:
+Only tested: that the program joins its legs as the model does and saves all that they find, and that the two
+indexes print the same results in the same order. The tests make random changes to a fake drive with a coarse,
+wrong clock, and change a real tree during refreshes.
+
+**Leaving names out.** That no search finds what's left out, that no such folder is opened, and that all other
+names are kept, is only tested. The tests change the NAMEs and the tree at random and compare with a model,
+and watch a real tree with inotify. These parts are proved:
+- A new listing has no name that's to be left out, and the drive isn't asked what kind of thing that name is.
+- A leg that succeeds has opened only the folders that it was passed, and subfolders that are in its listings.
+- Old listings are only reused if their index records the same NAMEs, and a refresh records those it was given.
+  An index from the first version counts as having none.
+
+**Writing.** Proved: a refresh writes to no file but the index and its temporary copy. A search changes no
+file, and opens only the index. When a refresh adds to an index in place:
 - It has locked the file, and then seen that it's the file that was read, and still the same size.
-- It writes only past that end, or over the header's two copies.
-- The header is written last, after the chunks, the root and the spare copy have been written and synced.
-  It leads to that root, and is synced before the append counts as done.
-- Only tested: that this order, or replacing the whole file, leaves a usable index after a kill, a power
-  cut or a failing disk, and beside a search or a second refresh. So is clearing out the names of a folder
-  that has become private, and that a refresh which is overtaken prints no warning.
+- It writes only past that end, or over the two copies of the header, which says where the contents are.
+- The header is written last, once all the rest is synced to the disk. It leads to the new contents, and is
+  synced itself before the addition counts as done.
 
-**Rebuilding.** Proved: `--rebuild` gives its scan none of the old listings, never adds to the old file, and
-has no old index to copy from as it writes the new one.
+Only tested: that this, or replacing the whole file, leaves a usable index after a kill, a power cut or a
+failing disk, and beside a search or a second refresh. So is clearing out the names of a folder that has
+become private, and that a refresh which another overtakes prints no warning.
+
+**Rebuilding.** Proved: `--rebuild` reuses none of the old listings, never adds to the old file, and has no old
+index to copy from as it writes the new one.
 - Only tested: that a refresh which was already running doesn't bring the old index back, and that without
   `--rebuild` an empty folder doesn't replace its index. Both have the limit that's given under Refreshing.
 
 **Printing.** Proved: an escaped path has no ASCII control bytes, and the original bytes can be read back
-from it. Only tested: that every printed path is escaped, and that invisible Unicode characters are too.
-
-Which drives are trusted is only tested. Only ext4 was tried for real, and network drives only as fakes.
-
-Checked as it runs: each part of the index has a checksum, which is tested when that part is read, and each
-segment's listings have to add up to its counts as they're loaded.
+from it. Only tested: that every printed path is escaped, and that Unicode's other controls and its invisible
+characters are too.
