@@ -59,7 +59,9 @@ README.md or NOTES.md names each of these gaps. Each was tried, and could hurt a
 ### What was tried, and held
 - 8,000 searches over 200 refreshes, on ext4 and tmpfs, against a model written from README.md. It drew odd
   bytes, moves, deletions, changing NAMEs, several fragments, `--in`, `--files`, `--folders` and `-n`, and
-  compared paths, order, totals and exit codes. Also 57 spellings in a dozen scripts.
+  compared paths, order, totals and exit codes.
+- 57 spellings in a dozen scripts, of which 48 matched. The rest ask for more than README.md clearly offers,
+  such as `thor` for `Þór`, `...` for `…`, or Thai and Hindi marks typed in another order.
 - One flipped bit in each byte of an index that had been added to, and the file cut short or zeroed at every
   seventh byte. Each search gave the right answer, or exited with 2.
 - Three refreshes at once, with different NAMEs, rebuilds and kills, beside 27,000 searches. A limit on the
