@@ -1,5 +1,88 @@
 # Reviews
 
+## 2027-01-07, second review, at 2cc852a
+This looked where the first review, below, didn't. Three more bugs were found, and each needs something else to
+happen while a refresh runs. The code is the same, so the first review's two bugs are still open.
+
+Each example starts afresh from this. `pause` holds a refresh up for 4 seconds, as a slow drive would. All three
+were also seen without it, on a tree of 1.3 million names.
+
+    mkdir -p share/Acme share/Birch; touch share/Birch/budget.xlsx
+    qfi refresh i.qfi share; chmod 644 i.qfi
+    pause() { strace -f -o /dev/null -P "$PWD/share/Acme" \
+      -e inject=getdents64:delay_enter=4000000:when=1 "$@"; }
+
+### Bug 3: an index that's made private during a refresh is shared again
+    pause qfi refresh i.qfi share --exclude .snapshot &
+    sleep 1; chmod 600 i.qfi; wait
+    stat -c %a i.qfi
+
+- **Right:** 600. README.md says that `chmod` decides who shares an index, and that "refreshes keep its mode".
+- **Seen:** 644, with no warning and exit code 0. Everyone can read every name again, and later refreshes keep
+  that mode. A `chgrp` is undone in the same way.
+- It happens with `--rebuild`, or when the NAMEs change, for a `chmod` at any time in the scan. Those refreshes
+  list every folder, so they're the longest. One that reused its listings kept the new mode.
+
+### Bug 4: if FOLDER is renamed during a refresh, paths are "confirmed" after they've gone
+    pause qfi refresh i.qfi share &
+    sleep 1; mv share share.old; mkdir -p share/Birch; touch share/Birch/letter.docx; date -u; wait
+    qfi search i.qfi budget
+
+- **Right:** the refresh fails or warns, or share/Birch/budget.xlsx isn't dated after the `mv`. A result never
+  says that it was confirmed later than it really was (rule 5), and README.md says that a folder's whole path
+  still led to it in its "confirmed" second.
+- **Seen:** the `mv` was done by 09:37:59. The refresh said `0 skipped` and exited with 0. The search printed
+  `2027-01-07T09:38:02Z` for `…/share/Birch/budget.xlsx`, a path that hadn't existed for 3 seconds.
+- On the large tree, 140,886 results were dated after their top had been renamed. A job that rotates copies,
+  such as `mv nightly.0 nightly.1`, could do this. The next refresh puts it right.
+
+### Bug 5: an interrupted refresh can leave a temporary copy that no refresh removes
+    pause qfi refresh i.qfi share --rebuild &
+    sleep 1; pause timeout -s INT 1 qfi refresh i.qfi share --rebuild; wait
+    qfi refresh i.qfi share; qfi refresh i.qfi share --rebuild; ls -A
+
+- **Right:** just i.qfi and share. README.md lets refreshes run together, and says that an interrupted one may
+  leave a hidden file, "which the next one removes".
+- **Seen:** `.i.qfi.…-2.saving~` is still there. With only one refresh running, its file was removed.
+- On the large tree the file had 9.6 MB, with the index's mode of 644. It still had a name in it after
+  `--rebuild --exclude` had left that name out, though `--rebuild` is README.md's way to be rid of old names.
+
+### For the owner to decide
+These go on from the first review's five. Each was tried, and an owner could have wanted it.
+
+6. **A Japanese or Korean fragment also finds other words.** Its last letter matches any letter that's built on
+   it, so `カート` (cart) finds `カード明細.pdf` (card statement), and `사지` finds `사진.jpg`. A test asks for
+   this, but README.md doesn't list it (rule 8).
+7. **`--in` refuses a folder that's copied from the results, if it has an escape.** README.md says to "spell it
+   as the results do". But `❤️ Photos` is printed as `❤\xef\xb8\x8f Photos/`, and that gives "the index has no
+   such folder". A backslash or a no-break space is escaped too.
+8. **A second `--in` silently replaces the first.** `budget --in share/Birch --in share/Acme` says that no name
+   matched. Since `--exclude` can be repeated, a user may expect both folders.
+9. **A slow refresh undoes a later one's `--exclude`.** An earlier rebuild without the option finished last, and
+   the snapshots came back with no warning. NOTES.md says that the last to finish wins.
+10. **The wrong FOLDER replaces a whole index, with exit code 0,** even if that folder is empty. Someone who runs
+    `qfi refresh i.qfi share/Acme` to update one branch loses all the others. NOTES.md allows it.
+11. **`--rebuild` can't replace an index that has a bad sector.** With EIO injected into reads of the old file, it
+    exits with 2, though it needs nothing from that file.
+
+### What was tried, and held
+- 36 refreshes of one index, as its tree grew from 850,000 names to 1.3 million, with moves, deletions and
+  folders made private and public. 1,440 searches gave the same paths, order and totals as a new index, and 72
+  full lists of matches agreed with a walk of the tree.
+- 600 refreshes of changing trees, with the system's answers rewritten to look like other drives: NFS, 2-second
+  ticks, clocks from a day to centuries out, listings without kinds, and inode numbers over 2^63.
+- Injected errors: a kernel that lacks or refuses `openat2`, `statx`, `faccessat2` or `preadv2`, and twelve kinds
+  each from opening, checking and listing a folder.
+- One core. Trees in /dev, which has mounts in it, and in /sys. /proc/sys is refused as FOLDER, with exit code 2.
+- 31 odd names as FOLDER, INDEX, the current folder, `--in`, a fragment and a link's target. Every Unicode
+  character in a name: no control was printed, and `printf %b` gave each name back.
+- Branching trees with paths of many times 4 KB and private folders in them. 50,000 private folders, 50,000
+  NAMEs and 20,000 fragments each took under 3 s.
+- Output sent into the index itself, closed or full streams, and `flock` on the index or the folder. A refresh
+  that can't print its summary exits with 101, which README.md doesn't list.
+
+Still not tried: real network drives, snapshot servers, fscrypt, a power cut, or a reset of our own clock.
+
 ## 2027-01-07, at 6d564df
 Two bugs were found, and both need a rare event. Neither is in `--exclude`.
 
