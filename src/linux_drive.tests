@@ -41,13 +41,14 @@ test "kinds are looked up if the listing doesn't give them" {
 
 test "a name whose kind can't be looked up is left out only if it has gone" {
   top = top_with(["there/x"])
-  (name, reason) = (each("gone", "there"), each(FsError.other, :busy))
+  (name, reason) = (each("gone", "there"), each(FsError.other, :busy, :missing))
   with Drive = LinuxDrive(top) {
     expect Drive.open("", Clock.now()) is :ok(_, _)
     FileInfo.read_names.answer_next(:ok([unix.Entry { name: name.bytes, kind: :unknown }]))
     FileInfo.read_names.answer_next(:ok([]))
     FileInfo.stat.answer_next(:failed(reason))
-    expect Drive.list() == if name == "gone" { :ok(Names {}) } else { :failed(reason) }
+    reported: FsError = if reason is :missing { :other } else { reason }
+    expect Drive.list() == if name == "gone" { :ok(Names {}) } else { :failed(reported) }
   }
 }
 

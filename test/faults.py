@@ -3,6 +3,7 @@
 
 A fake disk can't show what the runtime makes of each of the system's errors.
 """
+import itertools
 import os
 import shutil
 import signal
@@ -93,5 +94,46 @@ def check_listing_says_no_such_file():
     assert run(*REFRESH)[1].startswith("8 names in 4 folders: ")
 
 
+def paths_found():
+    """Returns what the index has below the share. Each name there has one of these letters."""
+    lines = [line for letter in "ei2a" for line in run("search", "index", letter, "-n", "9999")[1].splitlines()]
+    return {line.split("/share/")[1].rstrip("/") for line in lines}
+
+
+def check_any_read_of_a_listing_fails():
+    """A folder is indexed whole or is reported, and the next refresh has all of it."""
+    make_share(600)
+    whole = {os.path.relpath(f"{folder}/{name}", "share")
+             for folder, folders, files in os.walk("share") for name in folders + files}
+    time.sleep(3.1)
+    for error, lasts, options in itertools.product(["ENOENT", "EIO"], ["", "+"], [[], ["--keep-going"]]):
+        for number in itertools.count(1):
+            open("index", "w").close()
+            result = run_failing(ACME, "getdents64", f"{number}{lasts}", error, REFRESH + options)
+            if result is None:
+                break
+
+            case = (error, number, lasts, options, result)
+            if result[0] == 0:
+                assert number > 1 and paths_found() == whole, case
+            elif options:
+                assert result == ACME_SKIPPED and paths_found() == {"Acme", "Birch", "Birch/budget.xlsx"}, case
+            else:
+                assert result == ACME_FAILED and read("index") == b"", case
+            assert run(*REFRESH)[0] == 0 and paths_found() == whole, case
+
+
+def check_deleted_after_any_read():
+    for number in itertools.count(1):
+        make_share(600)
+        result = run_paused(ACME, "getdents64", number, lambda: shutil.rmtree(ACME), REFRESH)
+        if result is None:
+            break
+        assert result == ACME_GONE, (number, result)
+    assert number > 3
+
+
 check_deleted_while_listed()
 check_listing_says_no_such_file()
+check_any_read_of_a_listing_fails()
+check_deleted_after_any_read()
