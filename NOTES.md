@@ -31,6 +31,7 @@
 13. No search finds a name that the last refresh was told to leave out, or anything below it. A refresh that
     fails and keeps the old index doesn't count as the last.
 14. A refresh never opens a folder that it leaves out, since opening a snapshot makes the server mount it.
+15. A listing that's known to have been cut short is never saved as whole, or reused.
 
 Rules 9 and 10 have one limit, since refreshes don't wait for one another. They're checked against the index
 that's there once the new file has been written and synced. A second run that replaces it in the instant
@@ -43,7 +44,8 @@ between that check and the rename isn't seen.
 - Hidden names are indexed, and other drives that are mounted in the tree are entered. The top's own
   name isn't a result.
 - After an error, a folder counts as gone if its path leads to nothing, a file or a link. If another folder
-  has already taken its place, it counts as still there.
+  has already taken its place, it counts as still there, unless the drive says that the one which was being
+  listed has been deleted.
 - A folder that's mounted inside itself is reported and skipped.
 - Paths are absolute, with links resolved as they were at the last refresh.
 - A result's time is when the folder that holds it was last checked, rounded down to a second.

@@ -74,7 +74,11 @@ whole new file. Otherwise it's like any refresh.
 A folder that's private, or goes away during the refresh, is reported and skipped, and the exit code
 is 1. After any other error the drive is asked again, and the folder is skipped in the same way if it no
 longer exists. If it's still there, or the drive can't say, the refresh exits with 2 and keeps the old
-index, unless you pass `--keep-going`. Searches and other refreshes can run during a refresh.
+index, unless you pass `--keep-going`. That includes a listing that ends in "no such file" though the folder
+stays. Searches and other refreshes can run during a refresh.
+
+That one error goes unseen in a folder that you may read but not enter, and earlier versions of qfi missed it
+everywhere. The short listing is then reused until its folder changes. If a branch is missing, use `--rebuild`.
 
 Refreshes don't wait for one another. Just before one replaces the index, it checks that it isn't undoing a
 rebuild, or putting an empty index in place of one with names. A second run that replaces the index in the

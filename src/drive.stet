@@ -11,7 +11,8 @@ pub port Drive {
 
   // Returns the names, in byte order, in the folder that was last opened, wherever it is by now.
   // Any that the refresh leaves out aren't among them, so a walk never learns of those.
-  list() -> ok(Names) | failed(FsError)
+  // It fails with `missing` only if the folder is known to have been deleted.
+  list() within forever -> ok(Names) | failed(FsError)
 
   // Asks afresh whether there's no longer a folder at this path. False if the drive can't say.
   has_gone(path: [u8]) -> Bool

@@ -43,11 +43,11 @@ pub LinuxDrive is Drive {
 
   fn list(self) -> Drive.list {
     names = list_folder(@current(), is_top: @opened is none, @excluded) catch reason {
-      return :failed(reason)
+      // A server can say "no such file" of a folder that's still there.
+      return :failed(if reason is :missing and not @was_deleted() { :other } else { reason })
     }
 
-    // The runtime lists a folder that has just been deleted as an empty one.
-    if names.packed.is_empty() and @was_deleted() { :failed(:missing) } else { :ok(names) }
+    if @was_deleted() { :failed(:missing) } else { :ok(names) }
   }
 
   fn has_gone(self, path: [u8]) -> Bool {
@@ -153,28 +153,14 @@ fn LinuxDrive.timekeeper_of(edit self, device: Int) -> Timekeeper {
   timekeeper
 }
 
-// Any handle but the top's has just been opened, so it needn't be rewound.
 fn list_folder(folder: OpenFile, is_top: Bool, excluded: Exclusions) -> Names {
   // A name that's left out isn't in the listing, and the drive isn't asked about it.
   claim if succeeds { result.has_none_of(excluded) }
   claim before kind_of(_, entry) { not excluded.has(entry.name) }
-  claim never uses files except [FileInfo.read_names, kind_of]
-
-  var entries = List<unix.Entry>()
-  loop {
-    match FileInfo.read_names(folder, is_top and entries.is_empty()) {
-      :ok(batch) if batch.is_empty() => break
-      :ok(batch) => entries.append(batch)
-      :failed(reason) => fail reason
-    }
-  }
-
-  // A name that's removed and added again during the listing can come twice.
-  entries.sort_by(entry => entry.name[..])
-  entries.dedup_by(entry => entry.name[..])
+  claim never uses files except [entries_of, kind_of]
 
   var names = Names {}
-  for entry in entries {
+  for entry in entries_of(folder, is_top) {
     invariant is_whole(names.packed) and names.has_none_of(excluded)
 
     // Even asking for a snapshot's kind could fail, or make a server mount it.
@@ -187,14 +173,45 @@ fn list_folder(folder: OpenFile, is_top: Bool, excluded: Exclusions) -> Names {
   names
 }
 
-// Some drives leave kinds out of a listing. Returns none if the name has gone since, which NFS
-// may only say when it's asked again.
+// The folder is read twice. `read_names` gives kinds, but takes "no such file" for the end of the
+// folder. `Fs.list` reports that error, so it decides what the listing has to have.
+fn entries_of(folder: OpenFile, is_top: Bool) -> List<unix.Entry> {
+  claim never uses files except [Fs.list, FileInfo.read_names]
+
+  all_names: List<Text> = match take Fs.list(folder.below("")) {
+    :ok(names) => names
+    :failed(:denied) => []  // It can't list a folder that may be read but not entered.
+    :failed(reason) => fail reason
+    :timed_out | :canceled | :malformed => fail FsError.busy
+  }
+
+  // Any handle but the top's has just been opened, so it needn't be rewound.
+  var entries = List<unix.Entry>()
+  loop {
+    match FileInfo.read_names(folder, is_top and entries.is_empty()) {
+      :ok(batch) if batch.is_empty() => break
+      :ok(batch) => entries.append(batch)
+      :failed(reason) => fail reason
+    }
+  }
+
+  for name in all_names {
+    entries.push(unix.Entry { name: system.raw_name_bytes(name), kind: :unknown })
+  }
+
+  // The sort is stable, so a name keeps its kind if that was given.
+  entries.sort_by(entry => entry.name[..])
+  entries.dedup_by(entry => entry.name[..])
+  entries
+}
+
+// Some drives leave kinds out of a listing. Returns none if the name has gone since. NFS may only
+// say so when it's asked again, and one "no such file" may be a server's slip.
 fn kind_of(folder: OpenFile, entry: unix.Entry) -> system.FileKind? {
   if entry.kind is not :unknown { return entry.kind }
 
   match FileInfo.stat(folder.entry(entry.name), false) {
     :ok(found) => found.kind
-    :failed(:missing) => none
     :failed(_) if FileInfo.stat(folder.entry(entry.name), false) is :failed(:missing) => none
     :failed(reason) => fail reason
   }

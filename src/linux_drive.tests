@@ -44,6 +44,7 @@ test "a name whose kind can't be looked up is left out only if it has gone" {
   (name, reason) = (each("gone", "there"), each(FsError.other, :busy, :missing))
   with Drive = LinuxDrive(top) {
     expect Drive.open("", Clock.now()) is :ok(_, _)
+    Fs.list.answer_next(:ok([name]))
     FileInfo.read_names.answer_next(:ok([unix.Entry { name: name.bytes, kind: :unknown }]))
     FileInfo.read_names.answer_next(:ok([]))
     FileInfo.stat.answer_next(:failed(reason))
@@ -82,7 +83,24 @@ test "a listing that fails partway isn't taken to be whole" {
   }
 }
 
-// Linux fails to list it with ENOENT, which the runtime takes for the end of the listing.
+test "wherever the kinds run out, the listing is whole" {
+  names = ["a", "b", "odd\u{ff}", "z"]
+  top = top_with(["a/x", "b", "odd\u{ff}/x", "z"])
+  given = names[each(0..=4)..].map(name => unix.Entry { name: name.bytes, kind: :unknown })
+  with Drive = LinuxDrive(top) {
+    if not given.is_empty() { FileInfo.read_names.answer_next(:ok(given)) }
+    FileInfo.read_names.answer_next(:ok([]))
+    expect listing("") == "a/b odd\u{ff}/z "
+  }
+}
+
+test "a folder that may be read but not entered is listed" {
+  top = top_with(["a/x", "a/y/z"])
+  file_details.chmod("top/a", 0o444)
+  with Drive = LinuxDrive(top) { expect listing("a/") == "x y/" }
+}
+
+// Linux fails to list it with ENOENT, which `read_names` takes for the end of the listing.
 test "a folder that's deleted once it's open isn't taken to be empty" {
   top = top_with(["a/x"])
   with Drive = LinuxDrive(top) {

@@ -303,5 +303,6 @@ fn list() -> Names {
   match Drive.list() {
     :ok(names) => names
     :failed(reason) => fail Obstacle.failed(reason)
+    :timed_out | :canceled | :malformed => panic("a scan has no time limit, and isn't canceled")
   }
 }
