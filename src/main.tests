@@ -287,6 +287,23 @@ test "--in accepts a folder that was skipped, and says that names may be missing
   })
 }
 
+const second_in = failed("--in can only be given once (see --help)")
+
+test "a second --in is refused" with scenarios {
+  with_clients(() => {
+    for arguments in [
+      "budget --in share/Birch --in share/Acme",
+      "--in share/Acme budget --files --in=share/Birch",
+      "budget --in share/Birch --in share/Birch",
+    ] {
+      expect run_search(arguments) == second_in
+    }
+
+    expect run_search("notes --in share/Birch") == no_match
+    expect run_search("--in share/Birch -- --in") == no_match
+  })
+}
+
 test "an empty fragment is refused wherever it comes, and so is having none" with scenarios {
   with_clients(() => {
     for arguments in ["budget ''", "'' budget", "budget '' 2024", "budget -- ''"] {
