@@ -304,6 +304,31 @@ test "a second --in is refused" with scenarios {
   })
 }
 
+table Narrowing | words: Str         | is_in: Bool {
+  acme          | "--in share/Acme"  | true
+  acme_joined   | "--in=share/Acme"  | true
+  birch         | "--in share/Birch" | true
+  top           | "--in=share"       | true
+  files         | "--files"          | false
+  limit         | "-n 9"             | false
+}
+
+test "wherever they come, each option counts as it would alone, or the search is refused" (
+  before: Narrowing?,
+  after: [Narrowing?; 3],
+) with scenarios {
+  (front, back) = (before?.words else "", after.filter_map(it => it?.words).join(" "))
+  given = [before, after[0], after[1], after[2]].filter_map(it => it)
+  with_clients(() => {
+    if given.count(it => it.is_in) > 1 {
+      expect run_search("{front} 2024 {back}") == second_in
+    } else {
+      kept = found("2024").filter(path => given.all(it => found_by("2024 {it.words}").has(path)))
+      expect found_by("{front} 2024 {back}") == kept
+    }
+  })
+}
+
 test "an empty fragment is refused wherever it comes, and so is having none" with scenarios {
   with_clients(() => {
     for arguments in ["budget ''", "'' budget", "budget '' 2024", "budget -- ''"] {
