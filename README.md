@@ -45,7 +45,8 @@ away. It exits with 1 if nothing matched, and 2 if it failed. Put `--` before a 
 These options only remove matches. `-n`, the count of matches and the exit code go by what's left.
 - `--folders` keeps only folders, and `--files` everything else, links included. Giving both is refused.
 - `--in FOLDER` keeps only the names below that folder, at any depth. FOLDER is absolute, or relative to the
-  current folder. It has to be the index's top or a folder in the index, or the search exits with 2.
+  current folder. It has to be the index's top or a folder in the index, or the search exits with 2. A second
+  `--in` is refused with exit code 2, even if it names the same folder.
 - **Links in FOLDER aren't followed.** `.`, `..` and extra slashes are worked out from the text alone, and
   the rest is compared byte for byte. So spell it as the results do, even if you refreshed through a link.
 

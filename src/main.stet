@@ -58,8 +58,18 @@ fn main() -> u8 {
   command = cli.read<Command>("qfi") catch e { return cli.report(e) }
   match command {
     :refresh(file, folder, options) => refresh(file.path(), folder.path(), options)
+    :search(_, _, _) if has_second_in() =>
+      cli.report(cli.invalid("qfi", "--in can only be given once"))
     :search(file, fragments, options) => search(file.path(), fragments, options)
   }
+}
+
+// `cli.read` keeps just an option's last value, unless it's a List, which the help would invite
+// users to repeat. It has refused any other word before `--` that looks like this option.
+fn has_second_in() -> Bool {
+  words = Env.args()
+  end = words.find_where(word => word == "--") else words.size
+  words[..end].count(word => word == "--in" or word.starts_with("--in=")) > 1
 }
 
 fn refresh(index_path: Path, folder: Path, options: RefreshOptions) -> u8 {
