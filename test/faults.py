@@ -133,7 +133,18 @@ def check_deleted_after_any_read():
     assert number > 3
 
 
+def check_made_private_during_a_refresh():
+    for options in [["--rebuild"], ["--exclude", ".snapshot"]]:
+        make_share(3)
+        run(*REFRESH)
+        os.chmod("index", 0o644)
+        result = run_paused(ACME, "getdents64", 1, lambda: os.chmod("index", 0o600), REFRESH + options)
+        assert result == (0, "8 names in 4 folders: 4 listed, 0 reused, 0 skipped\n", ""), result
+        assert os.stat("index").st_mode & 0o777 == 0o600, options
+
+
 check_deleted_while_listed()
 check_listing_says_no_such_file()
 check_any_read_of_a_listing_fails()
 check_deleted_after_any_read()
+check_made_private_during_a_refresh()
