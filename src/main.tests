@@ -709,6 +709,63 @@ test "a refresh that a rebuild overtakes doesn't bring the old index back" with 
   )
 }
 
+fn set_access(access: (Int, Int, Int)) {
+  (mode, user, group) = access
+  main_host().edit_disk(disk => with Fs, Disk, FileInfo, FileControl = edit disk {
+    {
+      file_details.chown("index", user, group)
+      file_details.chmod("index", mode)
+    } catch e {
+      panic("{e}")
+    }
+  })
+}
+
+fn index_access() -> (Int, Int, Int)? {
+  main_host().edit_disk(disk => with Fs, Disk, FileInfo, FileControl = edit disk {
+    :ok(found) = FileInfo.stat(:path("index"), true) else return none
+    some((found.mode, found.user, found.group))
+  })
+}
+
+fn with_shared_index(is_added_to: Bool, scene: fn()) {
+  if is_added_to {
+    with_gone_name(() => {
+      set_access((0o644, 0, 0))
+      scene()
+    })
+  } else {
+    with_stale_index(() => {
+      set_access((0o644, 0, 0))
+      scene()
+    })
+  }
+}
+
+test "whenever its mode, owner or group changes, the index keeps that, but for the last instant"
+    with scenarios {
+  set_time_limit(120s)
+  (option, is_added_to) =
+    each(("", true), ("", false), ("--rebuild", false), ("--exclude plans", false))
+  wanted = each((0o600, 0, 0), (0o664, 0, 0), (0o644, 7, 0), (0o644, 0, 7))
+  var undone_count = 0
+  at_each_pause(
+    "refresh index share {option}",
+    scene => with_shared_index(is_added_to, scene),
+    () => set_access(wanted),
+    (result, was_written) => {
+      expect result.exit_code == 0 and result.stderr == "" and result.stdout.lines().size == 1
+      if index_access() != wanted {
+        expect was_written
+        undone_count += 1
+      }
+    },
+  )
+
+  // Those are the pauses before the save's own sync, which has nothing left to do, and its rename.
+  expect undone_count <= 2
+}
+
 test "whatever stops a rebuild, the index is the old one or the new one" with scenarios {
   with_stale_index(() => check_all_or_nothing(rebuild, reads: probes))
 }
