@@ -32,10 +32,11 @@
     fails and keeps the old index doesn't count as the last.
 14. A refresh never opens a folder that it leaves out, since opening a snapshot makes the server mount it.
 15. A listing that's known to have been cut short is never saved as whole, or reused.
+16. The index keeps the mode and group that it has when it's replaced.
 
-Rules 9 and 10 have one limit, since refreshes don't wait for one another. They're checked against the index
-that's there once the new file has been written and synced. A second run that replaces it in the instant
-between that check and the rename isn't seen.
+Rules 9, 10 and 16 have one limit, since refreshes don't wait for one another. They're checked against the index
+that's there once the new file has been written and synced. A second run that replaces it, or a `chmod`,
+in the instant between that check and the rename isn't seen.
 
 ## Other rules
 - The names below a folder that can no longer be read are dropped, and the refresh says so.

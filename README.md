@@ -86,8 +86,10 @@ rebuild, or putting an empty index in place of one with names. A second run that
 instant after that check isn't seen.
 
 A new index is private to you, since it shows every name that you can list. To share it, `chmod` it.
-Refreshes keep its mode. One that's interrupted may leave a hidden file beside it, `.INDEX.….saving~`,
-which the next one removes.
+Refreshes keep its mode and group, unless those change in the very instant that the file is replaced. If they
+or the owner change while a refresh writes a new file, it drops that file once it's written, and starts again.
+Until then the new file has the old mode. It's a hidden one beside the index, `.INDEX.….saving~`. A refresh
+that's interrupted may leave it there, and the next one removes it.
 
 A refresh usually adds its changes to the end of the index, and rewrites the file when half of it
 would be waste. So the file can be twice the size of a new one, and its bytes can still hold names that

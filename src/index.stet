@@ -138,7 +138,7 @@ pub fn save<E>(
     end += chunk.size
   }
 
-  file_changes.save_by_writer(path, (edit out) => {
+  replace_file(path, (edit out) => {
     begin(edit out)
     var reader = last.map(index => Reader(index.file))
     root.edit_chunks((edit chunk) => {
@@ -155,6 +155,25 @@ pub fn save<E>(
 
     finish(edit out, root, check)
   })
+}
+
+// The new file would have undone a change to the index's mode, owner or group.
+pub type AccessChanged {}
+
+// A save gives its file the old one's access as it begins, and `fill` can take an hour.
+pub fn replace_file<E>(path: Path, fill: fn(edit Writer) fails E | io.Error) {
+  earlier = access_of(path)
+  file_changes.save_by_writer(path, (edit out) => {
+    fill(edit out)
+    if access_of(path) is some(now) and earlier != now { fail AccessChanged {} }
+  })
+}
+
+data Access { mode: Int, user: Int, group: Int }
+
+fn access_of(path: Path) -> Access? {
+  found = try file_details.metadata(path, follow: true)
+  Access { mode: found.mode, user: found.user, group: found.group }
 }
 
 // A new file is its beginning, the chunks and its finish.

@@ -5,7 +5,7 @@ import io
 import system
 import ./drive { Drive }
 import ./escaping { escape }
-import ./index { output_start }
+import ./index { AccessChanged, output_start }
 import ./indexing { Scan, Sizes }
 import ./last_scan { LastScan }
 import ./linux_drive { LinuxDrive }
@@ -27,6 +27,9 @@ pub fn refresh(
   // It changes no file but the index. Only these two calls give it something to write to.
   claim before file_changes.save_by_writer(saved, _, _) { identical(saved, index_path) }
   claim before io.open_to_write(opened, _, _) { identical(opened, index_path) }
+
+  // Only `replace_file` puts a new file in place, and it looks for a change of access first.
+  claim never uses file_changes.save_by_writer except [index.replace_file, check_can_save]
 
   // Only `try_append` writes in place, and its claims say where, and in what order.
   claim never uses io.open_to_write except [index.try_append]
@@ -63,7 +66,10 @@ pub fn refresh(
   top = system.raw_name_bytes("{io.real_path(top_path).trim_suffix("/")}/")
   tree = Tree { folder, top, excluded: Frozen.of(excluded), keeps_going, rebuilds }
   loop {
-    scan = scan_and_save(index_path, top_path, tree) catch Overtaken(_) { continue }
+    scan = scan_and_save(index_path, top_path, tree) catch Overtaken(_) | AccessChanged(_) {
+      continue
+    }
+
     for skipped in scan.skipped { io.print_error("qfi: skipped {describe(top, skipped)}") }
 
     Console.print(summary_of(scan))
@@ -116,7 +122,7 @@ fn Tree.scan(self, last: LastScan) -> Scan {
 // Every name is new, so this saves holding them all in memory.
 fn scan_while_saving(index_path: Path, tree: Tree, last: LastScan, stat: system.Stat?) -> Scan {
   var found: Scan? = none
-  file_changes.save_by_writer(index_path, (edit out) => {
+  index.replace_file(index_path, (edit out) => {
     index.begin(edit out)
     with Output = Outbox.writing_to(out.take()) {
       scan = tree.scan(last)
