@@ -75,6 +75,7 @@ WITHOUT_ACME = "3 names in 2 folders: 2 listed, 0 reused, 1 skipped\n"
 ACME_GONE = (1, WITHOUT_ACME, f"qfi: skipped {ACME}/: no such file or folder\n")
 ACME_SKIPPED = (1, WITHOUT_ACME, f"qfi: skipped {ACME}/: the system reported an error\n")
 ACME_FAILED = (2, "", f"qfi: {ACME}/: the system reported an error (--keep-going skips such folders)\n")
+MOVED = "it was moved or replaced during the refresh, so the old index is kept"
 
 
 def check_deleted_while_listed():
@@ -143,8 +144,43 @@ def check_made_private_during_a_refresh():
         assert os.stat("index").st_mode & 0o777 == 0o600, options
 
 
+def check_folder_renamed_during_a_refresh():
+    def replace_share():
+        os.rename("share", "share.old")
+        make_share(3)
+
+    for options in [[], ["--keep-going"], ["--rebuild"]]:
+        shutil.rmtree("share.old", ignore_errors=True)
+        make_share(3)
+        run(*REFRESH)
+        before = read("index")
+        result = run_paused(ACME, "getdents64", 1, replace_share, REFRESH + options)
+        assert result == (2, "", f"qfi: {os.getcwd()}/share/: {MOVED}\n"), result
+        assert read("index") == before
+
+
+def check_folder_above_renamed_during_a_refresh():
+    """FOLDER's relative path still leads to it, but the paths of the results don't."""
+    here = os.getcwd()
+    open("index", "w").close()
+    os.mkdir("above")
+    os.chdir("above")
+    make_share(3)
+    for folder, options in itertools.product(["share", f"{here}/above/share"], [[], ["--keep-going"]]):
+        refresh = ["refresh", f"{here}/index", folder, *options]
+        before = read(f"{here}/index")
+        result = run_paused(f"{here}/above/share/Acme", "getdents64", 1,
+                            lambda: os.rename(f"{here}/above", f"{here}/above.old"), refresh)
+        assert result == (2, "", f"qfi: {here}/above/share/: {MOVED}\n"), result
+        assert read(f"{here}/index") == before
+        os.rename(f"{here}/above.old", f"{here}/above")
+    os.chdir(here)
+
+
 check_deleted_while_listed()
 check_listing_says_no_such_file()
 check_any_read_of_a_listing_fails()
 check_deleted_after_any_read()
 check_made_private_during_a_refresh()
+check_folder_renamed_during_a_refresh()
+check_folder_above_renamed_during_a_refresh()
