@@ -1038,6 +1038,60 @@ fn rename_folder(from: Path, to: Path) {
   })
 }
 
+type Upheaval = renamed | replaced | parent_renamed | parent_replaced | link_redirected
+
+// Afterward, "door" no longer leads to the folder that it did.
+fn cause(upheaval: Upheaval) {
+  match upheaval {
+    :renamed | :replaced => rename_folder("up/share", "up/old")
+    :parent_renamed | :parent_replaced => rename_folder("up", "old")
+    :link_redirected => {
+      make_link("other", at: "new_door")
+      rename_folder("new_door", "door")
+    }
+  }
+
+  if upheaval is :replaced | :parent_replaced { write_file("up/share/Birch/letter", "") }
+}
+
+test "whenever FOLDER's path stops leading to it, no result is dated later" with scenarios {
+  set_time_limit(120s)
+  (upheaval, option) = (each(Upheaval.all), each("", "--keep-going", "--rebuild"))
+  folder = if upheaval is :link_redirected { "door" } else { "up/share" }
+  tree: [(Str, [u8])] = [
+    ("up/share/Acme/x", ""),
+    ("up/share/Birch/budget", ""),
+    ("other/letter", ""),
+    files[3],
+  ]
+
+  var stopped_count = 0
+  at_each_pause(
+    "refresh index {folder} {option}",
+    scene => scenarios.run(main, autostart: false, files: tree, () => {
+      make_link("up/share", at: "door")
+      wait(1m)
+      _ = run_command("refresh index {folder}")
+      scene()
+    }),
+    () => {
+      write_file("before", read_file_bytes("index") else [])
+      cause(upheaval)
+      wait(1m)
+    },
+    (result, _) => {
+      expect run_search("budget").stdout.lines().all(line => line.starts_with("2027-03-01T09:01:"))
+      if result.exit_code != 0 {
+        expect result.exit_code == 2 and result.stdout == "" and result.stderr.lines().size == 1
+        expect read_file_bytes("index") == read_file_bytes("before")
+        stopped_count += Int(result.stderr.contains("moved or replaced"))
+      }
+    },
+  )
+
+  expect stopped_count > 0
+}
+
 const clutter_probes: List<Text> = ["search index budget", "search index thumbs"]
 
 test "whatever stops a refresh that leaves out other names, the index is the old one or the new one"
