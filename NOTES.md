@@ -48,6 +48,8 @@ in the instant between that check and the rename isn't seen.
   has already taken its place, it counts as still there, unless the drive says that the one which was being
   listed has been deleted.
 - A folder that's mounted inside itself is reported and skipped.
+- FOLDER counts as moved if its path, with links resolved, is no longer the same, even if a link now leads
+  from the old place to the new. One that's moved and put back between two looks stops nothing.
 - Paths are absolute, with links resolved as they were at the last refresh.
 - A result's time is when the folder that holds it was last checked, rounded down to a second.
 - A fragment may be as short as one byte. It's never matched across a `/` in a path.

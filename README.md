@@ -81,6 +81,10 @@ stays. Searches and other refreshes can run during a refresh.
 That one error goes unseen in a folder that you may read but not enter, and earlier versions of qfi missed it
 everywhere. The short listing is then reused until its folder changes. If a branch is missing, use `--rebuild`.
 
+If FOLDER or a folder above it is renamed or replaced during the scan, the refresh says so, keeps the old index
+and exits with 2, even with `--keep-going` or `--rebuild`. It looks in each second in which it confirms a
+folder, and once more at the end. A move after that stops nothing, since no result is dated later.
+
 Refreshes don't wait for one another. Just before one replaces the index, it checks that it isn't undoing a
 rebuild, or putting an empty index in place of one with names. A second run that replaces the index in the
 instant after that check isn't seen.

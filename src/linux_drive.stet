@@ -1,18 +1,19 @@
 // The real Drive. It goes down from an open handle on the top, so no link can lead it elsewhere.
-import io
 import system { FileId, FsError, OpenFile }
 import unix
 import ./drive { Drive }
 import ./mounts { MountKey, Mounts }
 import ./names { Entry, Exclusions, Names, is_whole }
 import ./reuse { Stamp, Timekeeper }
+import ./tops { Top }
 
 // Linux opens a path of up to about 4 KB in one call.
 const max_step_bytes = 4000
 
 // It's cheap to make, so each core can have its own. The top has to stay open while it's used.
 pub type LinuxDrive {
-  top: FileId,
+  top: Top,
+  top_seen_in: Int? = none,  // the second in which it was last found in its place
   excluded: Frozen<Exclusions>,
   opened: OpenFile? = none,  // none stands for the top
   had_links: Bool = false,  // whether that folder did when it was opened, as some drives count none
@@ -24,15 +25,19 @@ pub type LinuxDrive {
 // deep tree would take all those steps again. The first of them was taken as of `second`.
 data Waypoint { path: List<u8>, folder: OpenFile, second: Int }
 
-pub fn LinuxDrive.new(
-  top: io.Folder,
-  excluded: Frozen<Exclusions> = Frozen.of(Set()),
-) -> LinuxDrive {
-  LinuxDrive { top: top.handle.id(), excluded }
+pub fn LinuxDrive.new(top: Top, excluded: Frozen<Exclusions> = Frozen.of(Set())) -> LinuxDrive {
+  LinuxDrive { top, excluded }
 }
 
 pub LinuxDrive is Drive {
   fn open(edit self, path: [u8], as_of: Moment) -> Drive.open {
+    // Results are dated to the second, so once in each is enough.
+    if @top_seen_in != as_of.seconds() {
+      is_in_place = @top.is_in_place() catch error { return :failed(error.reason) }
+      if not is_in_place { return :top_moved }
+      @top_seen_in = as_of.seconds()
+    }
+
     {
       stamp = @open_folder(path, as_of)
       :ok(stamp, @timekeeper_of(stamp.device))
@@ -62,7 +67,7 @@ pub LinuxDrive is Drive {
 }
 
 fn LinuxDrive.current(self) -> FileId {
-  if @opened is some(folder) { folder.id() } else { @top }
+  if @opened is some(folder) { folder.id() } else { @top.handle }
 }
 
 fn LinuxDrive.was_deleted(self) -> Bool {
@@ -76,7 +81,7 @@ fn LinuxDrive.open_folder(edit self, path: [u8], as_of: Moment) -> Stamp {
   if path.size > max_step_bytes {
     @open_in_steps(path, as_of.seconds())
   } else if not path.is_empty() {
-    @opened = open_below(@top, path)
+    @opened = open_below(@top.handle, path)
   }
 
   match FileInfo.stat_of(@current()) {
@@ -99,7 +104,7 @@ fn LinuxDrive.open_in_steps(edit self, path: [u8], second: Int) {
     (from, done) = if @waypoint is some(last) {
       (last.folder.id(), last.path.size)
     } else {
-      (@top, 0)
+      (@top.handle, 0)
     }
 
     size = path[done..].first_items(max_step_bytes).find_last('/') else fail FsError.invalid

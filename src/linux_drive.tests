@@ -1,4 +1,5 @@
 import file_details
+import io
 import system { FakeDisk }
 import tasks
 import ./mounts { MountTable }
@@ -20,7 +21,7 @@ fn listing(path: Str) -> Text {
 test "names are sorted, and a link to a folder is only a name" {
   top = top_with(["b", "a/x", "c/d/y"])
   file_details.make_symlink("a", "top/link")
-  with Drive = LinuxDrive(top) {
+  with Drive = LinuxDrive(Top(top, "top")) {
     expect listing("c/d/") == "y "
     expect listing("") == "a/b c/link "
     expect listing("link/") fails :link
@@ -31,7 +32,7 @@ test "names are sorted, and a link to a folder is only a name" {
 
 test "kinds are looked up if the listing doesn't give them" {
   top = top_with(["a/x", "b"])
-  with Drive = LinuxDrive(top) {
+  with Drive = LinuxDrive(Top(top, "top")) {
     unknown = ["b", "gone", "a", "b"].map(name => unix.Entry { name: name.bytes, kind: :unknown })
     FileInfo.read_names.answer_next(:ok(unknown))
     FileInfo.read_names.answer_next(:ok([]))
@@ -42,7 +43,7 @@ test "kinds are looked up if the listing doesn't give them" {
 test "a name whose kind can't be looked up is left out only if it has gone" {
   top = top_with(["there/x"])
   (name, reason) = (each("gone", "there"), each(FsError.other, :busy, :missing))
-  with Drive = LinuxDrive(top) {
+  with Drive = LinuxDrive(Top(top, "top")) {
     expect Drive.open("", Clock.now()) is :ok(_, _)
     Fs.list.answer_next(:ok([name]))
     FileInfo.read_names.answer_next(:ok([unix.Entry { name: name.bytes, kind: :unknown }]))
@@ -57,25 +58,28 @@ test "a name that's left out isn't listed, whatever its kind" {
   top = top_with(["a/x", "a/file", "a/X", "a/xx", "file", "x/y"])
   file_details.make_symlink("a", "top/link")
   excluded = Frozen.of(Set.of(["x", "file", "link"].map(name => copy name.bytes)))
-  with Drive = LinuxDrive(top, excluded) { expect listing("") == "a/" and listing("a/") == "X xx " }
+  with Drive = LinuxDrive(Top(top, "top"), excluded) {
+    expect listing("") == "a/" and listing("a/") == "X xx "
+  }
 }
 
 test "nor is its kind looked up" {
   top = top_with([".snapshot/x", "b"])
   excluded = Frozen.of(Set.of([copy ".snapshot".bytes]))
-  with Drive = LinuxDrive(top, excluded) {
+  with Drive = LinuxDrive(Top(top, "top"), excluded) {
     unknown = [".snapshot", "b"].map(name => unix.Entry { name: name.bytes, kind: :unknown })
     FileInfo.read_names.answer_next(:ok(unknown))
     FileInfo.read_names.answer_next(:ok([]))
+    expect Drive.open("", Clock.now()) is :ok(_, _)
     calls_before = FileInfo.stat.calls.size
-    expect listing("") == "b "
+    expect Drive.list() == :ok(Names { packed: "b\0".bytes })
     expect FileInfo.stat.calls.size == calls_before + 1
   }
 }
 
 test "a listing that fails partway isn't taken to be whole" {
   top = top_with(["a"])
-  with Drive = LinuxDrive(top) {
+  with Drive = LinuxDrive(Top(top, "top")) {
     FileInfo.read_names.answer_next(:ok([unix.Entry { name: "a".bytes, kind: :file }]))
     FileInfo.read_names.answer_next(:failed(:other))
     expect Drive.open("", Clock.now()) is :ok(_, _)
@@ -87,7 +91,7 @@ test "wherever the kinds run out, the listing is whole" {
   names = ["a", "b", "odd\u{ff}", "z"]
   top = top_with(["a/x", "b", "odd\u{ff}/x", "z"])
   given = names[each(0..=4)..].map(name => unix.Entry { name: name.bytes, kind: :unknown })
-  with Drive = LinuxDrive(top) {
+  with Drive = LinuxDrive(Top(top, "top")) {
     if not given.is_empty() { FileInfo.read_names.answer_next(:ok(given)) }
     FileInfo.read_names.answer_next(:ok([]))
     expect listing("") == "a/b odd\u{ff}/z "
@@ -97,13 +101,13 @@ test "wherever the kinds run out, the listing is whole" {
 test "a folder that may be read but not entered is listed" {
   top = top_with(["a/x", "a/y/z"])
   file_details.chmod("top/a", 0o444)
-  with Drive = LinuxDrive(top) { expect listing("a/") == "x y/" }
+  with Drive = LinuxDrive(Top(top, "top")) { expect listing("a/") == "x y/" }
 }
 
 // Linux fails to list it with ENOENT, which `read_names` takes for the end of the listing.
 test "a folder that's deleted once it's open isn't taken to be empty" {
   top = top_with(["a/x"])
-  with Drive = LinuxDrive(top) {
+  with Drive = LinuxDrive(Top(top, "top")) {
     expect Drive.open("a/", Clock.now()) is :ok(_, _)
     io.remove("top/a/x")
     is_deleted = each(true, false)
@@ -115,7 +119,7 @@ test "a folder that's deleted once it's open isn't taken to be empty" {
 
 test "a mount is trusted only if the table has it, even if it's added during the scan" {
   top = top_with(["a/x"])
-  with Drive = LinuxDrive(top) {
+  with Drive = LinuxDrive(Top(top, "top")) {
     expect Drive.open("", Clock.now()) is :ok(_, :unreliable)
 
     Fs.write_file("/proc/self/mountinfo", "8 1 0:51 / /top/a rw - nfs4 server:/ rw\n")
@@ -130,7 +134,7 @@ test "a path may be longer than the system takes in one call" {
   deep = "{"d".repeat(200)}/".repeat(45)
   top = top_with(["x"])
   io.Folder.open_to_edit("top").make_folders("{deep}last")
-  with Drive = LinuxDrive(top) { expect listing(deep) == "last/" }
+  with Drive = LinuxDrive(Top(top, "top")) { expect listing(deep) == "last/" }
 }
 
 test "a long path isn't confirmed in a later second than it last led to its folder" {
@@ -138,7 +142,7 @@ test "a long path isn't confirmed in a later second than it last led to its fold
   top = top_with(["x"])
   editable = io.Folder.open_to_edit("top")
   for path in ["a/{deep}one", "b/{deep}two"] { editable.make_folders(path) }
-  with Drive = LinuxDrive(top) {
+  with Drive = LinuxDrive(Top(top, "top")) {
     expect listing("b/{deep}") == "two/"
     expect listing("a/{deep}") == "one/"
     io.rename("top/a", "top/moved")
@@ -147,10 +151,22 @@ test "a long path isn't confirmed in a later second than it last led to its fold
   }
 }
 
+test "nor is any path while the top is away, though it comes back" {
+  top = top_with(["a/x"])
+  with Drive = LinuxDrive(Top(top, "top")) {
+    expect listing("a/") == "x "
+    io.rename("top", "away")
+    _ = tasks.sleep(1s)
+    expect Drive.open(each("", "a/"), Clock.now()) is :top_moved
+    io.rename("away", "top")
+    expect listing("a/") == "x "
+  }
+}
+
 test "a folder has gone only if the drive says that there's none at its path" {
   top = top_with(["a/x", "file"])
   file_details.make_symlink("a", "top/link")
-  with Drive = LinuxDrive(top) {
+  with Drive = LinuxDrive(Top(top, "top")) {
     for path in ["gone/", "gone/below/", "file/", "link/"] { expect Drive.has_gone(path) }
     expect not Drive.has_gone("a/")
     Disk.open.answer_next(:failed(each(FsError.other, :busy, :denied, :too_many)))
@@ -162,7 +178,7 @@ test "a long path is followed from the top to see whether it has gone" {
   deep = "{"d".repeat(200)}/".repeat(45)
   top = top_with(["x"])
   io.Folder.open_to_edit("top").make_folders("a/{deep}last")
-  with Drive = LinuxDrive(top) {
+  with Drive = LinuxDrive(Top(top, "top")) {
     expect listing("a/{deep}") == "last/" and not Drive.has_gone("a/{deep}")
     io.rename("top/a", "top/moved")
     expect Drive.has_gone("a/{deep}")

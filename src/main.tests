@@ -1077,10 +1077,11 @@ test "whenever FOLDER's path stops leading to it, no result is dated later" with
     () => {
       write_file("before", read_file_bytes("index") else [])
       cause(upheaval)
-      wait(1m)
+      wait(2s)
     },
     (result, _) => {
-      expect run_search("budget").stdout.lines().all(line => line.starts_with("2027-03-01T09:01:"))
+      lines = run_search("budget").stdout.lines()
+      expect lines.all(line => line.starts_with("2027-03-01T09:01:00Z"))
       if result.exit_code != 0 {
         expect result.exit_code == 2 and result.stdout == "" and result.stderr.lines().size == 1
         expect read_file_bytes("index") == read_file_bytes("before")

@@ -14,6 +14,7 @@ import ./names { Exclusions }
 import ./opening { open_index }
 import ./output { Outbox, Output }
 import ./scanning { Unread }
+import ./tops { Top }
 import ./unusable { Unusable }
 
 // Returns false if the index was saved without the contents of some folder.
@@ -63,14 +64,15 @@ pub fn refresh(
   }
 
   folder = io.Folder.open_to_read(top_path)
-  top = system.raw_name_bytes("{io.real_path(top_path).trim_suffix("/")}/")
-  tree = Tree { folder, top, excluded: Frozen.of(excluded), keeps_going, rebuilds }
+  tree = Tree { top: Top(folder, top_path), excluded: Frozen.of(excluded), keeps_going, rebuilds }
   loop {
     scan = scan_and_save(index_path, top_path, tree) catch Overtaken(_) | AccessChanged(_) {
       continue
     }
 
-    for skipped in scan.skipped { io.print_error("qfi: skipped {describe(top, skipped)}") }
+    for skipped in scan.skipped {
+      io.print_error("qfi: skipped {describe(tree.top.path, skipped)}")
+    }
 
     Console.print(summary_of(scan))
     return scan.skipped.is_empty()
@@ -98,25 +100,26 @@ fn may_be_within(path: Path, folder: Path) -> Bool {
   file_details.metadata(path, follow: false)?.kind == :link or io.is_within(path, folder)
 }
 
-// What's to be scanned. `top` is the folder's absolute path.
-data Tree {
-  folder: io.Folder,
-  top: [u8],
-  excluded: Frozen<Exclusions>,
-  keeps_going: Bool,
-  rebuilds: Bool,
-}
+// What's to be scanned.
+data Tree { top: Top, excluded: Frozen<Exclusions>, keeps_going: Bool, rebuilds: Bool }
 
 fn Tree.scan(self, last: LastScan) -> Scan {
-  with Mounts = MountTable() {
-    indexing.scan(@top, @excluded, last, Sizes {}, (job, max_folders) => {
-      with Drive = LinuxDrive(@folder, @excluded) {
+  scan = with Mounts = MountTable() {
+    indexing.scan(@top.path, @excluded, last, Sizes {}, (job, max_folders) => {
+      with Drive = LinuxDrive(@top, @excluded) {
         scanning.walk(job, last.previous, @keeps_going, max_folders)
       }
     }) catch Unread(unread) {
-      fail Stopped { top: @top, unread }
+      fail Stopped { top: @top.path, unread }
     }
   }
+
+  // The drive only looks before it opens a folder, and the last listing may have been slow.
+  if not @top.is_in_place() {
+    fail Stopped { top: @top.path, unread: Unread { path: [], obstacle: :top_moved } }
+  }
+
+  scan
 }
 
 // Every name is new, so this saves holding them all in memory.
@@ -152,8 +155,8 @@ fn scan_and_then_save(index_path: Path, tree: Tree, last: LastScan, stat: system
 // `stat` is the index's from before `last` was read. Another refresh may have saved it since.
 fn check_may_replace(index_path: Path, tree: Tree, last: LastScan, stat: system.Stat?, scan: Scan) {
   if tree.rebuilds { return }
-  if scan.name_count == 0 and read_again(index_path).has_names_of(tree.top) {
-    fail Emptied { top: tree.top, has_exclusions: not tree.excluded.is_empty() }
+  if scan.name_count == 0 and read_again(index_path).has_names_of(tree.top.path) {
+    fail Emptied { top: tree.top.path, has_exclusions: not tree.excluded.is_empty() }
   }
 
   if scan.reused_count > 0 and io.stat(index_path) != stat {
@@ -189,6 +192,7 @@ fn describe(top: [u8], unread: Unread) -> Text {
   reason = match unread.obstacle {
     :failed(error) => "{error}"
     :contains_itself => "it's inside itself"
+    :top_moved => "it was moved or replaced during the refresh, so the old index is kept"
   }
 
   "{escape(concat([top, unread.path])).utf8_lossy()}: {reason}"

@@ -27,7 +27,7 @@ pub data Folder {
   path: ProofOnly<List<u8>> = proof_only([]),  // the one that was opened
 }
 
-pub type Obstacle = failed(FsError) | contains_itself
+pub type Obstacle = failed(FsError) | contains_itself | top_moved
 
 // False if it says something about the folder, as when it's private or has just been removed. If
 // the drive itself is failing, an index without the folder would be worse than the old index.
@@ -81,7 +81,8 @@ type Walk {
   }
 
 // Checks up to `max_folders` folders, and lists those whose old listings can't be reused. Fails
-// with an Unread if the top can't be listed, or if the drive fails and `keeps_going` is false.
+// with an Unread if the top has moved or can't be listed, or if the drive fails and `keeps_going`
+// is false.
 pub fn walk(job: Job, previous: Previous, keeps_going: Bool, max_folders: Int) -> Leg {
   // The job's folders, and the subfolders of each folder that's listed or reused, are all checked
   // or left to another job. No other folder is.
@@ -115,6 +116,8 @@ pub fn walk(job: Job, previous: Previous, keeps_going: Bool, max_folders: Int) -
 
     name_start = walk.advance() else break
     stamp = walk.visit(previous, name_start) catch obstacle {
+      if obstacle is :top_moved { fail Unread { path: [], obstacle } }
+
       unread = Unread.of(walk.path, obstacle)
       if unread.obstacle.is_drive_failure() and not keeps_going { fail unread }
 
@@ -270,6 +273,7 @@ fn Walk.visit(edit self, previous: Previous, name_start: Size) -> Stamp {
   confirmed_at = Clock.now()
   check = match Drive.open(@path, confirmed_at) {
     :ok(stamp, timekeeper) => Check { stamp, timekeeper, at: Clock.now() }
+    :top_moved => fail Obstacle.top_moved
     :failed(reason) => fail Obstacle.failed(reason)
     :timed_out | :canceled | :malformed => panic("a scan has no time limit, and isn't canceled")
   }

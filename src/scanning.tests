@@ -98,6 +98,18 @@ test "a scan fails if the top can't be listed" {
   expect scan([]) fails Unread { path: [], obstacle: :failed(:denied) }
 }
 
+test "a scan stops as soon as the top has moved, even if it's told to keep going" {
+  Drive.add(["a/", "b/"])
+  leg = walk(Job {}, Previous(0), keeps_going: true, max_folders: 1)
+  Drive.open.answer_next(:top_moved)
+  expect walk(
+    each(Job {}, leg.rest[0]),
+    Previous(0),
+    keeps_going: true,
+    max_folders: 9,
+  ) fails Unread { path: [], obstacle: :top_moved }
+}
+
 test "a folder that goes away during the scan is skipped" {
   Drive.add(["b/", "b/x"])
   Drive.list.answer_next(:ok(Names { packed: "a/b/".bytes }))

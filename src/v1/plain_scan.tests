@@ -68,6 +68,7 @@ fn Scan.visit(edit self, previous: Previous, parent: Size?, name: [u8], path: [u
   confirmed_at = Clock.now()
   check = match Drive.open(path, Clock.now()) {
     :ok(stamp, timekeeper) => Check { stamp, timekeeper, at: Clock.now() }
+    :top_moved => panic("the fake drive's top stays where it is")
     :failed(reason) => fail Obstacle.failed(reason)
     :timed_out | :canceled | :malformed => panic("a scan has no time limit, and isn't canceled")
   }
