@@ -177,6 +177,49 @@ def check_folder_above_renamed_during_a_refresh():
     os.chdir(here)
 
 
+def make_twin_indexes():
+    """Returns two indexes of one size, in which two files have swapped places."""
+    shutil.rmtree("share", ignore_errors=True)
+    for folder, file in [("Acme", "budget.xlsx"), ("Birch", "letter.docx")]:
+        os.makedirs(f"share/{folder}")
+        open(f"share/{folder}/{file}", "w").close()
+
+    places = ["Acme", "Birch"]
+    by_size = [{}, {}]
+    for side in itertools.islice(itertools.cycle([0, 1]), 200):
+        run(*REFRESH, "--rebuild")
+        size = len(read("index"))
+        by_size[side][size] = read("index")
+        if size in by_size[1 - side]:
+            return by_size[0][size], by_size[1][size]
+        os.rename(f"share/{places[side]}/budget.xlsx", f"share/{places[1 - side]}/budget.xlsx")
+        os.rename(f"share/{places[1 - side]}/letter.docx", f"share/{places[side]}/letter.docx")
+
+
+def copy_over_index(contents):
+    """It keeps the modification time, as `cp -p` might."""
+    with open("index", "wb") as file:
+        file.write(contents)
+    os.utime("index", (0, 0))
+
+
+def check_copied_over_during_a_search():
+    search = ["search", "index", "budget"]
+    first, second = make_twin_indexes()
+    answers = [(2, "", "qfi: index: the index is damaged\n")]
+    for contents in [first, second]:
+        copy_over_index(contents)
+        answers.append(run(*search))
+
+    for number in itertools.count(1):
+        copy_over_index(first)
+        result = run_paused(os.path.realpath("index"), "preadv2", number, lambda: copy_over_index(second), search)
+        if result is None:
+            break
+        assert result in answers, (number, result)
+    assert number > 3
+
+
 check_deleted_while_listed()
 check_listing_says_no_such_file()
 check_any_read_of_a_listing_fails()
@@ -184,3 +227,4 @@ check_deleted_after_any_read()
 check_made_private_during_a_refresh()
 check_folder_renamed_during_a_refresh()
 check_folder_above_renamed_during_a_refresh()
+check_copied_over_during_a_search()
