@@ -1129,3 +1129,73 @@ test "two refreshes at once that leave out different names never mix their listi
     },
   )
 }
+
+// Writes over the file itself, as `cp` does.
+fn copy_over_index(contents: [u8]) {
+  main_host().edit_disk(disk => with Fs, Disk, FileInfo, FileControl = edit disk {
+    :ok(file) = Disk.open(:path("index"), :write, :private) else panic("the test saved it")
+    expect Disk.resize(file, 0) is :done and Disk.write_at(file, 0, contents) is :done
+  })
+}
+
+// Leaves the first of two indexes in place, and the second as "twin". They have the same size, and
+// two files have swapped folders. The other names are enough for a refresh to add to the file.
+fn with_twins(are_v1: Bool, scene: fn()) {
+  pairs = [["Acme/budget.xlsx", "Birch/letter.docx"], ["Acme/letter.docx", "Birch/budget.xlsx"]]
+  v1_twins = pairs.map(pair => v1_index("/here/share/", ["Acme/", "Birch/", pair[0], pair[1]]))
+  scenarios.run(main, autostart: false, files: [files[3]], () => {
+    for number in 0..20 { write_file("share/Cedar/{number} {"long".repeat(20)}", "") }
+    for at, name in ["twin", "index"] {
+      for path in pairs[at] { remove_file("share/{path}") }
+      for path in pairs[1 - at] { write_file("share/{path}", "") }
+      _ = run_command("refresh {name} share")
+      wait(1m)
+      _ = run_command("refresh {name} share --rebuild")
+      if are_v1 { write_file(name, v1_twins[1 - at]) }
+    }
+
+    expect read_file_bytes("index")?.size == read_file_bytes("twin")?.size
+    wait(1m)
+    scene()
+  })
+}
+
+fn copy_twin() {
+  copy_over_index(read_file_bytes("twin") else panic("the test saved it"))
+}
+
+const damaged = failed("index: the index is damaged")
+
+test "whenever another index is copied over its own, a search answers from one or refuses"
+    with scenarios {
+  set_time_limit(120s)
+  (are_v1, arguments) =
+    (each(false, true), each("budget", "acme x", "e --files", "x --in share/Birch"))
+  var answers: List<CommandResult> = [damaged]
+  with_twins(are_v1, () => {
+    for name in ["index", "twin"] { answers.push(run_command("search {name} {arguments}")) }
+  })
+
+  at_each_pause(
+    "search index {arguments}",
+    scene => with_twins(are_v1, scene),
+    () => copy_twin(),
+    (result, _) => expect answers.has(result),
+  )
+}
+
+test "nor does a refresh save a mixture of the two" with scenarios {
+  set_time_limit(120s)
+  are_v1 = each(false, true)
+  at_each_pause(
+    "refresh index share",
+    scene => with_twins(are_v1, scene),
+    () => copy_twin(),
+    (result, _) => {
+      expect result.exit_code == 0 or result == damaged
+      expect found("budget") == ["Acme/budget.xlsx"]
+        or [run_command("search twin budget"), damaged].has(run_search("budget"))
+      expect run_refresh().exit_code == 0 and found("budget") == ["Acme/budget.xlsx"]
+    },
+  )
+}
