@@ -6,21 +6,17 @@
 //
 // Only the headers are ever written over, so a search needs no lock.
 import bytes { Bytes }
-import crc
 import file_changes { Writer }
 import file_details
 import io
+import ./headers {
+  Header, chunks_start, header_at, header_size, read_header, read_start, signature, spare_at,
+}
 import ./names { Exclusions }
 import ./owners { Ownership }
 import ./segments { Segment }
 import ./tables { Chunk, Reader, Table }
 import ./unusable { Unusable }
-
-const signature = "qfi index 2\n"
-const header_size = 24
-const header_at = signature.size
-const spare_at = header_at + header_size
-const chunks_start = spare_at + header_size
 
 pub data OwnedSegment { segment: Segment, ownership: Ownership }
 
@@ -64,58 +60,11 @@ fn Root.fits_before(self, end: Size) -> Bool {
 // It keeps the file open, so it goes on reading the same index if a refresh ends meanwhile.
 pub type Index { pub readonly file: io.File, pub readonly root: Root, pub readonly size: Size }
 
-// Where the root is, and its checksum.
-data Header { at: Size, size: Size, checksum: u32 }
-
-fn Header.of(at: Size, encoded_root: [u8]) -> Header {
-  Header { at, size: encoded_root.size, checksum: crc.crc32c(0, encoded_root) }
-}
-
-fn Header.encode(self) -> List<u8> {
-  var encoded = List<u8>()
-  encoded.put_le64(u64(@at))
-  encoded.put_le64(u64(@size))
-  encoded.put_le32(@checksum)
-  encoded.put_le32(crc.crc32c(0, encoded))
-  encoded
-}
-
-// `start` is how the file begins, and `at` is the offset of one of the header's copies.
-fn Header.decode(start: [u8], at: Size) -> Header? {
-  encoded = try start.slice(at, at + header_size)
-  if encoded.load_le32(20) != crc.crc32c(0, encoded[..20]) { return none }
-
-  Header {
-    at: try Size.of(encoded.load_le64(0)),
-    size: try Size.of(encoded.load_le64(8)),
-    checksum: encoded.load_le32(16),
-  }
-}
-
-fn read_start(file: io.File) -> List<u8> {
-  var start = List<u8>.filled(chunks_start, 0)
-  count = file.read_at(0, edit start)
-  start.truncate(count)
-  start
-}
-
-// Returns none if the file doesn't have this layout's signature.
-pub fn read_root(file: io.File) -> Root? {
-  start = read_start(file)
-  if not start.starts_with(signature) { return none }
-
-  header =
-    Header.decode(start, header_at) else Header.decode(start, spare_at) else fail Unusable.damaged
-  encoded = file.read_exact(header.at, header.size) else fail Unusable.damaged
-  if Header.of(header.at, encoded) != header { fail Unusable.damaged }
-
-  root = bytes.try_decode<Root>(encoded) else fail Unusable.damaged
+pub fn Index.new(take file: io.File) -> Index {
+  header = read_header(file)
+  root = bytes.try_decode<Root>(header.read_root(file)) else fail Unusable.damaged
   if not root.fits_before(header.at) { fail Unusable.damaged }
 
-  root
-}
-
-pub fn Index.new(take file: io.File, take root: Root) -> Index {
   size = file.size()
   Index { file, root, size }
 }

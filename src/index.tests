@@ -4,11 +4,7 @@ import ./tables { TableWriter }
 
 with Fs, Disk, FileInfo, FileControl = FakeDisk.new()
 
-fn open_index() -> Index {
-  file = io.open("index")
-  root = read_root(file) else fail Unusable.not_an_index
-  Index(file, root)
-}
+fn open_index() -> Index { Index(io.open("index")) }
 
 // Saves a root whose folder pages are those of `last`, and then a chunk with `page`. Returns false
 // if it was to be appended, and wasn't.

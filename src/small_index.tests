@@ -1,7 +1,7 @@
 // Keeps an index of the Drive in the file "index", with sizes that a small tree can exceed.
 import io
 import ./building { Weights }
-import ./index { Index, output_start, read_root }
+import ./index { Index, output_start }
 import ./indexing { Scan, Sizes }
 import ./last_scan { LastScan }
 import ./opening
@@ -10,11 +10,7 @@ import ./scanning
 
 pub const small_sizes = Sizes { leg: 2, weights: Weights { least: 4, most: 64 } }
 
-pub fn open_index() -> Index {
-  file = io.open("index")
-  root = read_root(file) else panic("the test has saved an index")
-  Index(file, root)
-}
+pub fn open_index() -> Index { Index(io.open("index")) }
 
 pub fn refresh_index(top: Str = "/", sizes: Sizes = small_sizes) -> Scan {
   last = if not io.exists("index") {
