@@ -33,6 +33,7 @@
 14. A refresh never opens a folder that it leaves out, since opening a snapshot makes the server mount it.
 15. A listing that's known to have been cut short is never saved as whole, or reused.
 16. The index keeps the mode and group that it has when it's replaced.
+17. All that a search prints comes from one version of the index.
 
 Rules 9, 10 and 16 have one limit, since refreshes don't wait for one another. They're checked against the index
 that's there once the new file has been written and synced. A second run that replaces it, or a `chmod`,
@@ -72,6 +73,8 @@ in the instant between that check and the rename isn't seen.
 - A refresh leaves a hard link to the old index as it was.
 - A search isn't stopped by damage to a part of the index that it doesn't need, or to just one of the
   header's two copies.
+- A search or a refresh that another index is copied over calls the index damaged, though the copy is sound.
+  A `touch` during a search of a first-version index does the same.
 - Of two refreshes at once, the last to finish wins, and neither warns of it. One that a rebuild overtakes
   starts again from the rebuilt index.
 - A listing isn't reused if our clock is now earlier than when it was made, or if two folders with

@@ -95,6 +95,12 @@ or the owner change while a refresh writes a new file, it drops that file once i
 Until then the new file has the old mode. It's a hidden one beside the index, `.INDEX.….saving~`. A refresh
 that's interrupted may leave it there, and the next one removes it.
 
+If another index is written over this one during a search, as by `cp`, the search answers from one of them, or
+prints nothing, calls the index damaged and exits with 2. A refresh that's running may stop in the same way.
+Both go by the file's times, and a search also checks at its end that the same index is there. So one that's
+written over and put back within a single tick of the disk's clock can be missed. Replacing it by `mv` is safe,
+and stops no search.
+
 A refresh usually adds its changes to the end of the index, and rewrites the file when half of it
 would be waste. So the file can be twice the size of a new one, and its bytes can still hold names that
 no search shows any more, such as those of a folder that was moved into a private one. Whoever can read the

@@ -44,11 +44,14 @@ pub fn read_start(file: io.File) -> List<u8> {
   start
 }
 
-pub fn read_header(file: io.File) -> Header {
+// Returns none if the file doesn't have this layout's signature.
+pub fn read_header(file: io.File) -> Header? {
   start = read_start(file)
-  if not start.starts_with(signature) { fail Unusable.not_an_index }
+  if not start.starts_with(signature) { return none }
 
-  Header.decode(start, header_at) else Header.decode(start, spare_at) else fail Unusable.damaged
+  header =
+    Header.decode(start, header_at) else Header.decode(start, spare_at) else fail Unusable.damaged
+  header
 }
 
 // Returns the root's bytes, once they've been checked.

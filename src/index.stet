@@ -4,14 +4,13 @@
 // - the chunks of the root's tables, perhaps among older chunks and roots
 // - the root
 //
-// Only the headers are ever written over, so a search needs no lock.
+// A refresh only ever writes over the headers, so a search needs no lock.
 import bytes { Bytes }
 import file_changes { Writer }
 import file_details
 import io
-import ./headers {
-  Header, chunks_start, header_at, header_size, read_header, read_start, signature, spare_at,
-}
+import ./headers { Header, chunks_start, header_at, header_size, read_start, signature, spare_at }
+import ./index_files { IndexFile }
 import ./names { Exclusions }
 import ./owners { Ownership }
 import ./segments { Segment }
@@ -58,14 +57,14 @@ fn Root.fits_before(self, end: Size) -> Bool {
 }
 
 // It keeps the file open, so it goes on reading the same index if a refresh ends meanwhile.
-pub type Index { pub readonly file: io.File, pub readonly root: Root, pub readonly size: Size }
+pub type Index { pub readonly file: IndexFile, pub readonly root: Root, pub readonly size: Size }
 
-pub fn Index.new(take file: io.File) -> Index {
-  header = read_header(file)
-  root = bytes.try_decode<Root>(header.read_root(file)) else fail Unusable.damaged
+pub fn Index.new(take file: IndexFile) -> Index {
+  header = file.header else fail Unusable.not_an_index
+  root = bytes.try_decode<Root>(header.read_root(file.opened)) else fail Unusable.damaged
   if not root.fits_before(header.at) { fail Unusable.damaged }
 
-  size = file.size()
+  size = file.opened.size()
   Index { file, root, size }
 }
 
@@ -157,7 +156,7 @@ pub fn try_append(path: Path, root: Root, last: Index, held: [List<u8>]) -> Bool
   // The header is written last, and only once all the rest is on the disk.
   claim before io.File.write_at(_, at, _) {
     if at == header_at {
-      io.File.sync(last.file) returned _ and io.File.sync.calls.size == 1
+      io.File.sync(last.file.opened) returned _ and io.File.sync.calls.size == 1
     } else {
       not io.File.sync called
     }
@@ -188,7 +187,7 @@ pub fn try_append(path: Path, root: Root, last: Index, held: [List<u8>]) -> Bool
   if end > 2 * root.chunks().sum(chunk => chunk.size) { return false }
 
   {
-    if not is_only_name(path, last.file) { return false }
+    if not is_only_name(path, last.file.opened) { return false }
 
     file = io.open_to_write(path, create: false)
     file.lock(wait: 0s)
@@ -204,9 +203,13 @@ pub fn try_append(path: Path, root: Root, last: Index, held: [List<u8>]) -> Bool
 
     // Either handle syncs the file. But if another refresh has just replaced it, the runtime would
     // warn that writes through this one are lost. That's no harm here, since it's seen below.
-    last.file.sync()
+    last.file.opened.sync()
+
+    // Another index may have been copied over the file by now, since `cp` takes no lock.
+    if main_header(file) != last.file.header { return false }
+
     file.write_at(header_at, header)
-    last.file.sync()
+    last.file.opened.sync()
 
     // The run that made the file may have been killed before its name was synced.
     io.sync_parent(path)
@@ -246,14 +249,17 @@ fn can_append(file: io.File, last: Index) -> Bool {
     last.size >= chunks_start and any io.File.size(_) returned size { size == last.size }
   }
 
-  claim if succeeds and result { is_same_file(file, last.file) returned true }
+  claim if succeeds and result { is_same_file(file, last.file.opened) returned true }
 
-  header = Header.decode(read_start(file), header_at) else return false
-  is_same_file(file, last.file)
+  header = main_header(file) else return false
+  is_same_file(file, last.file.opened)
+    and header == last.file.header
     and header.at >= chunks_start
     and header.at + header.size == last.size
     and file.size() == last.size
 }
+
+fn main_header(file: io.File) -> Header? { Header.decode(read_start(file), header_at) }
 
 fn is_same_file(a: io.File, b: io.File) -> Bool {
   file_details.metadata_of(a).is_same_file(file_details.metadata_of(b))

@@ -1,30 +1,36 @@
 import system { FakeDisk }
+import tasks
 import ./output { Outbox, Output }
 import ./tables { TableWriter }
 
 with Fs, Disk, FileInfo, FileControl = FakeDisk.new()
 
-fn open_index() -> Index { Index(io.open("index")) }
+fn open_index() -> Index { Index(IndexFile(io.open("index"))) }
 
 // Saves a root whose folder pages are those of `last`, and then a chunk with `page`. Returns false
 // if it was to be appended, and wasn't.
-fn save_page(last: read Index?, page: [u8], appends: Bool = false) -> ignorable Bool {
+fn save_page(
+  last: read Index?,
+  page: [u8],
+  appends: Bool = false,
+  at: Path = "index",
+) -> ignorable Bool {
   with Output = Outbox(output_start(last)) {
     var writer = TableWriter()
     writer.add(page)
     chunks = (last?.root.folder_pages.chunks else []) + writer.finish().chunks
     root = Root {
       top: "/top/".bytes,
-      started_at: Moment.epoch(),
+      started_at: Clock.now(),
       skipped_count: 0,
       folder_pages: Table { chunks },
       segments: [],
     }
 
     held = Output.take_held()
-    if appends and last is some(opened) { return try_append("index", root, opened, held) }
+    if appends and last is some(opened) { return try_append(at, root, opened, held) }
 
-    save("index", root, last, held, () => {})
+    save(at, root, last, held, () => {})
     true
   }
 }
@@ -95,7 +101,48 @@ test "an append leaves what was there, and an open index stays as it was" {
   expect io.read("index")[chunks_start..].starts_with(before[chunks_start..])
 }
 
-type Doubt = replaced | appended | linked | locked | torn_header | torn_end
+// Returns the bytes of a later index, whose page has this size.
+fn twin(size: Int) -> List<u8> {
+  _ = tasks.sleep(1s)
+  save_page(none, "y".repeat(size), at: "twin")
+  io.read("twin")
+}
+
+test "an open index never gives the bytes of one that's written over it, wholly or in part" {
+  save_page(none, large)
+  first = open_index()
+  other = twin(large.size + each(-200, -1, 0, 1, 200))
+  file = io.open_to_write("index")
+  if each(false, true) { file.resize(0) }
+  file.write_at(0, other[..each(500, other.size)])
+  expect saved_pages(first) fails Unusable.damaged
+}
+
+test "nor if that's put back before the read is checked" {
+  save_page(none, large)
+  (first, contents) = (open_index(), io.read("index"))
+  _ = tasks.sleep(1s)
+  io.open_to_write("index").write_at(0, contents)
+
+  // This leaves the buffer with other bytes than the file has now.
+  Disk.read_at.answer_next(:ok(first.root.chunks()[0].size))
+  expect saved_pages(first) == [large]
+}
+
+test "an open index can still be read after a chmod, a rename or an append" {
+  save_page(none, large)
+  first = open_index()
+  _ = tasks.sleep(1s)
+  match each(0..3) {
+    0 => file_details.chmod("index", 0o640)
+    1 => io.rename("index", "moved")
+    else => expect save_page(first, "two", appends: true)
+  }
+
+  expect saved_pages(first) == [large]
+}
+
+type Doubt = replaced | appended | linked | locked | torn_header | torn_end | copied_over
 
 test "nothing is appended to a file that there's any doubt about" {
   save_page(none, large)
@@ -111,6 +158,7 @@ test "nothing is appended to a file that there's any doubt about" {
       other.add("torn")
       last = open_index()
     }
+    :copied_over => other.write_at(0, twin(large.size))
   }
 
   contents = io.read("index")

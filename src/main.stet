@@ -6,6 +6,7 @@ import time
 import ./answers { Answer }
 import ./escaping { Escaper }
 import ./folder_trees { NoSuchFolder }
+import ./index_files { IndexFile }
 import ./opening { open_index }
 import ./searching
 import ./refreshing { Emptied, Stopped }
@@ -91,7 +92,12 @@ fn search(index_path: Path, fragments: Fragments, options: SearchOptions) -> u8 
   claim never uses files except [files.read]
 
   // It opens only the index. `real_path` is for asking where the current folder is.
-  claim never uses files except [open_index, io.File.read_exact, Disk.read_at, io.real_path]
+  claim never uses files except [
+    open_index,
+    IndexFile.read,
+    IndexFile.check_same_index,
+    io.real_path,
+  ]
   claim before open_index(opened) { identical(opened, index_path) }
 
   {

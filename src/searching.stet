@@ -39,6 +39,9 @@ pub fn search(index: Index, request: Request) -> Answer {
 
   read_places(index, edit reader, best, edit answer)
   read_names(index, edit reader, best, edit answer)
+
+  // The reads go by the file's times, which miss a copy in the same tick as its last change.
+  index.file.check_same_index()
   answer
 }
 

@@ -12,6 +12,7 @@ import ./v1/index as v1
 import ./v1/plain_save
 import ./v1/plain_scan
 import ./v1/searching as plain_searching
+import ./index_files { IndexFile }
 
 with Fs, Disk, FileInfo, FileControl = FakeDisk.new(), Drive = FakeDrive()
 
@@ -148,7 +149,7 @@ test "a search of either layout agrees with a look at every path" (
   }
 
   plain_save.save("plain", "/", plain_scan.scan([]), page_size: 3)
-  (saved, plain_index) = (index_of([]), v1.Index(io.open("plain")))
+  (saved, plain_index) = (index_of([]), v1.Index(IndexFile(io.open("plain"))))
   paths = Drive.visible_paths()
   var fragments: List<Text> = [spell(other)] + Letter.all.map(letter => spell([letter]))
   for (_, word, _) in entries.first_items(4) {
@@ -188,7 +189,7 @@ test "a search by several fragments agrees with a look at every path, in any ord
   var rng = random.new(seed)
   _ = add_random_tree(edit rng)
   plain_save.save("plain", "/", plain_scan.scan([]), page_size: 3)
-  (saved, plain_index) = (index_of([]), v1.Index(io.open("plain")))
+  (saved, plain_index) = (index_of([]), v1.Index(IndexFile(io.open("plain"))))
   paths = Drive.visible_paths()
   for _ in 0..6 {
     var fragments = List.filled_by(2 + rng.below(3), _ => random_word(edit rng, 1 + rng.below(2)))
@@ -205,7 +206,7 @@ test "narrowing only removes matches, and the rest keep their order" (seed: u32,
   var rng = random.new(seed)
   folders = add_random_tree(edit rng)
   plain_save.save("plain", "/", plain_scan.scan([]), page_size: 3)
-  (saved, plain_index) = (index_of([]), v1.Index(io.open("plain")))
+  (saved, plain_index) = (index_of([]), v1.Index(IndexFile(io.open("plain"))))
   for round in 0..6 {
     folder = if round == 0 { "/" } else { "/{folders[rng.below(folders.size)]}" }
     fragments = List.filled_by(1 + rng.below(2), _ => random_word(edit rng, 1))
@@ -270,7 +271,7 @@ test "through any changes, a refreshed index answers as a new plain one does" (
     plain_save.save("plain", "/", plain, page_size: 3)
     expect refresh_index().name_count == Drive.visible_paths().size
 
-    (saved, plain_index) = (open_index(), v1.Index(io.open("plain")))
+    (saved, plain_index) = (open_index(), v1.Index(IndexFile(io.open("plain"))))
     for _ in 0..6 {
       (fragment, limit) = (random_name(edit rng).first_bytes(6), 1 + rng.below(20))
       expected = plain_searching.search(plain_index, Request([fragment], limit))
@@ -323,7 +324,7 @@ test "through any changes, fragments and folders find names by where they are no
     _ = refresh_index(sizes: Sizes { leg: 1 + rng.below(5), weights })
     plain_save.save("plain", "/", plain_scan.scan([]))
 
-    (saved, plain_index) = (open_index(), v1.Index(io.open("plain")))
+    (saved, plain_index) = (open_index(), v1.Index(IndexFile(io.open("plain"))))
     for _ in 0..4 {
       fragments =
         List.filled_by(2 + rng.below(2), _ => name_parts[rng.below(name_parts.size)].bytes)

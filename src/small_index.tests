@@ -2,6 +2,7 @@
 import io
 import ./building { Weights }
 import ./index { Index, output_start }
+import ./index_files { IndexFile }
 import ./indexing { Scan, Sizes }
 import ./last_scan { LastScan }
 import ./opening
@@ -10,7 +11,7 @@ import ./scanning
 
 pub const small_sizes = Sizes { leg: 2, weights: Weights { least: 4, most: 64 } }
 
-pub fn open_index() -> Index { Index(io.open("index")) }
+pub fn open_index() -> Index { Index(IndexFile(io.open("index"))) }
 
 pub fn refresh_index(top: Str = "/", sizes: Sizes = small_sizes) -> Scan {
   last = if not io.exists("index") {

@@ -5,6 +5,7 @@
 // - the offset in the chunk at which each record starts, and the one at which the last ends
 import crc
 import io
+import ./index_files { IndexFile }
 import ./output { Output }
 import ./unusable { Unusable }
 
@@ -66,7 +67,7 @@ pub fn TableWriter.finish(take self) -> Table {
 // A proof can't see the file, so `saved` stands for its tables. No code can read that field, and so
 // a claim that begins `if reader.is_intact` holds for any tables that the reads have agreed with.
 pub type Reader {
-  file: read io.File,
+  file: read IndexFile,
   window: Window = Window {},
   pub readonly saved: ProofOnly<Saved> = proof_only(Saved { tables: [] }),
   pub readonly is_intact: ProofOnly<Bool> = proof_only(true),
@@ -84,7 +85,7 @@ pub spec fn Saved.has_all_of(self, table: Table) -> Bool {
   @records(table).size == table.chunks.sum(chunk => chunk.count)
 }
 
-pub fn Reader.new(file: read io.File) -> Reader { Reader { file } }
+pub fn Reader.new(file: read IndexFile) -> Reader { Reader { file } }
 
 // Moves to the record `numbers[at]`. The numbers have to be in order, and to be loaded one after
 // another from the first, since records that are near each other are read together.
@@ -137,7 +138,7 @@ fn Window.rewind(edit self) {
   (@chunk, @first, @offsets_until, @buffer_until) = (0, 0, 0, 0)
 }
 
-fn Window.load(edit self, file: io.File, table: Table, numbers: [Size], at: Size) {
+fn Window.load(edit self, file: IndexFile, table: Table, numbers: [Size], at: Size) {
   if at >= @offsets_until { @read_offsets(file, table, numbers, at) }
   if at >= @buffer_until { @read_records(file, table.chunks[@chunk], numbers, at) }
 
@@ -148,7 +149,7 @@ fn Window.load(edit self, file: io.File, table: Table, numbers: [Size], at: Size
   (@record_start, @record_end) = (start, end)
 }
 
-fn Window.read_offsets(edit self, file: io.File, table: Table, numbers: [Size], at: Size) {
+fn Window.read_offsets(edit self, file: IndexFile, table: Table, numbers: [Size], at: Size) {
   low = numbers[at]
   while table.chunks.get(@chunk) is some(passed) and low >= @first + passed.count {
     (@chunk, @first) = (@chunk + 1, @first + passed.count)
@@ -169,7 +170,7 @@ fn Window.read_offsets(edit self, file: io.File, table: Table, numbers: [Size], 
   (@offsets_first, @offsets_until) = (low, until)
 }
 
-fn Window.read_records(edit self, file: io.File, chunk: Chunk, numbers: [Size], at: Size) {
+fn Window.read_records(edit self, file: IndexFile, chunk: Chunk, numbers: [Size], at: Size) {
   var (start, end) = @bounds_of(numbers[at]), until = at + 1
   while until < @offsets_until {
     (next_start, next_end) = @bounds_of(numbers[until])
@@ -199,10 +200,7 @@ pub fn Reader.chunk(edit self, chunk: Chunk) -> edit [u8] fails Unusable | io.Er
 }
 
 // Fills the first `size` bytes of the buffer, which never shrinks.
-fn read_into(file: io.File, at: Int, size: Int, edit buffer: List<u8>) {
+fn read_into(file: IndexFile, at: Int, size: Int, edit buffer: List<u8>) {
   buffer.grow_to(size, 0)
-  match Disk.read_at(file.handle, at, edit buffer[..size]) {
-    :ok(count) => if count < size { fail Unusable.damaged }
-    :failed(reason) => fail file.error(reason)
-  }
+  file.read(at, edit buffer[..size])
 }

@@ -10,7 +10,7 @@ fn table_of(records: [List<u8>], chunk_size: Size) -> Table {
   writer.finish()
 }
 
-fn records_at(file: io.File, table: Table, numbers: [Size]) -> List<List<u8>> {
+fn records_at(file: IndexFile, table: Table, numbers: [Size]) -> List<List<u8>> {
   var reader = Reader(file), records = List<List<u8>>()
   reader.each(table, numbers, (number, record) => {
     expect number == numbers[records.size]
@@ -20,7 +20,7 @@ fn records_at(file: io.File, table: Table, numbers: [Size]) -> List<List<u8>> {
   records
 }
 
-fn check_chunks(file: io.File, table: Table) {
+fn check_chunks(file: IndexFile, table: Table) {
   var reader = Reader(file)
   for chunk in table.chunks { _ = reader.chunk(chunk) }
 }
@@ -57,21 +57,25 @@ test "a record that a table lacks is damage" {
 
 test "any flipped bit is noticed, in a record and in its chunk" {
   table = table_of(sample, 12)
-  whole = saved_output().read_all()
+  whole = saved_output().opened.read_all()
   for at in 0..whole.size {
     for bit in 0..8 {
       var changed = copy whole
       changed[at] ^= 1 << bit
       Fs.write_file("output", changed)
-      expect records_at(io.open("output"), table, [0, 1, 2, 3]) fails Unusable.damaged
-      expect check_chunks(io.open("output"), table) fails Unusable.damaged
+      expect records_at(IndexFile.without_header(io.open("output")), table, [
+        0, 1, 2, 3,
+      ]) fails Unusable.damaged
+      expect check_chunks(IndexFile.without_header(io.open("output")), table) fails Unusable.damaged
     }
   }
 }
 
 test "a file that's cut short is noticed" {
   table = table_of(sample, 12)
-  whole = saved_output().read_all()
+  whole = saved_output().opened.read_all()
   Fs.write_file("output", whole[..each(0..whole.size)])
-  expect records_at(io.open("output"), table, [0, 1, 2, 3]) fails Unusable.damaged
+  expect records_at(IndexFile.without_header(io.open("output")), table, [
+    0, 1, 2, 3,
+  ]) fails Unusable.damaged
 }

@@ -8,7 +8,7 @@
 //
 // The pieces aren't read, since they come from keys that were folded in another way.
 import bytes { Bytes }
-import io
+import ../index_files { IndexFile }
 import ../names { Names }
 import ./records
 import ../reuse { Basis }
@@ -43,7 +43,7 @@ Summary is Bytes { is_saved = true }
 // An open index. Its methods fail with Unusable if what they read is damaged.
 pub type Index { reader: records.Reader, pub readonly summary: Summary }
 
-pub fn Index.new(take file: io.File) -> Index {
+pub fn Index.new(take file: IndexFile) -> Index {
   reader = records.Reader(file)
   summary = decode<Summary>(reader.read(reader.count - 1))
   if summary.folder_count + summary.page_count >= reader.count { fail unusable.Unusable.damaged }

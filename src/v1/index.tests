@@ -1,3 +1,4 @@
+import io
 import system { FakeDisk }
 import ../drive { Drive }
 import ../fake_drive { FakeDrive }
@@ -7,7 +8,7 @@ import ../unusable
 
 with Fs, Disk, FileInfo, FileControl = FakeDisk.new(), Drive = FakeDrive()
 
-fn open_index() -> Index { Index(io.open("index")) }
+fn open_index() -> Index { Index(IndexFile(io.open("index"))) }
 
 test "a scan is read back as it was saved, wherever its pages end" {
   Drive.add(["a/", "a/empty/", "a/x", "a/y", "a/z", "b/", "b/c/", "b/c/x", "locked/", "x"])

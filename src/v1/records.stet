@@ -5,7 +5,7 @@
 // - the offset at which each record starts, and the one at which the last ends
 // - the number of records, followed by its CRC-32C
 import crc
-import io
+import ../index_files { IndexFile }
 import ../unusable
 
 internal const signature = "qfi index 1\n"
@@ -16,14 +16,14 @@ internal const trailer_number = -1  // for its checksum, so that no record can b
 internal fn checksum(number: Int, record: [u8]) -> u32 { crc.crc32c(u32.wrap(number), record) }
 
 // It keeps the file open, so it goes on reading the same records if they're replaced meanwhile.
-pub type Reader { file: io.File, offsets_start: Size, pub readonly count: Size }
+pub type Reader { file: IndexFile, offsets_start: Size, pub readonly count: Size }
 
-pub fn Reader.new(take file: io.File) -> Reader {
-  if file.read_exact(0, signature.size) != some(copy signature.bytes) {
+pub fn Reader.new(take file: IndexFile) -> Reader {
+  if file.opened.read_exact(0, signature.size) != some(copy signature.bytes) {
     fail unusable.Unusable.not_an_index
   }
 
-  trailer_start = file.size() - trailer_size
+  trailer_start = file.opened.size() - trailer_size
   count = size_at(read_checked(file, trailer_number, trailer_start, trailer_size), 0)
   offsets_start = Size.of(trailer_start - 8 * (count + 1)) else fail unusable.Unusable.damaged
   Reader { file, offsets_start, count }
@@ -40,7 +40,7 @@ pub fn Reader.read(self, number: Int) -> List<u8> {
 }
 
 // Reads bytes that end with a checksum, and returns them without it.
-fn read_checked(file: io.File, number: Int, at: Int, size: Int) -> List<u8> {
+fn read_checked(file: IndexFile, number: Int, at: Int, size: Int) -> List<u8> {
   require size >= 4
 
   var record = read_bytes(file, at, size)
@@ -50,8 +50,12 @@ fn read_checked(file: io.File, number: Int, at: Int, size: Int) -> List<u8> {
   record
 }
 
-fn read_bytes(file: io.File, at: Int, size: Int) -> List<u8> {
-  file.read_exact(at, size) else fail unusable.Unusable.damaged
+fn read_bytes(file: IndexFile, at: Int, size: Int) -> List<u8> {
+  if at < 0 { fail unusable.Unusable.damaged }
+
+  var bytes = List<u8>.filled(size, 0)
+  file.read(at, edit bytes)
+  bytes
 }
 
 fn size_at(bytes: [u8], at: Int) -> Size {

@@ -1,3 +1,4 @@
+import io
 import system { FakeDisk }
 import ./plain_save { save_records }
 import ../unusable
@@ -9,7 +10,7 @@ fn save_all(records: [List<u8>]) {
 }
 
 fn read_all() -> List<List<u8>> {
-  reader = Reader(io.open("file"))
+  reader = Reader(IndexFile(io.open("file")))
   List.filled_by(reader.count, number => reader.read(number))
 }
 
@@ -22,7 +23,7 @@ test "records are read back as they were saved" (records: List<List<u8>>) {
 
 test "a reader keeps to the file that it opened" {
   save_all(sample)
-  reader = Reader(io.open("file"))
+  reader = Reader(IndexFile(io.open("file")))
   save_all([])
   expect reader.read(3) == "three".bytes
   expect reader.read(each(-1, 4)) fails unusable.Unusable.damaged
