@@ -1199,3 +1199,14 @@ test "nor does a refresh save a mixture of the two" with scenarios {
     },
   )
 }
+
+test "leaving out every name keeps the index, unless it's rebuilt" with scenarios {
+  with_clients(() => {
+    command = "refresh index share --exclude Acme --exclude 'Acme Old' --exclude Birch"
+    result = run_command(command)
+    expect result.exit_code == 2 and result.stdout == "" and result.stderr.contains("kept")
+    expect found_by("budget 2024") == budgets
+    expect run_command("{command} --rebuild")
+      == printed("0 names in 1 folder: 1 listed, 0 reused, 0 skipped\n")
+  })
+}

@@ -1,3 +1,4 @@
+import file_details
 import io
 import random
 import system { FakeDisk }
@@ -6,13 +7,13 @@ import ./building { Weights }
 import ./drive { Drive }
 import ./fake_drive { FakeDrive }
 import ./folder_trees { NoSuchFolder }
+import ./index_files { IndexFile }
 import ./indexing { Sizes }
 import ./small_index { open_index, refresh_index }
 import ./v1/index as v1
 import ./v1/plain_save
 import ./v1/plain_scan
 import ./v1/searching as plain_searching
-import ./index_files { IndexFile }
 
 with Fs, Disk, FileInfo, FileControl = FakeDisk.new(), Drive = FakeDrive()
 
@@ -430,4 +431,20 @@ test "a refreshed index answers as a new one does, however it's cut up and whate
 
     io.save("index", kept)
   }
+}
+
+test "a search notices a copy that leaves the file's size and times as they were" {
+  _ = index_of(["budget"])
+  earlier = io.read("index")
+  io.remove("index")
+  _ = tasks.sleep(1m)
+  (index, request) = (index_of([]), Request(["budget"], 9))
+  (before, calls_before) =
+    (file_details.metadata_of(index.file.opened), FileInfo.stat_of.calls.size)
+  expect search(index, request).total == 1 and before.size == earlier.size
+
+  look_count = FileInfo.stat_of.calls.size - calls_before
+  io.open_to_write("index").write_at(0, earlier)
+  for _ in 0..look_count { FileInfo.stat_of.answer_next(:ok(before)) }
+  expect search(index, request) fails Unusable.damaged
 }
