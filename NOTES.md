@@ -1,9 +1,7 @@
 # Notes
 
 ## Open questions
-- Should a refresh go through if `--exclude` leaves out every name in FOLDER? For now rule 10 outranks the
-  ticket: if the old index has names, it's kept, even those to be left out, and the exit code is 2. A drive
-  that isn't mounted can leave a folder with nothing but clutter in it. `--rebuild` goes through.
+None.
 
 ## Rules that must always hold
 1. A search finds a name if, at the last refresh, it had at least one of my fragments in it, and each of the
@@ -23,7 +21,7 @@
    it. Words that were folded in another way are never believed.
 9. After `--rebuild`, nothing in the index comes from the old one.
 10. Without `--rebuild`, a refresh never replaces a folder's sound index that has names with an empty one
-    of the same folder.
+    of the same folder, even if it's empty because `--exclude` leaves out every name.
 11. Once a folder has been renamed or moved and the index refreshed, the names below it are found by where
     they are now, and never by where they were, even if their listings were reused.
 12. `--in`, `--files` and `--folders` only remove matches, and the rest keep their order. A search reads

@@ -97,9 +97,9 @@ that's interrupted may leave it there, and the next one removes it.
 
 If another index is written over this one during a search, as by `cp`, the search answers from one of them, or
 prints nothing, calls the index damaged and exits with 2. A refresh that's running may stop in the same way.
-Both go by the file's times, and a search also checks at its end that the same index is there. So one that's
-written over and put back within a single tick of the disk's clock can be missed. Replacing it by `mv` is safe,
-and stops no search.
+Both go by the file's times, and a search also checks at its end that the same index is there. So an index
+that's written over and put back within a single tick of the disk's clock can be missed. One from the first
+version is judged by its size and modification time alone. Replacing an index by `mv` stops no search.
 
 A refresh usually adds its changes to the end of the index, and rewrites the file when half of it
 would be waste. So the file can be twice the size of a new one, and its bytes can still hold names that
@@ -138,8 +138,8 @@ index of them takes 108 MB. `bench/day.py` makes such a tree, and times a workin
 
 | Job | Time | Memory |
 |-|-|-|
-| The first index | 1.3 s | 90 MB |
-| A rebuild, or a refresh that changes what's left out | 1.5 s | 90 MB |
+| The first index | 1.7 s | 95 MB |
+| A rebuild, or a refresh that changes what's left out | 1.9 s | 95 MB |
 | A refresh, with up to one folder in a hundred changed, with or without `--exclude` | 0.45 s | 30 to 55 MB |
 | A search for a rare fragment | 2 ms | 3 MB |
 | For a common one, such as `report` or `.pdf` | 3 to 7 ms | 4 MB |
@@ -157,7 +157,8 @@ it, so a search reads only the names that it prints. With several fragments or a
 where every folder is, and with `--files` or `--folders`, each name that matches. Where a search has to read
 every name, it does so for each fragment. Names are kept in segments that don't say where their folders
 are, so a refresh can keep most of those as they are. Nearly all of its time goes on opening each folder.
-That's slower thousands of levels down: a tree 10,000 deep takes about 9 s.
+That's slower thousands of levels down: a tree 10,000 deep takes about 9 s. A folder that has to be listed is
+read twice, once to learn of any error and once for the kinds of its names.
 
 ## How it's checked
 The proofs are about parts of qfi. These gaps are shared by them all:
@@ -165,7 +166,8 @@ The proofs are about parts of qfi. These gaps are shared by them all:
   and errors are read rightly, is only tested. So is which drives are trusted. Only ext4 and tmpfs were tried
   for real, and network drives only as fakes.
 - They suppose that the index reads back as it was written, and that nothing else writes over it meanwhile.
-  Reading it back is only tested. Each part has a checksum, which is checked whenever that part is read.
+  Reading it back is only tested, and so is noticing that another has been copied over it. Each part has a
+  checksum, which is checked whenever that part is read.
 - They don't say that a search or a refresh succeeds. That a sound index isn't called damaged is only tested.
 - Reading the command line is only tested.
 
@@ -208,7 +210,9 @@ words are never searched, and a refresh never keeps it.
   folder has gone.
 
 Only tested: that a new listing is saved with the right times for the rule, that a folder's whole path still
-led to it in its "confirmed" second, and that a private or missing folder is told from a failing drive.
+led to it in its "confirmed" second, that a refresh stops if FOLDER moves, and that a private or missing folder
+is told from a failing drive. So is that a listing which is cut short is never saved as whole. test/faults.py
+uses strace to fail each read of a real listing, and to delete the folder between them.
 
 **Checking every subfolder.** Proved: for each folder that a leg lists or reuses, it tries to open every
 subfolder in the listing, or passes that one on. Nothing that's passed on is lost, and a refresh's walk only
@@ -242,7 +246,8 @@ file, and opens only the index. When a refresh adds to an index in place:
 
 Only tested: that this, or replacing the whole file, leaves a usable index after a kill, a power cut or a
 failing disk, and beside a search or a second refresh. So is clearing out the names of a folder that has
-become private, and that a refresh which another overtakes prints no warning.
+become private, that a change to the index's mode, owner or group isn't undone, and that a refresh which
+another overtakes prints no warning.
 
 **Rebuilding.** Proved: `--rebuild` reuses none of the old listings, never adds to the old file, and has no old
 index to copy from as it writes the new one.

@@ -1,5 +1,7 @@
 # Reviews
 
+Bugs 1 to 4 and point 8 have since been fixed, and the owner has kept point 5 as it is. The rest are as described.
+
 ## 2027-01-07, second review, at 2cc852a
 This looked where the first review, below, didn't. Three more bugs were found, and each needs something else to
 happen while a refresh runs. The code is the same, so the first review's two bugs are still open.
