@@ -71,7 +71,7 @@ in the instant between that check and the rename isn't seen.
 - A refresh leaves a hard link to the old index as it was.
 - A search isn't stopped by damage to a part of the index that it doesn't need, or to just one of the
   header's two copies.
-- A search or a refresh that another index is copied over calls the index damaged, though the copy is sound.
+- If another index is copied over the one that's being read, it's called damaged, though the copy is sound.
   A `touch` during a search of a first-version index does the same.
 - Of two refreshes at once, the last to finish wins, and neither warns of it. One that a rebuild overtakes
   starts again from the rebuilt index.

@@ -96,7 +96,7 @@ Until then the new file has the old mode. It's a hidden one beside the index, `.
 that's interrupted may leave it there, and the next one removes it.
 
 If another index is written over this one during a search, as by `cp`, the search answers from one of them, or
-prints nothing, calls the index damaged and exits with 2. A refresh that's running may stop in the same way.
+prints no result and exits with 2. A refresh that's running may stop in the same way.
 Both go by the file's times, and a search also checks at its end that the same index is there. So an index
 that's written over and put back within a single tick of the disk's clock can be missed. One from the first
 version is judged by its size and modification time alone. Replacing an index by `mv` stops no search.
