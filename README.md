@@ -138,8 +138,8 @@ index of them takes 108 MB. `bench/day.py` makes such a tree, and times a workin
 
 | Job | Time | Memory |
 |-|-|-|
-| The first index | 1.7 s | 95 MB |
-| A rebuild, or a refresh that changes what's left out | 1.9 s | 95 MB |
+| The first index | 1.6 s | 95 MB |
+| A rebuild, or a refresh that changes what's left out | 1.8 s | 95 MB |
 | A refresh, with up to one folder in a hundred changed, with or without `--exclude` | 0.45 s | 30 to 55 MB |
 | A search for a rare fragment | 2 ms | 3 MB |
 | For a common one, such as `report` or `.pdf` | 3 to 7 ms | 4 MB |
@@ -157,8 +157,8 @@ it, so a search reads only the names that it prints. With several fragments or a
 where every folder is, and with `--files` or `--folders`, each name that matches. Where a search has to read
 every name, it does so for each fragment. Names are kept in segments that don't say where their folders
 are, so a refresh can keep most of those as they are. Nearly all of its time goes on opening each folder.
-That's slower thousands of levels down: a tree 10,000 deep takes about 9 s. A folder that has to be listed is
-read twice, once to learn of any error and once for the kinds of its names.
+That's slower thousands of levels down: a first index of a tree 10,000 deep takes about 12 s. A folder that has
+to be listed is read twice, once to learn of any error and once for the kinds of its names.
 
 ## How it's checked
 The proofs are about parts of qfi. These gaps are shared by them all:

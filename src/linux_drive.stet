@@ -200,12 +200,18 @@ fn entries_of(folder: OpenFile, is_top: Bool) -> List<unix.Entry> {
     }
   }
 
-  for name in all_names {
-    entries.push(unix.Entry { name: system.raw_name_bytes(name), kind: :unknown })
+  // Nearly always, the two have the same names.
+  entries.sort_by(entry => entry.name[..])
+  given_count = entries.size
+  for at, text in all_names {
+    name = system.raw_name_bytes(text)
+    if at >= given_count or entries[at].name != name {
+      entries.push(unix.Entry { name, kind: :unknown })
+    }
   }
 
-  // The sort is stable, so a name keeps its kind if that was given.
-  entries.sort_by(entry => entry.name[..])
+  // The sort is stable, so a name that's here twice keeps its kind if that was given.
+  if entries.size > given_count { entries.sort_by(entry => entry.name[..]) }
   entries.dedup_by(entry => entry.name[..])
   entries
 }
