@@ -4,38 +4,37 @@
 None.
 
 ## Rules that must always hold
-1. A search finds a name if, at the last refresh, it had at least one of my fragments in it, and each of the
-   others was in it or in the name of a folder between it and the top. It finds each once, and nothing else.
-   The order of the fragments never changes the answer.
-2. On a still tree, a refreshed index gives the same answers as a new one that leaves out the same names,
-   apart from their times. It makes no difference what earlier refreshes left out.
-3. A folder that changed within the same clock tick as its last listing is always listed again. A tick is
-   3 seconds: a change gets a time that's at most that far behind the drive's clock, and neither that clock
-   nor ours is reset between a change and the listings that follow it. A server's is never compared with ours.
-4. Every subfolder that isn't left out is checked, even if its parent hasn't changed.
+1. A search goes by the tree as the last refresh found it, less the names that it was told to leave out and all
+   below them. It finds a name if at least one fragment is in it, and each of the others is in it or in the name
+   of a folder between it and the top. It finds each once, and nothing else. So the names in a branch that has
+   moved are never found by where they were. A refresh that keeps the old index doesn't count as the last.
+2. The order of the fragments never changes the answer. `--in`, `--files` and `--folders` only remove matches,
+   and the rest keep their order.
+3. A search reads only the index, and all that it prints comes from one version of it.
+4. Folding drops and merges just what README.md lists, so typing a name without those characters finds it.
+   Words that were folded in another way are never believed.
 5. A result never says that it was confirmed later than it really was.
-6. No name can control my terminal, fake a line of results or be printed as another name's bytes.
-7. A refresh changes nothing but the index and its temporary copy. If it fails or is killed, the old
-   index still works, and a damaged index is reported and never believed.
-8. Folding drops and merges just what README.md lists, so typing a name without those characters finds
-   it. Words that were folded in another way are never believed.
-9. After `--rebuild`, nothing in the index comes from the old one.
-10. Without `--rebuild`, a refresh never replaces a folder's sound index that has names with an empty one
-    of the same folder, even if it's empty because `--exclude` leaves out every name.
-11. Once a folder has been renamed or moved and the index refreshed, the names below it are found by where
-    they are now, and never by where they were, even if their listings were reused.
-12. `--in`, `--files` and `--folders` only remove matches, and the rest keep their order. A search reads
-    only the index, so it works while the drive is away.
-13. No search finds a name that the last refresh was told to leave out, or anything below it. A refresh that
-    fails and keeps the old index doesn't count as the last.
-14. A refresh never opens a folder that it leaves out, since opening a snapshot makes the server mount it.
-15. A listing that's known to have been cut short is never saved as whole, or reused.
-16. The index keeps the mode and group that it has when it's replaced.
-17. All that a search prints comes from one version of the index.
+6. No name can control the terminal, fake a line of results or be printed as another name's bytes.
+7. On a still tree, a refreshed index gives the same answers as a new one that leaves out the same names, apart
+   from their times.
+8. A refresh checks every subfolder, even if its parent hasn't changed, except those that it leaves out. It never
+   opens one of those, since opening a snapshot makes the server mount it.
+9. A listing that's known to have been cut short is never saved as whole, or reused.
+10. A folder that changed within the same clock tick as its last listing is always listed again. A tick is
+    3 seconds: a change gets a time that's at most that far behind the drive's clock, and neither that clock
+    nor ours is reset between a change and the listings that follow it. A server's is never compared with ours.
+11. A refresh changes nothing but the index and its temporary copy. If it fails or is killed, the old index
+    still works.
+12. A damaged index is reported and never believed.
+13. These hold whenever the index is replaced:
+    - After `--rebuild`, nothing in the index comes from the old one.
+    - Without `--rebuild`, a folder's sound index that has names never gives way to an empty one of the same
+      folder, even if it's empty because `--exclude` leaves out every name.
+    - The index keeps the mode and group that it has.
 
-Rules 9, 10 and 16 have one limit, since refreshes don't wait for one another. They're checked against the index
-that's there once the new file has been written and synced. A second run that replaces it, or a `chmod`,
-in the instant between that check and the rename isn't seen.
+    They have one limit, since refreshes don't wait for one another. They're checked against the index that's
+    there once the new file has been written and synced. A second run that replaces it, or a `chmod`, in the
+    instant between that check and the rename isn't seen.
 
 ## Other rules
 - The names below a folder that can no longer be read are dropped, and the refresh says so.
