@@ -1,13 +1,18 @@
 // These tests run the real main on a simulated machine.
-import file_details
 import server/scenarios {
   CommandResult, check_all_or_nothing, check_concurrent, main_host, read_file, read_file_bytes,
   remove_file, run_command, wait, write_file,
 }
 import sim
 import system { FakeDisk }
+import ./commands/disk {
+  Access, add_long_names, among_chunks, copy_over_index, cut_index_short, deny,
+  has_whole_temporary_file, index_access, index_bytes, make_link, rename, set_index_access,
+  unmount_share,
+}
 import ./drive { Drive }
 import ./fake_drive { FakeDrive }
+import ./headers { header_at, signature }
 import ./v1/plain_save
 import ./v1/plain_scan
 
@@ -47,7 +52,7 @@ test "a refresh makes an index, and then lists only what has changed" with scena
 test "a folder that can't be read is reported, even if its old listing is good" with scenarios {
   with_share(() => {
     expect run_refresh() == printed(all_listed)
-    main_host().edit_disk(disk => disk.denied = ["share/2026/plans"])
+    deny(["share/2026/plans"])
     expect run_refresh() == CommandResult {
       exit_code: 1,
       stdout: "4 names in 2 folders: 0 listed, 2 reused, 1 skipped\n",
@@ -69,7 +74,7 @@ test "a file that isn't an index is left alone, unless it's empty" with scenario
 test "a damaged index is made again" with scenarios {
   with_share(() => {
     _ = run_refresh()
-    write_file("index", (read_file_bytes("index") else [])[..100])
+    cut_index_short()
     expect run_command("refresh index share {each("", "--rebuild")}") == CommandResult {
       stdout: all_listed,
       stderr: "qfi: the index is damaged, so every folder will be listed\n",
@@ -89,7 +94,7 @@ test "a refresh that can't start leaves the index as it was" with scenarios {
 
 test "without a table of mounts, nothing is reused" with scenarios {
   with_share(() => {
-    main_host().edit_disk(disk => disk.denied = ["/proc/self/mountinfo"])
+    deny(["/proc/self/mountinfo"])
     for _ in 0..3 {
       expect run_refresh() == CommandResult {
         stdout: all_listed,
@@ -146,7 +151,7 @@ test "an index in the first layout can be searched and refreshed" with scenarios
 
 test "a search that finds nothing says how far to trust that" with scenarios {
   with_share(() => {
-    main_host().edit_disk(disk => disk.denied = ["share/2026"])
+    deny(["share/2026"])
     _ = run_refresh()
     expect run_search("budget") == CommandResult {
       exit_code: 1,
@@ -276,7 +281,7 @@ test "--in has to name the top or a folder in the index, byte for byte" with sce
 
 test "--in accepts a folder that was skipped, and says that names may be missing" with scenarios {
   with_clients(() => {
-    main_host().edit_disk(disk => disk.denied = ["share/Acme"])
+    deny(["share/Acme"])
     _ = run_refresh()
     expect run_search("budget --in share/Acme") == CommandResult {
       exit_code: 1,
@@ -376,7 +381,7 @@ test "a character that nobody can see doesn't hide a name" with scenarios {
 test "odd bytes are escaped in results and in warnings" with scenarios {
   with_share(() => {
     write_file("share/odd\n\u{1b}[2J/x", "")
-    main_host().edit_disk(disk => disk.denied = ["share/odd\n\u{1b}[2J"])
+    deny(["share/odd\n\u{1b}[2J"])
     expect run_refresh().stderr
       == `qfi: skipped /here/share/odd\x0a\x1b[2J/: access is denied` + "\n"
     expect run_search("odd").stdout
@@ -391,19 +396,13 @@ test "a search refuses bad arguments and bad indexes" with scenarios {
     _ = run_refresh()
     expect run_search("''").exit_code == 2
     expect run_search("plan -n 0").exit_code == 2
-    write_file("index", (read_file_bytes("index") else [])[..100])
+    cut_index_short()
     expect run_search("plan") == failed("index: the index is damaged")
   })
 }
 
 test "an index that's inside the tree doesn't find its own temporary file" with scenarios {
   with_share(() => expect run_command("refresh share/index share") == printed(all_listed))
-}
-
-fn make_link(target: Path, at: Path) {
-  main_host().edit_disk(disk => with Fs, Disk, FileInfo, FileControl = edit disk {
-    file_details.make_symlink(target, at) catch e { panic("{e}") }
-  })
 }
 
 test "nor does one that's made through a link into the tree" with scenarios {
@@ -463,10 +462,7 @@ fn with_any_stale_index(scene: fn()) {
   if each(false, true) { return with_stale_index(scene) }
 
   with_share(() => {
-    for number in 0..20 {
-      write_file("share/2026/plans/{number} {"long".repeat(20)}", "")
-    }
-
+    add_long_names("share/2026/plans", 20)
     wait(1m)
     _ = run_refresh()
     write_file("share/2026/new plan", "")
@@ -477,22 +473,22 @@ fn with_any_stale_index(scene: fn()) {
 
 test "a refresh adds to an index that's mostly still good" with scenarios {
   with_any_stale_index(() => {
-    before = read_file_bytes("index") else []
+    before = index_bytes()
     _ = run_refresh()
-    is_added_to = (read_file_bytes("index") else []).contains(before[100..])
+    is_added_to = index_bytes().contains(before[among_chunks..])
     expect is_added_to == (run_search("long").exit_code == 0)
   })
 }
 
 test "an index that's narrowed to a subfolder keeps none of the other names" with scenarios {
   with_share(() => {
-    for number in 0..20 { write_file("share/2026/{number} {"long".repeat(20)}", "") }
+    add_long_names("share/2026", 20)
     write_file("share/secret", "")
     wait(1m)
     _ = run_refresh()
-    expect read_file_bytes("index")?.contains("secret") == true
+    expect index_bytes().contains("secret")
     expect run_command("refresh index share/2026").exit_code == 0
-    expect read_file_bytes("index")?.contains("secret") == false
+    expect not index_bytes().contains("secret")
   })
 }
 
@@ -505,17 +501,14 @@ const rebuild = "refresh index share --rebuild"
 // The name "secret" has gone from the share and from searches, but not from the index's bytes.
 fn with_gone_name(after_rebuild: Bool = false, scene: fn()) {
   with_share(() => {
-    for number in 0..40 {
-      write_file("share/2026/plans/{number} {"long".repeat(20)}", "")
-    }
-
+    add_long_names("share/2026/plans", 40)
     write_file("share/secret", "")
     wait(1m)
     _ = if after_rebuild { run_command(rebuild) } else { run_refresh() }
     remove_file("share/secret")
     wait(1m)
     _ = run_refresh()
-    expect found("secret") == [] and read_file_bytes("index")?.contains("secret") == true
+    expect found("secret") == [] and index_bytes().contains("secret")
     wait(1m)  // The fake disk dates a removal by when it's first seen.
     scene()
   })
@@ -524,7 +517,7 @@ fn with_gone_name(after_rebuild: Bool = false, scene: fn()) {
 test "a rebuild lists every folder, and leaves no name that has gone in the file" with scenarios {
   with_gone_name(() => {
     expect run_command(rebuild) == printed("45 names in 3 folders: 3 listed, 0 reused, 0 skipped\n")
-    expect read_file_bytes("index")?.contains("secret") == false
+    expect not index_bytes().contains("secret")
     expect found("budget") == ["2026/Budget.xlsx"]
     expect run_refresh() == printed("45 names in 3 folders: 0 listed, 3 reused, 0 skipped\n")
   })
@@ -532,14 +525,6 @@ test "a rebuild lists every folder, and leaves no name that has gone in the file
 
 test "a rebuild needs no index to start from" with scenarios {
   with_share(() => expect run_command("{rebuild} --keep-going") == printed(all_listed))
-}
-
-// Leaves an empty folder in the share's place, and the share at "away".
-fn unmount_share() {
-  main_host().edit_disk(disk => with Fs, Disk, FileInfo, FileControl = edit disk {
-    if Fs.rename(:path("share"), :path("away")) is :failed(reason) { panic("{reason}") }
-    Fs.folders["share"] = true
-  })
 }
 
 fn refused_as_empty(folder: Str) -> CommandResult {
@@ -582,11 +567,11 @@ fn with_unmounted_share(old_index: OldIndex, scene: fn()) {
     if old_index is :new { _ = run_command(rebuild) }
     if old_index is :of_subfolder { _ = run_command("refresh index share/2026") }
     unmount_share()
-    var saved = read_file_bytes("index") else panic("a refresh saved it")
+    var saved = index_bytes()
     match old_index {
       :new | :added_to | :of_subfolder => {}
       :one_header_torn | :damaged => {
-        saved[if old_index is :damaged { 100 } else { 12 }] ^= 1
+        saved[if old_index is :damaged { among_chunks } else { header_at }] ^= 1
         write_file("index", saved)
       }
       :v1 | :v1_of_other | :v1_of_empty => write_file("index", v1)
@@ -646,13 +631,6 @@ fn at_each_pause(
   }
 }
 
-// Its header is filled in last.
-fn has_whole_temporary_file() -> Bool {
-  main_host().edit_disk(disk => {
-    disk.files.any((path, saved) => path.ends_with(".saving~") and (saved.le64(12) else 0) > 0)
-  })
-}
-
 test "nor does it replace names that another refresh saved while it scanned" with scenarios {
   old_index = each(OldIndex.missing, :of_empty_share, :of_subfolder)
   at_each_pause(
@@ -704,39 +682,20 @@ test "a refresh that a rebuild overtakes doesn't bring the old index back" with 
     },
     (result, was_written) => {
       expect result.exit_code == 0 and result.stderr == "" and result.stdout.lines().size == 1
-      expect was_written or read_file_bytes("index")?.contains("secret") == false
+      expect was_written or not index_bytes().contains("secret")
     },
   )
-}
-
-fn set_access(access: (Int, Int, Int)) {
-  (mode, user, group) = access
-  main_host().edit_disk(disk => with Fs, Disk, FileInfo, FileControl = edit disk {
-    {
-      file_details.chown("index", user, group)
-      file_details.chmod("index", mode)
-    } catch e {
-      panic("{e}")
-    }
-  })
-}
-
-fn index_access() -> (Int, Int, Int)? {
-  main_host().edit_disk(disk => with Fs, Disk, FileInfo, FileControl = edit disk {
-    :ok(found) = FileInfo.stat(:path("index"), true) else return none
-    some((found.mode, found.user, found.group))
-  })
 }
 
 fn with_shared_index(is_added_to: Bool, scene: fn()) {
   if is_added_to {
     with_gone_name(() => {
-      set_access((0o644, 0, 0))
+      set_index_access(Access { mode: 0o644 })
       scene()
     })
   } else {
     with_stale_index(() => {
-      set_access((0o644, 0, 0))
+      set_index_access(Access { mode: 0o644 })
       scene()
     })
   }
@@ -747,12 +706,17 @@ test "whenever its mode, owner or group changes, the index keeps that, but for t
   set_time_limit(120s)
   (option, is_added_to) =
     each(("", true), ("", false), ("--rebuild", false), ("--exclude plans", false))
-  wanted = each((0o600, 0, 0), (0o664, 0, 0), (0o644, 7, 0), (0o644, 0, 7))
+  wanted = each(
+    Access { mode: 0o600 },
+    Access { mode: 0o664 },
+    Access { mode: 0o644, user: 7 },
+    Access { mode: 0o644, group: 7 },
+  )
   var undone_count = 0
   at_each_pause(
     "refresh index share {option}",
     scene => with_shared_index(is_added_to, scene),
-    () => set_access(wanted),
+    () => set_index_access(wanted),
     (result, was_written) => {
       expect result.exit_code == 0 and result.stderr == "" and result.stdout.lines().size == 1
       if index_access() != wanted {
@@ -789,9 +753,8 @@ test "a damaged byte never changes an answer, and a refresh mends it" (position:
     _ = run_refresh()
     searches = ["plan", "plan 2026 --in share/2026 --files"]
     expected = searches.map(arguments => run_search(arguments))
-    var saved = read_file_bytes("index") else panic("the refresh saved it")
-    signature_size = 12
-    saved[signature_size + Int(position) % (saved.size - signature_size)] ^= flip
+    var saved = index_bytes()
+    saved[signature.size + Int(position) % (saved.size - signature.size)] ^= flip
     write_file("index", saved)
 
     for at, arguments in searches {
@@ -868,9 +831,9 @@ test "--exclude leaves out names at any depth, and all that's below them" with s
 
 test "what's newly left out doesn't linger in the index's bytes" with scenarios {
   with_gone_name(() => {
-    expect read_file_bytes("index")?.contains("Budget") == true
+    expect index_bytes().contains("Budget")
     expect run_command("refresh index share --exclude 2026").exit_code == 0
-    for name in ["Budget", "secret"] { expect read_file_bytes("index")?.contains(name) == false }
+    for name in ["Budget", "secret"] { expect not index_bytes().contains(name) }
   })
 }
 
@@ -906,7 +869,7 @@ test "a NAME that's empty or has a slash is refused, and no index is touched" wi
 
 test "a private folder that's left out isn't skipped or warned of" with scenarios {
   with_clutter(() => {
-    main_host().edit_disk(disk => disk.denied = ["share/.snapshot", "share/Acme/.snapshot"])
+    deny(["share/.snapshot", "share/Acme/.snapshot"])
     expect run_command(nightly) == printed(tidy_listed) and run_search("lost") == no_match
   })
 }
@@ -1008,7 +971,7 @@ test "whatever was left out before, a refresh opens and indexes just what it's t
           file_paths.push_unique("{branch}/{spot.path}")
         }
         :move_branch => {
-          rename_folder("share/{branch}", "share/{branch}x")
+          rename("share/{branch}", "share/{branch}x")
           file_paths = file_paths.map(path => path.replace(branch, "{branch}x"))
           branch.add("x")
         }
@@ -1032,22 +995,16 @@ test "whatever was left out before, a refresh opens and indexes just what it's t
   })
 }
 
-fn rename_folder(from: Path, to: Path) {
-  main_host().edit_disk(disk => with Fs, Disk, FileInfo, FileControl = edit disk {
-    if Fs.rename(:path(from), :path(to)) is :failed(reason) { panic("{reason}") }
-  })
-}
-
 type Upheaval = renamed | replaced | parent_renamed | parent_replaced | link_redirected
 
 // Afterward, "door" no longer leads to the folder that it did.
 fn cause(upheaval: Upheaval) {
   match upheaval {
-    :renamed | :replaced => rename_folder("up/share", "up/old")
-    :parent_renamed | :parent_replaced => rename_folder("up", "old")
+    :renamed | :replaced => rename("up/share", "up/old")
+    :parent_renamed | :parent_replaced => rename("up", "old")
     :link_redirected => {
       make_link("other", at: "new_door")
-      rename_folder("new_door", "door")
+      rename("new_door", "door")
     }
   }
 
@@ -1075,7 +1032,7 @@ test "whenever FOLDER's path stops leading to it, no result is dated later" with
       scene()
     }),
     () => {
-      write_file("before", read_file_bytes("index") else [])
+      write_file("before", index_bytes())
       cause(upheaval)
       wait(2s)
     },
@@ -1130,21 +1087,13 @@ test "two refreshes at once that leave out different names never mix their listi
   )
 }
 
-// Writes over the file itself, as `cp` does.
-fn copy_over_index(contents: [u8]) {
-  main_host().edit_disk(disk => with Fs, Disk, FileInfo, FileControl = edit disk {
-    :ok(file) = Disk.open(:path("index"), :write, :private) else panic("the test saved it")
-    expect Disk.resize(file, 0) is :done and Disk.write_at(file, 0, contents) is :done
-  })
-}
-
 // Leaves the first of two indexes in place, and the second as "twin". They have the same size, and
 // two files have swapped folders. The other names are enough for a refresh to add to the file.
 fn with_twins(are_v1: Bool, scene: fn()) {
   pairs = [["Acme/budget.xlsx", "Birch/letter.docx"], ["Acme/letter.docx", "Birch/budget.xlsx"]]
   v1_twins = pairs.map(pair => v1_index("/here/share/", ["Acme/", "Birch/", pair[0], pair[1]]))
   scenarios.run(main, autostart: false, files: [files[3]], () => {
-    for number in 0..20 { write_file("share/Cedar/{number} {"long".repeat(20)}", "") }
+    add_long_names("share/Cedar", 20)
     for at, name in ["twin", "index"] {
       for path in pairs[at] { remove_file("share/{path}") }
       for path in pairs[1 - at] { write_file("share/{path}", "") }
