@@ -3,45 +3,35 @@ import server/scenarios {
   CommandResult, check_all_or_nothing, check_concurrent, main_host, read_file, read_file_bytes,
   remove_file, run_command, wait, write_file,
 }
-import sim
-import system { FakeDisk }
 import ./commands/disk {
   Access, add_long_names, among_chunks, copy_over_index, cut_index_short, deny,
   has_whole_temporary_file, index_access, index_bytes, make_link, rename, set_index_access,
   unmount_share,
 }
-import ./drive { Drive }
-import ./fake_drive { FakeDrive }
+import ./commands/pausing { at_each_pause }
+import ./commands/running {
+  damaged, failed, found, found_by, no_match, no_such_folder, printed, rebuild, run_refresh,
+  run_search,
+}
+import ./commands/scenes {
+  all_listed, budgets, small_share, v1_index, with_gone_name, with_indexed_clients,
+  with_stale_index,
+}
 import ./headers { header_at, signature }
-import ./v1/plain_save
-import ./v1/plain_scan
 
-const files: [(Str, [u8])] = [
-  ("share/plan.txt", "mine"),
-  ("share/2026/Budget.xlsx", ""),
-  ("share/2026/plans/old plan.txt", ""),
-  ("/proc/self/mountinfo", "1 1 0:1 / / rw - ext4 /dev/vda rw\n"),
-]
+const mount_table: (Str, [u8]) = ("/proc/self/mountinfo", "1 1 0:1 / / rw - ext4 /dev/vda rw\n")
 
-fn with_share(scene: fn()) {
-  scenarios.run(main, autostart: false, files: files, () => {
+// Runs a scene on a machine that has these files, on a drive whose listings can be reused. They've
+// been still for a minute by then, and the time is 2027-03-01T09:01:00Z.
+pub fn with_files(files: [(Str, [u8])], scene: fn()) {
+  scenarios.run(main, autostart: false, files: files + [mount_table], () => {
     wait(1m)
     scene()
   })
 }
 
-fn run_refresh() -> CommandResult { run_command("refresh index share") }
-
-fn printed(text: Str) -> CommandResult { CommandResult { stdout: text } }
-
-fn failed(message: Str) -> CommandResult {
-  CommandResult { exit_code: 2, stderr: "qfi: {message}\n" }
-}
-
-const all_listed = "5 names in 3 folders: 3 listed, 0 reused, 0 skipped\n"
-
 test "a refresh makes an index, and then lists only what has changed" with scenarios {
-  with_share(() => {
+  with_files(small_share, () => {
     expect run_refresh() == printed(all_listed)
     expect run_refresh() == printed("5 names in 3 folders: 0 listed, 3 reused, 0 skipped\n")
     write_file("share/2026/plans/new", "")
@@ -50,7 +40,7 @@ test "a refresh makes an index, and then lists only what has changed" with scena
 }
 
 test "a folder that can't be read is reported, even if its old listing is good" with scenarios {
-  with_share(() => {
+  with_files(small_share, () => {
     expect run_refresh() == printed(all_listed)
     deny(["share/2026/plans"])
     expect run_refresh() == CommandResult {
@@ -62,7 +52,7 @@ test "a folder that can't be read is reported, even if its old listing is good" 
 }
 
 test "a file that isn't an index is left alone, unless it's empty" with scenarios {
-  with_share(() => {
+  with_files(small_share, () => {
     expect run_command("refresh share/plan.txt share {each("", "--rebuild")}")
       == failed("share/plan.txt: it isn't an index")
     expect read_file("share/plan.txt") == "mine"
@@ -72,7 +62,7 @@ test "a file that isn't an index is left alone, unless it's empty" with scenario
 }
 
 test "a damaged index is made again" with scenarios {
-  with_share(() => {
+  with_files(small_share, () => {
     _ = run_refresh()
     cut_index_short()
     expect run_command("refresh index share {each("", "--rebuild")}") == CommandResult {
@@ -83,7 +73,7 @@ test "a damaged index is made again" with scenarios {
 }
 
 test "a refresh that can't start leaves the index as it was" with scenarios {
-  with_share(() => {
+  with_files(small_share, () => {
     _ = run_refresh()
     before = read_file_bytes("index")
     expect run_command("refresh index gone") == failed(`"gone": no such file or folder`)
@@ -93,7 +83,7 @@ test "a refresh that can't start leaves the index as it was" with scenarios {
 }
 
 test "without a table of mounts, nothing is reused" with scenarios {
-  with_share(() => {
+  with_files(small_share, () => {
     deny(["/proc/self/mountinfo"])
     for _ in 0..3 {
       expect run_refresh() == CommandResult {
@@ -106,10 +96,8 @@ test "without a table of mounts, nothing is reused" with scenarios {
   })
 }
 
-fn run_search(arguments: Str) -> CommandResult { run_command("search index {arguments}") }
-
 test "a search prints ranked paths, and when each was confirmed" with scenarios {
-  with_share(() => {
+  with_files(small_share, () => {
     _ = run_refresh()
     wait(1h)
     expect run_search("PLAN") == printed("""
@@ -127,19 +115,9 @@ test "a search prints ranked paths, and when each was confirmed" with scenarios 
   })
 }
 
-fn v1_index(top: Str = "/top/", paths: [Str] = ["old/", "old/plan"]) -> List<u8> {
-  with Fs, Disk, FileInfo, FileControl = FakeDisk.new(), Drive = FakeDrive() {
-    Drive.add(paths)
-    var scan = plain_scan.scan([])
-    for edit folder in scan.folders { folder.confirmed_at = Moment.epoch() }
-    plain_save.save("index", top, scan)
-    io.read("index")
-  }
-}
-
 test "an index in the first layout can be searched and refreshed" with scenarios {
   old_index = v1_index()
-  with_share(() => {
+  with_files(small_share, () => {
     write_file("index", old_index)
     expect run_search("plan") == printed("1970-01-01T00:00:00Z\t/top/old/plan\n")
     expect run_search("plan old --in /top --files") == run_search("plan")
@@ -150,7 +128,7 @@ test "an index in the first layout can be searched and refreshed" with scenarios
 }
 
 test "a search that finds nothing says how far to trust that" with scenarios {
-  with_share(() => {
+  with_files(small_share, () => {
     deny(["share/2026"])
     _ = run_refresh()
     expect run_search("budget") == CommandResult {
@@ -161,45 +139,8 @@ test "a search that finds nothing says how far to trust that" with scenarios {
   })
 }
 
-// Returns the paths below the share that a search prints.
-fn found_by(arguments: Str, index: Str = "index") -> List<Text> {
-  lines = run_command("search {index} {arguments}").stdout.lines()
-  lines.map(line => Text(line.cut_text("/here/share/").1 else line))
-}
-
-fn found(fragment: Str, index: Str = "index") -> List<Text> { found_by("'{fragment}'", index) }
-
-const no_match = CommandResult {
-  exit_code: 1,
-  stderr: "qfi: no name matched as of 2027-03-01T09:01:00Z\n",
-}
-
-const client_files: [(Str, [u8])] = [
-  ("share/Acme/2024/budget.xlsx", ""),
-  ("share/Acme/2024/notes.txt", ""),
-  ("share/Acme/budget_2024.xlsx", ""),
-  ("share/Acme Old/2024 Budget.xlsx", ""),
-  ("share/Birch/budget2024.xlsx", ""),
-  ("/proc/self/mountinfo", "1 1 0:1 / / rw - ext4 /dev/vda rw\n"),
-]
-
-fn with_clients(scene: fn()) {
-  scenarios.run(main, autostart: false, files: client_files, () => {
-    wait(1m)
-    expect run_refresh() == printed("9 names in 5 folders: 5 listed, 0 reused, 0 skipped\n")
-    scene()
-  })
-}
-
-const budgets: List<Text> = [
-  "Acme/budget_2024.xlsx",
-  "Acme Old/2024 Budget.xlsx",
-  "Birch/budget2024.xlsx",
-  "Acme/2024/budget.xlsx",
-]
-
 test "a search takes several words, of which some may be a folder's" with scenarios {
-  with_clients(() => {
+  with_indexed_clients(() => {
     for arguments in ["budget 2024", "2024 budget", "2024 BUDGET -n 4 budget"] {
       expect found_by(arguments) == budgets
     }
@@ -220,7 +161,7 @@ test "a search takes several words, of which some may be a folder's" with scenar
 }
 
 test "--folders keeps only folders, and --files all the rest" with scenarios {
-  with_clients(() => {
+  with_indexed_clients(() => {
     make_link("Acme", at: "share/link 2024")
     _ = run_refresh()
     expect found_by("2024 --folders") == ["Acme/2024/"]
@@ -237,7 +178,7 @@ test "--folders keeps only folders, and --files all the rest" with scenarios {
 }
 
 test "--in keeps only the names below a folder, whether or not the drive is there" with scenarios {
-  with_clients(() => {
+  with_indexed_clients(() => {
     if each(false, true) { unmount_share() }
     for folder in ["share/Acme", "/here/share/Acme/", "../../here/share/none/.././Acme"] {
       expect found_by("budget 2024 --in {folder}") == [budgets[0], budgets[3]]
@@ -258,10 +199,8 @@ test "--in keeps only the names below a folder, whether or not the drive is ther
   })
 }
 
-fn no_such_folder(path: Str) -> CommandResult { failed("{path}: the index has no such folder") }
-
 test "--in has to name the top or a folder in the index, byte for byte" with scenarios {
-  with_clients(() => {
+  with_indexed_clients(() => {
     make_link("Acme", at: "share/link")
     _ = run_refresh()
     fragment = each("budget", "absent")
@@ -280,7 +219,7 @@ test "--in has to name the top or a folder in the index, byte for byte" with sce
 }
 
 test "--in accepts a folder that was skipped, and says that names may be missing" with scenarios {
-  with_clients(() => {
+  with_indexed_clients(() => {
     deny(["share/Acme"])
     _ = run_refresh()
     expect run_search("budget --in share/Acme") == CommandResult {
@@ -295,7 +234,7 @@ test "--in accepts a folder that was skipped, and says that names may be missing
 const second_in = failed("--in can only be given once (see --help)")
 
 test "a second --in is refused" with scenarios {
-  with_clients(() => {
+  with_indexed_clients(() => {
     for arguments in [
       "budget --in share/Birch --in share/Acme",
       "--in share/Acme budget --files --in=share/Birch",
@@ -324,7 +263,7 @@ test "wherever they come, each option counts as it would alone, or the search is
 ) with scenarios {
   (front, back) = (before?.words else "", after.filter_map(it => it?.words).join(" "))
   given = [before, after[0], after[1], after[2]].filter_map(it => it)
-  with_clients(() => {
+  with_indexed_clients(() => {
     if given.count(it => it.is_in) > 1 {
       expect run_search("{front} 2024 {back}") == second_in
     } else {
@@ -335,7 +274,7 @@ test "wherever they come, each option counts as it would alone, or the search is
 }
 
 test "an empty fragment is refused wherever it comes, and so is having none" with scenarios {
-  with_clients(() => {
+  with_indexed_clients(() => {
     for arguments in ["budget ''", "'' budget", "budget '' 2024", "budget -- ''"] {
       result = run_search(arguments)
       expect result.exit_code == 2 and result.stdout == "" and result.stderr.contains("empty")
@@ -346,7 +285,7 @@ test "an empty fragment is refused wherever it comes, and so is having none" wit
 }
 
 test "an accent alone finds just the names that have it" with scenarios {
-  with_share(() => {
+  with_files(small_share, () => {
     write_file("share/cafe\u{301}", "")
     _ = run_refresh()
     expect found("\u{301}") == ["cafe\u{301}"]
@@ -355,7 +294,7 @@ test "an accent alone finds just the names that have it" with scenarios {
 }
 
 test "a character that nobody can see doesn't hide a name" with scenarios {
-  with_share(() => {
+  with_files(small_share, () => {
     for name in [
       "Screenshot \u{200e}07.\u{200e}01.\u{200e}2027.png",
       "Jahres\u{ad}bericht.pdf",
@@ -379,7 +318,7 @@ test "a character that nobody can see doesn't hide a name" with scenarios {
 }
 
 test "odd bytes are escaped in results and in warnings" with scenarios {
-  with_share(() => {
+  with_files(small_share, () => {
     write_file("share/odd\n\u{1b}[2J/x", "")
     deny(["share/odd\n\u{1b}[2J"])
     expect run_refresh().stderr
@@ -390,23 +329,26 @@ test "odd bytes are escaped in results and in warnings" with scenarios {
 }
 
 test "a search refuses bad arguments and bad indexes" with scenarios {
-  with_share(() => {
+  with_files(small_share, () => {
     expect run_search("plan") == failed(`"./index": no such file or folder`)
     expect run_command("search share/plan.txt x") == failed("share/plan.txt: it isn't an index")
     _ = run_refresh()
     expect run_search("''").exit_code == 2
     expect run_search("plan -n 0").exit_code == 2
     cut_index_short()
-    expect run_search("plan") == failed("index: the index is damaged")
+    expect run_search("plan") == damaged
   })
 }
 
 test "an index that's inside the tree doesn't find its own temporary file" with scenarios {
-  with_share(() => expect run_command("refresh share/index share") == printed(all_listed))
+  with_files(
+    small_share,
+    () => expect run_command("refresh share/index share") == printed(all_listed),
+  )
 }
 
 test "nor does one that's made through a link into the tree" with scenarios {
-  with_share(() => {
+  with_files(small_share, () => {
     make_link("share/index", at: "index")
     expect run_refresh() == printed(all_listed)
   })
@@ -416,7 +358,7 @@ test "however the index and the tree are named, a refresh finds just what was th
     with scenarios {
   index = each("share/index", "share/2026/../index", "door/index", "link", "link_to_link")
   (top, old_contents) = (each("share", "door"), each(none, some(""), some("qfi index 2\n")))
-  with_share(() => {
+  with_files(small_share, () => {
     make_link("share", at: "door")
     make_link("share/index", at: "link")
     make_link("link", at: "link_to_link")
@@ -443,45 +385,23 @@ test "however the index and the tree are named, a refresh finds just what was th
 }
 
 test "whatever stops a first refresh, there's a whole index or none" with scenarios {
-  with_share(() => check_all_or_nothing("refresh index share", reads: probes))
+  with_files(small_share, () => check_all_or_nothing("refresh index share", reads: probes))
 }
 
 const probes: List<Text> = ["search index plan", "search index new"]
 
-fn with_stale_index(scene: fn()) {
-  with_share(() => {
-    _ = run_refresh()
-    write_file("share/2026/new plan", "")
-    wait(1m)
-    scene()
-  })
-}
-
-// A refresh adds to an index that's mostly still good, and replaces any other.
-fn with_any_stale_index(scene: fn()) {
-  if each(false, true) { return with_stale_index(scene) }
-
-  with_share(() => {
-    add_long_names("share/2026/plans", 20)
-    wait(1m)
-    _ = run_refresh()
-    write_file("share/2026/new plan", "")
-    wait(1m)
-    scene()
-  })
-}
-
 test "a refresh adds to an index that's mostly still good" with scenarios {
-  with_any_stale_index(() => {
+  is_mostly_good = each(false, true)
+  with_stale_index(is_mostly_good, () => {
     before = index_bytes()
     _ = run_refresh()
     is_added_to = index_bytes().contains(before[among_chunks..])
-    expect is_added_to == (run_search("long").exit_code == 0)
+    expect is_added_to == is_mostly_good and (run_search("long").exit_code == 0) == is_mostly_good
   })
 }
 
 test "an index that's narrowed to a subfolder keeps none of the other names" with scenarios {
-  with_share(() => {
+  with_files(small_share, () => {
     add_long_names("share/2026", 20)
     write_file("share/secret", "")
     wait(1m)
@@ -493,25 +413,10 @@ test "an index that's narrowed to a subfolder keeps none of the other names" wit
 }
 
 test "whatever stops a refresh, the index is the old one or the new one" with scenarios {
-  with_any_stale_index(() => check_all_or_nothing("refresh index share", reads: probes))
-}
-
-const rebuild = "refresh index share --rebuild"
-
-// The name "secret" has gone from the share and from searches, but not from the index's bytes.
-fn with_gone_name(after_rebuild: Bool = false, scene: fn()) {
-  with_share(() => {
-    add_long_names("share/2026/plans", 40)
-    write_file("share/secret", "")
-    wait(1m)
-    _ = if after_rebuild { run_command(rebuild) } else { run_refresh() }
-    remove_file("share/secret")
-    wait(1m)
-    _ = run_refresh()
-    expect found("secret") == [] and index_bytes().contains("secret")
-    wait(1m)  // The fake disk dates a removal by when it's first seen.
-    scene()
-  })
+  with_stale_index(
+    is_mostly_good: each(false, true),
+    () => check_all_or_nothing("refresh index share", reads: probes),
+  )
 }
 
 test "a rebuild lists every folder, and leaves no name that has gone in the file" with scenarios {
@@ -524,7 +429,7 @@ test "a rebuild lists every folder, and leaves no name that has gone in the file
 }
 
 test "a rebuild needs no index to start from" with scenarios {
-  with_share(() => expect run_command("{rebuild} --keep-going") == printed(all_listed))
+  with_files(small_share, () => expect run_command("{rebuild} --keep-going") == printed(all_listed))
 }
 
 fn refused_as_empty(folder: Str) -> CommandResult {
@@ -532,7 +437,7 @@ fn refused_as_empty(folder: Str) -> CommandResult {
 }
 
 test "a drive that isn't mounted doesn't wipe the index, until it's rebuilt" with scenarios {
-  with_share(() => {
+  with_files(small_share, () => {
     _ = run_refresh()
     unmount_share()
     expect run_refresh() == refused_as_empty("/here/share/")
@@ -601,34 +506,6 @@ test "an empty folder is refused exactly when it would replace its own sound ind
       expect run_search("plan").exit_code == 1
     }
   })
-}
-
-// Calls `check` once for each of a refresh's file operations, having paused the refresh just before
-// it to run `meanwhile`. It's told whether the refresh had already written all of a new file.
-fn at_each_pause(
-  command: Str,
-  with_scene: fn(fn()),
-  meanwhile: concurrent fn(),
-  check: fn(CommandResult, Bool),
-) {
-  var operation = 0, is_over = false
-  while not is_over {
-    operation += 1
-    with_scene(() => {
-      (result, pause) = sim.pause_at_file_operation(
-        operation,
-        1h,
-        () => run_command(command),
-        _ => {
-          was_written = has_whole_temporary_file()
-          meanwhile()
-          was_written
-        },
-      )
-
-      if pause is some(was_written) { check(result, was_written) } else { is_over = true }
-    })
-  }
 }
 
 test "nor does it replace names that another refresh saved while it scanned" with scenarios {
@@ -744,12 +621,15 @@ test "a refresh can run beside a search or another refresh" with scenarios {
     (rebuild, "search index plan"),
   )
 
-  with_any_stale_index(() => check_concurrent(first, second, reads: probes))
+  with_stale_index(
+    is_mostly_good: each(false, true),
+    () => check_concurrent(first, second, reads: probes),
+  )
 }
 
 test "a damaged byte never changes an answer, and a refresh mends it" (position: u16, flip: u8)
     with scenarios {
-  with_share(() => {
+  with_files(small_share, () => {
     _ = run_refresh()
     searches = ["plan", "plan 2026 --in share/2026 --files"]
     expected = searches.map(arguments => run_search(arguments))
@@ -759,7 +639,7 @@ test "a damaged byte never changes an answer, and a refresh mends it" (position:
 
     for at, arguments in searches {
       answer = run_search(arguments)
-      expect answer == expected[at] or answer == failed("index: the index is damaged")
+      expect answer == expected[at] or answer == damaged
     }
 
     expect run_refresh().exit_code == 0
@@ -793,7 +673,7 @@ fn run_with_failing_subfolder(options: Str) -> CommandResult {
   result
 }
 
-const cluttered_files: [(Str, [u8])] = [
+const cluttered_share: [(Str, [u8])] = [
   ("share/Acme/budget.xlsx", ""),
   ("share/Acme/Thumbs.db", ""),
   ("share/Acme/.snapshot/nightly/budget.xlsx", ""),
@@ -801,15 +681,7 @@ const cluttered_files: [(Str, [u8])] = [
   ("share/Birch/thumbs.db", ""),
   ("share/Birch/.snapshot notes.txt", ""),
   ("share/.snapshot/nightly/Acme/budget.xlsx", ""),
-  ("/proc/self/mountinfo", "1 1 0:1 / / rw - ext4 /dev/vda rw\n"),
 ]
-
-fn with_clutter(scene: fn()) {
-  scenarios.run(main, autostart: false, files: cluttered_files, () => {
-    wait(1m)
-    scene()
-  })
-}
 
 const nightly = "refresh index share --exclude .snapshot --exclude Thumbs.db"
 const tidy_listed = "5 names in 3 folders: 3 listed, 0 reused, 0 skipped\n"
@@ -817,7 +689,7 @@ const tidy_reused = "5 names in 3 folders: 0 listed, 3 reused, 0 skipped\n"
 const cluttered_listed = "14 names in 8 folders: 8 listed, 0 reused, 0 skipped\n"
 
 test "--exclude leaves out names at any depth, and all that's below them" with scenarios {
-  with_clutter(() => {
+  with_files(cluttered_share, () => {
     if each(false, true) { expect run_refresh() == printed(cluttered_listed) }
     expect run_command("{nightly} {each("", "--keep-going", "--rebuild")}") == printed(tidy_listed)
     expect found("budget") == ["Acme/budget.xlsx"] and found("thumbs") == ["Birch/thumbs.db"]
@@ -848,14 +720,14 @@ test "--exclude takes whole names, and only those below FOLDER" with scenarios {
     ),
   )
 
-  with_clutter(() => {
+  with_files(cluttered_share, () => {
     expect run_command("refresh index {arguments}")
       == printed("{summary} listed, 0 reused, 0 skipped\n")
   })
 }
 
 test "a NAME that's empty or has a slash is refused, and no index is touched" with scenarios {
-  with_clutter(() => {
+  with_files(cluttered_share, () => {
     if each(false, true) { _ = run_refresh() }
     before = read_file_bytes("index")
     for name in ["''", "Acme/.snapshot", ".snapshot/", "/"] {
@@ -868,14 +740,14 @@ test "a NAME that's empty or has a slash is refused, and no index is touched" wi
 }
 
 test "a private folder that's left out isn't skipped or warned of" with scenarios {
-  with_clutter(() => {
+  with_files(cluttered_share, () => {
     deny(["share/.snapshot", "share/Acme/.snapshot"])
     expect run_command(nightly) == printed(tidy_listed) and run_search("lost") == no_match
   })
 }
 
 test "listings are reused while the same names are left out, in whatever order" with scenarios {
-  with_clutter(() => {
+  with_files(cluttered_share, () => {
     _ = run_command("{nightly} {each("", "--rebuild")}")
     write_file("share/.snapshot/nightly/new", "")
     expect run_command(nightly) == printed(tidy_reused)
@@ -885,7 +757,7 @@ test "listings are reused while the same names are left out, in whatever order" 
 }
 
 test "names come back once they're no longer left out, though nothing has changed" with scenarios {
-  with_clutter(() => {
+  with_files(cluttered_share, () => {
     _ = run_command(nightly)
     expect run_command("refresh index share --exclude .snapshot")
       == printed("6 names in 3 folders: 3 listed, 0 reused, 0 skipped\n")
@@ -896,7 +768,7 @@ test "names come back once they're no longer left out, though nothing has change
 }
 
 test "only a refresh has --exclude, and its help describes it" with scenarios {
-  with_clutter(() => {
+  with_files(cluttered_share, () => {
     _ = run_refresh()
     expect run_command(each("--help", "refresh --help")).stdout.contains("--exclude NAME")
     expect run_search("budget --exclude .snapshot").exit_code == 2
@@ -905,7 +777,7 @@ test "only a refresh has --exclude, and its help describes it" with scenarios {
 
 test "a folder with nothing but what's left out doesn't wipe the index, until it's rebuilt"
     with scenarios {
-  with_clutter(() => {
+  with_files(cluttered_share, () => {
     _ = if each(false, true) { run_command(nightly) } else { run_refresh() }
     before = read_file_bytes("index")
     unmount_share()
@@ -962,7 +834,7 @@ fn opened_since(first: Int) -> List<Text> {
 test "whatever was left out before, a refresh opens and indexes just what it's told to now" (
   steps: [Step; 8],
 ) with scenarios {
-  scenarios.run(main, autostart: false, files: [("share/branch/n1/n3", ""), files[3]], () => {
+  with_files([("share/branch/n1/n3", "")], () => {
     var file_paths: List<Text> = ["branch/n1/n3"], branch = "branch", excluded = List<Str>()
     for step in steps {
       match step {
@@ -1019,15 +891,13 @@ test "whenever FOLDER's path stops leading to it, no result is dated later" with
     ("up/share/Acme/x", ""),
     ("up/share/Birch/budget", ""),
     ("other/letter", ""),
-    files[3],
   ]
 
   var stopped_count = 0
   at_each_pause(
     "refresh index {folder} {option}",
-    scene => scenarios.run(main, autostart: false, files: tree, () => {
+    scene => with_files(tree, () => {
       make_link("up/share", at: "door")
-      wait(1m)
       _ = run_command("refresh index {folder}")
       scene()
     }),
@@ -1056,7 +926,7 @@ test "whatever stops a refresh that leaves out other names, the index is the old
     with scenarios {
   set_time_limit(120s)
   (first, second) = each(("refresh index share", nightly), (nightly, "refresh index share"))
-  with_clutter(() => {
+  with_files(cluttered_share, () => {
     _ = run_command(first)
     check_all_or_nothing(second, reads: clutter_probes)
   })
@@ -1069,7 +939,7 @@ test "two refreshes at once that leave out different names never mix their listi
   before = each(command, overtaker)
   at_each_pause(
     command,
-    scene => with_clutter(() => {
+    scene => with_files(cluttered_share, () => {
       _ = run_command(before)
       wait(1m)
       scene()
@@ -1092,7 +962,7 @@ test "two refreshes at once that leave out different names never mix their listi
 fn with_twins(are_v1: Bool, scene: fn()) {
   pairs = [["Acme/budget.xlsx", "Birch/letter.docx"], ["Acme/letter.docx", "Birch/budget.xlsx"]]
   v1_twins = pairs.map(pair => v1_index("/here/share/", ["Acme/", "Birch/", pair[0], pair[1]]))
-  scenarios.run(main, autostart: false, files: [files[3]], () => {
+  with_files([], () => {
     add_long_names("share/Cedar", 20)
     for at, name in ["twin", "index"] {
       for path in pairs[at] { remove_file("share/{path}") }
@@ -1112,8 +982,6 @@ fn with_twins(are_v1: Bool, scene: fn()) {
 fn copy_twin() {
   copy_over_index(read_file_bytes("twin") else panic("the test saved it"))
 }
-
-const damaged = failed("index: the index is damaged")
 
 test "whenever another index is copied over its own, a search answers from one or refuses"
     with scenarios {
@@ -1150,7 +1018,7 @@ test "nor does a refresh save a mixture of the two" with scenarios {
 }
 
 test "leaving out every name keeps the index, unless it's rebuilt" with scenarios {
-  with_clients(() => {
+  with_indexed_clients(() => {
     command = "refresh index share --exclude Acme --exclude 'Acme Old' --exclude Birch"
     result = run_command(command)
     expect result.exit_code == 2 and result.stdout == "" and result.stderr.contains("kept")
