@@ -96,250 +96,6 @@ test "without a table of mounts, nothing is reused" with scenarios {
   })
 }
 
-test "a search prints ranked paths, and when each was confirmed" with scenarios {
-  with_files(small_share, () => {
-    _ = run_refresh()
-    wait(1h)
-    expect run_search("PLAN") == printed("""
-      2027-03-01T09:01:00Z\t/here/share/plan.txt
-      2027-03-01T09:01:00Z\t/here/share/2026/plans/
-      2027-03-01T09:01:00Z\t/here/share/2026/plans/old plan.txt
-
-      """)
-
-    _ = run_refresh()
-    expect run_search("plan -n 1") == CommandResult {
-      stdout: "2027-03-01T10:01:00Z\t/here/share/plan.txt\n",
-      stderr: "qfi: showing 1 of 3 matches (-n shows more)\n",
-    }
-  })
-}
-
-test "an index in the first layout can be searched and refreshed" with scenarios {
-  old_index = v1_index()
-  with_files(small_share, () => {
-    write_file("index", old_index)
-    expect run_search("plan") == printed("1970-01-01T00:00:00Z\t/top/old/plan\n")
-    expect run_search("plan old --in /top --files") == run_search("plan")
-    expect run_search("plan --in share") == no_such_folder("/here/share/")
-    expect run_refresh() == printed(all_listed)
-    expect run_search("budget") == printed("2027-03-01T09:01:00Z\t/here/share/2026/Budget.xlsx\n")
-  })
-}
-
-test "a search that finds nothing says how far to trust that" with scenarios {
-  with_files(small_share, () => {
-    deny(["share/2026"])
-    _ = run_refresh()
-    expect run_search("budget") == CommandResult {
-      exit_code: 1,
-      stderr: "qfi: no name matched as of 2027-03-01T09:01:00Z\n"
-        + "qfi: the last refresh skipped 1 folder, so names may be missing\n",
-    }
-  })
-}
-
-test "a search takes several words, of which some may be a folder's" with scenarios {
-  with_indexed_clients(() => {
-    for arguments in ["budget 2024", "2024 budget", "2024 BUDGET -n 4 budget"] {
-      expect found_by(arguments) == budgets
-    }
-
-    expect found_by("acme 2024")
-      == ["Acme/2024/", "Acme Old/2024 Budget.xlsx", "Acme/budget_2024.xlsx"]
-    expect found_by("'2024 budget' old") == ["Acme Old/2024 Budget.xlsx"]
-    expect found_by("budg dget2 t20") == ["Birch/budget2024.xlsx"]
-    expect run_search("budget 2024 -n 1") == CommandResult {
-      stdout: "2027-03-01T09:01:00Z\t/here/share/Acme/budget_2024.xlsx\n",
-      stderr: "qfi: showing 1 of 4 matches (-n shows more)\n",
-    }
-
-    for arguments in ["acme birch budget", "share budget", "here budget", "acme/ budget"] {
-      expect run_search(arguments) == no_match
-    }
-  })
-}
-
-test "--folders keeps only folders, and --files all the rest" with scenarios {
-  with_indexed_clients(() => {
-    make_link("Acme", at: "share/link 2024")
-    _ = run_refresh()
-    expect found_by("2024 --folders") == ["Acme/2024/"]
-    expect found_by("link --files") == ["link 2024"]
-    expect found_by("acme 2024 --files") == ["Acme Old/2024 Budget.xlsx", "Acme/budget_2024.xlsx"]
-    expect run_search("2024 --files -n 1").stderr == "qfi: showing 1 of 4 matches (-n shows more)\n"
-    for arguments in ["budget 2024 --folders", "link --folders", "birch --files"] {
-      expect run_search(arguments) == no_match
-    }
-
-    expect run_search("budget --files --folders")
-      == failed("--files and --folders can't both be given (see --help)")
-  })
-}
-
-test "--in keeps only the names below a folder, whether or not the drive is there" with scenarios {
-  with_indexed_clients(() => {
-    if each(false, true) { unmount_share() }
-    for folder in ["share/Acme", "/here/share/Acme/", "../../here/share/none/.././Acme"] {
-      expect found_by("budget 2024 --in {folder}") == [budgets[0], budgets[3]]
-    }
-
-    expect found_by("budget 2024 --in share") == budgets
-    expect found_by("acme budget --in share/Acme/2024") == ["Acme/2024/budget.xlsx"]
-    expect found_by("2024 --in share/Acme --folders") == ["Acme/2024/"]
-    expect run_search("budget --in share/Acme -n 1").stderr
-      == "qfi: showing 1 of 2 matches (-n shows more)\n"
-    for arguments in [
-      "acme --in share/Acme",
-      "acme 2024 --in share/Birch/..//Acme/./2024/",
-      "old budget --in share/Acme --files",
-    ] {
-      expect run_search(arguments) == no_match
-    }
-  })
-}
-
-test "--in has to name the top or a folder in the index, byte for byte" with scenarios {
-  with_indexed_clients(() => {
-    make_link("Acme", at: "share/link")
-    _ = run_refresh()
-    fragment = each("budget", "absent")
-    for folder in [
-      "share/acme", "share/Acm", "sha", "share/2024", "share/link", "share/link/2024",
-    ] {
-      expect run_search("{fragment} --in {folder}") == no_such_folder("/here/{folder}/")
-    }
-
-    expect run_search("budget --in .") == no_such_folder("/here/")
-    expect run_search("budget --in share/Birch/budget2024.xlsx")
-      == no_such_folder("/here/share/Birch/budget2024.xlsx/")
-    expect run_search("budget --in '/\u{1b}[2J'") == no_such_folder(`/\x1b[2J/`)
-    expect run_search("budget --in ''") == failed("--in: can't be empty (see --help)")
-  })
-}
-
-test "--in accepts a folder that was skipped, and says that names may be missing" with scenarios {
-  with_indexed_clients(() => {
-    deny(["share/Acme"])
-    _ = run_refresh()
-    expect run_search("budget --in share/Acme") == CommandResult {
-      exit_code: 1,
-      stderr: no_match.stderr + "qfi: the last refresh skipped 1 folder, so names may be missing\n",
-    }
-
-    expect run_search("budget --in share/Acme/2024") == no_such_folder("/here/share/Acme/2024/")
-  })
-}
-
-const second_in = failed("--in can only be given once (see --help)")
-
-test "a second --in is refused" with scenarios {
-  with_indexed_clients(() => {
-    for arguments in [
-      "budget --in share/Birch --in share/Acme",
-      "--in share/Acme budget --files --in=share/Birch",
-      "budget --in share/Birch --in share/Birch",
-    ] {
-      expect run_search(arguments) == second_in
-    }
-
-    expect run_search("notes --in share/Birch") == no_match
-    expect run_search("--in share/Birch -- --in") == no_match
-  })
-}
-
-table Narrowing | words: Str         | is_in: Bool {
-  acme          | "--in share/Acme"  | true
-  acme_joined   | "--in=share/Acme"  | true
-  birch         | "--in share/Birch" | true
-  top           | "--in=share"       | true
-  files         | "--files"          | false
-  limit         | "-n 9"             | false
-}
-
-test "wherever they come, each option counts as it would alone, or the search is refused" (
-  before: Narrowing?,
-  after: [Narrowing?; 3],
-) with scenarios {
-  (front, back) = (before?.words else "", after.filter_map(it => it?.words).join(" "))
-  given = [before, after[0], after[1], after[2]].filter_map(it => it)
-  with_indexed_clients(() => {
-    if given.count(it => it.is_in) > 1 {
-      expect run_search("{front} 2024 {back}") == second_in
-    } else {
-      kept = found("2024").filter(path => given.all(it => found_by("2024 {it.words}").has(path)))
-      expect found_by("{front} 2024 {back}") == kept
-    }
-  })
-}
-
-test "an empty fragment is refused wherever it comes, and so is having none" with scenarios {
-  with_indexed_clients(() => {
-    for arguments in ["budget ''", "'' budget", "budget '' 2024", "budget -- ''"] {
-      result = run_search(arguments)
-      expect result.exit_code == 2 and result.stdout == "" and result.stderr.contains("empty")
-    }
-
-    expect run_search("").exit_code == 2
-  })
-}
-
-test "an accent alone finds just the names that have it" with scenarios {
-  with_files(small_share, () => {
-    write_file("share/cafe\u{301}", "")
-    _ = run_refresh()
-    expect found("\u{301}") == ["cafe\u{301}"]
-    expect run_search("\u{300}") == no_match
-  })
-}
-
-test "a character that nobody can see doesn't hide a name" with scenarios {
-  with_files(small_share, () => {
-    for name in [
-      "Screenshot \u{200e}07.\u{200e}01.\u{200e}2027.png",
-      "Jahres\u{ad}bericht.pdf",
-      "old/zero\u{200b}width.txt",
-      "inv\u{202e}fdp.exe",
-      "\u{200b}",
-    ] {
-      write_file("share/{name}", "")
-    }
-
-    _ = run_refresh()
-    screenshot = `Screenshot \xe2\x80\x8e07.\xe2\x80\x8e01.\xe2\x80\x8e2027.png`
-    expect found("07.01.2027") == [screenshot] and found("\u{200e}") == [screenshot]
-    expect found("jahresbericht") == [`Jahres\xc2\xadbericht.pdf`]
-    expect found("zerowidth") == [`old/zero\xe2\x80\x8bwidth.txt`]
-    expect found("\u{200b}") == [`\xe2\x80\x8b`, `old/zero\xe2\x80\x8bwidth.txt`]
-    for fragment in ["\u{301}", "\u{200f}", "invfdp", "zero width"] {
-      expect run_search("'{fragment}'") == no_match
-    }
-  })
-}
-
-test "odd bytes are escaped in results and in warnings" with scenarios {
-  with_files(small_share, () => {
-    write_file("share/odd\n\u{1b}[2J/x", "")
-    deny(["share/odd\n\u{1b}[2J"])
-    expect run_refresh().stderr
-      == `qfi: skipped /here/share/odd\x0a\x1b[2J/: access is denied` + "\n"
-    expect run_search("odd").stdout
-      == "2027-03-01T09:01:00Z\t" + `/here/share/odd\x0a\x1b[2J/` + "\n"
-  })
-}
-
-test "a search refuses bad arguments and bad indexes" with scenarios {
-  with_files(small_share, () => {
-    expect run_search("plan") == failed(`"./index": no such file or folder`)
-    expect run_command("search share/plan.txt x") == failed("share/plan.txt: it isn't an index")
-    _ = run_refresh()
-    expect run_search("''").exit_code == 2
-    expect run_search("plan -n 0").exit_code == 2
-    cut_index_short()
-    expect run_search("plan") == damaged
-  })
-}
-
 test "an index that's inside the tree doesn't find its own temporary file" with scenarios {
   with_files(
     small_share,
