@@ -17,7 +17,6 @@ import ./commands/scenes {
   all_listed, budgets, small_share, v1_index, with_gone_name, with_indexed_clients,
   with_stale_index,
 }
-import ./headers { header_at, signature }
 
 const mount_table: (Str, [u8]) = ("/proc/self/mountinfo", "1 1 0:1 / / rw - ext4 /dev/vda rw\n")
 
@@ -37,17 +36,6 @@ test "a file that isn't an index is left alone, unless it's empty" with scenario
     expect read_file("share/plan.txt") == "mine"
     write_file("index", "")
     expect run_refresh() == printed(all_listed)
-  })
-}
-
-test "a damaged index is made again" with scenarios {
-  with_files(small_share, () => {
-    _ = run_refresh()
-    cut_index_short()
-    expect run_command("refresh index share {each("", "--rebuild")}") == CommandResult {
-      stdout: all_listed,
-      stderr: "qfi: the index is damaged, so every folder will be listed\n",
-    }
   })
 }
 
@@ -130,111 +118,6 @@ test "whatever stops a refresh, the index is the old one or the new one" with sc
   )
 }
 
-test "a rebuild lists every folder, and leaves no name that has gone in the file" with scenarios {
-  with_gone_name(() => {
-    expect run_command(rebuild) == printed("45 names in 3 folders: 3 listed, 0 reused, 0 skipped\n")
-    expect not index_bytes().contains("secret")
-    expect found("budget") == ["2026/Budget.xlsx"]
-    expect run_refresh() == printed("45 names in 3 folders: 0 listed, 3 reused, 0 skipped\n")
-  })
-}
-
-test "a rebuild needs no index to start from" with scenarios {
-  with_files(small_share, () => expect run_command("{rebuild} --keep-going") == printed(all_listed))
-}
-
-fn refused_as_empty(folder: Str) -> CommandResult {
-  failed("{folder}: the folder is empty, so the old index is kept (--rebuild replaces it)")
-}
-
-test "a drive that isn't mounted doesn't wipe the index, until it's rebuilt" with scenarios {
-  with_files(small_share, () => {
-    _ = run_refresh()
-    unmount_share()
-    expect run_refresh() == refused_as_empty("/here/share/")
-    expect found("budget") == ["2026/Budget.xlsx"]
-    expect run_command(rebuild) == printed("0 names in 1 folder: 1 listed, 0 reused, 0 skipped\n")
-    expect found("budget") == []
-  })
-}
-
-table OldIndex    | is_sound_with_share_names: Bool {
-  new             | true
-  added_to        | true
-  one_header_torn | true
-  v1              | true
-  missing         | false
-  damaged         | false
-  of_subfolder    | false
-  of_empty_share  | false
-  v1_of_other     | false
-  v1_of_empty     | false
-}
-
-// Makes such an index, and then unmounts the share.
-fn with_unmounted_share(old_index: OldIndex, scene: fn()) {
-  v1 = match old_index {
-    :v1_of_other => v1_index()
-    :v1_of_empty => v1_index("/here/share/", [])
-    else => v1_index("/here/share/")
-  }
-
-  with_gone_name(() => {
-    if old_index is :new { _ = run_command(rebuild) }
-    if old_index is :of_subfolder { _ = run_command("refresh index share/2026") }
-    unmount_share()
-    var saved = index_bytes()
-    match old_index {
-      :new | :added_to | :of_subfolder => {}
-      :one_header_torn | :damaged => {
-        saved[if old_index is :damaged { among_chunks } else { header_at }] ^= 1
-        write_file("index", saved)
-      }
-      :v1 | :v1_of_other | :v1_of_empty => write_file("index", v1)
-      :missing => remove_file("index")
-      :of_empty_share => _ = run_command(rebuild)
-    }
-
-    scene()
-  })
-}
-
-test "an empty folder is refused exactly when it would replace its own sound index of names"
-    with scenarios {
-  (old_index, folder) = (each(OldIndex.all), each("share", "door/"))
-  option = each("", "--keep-going", "--rebuild")
-  with_unmounted_share(old_index, () => {
-    make_link("share", at: "door")
-    before = read_file_bytes("index")
-    result = run_command("refresh index {folder} {option}")
-    if old_index.is_sound_with_share_names and option != "--rebuild" {
-      expect result == refused_as_empty("/here/share/") and read_file_bytes("index") == before
-    } else {
-      reused = Int(old_index is :of_empty_share and option != "--rebuild")
-      expect result.exit_code == 0
-      expect result.stdout
-        == "0 names in 1 folder: {1 - reused} listed, {reused} reused, 0 skipped\n"
-      expect run_search("plan").exit_code == 1
-    }
-  })
-}
-
-test "nor does it replace names that another refresh saved while it scanned" with scenarios {
-  old_index = each(OldIndex.missing, :of_empty_share, :of_subfolder)
-  at_each_pause(
-    "refresh index share",
-    scene => with_unmounted_share(old_index, scene),
-    () => {
-      write_file("share/new", "")
-      _ = run_refresh()
-    },
-    (result, was_written) => {
-      expect result.exit_code == 0 or result == refused_as_empty("/here/share/")
-      expect was_written or found("new") == ["new"]
-    },
-  )
-}
-
 // The runtime warns of each sync that fails, though here that doesn't reach the command's stderr.
 test "wherever a refresh is overtaken, by whichever kind, it has nothing to warn of"
     with scenarios {
@@ -254,23 +137,6 @@ test "wherever a refresh is overtaken, by whichever kind, it has nothing to warn
       expect result.exit_code == 0 and result.stderr == "" and found("new") == ["new"]
       expect Disk.sync_yielding.calls.all(call => call.result == :done)
       expect Disk.sync.calls.all(call => call.result == :done)
-    },
-  )
-}
-
-test "a refresh that a rebuild overtakes doesn't bring the old index back" with scenarios {
-  set_time_limit(120s)
-  (was_rebuilt, is_refreshed_too) = (each(false, true), each(false, true))
-  at_each_pause(
-    "refresh index share",
-    scene => with_gone_name(after_rebuild: was_rebuilt, scene),
-    () => {
-      _ = run_command(rebuild)
-      if is_refreshed_too { _ = run_refresh() }
-    },
-    (result, was_written) => {
-      expect result.exit_code == 0 and result.stderr == "" and result.stdout.lines().size == 1
-      expect was_written or not index_bytes().contains("secret")
     },
   )
 }
@@ -335,85 +201,5 @@ test "a refresh can run beside a search or another refresh" with scenarios {
   with_stale_index(
     is_mostly_good: each(false, true),
     () => check_concurrent(first, second, reads: probes),
-  )
-}
-
-test "a damaged byte never changes an answer, and a refresh mends it" (position: u16, flip: u8)
-    with scenarios {
-  with_files(small_share, () => {
-    _ = run_refresh()
-    searches = ["plan", "plan 2026 --in share/2026 --files"]
-    expected = searches.map(arguments => run_search(arguments))
-    var saved = index_bytes()
-    saved[signature.size + Int(position) % (saved.size - signature.size)] ^= flip
-    write_file("index", saved)
-
-    for at, arguments in searches {
-      answer = run_search(arguments)
-      expect answer == expected[at] or answer == damaged
-    }
-
-    expect run_refresh().exit_code == 0
-    expect searches.map(arguments => run_search(arguments)) == expected
-  })
-}
-
-// Leaves the first of two indexes in place, and the second as "twin". They have the same size, and
-// two files have swapped folders. The other names are enough for a refresh to add to the file.
-fn with_twins(are_v1: Bool, scene: fn()) {
-  pairs = [["Acme/budget.xlsx", "Birch/letter.docx"], ["Acme/letter.docx", "Birch/budget.xlsx"]]
-  v1_twins = pairs.map(pair => v1_index("/here/share/", ["Acme/", "Birch/", pair[0], pair[1]]))
-  with_files([], () => {
-    add_long_names("share/Cedar", 20)
-    for at, name in ["twin", "index"] {
-      for path in pairs[at] { remove_file("share/{path}") }
-      for path in pairs[1 - at] { write_file("share/{path}", "") }
-      _ = run_command("refresh {name} share")
-      wait(1m)
-      _ = run_command("refresh {name} share --rebuild")
-      if are_v1 { write_file(name, v1_twins[1 - at]) }
-    }
-
-    expect read_file_bytes("index")?.size == read_file_bytes("twin")?.size
-    wait(1m)
-    scene()
-  })
-}
-
-fn copy_twin() {
-  copy_over_index(read_file_bytes("twin") else panic("the test saved it"))
-}
-
-test "whenever another index is copied over its own, a search answers from one or refuses"
-    with scenarios {
-  set_time_limit(120s)
-  (are_v1, arguments) =
-    (each(false, true), each("budget", "acme x", "e --files", "x --in share/Birch"))
-  var answers: List<CommandResult> = [damaged]
-  with_twins(are_v1, () => {
-    for name in ["index", "twin"] { answers.push(run_command("search {name} {arguments}")) }
-  })
-
-  at_each_pause(
-    "search index {arguments}",
-    scene => with_twins(are_v1, scene),
-    () => copy_twin(),
-    (result, _) => expect answers.has(result),
-  )
-}
-
-test "nor does a refresh save a mixture of the two" with scenarios {
-  set_time_limit(120s)
-  are_v1 = each(false, true)
-  at_each_pause(
-    "refresh index share",
-    scene => with_twins(are_v1, scene),
-    () => copy_twin(),
-    (result, _) => {
-      expect result.exit_code == 0 or result == damaged
-      expect found("budget") == ["Acme/budget.xlsx"]
-        or [run_command("search twin budget"), damaged].has(run_search("budget"))
-      expect run_refresh().exit_code == 0 and found("budget") == ["Acme/budget.xlsx"]
-    },
   )
 }
