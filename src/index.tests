@@ -118,7 +118,7 @@ test "an open index never gives the bytes of one that's written over it, wholly 
   expect saved_pages(first) fails Unusable.damaged
 }
 
-test "nor if that's put back before the read is checked" {
+test "an open index gives its own bytes if it's written over and put back during a read" {
   save_page(none, large)
   (first, contents) = (open_index(), io.read("index"))
   _ = tasks.sleep(1s)

@@ -63,7 +63,7 @@ test "a name that's left out isn't listed, whatever its kind" {
   }
 }
 
-test "nor is its kind looked up" {
+test "the kind of a name that's left out isn't looked up" {
   top = top_with([".snapshot/x", "b"])
   excluded = Frozen.of(Set.of([copy ".snapshot".bytes]))
   with Drive = LinuxDrive(Top(top, "top"), excluded) {
@@ -151,7 +151,7 @@ test "a long path isn't confirmed in a later second than it last led to its fold
   }
 }
 
-test "nor is any path while the top is away, though it comes back" {
+test "no path is confirmed while the top is away, though it comes back" {
   top = top_with(["a/x"])
   with Drive = LinuxDrive(Top(top, "top")) {
     expect listing("a/") == "x "
