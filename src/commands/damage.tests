@@ -48,6 +48,17 @@ test "a damaged index is made again" {
   })
 }
 
+test "a file with an index's signature and nothing else of one is a damaged index" {
+  with_files([("share/plan.txt", "")], () => {
+    write_file("index", "qfi index 2\nThe rest of this index was lost.\n")
+    expect run_search("plan") == damaged
+    expect run_refresh() == CommandResult {
+      stdout: "1 name in 1 folder: 1 listed, 0 reused, 0 skipped\n",
+      stderr: "qfi: the index is damaged, so every folder will be listed\n",
+    }
+  })
+}
+
 test "a damaged byte never changes an answer, and a refresh mends it" (position: u16, flip: u8) {
   with_files(small_share, () => {
     _ = run_refresh()

@@ -1,7 +1,10 @@
 // A search's --in, --files and --folders.
 import server/scenarios { CommandResult }
+import ../main { with_files }
 import ./disk { deny, make_link, unmount_share }
-import ./running { failed, found, found_by, no_match, no_such_folder, run_refresh, run_search }
+import ./running {
+  failed, found, found_by, no_match, no_such_folder, printed, run_refresh, run_search,
+}
 import ./scenes { budgets, with_indexed_clients }
 
 with scenarios
@@ -72,6 +75,20 @@ test "--in has to name the top or a folder in the index, byte for byte" {
       == no_such_folder("/here/share/Birch/budget2024.xlsx/")
     expect run_search("budget --in '/\u{1b}[2J'") == no_such_folder(`/\x1b[2J/`)
     expect run_search("budget --in ''") == failed("--in: can't be empty (see --help)")
+  })
+}
+
+test "--in takes a folder's real bytes, and not the escaped form that results print" {
+  files: [(Str, [u8])] = [
+    ("share/.hidden/notes.txt", ""),
+    (`share/a\b/plan.txt`, ""),
+    ("share/top.txt", ""),
+  ]
+  with_files(files, () => {
+    expect run_refresh() == printed("5 names in 3 folders: 3 listed, 0 reused, 0 skipped\n")
+    expect found_by(`plan --in 'share/a\b'`) == [`a\\b/plan.txt`]
+    expect run_search(`notes --in 'share/a\b'`) == no_match
+    expect run_search(`plan --in 'share/a\\b'`) == no_such_folder(`/here/share/a\\\\b/`)
   })
 }
 

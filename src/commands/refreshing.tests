@@ -95,6 +95,17 @@ test "with --keep-going, a folder that the drive fails to read is skipped" {
   })
 }
 
+test "a top that can't be listed stops a refresh, which doesn't suggest --keep-going" {
+  with_stale_index(() => {
+    before = read_file_bytes("index")
+    write_file("share/new", "")
+    FileInfo.read_names.answer_next(:failed(:other))
+    expect run_command("refresh index share {each("", "--keep-going")}")
+      == failed("/here/share/: the system reported an error")
+    expect read_file_bytes("index") == before
+  })
+}
+
 test "whenever FOLDER's path stops leading to it, no result is dated later" {
   set_time_limit(120s)
   (upheaval, option) = (each(Upheaval.all), each("", "--keep-going", "--rebuild"))

@@ -61,6 +61,14 @@ test "a search takes several words, of which some may be a folder's" {
   })
 }
 
+test "hidden names are found, and no fragment is matched across a slash" {
+  with_files([("share/.hidden/notes.txt", "")], () => {
+    _ = run_refresh()
+    expect found_by("hidden notes") == [".hidden/notes.txt"]
+    expect run_search("hidden/notes") == no_match
+  })
+}
+
 test "an accent alone finds just the names that have it" {
   with_files(small_share, () => {
     write_file("share/cafe\u{301}", "")
