@@ -1,6 +1,7 @@
 // Scans a tree on several cores, and makes the root of its index. New chunks go to Output.
 import cores
 import crc
+import ./appending { try_append }
 import ./building { Builder, Built, Loose, Weights }
 import ./carrying { Reuse }
 import ./folder_pages { page_of }
@@ -221,7 +222,7 @@ fn save_pages(shares: [Share], page_by_job: [u32]) -> Table {
 // replaced, and an index with no names is never saved in any other way.
 pub fn Scan.save<E>(self, path: Path, last: read Index?, held: [List<u8>], check: fn() fails E) {
   may_append = not @purges and @name_count > 0
-  if may_append and last is some(opened) and index.try_append(path, @root, opened, held) { return }
+  if may_append and last is some(opened) and try_append(path, @root, opened, held) { return }
 
   index.save(path, @root, last, held, check)
 }

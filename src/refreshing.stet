@@ -3,6 +3,7 @@ import file_changes { Writer }
 import file_details
 import io
 import system
+import ./appending
 import ./drive { Drive }
 import ./escaping { escape }
 import ./index { AccessChanged, output_start }
@@ -33,7 +34,7 @@ pub fn refresh(
   claim never uses file_changes.save_by_writer except [index.replace_file, check_can_save]
 
   // Only `try_append` writes in place, and its claims say where, and in what order.
-  claim never uses io.open_to_write except [index.try_append]
+  claim never uses io.open_to_write except [appending.try_append]
   claim never uses files except [
     files.read,
     file_changes.save_by_writer,
@@ -50,7 +51,7 @@ pub fn refresh(
   // A rebuild scans as if there were no index, and writes a whole new file without reading the old.
   claim before indexing.scan(_, _, from, _, _) { not rebuilds or from.is_empty() }
   claim before index.save(_, _, from, _, _) { not rebuilds or from is none }
-  claim if rebuilds { index.try_append never called }
+  claim if rebuilds { appending.try_append never called }
 
   // New listings and old ones leave out just the same names, and those are what the index records.
   claim before LinuxDrive.new(_, given) { given.value == excluded }
