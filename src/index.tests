@@ -1,6 +1,10 @@
+import file_changes
+import io
 import system { FakeDisk }
+import ./headers { header_at, signature }
 import ./page_index { read_back, save_page, saved_pages }
 import ./small_index { open_index }
+import ./writing
 
 with Fs, Disk, FileInfo, FileControl = FakeDisk.new()
 
@@ -44,8 +48,8 @@ test "a root whose chunks can't be in the file is damaged" {
   (size, count) = each((1 << 40, 1), (12, 1 << 40))
   root.folder_pages.chunks = [Chunk { at: 0, size, count, checksum: 0 }]
   file_changes.save_by_writer("index", (edit out) => {
-    begin(edit out)
-    finish(edit out, root, () => {})
+    writing.begin(edit out)
+    writing.finish(edit out, root)
   })
 
   expect open_index() fails Unusable.damaged

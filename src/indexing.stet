@@ -1,11 +1,10 @@
 // Scans a tree on several cores, and makes the root of its index. New chunks go to Output.
 import cores
 import crc
-import ./appending { try_append }
 import ./building { Builder, Built, Loose, Weights }
 import ./carrying { Reuse }
 import ./folder_pages { page_of }
-import ./index { Index, OwnedSegment, Root }
+import ./index { OwnedSegment, Root }
 import ./jobs { JobPool, Jobs, next_job }
 import ./last_scan { LastScan }
 import ./names { Exclusions }
@@ -216,13 +215,4 @@ fn save_pages(shares: [Share], page_by_job: [u32]) -> Table {
 
   for page in pages { table.add(page) }
   table.finish()
-}
-
-// `held` has the chunks that the scan gave to Output. `check` may stop the file from being
-// replaced, and an index with no names is never saved in any other way.
-pub fn Scan.save<E>(self, path: Path, last: read Index?, held: [List<u8>], check: fn() fails E) {
-  may_append = not @purges and @name_count > 0
-  if may_append and last is some(opened) and try_append(path, @root, opened, held) { return }
-
-  index.save(path, @root, last, held, check)
 }

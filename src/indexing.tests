@@ -3,7 +3,6 @@ import system { FakeDisk }
 import tasks
 import ./drive { Drive }
 import ./fake_drive { FakeDrive }
-import ./opening
 import ./small_index { open_index, refresh_index }
 import ./v1/plain_save
 import ./v1/plain_scan
@@ -32,20 +31,20 @@ test "a refresh of a still tree keeps its segments" {
 
 test "a refreshed index shares a listing with the old one, and a new index doesn't" {
   _ = settled_index(["a/", "a/x", "b/"])
-  first = LastScan.of(open_index())
+  first = LastScan.load("index")
   Drive.add(["b/y"])
   _ = settled_index([])
-  expect LastScan.of(open_index()).shares_listing_with(first)
+  expect LastScan.load("index").shares_listing_with(first)
   io.remove("index")
   _ = settled_index([])
-  expect not LastScan.of(open_index()).shares_listing_with(first)
+  expect not LastScan.load("index").shares_listing_with(first)
 }
 
 test "an index in the first layout has left nothing out" {
   Drive.add(["a/", "a/x"])
   plain_save.save("index", "/", plain_scan.scan([]))
-  :v1(opened) = opening.open_index("index") else panic("it's in the first layout")
-  last = LastScan.of_v1(opened)
+  last = LastScan.load("index")
+  expect last.index is none and last.has_names_of("/")
   expect last.leaves_out(Set()) and not last.leaves_out(Set.of([copy "x".bytes]))
 }
 

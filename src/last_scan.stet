@@ -1,9 +1,11 @@
 // What a refresh starts from: the listings of the index that's already there.
 import cores
+import io
 import ./building { Builder, Loose }
 import ./carrying { Carried, Reuse }
 import ./index { Index, OwnedSegment }
 import ./names { Exclusions }
+import ./opening { open_index }
 import ./previous { Previous }
 import ./sources { Source, sources_of }
 import ./tables { Chunk, Reader }
@@ -43,7 +45,19 @@ pub fn LastScan.shares_listing_with(self, other: LastScan) -> Bool {
   })
 }
 
-pub fn LastScan.of_v1(index: v1.Index) -> LastScan {
+// A file that's missing or empty has no listings. Any other has to be a sound index, or this fails
+// with Unusable.
+pub fn LastScan.load(path: Path) -> LastScan {
+  stat = io.stat(path) else return LastScan.empty()
+  if stat.kind is :file and stat.size == 0 { return LastScan.empty() }
+
+  match take open_index(path) {
+    :current(opened) => LastScan.of(opened)
+    :v1(opened) => LastScan.of_v1(opened)
+  }
+}
+
+fn LastScan.of_v1(index: v1.Index) -> LastScan {
   folders = index.folders()
   var previous = Previous(folders.size)
   for folder in folders {
@@ -60,7 +74,7 @@ const size_worth_sharing = 1 << 20
 type Chore = load | check([Chunk])
 
 // Checks the whole index, since the next one may keep any part of it.
-pub fn LastScan.of(take index: Index) -> LastScan {
+fn LastScan.of(take index: Index) -> LastScan {
   chunks = index.root.chunks()
   if index.size < size_worth_sharing {
     check_chunks(index, chunks)

@@ -8,11 +8,12 @@ import ./escaping { Escaper }
 import ./folder_trees { NoSuchFolder }
 import ./index_files { IndexFile }
 import ./opening { open_index }
-import ./searching
-import ./refreshing { Emptied, Stopped }
+import ./refreshing { Stopped }
 import ./requests { Kinds, Request, plain_folder }
-import ./v1/searching as v1_searching
+import ./saving { Emptied }
+import ./searching
 import ./unusable
+import ./v1/searching as v1_searching
 
 // Finds files by fragments of their own names and of their folders.
 type Command =

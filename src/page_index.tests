@@ -3,10 +3,11 @@
 import io
 import tasks
 import ./appending { try_append }
-import ./index { Index, Root, output_start, save }
+import ./index { Index, Root, output_start }
 import ./output { Outbox, Output }
 import ./small_index { open_index }
 import ./tables { Reader, Table, TableWriter }
+import ./writing { write_index }
 
 // Saves a root whose folder pages are those of `last`, and then a chunk with `page`. Returns false
 // if it was to be appended, and wasn't.
@@ -31,7 +32,7 @@ pub fn save_page(
     held = Output.take_held()
     if appends and last is some(opened) { return try_append(at, root, opened, held) }
 
-    save(at, root, last, held, () => {})
+    write_index(at, root, last, held)
     true
   }
 }

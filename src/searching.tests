@@ -14,6 +14,7 @@ import ./v1/index as v1
 import ./v1/plain_save
 import ./v1/plain_scan
 import ./v1/searching as plain_searching
+import ./writing { write_index }
 
 with Fs, Disk, FileInfo, FileControl = FakeDisk.new(), Drive = FakeDrive()
 
@@ -366,7 +367,7 @@ test "a segment that was folded in another way is searched rightly, and then fol
     owned.segment.dictionary.pages.chunks = []
   }
 
-  index.save("index", root, last, [], () => {})
+  write_index("index", root, last)
   expect paths_of(search(open_index(), Request(["plan"], 9))) == ["/a/Plan", "/old plan"]
   expect paths_of(search(open_index(), Request(["old", "plan"], 9))) == ["/old plan"]
   expect search(open_index(), Request(["b", "plan"], 9)).total == 0

@@ -4,9 +4,8 @@ import ./building { Weights }
 import ./index { Index, output_start }
 import ./index_files { IndexFile }
 import ./indexing { Scan, Sizes }
-import ./last_scan { LastScan }
-import ./opening
 import ./output { Outbox, Output }
+import ./saving { Destination }
 import ./scanning
 
 pub const small_sizes = Sizes { leg: 2, weights: Weights { least: 4, most: 64 } }
@@ -14,15 +13,10 @@ pub const small_sizes = Sizes { leg: 2, weights: Weights { least: 4, most: 64 } 
 pub fn open_index() -> Index { Index(IndexFile(io.open("index"))) }
 
 pub fn refresh_index(top: Str = "/", sizes: Sizes = small_sizes) -> Scan {
-  last = if not io.exists("index") {
-    LastScan.empty()
-  } else {
-    match take opening.open_index("index") {
-      :current(opened) => LastScan.of(opened)
-      :v1(opened) => LastScan.of_v1(opened)
-    }
-  }
+  destination = Destination.open("index", Set(), rebuilds: false)
+  expect not destination.was_damaged
 
+  last = destination.last
   with Output = Outbox(output_start(last.index)) {
     scan = indexing.scan(
       top,
@@ -31,7 +25,7 @@ pub fn refresh_index(top: Str = "/", sizes: Sizes = small_sizes) -> Scan {
       sizes,
       (job, size) => scanning.walk(job, last.previous, false, size),
     )
-    scan.save("index", last.index, Output.take_held(), () => {})
+    destination.save(scan, Output.take_held())
     scan
   }
 }
