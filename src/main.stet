@@ -76,8 +76,9 @@ fn has_second_in() -> Bool {
 
 fn refresh(index_path: Path, folder: Path, options: RefreshOptions) -> u8 {
   RefreshOptions { keep_going, rebuild, exclude } = options
-  excluded = Set.of(exclude.map(name => system.raw_name_bytes(name)))
-  is_complete = refreshing.refresh(index_path, folder, excluded, keep_going, rebuild) catch e {
+  excluded = Frozen.of(Set.of(exclude.map(name => system.raw_name_bytes(name))))
+  wanted = refreshing.Options { excluded, keeps_going: keep_going, rebuilds: rebuild }
+  is_complete = refreshing.refresh(index_path, folder, wanted) catch e {
     return match e {
       io.Error(error) => io.report(exit_failed, "qfi: {error}")
       unusable.Unusable(problem) => report_unusable(index_path, problem)

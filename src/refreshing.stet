@@ -1,6 +1,5 @@
 // The refresh command, which also makes an index in the first place.
 import file_changes { Writer }
-import file_details
 import io
 import ./appending
 import ./drive { Drive }
@@ -17,14 +16,10 @@ import ./scanning { Unread }
 import ./tops { Top }
 import ./writing
 
+pub data Options { excluded: Frozen<Exclusions>, keeps_going: Bool, rebuilds: Bool }
+
 // Returns false if the index was saved without the contents of some folder.
-pub fn refresh(
-  index_path: Path,
-  top_path: Path,
-  excluded: Exclusions,
-  keeps_going: Bool,
-  rebuilds: Bool,
-) -> Bool {
+pub fn refresh(index_path: Path, top_path: Path, options: Options) -> Bool {
   // It changes no file but the index. Only these two calls give it something to write to.
   claim before file_changes.save_by_writer(saved, _, _) { identical(saved, index_path) }
   claim before io.open_to_write(opened, _, _) { identical(opened, index_path) }
@@ -51,90 +46,80 @@ pub fn refresh(
   ]
 
   // A rebuild scans as if there were no index, and writes a whole new file without reading the old.
-  claim before indexing.scan(_, _, from, _, _) { not rebuilds or from.is_empty() }
-  claim before writing.copy_chunks(_, _, from, _) { not rebuilds or from is none }
-  claim if rebuilds { appending.try_append never called }
+  claim before indexing.scan(_, _, from, _, _) { not options.rebuilds or from.is_empty() }
+  claim before writing.copy_chunks(_, _, from, _) { not options.rebuilds or from is none }
+  claim if options.rebuilds { appending.try_append never called }
 
   // New listings and old ones leave out just the same names, and those are what the index records.
-  claim before LinuxDrive.new(_, given) { given.value == excluded }
+  claim before LinuxDrive.new(_, given) { given.value == options.excluded.value }
   claim before indexing.scan(_, recorded, from, _, _) {
-    recorded == excluded
+    recorded == options.excluded.value
       and if from.index is some(opened) {
-        opened.root.excluded == excluded
+        opened.root.excluded == options.excluded.value
       } else {
-        from.is_empty() or excluded.is_empty()
+        from.is_empty() or options.excluded.is_empty()
       }
   }
 
   folder = io.Folder.open_to_read(top_path)
-  tree = Tree { top: Top(folder, top_path), excluded: Frozen.of(excluded), keeps_going, rebuilds }
+  top = Top(folder, top_path)
   loop {
-    destination = Destination.open(index_path, excluded, rebuilds)
+    destination = Destination.open(index_path, options.excluded, options.rebuilds)
     if destination.was_damaged {
       io.print_error("qfi: the index is damaged, so every folder will be listed")
     }
 
     // Saving would undo a rebuild or a `chmod` made since, so start from the index as it is now.
-    scan = scan_and_save(destination, top_path, tree) catch Outdated(_) { continue }
+    scan = scan_and_save(top, options, destination) catch Outdated(_) { continue }
 
-    for skipped in scan.skipped {
-      io.print_error("qfi: skipped {describe(tree.top.path, skipped)}")
-    }
+    for skipped in scan.skipped { io.print_error("qfi: skipped {describe(top.path, skipped)}") }
 
     Console.print(summary_of(scan))
     return scan.skipped.is_empty()
   }
 }
 
-fn scan_and_save(destination: Destination, top_path: Path, tree: Tree) -> Scan {
+fn scan_and_save(top: Top, options: Options, destination: Destination) -> Scan {
   // A new file is written under a temporary name, which a scan of its own folder would index.
-  if destination.last.index is none and not may_be_within(destination.path, top_path) {
-    scan_while_saving(destination, tree)
+  if destination.last.index is none and not top.may_hold(destination.path) {
+    scan_while_saving(top, options, destination)
   } else {
-    scan_and_then_save(destination, tree)
+    scan_and_then_save(top, options, destination)
   }
 }
 
-// A save follows a link even if it leads to nothing yet, but `is_within` doesn't.
-fn may_be_within(path: Path, folder: Path) -> Bool {
-  file_details.metadata(path, follow: false)?.kind == :link or io.is_within(path, folder)
-}
-
 // Every name is new, so this saves holding them all in memory.
-fn scan_while_saving(destination: Destination, tree: Tree) -> Scan {
+fn scan_while_saving(top: Top, options: Options, destination: Destination) -> Scan {
   destination.replace((edit out) => with Output = Outbox.writing_to(out.take()) {
-    scan = tree.scan(destination.last)
+    scan = scan_tree(top, options, destination.last)
     out = Output.take_writer() else panic("the Outbox was given one")
     scan
   })
 }
 
-fn scan_and_then_save(destination: Destination, tree: Tree) -> Scan {
+fn scan_and_then_save(top: Top, options: Options, destination: Destination) -> Scan {
   destination.check_can_save()
   with Output = Outbox(output_start(destination.last.index)) {
-    scan = tree.scan(destination.last)
+    scan = scan_tree(top, options, destination.last)
     destination.save(scan, Output.take_held())
     scan
   }
 }
 
-// What's to be scanned.
-data Tree { top: Top, excluded: Frozen<Exclusions>, keeps_going: Bool, rebuilds: Bool }
-
-fn Tree.scan(self, last: LastScan) -> Scan {
+fn scan_tree(top: Top, options: Options, last: LastScan) -> Scan {
   scan = with Mounts = MountTable() {
-    indexing.scan(@top.path, @excluded, last, Sizes {}, (job, max_folders) => {
-      with Drive = LinuxDrive(@top, @excluded) {
-        scanning.walk(job, last.previous, @keeps_going, max_folders)
+    indexing.scan(top.path, options.excluded, last, Sizes {}, (job, max_folders) => {
+      with Drive = LinuxDrive(top, options.excluded) {
+        scanning.walk(job, last.previous, options.keeps_going, max_folders)
       }
     }) catch Unread(unread) {
-      fail Stopped { top: @top.path, unread }
+      fail Stopped { top: top.path, unread }
     }
   }
 
   // The drive only looks before it opens a folder, and the last listing may have been slow.
-  if not @top.is_in_place() {
-    fail Stopped { top: @top.path, unread: Unread { path: [], obstacle: :top_moved } }
+  if not top.is_in_place() {
+    fail Stopped { top: top.path, unread: Unread { path: [], obstacle: :top_moved } }
   }
 
   scan

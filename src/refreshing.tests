@@ -31,7 +31,8 @@ test "however a deep tree branches, it costs about as much as a shallow one" {
   set_time_limit(120s)
   folder_count = make_deep_tree(each(Shape.all))
   calls_before = Disk.open.calls.size
-  expect refresh("index", "top", Set(), keeps_going: false, rebuilds: false)
+  options = Options { excluded: Frozen.of(Set()), keeps_going: false, rebuilds: false }
+  expect refresh("index", "top", options)
 
   // A folder's stamp and owner take under 100 bytes, wherever it is.
   expect io.read("index").size < 8 * depth * way_down.size + 100 * folder_count

@@ -26,6 +26,12 @@ pub fn Top.is_in_place(self) -> Bool {
   }
 }
 
+// Whether a file that's saved at this path may be in the tree. A save follows a link even if it
+// leads to nothing yet, but `is_within` doesn't.
+pub fn Top.may_hold(self, path: Path) -> Bool {
+  file_details.metadata(path, follow: false)?.kind == :link or io.is_within(path, @given)
+}
+
 fn absolute(folder: Path) -> List<u8> {
   system.raw_name_bytes("{io.real_path(folder).trim_suffix("/")}/")
 }
