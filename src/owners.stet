@@ -10,6 +10,9 @@ pub data Owner { depth: u32, page: u32, position: u8 }
 
 pub Owner is Ordered
 
+// Folders are read from the pages in this order, which takes no account of depth.
+pub fn Owner.order_in_pages(self) -> Int { (Int(@page) << 8) | Int(@position) }
+
 // A listing has no owner once its folder has changed or gone.
 pub data Holding { name_count: Size, owner: Owner? }
 

@@ -1,5 +1,5 @@
 // Finds the names in an index that match a request, and ranks them.
-part searching/sifting
+part searching/ranking, searching/sifting
 
 import ./answers { Answer, Hit }
 import ./finding { has_match, plan }
@@ -11,15 +11,12 @@ import ./name_sets { NameSet }
 import ./owners { Owner, Ownership }
 import ./requests { Kinds, Request }
 import ./segments { Segment }
-import ./shortlists { Score, Shortlist, score_of }
+import ./shortlists { Candidate, Shortlist, score_of }
 import ./sieves { Sieve }
 import ./standings { Standing }
 import ./tables { Reader }
 import ./tallies { Matches }
 import ./unusable { Unusable }
-
-// A folder's names are numbered in order, so a lesser (score, owner, name) is a better match.
-data Match { score: Score = 0, owner: Owner, segment: Size, name: Size, rank: Size = 0 }
 
 pub fn search(index: Index, request: Request) -> Answer {
   var reader = Reader(index.file)
@@ -45,7 +42,7 @@ pub fn search(index: Index, request: Request) -> Answer {
   answer
 }
 
-// Returns the best matches of one fragment, as `best_of` does, and the count of them all. It
+// Returns the best matches of one fragment, from the very best down, and the count of them all. It
 // needn't know where any of the others are.
 fn look_up(index: Index, edit reader: Reader, query: Query, limit: Int) -> (List<Match>, Int) {
   require limit > 0
@@ -57,14 +54,15 @@ fn look_up(index: Index, edit reader: Reader, query: Query, limit: Int) -> (List
     for candidate in matches.best { shortlist.add(candidate.score, (segment, candidate.item)) }
   }
 
-  var finalists = List<Match>()
+  var finalists = List<Candidate<Match>>()
   for candidates in shortlist.finish().chunks_by(candidate => candidate.item.0) {
     segment = candidates[0].item.0
     var by_name = copy candidates
     by_name.sort_by_int(candidate => candidate.item.1)
     names = by_name.map(candidate => candidate.item.1)
     for at, owner in index.root.segments[segment].ownership.owners_of(edit reader, names) {
-      finalists.push(Match { score: by_name[at].score, owner, segment, name: names[at] })
+      found = Match { owner, segment, name: names[at] }
+      finalists.push(Candidate { score: by_name[at].score, item: found })
     }
   }
 
@@ -130,24 +128,11 @@ fn matches_by_reading(
   Matches { best: best.finish(), total }
 }
 
-// Returns the best of these matches, which are in the order of their segments and names. They stay
-// in that order, and each has its rank.
-fn best_of(take matches: List<Match>, limit: Int) -> List<Match> {
-  // The sorts are stable, so the last one counts most.
-  var order = List.filled_by(matches.size, at => Size(at))
-  order.sort_by_int(at => walk_order(matches[at].owner))
-  order.sort_by_int(at => matches[at].owner.depth)
-  order.sort_by_int(at => matches[at].score)
-  for rank, at in order { matches[at].rank = rank }
-  matches.retain(found => found.rank < limit)
-  matches
-}
-
-fn walk_order(owner: Owner) -> Int { (Int(owner.page) << 8) | Int(owner.position) }
-
-fn read_places(index: Index, edit reader: Reader, matches: [Match], edit answer: Answer) {
-  var wanted = matches.map(found => (found.owner, found.rank)), done = 0
-  wanted.sort_by_int(((owner, _)) => walk_order(owner))
+// This and `read_names` fill in the hits, whose order is that of `best`. Each sorts what it wants
+// into the index's order, so that it reads no page twice.
+fn read_places(index: Index, edit reader: Reader, best: [Match], edit answer: Answer) {
+  var wanted = List.filled_by(best.size, rank => (best[rank].owner, Size(rank))), done = 0
+  wanted.sort_by_int(((owner, _)) => owner.order_in_pages())
   var pages = wanted.map(((owner, _)) => Size(owner.page))
   pages.dedup()
   reader.each(index.root.folder_pages, pages, (number, page) => {
@@ -164,11 +149,14 @@ fn read_places(index: Index, edit reader: Reader, matches: [Match], edit answer:
   })
 }
 
-fn read_names(index: Index, edit reader: Reader, matches: [Match], edit answer: Answer) {
-  for same in matches.chunks_by(found => found.segment) {
-    segment = index.root.segments[same[0].segment].segment
-    segment.each_name(edit reader, same.map(found => found.name), (position, entry) => {
-      answer.hits[same[position].rank].name = answer.add_name(entry.name, entry.is_folder)
+fn read_names(index: Index, edit reader: Reader, best: [Match], edit answer: Answer) {
+  var by_segment = List.filled(index.root.segments.size, List<(Size, Size)>())
+  for rank, found in best { by_segment[found.segment].push((found.name, rank)) }
+  for at, edit wanted in by_segment {
+    wanted.sort_by_int(((name, _)) => name)
+    names = wanted.map(((name, _)) => name)
+    index.root.segments[at].segment.each_name(edit reader, names, (position, entry) => {
+      answer.hits[wanted[position].1].name = answer.add_name(entry.name, entry.is_folder)
     })
   }
 }

@@ -9,6 +9,7 @@ import ./fake_drive { FakeDrive }
 import ./folder_trees { NoSuchFolder }
 import ./index_files { IndexFile }
 import ./indexing { Sizes }
+import ./matching { Fit }
 import ./small_index { open_index, refresh_index }
 import ./v1/index as v1
 import ./v1/plain_save
@@ -52,6 +53,25 @@ test "matches are ranked by fit, then size, then depth, then path" {
   limit = each(1..=10)
   answer = search(saved, Request(["plan"], limit))
   expect paths_of(answer) == expected.first_items(limit) and answer.total == 9
+}
+
+test "one fragment's quick ranking is that of its standings and matches" (
+  rows: List<(Fit, Bool, [u8; 3])>,
+  limit: u8,
+) {
+  var candidates = List<Candidate<Match>>(), plain = BestSoFar { limit: Int(limit) + 1 }
+  for at, (fit, is_long, place) in rows.repeat(2) {
+    // With so few values, there are ties at every level.
+    owner = Owner { depth: place[0] % 2, page: place[1] % 2, position: place[2] % 2 * 255 }
+    (found, key_size) =
+      (Match { owner, segment: at / 3, name: at % 3 }, if is_long { 1 << 31 } else { 1 })
+    candidates.push(Candidate { score: score_of(fit, key_size), item: found })
+    var standing = Standing { absent: 1 }
+    standing.add(fit, key_size)
+    plain.add(standing, found)
+  }
+
+  expect best_of(candidates, Int(limit) + 1) == plain.finish()
 }
 
 test "each hit has the time at which its own folder was confirmed" {

@@ -1,14 +1,18 @@
 // Keeps the matches that may be among the best, before it's known how their ties will be broken.
 import ./matching { Fit }
 
-// Less is better: the fit counts first, and then the size of the name's key.
+// How well a name fits one fragment. Less is better: the fit counts first, and then the size of the
+// name's key. It's a Standing in one Int, for speed, since a search may score every name.
 pub type Score = Int
 
-pub inline fn score_of(fit: Fit, key_size: Size) -> Score { (Int(fit) << 57) | key_size }
+// A Size can be 2^56, so it takes this many bits. The fit is in those above.
+const key_size_bits = 57
 
-pub inline fn fit_in(score: Score) -> Fit { Fit.all[score >> 57] }
+pub inline fn score_of(fit: Fit, key_size: Size) -> Score { (Int(fit) << key_size_bits) | key_size }
 
-pub inline fn key_size_in(score: Score) -> Size { score & ((1 << 57) - 1) }
+pub inline fn fit_in(score: Score) -> Fit { Fit.all[score >> key_size_bits] }
+
+pub inline fn key_size_in(score: Score) -> Size { score & ((1 << key_size_bits) - 1) }
 
 pub data Candidate<T> { score: Score, item: T }
 

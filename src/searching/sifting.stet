@@ -3,11 +3,6 @@
 // pages.
 part of searching
 
-// The fields are compared in order, and less is better.
-data Ranked { standing: Standing, owner: Owner, name: Size, segment: Size }
-
-Ranked is Ordered
-
 // A folder's number in `tree` is its position, after the folders of the earlier pages.
 data Folders { tree: FolderTree, page_starts: List<Size> }
 
@@ -16,6 +11,7 @@ data Run { start: Size, end: Size, owner: Owner, folder: Size }
 
 spec fn Run.has(self, name: Int) -> Bool { @start <= name < @end }
 
+// Returns the best matches, from the very best down, and the count of them all.
 fn sift(index: Index, edit reader: Reader, request: Request) -> (List<Match>, Int) {
   Request { queries, limit, kinds, .. } = request
   folders = read_folders(index, edit reader)
@@ -25,7 +21,7 @@ fn sift(index: Index, edit reader: Reader, request: Request) -> (List<Match>, In
     (parent, name) => { folders.lists_subfolder(index, edit reader, parent, name) },
   )
 
-  var best = Heap<Ranked>(), total = 0, under = List<NameSet>()
+  var best = BestSoFar { limit }, total = 0, under = List<NameSet>()
   for segment, owned in index.root.segments {
     runs = folders.runs_of(owned, edit reader)
     sieve = sieve_of(owned, runs, edit reader, queries, folders.tree, scope, edit under)
@@ -34,12 +30,11 @@ fn sift(index: Index, edit reader: Reader, request: Request) -> (List<Match>, In
     var run = 0
     for name in names {
       while (runs.get(run) else fail Unusable.damaged).end <= name { run += 1 }
-      found = Ranked { standing: sieve.standings[name], owner: runs[run].owner, name, segment }
-      keep_if_among_best(found, edit best, limit)
+      best.add(sieve.standings[name], Match { owner: runs[run].owner, segment, name })
     }
   }
 
-  (matches_of(best.into_list()), total)
+  (best.finish(), total)
 }
 
 // `under` keeps each query's folders for the next segment. They're only found once they're needed,
@@ -181,25 +176,4 @@ fn of_kinds(
   })
 
   kept
-}
-
-fn keep_if_among_best(found: Ranked, edit best: Heap<Ranked>, limit: Int) {
-  if best.size < limit {
-    best.push(found, (a, b) => a > b)
-  } else if best.peek() is some(worst) and found < worst {
-    best.replace_first(found, (a, b) => a > b)
-  }
-}
-
-// Returns them in the order of their segments and names, each with its rank.
-fn matches_of(take best: List<Ranked>) -> List<Match> {
-  best.sort()
-  var matches = List.filled_by(best.size, rank => {
-    Ranked { owner, segment, name, .. } = best[rank]
-    Match { owner, segment, name, rank }
-  })
-
-  matches.sort_by_int(found => found.name)
-  matches.sort_by_int(found => found.segment)
-  matches
 }
