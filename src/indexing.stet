@@ -9,7 +9,7 @@ import ./jobs { JobPool, Jobs, next_job }
 import ./last_scan { LastScan }
 import ./names { Exclusions }
 import ./owners { Owner, Ownership }
-import ./scanning { Folder, Job, Leg, Unread }
+import ./scanning { Folder, Job, Leg, Stop, Unread }
 import ./tables { Table, TableWriter }
 
 // Opening and closing a folder takes a lock in the runtime, so more cores would mostly wait for it.
@@ -48,7 +48,7 @@ pub fn scan(
   excluded: Exclusions,
   last: LastScan,
   sizes: Sizes,
-  walk: concurrent fn(Job, Int) -> Leg fails Unread,
+  walk: concurrent fn(Job, Int) -> Leg fails Stop,
 ) -> Scan {
   claim if succeeds { result.root.excluded == excluded }
 
@@ -104,7 +104,7 @@ fn checksum_of_private(skipped: [Unread]) -> u32? {
 }
 
 // It doesn't fail, since that would cancel the other cores' calls to the drive.
-fn do_jobs(sizes: Sizes, max_jobs: Int, walk: fn(Job, Int) -> Leg fails Unread) -> Share {
+fn do_jobs(sizes: Sizes, max_jobs: Int, walk: fn(Job, Int) -> Leg fails Stop) -> Share {
   // A job is only finished once it has been walked, and all that its leg left goes to the pool.
   claim before Jobs.finish(number, rest) {
     last next_job returned offer
@@ -117,8 +117,8 @@ fn do_jobs(sizes: Sizes, max_jobs: Int, walk: fn(Job, Int) -> Leg fails Unread) 
 
   var share = Share {}, builder = Builder(sizes.weights)
   while share.pages.size < max_jobs and next_job() is some((number, job)) {
-    leg = walk_leg(job, sizes.leg, walk) catch unread {
-      Jobs.stop(unread)
+    leg = walk_leg(job, sizes.leg, walk) catch stop {
+      Jobs.stop(stop)
       break
     }
 
@@ -175,7 +175,7 @@ spec fn is_handed_out(
 }
 
 // A claim can name this call, but not a parameter's.
-fn walk_leg(job: Job, size: Int, walk: fn(Job, Int) -> Leg fails Unread) -> Leg { walk(job, size) }
+fn walk_leg(job: Job, size: Int, walk: fn(Job, Int) -> Leg fails Stop) -> Leg { walk(job, size) }
 
 // Returns the segments that have every folder's listing: old ones that are still of use, and new.
 fn gather_segments(

@@ -102,5 +102,5 @@ test "skipped folders are in order of depth, and then of path" {
 
 test "a scan fails as its first failing leg does" {
   Drive.list.answer_next(:failed(:other))
-  expect refresh_index() fails Unread { path: [], obstacle: :failed(:other) }
+  expect refresh_index() fails Stop.top_unread(:failed(:other))
 }

@@ -1,6 +1,6 @@
 // Shares out the jobs of a scan among cores, and works out the order of their legs afterward.
 import tasks
-import ./scanning { Job, Unread }
+import ./scanning { Job, Stop }
 
 const pool_changed = tasks.Notify.new()
 
@@ -10,7 +10,7 @@ pub type JobPool {
   waiting: List<(Size, Job)> = [(0, Job {})],
   taken: List<Size> = [],
   rests: List<(Size, Size)> = [(0, 0)],
-  failure: Unread? = none,
+  failure: Stop? = none,
   all: ProofOnly<List<Job>> = proof_only([Job {}]),
   finished: ProofOnly<List<Size>> = proof_only([]),
 }
@@ -80,13 +80,13 @@ fn JobPool.finish(edit self, number: Size, take rest: List<Job>) {
   }
 }
 
-fn JobPool.stop(edit self, take failure: Unread) {
+fn JobPool.stop(edit self, take failure: Stop) {
   if @failure is none { @failure = failure }
   pool_changed.wake_all()
 }
 
 // Returns each job's position in a walk of the whole tree, or fails as the scan did.
-fn JobPool.pages(self) -> List<u32> fails Unread {
+fn JobPool.pages(self) -> List<u32> fails Stop {
   require @is_over()
 
   // An index needs these, so none is made until every job is done.
@@ -94,7 +94,7 @@ fn JobPool.pages(self) -> List<u32> fails Unread {
     every number in 0..@all.size { @finished.has(number) }
   }
 
-  if @failure is some(unread) { fail unread }
+  if @failure is some(stop) { fail stop }
 
   var pages = List<u32>.filled(@rests.size, 0), ahead: List<Size> = [0], count: u32 = 0
   while ahead.pop() is some(number) {

@@ -23,11 +23,11 @@ test "cores that work at once do each job once, and its order is that of one wal
 }
 
 test "a failure ends the scan for every core" with Jobs = JobPool() {
-  unread = Unread { path: [], obstacle: :contains_itself }
+  stop = Stop.top_unread(:contains_itself)
   _ = cores.map([0, 1, 2], _ => if next_job() is not none {
     _ = tasks.sleep(1s)
-    Jobs.stop(unread)
+    Jobs.stop(stop)
   })
 
-  expect Jobs.pages() fails Unread(failure) and failure == unread
+  expect Jobs.pages() fails Stop(failure) and failure == stop
 }

@@ -12,7 +12,7 @@ import ./mounts { MountTable, Mounts }
 import ./names { Exclusions }
 import ./output { Outbox, Output }
 import ./saving { Destination, Outdated }
-import ./scanning { Unread }
+import ./scanning { Obstacle, Stop, Unread }
 import ./tops { Top }
 import ./writing
 
@@ -112,35 +112,38 @@ fn scan_tree(top: Top, options: Options, last: LastScan) -> Scan {
       with Drive = LinuxDrive(top, options.excluded) {
         scanning.walk(job, last.previous, options.keeps_going, max_folders)
       }
-    }) catch Unread(unread) {
-      fail Stopped { top: top.path, unread }
+    }) catch Stop(stop) {
+      fail Stopped { top: top.path, stop }
     }
   }
 
   // The drive only looks before it opens a folder, and the last listing may have been slow.
-  if not top.is_in_place() {
-    fail Stopped { top: top.path, unread: Unread { path: [], obstacle: :top_moved } }
-  }
+  if not top.is_in_place() { fail Stopped { top: top.path, stop: :top_moved } }
 
   scan
 }
 
 // The scan couldn't go on, so the index is as it was.
-pub type Stopped { top: List<u8>, unread: Unread }
+pub type Stopped { top: List<u8>, stop: Stop }
 
 pub fn Stopped.message(self) -> Text {
-  advice = if @unread.path.is_empty() { "" } else { " (--keep-going skips such folders)" }
-  "{describe(@top, @unread)}{advice}"
+  top = escape(@top).utf8_lossy()
+  match @stop {
+    :top_moved => "{top}: it was moved or replaced during the refresh, so the old index is kept"
+    :top_unread(obstacle) => "{top}: {reason_for(obstacle)}"
+    :drive_failed(unread) => "{describe(@top, unread)} (--keep-going skips such folders)"
+  }
 }
 
 fn describe(top: [u8], unread: Unread) -> Text {
-  reason = match unread.obstacle {
+  "{escape(concat([top, unread.path])).utf8_lossy()}: {reason_for(unread.obstacle)}"
+}
+
+fn reason_for(obstacle: Obstacle) -> Text {
+  match obstacle {
     :failed(error) => "{error}"
     :contains_itself => "it's inside itself"
-    :top_moved => "it was moved or replaced during the refresh, so the old index is kept"
   }
-
-  "{escape(concat([top, unread.path])).utf8_lossy()}: {reason}"
 }
 
 fn summary_of(scan: Scan) -> Text {

@@ -27,7 +27,7 @@ pub data Folder {
   path: ProofOnly<List<u8>> = proof_only([]),  // the one that was opened
 }
 
-pub type Obstacle = failed(FsError) | contains_itself | top_moved
+pub type Obstacle = failed(FsError) | contains_itself
 
 // False if it says something about the folder, as when it's private or has just been removed. If
 // the drive itself is failing, an index without the folder would be worse than the old index.
@@ -43,6 +43,12 @@ fn Unread.of(path: [u8], obstacle: Obstacle) -> Unread {
   has_gone = obstacle.is_drive_failure() and Drive.has_gone(path)
   Unread { path, obstacle: if has_gone { :failed(:missing) } else { obstacle } }
 }
+
+// Why a scan can't go on.
+pub type Stop =
+  | top_moved             // Its path no longer leads to it, so no other path can be confirmed.
+  | top_unread(Obstacle)  // It couldn't be listed, and it can't be skipped.
+  | drive_failed(Unread)  // This subfolder would have been skipped with `keeps_going`.
 
 // What's still to be walked of the folder at `path`, such as a/b/, and perhaps of its ancestors,
 // with the deepest first. `above` has the stamps of them all. `Job {}` stands for the whole tree.
@@ -81,8 +87,7 @@ type Walk {
   }
 
 // Checks up to `max_folders` folders, and lists those whose old listings can't be reused. Fails
-// with an Unread if the top has moved or can't be listed, or if the drive fails and `keeps_going`
-// is false.
+// with a Stop.
 pub fn walk(job: Job, previous: Previous, keeps_going: Bool, max_folders: Int) -> Leg {
   // The job's folders, and the subfolders of each folder that's listed or reused, are all checked
   // or left to another job. No other folder is.
@@ -94,13 +99,17 @@ pub fn walk(job: Job, previous: Previous, keeps_going: Bool, max_folders: Int) -
   }
 
   // Below the top, only a folder that the drive doesn't say has gone can stop the scan.
-  claim if fails Unread(stopped) {
-    stopped.path.is_empty() or Drive.has_gone(stopped.path) returned false
+  claim if fails Stop(stop) {
+    match stop {
+      :top_moved => true
+      :top_unread(_) => job.above.is_empty()
+      :drive_failed(unread) => Drive.has_gone(unread.path) returned false
+    }
   }
 
   var walk = Walk { path: job.path, above: job.above }
   if job.above.is_empty() {
-    stamp = walk.visit(previous, 0) catch obstacle { fail Unread { path: [], obstacle } }
+    stamp = walk.visit(previous, 0) catch Obstacle(obstacle) { fail Stop.top_unread(obstacle) }
     walk.enter(previous, stamp)
   } else {
     for backlog in reverse job.backlogs { walk.resume(backlog) }
@@ -115,11 +124,9 @@ pub fn walk(job: Job, previous: Previous, keeps_going: Bool, max_folders: Int) -
     invariant every path: List<u8> { walk.leg.has_checked(path) == (Drive.open(path, _) called) }
 
     name_start = walk.advance() else break
-    stamp = walk.visit(previous, name_start) catch obstacle {
-      if obstacle is :top_moved { fail Unread { path: [], obstacle } }
-
+    stamp = walk.visit(previous, name_start) catch Obstacle(obstacle) {
       unread = Unread.of(walk.path, obstacle)
-      if unread.obstacle.is_drive_failure() and not keeps_going { fail unread }
+      if unread.obstacle.is_drive_failure() and not keeps_going { fail Stop.drive_failed(unread) }
 
       walk.leg.skipped.push(unread)
       continue
@@ -231,7 +238,8 @@ fn Walk.add_backlog(self, level: Level, subfolders: [u8], joins_last: Bool, edit
   }
 }
 
-// Adds the folder at `path` to the leg, and returns its stamp.
+// Adds the folder at `path` to the leg, and returns its stamp. Fails with an Obstacle if that
+// folder can't be listed, or with a Stop if the top has moved.
 fn Walk.visit(edit self, previous: Previous, name_start: Size) -> Stamp {
   claim Drive.open(@path, _) called
   claim before Drive.open(opened, _) { opened == old @path }
@@ -273,7 +281,7 @@ fn Walk.visit(edit self, previous: Previous, name_start: Size) -> Stamp {
   confirmed_at = Clock.now()
   check = match Drive.open(@path, confirmed_at) {
     :ok(stamp, timekeeper) => Check { stamp, timekeeper, at: Clock.now() }
-    :top_moved => fail Obstacle.top_moved
+    :top_moved => fail Stop.top_moved
     :failed(reason) => fail Obstacle.failed(reason)
     :timed_out | :canceled | :malformed => panic("a scan has no time limit, and isn't canceled")
   }

@@ -95,7 +95,7 @@ test "a folder that can't be opened is reported, and the scan goes on" {
 
 test "a scan fails if the top can't be listed" {
   Drive.list.answer_next(:failed(:denied))
-  expect scan([]) fails Unread { path: [], obstacle: :failed(:denied) }
+  expect scan([]) fails Stop.top_unread(:failed(:denied))
 }
 
 test "a scan stops as soon as the top has moved, even if it's told to keep going" {
@@ -107,7 +107,7 @@ test "a scan stops as soon as the top has moved, even if it's told to keep going
     Previous(0),
     keeps_going: true,
     max_folders: 9,
-  ) fails Unread { path: [], obstacle: :top_moved }
+  ) fails Stop.top_moved
 }
 
 test "a folder that goes away during the scan is skipped" {
@@ -144,7 +144,7 @@ test "whatever the error, a folder is skipped if the drive then says that it has
 
     expect found.skipped == [Unread { path: "b/c/".bytes, obstacle: :failed(reported) }]
   } else {
-    expect scan([], keeps_going, leg_size) fails Unread(unread)
+    expect scan([], keeps_going, leg_size) fails Stop.drive_failed(unread)
       and unread == Unread { path: "b/c/".bytes, obstacle: :failed(reason) }
   }
 }
@@ -160,7 +160,7 @@ test "a failing drive stops the scan, unless it's told to keep going" {
       found = scan([], keeps_going)
       expect found.paths() == ["a/", "b/", "b/y"] and found.skipped == [unread]
     } else {
-      expect scan([], keeps_going) fails Unread(failure) and failure == unread
+      expect scan([], keeps_going) fails Stop.drive_failed(failure) and failure == unread
     }
   }
 }
