@@ -42,7 +42,7 @@ test "a refreshed index shares a listing with the old one, and a new index doesn
 
 test "an index in the first layout has left nothing out" {
   Drive.add(["a/", "a/x"])
-  plain_save.save("index", "/", plain_scan.scan([]))
+  plain_save.save("index", "/", plain_scan.scan())
   last = LastScan.load("index")
   expect last.index is none and last.has_names_of("/")
   expect last.leaves_out(Set()) and not last.leaves_out(Set.of([copy "x".bytes]))

@@ -170,7 +170,7 @@ test "a search of either layout agrees with a look at every path" (
     if is_folder { folders.push("{path}/") }
   }
 
-  plain_save.save("plain", "/", plain_scan.scan([]), page_size: 3)
+  plain_save.save("plain", "/", plain_scan.scan(), page_size: 3)
   (saved, plain_index) = (index_of([]), v1.Index(IndexFile(io.open("plain"))))
   paths = Drive.visible_paths()
   var fragments: List<Text> = [spell(other)] + Letter.all.map(letter => spell([letter]))
@@ -210,7 +210,7 @@ fn add_random_tree(edit rng: random.Rng) -> List<Text> {
 test "a search by several fragments agrees with a look at every path, in any order" (seed: u32) {
   var rng = random.new(seed)
   _ = add_random_tree(edit rng)
-  plain_save.save("plain", "/", plain_scan.scan([]), page_size: 3)
+  plain_save.save("plain", "/", plain_scan.scan(), page_size: 3)
   (saved, plain_index) = (index_of([]), v1.Index(IndexFile(io.open("plain"))))
   paths = Drive.visible_paths()
   for _ in 0..6 {
@@ -227,7 +227,7 @@ test "a search by several fragments agrees with a look at every path, in any ord
 test "narrowing only removes matches, and the rest keep their order" (seed: u32, kinds: Kinds) {
   var rng = random.new(seed)
   folders = add_random_tree(edit rng)
-  plain_save.save("plain", "/", plain_scan.scan([]), page_size: 3)
+  plain_save.save("plain", "/", plain_scan.scan(), page_size: 3)
   (saved, plain_index) = (index_of([]), v1.Index(IndexFile(io.open("plain"))))
   for round in 0..6 {
     folder = if round == 0 { "/" } else { "/{folders[rng.below(folders.size)]}" }
@@ -288,7 +288,7 @@ test "through any changes, a refreshed index answers as a new plain one does" (
   for round in 0..6 {
     for _ in 0..if round == 0 { 30 } else { rng.below(6) } { change_at_random(edit rng) }
     _ = tasks.sleep(1s * rng.below(9))
-    plain = plain_scan.scan([])
+    plain = plain_scan.scan()
     if round == 0 and starts_as_v1 { plain_save.save("index", "/", plain) }
     plain_save.save("plain", "/", plain, page_size: 3)
     expect refresh_index().name_count == Drive.visible_paths().size
@@ -344,7 +344,7 @@ test "through any changes, fragments and folders find names by where they are no
     _ = tasks.sleep(1s * rng.below(9))
     weights = Weights { least: rng.below(8), most: 1 + rng.below(64) }
     _ = refresh_index(sizes: Sizes { leg: 1 + rng.below(5), weights })
-    plain_save.save("plain", "/", plain_scan.scan([]))
+    plain_save.save("plain", "/", plain_scan.scan())
 
     (saved, plain_index) = (open_index(), v1.Index(IndexFile(io.open("plain"))))
     for _ in 0..4 {

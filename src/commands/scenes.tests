@@ -79,7 +79,7 @@ pub fn with_gone_name(after_rebuild: Bool = false, scene: fn()) {
 pub fn v1_index(top: Str = "/top/", paths: [Str] = ["old/", "old/plan"]) -> List<u8> {
   with Fs, Disk, FileInfo, FileControl = FakeDisk.new(), Drive = FakeDrive() {
     Drive.add(paths)
-    var scan = plain_scan.scan([])
+    var scan = plain_scan.scan()
     for edit folder in scan.folders { folder.confirmed_at = Moment.epoch() }
     plain_save.save("index", top, scan)
     io.read("index")

@@ -13,7 +13,7 @@ fn open_index() -> Index { Index(IndexFile(io.open("index"))) }
 test "a scan is read back as it was saved, wherever its pages end" {
   Drive.add(["a/", "a/empty/", "a/x", "a/y", "a/z", "b/", "b/c/", "b/c/x", "locked/", "x"])
   Drive.toggle_access("locked/")
-  scan = plain_scan.scan([])
+  scan = plain_scan.scan()
   save("index", "/top/", scan, page_size: each(1..=12))
 
   index = open_index()
@@ -22,7 +22,7 @@ test "a scan is read back as it was saved, wherever its pages end" {
 }
 
 test "an empty tree can be saved" {
-  scan = plain_scan.scan([])
+  scan = plain_scan.scan()
   save("index", "/", scan)
   expect open_index().folders() == scan.folders
 }
@@ -33,7 +33,7 @@ test "records that aren't an index's are damaged" (contents: List<List<u8>>) {
 }
 
 test "a folder that's its own parent is damaged" {
-  var scan = plain_scan.scan([])
+  var scan = plain_scan.scan()
   scan.folders[0].parent = 0
   save("index", "/", scan)
   expect open_index().folders() fails unusable.Unusable.damaged
