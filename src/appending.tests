@@ -1,12 +1,12 @@
 import system { FakeDisk }
 import ./page_index { large, read_back, save_page, saved_pages, twin }
-import ./small_index { open_index }
+import ./small_index { saved_index }
 
 with Fs, Disk, FileInfo, FileControl = FakeDisk.new()
 
 test "an append leaves what was there, and an open index stays as it was" {
   save_page(none, large)
-  (first, before) = (open_index(), io.read("index"))
+  (first, before) = (saved_index(), io.read("index"))
   expect save_page(first, "two", appends: true)
   expect read_back() == [large, "two"] and saved_pages(first) == [large]
   expect io.read("index")[chunks_start..].starts_with(before[chunks_start..])
@@ -16,7 +16,7 @@ type Doubt = replaced | appended | linked | locked | torn_header | torn_end | co
 
 test "nothing is appended to a file that there's any doubt about" {
   save_page(none, large)
-  var last = open_index(), contents = io.read("index")
+  var last = saved_index(), contents = io.read("index")
   other = io.open_to_write("index")
   match each(Doubt.all) {
     :replaced => save_page(none, large)
@@ -26,7 +26,7 @@ test "nothing is appended to a file that there's any doubt about" {
     :torn_header => other.write_at(header_at, [~contents[header_at]])
     :torn_end => {
       other.add("torn")
-      last = open_index()
+      last = saved_index()
     }
     :copied_over => other.write_at(0, twin(large.size))
   }
@@ -38,5 +38,5 @@ test "nothing is appended to a file that there's any doubt about" {
 
 test "nothing is appended to a file that would be mostly waste" {
   save_page(none, "one")
-  expect not save_page(open_index(), "two", appends: true)
+  expect not save_page(saved_index(), "two", appends: true)
 }

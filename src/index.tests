@@ -3,14 +3,14 @@ import io
 import system { FakeDisk }
 import ./headers { header_at, signature }
 import ./page_index { read_back, save_page, saved_pages }
-import ./small_index { open_index }
+import ./small_index { saved_index }
 import ./writing
 
 with Fs, Disk, FileInfo, FileControl = FakeDisk.new()
 
 test "a save has the chunks that it keeps and the new ones, and an open index stays as it was" {
   save_page(none, "one")
-  first = open_index()
+  first = saved_index()
   save_page(first, "two")
   expect read_back() == ["one", "two"]
   expect saved_pages(first) == ["one"]
@@ -39,12 +39,12 @@ test "a file that's cut short is noticed" {
   save_page(none, "one")
   whole = io.read("index")
   Fs.write_file("index", whole[..each(signature.size..whole.size)])
-  expect open_index() fails Unusable.damaged
+  expect saved_index() fails Unusable.damaged
 }
 
 test "a root whose chunks can't be in the file is damaged" {
   save_page(none, "one")
-  var root = copy open_index().root
+  var root = copy saved_index().root
   (size, count) = each((1 << 40, 1), (12, 1 << 40))
   root.folder_pages.chunks = [Chunk { at: 0, size, count, checksum: 0 }]
   file_changes.save_by_writer("index", (edit out) => {
@@ -52,5 +52,5 @@ test "a root whose chunks can't be in the file is damaged" {
     writing.finish(edit out, root)
   })
 
-  expect open_index() fails Unusable.damaged
+  expect saved_index() fails Unusable.damaged
 }

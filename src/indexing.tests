@@ -3,7 +3,7 @@ import system { FakeDisk }
 import tasks
 import ./drive { Drive }
 import ./fake_drive { FakeDrive }
-import ./small_index { open_index, refresh_index }
+import ./small_index { refresh_index, saved_index }
 import ./v1/plain_save
 import ./v1/plain_scan
 
@@ -19,7 +19,7 @@ fn settled_index(paths: [Str]) -> Scan {
 }
 
 fn segment_checksums() -> List<u32> {
-  open_index().root.segments.map(owned => owned.segment.listings.chunks[0].checksum)
+  saved_index().root.segments.map(owned => owned.segment.listings.chunks[0].checksum)
 }
 
 test "a refresh of a still tree keeps its segments" {
@@ -62,7 +62,7 @@ test "the segments that refreshes add are merged" {
     Drive.add(["{number}/", "{number}/x"])
     _ = tasks.sleep(1m)
     expect refresh_index(sizes: Sizes {}).name_count == 2 * (number + 1)
-    expect open_index().root.segments.size <= 4
+    expect saved_index().root.segments.size <= 4
   }
 }
 

@@ -5,7 +5,7 @@ import tasks
 import ./appending { try_append }
 import ./index { Index, Root, output_start }
 import ./output { Outbox, Output }
-import ./small_index { open_index }
+import ./small_index { saved_index }
 import ./tables { Reader, Table, TableWriter }
 import ./writing { write_index }
 
@@ -43,7 +43,7 @@ pub fn saved_pages(index: Index) -> List<Text> {
   index.root.chunks().map(chunk => reader.chunk(chunk)[..chunk.size - 20].utf8_lossy())
 }
 
-pub fn read_back() -> List<Text> { saved_pages(open_index()) }
+pub fn read_back() -> List<Text> { saved_pages(saved_index()) }
 
 // It's large enough that an older root is only a small part of the file.
 pub const large = "x".repeat(1000)

@@ -10,7 +10,7 @@ import ./folder_trees { NoSuchFolder }
 import ./index_files { IndexFile }
 import ./indexing { Sizes }
 import ./matching { Fit }
-import ./small_index { open_index, refresh_index }
+import ./small_index { refresh_index, saved_index }
 import ./v1/index as v1
 import ./v1/plain_save
 import ./v1/plain_scan
@@ -22,7 +22,13 @@ with Fs, Disk, FileInfo, FileControl = FakeDisk.new(), Drive = FakeDrive()
 fn index_of(paths: [Str]) -> Index {
   Drive.add(paths)
   _ = refresh_index()
-  open_index()
+  saved_index()
+}
+
+// Returns a new index of the Drive in the first layout, which `plain_searching` reads name by name.
+fn new_plain_index(page_size: Int = 3) -> v1.Index {
+  plain_save.save("plain", "/", plain_scan.scan(), page_size)
+  v1.Index(IndexFile(io.open("plain")))
 }
 
 fn paths_of(answer: Answer) -> List<Text> {
@@ -79,7 +85,7 @@ test "each hit has the time at which its own folder was confirmed" {
   Drive.delay_ms = 10_000
   start = Clock.now()
   _ = refresh_index(top: "/top/")
-  answer = search(open_index(), Request(["x"], 9))
+  answer = search(saved_index(), Request(["x"], 9))
   expect paths_of(answer) == ["/top/x", "/top/a/x2"]
   expect answer.hits.map(hit => (answer.places[hit.place].confirmed_at - start).seconds())
     == [0, 10]
@@ -93,7 +99,7 @@ test "a folder that's mounted in two places is found in both" {
   for _ in 0..3 {
     _ = tasks.sleep(1m)
     expect paths_of(search(index_of([]), Request(["x"], 9))) == ["/a/x", "/b/again/x"]
-    expect paths_of(search(open_index(), Request(["b", "x"], 9))) == ["/b/again/x"]
+    expect paths_of(search(saved_index(), Request(["b", "x"], 9))) == ["/b/again/x"]
   }
 }
 
@@ -170,8 +176,7 @@ test "a search of either layout agrees with a look at every path" (
     if is_folder { folders.push("{path}/") }
   }
 
-  plain_save.save("plain", "/", plain_scan.scan(), page_size: 3)
-  (saved, plain_index) = (index_of([]), v1.Index(IndexFile(io.open("plain"))))
+  (plain_index, saved) = (new_plain_index(), index_of([]))
   paths = Drive.visible_paths()
   var fragments: List<Text> = [spell(other)] + Letter.all.map(letter => spell([letter]))
   for (_, word, _) in entries.first_items(4) {
@@ -210,8 +215,7 @@ fn add_random_tree(edit rng: random.Rng) -> List<Text> {
 test "a search by several fragments agrees with a look at every path, in any order" (seed: u32) {
   var rng = random.new(seed)
   _ = add_random_tree(edit rng)
-  plain_save.save("plain", "/", plain_scan.scan(), page_size: 3)
-  (saved, plain_index) = (index_of([]), v1.Index(IndexFile(io.open("plain"))))
+  (plain_index, saved) = (new_plain_index(), index_of([]))
   paths = Drive.visible_paths()
   for _ in 0..6 {
     var fragments = List.filled_by(2 + rng.below(3), _ => random_word(edit rng, 1 + rng.below(2)))
@@ -227,8 +231,7 @@ test "a search by several fragments agrees with a look at every path, in any ord
 test "narrowing only removes matches, and the rest keep their order" (seed: u32, kinds: Kinds) {
   var rng = random.new(seed)
   folders = add_random_tree(edit rng)
-  plain_save.save("plain", "/", plain_scan.scan(), page_size: 3)
-  (saved, plain_index) = (index_of([]), v1.Index(IndexFile(io.open("plain"))))
+  (plain_index, saved) = (new_plain_index(), index_of([]))
   for round in 0..6 {
     folder = if round == 0 { "/" } else { "/{folders[rng.below(folders.size)]}" }
     fragments = List.filled_by(1 + rng.below(2), _ => random_word(edit rng, 1))
@@ -288,12 +291,10 @@ test "through any changes, a refreshed index answers as a new plain one does" (
   for round in 0..6 {
     for _ in 0..if round == 0 { 30 } else { rng.below(6) } { change_at_random(edit rng) }
     _ = tasks.sleep(1s * rng.below(9))
-    plain = plain_scan.scan()
-    if round == 0 and starts_as_v1 { plain_save.save("index", "/", plain) }
-    plain_save.save("plain", "/", plain, page_size: 3)
+    if round == 0 and starts_as_v1 { plain_save.save("index", "/", plain_scan.scan()) }
     expect refresh_index().name_count == Drive.visible_paths().size
 
-    (saved, plain_index) = (open_index(), v1.Index(IndexFile(io.open("plain"))))
+    (saved, plain_index) = (saved_index(), new_plain_index())
     for _ in 0..6 {
       (fragment, limit) = (random_name(edit rng).first_bytes(6), 1 + rng.below(20))
       expected = plain_searching.search(plain_index, Request([fragment], limit))
@@ -317,17 +318,17 @@ test "after a branch has moved, its names are found by where they are now, and n
   // Those are the top and tax/.
   expect refresh_index(sizes: sizes).reused_count == 2
   for folder in ["birch", "new", "tax"] {
-    expect paths_of(search(open_index(), Request([folder, "plan"], 9))) == ["/birch/new/tax/plan"]
+    expect paths_of(search(saved_index(), Request([folder, "plan"], 9))) == ["/birch/new/tax/plan"]
   }
 
   for folder in ["acme", "old"] {
-    expect search(open_index(), Request([folder, "plan"], 9)).total == 0
+    expect search(saved_index(), Request([folder, "plan"], 9)).total == 0
   }
 
-  expect search(open_index(), below("/birch/new/")).total == 2
-  expect search(open_index(), below("/acme/")).total == 0
+  expect search(saved_index(), below("/birch/new/")).total == 2
+  expect search(saved_index(), below("/acme/")).total == 0
   for path in ["/acme/old/", "/acme/old/tax/"] {
-    expect search(open_index(), below(path)) fails NoSuchFolder { .. }
+    expect search(saved_index(), below(path)) fails NoSuchFolder { .. }
   }
 }
 
@@ -344,9 +345,8 @@ test "through any changes, fragments and folders find names by where they are no
     _ = tasks.sleep(1s * rng.below(9))
     weights = Weights { least: rng.below(8), most: 1 + rng.below(64) }
     _ = refresh_index(sizes: Sizes { leg: 1 + rng.below(5), weights })
-    plain_save.save("plain", "/", plain_scan.scan())
 
-    (saved, plain_index) = (open_index(), v1.Index(IndexFile(io.open("plain"))))
+    (saved, plain_index) = (saved_index(), new_plain_index(page_size: 64))
     for _ in 0..4 {
       fragments =
         List.filled_by(2 + rng.below(2), _ => name_parts[rng.below(name_parts.size)].bytes)
@@ -388,12 +388,12 @@ test "a segment that was folded in another way is searched rightly, and then fol
   }
 
   write_index("index", root, last)
-  expect paths_of(search(open_index(), Request(["plan"], 9))) == ["/a/Plan", "/old plan"]
-  expect paths_of(search(open_index(), Request(["old", "plan"], 9))) == ["/old plan"]
-  expect search(open_index(), Request(["b", "plan"], 9)).total == 0
+  expect paths_of(search(saved_index(), Request(["plan"], 9))) == ["/a/Plan", "/old plan"]
+  expect paths_of(search(saved_index(), Request(["old", "plan"], 9))) == ["/old plan"]
+  expect search(saved_index(), Request(["b", "plan"], 9)).total == 0
   expect refresh_index().reused_count == 3
-  expect not open_index().root.segments.any(owned => owned.segment.needs_refolding())
-  expect paths_of(search(open_index(), Request(["plan"], 9))) == ["/a/Plan", "/old plan"]
+  expect not saved_index().root.segments.any(owned => owned.segment.needs_refolding())
+  expect paths_of(search(saved_index(), Request(["plan"], 9))) == ["/a/Plan", "/old plan"]
 }
 
 // The last version wrote this, of a folder with the names below. It dropped U+202E from its words.
@@ -401,9 +401,9 @@ const earlier_index: [u8] = embed "samples/dropped-marks.qfi"
 
 test "an index that doesn't record its folding is searched by today's" {
   io.save("index", earlier_index)
-  expect paths_of(search(open_index(), Request(["\u{202e}"], 9))) == ["/share/plan\u{202e}fdp.exe"]
-  expect paths_of(search(open_index(), Request(["planfdp"], 9))) == []
-  expect paths_of(search(open_index(), Request(["plan"], 9)))
+  expect paths_of(search(saved_index(), Request(["\u{202e}"], 9))) == ["/share/plan\u{202e}fdp.exe"]
+  expect paths_of(search(saved_index(), Request(["planfdp"], 9))) == []
+  expect paths_of(search(saved_index(), Request(["plan"], 9)))
     == ["/share/plan.txt", "/share/plan\u{202e}fdp.exe"]
 }
 
@@ -412,11 +412,11 @@ const index_with_invisibles: [u8] = embed "samples/kept-invisibles.qfi"
 
 test "an index that kept invisible characters is searched without them" {
   io.save("index", index_with_invisibles)
-  expect paths_of(search(open_index(), Request(["jahresbericht"], 9)))
+  expect paths_of(search(saved_index(), Request(["jahresbericht"], 9)))
     == ["/share/Jahres\u{ad}bericht.pdf"]
-  expect paths_of(search(open_index(), Request(["\u{200b}"], 9)))
+  expect paths_of(search(saved_index(), Request(["\u{200b}"], 9)))
     == ["/share/zero\u{200b}width.txt"]
-  expect paths_of(search(open_index(), Request(["\u{ad}", "sb", "pdf"], 9)))
+  expect paths_of(search(saved_index(), Request(["\u{ad}", "sb", "pdf"], 9)))
     == ["/share/Jahres\u{ad}bericht.pdf"]
 }
 
@@ -438,7 +438,7 @@ test "a refreshed index answers as a new one does, however it's cut up and whate
     }
 
     _ = refresh_index(sizes: sizes)
-    (refreshed, kept) = (open_index(), io.read("index"))
+    (refreshed, kept) = (saved_index(), io.read("index"))
     io.remove("index")
     _ = refresh_index(sizes: Sizes {})
 
@@ -447,7 +447,7 @@ test "a refreshed index answers as a new one does, however it's cut up and whate
       == Drive.visible_paths().map(path => "/{path}")
     for fragment in ["", "\u{301}", "plan", "e.", " "] {
       expect paths_of(search(refreshed, Request([fragment], 999)))
-        == paths_of(search(open_index(), Request([fragment], 999)))
+        == paths_of(search(saved_index(), Request([fragment], 999)))
     }
 
     io.save("index", kept)

@@ -10,7 +10,7 @@ import ./scanning
 
 pub const small_sizes = Sizes { leg: 2, weights: Weights { least: 4, most: 64 } }
 
-pub fn open_index() -> Index { Index(IndexFile(io.open("index"))) }
+pub fn saved_index() -> Index { Index(IndexFile(io.open("index"))) }
 
 pub fn refresh_index(top: Str = "/", sizes: Sizes = small_sizes) -> Scan {
   destination = Destination.open("index", Set(), rebuilds: false)

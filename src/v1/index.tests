@@ -8,7 +8,7 @@ import ../unusable
 
 with Fs, Disk, FileInfo, FileControl = FakeDisk.new(), Drive = FakeDrive()
 
-fn open_index() -> Index { Index(IndexFile(io.open("index"))) }
+fn saved_v1_index() -> Index { Index(IndexFile(io.open("index"))) }
 
 test "a scan is read back as it was saved, wherever its pages end" {
   Drive.add(["a/", "a/empty/", "a/x", "a/y", "a/z", "b/", "b/c/", "b/c/x", "locked/", "x"])
@@ -16,7 +16,7 @@ test "a scan is read back as it was saved, wherever its pages end" {
   scan = plain_scan.scan()
   save("index", "/top/", scan, page_size: each(1..=12))
 
-  index = open_index()
+  index = saved_v1_index()
   expect index.folders() == scan.folders
   expect index.summary.top == "/top/".bytes and index.summary.skipped_count == 1
 }
@@ -24,17 +24,17 @@ test "a scan is read back as it was saved, wherever its pages end" {
 test "an empty tree can be saved" {
   scan = plain_scan.scan()
   save("index", "/", scan)
-  expect open_index().folders() == scan.folders
+  expect saved_v1_index().folders() == scan.folders
 }
 
 test "records that aren't an index's are damaged" (contents: List<List<u8>>) {
   save_records("index", add => for record in contents { add(record) })
-  expect open_index() fails unusable.Unusable.damaged
+  expect saved_v1_index() fails unusable.Unusable.damaged
 }
 
 test "a folder that's its own parent is damaged" {
   var scan = plain_scan.scan()
   scan.folders[0].parent = 0
   save("index", "/", scan)
-  expect open_index().folders() fails unusable.Unusable.damaged
+  expect saved_v1_index().folders() fails unusable.Unusable.damaged
 }
