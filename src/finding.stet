@@ -2,7 +2,7 @@
 part proofs/finding
 
 import ./dictionary { Dictionary, Found, has_number }
-import ./name_sets { NameSet }
+import ./number_sets { NumberSet }
 import ./postings { next_posting, places_in }
 import ./tables { Reader, Saved, Table }
 import ./tallies { Matches, Tally, has_name }
@@ -90,7 +90,7 @@ pub fn Plan.run(
   self,
   postings: Table,
   edit reader: Reader,
-  take gone: NameSet,
+  take gone: NumberSet,
   limit: Int,
 ) -> Matches {
   claim reader.follows(old reader)
@@ -110,7 +110,7 @@ pub fn Plan.run(
       one_term_lies_anywhere(self, lists, name)
     }
   } else {
-    occurrences = phrase_occurrences(@terms, postings, edit reader, tally.seen.name_count)
+    occurrences = phrase_occurrences(@terms, postings, edit reader, tally.seen.bound)
     prove every found in occurrences {
       if reader.is_intact { @finds(lists, found.name) }
     } by {
@@ -255,7 +255,7 @@ fn Term.occurrences(
   postings: Table,
   edit reader: Reader,
   name_count: Size,
-  among: NameSet?,
+  among: NumberSet?,
 ) -> List<Occurrence> {
   claim reader.follows(old reader)
   claim if succeeds and reader.is_intact {
@@ -293,7 +293,7 @@ fn Term.add_occurrences(
   list: [u8],
   contact: Contact,
   name_count: Size,
-  among: NameSet?,
+  among: NumberSet?,
   edit found: List<Occurrence>,
 ) {
   claim if succeeds {
@@ -327,10 +327,10 @@ fn Term.add_occurrences(
   }
 }
 
-fn names_of(occurrences: [Occurrence], name_count: Size) -> NameSet {
+fn names_of(occurrences: [Occurrence], name_count: Size) -> NumberSet {
   claim every occurrence in occurrences { result.contains(occurrence.name) }
 
-  var names = NameSet(name_count)
+  var names = NumberSet(name_count)
   for occurrence in occurrences { names.add(occurrence.name) }
   names
 }

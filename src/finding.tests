@@ -14,7 +14,7 @@ fn check_matches(keys: [List<u8>], fragments: [List<u8>], gone_count: Size = 0) 
   for name, key in keys { writer.add(name, key) }
   dictionary = writer.finish()
   file = saved_output()
-  var reader = Reader(file), gone = NameSet(keys.size)
+  var reader = Reader(file), gone = NumberSet(keys.size)
   gone.add_range(0, gone_count)
 
   for fragment in fragments {

@@ -2,7 +2,7 @@
 import ./answers { Span }
 import ./escaping { escape }
 import ./matching { KeyMaker, Query }
-import ./name_sets { NameSet }
+import ./number_sets { NumberSet }
 
 // The spans are in the tree's `bytes`.
 data Node { parent: Size, name: Span, key: Span }
@@ -47,10 +47,10 @@ pub fn FolderTree.add(edit self, parent: Size, name: [u8]) {
 
 // Returns the folders that have the fragment in their own names, or in those of folders above them.
 // The top's name doesn't count.
-pub fn FolderTree.under(self, query: Query) -> NameSet {
+pub fn FolderTree.under(self, query: Query) -> NumberSet {
   claim every folder: Size { result.contains(folder) == @covers(folder, query) }
 
-  var folders = NameSet(@size())
+  var folders = NumberSet(@size())
   for folder in 1..@size() {
     invariant every other: Size {
       folders.contains(other) == (other < folder and @covers(other, query))
@@ -94,7 +94,7 @@ pub fn FolderTree.within<E>(
   top: [u8],
   path: [u8],
   lists: fn(Size, [u8]) -> Bool fails E,
-) -> NameSet {
+) -> NumberSet {
   below = path.strip_prefix(top) else fail NoSuchFolder { path }
   var names = below.split('/').filter(name => not name.is_empty()), found: Size = 0, depth = 0
   for folder in 1..@size() {
@@ -105,17 +105,17 @@ pub fn FolderTree.within<E>(
   }
 
   if depth == names.size { return @branch(found) }
-  if depth + 1 == names.size and lists(found, names[depth]) { return NameSet(@size()) }
+  if depth + 1 == names.size and lists(found, names[depth]) { return NumberSet(@size()) }
   fail NoSuchFolder { path }
 }
 
-fn FolderTree.branch(self, start: Size) -> NameSet {
+fn FolderTree.branch(self, start: Size) -> NumberSet {
   require start < @size()
   claim every folder in 0..@size() {
     result.contains(folder) == (start == 0 or @way_to(folder).has(start))
   }
 
-  var folders = NameSet(@size())
+  var folders = NumberSet(@size())
   folders.add(start)
   for folder in start + 1..@size() {
     invariant every other in 0..@size() {

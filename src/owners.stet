@@ -1,6 +1,6 @@
 // Says which folder each of a segment's listings belongs to now. Each refresh writes this anew.
 import ./fields { put_size, read_size }
-import ./name_sets { NameSet }
+import ./number_sets { NumberSet }
 import ./tables { Reader, Table, TableWriter }
 import ./unusable { Unusable }
 
@@ -103,10 +103,10 @@ pub fn Ownership.gone_names(
   edit reader: Reader,
   listing_count: Size,
   name_count: Size,
-) -> NameSet {
+) -> NumberSet {
   claim reader.follows(old reader)
 
-  var names = NameSet(name_count)
+  var names = NumberSet(name_count)
   @each_gone(edit reader, listing_count, name_count, (_, start, end) => names.add_range(start, end))
   names
 }

@@ -7,7 +7,7 @@ import ./folder_pages { PageCursor }
 import ./folder_trees { FolderTree }
 import ./index { Index, OwnedSegment, Root }
 import ./matching { KeyMaker, Query }
-import ./name_sets { NameSet }
+import ./number_sets { NumberSet }
 import ./owners { Owner, Ownership }
 import ./requests { Kinds, Request }
 import ./segments { Segment }

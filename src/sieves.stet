@@ -1,5 +1,5 @@
 // Finds the names of a segment that have all of a search's fragments, in themselves or above them.
-import ./name_sets { NameSet }
+import ./number_sets { NumberSet }
 import ./pieces { is_rising }
 import ./shortlists { Candidate, fit_in, key_size_in }
 import ./standings { Standing }
@@ -7,10 +7,10 @@ import ./standings { Standing }
 // `possible` has the names that no fragment so far has ruled out, and `named` those that have one
 // of the fragments in themselves.
 pub type Sieve {
-  possible: NameSet,
-  named: NameSet,
+  possible: NumberSet,
+  named: NumberSet,
   pub readonly standings: List<Standing>,
-  pub readonly scope: ProofOnly<NameSet>,
+  pub readonly scope: ProofOnly<NumberSet>,
   pub readonly added: ProofOnly<List<Sighting>> = proof_only([]),
 }
   claim every name: Size {
@@ -23,7 +23,7 @@ pub type Sieve {
   }
 
 // Where one fragment is: the names that it's in, and those that it's above.
-pub data Sighting { own: List<Candidate<Size>>, covered: NameSet }
+pub data Sighting { own: List<Candidate<Size>>, covered: NumberSet }
 
 pub spec fn Sighting.is_in(self, name: Int) -> Bool { has_item(@own, name) }
 
@@ -34,17 +34,17 @@ spec fn has_item(candidates: [Candidate<Size>], name: Int) -> Bool {
 pub spec fn Sighting.allows(self, name: Int) -> Bool { @is_in(name) or @covered.contains(name) }
 
 // Only the names in `possible` can match.
-pub fn Sieve.new(take possible: NameSet, fragment_count: Size) -> Sieve {
+pub fn Sieve.new(take possible: NumberSet, fragment_count: Size) -> Sieve {
   Sieve {
-    named: NameSet(possible.name_count),
-    standings: List.filled(possible.name_count, Standing { absent: u32(fragment_count) }),
+    named: NumberSet(possible.bound),
+    standings: List.filled(possible.bound, Standing { absent: u32(fragment_count) }),
     scope: proof_only(possible),
     possible,
   }
 }
 
 // Takes in one fragment. `own` has the names that it's in, and `covered` those that it's above.
-pub fn Sieve.add(edit self, own: [Candidate<Size>], take covered: NameSet) {
+pub fn Sieve.add(edit self, own: [Candidate<Size>], take covered: NumberSet) {
   claim identical(@added, old @added + [Sighting { own, covered }])
 
   spec sighting = Sighting { own, covered }

@@ -1,5 +1,5 @@
 // Counts the names that match, each once, and keeps the best of them.
-import ./name_sets { NameSet }
+import ./number_sets { NumberSet }
 import ./postings { Posting, next_posting, places_in }
 import ./shortlists { Candidate, Shortlist, score_of }
 import ./words { Contact }
@@ -23,10 +23,10 @@ pub spec fn Matches.reports_its_names(self, limit: Int) -> Bool {
 // first time that a name is seen is the one that counts.
 pub type Tally {
   wanted_size: Size,
-  pub readonly seen: NameSet,
+  pub readonly seen: NumberSet,
   gone_count: Int,
   pub readonly best: Shortlist<Size>,
-  pub readonly gone: ProofOnly<NameSet>,
+  pub readonly gone: ProofOnly<NumberSet>,
   names: ProofOnly<List<Size>> = proof_only([]),
 }
   claim every name: Size {
@@ -42,7 +42,7 @@ pub type Tally {
   }
 
 // Leaves out the names that are in `gone`.
-pub fn Tally.new(wanted_size: Size, take gone: NameSet, limit: Int) -> Tally {
+pub fn Tally.new(wanted_size: Size, take gone: NumberSet, limit: Int) -> Tally {
   Tally {
     wanted_size,
     gone_count: gone.count(),
@@ -96,7 +96,7 @@ pub simd fn Tally.add_list(edit self, contact: Contact, list: [u8]) {
   }
 
   var reach = @reach(contact), at: Size = 0
-  name_count = @seen.name_count
+  name_count = @seen.bound
   loop {
     invariant @names.size > @best.limit or reach >= 1 << 56
     invariant every name: Size {

@@ -34,7 +34,7 @@ spec fn are_occurrences_of(occurrences: [Occurrence], terms: [Term], lists: [Lis
   }
 }
 
-spec fn is_among(among: NameSet?, name: Int) -> Bool {
+spec fn is_among(among: NumberSet?, name: Int) -> Bool {
   if among is some(names) { names.contains(name) } else { true }
 }
 

@@ -21,7 +21,7 @@ fn sift(index: Index, edit reader: Reader, request: Request) -> (List<Match>, In
     (parent, name) => { folders.lists_subfolder(index, edit reader, parent, name) },
   )
 
-  var best = BestSoFar { limit }, total = 0, under = List<NameSet>()
+  var best = BestSoFar { limit }, total = 0, under = List<NumberSet>()
   for segment, owned in index.root.segments {
     runs = folders.runs_of(owned, edit reader)
     sieve = sieve_of(owned, runs, edit reader, queries, folders.tree, scope, edit under)
@@ -45,8 +45,8 @@ fn sieve_of(
   edit reader: Reader,
   queries: [Query],
   tree: FolderTree,
-  scope: NameSet,
-  edit under: List<NameSet>,
+  scope: NumberSet,
+  edit under: List<NumberSet>,
 ) -> Sieve {
   proved require are_under(under, queries, tree)
   claim are_under(under, queries, tree)
@@ -81,13 +81,13 @@ fn sieve_of(
   sieve
 }
 
-spec fn are_under(under: [NameSet], queries: [Query], tree: FolderTree) -> Bool {
+spec fn are_under(under: [NumberSet], queries: [Query], tree: FolderTree) -> Bool {
   under.size <= queries.size and every at, folders in under {
     every folder: Size { folders.contains(folder) == tree.covers(folder, queries[at]) }
   }
 }
 
-spec fn are_names_in(names: NameSet, folders: NameSet, runs: [Run]) -> Bool {
+spec fn are_names_in(names: NumberSet, folders: NumberSet, runs: [Run]) -> Bool {
   every name: Size {
     names.contains(name) == any run in runs { run.has(name) and folders.contains(run.folder) }
   }
@@ -136,7 +136,7 @@ fn Folders.lists_subfolder(
   parent: Size,
   name: [u8],
 ) -> Bool {
-  var parents = NameSet(@tree.size()), is_listed = false
+  var parents = NumberSet(@tree.size()), is_listed = false
   parents.add(parent)
   for owned in index.root.segments {
     OwnedSegment { segment, ownership } = owned
@@ -150,10 +150,10 @@ fn Folders.lists_subfolder(
   is_listed
 }
 
-fn names_in(folders: NameSet, runs: [Run], name_count: Size) -> NameSet {
+fn names_in(folders: NumberSet, runs: [Run], name_count: Size) -> NumberSet {
   claim are_names_in(result, folders, runs)
 
-  var names = NameSet(name_count)
+  var names = NumberSet(name_count)
   for run in runs {
     if folders.has(run.folder) { names.add_range(run.start, run.end) }
   }

@@ -3,7 +3,7 @@ import ../answers { Answer, Hit }
 import ../folder_trees { FolderTree }
 import ./index { Index }
 import ../matching { Query, search_key }
-import ../name_sets { NameSet }
+import ../number_sets { NumberSet }
 import ../names { Entry }
 import ../requests { Request }
 import ../unusable { Unusable }
@@ -23,7 +23,7 @@ pub fn search(index: Index, request: Request) -> Answer {
     tree.within(index.summary.top, path, (parent, name) => lists_subfolder(index, parent, name))
   })
 
-  var best = Heap<Match>(), total = 0, under = Map<Size, NameSet>()
+  var best = Heap<Match>(), total = 0, under = Map<Size, NumberSet>()
   for page_number in 0..index.summary.page_count {
     for run in index.page(page_number).runs {
       if scope is some(folders) and not folders.has(run.folder) { continue }
