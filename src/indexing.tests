@@ -3,6 +3,7 @@ import system { FakeDisk }
 import tasks
 import ./drive { Drive }
 import ./fake_drive { FakeDrive }
+import ./segments { Segment }
 import ./small_index { refresh_index, saved_index }
 import ./v1/plain_save
 import ./v1/plain_scan
@@ -18,15 +19,18 @@ fn settled_index(paths: [Str]) -> Scan {
   refresh_index()
 }
 
-fn segment_checksums() -> List<u32> {
-  saved_index().root.segments.map(owned => owned.segment.listings.chunks[0].checksum)
-}
+fn segments_of(root: Root) -> List<Segment> { root.segments.map(owned => owned.segment) }
 
 test "a refresh of a still tree keeps its segments" {
   expect settled_index(["a/", "a/b/", "a/b/x", "a/y", "c/", "z"]).counts() == (6, 4, 0)
-  before = segment_checksums()
-  expect refresh_index().counts() == (6, 4, 4)
-  expect segment_checksums() == before
+  before = segments_of(saved_index().root)
+  scan = refresh_index()
+  expect scan.counts() == (6, 4, 4)
+
+  // A segment says where its chunks are, and a scan puts any new ones past the old file's end.
+  expect segments_of(scan.root) == before and not before.is_empty()
+  expect segments_of(saved_index().root).map(segment => segment.listings.chunks[0].checksum)
+    == before.map(segment => segment.listings.chunks[0].checksum)
 }
 
 test "a refreshed index shares a listing with the old one, and a new index doesn't" {
