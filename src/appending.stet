@@ -102,10 +102,11 @@ fn write_chunks(file: io.File, start: Size, chunks: [List<u8>]) {
   }
 }
 
-// A hard link may be someone's backup, and another machine may not see the writes in their order.
+// Whether the path itself names this file, and nothing else does. A hard link may be someone's
+// backup. It makes no difference what kind of drive the file is on.
 fn is_only_name(path: Path, file: io.File) -> Bool {
   named = file_details.metadata(path, follow: false) else return false
-  named.is_same_file(file_details.metadata_of(file)) and named.links == 1 and not named.remote
+  named.is_same_file(file_details.metadata_of(file)) and named.links == 1
 }
 
 // Anything after the root was left by a run that failed, and may never have reached the disk.

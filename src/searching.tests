@@ -396,11 +396,12 @@ test "a segment that was folded in another way is searched rightly, and then fol
   expect paths_of(search(saved_index(), Request(["plan"], 9))) == ["/a/Plan", "/old plan"]
 }
 
-// The last version wrote this, of a folder with the names below. It dropped U+202E from its words.
-const earlier_index: [u8] = embed "samples/dropped-marks.qfi"
+// A version from before foldings were recorded wrote this, of a folder with the names below. It
+// dropped U+202E from its words.
+const index_without_folding: [u8] = embed "samples/dropped-marks.qfi"
 
 test "an index that doesn't record its folding is searched by today's" {
-  io.save("index", earlier_index)
+  io.save("index", index_without_folding)
   expect paths_of(search(saved_index(), Request(["\u{202e}"], 9))) == ["/share/plan\u{202e}fdp.exe"]
   expect paths_of(search(saved_index(), Request(["planfdp"], 9))) == []
   expect paths_of(search(saved_index(), Request(["plan"], 9)))
