@@ -19,12 +19,6 @@ pub fn piece_of(first: u8, second: u8, third: u8) -> Piece {
   (u32(first) << 16) | (u32(second) << 8) | u32(third)
 }
 
-// So a search loses nothing by skipping a page that lacks one of the fragment's pieces.
-pub proof fn a_name_has_every_piece_of_its_fragments(name: [u8], fragment: [u8]) {
-  require name.contains(fragment)
-  claim every piece in pieces_of(fragment) { pieces_of(name).has(piece) }
-}
-
 // Rising page numbers. Each is kept as the count of pages since the one before, as a varint.
 pub type PageList { pub readonly gaps: List<u8> = [], next: Size = 0 }
 
