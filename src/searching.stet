@@ -42,9 +42,9 @@ pub fn search(index: Index, request: Request) -> Answer {
   answer
 }
 
-// Returns the best matches of one fragment, from the very best down, and the count of them all. It
-// needn't know where any of the others are.
-fn look_up(index: Index, edit reader: Reader, query: Query, limit: Int) -> (List<Match>, Int) {
+// Returns the best matches of one fragment, and the count of them all. It needn't know where any of
+// the others are.
+fn look_up(index: Index, edit reader: Reader, query: Query, limit: Int) -> (List<Winner>, Int) {
   require limit > 0
 
   var shortlist = Shortlist<(Size, Size)>(limit), total = 0
@@ -128,10 +128,8 @@ fn matches_by_reading(
   Matches { best: best.finish(), total }
 }
 
-// This and `read_names` fill in the hits, whose order is that of `best`. Each sorts what it wants
-// into the index's order, so that it reads no page twice.
-fn read_places(index: Index, edit reader: Reader, best: [Match], edit answer: Answer) {
-  var wanted = List.filled_by(best.size, rank => (best[rank].owner, Size(rank))), done = 0
+fn read_places(index: Index, edit reader: Reader, best: [Winner], edit answer: Answer) {
+  var wanted = best.map(winner => (winner.found.owner, winner.rank)), done = 0
   wanted.sort_by_int(((owner, _)) => owner.order_in_pages())
   var pages = wanted.map(((owner, _)) => Size(owner.page))
   pages.dedup()
@@ -149,14 +147,11 @@ fn read_places(index: Index, edit reader: Reader, best: [Match], edit answer: An
   })
 }
 
-fn read_names(index: Index, edit reader: Reader, best: [Match], edit answer: Answer) {
-  var by_segment = List.filled(index.root.segments.size, List<(Size, Size)>())
-  for rank, found in best { by_segment[found.segment].push((found.name, rank)) }
-  for at, edit wanted in by_segment {
-    wanted.sort_by_int(((name, _)) => name)
-    names = wanted.map(((name, _)) => name)
-    index.root.segments[at].segment.each_name(edit reader, names, (position, entry) => {
-      answer.hits[wanted[position].1].name = answer.add_name(entry.name, entry.is_folder)
+fn read_names(index: Index, edit reader: Reader, best: [Winner], edit answer: Answer) {
+  for same in best.chunks_by(winner => winner.found.segment) {
+    segment = index.root.segments[same[0].found.segment].segment
+    segment.each_name(edit reader, same.map(winner => winner.found.name), (position, entry) => {
+      answer.hits[same[position].rank].name = answer.add_name(entry.name, entry.is_folder)
     })
   }
 }

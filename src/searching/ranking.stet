@@ -8,6 +8,10 @@ data Match { owner: Owner, segment: Size, name: Size }
 
 Match is Ordered
 
+// One of the best matches, with its position in the answer. They're passed on in the order of their
+// segments and names, in which they're read.
+data Winner { found: Match, rank: Size }
+
 // Keeps the best `limit` of the matches that it's given. The heap has the worst of them first.
 type BestSoFar { limit: Int, heap: Heap<(Standing, Match)> = Heap() }
 
@@ -19,22 +23,28 @@ fn BestSoFar.add(edit self, standing: Standing, found: Match) {
   }
 }
 
-// Returns them from the very best down.
-fn BestSoFar.finish(take self) -> List<Match> {
+fn BestSoFar.finish(take self) -> List<Winner> {
   var best = (take @heap).into_list()
   best.sort()
-  best.map(((_, found)) => found)
+  var winners = List.filled_by(best.size, rank => Winner { found: best[rank].1, rank })
+  winners.sort_by_int(winner => winner.found.name)
+  winners.sort_by_int(winner => winner.found.segment)
+  winners
 }
 
 // Ranks one fragment's candidates as BestSoFar would. They have to be in the order of their
 // segments and names. It spells out Match's order a second time for speed: there may be a million
 // of them, or very many that tie, and comparing those made such a search a tenth slower than these
 // sorts do.
-fn best_of(candidates: [Candidate<Match>], limit: Int) -> List<Match> {
+fn best_of(candidates: [Candidate<Match>], limit: Int) -> List<Winner> {
   // The sorts are stable, so the last one counts most.
   var order = List.filled_by(candidates.size, at => Size(at))
   order.sort_by_int(at => candidates[at].item.owner.order_in_pages())
   order.sort_by_int(at => candidates[at].item.owner.depth)
   order.sort_by_int(at => candidates[at].score)
-  order.first_items(limit).map(at => candidates[at].item)
+
+  var winners = candidates.map(candidate => Winner { found: candidate.item, rank: 0 })
+  for rank, at in order { winners[at].rank = rank }
+  winners.retain(winner => winner.rank < limit)
+  winners
 }

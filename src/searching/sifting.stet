@@ -11,8 +11,8 @@ data Run { start: Size, end: Size, owner: Owner, folder: Size }
 
 spec fn Run.has(self, name: Int) -> Bool { @start <= name < @end }
 
-// Returns the best matches, from the very best down, and the count of them all.
-fn sift(index: Index, edit reader: Reader, request: Request) -> (List<Match>, Int) {
+// Returns the best matches, and the count of them all.
+fn sift(index: Index, edit reader: Reader, request: Request) -> (List<Winner>, Int) {
   Request { queries, limit, kinds, .. } = request
   folders = read_folders(index, edit reader)
   scope = folders.tree.within(
