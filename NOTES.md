@@ -37,43 +37,55 @@ None.
     instant between that check and the rename isn't seen.
 
 ## Other rules
-- The names below a folder that can no longer be read are dropped, and the refresh says so.
-- A drive is trusted by its kind of file system alone.
-- A link is indexed by its own name and never followed, except as the FOLDER that's given.
-- Hidden names are indexed, and other drives that are mounted in the tree are entered. The top's own
-  name isn't a result.
-- After an error, a folder counts as gone if its path leads to nothing, a file or a link. If another folder
-  has already taken its place, it counts as still there, unless the drive says that the one which was being
-  listed has been deleted.
-- A folder that's mounted inside itself is reported and skipped.
-- FOLDER counts as moved if its path, with links resolved, is no longer the same, even if a link now leads
-  from the old place to the new. One that's moved and put back between two looks stops nothing.
-- Paths are absolute, with links resolved as they were at the last refresh.
-- A result's time is when the folder that holds it was last checked, rounded down to a second.
-- A fragment may be as short as one byte. It's never matched across a `/` in a path.
+### Searching
+- A fragment may be as short as one byte, but not empty. It's never matched across a `/` in a path. Fragments may
+  overlap in a name. Those that fold alike count once, or if they fold to nothing, those with the same bytes.
 - A byte that isn't UTF-8 matches only that odd byte, and not a part of a valid character.
-- A word starts after any ASCII character that isn't a letter or a digit. A name's length, for ranking,
-  is its bytes once it's folded, and a byte that isn't UTF-8 counts as two.
-- A folder that the last refresh skipped still has its name in the index, so `--in` accepts it, and finds
-  nothing there. An empty FOLDER is refused.
-- A relative `--in` starts from the current folder's real path, and not from the shell's `$PWD`.
-- A search says on standard error if it left out matches, found none, or used an index that skipped
-  folders.
-- A refresh refuses to replace a file that doesn't begin as an index does, unless it's empty. It makes
-  a damaged index again, with a warning.
-- An index holds one tree, so refreshing it with another FOLDER replaces its contents.
-- Names that have gone may stay in the index's bytes. But a refresh clears them all out if it's given
-  another FOLDER or other names to leave out, or if it's denied a path that the last refresh wasn't.
+- Each fragment gets its best fit in a name, and one that folds to nothing always fits as "anywhere else". Names
+  are compared by their worst fits, then their next worst, and so on.
+- A word starts after any ASCII character that isn't a letter or a digit. A name's length, for ranking, is its
+  bytes once it's folded, and a byte that isn't UTF-8 counts as two.
+- `-n`, the count of matches and the exit code go by what `--in`, `--files` and `--folders` leave.
+- `--in` works out `.`, `..` and extra slashes from the text alone. A relative path starts from the current
+  folder's real path, and not from the shell's `$PWD`. An empty one is refused, and so is a second `--in` that
+  names the same folder. A folder that the last refresh skipped is accepted, and nothing is found there.
+- Paths are absolute, with links resolved as they were at the last refresh. The top's own name isn't a result.
+- A result's time is when the folder that holds it was last checked, rounded down to a second.
+- A search says on standard error if it left out matches, found none, or used an index that skipped folders.
+- A search isn't stopped by damage to a part of the index that it doesn't need, or to just one of the header's
+  two copies.
+- An index from the first version is judged by its size and modification time, so a `touch` during a search has
+  it called damaged.
+
+### Scanning
+- A link is indexed by its own name and never followed, except as the FOLDER that's given.
+- Hidden names are indexed, and other drives that are mounted in the tree are entered. A folder that's mounted
+  inside itself is reported and skipped.
+- After an error, the drive is asked again, and a folder counts as gone if its path leads to nothing, a file or a
+  link. If the drive can't say, or another folder has taken its place, it counts as still there, unless the drive
+  says that the one which was being listed has been deleted. A listing that ends in "no such file" though its
+  folder stays is a failure of the drive.
+- FOLDER counts as moved if its path, with links resolved, is no longer the same, even if a link now leads from
+  the old place to the new. That stops a rebuild too. A refresh looks in each second in which it confirms a
+  folder, and once more at the end of its scan. A move after that, or one that's undone between two looks, stops
+  nothing.
+- A listing isn't reused if our clock is now earlier than when it was made, or if two folders with different
+  names in them had the same identity and times.
+- A NAME for `--exclude` is compared byte for byte. One that's empty or has a `/` is refused, and one that nothing
+  has is no error. Their order and repeats don't matter.
+- `--exclude` doesn't apply to the paths of INDEX and FOLDER. So a snapshot can be FOLDER, and an INDEX that's in
+  a folder which is left out is still read and saved there.
+- What's left out is in none of the summary's counts, and causes no warning from a refresh or a search, even if
+  it's private.
+
+### Saving
+- A refresh refuses to replace a file that doesn't begin as an index does, unless it's empty. It makes a damaged
+  index again, with a warning.
+- A refresh rewrites the file once half of it would be waste. It also does, and clears out all the names that
+  have gone, if it's given another FOLDER or other names to leave out, or if it's denied a path that the last
+  refresh wasn't.
+- A refresh converts an index from the first version, and folds again any names that were folded in another way.
 - The index records the NAMEs that `--exclude` was given, so whoever can read the file can find them there.
-- `--exclude` doesn't apply to the paths of INDEX and FOLDER. So if INDEX is kept in a folder that's left out,
-  it's still read and saved there.
 - A refresh leaves a hard link to the old index as it was.
-- A search isn't stopped by damage to a part of the index that it doesn't need, or to just one of the
-  header's two copies.
-- If another index is copied over the one that's being read, it's called damaged, though the copy is sound.
-  A `touch` during a search of a first-version index does the same.
-- Of two refreshes at once, the last to finish wins, and neither warns of it. One that a rebuild overtakes
-  starts again from the rebuilt index.
-- A listing isn't reused if our clock is now earlier than when it was made, or if two folders with
-  different names in them had the same identity and times.
-- A folder that's moved during a refresh may be missing from the index until the next one.
+- A refresh starts again, with no warning, if a rebuild overtakes it, or if the index's mode, owner or group
+  changes while it writes a new file.

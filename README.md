@@ -1,259 +1,232 @@
 # qfi: quick filename index
 
-Finds files on a large drive by fragments of their names, and by where they're kept. It keeps an index of
-three-byte pieces of names, and a refresh lists only the folders that may have changed. It's for Linux.
+qfi finds files on a large shared drive when you remember only a fragment of a name, or of the folder that it's
+in. It keeps an index of the names, so a search takes milliseconds, even while the drive is away. Refreshing the
+index is quick too, because qfi lists only the folders that may have changed. It runs on Linux.
+
+## A first search
+Build qfi in this folder, and then move to an empty one:
 
     stet build -o out/qfi
-    out/qfi refresh /tmp/share.qfi /usr/share    # makes the index, and later updates it
-    out/qfi search /tmp/share.qfi python -n 3
+    PATH="$PWD/out:$PATH"
+    cd "$(mktemp -d)"
 
-A search prints when each result was last confirmed (in UTC), a tab and its path:
+Make a small tree, index it, and search it:
 
-    2027-01-06T06:23:27Z	/usr/share/gcc/python/
-    2027-01-06T06:23:27Z	/usr/share/gdb/python/
-    2027-01-06T06:23:27Z	/usr/share/python3/python.mk
+    $ mkdir -p share/Acme/2024 share/Birch
+    $ touch share/Acme/2024/budget.xlsx "share/Birch/Budget 2025.xlsx" share/Birch/Résumé.pdf
+    $ qfi refresh share.qfi share
+    6 names in 4 folders: 4 listed, 0 reused, 0 skipped
+    $ qfi search share.qfi budget
+    2027-01-07T11:27:37Z	/tmp/tmp.k3Qx/share/Acme/2024/budget.xlsx
+    2027-01-07T11:27:37Z	/tmp/tmp.k3Qx/share/Birch/Budget 2025.xlsx
+    $ qfi search share.qfi birch resume
+    2027-01-07T11:27:37Z	/tmp/tmp.k3Qx/share/Birch/Résumé.pdf
+
+Each result has the time (in UTC) at which a refresh last confirmed it, a tab and its path. Run the same
+`qfi refresh` again whenever you want the index brought up to date.
 
 ## Searching
     qfi search INDEX FRAGMENT... [-n N] [--in FOLDER] [--files | --folders]
 
-This prints the best 20 matches, or the best N. It reads only the index, so it works while the drive is
-away. It exits with 1 if nothing matched, and 2 if it failed. Put `--` before a fragment like `-old`.
+A name matches if it has at least one of the fragments, and each of the others is in it or in the name of a
+folder above it. The index's top folder, and those above that, don't count. Each argument is one fragment, even
+if it has a space. Put `--` before a fragment like `-old`.
 
-- A name matches if at least one fragment is in the name itself, and each of the others is in it or in the
-  name of a folder above it. So `acme budget` finds Acme/2024/budget.xlsx. The index's top folder, and those
-  above that, don't count.
-- Each argument is one fragment, even if it has a space, and none may be empty. Their order doesn't matter,
-  and they may overlap. Those that fold alike count once, or if they fold to nothing, those with the same bytes.
-- A fragment is looked for within one name, once both are *folded*:
-  - Case is ignored in every script. So are the usual accents of Latin, Greek and Cyrillic, and the vowel
-    marks of Hebrew and Arabic.
-  - These are dropped too: the soft hyphen U+00AD, U+061C, the tatweel U+0640, U+200B to U+200F, U+202A to
-    U+202C, U+2060, U+2066 to U+2069, U+FE00 to U+FE0F, and U+FEFF. Nothing else is, so any other invisible
-    character, such as U+202D or U+202E, matches only itself.
-  - Curly quotes and primes, long dashes and the minus sign, and spaces of any width are made plain.
-  - So are ligatures, the shaped forms of Hebrew and Arabic letters, full-width forms, the digits of several
-    scripts, and letters such as ø, ł, æ and ß. src/matching.tests lists those letters, quotes and dashes.
-- A fragment that folds to nothing, such as an accent alone, matches just the names that contain its exact
-  bytes. That search reads every name, so it's slower, and it always fits as "anywhere else".
-- A name that has more of the fragments in itself ranks first. Then each of those gets its best fit: the
-  whole name, all but the extension, the start of the name, the start of a word, or anywhere else. Names are
-  compared by their worst fits, then their next worst, and so on. Ties go to the shorter folded name, the
-  shallower path, and then the path's order.
-- A folder's path ends with `/`. A backslash is shown as `\\`, and any byte that isn't part of a
-  visible character as `\xHH`. Bash's `printf %b` undoes that.
+- `-n N` prints the best N matches. Without it, qfi prints 20.
+- `--in FOLDER` keeps only the names below that folder, which has to be the index's top or a folder in the index.
+  Its path may be absolute or relative. You can give it only once.
+- `--folders` keeps only folders, and `--files` keeps everything else. You can't give both.
 
-These options only remove matches. `-n`, the count of matches and the exit code go by what's left.
-- `--folders` keeps only folders, and `--files` everything else, links included. Giving both is refused.
-- `--in FOLDER` keeps only the names below that folder, at any depth. FOLDER is absolute, or relative to the
-  current folder. It has to be the index's top or a folder in the index, or the search exits with 2. A second
-  `--in` is refused with exit code 2, even if it names the same folder.
-- **Links in FOLDER aren't followed.** `.`, `..` and extra slashes are worked out from the text alone, and
-  the rest is compared byte for byte. So spell it as the results do, even if you refreshed through a link.
+A name that has more of the fragments in itself ranks first. After that, a fragment fits best if it's the whole
+name, then all but the extension, the start of the name, the start of a word, and last anywhere else. Ties go to
+the shorter name, then the shallower path, and then the path's order.
+
+A folder's path ends with `/`. A backslash is printed as `\\`, and any byte that isn't part of a visible
+character as `\xHH`. Bash's `printf %b` turns that back into the real path.
+
+### What a search ignores
+Names and fragments are *folded* before they're compared, so you can type them plainly.
+
+- Case is ignored in every script. So are the usual accents of Latin, Greek and Cyrillic, and the vowel marks
+  of Hebrew and Arabic.
+- Curly quotes, primes, long dashes, the minus sign and spaces of any width match their plain forms. So do
+  ligatures, shaped Hebrew and Arabic letters, full-width forms, the digits of several scripts, and letters such
+  as ø, ł, æ and ß. src/matching.tests lists those letters, quotes and dashes.
+- These characters are dropped: the soft hyphen U+00AD, U+061C, the tatweel U+0640, U+200B to U+200F, U+202A to
+  U+202C, U+2060, U+2066 to U+2069, U+FE00 to U+FE0F, and U+FEFF. Any other invisible one matches only itself.
+
+A fragment that folds to nothing, such as an accent alone, matches the names that have its exact bytes.
 
 ## Refreshing
-`qfi refresh INDEX FOLDER` opens every folder, and reuses its old listing if its device, inode number
-and times are the same, wherever it has moved. Renaming a branch relists just its top and its old and
-new parents. A listing is never reused if it was made within 3 seconds of the folder's last change.
+    qfi refresh INDEX FOLDER [--exclude NAME]... [--keep-going] [--rebuild]
 
-| Drive | Listings are reused |
+This makes an index of the names below FOLDER in the file INDEX, or brings that index up to date. Searches and
+other refreshes can run meanwhile. It ends with a summary such as this:
+
+    5,210 names in 300 folders: 12 listed, 288 reused, 1 skipped
+
+The *names* are the files, links and folders that a search can now find. The *folders* are those whose contents
+are in the index, including FOLDER. Each of them was either *listed* afresh, or hadn't changed and had its old
+listing *reused*. A *skipped* folder couldn't be read, so its own name is indexed, but nothing in it.
+
+- `--exclude NAME` leaves out everything that has exactly that name, at any depth, and never opens such a folder.
+  It takes no wildcards. You can repeat it, as in `--exclude .snapshot --exclude Thumbs.db`. Give it at every
+  refresh, or the names come back. A refresh that adds or drops a NAME lists every folder.
+- `--keep-going` skips a folder that the drive fails to read. Without it, that stops the refresh. A folder that's
+  private, or that goes away during the refresh, is always reported and skipped.
+- `--rebuild` lists every folder and writes a whole new index, with nothing from the old one.
+
+Even with `--keep-going`, a refresh stops and keeps the old index if FOLDER, or a folder above it, is renamed or
+replaced during the scan. It does the same if FOLDER had names and now has none, as when its drive isn't mounted
+or they're all excluded. Use `--rebuild` if you do want an empty index.
+
+A new index is private to you, since it shows every name that you can list. To share it, `chmod` it. Refreshes
+keep its mode and group.
+
+### When a listing is reused
+A refresh checks every folder, and reuses its listing if the folder's identity and times are the same, even if
+a branch above it has been renamed. It never reuses one that was made within 3 seconds of the folder's last
+change. The rest depends on the drive.
+
+| Drive | Are listings reused? |
 |-|-|
-| ext2 to ext4, XFS, Btrfs, F2FS, ZFS, tmpfs | Yes |
-| NFS, SMB with `serverino`, Ceph, Lustre | Once two refreshes, over 3 seconds apart, have listed the folder unchanged. So the server's clock needn't be right |
-| Any other, such as FAT, FUSE or an overlay | Never, since their folders' times may not move |
+| ext2 to ext4, XFS, Btrfs, F2FS, ZFS, tmpfs | Yes, they are. |
+| NFS, SMB with `serverino`, Ceph, Lustre | They are once two refreshes, over 3 seconds apart, have listed the folder unchanged. The server's clock needn't be right. |
+| Any other, such as FAT, FUSE or an overlay | No, because their folders' times may not move. |
 
-A drive is trusted by its kind alone. But unlocking an encrypted folder (fscrypt) changes its names and not
-its times, an SMB server may hide the names that a user can't read, and NFS with `nocto` may answer from its
-cache. There an old listing could be reused and called confirmed, so use `--rebuild`.
+## Exit codes
+| Code | A search | A refresh |
+|-|-|-|
+| 0 | It found a match. | It saved the index, and skipped nothing. |
+| 1 | Nothing matched. | It saved the index, but skipped some folders. |
+| 2 | It was refused or failed, and says why. | It was refused or failed, and says why. |
+| 101 | | It saved the index, but couldn't print its summary. |
 
-If FOLDER has no names, as when its drive isn't mounted, and INDEX is a sound index of that same folder that
-has some, the refresh keeps the index and exits with 2, even with `--keep-going`. That only guards FOLDER
-itself: an unmounted drive further down looks like an emptied folder, and its names are dropped.
+## Limits
+**Searching**
+- `--in` takes a folder's real bytes, and not the escaped form that results print. It follows no links, so give
+  the path that the results have, even if you refreshed through a link.
+- A Japanese or Korean fragment's last letter also matches the letters that are built on it, so `カート` finds
+  `カード`.
+- If you `cp` another index over one that's in use, a search or a refresh may call it damaged. If the first is
+  put back within one tick of the disk's clock, the copy can go unnoticed. Replace an index with `mv` instead.
 
-`qfi refresh INDEX FOLDER --rebuild` accepts an empty tree, lists every folder, reuses nothing and writes a
-whole new file. Otherwise it's like any refresh.
+**Missing or stale names**
+- One stray file in a bare mount point lets a refresh replace the index. An unmounted drive further down looks
+  like an emptied folder, and its names are dropped. Neither gives a warning.
+- An index holds one tree, so refreshing it with another FOLDER, even a subfolder, replaces all of it.
+- A folder that's moved during a refresh may be missing until the next one.
+- A drive is trusted by its kind alone. A listing can be stale, and still be called confirmed, after an encrypted
+  folder (fscrypt) is unlocked, on an SMB server that hides names by user, or on NFS with `nocto`. Use `--rebuild`
+  there.
+- If a listing is cut short by "no such file" in a folder that you may read but not enter, qfi doesn't notice.
+  Earlier versions missed that everywhere. The short listing is reused until its folder changes, or you rebuild.
 
-A folder that's private, or goes away during the refresh, is reported and skipped, and the exit code
-is 1. After any other error the drive is asked again, and the folder is skipped in the same way if it no
-longer exists. If it's still there, or the drive can't say, the refresh exits with 2 and keeps the old
-index, unless you pass `--keep-going`. That includes a listing that ends in "no such file" though the folder
-stays. Searches and other refreshes can run during a refresh.
+**Privacy**
+- Names that no search shows any more can stay in the index's bytes, where anyone who can read it can find them.
+  That includes those of a folder that was moved into a private one. `--rebuild` gets rid of them.
+- An interrupted refresh may leave a temporary copy beside the index, called `.INDEX.….saving~`, which holds
+  names. The next refresh usually removes it. But if the second of two overlapping refreshes is interrupted,
+  later ones may never remove its copy. You can delete it by hand.
+- A temporary copy keeps the mode that the index had when the copy was begun, even if you `chmod` the index.
 
-That one error goes unseen in a folder that you may read but not enter, and earlier versions of qfi missed it
-everywhere. The short listing is then reused until its folder changes. If a branch is missing, use `--rebuild`.
-
-If FOLDER or a folder above it is renamed or replaced during the scan, the refresh says so, keeps the old index
-and exits with 2, even with `--keep-going` or `--rebuild`. It looks in each second in which it confirms a
-folder, and once more at the end. A move after that stops nothing, since no result is dated later.
-
-Refreshes don't wait for one another. Just before one replaces the index, it checks that it isn't undoing a
-rebuild, or putting an empty index in place of one with names. A second run that replaces the index in the
-instant after that check isn't seen.
-
-A new index is private to you, since it shows every name that you can list. To share it, `chmod` it.
-Refreshes keep its mode and group, unless those change in the very instant that the file is replaced. If they
-or the owner change while a refresh writes a new file, it drops that file once it's written, and starts again.
-Until then the new file has the old mode. It's a hidden one beside the index, `.INDEX.….saving~`. A refresh
-that's interrupted may leave it there, and the next one removes it.
-
-If another index is written over this one during a search, as by `cp`, the search answers from one of them, or
-prints no result and exits with 2. A refresh that's running may stop in the same way.
-Both go by the file's times, and a search also checks at its end that the same index is there. So an index
-that's written over and put back within a single tick of the disk's clock can be missed. One from the first
-version is judged by its size and modification time alone. Replacing an index by `mv` stops no search.
-
-A refresh usually adds its changes to the end of the index, and rewrites the file when half of it
-would be waste. So the file can be twice the size of a new one, and its bytes can still hold names that
-no search shows any more, such as those of a folder that was moved into a private one. Whoever can read the
-file can find them there. To be rid of those, use `--rebuild`.
-
-An index from the first version of qfi can still be searched, by reading every name, and its next refresh
-converts it.
-
-An index records how its names were folded. If another version of qfi folded them differently, a search
-gives the right answer by reading every name, which is slower, and the next refresh folds them again. A
-version from before that record can't search a newer index, and nor can one from before `--exclude`, which
-calls it damaged. So upgrade everyone who shares an index together.
-
-### Leaving names out
-    qfi refresh INDEX FOLDER --exclude .snapshot --exclude Thumbs.db
-
-`--exclude NAME` leaves out every file, link or folder called NAME, at any depth, and everything below such a
-folder, which is never opened. Give it any number of times, in any order. It works with `--keep-going` and
-`--rebuild`, and like them it's for one refresh, so give it each time, or the names come back.
-
-- NAME is a whole name, compared byte for byte, with no folding and no wildcards. One that nothing has is no
-  error. One that's empty or has a `/` is refused with exit code 2.
-- The name of FOLDER itself, and those above it, don't count, so you can still index a snapshot as FOLDER.
-- What's left out is in none of the summary's counts, and causes no warning, even if it's private. Searches
-  say nothing of it, and `--in` with such a folder exits with 2.
-- Listings are reused as usual while the NAMEs are the same as last time. **A refresh that adds or drops one
-  lists every folder** and writes a whole new file, as a rebuild does. On a network drive, the next refresh
-  lists them all too, by the table above.
-- If every name in FOLDER is left out, it counts as having none, so an index of it that has names is kept
-  unless you pass `--rebuild`.
+**Saving**
+- Refreshes don't wait for one another, and the last to finish wins, even if it began first or leaves out fewer
+  names. It does check that it isn't undoing a rebuild or a `chmod`, or emptying the index. It can't see one that
+  comes in the instant between that check and replacing the file.
+- A refresh usually adds its changes to the end of the index, so the file can be twice the size of a new one.
+  An index that's kept on a network drive is added to in place, like any other.
+- `--rebuild` exits with 2 if the disk can't read the old index. Delete that index first.
+- A refresh that can't print its summary exits with 101, though the index has been saved.
+- qfi reads the indexes of all its earlier versions, though searches may be slow until the next refresh. A version
+  from before `--exclude` calls a newer index damaged, so upgrade everyone who shares an index together.
 
 ## Speed
-These are for 2 million names in 100,000 folders, with four cores, a local disk and a warm cache. A new
+These times are for 2 million names in 100,000 folders, with four cores, a local disk and a warm cache. A new
 index of them takes 108 MB. `bench/day.py` makes such a tree, and times a working day on it.
 
 | Job | Time | Memory |
 |-|-|-|
-| The first index | 1.6 s | 95 MB |
-| A rebuild, or a refresh that changes what's left out | 1.8 s | 95 MB |
-| A refresh, with up to one folder in a hundred changed, with or without `--exclude` | 0.45 s | 30 to 55 MB |
-| A search for a rare fragment | 2 ms | 3 MB |
-| For a common one, such as `report` or `.pdf` | 3 to 7 ms | 4 MB |
-| For a letter that most names have | 20 ms | 4 MB |
-| For a fragment that folds to nothing | 0.3 s | 19 MB |
+| The first index, or a rebuild | 1.6 to 1.8 s | 95 MB |
+| A refresh, with up to one folder in a hundred changed | 0.45 s | 30 to 55 MB |
+| A search for one word | 2 to 7 ms | 4 MB |
+| A search for a letter that most names have | 20 ms | 4 MB |
+| A search for several words, or with `--in`, `--files` or `--folders` | 40 to 100 ms | 30 MB |
+| The same, for letters that most names have | 0.2 s | 37 MB |
+| A search for a fragment that folds to nothing | 0.3 s | 19 MB |
 | Printing 90,000 matches | 0.12 s | 26 MB |
-| Several words, such as a client's name and `budget` | 40 ms | 27 MB |
-| Several common ones, such as `budget 2024` or `report .pdf` | 50 to 65 ms | 30 MB |
-| A common word with `--in` | 40 ms | 27 MB |
-| Common words with `--files` or `--folders` | 70 to 100 ms | 30 MB |
-| Two letters that most names have, or one with `--files` | 0.2 s | 37 MB |
 
-The index keeps each distinct word of the names once, with its three-byte pieces and the names that have
-it, so a search reads only the names that it prints. With several fragments or any narrowing, it also reads
-where every folder is, and with `--files` or `--folders`, each name that matches. Where a search has to read
-every name, it does so for each fragment. Names are kept in segments that don't say where their folders
-are, so a refresh can keep most of those as they are. Nearly all of its time goes on opening each folder.
-That's slower thousands of levels down: a first index of a tree 10,000 deep takes about 12 s. A folder that has
-to be listed is read twice, once to learn of any error and once for the kinds of its names.
+Very deep trees are slower. The first index of one that's 10,000 folders deep takes about 12 s.
 
-## How it's checked
-The proofs are about parts of qfi. These gaps are shared by them all:
-- They take the drive's answers as given. That a listing has all of a real folder's names, and that its times
-  and errors are read rightly, is only tested. So is which drives are trusted. Only ext4 and tmpfs were tried
-  for real, and network drives only as fakes.
-- They suppose that the index reads back as it was written, and that nothing else writes over it meanwhile.
-  Reading it back is only tested, and so is noticing that another has been copied over it. Each part has a
-  checksum, which is checked whenever that part is read.
-- They don't say that a search or a refresh succeeds. That a sound index isn't called damaged is only tested.
-- Reading the command line is only tested.
+## What's proved, and what's only tested
+`stet prove --thorough` checks the proofs, and `stet test --thorough --scripts` runs the tests. The tests compare
+qfi with slow, plain versions on random trees, and run it through kills, power cuts and failing disks.
 
-Two words are used below. An index keeps its names in *segments*, each with its own tables of pieces and
-words. A refresh walks the tree in short *legs*, which the cores share, and each leg passes on what it has left.
+The proofs are about parts of qfi, and they all have these conditions:
+- They take the drive's answers as true. Reading a real folder's names, times and errors is only tested, and so
+  is which drives are trusted. Only ext4 and tmpfs were tried for real, and network drives only as fakes.
+- They suppose that the index reads back as it was written, and that nothing writes over it meanwhile. Noticing
+  damage, or a copy of another index, is only tested.
+- They don't say that a command succeeds, or that its arguments are read rightly. That's only tested.
 
-**Searching for a fragment.** Proved: in each segment, a name matches exactly when its folded form contains the
-folded fragment, unless the name is marked as gone. Each match is counted once. Only matches go on to be
-ranked, and they all do if they fit in `-n`.
-- That supposes that the segment's tables describe its names. Building them is only tested: that every name is
-  put in, and is folded just as a fragment is.
-- An index from the first version, or with another folding, is searched name by name. So is any index, for a
-  fragment that folds to nothing. The test of one name is proved. That every name gets it is only tested.
-- Only tested: ranking, joining the segments' matches, which names are marked as gone, and each result's
-  path and time. The tests compare them with a look at every path, and with the first version, in src/v1/.
+### A search finds the right names
+An index keeps its names in several parts. These are proved of each part, if its tables describe its names:
+- A name that's still there matches a fragment exactly when it contains it, once both are folded. It's counted
+  once. Only matches go on to be ranked, and they all do if they fit in `-n`.
+- With several fragments or `--in`, a name is kept exactly when it follows the rule under Searching and is
+  within that folder. It's kept once.
 
-**Several fragments, and narrowing.** Proved: in each segment, a name is kept exactly when it has one of the
-fragments, each of the others is in it or in a folder above it, and it's within `--in`. It's kept once, and the
-top folder's name doesn't count.
-- Only tested: folding the folders' names, and reading which folder is in which and which holds each name. So
-  it's only tested that names are found by where they are now after a move.
-- Also only tested: finding `--in`'s folder, `--files` and `--folders`, counting like fragments once, the
-  ranking, the total, that the fragments' order doesn't matter, and such searches of a first-version index.
-- The tests move branches at random, and compare with a new index and with a look at every path.
+It's also proved that folding one character drops the listed ones, and otherwise nothing but marks such as
+accents. A part that was folded in another way, going by a 32-bit checksum, is never searched by its tables, or
+kept by a refresh. It's read name by name instead, as is an index from the first version, or any index for a
+fragment that folds to nothing. There the test of one name is proved, and that every name gets it is only tested.
 
-**Folding.** Proved: the step that folds one character drops those on qfi's list of invisible ones. It drops
-nothing else but nonspacing marks, such as accents. If a segment's recorded folding isn't this build's, its
-words are never searched, and a refresh never keeps it.
-- Only tested: that folding ignores all that's listed under Searching, and no more. The tests try every character.
-- The record is a 32-bit checksum of how every character folds, which is worked out as qfi is built.
+These are only tested: building the tables, the rest of folding, which names are still there, which folder each
+is in after a move, finding `--in`'s folder, `--files` and `--folders`, joining the parts' matches, the ranking,
+the total, that the fragments' order and repeats don't matter, and each result's path and time. So is searching
+a first-version index by several fragments or options.
 
-**Reusing a listing.** Proved:
-- The rule for reuse refuses a listing if its folder changed after the listing began, even in the same tick,
-  and however far off a server's clock is. That assumes what NOTES.md says about clocks. The rule does allow
-  reuse once a folder has been still for long enough.
-- Each folder that isn't skipped is either listed, or gets an old listing that the rule allows.
-- A folder whose listing is reused gets that listing's names, and no other old names are given to any folder.
-- A folder's "confirmed" time is read before the drive is asked about it.
-- An error in a subfolder only stops a refresh once the drive has been asked again, and hasn't said that the
-  folder has gone.
+### A refresh misses no change
+- It's proved that a listing is never reused if its folder changed after the listing began, even in the same
+  tick, and however wrong a server's clock is. That assumes what NOTES.md says about clocks, and saving the right
+  times with a listing is only tested. Reuse is allowed once a folder has been still for long enough.
+- It's proved that each folder which isn't skipped is either listed, or gets the names of an old listing that may
+  be reused. No other old names are given to any folder.
+- A scan goes in short steps. It's proved that each step tries every subfolder of the folders that it lists or
+  reuses, or leaves it for a later step. None of those is lost, and the scan only succeeds once they're all done.
+- It's proved that a folder's "confirmed" time is read before the drive is asked about it. That its whole path
+  still led to it then, and that a refresh stops if FOLDER moves, is only tested.
+- It's proved that an error in a subfolder only stops a refresh once the drive has been asked again, and hasn't
+  said that the folder has gone. Telling a private or missing folder from a failing drive is only tested, and so
+  is never saving a listing that was cut short.
 
-Only tested: that a new listing is saved with the right times for the rule, that a folder's whole path still
-led to it in its "confirmed" second, that a refresh stops if FOLDER moves, and that a private or missing folder
-is told from a failing drive. So is that a listing which is cut short is never saved as whole. test/faults.py
-uses strace to fail each read of a real listing, and to delete the folder between them.
+Two more things are proved of a model of the whole scan, and not of the program itself. A scan checks the top and
+every subfolder, and nothing else. And on a still tree, a refresh finds the same folders and names as a first
+index would, if each old listing was right when it was made and the folder's times show any change since. That
+the program follows the model and saves all that it finds, so that both indexes print the same, is only tested.
 
-**Checking every subfolder.** Proved: for each folder that a leg lists or reuses, it tries to open every
-subfolder in the listing, or passes that one on. Nothing that's passed on is lost, and a refresh's walk only
-succeeds once all of that is done.
+### `--exclude` leaves names out
+It's proved that a new listing has no excluded name, and that the drive isn't asked about that name. Each step
+of a scan, if it succeeds, has opened only the folders that were left for it and the subfolders in its listings.
+Old listings are only reused if their index records the same NAMEs, and a refresh records those it was given. A
+first-version index counts as having none.
 
-**A refreshed index and a new one.** These are proved of a model of the whole walk, in
-src/proofs/whole_scan.stet, and not of the program itself:
-- A walk checks the top and every subfolder, and nothing else.
-- On a still tree, a refresh checks the same folders as a first walk, and gives each the same names. That
-  supposes that each old listing was right when it was made, and that the folder's times show any change since.
-  A listing that was wrong can be reused until its folder changes, or until `--rebuild`.
+That these add up, so that no search finds what's left out and every other name is kept, is only tested.
 
-Only tested: that the program joins its legs as the model does and saves all that they find, and that the two
-indexes print the same results in the same order. The tests make random changes to a fake drive with a coarse,
-wrong clock, and change a real tree during refreshes.
+### Your files and your index are safe
+- It's proved that a search changes no file and opens only the index, and that a refresh writes to no file but
+  the index and its temporary copy.
+- It's proved that a refresh only adds to an index once it has locked it, and seen that it's the same file and
+  size as before. It writes over nothing but the two copies of the header. The header that leads to the new
+  contents is written last, once they're on the disk, and is synced before the addition counts as done.
+- It's proved that `--rebuild` reuses no listing, never adds to the old file, and copies nothing from it.
 
-**Leaving names out.** That no search finds what's left out, that no such folder is opened, and that all other
-names are kept, is only tested. The tests change the NAMEs and the tree at random and compare with a model,
-and watch a real tree with inotify. These parts are proved:
-- A new listing has no name that's to be left out, and the drive isn't asked what kind of thing that name is.
-- A leg that succeeds has opened only the folders that it was passed, and subfolders that are in its listings.
-- Old listings are only reused if their index records the same NAMEs, and a refresh records those it was given.
-  An index from the first version counts as having none.
+It's only tested that the index is usable after a kill, a power cut or a failing disk, and beside other runs.
+So is clearing out the names of a folder that has become private, and that a refresh doesn't undo a rebuild or a
+`chmod`, empty the index, or warn when another overtakes it.
 
-**Writing.** Proved: a refresh writes to no file but the index and its temporary copy. A search changes no
-file, and opens only the index. When a refresh adds to an index in place:
-- It has locked the file, and then seen that it's the file that was read, and still the same size.
-- It writes only past that end, or over the two copies of the header, which says where the contents are.
-- The header is written last, once all the rest is synced to the disk. It leads to the new contents, and is
-  synced itself before the addition counts as done.
-
-Only tested: that this, or replacing the whole file, leaves a usable index after a kill, a power cut or a
-failing disk, and beside a search or a second refresh. So is clearing out the names of a folder that has
-become private, that a change to the index's mode, owner or group isn't undone, and that a refresh which
-another overtakes prints no warning.
-
-**Rebuilding.** Proved: `--rebuild` reuses none of the old listings, never adds to the old file, and has no old
-index to copy from as it writes the new one.
-- Only tested: that a refresh which was already running doesn't bring the old index back, and that without
-  `--rebuild` an empty folder doesn't replace its index. Both have the limit that's given under Refreshing.
-
-**Printing.** Proved: an escaped path has no ASCII control bytes, and the original bytes can be read back
-from it. Only tested: that every printed path is escaped, and that Unicode's other controls and its invisible
-characters are too.
+### A name can't control your terminal
+It's proved that an escaped path has no ASCII control bytes, and that the real bytes can be read back from it.
+It's only tested that every printed path is escaped, and that Unicode's other controls and invisible characters
+are too.
