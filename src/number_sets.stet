@@ -1,4 +1,4 @@
-// A set of small numbers, such as those of a segment's numbers or a tree's folders, with a bit for
+// A set of small numbers, such as those of a segment's names or a tree's folders, with a bit for
 // each.
 import ./pieces { is_rising }
 

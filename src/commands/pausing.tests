@@ -3,8 +3,8 @@ import sim
 import server/scenarios { CommandResult, run_command }
 import ./disk { has_whole_temporary_file }
 
-// Calls `check` once for each of a refresh's file operations, having paused the refresh just before
-// it to run `meanwhile`. It's told whether the refresh had already written all of a new file.
+// Calls `check` once for each of a command's file operations, having paused the command just before
+// it to run `meanwhile`. It's told whether a refresh had already written all of a new file.
 pub fn at_each_pause(
   command: Str,
   with_scene: fn(fn()),
